@@ -1,0 +1,166 @@
+// Holds square blocks of cells, and never the same one twice, so equal blocks have equal ids.
+
+import ./count { Count }
+import ./tile { Tile, empty_tile }
+
+pub type Id = distinct u32
+
+// The block with no live cells, at every level.
+pub const empty = Id(0)
+
+// The four blocks that make up a block of the next level.
+pub type Quadrants = [Id; 4]
+
+pub const nw = 0
+pub const ne = 1
+pub const sw = 2
+pub const se = 3
+
+pub const empty_quadrants: Quadrants = [empty; 4]
+
+type Block = vacant | leaf(Leaf) | branch(Branch)
+type Leaf { tile: Tile, population: Count }
+type Branch { quadrants: Quadrants, population: Count }
+
+// An entry of the hash table. It has the block's hash so that a search seldom reads a wrong block.
+type Slot { hash: u32, id: Id }
+
+const unused_slot = Slot { hash: 0, id: empty }
+const initial_blocks = 64
+
+pub type Store {
+  blocks: List<Block>,
+  // An open-addressed table of every block but the empty one. A third of it is always unused.
+  slots: List<Slot> = [],
+  // No block before this one is vacant.
+  next_vacant: Size = 0,
+}
+
+pub fn Store.new() -> Store {
+  nothing = Branch { quadrants: empty_quadrants, population: Count.of(0) }
+  var store = Store { blocks: [:branch(nothing)] }
+  store.grow_to(initial_blocks)
+  store
+}
+
+pub fn Store.tile(self, id: Id) -> Tile {
+  if id == empty { return empty_tile }
+  :leaf(leaf) = @blocks[Int(id)] else panic("a block of the lowest level is a leaf")
+  leaf.tile
+}
+
+pub fn Store.quadrants(self, id: Id) -> Quadrants { @branch(id).quadrants }
+
+fn Store.branch(self, id: Id) -> edit Branch {
+  :branch(branch) = edit @blocks[Int(id)] else panic("a block above the lowest level is a branch")
+  branch
+}
+
+pub fn Store.population(self, id: Id) -> Count {
+  match @blocks[Int(id)] {
+    :leaf(leaf) => leaf.population
+    :branch(branch) => branch.population
+    :vacant => panic("a block that's in use isn't vacant")
+  }
+}
+
+pub fn Store.total_population(self, quadrants: Quadrants) -> Count {
+  north = @population(quadrants[nw]).plus(@population(quadrants[ne]))
+  south = @population(quadrants[sw]).plus(@population(quadrants[se]))
+  north.plus(south)
+}
+
+// Returns the block that has these cells, adding it if it's new.
+pub fn Store.leaf(edit self, tile: Tile) -> Id {
+  if tile == empty_tile { return empty }
+  hash = hash_of_tile(tile)
+  @find(hash, block => block is :leaf(leaf) and leaf.tile == tile) else {
+    @add(hash, :leaf(Leaf { tile, population: Count.of(tile.sum(row => row.count_ones())) }))
+  }
+}
+
+// Returns the block that has these quadrants, adding it if it's new.
+pub fn Store.join(edit self, quadrants: Quadrants) -> Id {
+  if quadrants == empty_quadrants { return empty }
+  hash = hash_of_quadrants(quadrants)
+  @find(hash, block => block is :branch(branch) and branch.quadrants == quadrants) else {
+    @add(hash, :branch(Branch { quadrants, population: @total_population(quadrants) }))
+  }
+}
+
+inline fn Store.find(self, hash: u32, matches: fn(Block) -> Bool) -> Id? {
+  var at = home_of(@slots, hash)
+  while @slots[at].id != empty {
+    slot = @slots[at]
+    if slot.hash == hash and matches(@blocks[Int(slot.id)]) { return slot.id }
+    at = slot_after(@slots, at)
+  }
+
+  none
+}
+
+fn Store.add(edit self, hash: u32, block: Block) -> Id {
+  while @blocks[@next_vacant] is not :vacant {
+    @next_vacant += 1
+    if @next_vacant == @blocks.size { @grow_to(2 * @blocks.size) }
+  }
+
+  id = Id(@next_vacant)
+  @blocks[@next_vacant] = block
+  insert(edit @slots, Slot { hash, id })
+  id
+}
+
+fn Store.grow_to(edit self, size: Size) {
+  @blocks.grow_to(size, :vacant)
+  @slots = List.filled(size + size / 2 + 1, unused_slot)
+  @fill_slots()
+}
+
+fn Store.fill_slots(edit self) {
+  for at in 1..@blocks.size {
+    hash = match @blocks[at] {
+      :leaf(leaf) => hash_of_tile(leaf.tile)
+      :branch(branch) => hash_of_quadrants(branch.quadrants)
+      :vacant => continue
+    }
+
+    insert(edit @slots, Slot { hash, id: Id(at) })
+  }
+}
+
+fn insert(edit slots: [Slot], slot: Slot) {
+  var at = home_of(slots, slot.hash)
+  while slots[at].id != empty { at = slot_after(slots, at) }
+  slots[at] = slot
+}
+
+// Scales a hash to the table, whose size needn't be a power of two.
+fn home_of(slots: [Slot], hash: u32) -> Int { Int((u64(hash) << 32).mul_high(u64(slots.size))) }
+
+fn slot_after(slots: [Slot], at: Int) -> Int {
+  if at + 1 < slots.size { at + 1 } else { 0 }
+}
+
+fn hash_of_quadrants(quadrants: Quadrants) -> u32 {
+  north = u64(quadrants[nw]) | (u64(quadrants[ne]) << 32)
+  south = u64(quadrants[sw]) | (u64(quadrants[se]) << 32)
+  u32(mix(mix(north) ^ south) >> 32)
+}
+
+fn hash_of_tile(tile: Tile) -> u32 {
+  var hash: u64 = 0
+  for y in 0..16 by 4 {
+    upper = u64(tile[y]) | (u64(tile[y + 1]) << 16)
+    lower = u64(tile[y + 2]) | (u64(tile[y + 3]) << 16)
+    hash = mix(hash ^ upper ^ (lower << 32))
+  }
+
+  u32(hash >> 32)
+}
+
+// Spreads each bit over the whole word. The factor is 2^64 over the golden ratio.
+fn mix(word: u64) -> u64 {
+  factor = u64(0x9e37_79b9_7f4a_7c15)
+  (word *% factor) ^ word.mul_high(factor)
+}
