@@ -2,7 +2,56 @@
 
 pub module
 
+import ./engine/store { Store }
+import ./engine/survey
+import ./engine/tree { Tree, empty_tree }
+import ./geometry
 import ./rule
 
 pub type Rule = rule.Rule
 pub type RuleError = rule.RuleError
+pub type Cell = geometry.Cell
+pub type Area = geometry.Area
+pub type BadDrawing = geometry.BadDrawing
+
+// Says which number is too large for an Int.
+pub type TooLarge = population
+
+TooLarge is Shown {
+  fn text(self) -> Text { "the {@name} is too large for a 64-bit integer" }
+}
+
+// A pattern on an unbounded plane, and the rule that it follows.
+pub type Universe { pub readonly rule: Rule, tree: Tree, store: Store }
+
+// Makes a universe in which `cells` are alive. They may be in any order, and may be repeated.
+pub fn Universe.new(rule: Rule, cells: [Cell]) -> Universe {
+  var universe = Universe { rule, tree: empty_tree, store: Store.new() }
+  universe.add(cells)
+  universe
+}
+
+// Brings more cells to life. A pattern that's too large for one list can be added in pieces.
+pub fn Universe.add(edit self, cells: [Cell]) { @tree = @tree.with_cells(edit @store, cells) }
+
+// Returns the number of live cells.
+pub fn Universe.population(self) -> Int fails TooLarge {
+  @store.total_population(@tree.quadrants).number() else fail :population
+}
+
+// Calls `visit` with each live cell in the area, in no particular order, until a call fails.
+pub fn Universe.each_cell<E>(self, area: Area, visit: fn(Cell) fails E) fails E {
+  survey.each_cell(@store, @tree, area, visit)
+}
+
+// Lists the live cells in the area, row by row from the top left.
+pub fn Universe.cells_in(self, area: Area) -> List<Cell> {
+  var cells = List<Cell>()
+  @each_cell(area, cell => cells.push(cell))
+  cells.sort_by(cell => (cell.y, cell.x))
+  cells
+}
+
+// Reads a drawing whose top left corner is at (0, 0). O, o, * and # are live cells, and periods and
+// spaces are dead ones.
+pub fn cells_of(drawing: Str) -> List<Cell> fails BadDrawing { geometry.cells_of(drawing) }

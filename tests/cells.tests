@@ -1,0 +1,43 @@
+import hashlife { Area, BadDrawing, Cell, Rule, Universe }
+import ./samples { everywhere, first, last, listed, modeled }
+
+test "a universe has the cells that it was given" (early: List<Cell>, late: List<Cell>) {
+  var universe = Universe.new(Rule.life(), early)
+  universe.add(late)
+  expected = listed(modeled(early + late))
+  expect universe.cells_in(everywhere) == expected
+  expect universe.population() == expected.size
+}
+
+test "only the cells in an area are listed" (points: List<(i8, i8)>, edges: [i8; 4]) {
+  cells = listed(Set.of(points.map(((x, y)) => (Int(x), Int(y)))))
+  area = Area { left: edges[0], top: edges[1], right: edges[2], bottom: edges[3] }
+  inside = cells.filter(cell => edges[0] <= cell.x <= edges[2] and edges[1] <= cell.y <= edges[3])
+  expect Universe.new(Rule.life(), cells).cells_in(area) == inside
+}
+
+test "cells can be at the ends of an Int" {
+  cell = Cell { x: each(first, -1, 0, last), y: each(first, -1, 0, last) }
+  universe = Universe.new(Rule.life(), [cell, cell])
+  expect universe.cells_in(everywhere) == [cell] and universe.population() == 1
+  expect universe.cells_in(Area { left: cell.x, top: cell.y, right: cell.x, bottom: cell.y })
+    == [cell]
+}
+
+data Enough {}
+
+test "a visit to each cell stops when it fails" {
+  universe = Universe.new(Rule.life(), hashlife.cells_of("OOO"))
+  var visits = 0
+  expect universe.each_cell(everywhere, _ => {
+    visits += 1
+    if visits == 2 { fail Enough {} }
+  }) fails Enough {}
+
+  expect visits == 2
+}
+
+test "a drawing is read from its top left corner" {
+  expect hashlife.cells_of(".O\r\n\n* #o") == listed(Set.of([(1, 0), (0, 2), (2, 2), (3, 2)]))
+  expect hashlife.cells_of("..\n.O2O") fails BadDrawing { line: 2, column: 3 }
+}
