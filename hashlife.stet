@@ -2,6 +2,7 @@
 
 pub module
 
+import ./engine/future
 import ./engine/store { Store }
 import ./engine/survey
 import ./engine/tree { Tree, empty_tree }
@@ -14,15 +15,23 @@ pub type Cell = geometry.Cell
 pub type Area = geometry.Area
 pub type BadDrawing = geometry.BadDrawing
 
+pub type Generations = Int where it >= 0
+
 // Says which number is too large for an Int.
-pub type TooLarge = population
+pub type TooLarge = generation | population
 
 TooLarge is Shown {
   fn text(self) -> Text { "the {@name} is too large for a 64-bit integer" }
 }
 
 // A pattern on an unbounded plane, and the rule that it follows.
-pub type Universe { pub readonly rule: Rule, tree: Tree, store: Store }
+pub type Universe {
+  pub readonly rule: Rule,
+  // How many generations have passed.
+  pub readonly generation: Generations = 0,
+  tree: Tree,
+  store: Store,
+}
 
 // Makes a universe in which `cells` are alive. They may be in any order, and may be repeated.
 pub fn Universe.new(rule: Rule, cells: [Cell]) -> Universe {
@@ -33,6 +42,18 @@ pub fn Universe.new(rule: Rule, cells: [Cell]) -> Universe {
 
 // Brings more cells to life. A pattern that's too large for one list can be added in pieces.
 pub fn Universe.add(edit self, cells: [Cell]) { @tree = @tree.with_cells(edit @store, cells) }
+
+// Advances the pattern, to exactly the cells that so many single steps would give. It's fastest if
+// each jump is the same size as the last, or is a power of two.
+pub fn Universe.jump(edit self, generations: Generations) fails TooLarge {
+  claim if succeeds { @generation == old @generation + generations }
+  claim if fails { @generation == old @generation and @tree == old @tree }
+  claim fails == (old @generation + generations > Int.max_value())
+
+  later = @generation.checked_add(generations) else fail TooLarge.generation
+  @tree = future.jump(edit @store, @rule, @tree, generations)
+  @generation = later
+}
 
 // Returns the number of live cells.
 pub fn Universe.population(self) -> Int fails TooLarge {

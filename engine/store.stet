@@ -1,4 +1,5 @@
-// Holds square blocks of cells, and never the same one twice, so equal blocks have equal ids.
+// Holds square blocks of cells, and never the same one twice, so equal blocks have equal ids. It
+// also remembers the futures that were worked out for them.
 
 import ./count { Count }
 import ./tile { Tile, empty_tile }
@@ -7,6 +8,9 @@ pub type Id = distinct u32
 
 // The block with no live cells, at every level.
 pub const empty = Id(0)
+
+// Stands for a future that isn't remembered. An optional would make each block larger.
+const unknown = Id(0xffff_ffff)
 
 // The four blocks that make up a block of the next level.
 pub type Quadrants = [Id; 4]
@@ -20,7 +24,16 @@ pub const empty_quadrants: Quadrants = [empty; 4]
 
 type Block = vacant | leaf(Leaf) | branch(Branch)
 type Leaf { tile: Tile, population: Count }
-type Branch { quadrants: Quadrants, population: Count }
+
+// A jump may need both of a block's futures many times, so neither is allowed to evict the other.
+type Branch {
+  quadrants: Quadrants,
+  population: Count,
+  after_whole_reach: Id = unknown,
+  after_less: Id = unknown,
+  // The number of generations that `after_less` is for.
+  less: Int = 0,
+}
 
 // An entry of the hash table. It has the block's hash so that a search seldom reads a wrong block.
 type Slot { hash: u32, id: Id }
@@ -50,6 +63,16 @@ pub fn Store.tile(self, id: Id) -> Tile {
 }
 
 pub fn Store.quadrants(self, id: Id) -> Quadrants { @branch(id).quadrants }
+
+// Returns the quadrants of the block in the middle of these four, which are above the lowest level.
+pub fn Store.middle(self, quadrants: Quadrants) -> Quadrants {
+  [
+    @quadrants(quadrants[nw])[se],
+    @quadrants(quadrants[ne])[sw],
+    @quadrants(quadrants[sw])[ne],
+    @quadrants(quadrants[se])[nw],
+  ]
+}
 
 fn Store.branch(self, id: Id) -> edit Branch {
   :branch(branch) = edit @blocks[Int(id)] else panic("a block above the lowest level is a branch")
@@ -85,6 +108,23 @@ pub fn Store.join(edit self, quadrants: Quadrants) -> Id {
   hash = hash_of_quadrants(quadrants)
   @find(hash, block => block is :branch(branch) and branch.quadrants == quadrants) else {
     @add(hash, :branch(Branch { quadrants, population: @total_population(quadrants) }))
+  }
+}
+
+pub fn Store.recall(self, id: Id, generations: Int, is_whole_reach: Bool) -> Id? {
+  branch = @branch(id)
+  if not is_whole_reach and branch.less != generations { return none }
+  future = if is_whole_reach { branch.after_whole_reach } else { branch.after_less }
+  if future == unknown { none } else { future }
+}
+
+pub fn Store.remember(edit self, id: Id, generations: Int, is_whole_reach: Bool, future: Id) {
+  edit branch = @branch(id)
+  if is_whole_reach {
+    branch.after_whole_reach = future
+  } else {
+    branch.after_less = future
+    branch.less = generations
   }
 }
 

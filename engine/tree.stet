@@ -41,6 +41,27 @@ pub fn Tree.padded(self, edit store: Store) -> Tree {
   Tree { level: @level + 1, quadrants }
 }
 
+// Returns the same pattern in the smallest square that holds it.
+pub fn Tree.trimmed(self, store: Store) -> Tree {
+  var tree = self
+  while tree.level > empty_tree.level and tree.has_empty_border(store) {
+    tree = Tree { level: tree.level - 1, quadrants: store.middle(tree.quadrants) }
+  }
+
+  tree
+}
+
+fn Tree.has_empty_border(self, store: Store) -> Bool {
+  for outer, quadrant in @quadrants {
+    for inner, part in store.quadrants(quadrant) {
+      // The part that touches the origin is in the opposite corner of its quadrant.
+      if part != empty and inner != se - outer { return false }
+    }
+  }
+
+  true
+}
+
 // Returns this pattern with `cells` alive as well.
 pub fn Tree.with_cells(self, edit store: Store, cells: [Cell]) -> Tree {
   var tree = self

@@ -1,11 +1,47 @@
 // Patterns and helpers that several tests use.
 
-import hashlife { Area, Cell }
+import hashlife { Area, Cell, Rule, Universe }
+import random
 import ./model { Cells }
 
 pub const first = Int.min_value()
 pub const last = Int.max_value()
 pub const everywhere = Area { left: first, top: first, right: last, bottom: last }
+
+// It moves one cell right and one down in every four generations.
+pub const glider = ".O.\n..O\nOOO"
+
+pub const r_pentomino = ".OO\nOO.\n.O."
+
+// Gosper's gun, which emits a glider every 30 generations.
+pub const gun = """
+  ........................O...........
+  ......................O.O...........
+  ............OO......OO............OO
+  ...........O...O....OO............OO
+  OO........O.....O...OO..............
+  OO........O...O.OO....O.O...........
+  ..........O.....O.......O...........
+  ...........O...O....................
+  ............OO......................
+  """
+
+// Every cell that's alive or has a live neighbor is alive in the next generation.
+pub fn flood() -> Rule { Rule.parse("B12345678/S012345678") }
+
+pub fn life(drawing: Str) -> Universe { Universe.new(Rule.life(), hashlife.cells_of(drawing)) }
+
+pub fn moved(cells: [Cell], right: Int, down: Int) -> List<Cell> {
+  cells.map(cell => Cell { x: cell.x + right, y: cell.y + down })
+}
+
+// Returns a square at the origin in which about half of the cells are alive.
+pub fn soup(seed: Int, width: Int) -> List<Cell> {
+  var rng = random.new(seed)
+  List
+    .filled_by(width * width, n => Cell { x: n % width, y: n / width })
+    .filter(_ => rng.chance(0.5))
+}
 
 // Lists the model's cells in the order that the package does.
 pub fn listed(cells: Cells) -> List<Cell> {

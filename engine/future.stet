@@ -1,0 +1,97 @@
+// The Hashlife method. A block's cells decide its middle half for as many generations as a quarter
+// of its width, which is its reach. That future is put together from the futures of smaller blocks.
+
+import ../rule { Rule }
+import ./store { Id, Quadrants, Store, empty, ne, nw, se, sw }
+import ./tile { Square, tile_level }
+import ./tree { Tree }
+
+// Returns the pattern after some generations. The store must only ever be used with this rule.
+pub fn jump(edit store: Store, rule: Rule, tree: Tree, generations: Int) -> Tree {
+  require generations >= 0
+
+  // A pattern spreads by at most one cell in a generation. If it starts in the middle quarter, it
+  // stays in the middle half for as many generations as an eighth of the width.
+  var roomy = tree.padded(edit store).padded(edit store)
+  while roomy.level - 3 < generations.bit_width() { roomy = roomy.padded(edit store) }
+
+  middle = future(edit store, rule, roomy.level, roomy.quadrants, generations)
+  Tree { level: roomy.level - 1, quadrants: store.quadrants(middle) }.trimmed(store)
+}
+
+// Returns the middle half of the block that has these quadrants, after some generations.
+fn future(edit store: Store, rule: Rule, level: Int, quadrants: Quadrants, generations: Int) -> Id {
+  if generations == 0 { return work_out(edit store, rule, level, quadrants, 0) }
+  block = store.join(quadrants)
+  if block == empty { return empty }
+
+  is_whole_reach = is_at_least_power(generations, level - 2)
+  if store.recall(block, generations, is_whole_reach) is some(known) { return known }
+  middle = work_out(edit store, rule, level, quadrants, generations)
+  store.remember(block, generations, is_whole_reach, middle)
+  middle
+}
+
+fn work_out(
+  edit store: Store,
+  rule: Rule,
+  level: Int,
+  quadrants: Quadrants,
+  generations: Int,
+) -> Id {
+  if level == tile_level + 1 {
+    return store.leaf(tile.middle_after(rule, square_of(store, quadrants), generations))
+  }
+
+  if generations == 0 { return store.join(store.middle(quadrants)) }
+
+  // The time passes in two stages, each within the reach of a block of the level below. The first
+  // takes all of that reach or none, so a jump asks each level for just two spans of time.
+  early = if is_at_least_power(generations, level - 3) { 1 << (level - 3) } else { 0 }
+  sixteenths = sixteenths_of(store, quadrants)
+
+  var halfway = [empty; 9]
+  for at in 0..9 {
+    halfway[at] =
+      future(edit store, rule, level - 1, two_by_two(sixteenths, 4, at / 3, at % 3), early)
+  }
+
+  var finished = [empty; 4]
+  for at in 0..4 {
+    part = two_by_two(halfway, 3, at / 2, at % 2)
+    finished[at] = future(edit store, rule, level - 1, part, generations - early)
+  }
+
+  store.join(finished)
+}
+
+// Says whether n >= 2^power, even if that's too large for an Int.
+fn is_at_least_power(n: Int, power: Int) -> Bool { n.bit_width() > power }
+
+fn square_of(store: Store, quadrants: Quadrants) -> Square {
+  Square {
+    nw: store.tile(quadrants[nw]),
+    ne: store.tile(quadrants[ne]),
+    sw: store.tile(quadrants[sw]),
+    se: store.tile(quadrants[se]),
+  }
+}
+
+// Returns the quadrants' own quadrants, as four rows of four.
+fn sixteenths_of(store: Store, quadrants: Quadrants) -> [Id; 16] {
+  var grid = [empty; 16]
+  for outer, quadrant in quadrants {
+    for inner, part in store.quadrants(quadrant) {
+      row = outer / 2 * 2 + inner / 2
+      column = outer % 2 * 2 + inner % 2
+      grid[4 * row + column] = part
+    }
+  }
+
+  grid
+}
+
+inline fn two_by_two(grid: [Id], width: Int, row: Int, column: Int) -> Quadrants {
+  at = width * row + column
+  [grid[at], grid[at + 1], grid[at + width], grid[at + width + 1]]
+}
