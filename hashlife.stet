@@ -18,7 +18,7 @@ pub type BadDrawing = geometry.BadDrawing
 pub type Generations = Int where it >= 0
 
 // Says which number is too large for an Int.
-pub type TooLarge = generation | population
+pub type TooLarge = generation | population | coordinate
 
 TooLarge is Shown {
   fn text(self) -> Text { "the {@name} is too large for a 64-bit integer" }
@@ -58,6 +58,21 @@ pub fn Universe.jump(edit self, generations: Generations) fails TooLarge {
 // Returns the number of live cells.
 pub fn Universe.population(self) -> Int fails TooLarge {
   @store.total_population(@tree.quadrants).number() else fail :population
+}
+
+// Returns the smallest area that has every live cell, or none if there aren't any.
+pub fn Universe.bounding_box(self) -> Area? fails TooLarge {
+  Area {
+    left: try @edge(:left),
+    top: try @edge(:top),
+    right: try @edge(:right),
+    bottom: try @edge(:bottom),
+  }
+}
+
+fn Universe.edge(self, side: survey.Side) -> Int? fails TooLarge {
+  coordinate = try survey.edge(@store, @tree, side)
+  Int.of(coordinate) else fail :coordinate
 }
 
 // Calls `visit` with each live cell in the area, in no particular order, until a call fails.

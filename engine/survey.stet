@@ -1,9 +1,83 @@
 // Finds where a pattern's live cells are.
 
 import ../geometry { Area, Cell }
-import ./store { Id, Store, empty }
-import ./tile { tile_level }
+import ./store { Id, Quadrants, Store, empty, empty_quadrants, ne, nw, se, sw }
+import ./tile { Tile, tile_level, tile_width }
 import ./tree { Place, Tree }
+
+// Each side of a block, and the two quadrants that lie along it.
+pub table Side | first: Int | second: Int {
+  left         | nw         | sw
+  top          | nw         | ne
+  right        | ne         | se
+  bottom       | sw         | se
+}
+
+// Returns the coordinate of the live cell that's furthest toward one side, if any is alive.
+pub fn edge(store: Store, tree: Tree, side: Side) -> i128? {
+  if tree.quadrants == empty_quadrants { return none }
+
+  // The strip has the blocks that are nearest to the side, and is halved at each level. It has each
+  // block only once, so a straight edge of a billion cells takes no longer than a short one.
+  var strip: List<Quadrants> = [tree.quadrants], gap: i128 = 0
+  for level in reverse tile_level..tree.level {
+    var blocks = blocks_along(strip, side)
+    if blocks.is_empty() {
+      blocks = blocks_along(strip, opposite(side))
+      gap += i128(1) << level
+    }
+
+    if level == tile_level {
+      gaps = blocks.map(block => gap_in(store.tile(block), side))
+      gap += gaps.min() else panic("a strip has a live cell")
+    } else {
+      strip = blocks.map(block => store.quadrants(block))
+    }
+  }
+
+  place = tree.place()
+  match side {
+    :left => place.left + gap
+    :top => place.top + gap
+    :right => place.left + place.width() - 1 - gap
+    :bottom => place.top + place.width() - 1 - gap
+  }
+}
+
+table opposite(side: Side) -> Side {
+  :left   => :right
+  :top    => :bottom
+  :right  => :left
+  :bottom => :top
+}
+
+// Returns the quadrants that lie along one side of these blocks, apart from empty ones.
+fn blocks_along(strip: [Quadrants], side: Side) -> Set<Id> {
+  var blocks = Set<Id>()
+  for quadrants in strip {
+    for block in [quadrants[side.first], quadrants[side.second]] {
+      if block != empty { blocks.add(block) }
+    }
+  }
+
+  blocks
+}
+
+// Counts the empty rows or columns along one side of a tile.
+fn gap_in(tile: Tile, side: Side) -> Int {
+  var columns: u16 = 0, rows: u16 = 0
+  for y in 0..tile_width {
+    columns |= tile[y]
+    if tile[y] != 0 { rows |= u16(1) << y }
+  }
+
+  match side {
+    :left => columns.trailing_zeros()
+    :top => rows.trailing_zeros()
+    :right => columns.leading_zeros()
+    :bottom => rows.leading_zeros()
+  }
+}
 
 // Calls `visit` with each live cell in the area.
 pub fn each_cell<E>(store: Store, tree: Tree, area: Area, visit: fn(Cell) fails E) fails E {
