@@ -3,7 +3,10 @@
 pub data Cell { x: Int, y: Int }
 
 // A rectangle that includes all four of its edges.
-pub data Area { left: Int, top: Int, right: Int, bottom: Int }
+pub data Area { left: Int, top: Int, right: Int, bottom: Int } where left <= right and top <= bottom
+
+// At zoom z, the cell at (x, y) is in the pixel at (x >> z, y >> z).
+pub type Zoom = Int where 0 <= it <= 63
 
 // Reads a drawing whose top left corner is at (0, 0). O, o, * and # are live cells, and periods
 // and spaces are dead ones.

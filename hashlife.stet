@@ -7,22 +7,21 @@ import ./engine/store { Store }
 import ./engine/survey
 import ./engine/tree { Tree, empty_tree }
 import ./geometry
+import ./limits
 import ./rule
+import ./view
 
 pub type Rule = rule.Rule
 pub type RuleError = rule.RuleError
 pub type Cell = geometry.Cell
 pub type Area = geometry.Area
 pub type BadDrawing = geometry.BadDrawing
+pub type View = view.View
+pub type Pixels = view.Pixels
+pub type Zoom = geometry.Zoom
+pub type TooLarge = limits.TooLarge
 
 pub type Generations = Int where it >= 0
-
-// Says which number is too large for an Int.
-pub type TooLarge = generation | population | coordinate
-
-TooLarge is Shown {
-  fn text(self) -> Text { "the {@name} is too large for a 64-bit integer" }
-}
 
 // A pattern on an unbounded plane, and the rule that it follows.
 pub type Universe {
@@ -77,7 +76,7 @@ fn Universe.edge(self, side: survey.Side) -> Int? fails TooLarge {
 
 // Calls `visit` with each live cell in the area, in no particular order, until a call fails.
 pub fn Universe.each_cell<E>(self, area: Area, visit: fn(Cell) fails E) fails E {
-  survey.each_cell(@store, @tree, area, visit)
+  survey.each_piece(@store, @tree, 0, area, (cell, _) => visit(cell))
 }
 
 // Lists the live cells in the area, row by row from the top left.
@@ -86,6 +85,11 @@ pub fn Universe.cells_in(self, area: Area) -> List<Cell> {
   @each_cell(area, cell => cells.push(cell))
   cells.sort_by(cell => (cell.y, cell.x))
   cells
+}
+
+// Returns a picture of the area, at the closest zoom at which it fits in so many pixels.
+pub fn Universe.view(self, area: Area, max_columns: Pixels, max_rows: Pixels) -> View {
+  view.view_of(@store, @tree, area, max_columns, max_rows)
 }
 
 // Reads a drawing whose top left corner is at (0, 0). O, o, * and # are live cells, and periods and

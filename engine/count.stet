@@ -5,6 +5,8 @@ const too_large: u64 = 1 << 63
 
 pub type Count { value: u64 } where value <= too_large
 
+Count is Equal
+
 pub fn Count.of(number: Int) -> Count {
   require number >= 0
   claim result.number() == number

@@ -1,6 +1,7 @@
 // Finds where a pattern's live cells are.
 
-import ../geometry { Area, Cell }
+import ../geometry { Area, Cell, Zoom }
+import ./count { Count }
 import ./store { Id, Quadrants, Store, empty, empty_quadrants, ne, nw, se, sw }
 import ./tile { Tile, tile_level, tile_width }
 import ./tree { Place, Tree }
@@ -79,19 +80,33 @@ fn gap_in(tile: Tile, side: Side) -> Int {
   }
 }
 
-// Calls `visit` with each live cell in the area.
-pub fn each_cell<E>(store: Store, tree: Tree, area: Area, visit: fn(Cell) fails E) fails E {
+// Cuts the live cells of an area of pixels into pieces that each lie in one pixel, and calls
+// `visit` with each piece's pixel and population. At zoom 0, a piece is a cell.
+pub fn each_piece<E>(
+  store: Store,
+  tree: Tree,
+  zoom: Zoom,
+  pixels: Area,
+  visit: fn(Cell, Count) fails E,
+) fails E {
   for which, block in tree.quadrants {
-    each_cell_of(store, block, tree.place().quadrant(which), area, visit)
+    each_piece_of(store, block, tree.place().quadrant(which), zoom, pixels, visit)
   }
 }
 
-fn each_cell_of<E>(store: Store, block: Id, place: Place, area: Area, visit: fn(Cell) fails E)
-    fails E {
-  if block == empty or not overlaps(place, area) { return }
+fn each_piece_of<E>(
+  store: Store,
+  block: Id,
+  place: Place,
+  zoom: Zoom,
+  pixels: Area,
+  visit: fn(Cell, Count) fails E,
+) fails E {
+  if block == empty or not overlaps(place, zoom, pixels) { return }
+  if place.level <= zoom { return visit(pixel_of(place, zoom), store.population(block)) }
   if place.level > tile_level {
     for which, quadrant in store.quadrants(block) {
-      each_cell_of(store, quadrant, place.quadrant(which), area, visit)
+      each_piece_of(store, quadrant, place.quadrant(which), zoom, pixels, visit)
     }
 
     return
@@ -101,13 +116,21 @@ fn each_cell_of<E>(store: Store, block: Id, place: Place, area: Area, visit: fn(
     var unseen = row
     while unseen != 0 {
       cell = Place { level: 0, left: place.left + unseen.trailing_zeros(), top: place.top + y }
-      if overlaps(cell, area) { visit(Cell { x: Int(cell.left), y: Int(cell.top) }) }
+      if overlaps(cell, zoom, pixels) { visit(pixel_of(cell, zoom), Count.of(1)) }
       unseen &= unseen - 1  // This clears the lowest bit that's set.
     }
   }
 }
 
-fn overlaps(place: Place, area: Area) -> Bool {
-  max(place.left, area.left) <= min(place.left + place.width() - 1, area.right)
-    and max(place.top, area.top) <= min(place.top + place.width() - 1, area.bottom)
+fn pixel_of(place: Place, zoom: Zoom) -> Cell {
+  Cell { x: Int(place.left >> zoom), y: Int(place.top >> zoom) }
+}
+
+fn overlaps(place: Place, zoom: Zoom, pixels: Area) -> Bool {
+  right = place.left + place.width() - 1
+  bottom = place.top + place.width() - 1
+  (place.left >> zoom) <= pixels.right
+    and (right >> zoom) >= pixels.left
+    and (place.top >> zoom) <= pixels.bottom
+    and (bottom >> zoom) >= pixels.top
 }

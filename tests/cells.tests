@@ -9,10 +9,11 @@ test "a universe has the cells that it was given" (early: List<Cell>, late: List
   expect universe.population() == expected.size
 }
 
-test "only the cells in an area are listed" (points: List<(i8, i8)>, edges: [i8; 4]) {
+test "only the cells in an area are listed" (points: List<(i8, i8)>, corners: [i8; 4]) {
+  (xs, ys) = (corners[..2].sorted(), corners[2..].sorted())
   cells = listed(Set.of(points.map(((x, y)) => (Int(x), Int(y)))))
-  area = Area { left: edges[0], top: edges[1], right: edges[2], bottom: edges[3] }
-  inside = cells.filter(cell => edges[0] <= cell.x <= edges[2] and edges[1] <= cell.y <= edges[3])
+  area = Area { left: xs[0], top: ys[0], right: xs[1], bottom: ys[1] }
+  inside = cells.filter(cell => xs[0] <= cell.x <= xs[1] and ys[0] <= cell.y <= ys[1])
   expect Universe.new(Rule.life(), cells).cells_in(area) == inside
 }
 

@@ -1,0 +1,75 @@
+import hashlife { Area, Cell, Rule, Universe, View }
+import ./samples { everywhere, first, glider, gun, last, life, listed, modeled, moved, soup }
+
+type FewPixels = Int where 2 <= it <= 20
+
+// Compares a view with a count of the cells in each of its pixels.
+fn check_view(cells: [Cell], area: Area, max_columns: FewPixels, max_rows: FewPixels) {
+  view = Universe.new(Rule.life(), cells).view(area, max_columns, max_rows)
+  width = i128(1) << view.zoom
+  expect view.columns <= max_columns and view.rows <= max_rows
+  expect view.area.left + view.columns * width - 1 == view.area.right
+  expect view.area.top + view.rows * width - 1 == view.area.bottom
+  expect 0 <= i128(area.left) - view.area.left < width
+    and 0 <= i128(view.area.right) - area.right < width
+  expect 0 <= i128(area.top) - view.area.top < width
+    and 0 <= i128(view.area.bottom) - area.bottom < width
+
+  distinct = listed(modeled(cells))
+  for row in 0..view.rows {
+    for column in 0..view.columns {
+      (left, top) = (view.area.left + column * width, view.area.top + row * width)
+      count = distinct.count(cell => left <= cell.x < left + width and top <= cell.y < top + width)
+      expect view.population_at(column, row) == count and view.is_lit(column, row) == (count > 0)
+    }
+  }
+}
+
+test "each pixel counts its cells, near or far" (
+  cells: List<Cell>,
+  area: Area,
+  columns: FewPixels,
+  rows: FewPixels,
+) {
+  check_view(cells, area, columns, rows)
+  check_view(cells, everywhere, columns, rows)
+}
+
+test "each pixel counts its cells, in a crowd" (
+  seed: u16,
+  corner: (i8, i8),
+  size: (u8, u8),
+  columns: FewPixels,
+  rows: FewPixels,
+) {
+  (left, top) = (Int(corner.0) / 4, Int(corner.1) / 4)
+  area = Area { left, top, right: left + size.0, bottom: top + size.1 }
+  check_view(moved(soup(seed, 40), -13, -21), area, columns, rows)
+}
+
+test "a view with room to spare shows each cell" {
+  universe = life(gun)
+  box = universe.bounding_box() else panic("the gun has cells")
+  view = universe.view(box, each(36, 1 << 24), each(9, 1 << 24))
+  expect view.zoom == 0 and view.area == box and "{view}" == gun
+  expect universe.view(box, 35, 9).zoom == 1 and universe.view(box, 36, 8).zoom == 1
+}
+
+test "from far away, a gun's gliders are a diagonal line" {
+  var universe = life(gun)
+  universe.jump(15 << 40)
+  box = universe.bounding_box() else panic("the gun has cells")
+  view = universe.view(box, 4, 4)
+  expect view.zoom == 40
+  expect every n in 0..4 { view.is_lit(n, n) } and not view.is_lit(3, 0) and not view.is_lit(0, 3)
+}
+
+test "a pixel with too many cells is lit and reported, and the others are still counted" {
+  var universe = Universe.new(samples.flood(), [Cell { x: 0, y: 0 }])
+  universe.jump(1 << 32)
+  box = universe.bounding_box() else panic("the flood has cells")
+  view = universe.view(box, 3, 3)
+  expect "{view}" == "OOO\nOOO\nOOO"
+  expect view.population_at(1, 1) fails :population
+  expect view.population_at(2, 1) == 1 << 32 and view.population_at(2, 2) == 1
+}
