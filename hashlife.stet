@@ -20,6 +20,10 @@ pub type View = view.View
 pub type Pixels = view.Pixels
 pub type Zoom = geometry.Zoom
 pub type TooLarge = limits.TooLarge
+pub type OutOfMemory = limits.OutOfMemory
+
+// 256 MiB.
+pub const default_memory_limit = 256 << 20
 
 pub type Generations = Int where it >= 0
 
@@ -33,25 +37,43 @@ pub type Universe {
 }
 
 // Makes a universe in which `cells` are alive. They may be in any order, and may be repeated.
-pub fn Universe.new(rule: Rule, cells: [Cell]) -> Universe {
-  var universe = Universe { rule, tree: empty_tree, store: Store.new() }
+// Its blocks and their remembered futures never take more than `memory_limit` bytes.
+pub fn Universe.new(rule: Rule, cells: [Cell], memory_limit: Int = default_memory_limit) -> Universe
+    fails OutOfMemory {
+  var universe = Universe { rule, tree: empty_tree, store: Store.new(memory_limit) }
   universe.add(cells)
   universe
 }
 
 // Brings more cells to life. A pattern that's too large for one list can be added in pieces.
-pub fn Universe.add(edit self, cells: [Cell]) { @tree = @tree.with_cells(edit @store, cells) }
+pub fn Universe.add(edit self, cells: [Cell]) fails OutOfMemory {
+  claim @generation == old @generation
+  claim if fails { @tree == old @tree }
+
+  @store.hold_only(@tree.quadrants)
+  @tree = @tree.with_cells(edit @store, cells)
+}
 
 // Advances the pattern, to exactly the cells that so many single steps would give. It's fastest if
 // each jump is the same size as the last, or is a power of two.
-pub fn Universe.jump(edit self, generations: Generations) fails TooLarge {
+pub fn Universe.jump(edit self, generations: Generations) fails TooLarge | OutOfMemory {
   claim if succeeds { @generation == old @generation + generations }
   claim if fails { @generation == old @generation and @tree == old @tree }
-  claim fails == (old @generation + generations > Int.max_value())
+  claim (fails TooLarge) == (old @generation + generations > Int.max_value())
 
   later = @generation.checked_add(generations) else fail TooLarge.generation
+  @store.hold_only(@tree.quadrants)
   @tree = future.jump(edit @store, @rule, @tree, generations)
   @generation = later
+}
+
+pub fn Universe.memory_limit(self) -> Int { @store.memory_limit }
+
+// Allows more memory, so that a call that ran out can be tried again.
+pub fn Universe.raise_memory_limit(edit self, memory_limit: Int) {
+  require memory_limit >= @memory_limit()
+
+  @store.raise_memory_limit(memory_limit)
 }
 
 // Returns the number of live cells.

@@ -6,3 +6,13 @@ pub type TooLarge = generation | population | coordinate
 TooLarge is Shown {
   fn text(self) -> Text { "the {@name} is too large for a 64-bit integer" }
 }
+
+// The pattern, or the part of a jump that's under way, doesn't fit even with every remembered
+// future discarded.
+pub data OutOfMemory { memory_limit: Int }
+
+OutOfMemory is Shown {
+  fn text(self) -> Text {
+    "the pattern doesn't fit in the memory_limit of {@memory_limit} bytes"
+  }
+}

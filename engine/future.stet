@@ -22,14 +22,18 @@ pub fn jump(edit store: Store, rule: Rule, tree: Tree, generations: Int) -> Tree
 // Returns the middle half of the block that has these quadrants, after some generations.
 fn future(edit store: Store, rule: Rule, level: Int, quadrants: Quadrants, generations: Int) -> Id {
   if generations == 0 { return work_out(edit store, rule, level, quadrants, 0) }
+  held = store.held_count()
   block = store.join(quadrants)
   if block == empty { return empty }
 
   is_whole_reach = is_at_least_power(generations, level - 2)
-  if store.recall(block, generations, is_whole_reach) is some(known) { return known }
+  if store.recall(block, generations, is_whole_reach) is some(known) {
+    return store.release_after(held, known)
+  }
+
   middle = work_out(edit store, rule, level, quadrants, generations)
   store.remember(block, generations, is_whole_reach, middle)
-  middle
+  store.release_after(held, middle)
 }
 
 fn work_out(

@@ -1,6 +1,12 @@
 // Holds square blocks of cells, and never the same one twice, so equal blocks have equal ids. It
 // also remembers the futures that were worked out for them.
+//
+// Adding a block may discard any other that isn't held, or part of one that is. Each id that
+// `leaf`, `join` or `recall` returns is held until the caller releases it.
 
+part memory
+
+import ../limits { OutOfMemory }
 import ./count { Count }
 import ./tile { Tile, empty_tile }
 
@@ -39,7 +45,6 @@ type Branch {
 type Slot { hash: u32, id: Id }
 
 const unused_slot = Slot { hash: 0, id: empty }
-const initial_blocks = 64
 
 pub type Store {
   blocks: List<Block>,
@@ -47,12 +52,19 @@ pub type Store {
   slots: List<Slot> = [],
   // No block before this one is vacant.
   next_vacant: Size = 0,
+  pub readonly memory_limit: Int,
+  held: List<Id> = [],
+  // For each block, the tick at which a future of it was last remembered or recalled.
+  last_used: List<Tick> = [],
+  now: Tick = 0,
+  added_this_tick: Int = 0,
 }
 
-pub fn Store.new() -> Store {
+pub fn Store.new(memory_limit: Int) -> Store {
   nothing = Branch { quadrants: empty_quadrants, population: Count.of(0) }
-  var store = Store { blocks: [:branch(nothing)] }
-  store.grow_to(initial_blocks)
+  var store = Store { blocks: [:branch(nothing)], memory_limit }
+  if store.max_blocks() < min_blocks { fail OutOfMemory { memory_limit } }
+  store.grow()
   store
 }
 
@@ -97,28 +109,35 @@ pub fn Store.total_population(self, quadrants: Quadrants) -> Count {
 pub fn Store.leaf(edit self, tile: Tile) -> Id {
   if tile == empty_tile { return empty }
   hash = hash_of_tile(tile)
-  @find(hash, block => block is :leaf(leaf) and leaf.tile == tile) else {
+  id = @find(hash, block => block is :leaf(leaf) and leaf.tile == tile) else {
     @add(hash, :leaf(Leaf { tile, population: Count.of(tile.sum(row => row.count_ones())) }))
   }
+
+  @hold(id)
 }
 
 // Returns the block that has these quadrants, adding it if it's new.
 pub fn Store.join(edit self, quadrants: Quadrants) -> Id {
   if quadrants == empty_quadrants { return empty }
   hash = hash_of_quadrants(quadrants)
-  @find(hash, block => block is :branch(branch) and branch.quadrants == quadrants) else {
+  id = @find(hash, block => block is :branch(branch) and branch.quadrants == quadrants) else {
     @add(hash, :branch(Branch { quadrants, population: @total_population(quadrants) }))
   }
+
+  @hold(id)
 }
 
-pub fn Store.recall(self, id: Id, generations: Int, is_whole_reach: Bool) -> Id? {
+pub fn Store.recall(edit self, id: Id, generations: Int, is_whole_reach: Bool) -> Id? {
   branch = @branch(id)
   if not is_whole_reach and branch.less != generations { return none }
   future = if is_whole_reach { branch.after_whole_reach } else { branch.after_less }
-  if future == unknown { none } else { future }
+  if future == unknown { return none }
+  @last_used[Int(id)] = @now
+  @hold(future)
 }
 
 pub fn Store.remember(edit self, id: Id, generations: Int, is_whole_reach: Bool, future: Id) {
+  @last_used[Int(id)] = @now
   edit branch = @branch(id)
   if is_whole_reach {
     branch.after_whole_reach = future
@@ -139,22 +158,34 @@ inline fn Store.find(self, hash: u32, matches: fn(Block) -> Bool) -> Id? {
   none
 }
 
+// Starts a piece of work, in which these blocks stay in use.
+pub fn Store.hold_only(edit self, blocks: [Id]) { @held = blocks }
+
+pub fn Store.held_count(self) -> Size { @held.size }
+
+// Releases all but the first `count` blocks that were held, and holds `survivor` in their place.
+pub fn Store.release_after(edit self, count: Size, survivor: Id) -> Id {
+  @held.truncate(count)
+  @hold(survivor)
+}
+
+fn Store.hold(edit self, id: Id) -> Id {
+  @held.push(id)
+  id
+}
+
 fn Store.add(edit self, hash: u32, block: Block) -> Id {
-  while @blocks[@next_vacant] is not :vacant {
+  loop {
+    if @next_vacant == @blocks.size { @make_room() }
+    if @blocks[@next_vacant] is :vacant { break }
     @next_vacant += 1
-    if @next_vacant == @blocks.size { @grow_to(2 * @blocks.size) }
   }
 
   id = Id(@next_vacant)
   @blocks[@next_vacant] = block
   insert(edit @slots, Slot { hash, id })
+  @count_addition()
   id
-}
-
-fn Store.grow_to(edit self, size: Size) {
-  @blocks.grow_to(size, :vacant)
-  @slots = List.filled(size + size / 2 + 1, unused_slot)
-  @fill_slots()
 }
 
 fn Store.fill_slots(edit self) {

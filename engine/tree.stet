@@ -96,8 +96,10 @@ fn paint_quadrants(
 fn paint(edit store: Store, block: Id, place: Place, edit cells: [Cell]) -> Id {
   if cells.is_empty() { return block }
   if place.level > tile_level {
+    held = store.held_count()
     quadrants = paint_quadrants(edit store, store.quadrants(block), place, edit cells)
-    return store.join(quadrants)
+    painted = store.join(quadrants)
+    return store.release_after(held, painted)
   }
 
   var rows = store.tile(block)
