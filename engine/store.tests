@@ -58,18 +58,30 @@ fn bytes_in<T: Owned + Copy>(items: [T]) -> Int {
 }
 
 test "a future that keeps being recalled is kept, and one that isn't is discarded" {
+  is_whole_reach = each(true, false)
   var store = Store.new(10_000)
   leaves = List.filled_by(2, n => store.leaf(numbered_tile(n)))
   (busy, idle) = (store.join([leaves[0]; 4]), store.join([empty, empty, empty, leaves[0]]))
-  store.remember(busy, 8, true, leaves[1])
+  store.remember(busy, 8, is_whole_reach, leaves[1])
   forgotten = store.leaf(numbered_tile(2))
-  store.remember(idle, 8, true, forgotten)
+  store.remember(idle, 8, is_whole_reach, forgotten)
   for n in 3..1000 {
     store.hold_only([idle])
     _ = store.leaf(numbered_tile(n))
-    expect store.recall(busy, 8, true) == leaves[1]
+    expect store.recall(busy, 8, is_whole_reach) == leaves[1]
   }
 
   expect store.tile(leaves[1]) == numbered_tile(1)
-  expect store.recall(idle, 8, true) is none
+  expect store.recall(idle, 8, is_whole_reach) is none
+}
+
+test "a future that was recalled is held, however long it then goes unused" {
+  var store = Store.new(10_000)
+  block = store.join([store.leaf(numbered_tile(0)); 4])
+  store.remember(block, 8, true, store.leaf(numbered_tile(1)))
+  store.hold_only([])
+  future = store.recall(block, 8, true) else panic("nothing has been discarded")
+  held = store.held_count()
+  for n in 2..1000 { _ = store.release_after(held, store.leaf(numbered_tile(n))) }
+  expect store.tile(future) == numbered_tile(1)
 }
