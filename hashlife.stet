@@ -21,6 +21,7 @@ pub type Pixels = view.Pixels
 pub type Zoom = geometry.Zoom
 pub type TooLarge = limits.TooLarge
 pub type OutOfMemory = limits.OutOfMemory
+pub type TooMuchWork = limits.TooMuchWork
 
 // 256 MiB.
 pub const default_memory_limit = 256 << 20
@@ -56,14 +57,19 @@ pub fn Universe.add(edit self, cells: [Cell]) fails OutOfMemory {
 
 // Advances the pattern, to exactly the cells that so many single steps would give. It's fastest if
 // each jump is the same size as the last, or is a power of two.
-pub fn Universe.jump(edit self, generations: Generations) fails TooLarge | OutOfMemory {
+//
+// A chaotic pattern, or one that barely fits in memory, can take longer than anyone would wait. To
+// give up instead, pass `max_work`, the number of block futures that may be worked out. Those that
+// were finished are still remembered afterward.
+pub fn Universe.jump(edit self, generations: Generations, max_work: Int = Int.max_value())
+    fails TooLarge | OutOfMemory | TooMuchWork {
   claim if succeeds { @generation == old @generation + generations }
   claim if fails { @generation == old @generation and @tree == old @tree }
   claim (fails TooLarge) == (old @generation + generations > Int.max_value())
 
   later = @generation.checked_add(generations) else fail TooLarge.generation
   @store.hold_only(@tree.quadrants)
-  @tree = future.jump(edit @store, @rule, @tree, generations)
+  @tree = future.jump(edit @store, @rule, @tree, generations, max_work)
   @generation = later
 }
 

@@ -16,3 +16,12 @@ OutOfMemory is Shown {
     "the pattern doesn't fit in the memory_limit of {@memory_limit} bytes"
   }
 }
+
+// A jump was given up before it was finished.
+pub data TooMuchWork { max_work: Int }
+
+TooMuchWork is Shown {
+  fn text(self) -> Text {
+    "the jump needs more than its max_work of {@max_work} futures"
+  }
+}

@@ -1,13 +1,17 @@
 // The Hashlife method. A block's cells decide its middle half for as many generations as a quarter
 // of its width, which is its reach. That future is put together from the futures of smaller blocks.
 
+import ../limits { TooMuchWork }
 import ../rule { Rule }
 import ./store { Id, Quadrants, Store, empty, ne, nw, se, sw }
 import ./tile { Square, tile_level }
 import ./tree { Tree }
 
+// `work` counts the futures that had to be worked out because they weren't remembered.
+type Job { rule: Rule, max_work: Int, work: Int = 0 }
+
 // Returns the pattern after some generations. The store must only ever be used with this rule.
-pub fn jump(edit store: Store, rule: Rule, tree: Tree, generations: Int) -> Tree {
+pub fn jump(edit store: Store, rule: Rule, tree: Tree, generations: Int, max_work: Int) -> Tree {
   require generations >= 0
 
   // A pattern spreads by at most one cell in a generation. If it starts in the middle quarter, it
@@ -15,13 +19,20 @@ pub fn jump(edit store: Store, rule: Rule, tree: Tree, generations: Int) -> Tree
   var roomy = tree.padded(edit store).padded(edit store)
   while roomy.level - 3 < generations.bit_width() { roomy = roomy.padded(edit store) }
 
-  middle = future(edit store, rule, roomy.level, roomy.quadrants, generations)
+  var job = Job { rule, max_work }
+  middle = future(edit store, edit job, roomy.level, roomy.quadrants, generations)
   Tree { level: roomy.level - 1, quadrants: store.quadrants(middle) }.trimmed(store)
 }
 
 // Returns the middle half of the block that has these quadrants, after some generations.
-fn future(edit store: Store, rule: Rule, level: Int, quadrants: Quadrants, generations: Int) -> Id {
-  if generations == 0 { return work_out(edit store, rule, level, quadrants, 0) }
+fn future(
+  edit store: Store,
+  edit job: Job,
+  level: Int,
+  quadrants: Quadrants,
+  generations: Int,
+) -> Id {
+  if generations == 0 { return work_out(edit store, edit job, level, quadrants, 0) }
   held = store.held_count()
   block = store.join(quadrants)
   if block == empty { return empty }
@@ -31,20 +42,22 @@ fn future(edit store: Store, rule: Rule, level: Int, quadrants: Quadrants, gener
     return store.release_after(held, known)
   }
 
-  middle = work_out(edit store, rule, level, quadrants, generations)
+  if job.work >= job.max_work { fail TooMuchWork { max_work: job.max_work } }
+  job.work += 1
+  middle = work_out(edit store, edit job, level, quadrants, generations)
   store.remember(block, generations, is_whole_reach, middle)
   store.release_after(held, middle)
 }
 
 fn work_out(
   edit store: Store,
-  rule: Rule,
+  edit job: Job,
   level: Int,
   quadrants: Quadrants,
   generations: Int,
 ) -> Id {
   if level == tile_level + 1 {
-    return store.leaf(tile.middle_after(rule, square_of(store, quadrants), generations))
+    return store.leaf(tile.middle_after(job.rule, square_of(store, quadrants), generations))
   }
 
   if generations == 0 { return store.join(store.middle(quadrants)) }
@@ -57,13 +70,13 @@ fn work_out(
   var halfway = [empty; 9]
   for at in 0..9 {
     halfway[at] =
-      future(edit store, rule, level - 1, two_by_two(sixteenths, 4, at / 3, at % 3), early)
+      future(edit store, edit job, level - 1, two_by_two(sixteenths, 4, at / 3, at % 3), early)
   }
 
   var finished = [empty; 4]
   for at in 0..4 {
     part = two_by_two(halfway, 3, at / 2, at % 2)
-    finished[at] = future(edit store, rule, level - 1, part, generations - early)
+    finished[at] = future(edit store, edit job, level - 1, part, generations - early)
   }
 
   store.join(finished)

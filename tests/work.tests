@@ -1,0 +1,35 @@
+import hashlife { Rule, TooMuchWork, Universe }
+import ./samples { everywhere, glider, gun, life, soup }
+
+test "a chaotic jump is given up, and nothing changes" {
+  var universe = Universe.new(Rule.parse("B2/S"), soup(1, 16))
+  expect universe.jump(1_000_000_000, max_work: 2000) fails TooMuchWork { max_work: 2000 }
+  expect universe.generation == 0 and universe.cells_in(everywhere) == soup(1, 16)
+}
+
+test "so is a jump that keeps discarding what it's about to need" {
+  var universe = Universe.new(Rule.life(), hashlife.cells_of(glider), 12 << 10)
+  expect universe.jump(10.pow(18), max_work: 20_000) fails TooMuchWork { .. }
+}
+
+test "a jump that was given up carries on from what it remembered" {
+  var patient = life(gun), hasty = life(gun), tries = 0
+  patient.jump(1_000_000)
+  while hasty.generation == 0 and tries < 100 {
+    tries += 1
+    hasty.jump(1_000_000, max_work: 200) catch TooMuchWork(_) {}
+  }
+
+  expect tries > 1 and hasty.cells_in(everywhere) == patient.cells_in(everywhere)
+}
+
+test "a repetitive pattern needs work for each digit of a jump, and not for each generation" {
+  var universe = Universe.new(Rule.life(), hashlife.cells_of(gun), each(1 << 20, 1 << 30))
+  expect universe.jump(10.pow(18), max_work: 30_000) succeeds
+}
+
+test "a jump that repeats an earlier one takes no work" {
+  var universe = life("OOO")
+  universe.jump(1_000_000)
+  expect universe.jump(1_000_000, max_work: 0) succeeds
+}
