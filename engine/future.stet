@@ -65,21 +65,32 @@ fn work_out(
   // The time passes in two stages, each within the reach of a block of the level below. The first
   // takes all of that reach or none, so a jump asks each level for just two spans of time.
   early = if is_at_least_power(generations, level - 3) { 1 << (level - 3) } else { 0 }
-  sixteenths = sixteenths_of(store, quadrants)
-
-  var halfway = [empty; 9]
-  for at in 0..9 {
-    halfway[at] =
-      future(edit store, edit job, level - 1, two_by_two(sixteenths, 4, at / 3, at % 3), early)
-  }
-
-  var finished = [empty; 4]
-  for at in 0..4 {
-    part = two_by_two(halfway, 3, at / 2, at % 2)
-    finished[at] = future(edit store, edit job, level - 1, part, generations - early)
-  }
-
+  halfway = futures<3>(edit store, edit job, level - 1, sixteenths_of(store, quadrants), early)
+  finished = futures<2>(edit store, edit job, level - 1, halfway, generations - early)
   store.join(finished)
+}
+
+// Returns the future of each two by two part of a grid that's n + 1 blocks wide.
+inline fn futures<n>(
+  edit store: Store,
+  edit job: Job,
+  level: Int,
+  grid: [Id],
+  generations: Int,
+) -> [Id; n * n] {
+  if generations > 0 {
+    for at in 0..n * n {
+      store.prepare_to_join(two_by_two(grid, n + 1, at / n, at % n))
+    }
+  }
+
+  var middles = [empty; n * n]
+  for at in 0..n * n {
+    part = two_by_two(grid, n + 1, at / n, at % n)
+    middles[at] = future(edit store, edit job, level, part, generations)
+  }
+
+  middles
 }
 
 // Says whether n >= 2^power, even if that's too large for an Int.

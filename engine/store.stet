@@ -127,6 +127,11 @@ pub fn Store.join(edit self, quadrants: Quadrants) -> Id {
   @hold(id)
 }
 
+// Starts fetching what `join` will read first, which in a large store is seldom in the cache.
+pub fn Store.prepare_to_join(self, quadrants: Quadrants) {
+  @slots.prefetch(home_of(@slots, hash_of_quadrants(quadrants)))
+}
+
 pub fn Store.recall(edit self, id: Id, generations: Int, is_whole_reach: Bool) -> Id? {
   branch = @branch(id)
   if not is_whole_reach and branch.less != generations { return none }
