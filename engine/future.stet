@@ -32,6 +32,7 @@ fn future(
   quadrants: Quadrants,
   generations: Int,
 ) -> Id {
+  // allow(may-not-terminate): each call is one level down, and there are fewer than 70 levels.
   if generations == 0 { return work_out(edit store, edit job, level, quadrants, 0) }
   held = store.held_count()
   block = store.join(quadrants)

@@ -97,10 +97,10 @@ fn Store.mark_recent_futures(self, edit marks: Marks) {
 
 // Marks a block after all of its parts, or returns false if there isn't room for them.
 fn Store.mark(self, edit marks: Marks, id: Id) -> Bool {
-  // allow(may-not-terminate): each call is for a block one level down, and there are under 70.
   if marks.is_marked[Int(id)] { return true }
   if @blocks[Int(id)] is :branch(branch) {
     for quadrant in branch.quadrants {
+      // allow(may-not-terminate): each call is one level down, and there are fewer than 70 levels.
       if not @mark(edit marks, quadrant) { return false }
     }
   }

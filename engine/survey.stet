@@ -106,6 +106,7 @@ fn each_piece_of<E>(
   if place.level <= zoom { return visit(pixel_of(place, zoom), store.population(block)) }
   if place.level > tile_level {
     for which, quadrant in store.quadrants(block) {
+      // allow(may-not-terminate): each call is one level down, and there are fewer than 70 levels.
       each_piece_of(store, quadrant, place.quadrant(which), zoom, pixels, visit)
     }
 

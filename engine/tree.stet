@@ -86,6 +86,7 @@ fn paint_quadrants(
   northeast = move_to_front(edit cells[..south], cell => cell.x < center.left)
   southeast = south + move_to_front(edit cells[south..], cell => cell.x < center.left)
   [
+    // allow(may-not-terminate): each call is one level down, and there are fewer than 70 levels.
     paint(edit store, quadrants[nw], place.quadrant(nw), edit cells[..northeast]),
     paint(edit store, quadrants[ne], place.quadrant(ne), edit cells[northeast..south]),
     paint(edit store, quadrants[sw], place.quadrant(sw), edit cells[south..southeast]),
