@@ -14,3 +14,14 @@
 5. Populations, bounding boxes and views tell the truth about the live cells.
 6. A universe stays within its memory limit.
 7. A call that fails changes no cell, and no generation passes.
+
+## Other rules
+- A rule's text may be in either case, may leave out the slash, may repeat a digit and may have
+  whitespace around it. Other notations, such as `23/3`, `B2-a/S12` and `B3/S23:T9,9`, are refused.
+- A cell that's given twice, or that's already alive, counts once.
+- Cells that move beyond an Int's coordinates live on and are counted. They can't be listed or
+  viewed, and while any is there, the bounding box is reported as too large.
+- A limit that's too small for 64 blocks, which is about 4 KB, is refused as out of memory.
+- A call runs out of memory if the store is full and over seven eighths of it is in use.
+- A universe holds fewer than 2^32 blocks, so a limit above about 266 GB gains nothing.
+- A jump that's given up for too much work keeps the futures that it finished, memory allowing.
