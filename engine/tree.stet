@@ -85,13 +85,17 @@ fn paint_quadrants(
   south = move_to_front(edit cells, cell => cell.y < center.top)
   northeast = move_to_front(edit cells[..south], cell => cell.x < center.left)
   southeast = south + move_to_front(edit cells[south..], cell => cell.x < center.left)
-  [
+  starts = [0, northeast, south, southeast, cells.size]
+
+  var painted = quadrants
+  for which, edit block in painted {
+    (start, end) = (starts[which], starts[which + 1])
+
     // allow(may-not-terminate): each call is one level down, and there are fewer than 70 levels.
-    paint(edit store, quadrants[nw], place.quadrant(nw), edit cells[..northeast]),
-    paint(edit store, quadrants[ne], place.quadrant(ne), edit cells[northeast..south]),
-    paint(edit store, quadrants[sw], place.quadrant(sw), edit cells[south..southeast]),
-    paint(edit store, quadrants[se], place.quadrant(se), edit cells[southeast..]),
-  ]
+    block = paint(edit store, block, place.quadrant(which), edit cells[start..end])
+  }
+
+  painted
 }
 
 fn paint(edit store: Store, block: Id, place: Place, edit cells: [Cell]) -> Id {
