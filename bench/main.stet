@@ -1,0 +1,135 @@
+// Times a researcher's runs. Name the ones that you want, or none for all of them. The answers go
+// to standard output, so that two builds can be compared, and the times go to standard error.
+
+import hashlife { Cell, Rule, Universe }
+import random
+
+const gun = """
+  ........................O...........
+  ......................O.O...........
+  ............OO......OO............OO
+  ...........O...O....OO............OO
+  OO........O.....O...OO..............
+  OO........O...O.OO....O.O...........
+  ..........O.....O.......O...........
+  ...........O...O....................
+  ............OO......................
+  """
+
+const puffer_train = """
+  ...O.
+  ....O
+  O...O
+  .OOOO
+  .....
+  .....
+  .....
+  O....
+  .OO..
+  ..O..
+  ..O..
+  .O...
+  .....
+  .....
+  ...O.
+  ....O
+  O...O
+  .OOOO
+  """
+
+const line = "OOOOOOOO.OOOOO...OOO......OOOOOOO.OOOOO"
+
+// The last four aren't among the researcher's runs. They show whether tuning has hurt other work.
+type Run = large | cramped | highlife | watched | growing | tiny | fractal | chaotic | scattered
+
+// Sums up everything that was read after a run's jumps.
+type Readings { count: Int = 0, digest: u64 = 0 }
+
+fn Readings.note(edit self, number: Int) { @digest = @digest *% 1_000_003 +% u64.wrap(number) }
+
+fn Readings.jump_and_read(edit self, edit universe: Universe, generations: Int) {
+  universe.jump(generations)
+  @count += 1
+  @note(universe.population())
+  box = universe.bounding_box() else return
+  for edge in [box.left, box.top, box.right, box.bottom] { @note(edge) }
+
+  view = universe.view(box, 800, 600)
+  @note(view.zoom)
+  for n in 0..min(view.columns, view.rows) { @note(view.population_at(n, n)) }
+}
+
+fn soup(width: Int) -> List<Cell> {
+  var rng = random.new(width), cells = List<Cell>()
+  for y in 0..width {
+    for x in 0..width {
+      if rng.next() & 1 == 1 { cells.push(Cell { x, y }) }
+    }
+  }
+
+  cells
+}
+
+fn perform(run: Run, edit readings: Readings) {
+  match run {
+    :large => {
+      var universe = Universe.new(Rule.life(), soup(2048))
+      readings.jump_and_read(edit universe, 1_000_000_000)
+    }
+
+    :cramped => {
+      var universe = Universe.new(Rule.life(), soup(1024), memory_limit: 16 << 20)
+      readings.jump_and_read(edit universe, 1_000_000_000)
+    }
+
+    :highlife => {
+      var universe = Universe.new(Rule.parse("B36/S23"), soup(512))
+      readings.jump_and_read(edit universe, 1_000_000)
+    }
+
+    :watched => {
+      var universe = Universe.new(Rule.life(), soup(512))
+      for _ in 0..5000 { readings.jump_and_read(edit universe, 1) }
+    }
+
+    :growing => for drawing in [gun, puffer_train, line] {
+      var universe = Universe.new(Rule.life(), hashlife.cells_of(drawing))
+      for _ in 0..1000 { readings.jump_and_read(edit universe, 1_000_000) }
+      readings.jump_and_read(edit universe, 10.pow(18))
+    }
+
+    :tiny => for generations in 0..20_000 {
+      var universe = Universe.new(Rule.life(), hashlife.cells_of(".O.\n..O\nOOO"))
+      readings.jump_and_read(edit universe, generations % 100)
+    }
+
+    :fractal => for width in 1..=20 {
+      var universe = Universe.new(Rule.parse("B1357/S02468"), soup(width))
+      for _ in 0..20 { readings.jump_and_read(edit universe, 1_000_003) }
+    }
+
+    :chaotic => {
+      var universe = Universe.new(Rule.parse("B2/S"), soup(16))
+      readings.jump_and_read(edit universe, 2000)
+    }
+
+    :scattered => {
+      var rng = random.new(1)
+      cells = List.filled_by(50_000, _ => Cell { x: rng.below(1 << 40), y: rng.below(1 << 40) })
+      var universe = Universe.new(Rule.parse("B3/S023"), cells)
+      readings.jump_and_read(edit universe, 0)
+    }
+  }
+}
+
+fn main() {
+  names = Env.args()
+  for run in Run.all {
+    if not names.is_empty() and not names.any(name => name == run.name) { continue }
+    var readings = Readings {}
+    start = Clock.monotonic()
+    perform(run, edit readings)
+    Log.line("{run.name} took {(Clock.monotonic() - start).ms()} ms")
+    Console.print("{run.name}: {readings.count} readings, digest {readings.digest.hex(16)}")
+  }
+}
