@@ -1,5 +1,6 @@
 import hashlife { Cell, Rule, TooLarge, Universe }
 import ./model
+import ./plain_hashlife
 import ./samples { everywhere, glider, gun, last, life, listed, modeled, moved, r_pentomino, soup }
 
 type ShortJump = Int where 0 <= it <= 20
@@ -111,4 +112,31 @@ test "a population that's too large is reported, and the pattern carries on" {
   expect universe.population() fails :population
   universe.jump(last - universe.generation)
   expect universe.population() fails :population
+}
+
+// Small soups settle under these rules, so their far futures can be listed.
+fn settling_rule(choice: Int) -> model.PlainRule {
+  model.PlainRule {
+    birth: if choice % 2 == 0 { [3] } else { [3, 6] },
+    survival: if choice / 2 % 2 == 0 { [2, 3] } else { [2, 3, 8] },
+  }
+}
+
+test "long jumps give the cells that a plain Hashlife does" {
+  (seed, generations) = each((0, 1000), (1, 4097), (2, 65_536), (3, 999_999), (4, 1_000_000_007))
+  rule = settling_rule(seed)
+  cells = moved(soup(seed, 12), -5, 27)
+  var universe = Universe.new(Rule.new(rule.birth, rule.survival), cells)
+  universe.jump(generations)
+  expect universe.cells_in(everywhere)
+    == listed(plain_hashlife.jumped(rule, modeled(cells), generations))
+}
+
+test "so do jumps of generated soups" (seed: u16, corner: (i16, i16), generations: u8) {
+  rule = settling_rule(seed)
+  cells = moved(soup(seed, 8), corner.0, corner.1)
+  var universe = Universe.new(Rule.new(rule.birth, rule.survival), cells)
+  universe.jump(generations)
+  expect universe.cells_in(everywhere)
+    == listed(plain_hashlife.jumped(rule, modeled(cells), generations))
 }
