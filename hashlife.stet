@@ -5,7 +5,7 @@ pub module
 import ./engine/future
 import ./engine/store { Store }
 import ./engine/survey
-import ./engine/tree { Tree, empty_tree }
+import ./engine/tree
 import ./geometry
 import ./limits
 import ./rule
@@ -33,7 +33,6 @@ pub type Universe {
   pub readonly rule: Rule,
   // How many generations have passed.
   pub readonly generation: Generations = 0,
-  tree: Tree,
   store: Store,
 }
 
@@ -41,7 +40,7 @@ pub type Universe {
 // Its blocks and their remembered futures never take more than `memory_limit` bytes.
 pub fn Universe.new(rule: Rule, cells: [Cell], memory_limit: Int = default_memory_limit) -> Universe
     fails OutOfMemory {
-  var universe = Universe { rule, tree: empty_tree, store: Store.new(memory_limit) }
+  var universe = Universe { rule, store: Store.new(memory_limit) }
   universe.add(cells)
   universe
 }
@@ -49,10 +48,8 @@ pub fn Universe.new(rule: Rule, cells: [Cell], memory_limit: Int = default_memor
 // Brings more cells to life. A pattern that's too large for one list can be added in pieces.
 pub fn Universe.add(edit self, cells: [Cell]) fails OutOfMemory {
   claim @generation == old @generation
-  claim if fails { @tree == old @tree }
 
-  @store.hold_only(@tree.quadrants)
-  @tree = @tree.with_cells(edit @store, cells)
+  @store.pattern = tree.with_cells(edit @store, cells)
 }
 
 // Advances the pattern, to exactly the cells that so many single steps would give. It's fastest if
@@ -64,12 +61,11 @@ pub fn Universe.add(edit self, cells: [Cell]) fails OutOfMemory {
 pub fn Universe.jump(edit self, generations: Generations, max_work: Int = Int.max_value())
     fails TooLarge | OutOfMemory | TooMuchWork {
   claim if succeeds { @generation == old @generation + generations }
-  claim if fails { @generation == old @generation and @tree == old @tree }
+  claim if fails { @generation == old @generation }
   claim (fails TooLarge) == (old @generation + generations > Int.max_value())
 
   later = @generation.checked_add(generations) else fail TooLarge.generation
-  @store.hold_only(@tree.quadrants)
-  @tree = future.jump(edit @store, @rule, @tree, generations, max_work)
+  @store.pattern = future.jump(edit @store, @rule, generations, max_work)
   @generation = later
 }
 
@@ -84,7 +80,8 @@ pub fn Universe.raise_memory_limit(edit self, memory_limit: Int) {
 
 // Returns the number of live cells.
 pub fn Universe.population(self) -> Int fails TooLarge {
-  @store.total_population(@tree.quadrants).number() else fail :population
+  @store.total_population(@store.pattern.quadrants, @store.pattern.level).number()
+    else fail :population
 }
 
 // Returns the smallest area that has every live cell, or none if there aren't any.
@@ -98,13 +95,13 @@ pub fn Universe.bounding_box(self) -> Area? fails TooLarge {
 }
 
 fn Universe.edge(self, side: survey.Side) -> Int? fails TooLarge {
-  coordinate = try survey.edge(@store, @tree, side)
+  coordinate = try survey.edge(@store, side)
   Int.of(coordinate) else fail :coordinate
 }
 
 // Calls `visit` with each live cell in the area, in no particular order, until a call fails.
 pub fn Universe.each_cell<E>(self, area: Area, visit: fn(Cell) fails E) fails E {
-  survey.each_piece(@store, @tree, 0, area, (cell, _) => visit(cell))
+  survey.each_piece(@store, 0, area, (cell, _) => visit(cell))
 }
 
 // Lists the live cells in the area, row by row from the top left.
@@ -117,7 +114,7 @@ pub fn Universe.cells_in(self, area: Area) -> List<Cell> {
 
 // Returns a picture of the area, at the closest zoom at which it fits in so many pixels.
 pub fn Universe.view(self, area: Area, max_columns: Pixels, max_rows: Pixels) -> View {
-  view.view_of(@store, @tree, area, max_columns, max_rows)
+  view.view_of(@store, area, max_columns, max_rows)
 }
 
 // Reads a drawing whose top left corner is at (0, 0). O, o, * and # are live cells, and periods and

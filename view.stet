@@ -3,7 +3,6 @@
 import ./engine/count { Count }
 import ./engine/store { Store }
 import ./engine/survey
-import ./engine/tree { Tree }
 import ./geometry { Area, Zoom }
 import ./limits { TooLarge }
 
@@ -23,13 +22,7 @@ pub type View {
 
 View is Equal
 
-internal fn view_of(
-  store: Store,
-  tree: Tree,
-  area: Area,
-  max_columns: Pixels,
-  max_rows: Pixels,
-) -> View {
+internal fn view_of(store: Store, area: Area, max_columns: Pixels, max_rows: Pixels) -> View {
   zoom = closest_zoom(area, max_columns, max_rows)
   pixels = Area {
     left: area.left >> zoom,
@@ -41,7 +34,7 @@ internal fn view_of(
   columns = pixels.right - pixels.left + 1
   rows = pixels.bottom - pixels.top + 1
   var counts = List.filled(columns * rows, Count.of(0))
-  survey.each_piece(store, tree, zoom, pixels, (pixel, count) => {
+  survey.each_piece(store, zoom, pixels, (pixel, count) => {
     at = (pixel.y - pixels.top) * columns + (pixel.x - pixels.left)
     counts[at] = counts[at].plus(count)
   })

@@ -14,6 +14,11 @@ pub fn Count.of(number: Int) -> Count {
   Count { value: u64(number) }
 }
 
+// A count is stored as these bits.
+pub fn Count.bits(self) -> u64 { @value }
+
+pub fn Count.from_bits(bits: u64) -> Count { Count { value: bits } }
+
 // Returns none if the count is too large for an Int.
 pub fn Count.number(self) -> Int? { Int.of(@value) }
 

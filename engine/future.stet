@@ -3,99 +3,79 @@
 
 import ../limits { TooMuchWork }
 import ../rule { Rule }
-import ./store { Id, Quadrants, Store, empty, ne, nw, se, sw }
+import ./store { Id, Quadrants, Room, Store, Tree, ne, nw, se, sw }
 import ./tile { Square, tile_level }
-import ./tree { Tree }
+import ./tree
 
 // `work` counts the futures that had to be worked out because they weren't remembered.
 type Job { rule: Rule, max_work: Int, work: Int = 0 }
 
-// Returns the pattern after some generations. The store must only ever be used with this rule.
-pub fn jump(edit store: Store, rule: Rule, tree: Tree, generations: Int, max_work: Int) -> Tree {
+// Returns the store's pattern after some generations. A store must only ever be used with one rule.
+pub fn jump(edit store: Store, rule: Rule, generations: Int, max_work: Int) -> Tree {
   require generations >= 0
+
+  if generations == 0 { return store.pattern }
 
   // A pattern spreads by at most one cell in a generation. If it starts in the middle quarter, it
   // stays in the middle half for as many generations as an eighth of the width.
-  var roomy = tree.padded(edit store).padded(edit store)
-  while roomy.level - 3 < generations.bit_width() { roomy = roomy.padded(edit store) }
+  level = max(store.pattern.level + 2, generations.bit_width() + 3)
+  tree.hold_padded(edit store, level)
 
   var job = Job { rule, max_work }
-  middle = future(edit store, edit job, roomy.level, roomy.quadrants, generations)
-  Tree { level: roomy.level - 1, quadrants: store.quadrants(middle) }.trimmed(store)
+  advance(edit store, edit job, level, 0, generations)
+  tree.trimmed(store, Tree { level: level - 1, quadrants: store.quadrants(store.held[0]) })
 }
 
-// Returns the middle half of the block that has these quadrants, after some generations.
-fn future(
-  edit store: Store,
-  edit job: Job,
-  level: Int,
-  quadrants: Quadrants,
-  generations: Int,
-) -> Id {
-  // allow(may-not-terminate): each call is one level down, and there are fewer than 70 levels.
-  if generations == 0 { return work_out(edit store, edit job, level, quadrants, 0) }
-  held = store.held_count()
-  block = store.join(quadrants)
-  if block == empty { return empty }
+// From `start` on, the stack has the quadrants of some blocks of this level. This replaces each
+// four with the middle half of their block, after some generations.
+fn advance(edit store: Store, edit job: Job, level: Int, start: Size, generations: Int) {
+  count = (store.held.size - start) / 4
+  for n in 0..count {
+    at = start + 4 * n
+    middle = store.recall(store.held_quadrants(at), generations) else {
+      if job.work >= job.max_work { fail TooMuchWork { max_work: job.max_work } }
+      job.work += 1
 
-  is_whole_reach = is_at_least_power(generations, level - 2)
-  if store.recall(block, generations, is_whole_reach) is some(known) {
-    return store.release_after(held, known)
+      // allow(may-not-terminate): each call is one level down, and there are fewer than 70 levels.
+      work_out(edit store, edit job, level, at, generations)
+      store.reserve(Room { futures: 1 })
+      found = store.held.pop() else panic("the future was just worked out")
+      store.remember(store.held_quadrants(at), generations, found)
+      found
+    }
+
+    store.held[start + n] = middle
   }
 
-  if job.work >= job.max_work { fail TooMuchWork { max_work: job.max_work } }
-  job.work += 1
-  middle = work_out(edit store, edit job, level, quadrants, generations)
-  store.remember(block, generations, is_whole_reach, middle)
-  store.release_after(held, middle)
+  store.held.truncate(start + count)
 }
 
-fn work_out(
-  edit store: Store,
-  edit job: Job,
-  level: Int,
-  quadrants: Quadrants,
-  generations: Int,
-) -> Id {
+// Holds the future of the block whose quadrants are at one position of the stack.
+fn work_out(edit store: Store, edit job: Job, level: Int, at: Int, generations: Int) {
   if level == tile_level + 1 {
-    return store.leaf(tile.middle_after(job.rule, square_of(store, quadrants), generations))
+    store.reserve(Room { leaves: 1 })
+    square = square_of(store, store.held_quadrants(at))
+    return store.held.push(store.leaf(tile.middle_after(job.rule, square, generations)))
   }
 
-  if generations == 0 { return store.join(store.middle(quadrants)) }
+  start = store.held.size
+  if generations == 0 {
+    store.held.extend(store.middle(store.held_quadrants(at)))
+    return store.join_held(start, level - 1)
+  }
 
   // The time passes in two stages, each within the reach of a block of the level below. The first
   // takes all of that reach or none, so a jump asks each level for just two spans of time.
-  early = if is_at_least_power(generations, level - 3) { 1 << (level - 3) } else { 0 }
-  halfway = futures<3>(edit store, edit job, level - 1, sixteenths_of(store, quadrants), early)
-  finished = futures<2>(edit store, edit job, level - 1, halfway, generations - early)
-  store.join(finished)
+  early = if (generations - 1).bit_width() > level - 3 { 1 << (level - 3) } else { 0 }
+  store.held.extend(overlapping<3>(sixteenths_of(store, store.held_quadrants(at))))
+  advance(edit store, edit job, level - 1, start, early)
+
+  halfway = overlapping<2>(store.held[start..])
+  store.held.truncate(start)
+  store.held.extend(halfway)
+  advance(edit store, edit job, level - 1, start, generations - early)
+  store.join_held(start, level - 1)
 }
-
-// Returns the future of each two by two part of a grid that's n + 1 blocks wide.
-inline fn futures<n>(
-  edit store: Store,
-  edit job: Job,
-  level: Int,
-  grid: [Id],
-  generations: Int,
-) -> [Id; n * n] {
-  if generations > 0 {
-    for at in 0..n * n {
-      store.prepare_to_join(two_by_two(grid, n + 1, at / n, at % n))
-    }
-  }
-
-  var middles = [empty; n * n]
-  for at in 0..n * n {
-    part = two_by_two(grid, n + 1, at / n, at % n)
-    middles[at] = future(edit store, edit job, level, part, generations)
-  }
-
-  middles
-}
-
-// Says whether n >= 2^power, even if that's too large for an Int.
-fn is_at_least_power(n: Int, power: Int) -> Bool { n.bit_width() > power }
 
 fn square_of(store: Store, quadrants: Quadrants) -> Square {
   Square {
@@ -107,20 +87,26 @@ fn square_of(store: Store, quadrants: Quadrants) -> Square {
 }
 
 // Returns the quadrants' own quadrants, as four rows of four.
-fn sixteenths_of(store: Store, quadrants: Quadrants) -> [Id; 16] {
-  var grid = [empty; 16]
-  for outer, quadrant in quadrants {
-    for inner, part in store.quadrants(quadrant) {
-      row = outer / 2 * 2 + inner / 2
-      column = outer % 2 * 2 + inner % 2
-      grid[4 * row + column] = part
-    }
-  }
-
-  grid
+inline fn sixteenths_of(store: Store, quadrants: Quadrants) -> [Id; 16] {
+  [a, b, e, f] = store.quadrants(quadrants[nw])
+  [c, d, g, h] = store.quadrants(quadrants[ne])
+  [i, j, m, n] = store.quadrants(quadrants[sw])
+  [k, l, o, p] = store.quadrants(quadrants[se])
+  [a, b, c, d, e, f, g, h, i, j, k, l, m, n, o, p]
 }
 
-inline fn two_by_two(grid: [Id], width: Int, row: Int, column: Int) -> Quadrants {
-  at = width * row + column
-  [grid[at], grid[at + 1], grid[at + width], grid[at + width + 1]]
+// Returns the quadrants of each two by two part of a grid that's n + 1 blocks wide.
+inline fn overlapping<n>(grid: [Id]) -> [Id; 4 * n * n] {
+  require grid.size == (n + 1) * (n + 1)
+
+  var parts = [grid[0]; 4 * n * n]
+  for part in 0..n * n {
+    corner = part / n * (n + 1) + part % n
+    parts[4 * part + nw] = grid[corner]
+    parts[4 * part + ne] = grid[corner + 1]
+    parts[4 * part + sw] = grid[corner + n + 1]
+    parts[4 * part + se] = grid[corner + n + 2]
+  }
+
+  parts
 }

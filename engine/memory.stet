@@ -1,21 +1,44 @@
 // Keeps a store within its memory limit. It grows until it reaches the limit, and from then on it
-// makes room by discarding the futures that were used least recently.
+// makes room by discarding. Either way, its words are divided among its tables again.
 
 part of store
 
-// A Block, one and a half Slots, a Tick and a mark.
-const bytes_per_block = 48 + 12 + 1 + 1
+const min_memory_limit = 3968
 
-const min_blocks = 64
+// A number of each kind of entry.
+pub data Room { leaves: Int = 0, branches: Int = 0, futures: Int = 0 }
 
-// Time is measured in added blocks. A tick wraps around, and a very old future may then pass for a
-// new one, which only means that it's kept for longer.
-type Tick = u8
+const bytes_per_leaf = 4 * (leaf_words + table.slots_per_entry)
+const bytes_per_branch = 4 * (branch_words + table.slots_per_entry)
+const bytes_per_future = 4 * (future_words + table.slots_per_entry)
 
-const ticks_to_fill = 16
+const first_capacity = Room { leaves: 12, branches: 32, futures: 30 }
 
-// The blocks that will be kept. If a block is marked, then so are all of its parts.
-type Marks { is_marked: List<Bool>, count: Int, max_count: Int }
+// With no more than this, the entries can be numbered by u32s.
+const max_bytes = bytes_per_branch * ((1 << 32) - 1)
+
+fn Room.plus(self, other: Room) -> Room {
+  Room {
+    leaves: @leaves + other.leaves,
+    branches: @branches + other.branches,
+    futures: @futures + other.futures,
+  }
+}
+
+fn Room.bytes(self) -> Int {
+  @leaves * bytes_per_leaf + @branches * bytes_per_branch + @futures * bytes_per_future
+}
+
+// Divides some bytes among the kinds of entry, mostly as this room is, but leaving none out.
+fn Room.scaled_to(self, bytes: Int) -> Room {
+  (whole, even_share) = (@bytes(), bytes / 32)
+  rest = bytes - 3 * even_share
+  Room {
+    leaves: even_share / bytes_per_leaf + Int(i128(@leaves) * rest / whole),
+    branches: even_share / bytes_per_branch + Int(i128(@branches) * rest / whole),
+    futures: even_share / bytes_per_future + Int(i128(@futures) * rest / whole),
+  }
+}
 
 pub fn Store.raise_memory_limit(edit self, memory_limit: Int) {
   require memory_limit >= @memory_limit
@@ -23,94 +46,64 @@ pub fn Store.raise_memory_limit(edit self, memory_limit: Int) {
   @memory_limit = memory_limit
 }
 
-fn Store.max_blocks(self) -> Int { min(@memory_limit / bytes_per_block, Int(unknown)) }
+// Makes sure that so many more entries can be added.
+pub inline fn Store.reserve(edit self, more: Room) {
+  fits = @leaves.count + more.leaves <= @leaves.capacity
+    and @branches.count + more.branches <= @branches.capacity
+    and @futures.count + more.futures <= @futures.capacity
 
-fn Store.count_addition(edit self) {
-  @added_this_tick += 1
-  if @added_this_tick * ticks_to_fill >= @max_blocks() {
-    @added_this_tick = 0
-    @now +%= 1
-  }
+  if not fits { @make_room(more) }
 }
 
-fn Store.make_room(edit self) {
-  if @blocks.size < @max_blocks() { @grow() } else { @discard() }
+fn Store.used(self) -> Room {
+  Room { leaves: @leaves.count, branches: @branches.count, futures: @futures.count }
 }
 
-// About doubles the store, by steps that end exactly at its limit.
-fn Store.grow(edit self) {
-  var size = @max_blocks()
-  while size / 2 > max(@blocks.size, min_blocks) { size /= 2 }
+fn Store.bytes(self) -> Int { 4 * @words.size }
 
-  // The old table goes first, so that the two are never in memory together.
-  @slots = []
-  @blocks.reserve_exact(size - @blocks.size)
-  @blocks.grow_to(size, :vacant)
-  @last_used.reserve_exact(size - @last_used.size)
-  @last_used.grow_to(size, 0)
-  @slots = List.filled(size + size / 2, unused_slot)
-  @fill_slots()
-}
+fn Store.make_room(edit self, more: Room) {
+  wanted = @used().plus(more)
+  if 2 * wanted.bytes() > @bytes() { @grow_to(2 * wanted.bytes()) }
 
-// Vacates blocks that aren't held. The others keep their ids.
-fn Store.discard(edit self) {
   // With less than an eighth to work in, nearly all of the time would go on discarding.
-  size = @blocks.size
-  var marks = Marks { is_marked: List.filled(size, false), count: 1, max_count: size - size / 8 }
-  marks.is_marked[Int(empty)] = true
-  for id in @held {
-    if not @mark(edit marks, id) { fail OutOfMemory { memory_limit: @memory_limit } }
-  }
+  max_in_use = @bytes() - @bytes() / 8
+  if wanted.bytes() > @bytes() - @bytes() / 4 { @discard(max_in_use - more.bytes()) }
 
-  // Half of what's left goes to remembered futures, and half to new blocks.
-  marks.max_count = (marks.count + size) / 2
-  @mark_recent_futures(edit marks)
-
-  for at, edit block in @blocks {
-    if not marks.is_marked[at] { block = :vacant }
-    if edit block is :branch(branch) {
-      branch.after_whole_reach = marks.if_kept(branch.after_whole_reach)
-      branch.after_less = marks.if_kept(branch.after_less)
-    }
-  }
-
-  @slots.fill(unused_slot)
-  @fill_slots()
-  @next_vacant = 0
+  fits = @used().plus(more).bytes() <= max_in_use
+  needed = if fits { @used().plus(more) } else { @used() }
+  @lay_out(needed.plus(wanted.scaled_to(@bytes() - needed.bytes())))
+  if not fits { fail OutOfMemory { memory_limit: @memory_limit } }
 }
 
-// Marks blocks that have futures, along with those futures, until there's no room for more. The
-// ones that were used most recently come first.
-fn Store.mark_recent_futures(self, edit marks: Marks) {
-  for age in 0..2 * ticks_to_fill {
-    tick = @now -% Tick(age)
-    for at, last_used in @last_used {
-      if last_used != tick { continue }
-      :branch(branch) = @blocks[at] else continue
-      for future in [branch.after_whole_reach, branch.after_less] {
-        if future == unknown { continue }
-        if not (@mark(edit marks, Id(at)) and @mark(edit marks, future)) { return }
-      }
-    }
-  }
+// Grows to at least this size, or to the limit. Each size is half of the next, up to the limit, so
+// that even a move to a new allocation stays within it.
+fn Store.grow_to(edit self, bytes: Int) {
+  var size = min(@memory_limit, max_bytes) / 4
+  while 4 * (size / 2) >= bytes { size /= 2 }
+  @words.reserve_exact(size - @words.size)
+  @words.grow_to(size, 0)
 }
 
-// Marks a block after all of its parts, or returns false if there isn't room for them.
-fn Store.mark(self, edit marks: Marks, id: Id) -> Bool {
-  if marks.is_marked[Int(id)] { return true }
-  if @blocks[Int(id)] is :branch(branch) {
-    for quadrant in branch.quadrants {
-      // allow(may-not-terminate): each call is one level down, and there are fewer than 70 levels.
-      if not @mark(edit marks, quadrant) { return false }
-    }
+fn Store.lay_out(edit self, capacity: Room) {
+  first_branch = leaf_words * capacity.leaves
+  first_future = first_branch + branch_words * capacity.branches
+
+  // In this order, neither table lands on the other before that has moved.
+  futures_go_first = first_branch > @branches.start
+  if futures_go_first {
+    @futures.move_to(edit @words, first_future, capacity.futures)
   }
 
-  if marks.count >= marks.max_count { return false }
-  marks.is_marked[Int(id)] = true
-  marks.count += 1
-  true
+  @branches.move_to(edit @words, first_branch, capacity.branches)
+  @futures.move_to(edit @words, first_future, capacity.futures)
+  @leaves.move_to(edit @words, 0, capacity.leaves)
+
+  leaf_slots = @first_slot()
+  branch_slots = leaf_slots + table.slots_per_entry * capacity.leaves
+  future_slots = branch_slots + table.slots_per_entry * capacity.branches
+  @leaves.index(edit @words, leaf_slots, leaf => leaf[leaf_hash])
+  @branches.index(edit @words, branch_slots, branch => hash_of(quadrants_in(branch)))
+  @futures.index(edit @words, future_slots, hash_of_future)
 }
 
-fn Marks.if_kept(self, future: Id) -> Id {
-  if future != unknown and @is_marked[Int(future)] { future } else { unknown }
-}
+fn Store.first_slot(self) -> Int { @futures.start_of(@futures.capacity) }

@@ -1,22 +1,22 @@
 // Holds square blocks of cells, and never the same one twice, so equal blocks have equal ids. It
 // also remembers the futures that were worked out for them.
 //
-// Adding a block may discard any other that isn't held, or part of one that is. Each id that
-// `leaf`, `join` or `recall` returns is held until the caller releases it.
+// Room for new entries has to be reserved first. That may discard blocks and renumber the rest, so
+// the only ids that outlast a call of `reserve` are those in `pattern` and `held`.
 
-part memory
+part futures, memory, discarding
 
 import ../limits { OutOfMemory }
 import ./count { Count }
-import ./tile { Tile, empty_tile }
+import ./table { Table, hash_of_word }
+import ./tile { Tile, empty_tile, tile_level, tile_width }
 
+// Branches are numbered upward from 0, and leaves downward from it, wrapping around. So an id only
+// ever belongs to one level.
 pub type Id = distinct u32
 
-// The block with no live cells, at every level.
+// The block with no live cells, at every level. It's both the first branch and the first leaf.
 pub const empty = Id(0)
-
-// Stands for a future that isn't remembered. An optional would make each block larger.
-const unknown = Id(0xffff_ffff)
 
 // The four blocks that make up a block of the next level.
 pub type Quadrants = [Id; 4]
@@ -28,56 +28,54 @@ pub const se = 3
 
 pub const empty_quadrants: Quadrants = [empty; 4]
 
-type Block = vacant | leaf(Leaf) | branch(Branch)
-type Leaf { tile: Tile, population: Count }
+// A whole pattern. It's a square that's 2^level cells wide, whose quadrants meet at the origin.
+pub data Tree { level: Int, quadrants: Quadrants }
 
-// A jump may need both of a block's futures many times, so neither is allowed to evict the other.
-type Branch {
-  quadrants: Quadrants,
-  population: Count,
-  after_whole_reach: Id = unknown,
-  after_less: Id = unknown,
-  // The number of generations that `after_less` is for.
-  less: Int = 0,
-}
+pub const empty_tree = Tree { level: tile_level + 1, quadrants: empty_quadrants }
 
-// An entry of the hash table. It has the block's hash so that a search seldom reads a wrong block.
-type Slot { hash: u32, id: Id }
+// A leaf's words are its tile, its hash and its population.
+const leaf_hash = tile_width
+const leaf_population = tile_width + 1
+const leaf_words = tile_width + 2
 
-const unused_slot = Slot { hash: 0, id: empty }
+// A branch's words are its quadrants, and two for its population. It always comes after any branch
+// that's a part of it.
+const branch_population = 4
+const branch_words = 6
 
 pub type Store {
-  blocks: List<Block>,
-  // An open-addressed table of every block but the empty one. A third of it is always unused.
-  slots: List<Slot> = [],
-  // No block before this one is vacant.
-  next_vacant: Size = 0,
+  pub pattern: Tree = empty_tree,
+  // A stack of the blocks that the call under way is working on.
+  pub held: List<Id> = [],
   pub readonly memory_limit: Int,
-  held: List<Id> = [],
-  // For each block, the tick at which a future of it was last remembered or recalled.
-  last_used: List<Tick> = [],
-  now: Tick = 0,
-  added_this_tick: Int = 0,
+  // The entries of the three tables, and then their slots.
+  words: List<u32> = [],
+  leaves: Table<leaf_words> = Table.new(),
+  branches: Table<branch_words> = Table.new(),
+  futures: Table<future_words> = Table.new(),
+  now: Time = 0,
 }
 
 pub fn Store.new(memory_limit: Int) -> Store {
-  nothing = Branch { quadrants: empty_quadrants, population: Count.of(0) }
-  var store = Store { blocks: [:branch(nothing)], memory_limit }
-  if store.max_blocks() < min_blocks { fail OutOfMemory { memory_limit } }
-  store.grow()
+  if memory_limit < min_memory_limit { fail OutOfMemory { memory_limit } }
+  var store = Store { memory_limit }
+  store.grow_to(min_memory_limit)
+  store.lay_out(first_capacity)
   store
 }
 
-pub fn Store.tile(self, id: Id) -> Tile {
-  if id == empty { return empty_tile }
-  :leaf(leaf) = @blocks[Int(id)] else panic("a block of the lowest level is a leaf")
-  leaf.tile
+inline fn leaf_id(entry: Int) -> Id { Id(0 -% u32(entry)) }
+
+inline fn Store.start_of_leaf(self, id: Id) -> Int { @leaves.start_of(0 -% u32(id)) }
+
+pub inline fn Store.tile(self, id: Id) -> Tile { tile_in(@words[@start_of_leaf(id)..]) }
+
+pub inline fn Store.quadrants(self, id: Id) -> Quadrants {
+  quadrants_in(@words[@branches.start_of(Int(id))..])
 }
 
-pub fn Store.quadrants(self, id: Id) -> Quadrants { @branch(id).quadrants }
-
 // Returns the quadrants of the block in the middle of these four, which are above the lowest level.
-pub fn Store.middle(self, quadrants: Quadrants) -> Quadrants {
+pub inline fn Store.middle(self, quadrants: Quadrants) -> Quadrants {
   [
     @quadrants(quadrants[nw])[se],
     @quadrants(quadrants[ne])[sw],
@@ -86,142 +84,112 @@ pub fn Store.middle(self, quadrants: Quadrants) -> Quadrants {
   ]
 }
 
-fn Store.branch(self, id: Id) -> edit Branch {
-  :branch(branch) = edit @blocks[Int(id)] else panic("a block above the lowest level is a branch")
-  branch
-}
-
-pub fn Store.population(self, id: Id) -> Count {
-  match @blocks[Int(id)] {
-    :leaf(leaf) => leaf.population
-    :branch(branch) => branch.population
-    :vacant => panic("a block that's in use isn't vacant")
+pub inline fn Store.population(self, id: Id, level: Int) -> Count {
+  if level == tile_level {
+    Count.of(@words[@start_of_leaf(id) + leaf_population])
+  } else {
+    Count.from_bits(pair_in(@words[@branches.start_of(Int(id)) + branch_population..]))
   }
 }
 
-pub fn Store.total_population(self, quadrants: Quadrants) -> Count {
-  north = @population(quadrants[nw]).plus(@population(quadrants[ne]))
-  south = @population(quadrants[sw]).plus(@population(quadrants[se]))
+// Returns the population of a block of this level, which needn't be in the store.
+pub inline fn Store.total_population(self, quadrants: Quadrants, level: Int) -> Count {
+  north = @population(quadrants[nw], level - 1).plus(@population(quadrants[ne], level - 1))
+  south = @population(quadrants[sw], level - 1).plus(@population(quadrants[se], level - 1))
   north.plus(south)
 }
 
-// Returns the block that has these cells, adding it if it's new.
+// Returns the leaf that has these cells, adding it if it's new.
 pub fn Store.leaf(edit self, tile: Tile) -> Id {
   if tile == empty_tile { return empty }
-  hash = hash_of_tile(tile)
-  id = @find(hash, block => block is :leaf(leaf) and leaf.tile == tile) else {
-    @add(hash, :leaf(Leaf { tile, population: Count.of(tile.sum(row => row.count_ones())) }))
+  (hash, fresh) = (hash_of_tile(tile), @leaves.count)
+  entry = @leaves.find_or_add(edit @words, hash, leaf => tile_in(leaf) == tile)
+  if entry == fresh {
+    edit leaf = @words[@leaves.start_of(entry)..][..leaf_words]
+    for y in 0..tile_width { leaf[y] = tile[y] }
+    leaf[leaf_hash] = hash
+    leaf[leaf_population] = u32(tile.sum(row => row.count_ones()))
   }
 
-  @hold(id)
+  leaf_id(entry)
 }
 
-// Returns the block that has these quadrants, adding it if it's new.
-pub fn Store.join(edit self, quadrants: Quadrants) -> Id {
-  if quadrants == empty_quadrants { return empty }
-  hash = hash_of_quadrants(quadrants)
-  id = @find(hash, block => block is :branch(branch) and branch.quadrants == quadrants) else {
-    @add(hash, :branch(Branch { quadrants, population: @total_population(quadrants) }))
+// Returns the block of this level that has these quadrants, adding it if it's new.
+pub inline fn Store.join(edit self, quadrants: Quadrants, level: Int) -> Id {
+  if is_empty(quadrants) { return empty }
+  fresh = @branches.count
+  entry = @branches.find_or_add(edit @words, hash_of(quadrants), branch => {
+    are_same(quadrants_in(branch), quadrants)
+  })
+
+  if entry == fresh {
+    population = @total_population(quadrants, level)
+    edit branch = @words[@branches.start_of(entry)..][..branch_words]
+    put_quadrants(edit branch, quadrants)
+    put_pair(edit branch[branch_population..], population.bits())
   }
 
-  @hold(id)
+  Id(entry)
 }
 
-// Starts fetching what `join` will read first, which in a large store is seldom in the cache.
-pub fn Store.prepare_to_join(self, quadrants: Quadrants) {
-  @slots.prefetch(home_of(@slots, hash_of_quadrants(quadrants)))
+// Returns four blocks in a row of the stack.
+pub inline fn Store.held_quadrants(self, at: Int) -> Quadrants {
+  four = @held[at..at + 4]
+  [four[nw], four[ne], four[sw], four[se]]
 }
 
-pub fn Store.recall(edit self, id: Id, generations: Int, is_whole_reach: Bool) -> Id? {
-  branch = @branch(id)
-  if not is_whole_reach and branch.less != generations { return none }
-  future = if is_whole_reach { branch.after_whole_reach } else { branch.after_less }
-  if future == unknown { return none }
-  @last_used[Int(id)] = @now
-  @hold(future)
-}
-
-pub fn Store.remember(edit self, id: Id, generations: Int, is_whole_reach: Bool, future: Id) {
-  @last_used[Int(id)] = @now
-  edit branch = @branch(id)
-  if is_whole_reach {
-    branch.after_whole_reach = future
-  } else {
-    branch.after_less = future
-    branch.less = generations
-  }
-}
-
-inline fn Store.find(self, hash: u32, matches: fn(Block) -> Bool) -> Id? {
-  var at = home_of(@slots, hash)
-  while @slots[at].id != empty {
-    slot = @slots[at]
-    if slot.hash == hash and matches(@blocks[Int(slot.id)]) { return slot.id }
-    at = slot_after(@slots, at)
+// Replaces each four blocks on the stack, from `start` on, with the block that they make up.
+pub fn Store.join_held(edit self, start: Size, level: Int) {
+  count = (@held.size - start) / 4
+  @reserve(Room { branches: count })
+  for n in 0..count {
+    @held[start + n] = @join(@held_quadrants(start + 4 * n), level)
   }
 
-  none
+  @held.truncate(start + count)
 }
 
-// Starts a piece of work, in which these blocks stay in use.
-pub fn Store.hold_only(edit self, blocks: [Id]) { @held = blocks }
-
-pub fn Store.held_count(self) -> Size { @held.size }
-
-// Releases all but the first `count` blocks that were held, and holds `survivor` in their place.
-pub fn Store.release_after(edit self, count: Size, survivor: Id) -> Id {
-  @held.truncate(count)
-  @hold(survivor)
+inline fn tile_in(words: [u32]) -> Tile {
+  var tile = empty_tile
+  for y, row in words[..tile_width] { tile[y] = u16(row) }
+  tile
 }
 
-fn Store.hold(edit self, id: Id) -> Id {
-  @held.push(id)
-  id
+inline fn quadrants_in(words: [u32]) -> Quadrants {
+  four = words[..4]
+  [Id(four[nw]), Id(four[ne]), Id(four[sw]), Id(four[se])]
 }
 
-fn Store.add(edit self, hash: u32, block: Block) -> Id {
-  loop {
-    if @next_vacant == @blocks.size { @make_room() }
-    if @blocks[@next_vacant] is :vacant { break }
-    @next_vacant += 1
-  }
-
-  id = Id(@next_vacant)
-  @blocks[@next_vacant] = block
-  insert(edit @slots, Slot { hash, id })
-  @count_addition()
-  id
+inline fn put_quadrants(edit words: [u32], quadrants: Quadrants) {
+  edit four = words[..4]
+  for which in 0..4 { four[which] = u32(quadrants[which]) }
 }
 
-fn Store.fill_slots(edit self) {
-  for at in 1..@blocks.size {
-    hash = match @blocks[at] {
-      :leaf(leaf) => hash_of_tile(leaf.tile)
-      :branch(branch) => hash_of_quadrants(branch.quadrants)
-      :vacant => continue
-    }
-
-    insert(edit @slots, Slot { hash, id: Id(at) })
-  }
+inline fn pair_in(words: [u32]) -> u64 {
+  two = words[..2]
+  u64(two[0]) | (u64(two[1]) << 32)
 }
 
-fn insert(edit slots: [Slot], slot: Slot) {
-  var at = home_of(slots, slot.hash)
-  while slots[at].id != empty { at = slot_after(slots, at) }
-  slots[at] = slot
+inline fn put_pair(edit words: [u32], number: u64) {
+  edit two = words[..2]
+  (two[0], two[1]) = (u32.wrap(number), u32(number >> 32))
 }
 
-// Scales a hash to the table, whose size needn't be a power of two.
-fn home_of(slots: [Slot], hash: u32) -> Int { Int((u64(hash) << 32).mul_high(u64(slots.size))) }
+inline fn north_of(quadrants: Quadrants) -> u64 { u64(quadrants[nw]) | (u64(quadrants[ne]) << 32) }
 
-fn slot_after(slots: [Slot], at: Int) -> Int {
-  if at + 1 < slots.size { at + 1 } else { 0 }
+inline fn south_of(quadrants: Quadrants) -> u64 { u64(quadrants[sw]) | (u64(quadrants[se]) << 32) }
+
+// These two take one branch, where `==` would take four.
+inline fn is_empty(quadrants: Quadrants) -> Bool { north_of(quadrants) | south_of(quadrants) == 0 }
+
+inline fn are_same(a: Quadrants, b: Quadrants) -> Bool {
+  (north_of(a) ^ north_of(b)) | (south_of(a) ^ south_of(b)) == 0
 }
 
-fn hash_of_quadrants(quadrants: Quadrants) -> u32 {
-  north = u64(quadrants[nw]) | (u64(quadrants[ne]) << 32)
-  south = u64(quadrants[sw]) | (u64(quadrants[se]) << 32)
-  u32(mix(mix(north) ^ south) >> 32)
+inline fn hash_of(quadrants: Quadrants, generations: u64 = 0) -> u32 {
+  north = north_of(quadrants) *% 0xa076_1d64_78bd_642f
+  south = (south_of(quadrants) *% 0xe703_7ed1_a0b4_28db).rotate_left(29)
+  hash_of_word(north +% south +% generations)
 }
 
 fn hash_of_tile(tile: Tile) -> u32 {
@@ -229,14 +197,8 @@ fn hash_of_tile(tile: Tile) -> u32 {
   for y in 0..16 by 4 {
     upper = u64(tile[y]) | (u64(tile[y + 1]) << 16)
     lower = u64(tile[y + 2]) | (u64(tile[y + 3]) << 16)
-    hash = mix(hash ^ upper ^ (lower << 32))
+    hash = ((hash ^ upper ^ (lower << 32)) *% 0xa076_1d64_78bd_642f).rotate_left(29)
   }
 
-  u32(hash >> 32)
-}
-
-// Spreads each bit over the whole word. The factor is 2^64 over the golden ratio.
-fn mix(word: u64) -> u64 {
-  factor = u64(0x9e37_79b9_7f4a_7c15)
-  (word *% factor) ^ word.mul_high(factor)
+  hash_of_word(hash)
 }

@@ -4,7 +4,7 @@ import ../geometry { Area, Cell, Zoom }
 import ./count { Count }
 import ./store { Id, Quadrants, Store, empty, empty_quadrants, ne, nw, se, sw }
 import ./tile { Tile, tile_level, tile_width }
-import ./tree { Place, Tree }
+import ./tree { Place }
 
 // Each side of a block, and the two quadrants that lie along it.
 pub table Side | first: Int | second: Int {
@@ -15,7 +15,8 @@ pub table Side | first: Int | second: Int {
 }
 
 // Returns the coordinate of the live cell that's furthest toward one side, if any is alive.
-pub fn edge(store: Store, tree: Tree, side: Side) -> i128? {
+pub fn edge(store: Store, side: Side) -> i128? {
+  tree = store.pattern
   if tree.quadrants == empty_quadrants { return none }
 
   // The strip has the blocks that are nearest to the side, and is halved at each level. It has each
@@ -36,7 +37,7 @@ pub fn edge(store: Store, tree: Tree, side: Side) -> i128? {
     }
   }
 
-  place = tree.place()
+  place = Place.centered(tree.level)
   match side {
     :left => place.left + gap
     :top => place.top + gap
@@ -82,15 +83,17 @@ fn gap_in(tile: Tile, side: Side) -> Int {
 
 // Cuts the live cells of an area of pixels into pieces that each lie in one pixel, and calls
 // `visit` with each piece's pixel and population. At zoom 0, a piece is a cell.
-pub fn each_piece<E>(
-  store: Store,
-  tree: Tree,
-  zoom: Zoom,
-  pixels: Area,
-  visit: fn(Cell, Count) fails E,
-) fails E {
-  for which, block in tree.quadrants {
-    each_piece_of(store, block, tree.place().quadrant(which), zoom, pixels, visit)
+pub fn each_piece<E>(store: Store, zoom: Zoom, pixels: Area, visit: fn(Cell, Count) fails E)
+    fails E {
+  for which, block in store.pattern.quadrants {
+    each_piece_of(
+      store,
+      block,
+      Place.centered(store.pattern.level).quadrant(which),
+      zoom,
+      pixels,
+      visit,
+    )
   }
 }
 
@@ -103,7 +106,10 @@ fn each_piece_of<E>(
   visit: fn(Cell, Count) fails E,
 ) fails E {
   if block == empty or not overlaps(place, zoom, pixels) { return }
-  if place.level <= zoom { return visit(pixel_of(place, zoom), store.population(block)) }
+  if place.level <= zoom {
+    return visit(pixel_of(place, zoom), store.population(block, place.level))
+  }
+
   if place.level > tile_level {
     for which, quadrant in store.quadrants(block) {
       // allow(may-not-terminate): each call is one level down, and there are fewer than 70 levels.

@@ -1,13 +1,8 @@
 // A whole pattern, as a square of blocks around the origin with empty space outside it.
 
 import ../geometry { Cell }
-import ./store { Id, Quadrants, Store, empty, empty_quadrants, ne, nw, se, sw }
+import ./store { Room, Store, Tree, empty, empty_tree, ne, nw, se, sw }
 import ./tile { tile_level, tile_width }
-
-// The square is 2^level cells wide, and its four quadrants meet at the origin.
-pub data Tree { level: Int, quadrants: Quadrants }
-
-pub const empty_tree = Tree { level: tile_level + 1, quadrants: empty_quadrants }
 
 // Where a block is on the plane. Cells start at Ints, and move at most one step in each of an Int's
 // worth of generations, so no pattern can reach the end of an i128.
@@ -24,37 +19,40 @@ fn Place.has(self, cell: Cell) -> Bool {
   0 <= cell.x - @left < @width() and 0 <= cell.y - @top < @width()
 }
 
-pub fn Tree.place(self) -> Place {
-  start = -(i128(1) << (@level - 1))
-  Place { level: @level, left: start, top: start }
+// Returns the square of this level that has the origin in its middle.
+pub fn Place.centered(level: Int) -> Place {
+  start = -(i128(1) << (level - 1))
+  Place { level, left: start, top: start }
 }
 
-// Returns the same pattern in a square that's twice as wide.
-pub fn Tree.padded(self, edit store: Store) -> Tree {
-  quadrants = [
-    store.join([empty, empty, empty, @quadrants[nw]]),
-    store.join([empty, empty, @quadrants[ne], empty]),
-    store.join([empty, @quadrants[sw], empty, empty]),
-    store.join([@quadrants[se], empty, empty, empty]),
-  ]
-
-  Tree { level: @level + 1, quadrants }
+// Starts a piece of work, by holding just the quadrants of the pattern in a square of this level.
+pub fn hold_padded(edit store: Store, level: Int) {
+  store.held.clear()
+  store.held.extend(store.pattern.quadrants)
+  for inner in store.pattern.level..level {
+    store.reserve(Room { branches: 4 })
+    for which in 0..4 {
+      // The part that touches the origin is in the opposite corner of its quadrant.
+      var quadrants = [empty; 4]
+      quadrants[se - which] = store.held[which]
+      store.held[which] = store.join(quadrants, inner)
+    }
+  }
 }
 
 // Returns the same pattern in the smallest square that holds it.
-pub fn Tree.trimmed(self, store: Store) -> Tree {
-  var tree = self
-  while tree.level > empty_tree.level and tree.has_empty_border(store) {
+pub fn trimmed(store: Store, roomy: Tree) -> Tree {
+  var tree = roomy
+  while tree.level > empty_tree.level and has_empty_border(store, tree) {
     tree = Tree { level: tree.level - 1, quadrants: store.middle(tree.quadrants) }
   }
 
   tree
 }
 
-fn Tree.has_empty_border(self, store: Store) -> Bool {
-  for outer, quadrant in @quadrants {
+fn has_empty_border(store: Store, tree: Tree) -> Bool {
+  for outer, quadrant in tree.quadrants {
     for inner, part in store.quadrants(quadrant) {
-      // The part that touches the origin is in the opposite corner of its quadrant.
       if part != empty and inner != se - outer { return false }
     }
   }
@@ -62,57 +60,56 @@ fn Tree.has_empty_border(self, store: Store) -> Bool {
   true
 }
 
-// Returns this pattern with `cells` alive as well.
-pub fn Tree.with_cells(self, edit store: Store, cells: [Cell]) -> Tree {
-  var tree = self
+// Returns the store's pattern with `cells` alive as well.
+pub fn with_cells(edit store: Store, cells: [Cell]) -> Tree {
+  var level = store.pattern.level
   for cell in cells {
-    while not tree.place().has(cell) { tree = tree.padded(edit store) }
+    while not Place.centered(level).has(cell) { level += 1 }
   }
 
+  hold_padded(edit store, level)
   var shuffled = copy cells
-  tree.quadrants = paint_quadrants(edit store, tree.quadrants, tree.place(), edit shuffled)
-  tree
+  paint_quadrants(edit store, Place.centered(level), edit shuffled)
+  Tree { level, quadrants: store.held_quadrants(0) }
 }
 
-// All of the cells are inside `place`. They're left in another order.
-fn paint_quadrants(
-  edit store: Store,
-  quadrants: Quadrants,
-  place: Place,
-  edit cells: [Cell],
-) -> Quadrants {
+// Paints the last four blocks that are held. All of the cells are inside `place`, and they're left
+// in another order.
+fn paint_quadrants(edit store: Store, place: Place, edit cells: [Cell]) {
   center = place.quadrant(se)
   south = move_to_front(edit cells, cell => cell.y < center.top)
   northeast = move_to_front(edit cells[..south], cell => cell.x < center.left)
   southeast = south + move_to_front(edit cells[south..], cell => cell.x < center.left)
   starts = [0, northeast, south, southeast, cells.size]
 
-  var painted = quadrants
-  for which, edit block in painted {
+  first = store.held.size - 4
+  for which in 0..4 {
     (start, end) = (starts[which], starts[which + 1])
 
     // allow(may-not-terminate): each call is one level down, and there are fewer than 70 levels.
-    block = paint(edit store, block, place.quadrant(which), edit cells[start..end])
+    paint(edit store, first + which, place.quadrant(which), edit cells[start..end])
   }
-
-  painted
 }
 
-fn paint(edit store: Store, block: Id, place: Place, edit cells: [Cell]) -> Id {
-  if cells.is_empty() { return block }
+// Replaces the block at one position of the stack.
+fn paint(edit store: Store, at: Int, place: Place, edit cells: [Cell]) {
+  if cells.is_empty() { return }
   if place.level > tile_level {
-    held = store.held_count()
-    quadrants = paint_quadrants(edit store, store.quadrants(block), place, edit cells)
-    painted = store.join(quadrants)
-    return store.release_after(held, painted)
+    top = store.held.size
+    store.held.extend(store.quadrants(store.held[at]))
+    paint_quadrants(edit store, place, edit cells)
+    store.join_held(top, place.level)
+    store.held[at] = store.held[top]
+    return store.held.truncate(top)
   }
 
-  var rows = store.tile(block)
+  var rows = copy store.tile(store.held[at])
   for cell in cells {
     rows[cell.y.floor_mod(tile_width)] |= u16(1) << cell.x.floor_mod(tile_width)
   }
 
-  store.leaf(rows)
+  store.reserve(Room { leaves: 1 })
+  store.held[at] = store.leaf(rows)
 }
 
 // Returns how many cells passed the test.
