@@ -18,7 +18,7 @@ inline fn Notes.of_block(self, id: u32) -> Int { @first_block + Int(id +% @last_
 
 inline fn Notes.of_leaf(self, entry: Int) -> Int { @of_block(u32(leaf_id(entry))) }
 
-// Keeps the blocks that are in use. The most recently used futures, with their blocks, get a third
+// Keeps what's in use. The most recently used futures, with their blocks, get a third
 // of what that leaves of `max_kept` bytes.
 fn Store.discard(edit self, max_kept: Int) {
   first_block = @first_slot() + @futures.count
@@ -48,10 +48,14 @@ fn Store.note_ages(edit self, notes: Notes) -> [Int; unreachable + 1] {
   for id in @pattern.quadrants { words[notes.of_block(u32(id))] = in_use }
   for id in @held { words[notes.of_block(u32(id))] = in_use }
 
+  words[notes.first_future..notes.first_block].fill(unreachable)
+  for waiter in @waiters { words[notes.first_future + waiter.future] = in_use }
+
   step_bits = (@futures.count / 32).bit_width()
   for entry in 1..@futures.count {
     start = @futures.start_of(entry)
-    age = min((@now -% words[start + future_last_used]) >> step_bits, oldest - 1) + 1
+    steps = (@now -% words[start + future_last_used]) >> step_bits
+    age = min(words[notes.first_future + entry], min(steps, oldest - 1) + 1)
     words[notes.first_future + entry] = age
     bytes[age] += bytes_per_future
     for id in quadrants_in(words[start..]) { need(edit words, notes, u32(id), age) }
@@ -76,8 +80,8 @@ inline fn need(edit words: [u32], notes: Notes, id: u32, age: Age) {
   words[at] = min(words[at], age)
 }
 
-// Drops what's older than `last_kept`, and moves the rest together, in the same order. As a block
-// moves, its note changes from its age to its new id.
+// Drops what's older than `last_kept`, and moves the rest together, in the same order. As an entry
+// moves, its note changes from its age to its new number.
 fn Store.compact(edit self, notes: Notes, last_kept: Age) {
   edit words = @words[..]
   words[notes.of_block(u32(empty))] = u32(empty)
@@ -105,6 +109,7 @@ fn Store.compact(edit self, notes: Notes, last_kept: Age) {
   @branches.count = replace(edit kept, 1)
   for entry in 1..@futures.count {
     if words[notes.first_future + entry] > last_kept { continue }
+    words[notes.first_future + entry] = u32(kept)
     @futures.copy_entry(edit words, entry, kept)
     for field in [nw, ne, sw, se, future_middle] {
       renumber(edit words, notes, @futures.start_of(kept) + field)
@@ -114,6 +119,7 @@ fn Store.compact(edit self, notes: Notes, last_kept: Age) {
   }
 
   @futures.count = kept
+  for edit waiter in @waiters { waiter.future = words[notes.first_future + waiter.future] }
   for edit id in @pattern.quadrants { id = Id(words[notes.of_block(u32(id))]) }
   for edit id in @held { id = Id(words[notes.of_block(u32(id))]) }
 }

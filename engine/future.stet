@@ -1,14 +1,17 @@
 // The Hashlife method. A block's cells decide its middle half for as many generations as a quarter
 // of its width, which is its reach. That future is put together from the futures of smaller blocks.
+//
+// It goes breadth first, through a batch of blocks of one level at a time. So the parts that they
+// share are worked out once however little is remembered, and each loop has a lot to do.
 
-import ../limits { TooMuchWork }
+import ../limits { OutOfMemory, TooMuchWork }
 import ../rule { Rule }
-import ./store { Id, Quadrants, Room, Store, Tree, ne, nw, se, sw }
+import ./store { Batch, Id, Quadrants, Room, Store, Tree, empty, ne, nw, se, sw }
 import ./tile { Square, tile_level }
 import ./tree
 
 // `work` counts the futures that had to be worked out because they weren't remembered.
-type Job { rule: Rule, max_work: Int, work: Int = 0 }
+type Job { rule: Rule, max_work: Int, work: Int = 0, is_batched: Bool = true }
 
 // Returns the store's pattern after some generations. A store must only ever be used with one rule.
 pub fn jump(edit store: Store, rule: Rule, generations: Int, max_work: Int) -> Tree {
@@ -19,60 +22,91 @@ pub fn jump(edit store: Store, rule: Rule, generations: Int, max_work: Int) -> T
   // A pattern spreads by at most one cell in a generation. If it starts in the middle quarter, it
   // stays in the middle half for as many generations as an eighth of the width.
   level = max(store.pattern.level + 2, generations.bit_width() + 3)
-  tree.hold_padded(edit store, level)
-
   var job = Job { rule, max_work }
-  advance(edit store, edit job, level, 0, generations)
+  advance_pattern(edit store, edit job, level, generations) catch OutOfMemory(_) {
+    // Less is in use at any moment if the blocks are taken one at a time.
+    job.is_batched = false
+    advance_pattern(edit store, edit job, level, generations)
+  }
+
   tree.trimmed(store, Tree { level: level - 1, quadrants: store.quadrants(store.held[0]) })
+}
+
+fn advance_pattern(edit store: Store, edit job: Job, level: Int, generations: Int) {
+  tree.hold_padded(edit store, level)
+  advance(edit store, edit job, level, 0, generations)
 }
 
 // From `start` on, the stack has the quadrants of some blocks of this level. This replaces each
 // four with the middle half of their block, after some generations.
 fn advance(edit store: Store, edit job: Job, level: Int, start: Size, generations: Int) {
   count = (store.held.size - start) / 4
-  for n in 0..count {
-    at = start + 4 * n
-    middle = store.recall(store.held_quadrants(at), generations) else {
-      if job.work >= job.max_work { fail TooMuchWork { max_work: job.max_work } }
-      job.work += 1
-
-      // allow(may-not-terminate): each call is one level down, and there are fewer than 70 levels.
-      work_out(edit store, edit job, level, at, generations)
-      store.reserve(Room { futures: 1 })
-      found = store.held.pop() else panic("the future was just worked out")
-      store.remember(store.held_quadrants(at), generations, found)
-      found
+  if generations == 0 and level > tile_level + 1 {
+    for at in start..store.held.size by 4 {
+      middle = store.middle(store.held_quadrants(at))
+      store.held[at..at + 4].copy_from(middle)
     }
 
-    store.held[start + n] = middle
+    return store.join_held(start, level - 1)
+  }
+
+  var done: Size = 0
+  while done < count {
+    size = min(count - done, job.batch_limit(store))
+    batch = store.recall(start + 4 * done, start + done, size, generations)
+    done += size
+    if batch.size == 0 { continue }
+
+    // Work is counted once it's finished, so a jump that's given up has always made progress.
+    job.check_room_for(batch)
+
+    // allow(may-not-terminate): each call is one level down, and there are fewer than 70 levels.
+    work_out(edit store, edit job, level, batch, generations)
+    store.finish(batch)
+    job.check_room_for(batch)
+    job.work += batch.size
   }
 
   store.held.truncate(start + count)
 }
 
-// Holds the future of the block whose quadrants are at one position of the stack.
-fn work_out(edit store: Store, edit job: Job, level: Int, at: Int, generations: Int) {
-  if level == tile_level + 1 {
-    store.reserve(Room { leaves: 1 })
-    square = square_of(store, store.held_quadrants(at))
-    return store.held.push(store.leaf(tile.middle_after(job.rule, square, generations)))
-  }
+inline fn Job.batch_limit(self, store: Store) -> Size {
+  if @is_batched and @work < @max_work { min(store.batch_limit(), @max_work - @work) } else { 1 }
+}
 
-  start = store.held.size
-  if generations == 0 {
-    store.held.extend(store.middle(store.held_quadrants(at)))
-    return store.join_held(start, level - 1)
+inline fn Job.check_room_for(self, batch: Batch) {
+  if @work + batch.size > @max_work { fail TooMuchWork { max_work: @max_work } }
+}
+
+// Holds the middle of each future in a batch.
+fn work_out(edit store: Store, edit job: Job, level: Int, batch: Batch, generations: Int) {
+  if level == tile_level + 1 {
+    store.reserve(Room { leaves: batch.size })
+    for n in 0..batch.size {
+      square = square_of(store, store.block_in(batch, n))
+      store.held.push(store.leaf(tile.middle_after(job.rule, square, generations)))
+    }
+
+    return
   }
 
   // The time passes in two stages, each within the reach of a block of the level below. The first
   // takes all of that reach or none, so a jump asks each level for just two spans of time.
   early = if (generations - 1).bit_width() > level - 3 { 1 << (level - 3) } else { 0 }
-  store.held.extend(overlapping<3>(sixteenths_of(store, store.held_quadrants(at))))
+  start = store.held.size
+  for n in 0..batch.size {
+    store.held.extend(overlapping<3>(sixteenths_of(store, store.block_in(batch, n))))
+  }
+
   advance(edit store, edit job, level - 1, start, early)
 
-  halfway = overlapping<2>(store.held[start..])
-  store.held.truncate(start)
-  store.held.extend(halfway)
+  // Nine middles become the sixteen quadrants of four blocks, so the last ones have to move first.
+  store.held.grow_to(start + 16 * batch.size, empty)
+  for n in reverse 0..batch.size {
+    halfway = overlapping<2>(store.held[start + 9 * n..][..9])
+    store.held[start + 16 * n..][..16].copy_from(halfway)
+  }
+
   advance(edit store, edit job, level - 1, start, generations - early)
   store.join_held(start, level - 1)
 }

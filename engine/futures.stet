@@ -14,25 +14,86 @@ const future_middle = 6
 const future_last_used = 7
 const future_words = 8
 
-pub fn Store.recall(edit self, quadrants: Quadrants, generations: Int) -> Id? {
-  if is_empty(quadrants) { return empty }
-  entry = try @futures.find(@words, hash_of(quadrants, u64(generations)), future => {
-    is_for(future, quadrants, u64(generations))
-  })
+// No jump is this long, so a future that has it is never found.
+const abandoned = u64.max_value()
 
-  edit future = @words[@futures.start_of(entry)..][..future_words]
-  future[future_last_used] = @now
-  Id(future[future_middle])
+// A position of the stack that will get a future's middle, once that's been worked out.
+type Waiter { at: u32, future: u32 }
+
+// Some futures that are in the table but haven't been worked out. They're all different, and they
+// stay in a row even if the table is compacted. Batches are finished in reverse order.
+pub type Batch { pub readonly size: Size, first_waiter: Size }
+
+// Looks up the futures of `count` blocks, whose quadrants are on the stack from `from` on. Their
+// middles go on the stack from `to` on, at once if they're remembered, and otherwise when the batch
+// that's returned is finished.
+pub fn Store.recall(edit self, from: Size, to: Size, count: Size, generations: Int) -> Batch {
+  require to <= from, generations >= 0
+
+  @reserve(Room { futures: count })
+  (first, first_waiter) = (@futures.count, @waiters.size)
+  for n in 0..count {
+    quadrants = @held_quadrants(from + 4 * n)
+    @held[to + n] = empty
+    if is_empty(quadrants) { continue }
+
+    fresh = @futures.count
+    entry = @futures.find_or_add(edit @words, hash_of(quadrants, u64(generations)), future => {
+      is_for(future, quadrants, u64(generations))
+    })
+
+    edit future = @words[@futures.start_of(entry)..][..future_words]
+    if entry < first {
+      future[future_last_used] = @now
+      @held[to + n] = Id(future[future_middle])
+      continue
+    }
+
+    @waiters.push(Waiter { at: u32(to + n), future: u32(entry) })
+    if entry == fresh {
+      put_quadrants(edit future, quadrants)
+      put_pair(edit future[future_generations..], u64(generations))
+      future[future_middle] = u32(empty)
+      future[future_last_used] = @now
+    }
+  }
+
+  Batch { size: @futures.count - first, first_waiter }
 }
 
-pub fn Store.remember(edit self, quadrants: Quadrants, generations: Int, middle: Id) {
-  @now +%= 1
-  entry = @futures.find_or_add(edit @words, hash_of(quadrants, u64(generations)), _ => false)
-  edit future = @words[@futures.start_of(entry)..][..future_words]
-  put_quadrants(edit future, quadrants)
-  put_pair(edit future[future_generations..], u64(generations))
-  future[future_middle] = u32(middle)
-  future[future_last_used] = @now
+// Returns the quadrants of one of the blocks whose futures are in a batch.
+pub inline fn Store.block_in(self, batch: Batch, n: Int) -> Quadrants {
+  quadrants_in(@words[@futures.start_of(@first_of(batch) + n)..])
+}
+
+inline fn Store.first_of(self, batch: Batch) -> Int { @waiters[batch.first_waiter].future }
+
+// Takes the middles of a batch's futures off the top of the stack, and remembers them.
+pub fn Store.finish(edit self, batch: Batch) {
+  (first, start) = (@first_of(batch), @held.size - batch.size)
+  @now +%= u32(batch.size)
+  for n, middle in @held[start..] {
+    edit future = @words[@futures.start_of(first + n)..][..future_words]
+    future[future_middle] = u32(middle)
+    future[future_last_used] = @now
+  }
+
+  for waiter in @waiters[batch.first_waiter..] {
+    @held[waiter.at] = @held[start + waiter.future - first]
+  }
+
+  @waiters.truncate(batch.first_waiter)
+  @held.truncate(start)
+}
+
+// Lets go of all that the last call held, and of any batches that it left unfinished.
+pub fn Store.release_all(edit self) {
+  for waiter in @waiters {
+    put_pair(edit @words[@futures.start_of(waiter.future) + future_generations..], abandoned)
+  }
+
+  @waiters.clear()
+  @held.clear()
 }
 
 inline fn is_for(future: [u32], quadrants: Quadrants, generations: u64) -> Bool {

@@ -12,7 +12,7 @@ const bytes_per_leaf = 4 * (leaf_words + table.slots_per_entry)
 const bytes_per_branch = 4 * (branch_words + table.slots_per_entry)
 const bytes_per_future = 4 * (future_words + table.slots_per_entry)
 
-const first_capacity = Room { leaves: 12, branches: 32, futures: 30 }
+const first_capacity = Room { leaves: 12, branches: 28, futures: 27 }
 
 // With no more than this, the entries can be numbered by u32s.
 const max_bytes = bytes_per_branch * ((1 << 32) - 1)
@@ -38,6 +38,23 @@ fn Room.scaled_to(self, bytes: Int) -> Room {
     branches: even_share / bytes_per_branch + Int(i128(@branches) * rest / whole),
     futures: even_share / bytes_per_future + Int(i128(@futures) * rest / whole),
   }
+}
+
+// Larger batches are no faster.
+const max_batch = 4096
+
+// A future that's being worked out has a Waiter, and puts the quadrants of nine blocks on the
+// stack.
+const stack_bytes_per_future = 8 + 9 * 16
+
+// The part of the limit that's set aside for the stacks. Batches of one go on even if that's used
+// up, and then take some kilobytes at most.
+fn Store.bytes_for_stacks(self) -> Int { min(@memory_limit / 16, 8 << 20) }
+
+// Returns how many futures may be looked up together, leaving some of the stacks for lower levels.
+pub inline fn Store.batch_limit(self) -> Size {
+  unused = @bytes_for_stacks() - 4 * @held.size - 8 * @waiters.size
+  (unused / 2 / stack_bytes_per_future).clamp(1, max_batch)
 }
 
 pub fn Store.raise_memory_limit(edit self, memory_limit: Int) {
@@ -78,7 +95,7 @@ fn Store.make_room(edit self, more: Room) {
 // Grows to at least this size, or to the limit. Each size is half of the next, up to the limit, so
 // that even a move to a new allocation stays within it.
 fn Store.grow_to(edit self, bytes: Int) {
-  var size = min(@memory_limit, max_bytes) / 4
+  var size = min(@memory_limit - @bytes_for_stacks(), max_bytes) / 4
   while 4 * (size / 2) >= bytes { size /= 2 }
   @words.reserve_exact(size - @words.size)
   @words.grow_to(size, 0)

@@ -53,13 +53,14 @@ pub type Store {
   leaves: Table<leaf_words> = Table.new(),
   branches: Table<branch_words> = Table.new(),
   futures: Table<future_words> = Table.new(),
+  waiters: List<Waiter> = [],
   now: Time = 0,
 }
 
 pub fn Store.new(memory_limit: Int) -> Store {
   if memory_limit < min_memory_limit { fail OutOfMemory { memory_limit } }
   var store = Store { memory_limit }
-  store.grow_to(min_memory_limit)
+  store.grow_to(first_capacity.bytes())
   store.lay_out(first_capacity)
   store
 }

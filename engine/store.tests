@@ -17,15 +17,28 @@ fn Store.hold_four_of(edit self, number: Int) {
   @join_held(start, tile_level + 1)
 }
 
+// Looks up a future of the first block that's held, for a new position at the top of the stack.
+fn Store.recall_first(edit self, generations: Int) -> Batch {
+  top = @held.size
+  @held.extend(@quadrants(@held[0]))
+  batch = @recall(top, top, 1, generations)
+  @held.truncate(top + 1)
+  batch
+}
+
 // Makes up a future for the first block that's held, and keeps nothing else of it.
 fn Store.invent_future(edit self, generations: Int, number: Int) {
-  @reserve(Room { leaves: 1, futures: 1 })
-  @remember(@quadrants(@held[0]), generations, @leaf(numbered_tile(number)))
+  batch = @recall_first(generations)
+  leaf = @numbered_leaf(number)
+  @held.push(leaf)
+  @finish(batch)
+  @held.truncate(1)
 }
 
 fn Store.recalled_tile(edit self, generations: Int) -> Tile? {
-  id = try @recall(@quadrants(@held[0]), generations)
-  @tile(id)
+  batch = @recall_first(generations)
+  id = @held.pop() else panic("the future has a position")
+  if batch.size == 0 { @tile(id) } else { none }
 }
 
 test "blocks with no live cells are all the same block" {
@@ -73,13 +86,13 @@ test "a store stays within its limit, and keeps what's held, whichever entries f
     }
 
     store.held.truncate(1)
-    expect 4 * store.words.size <= memory_limit
+    expect 4 * store.words.size + store.bytes_for_stacks() <= memory_limit
   }
 
   store.hold_four_of(0)
   expect store.held[0] == store.held[1]
   expect store.tile(store.quadrants(store.held[0])[se]) == numbered_tile(0)
-  expect memory_limit - 100 <= 4 * store.words.size
+  expect memory_limit - 100 <= 4 * store.words.size + store.bytes_for_stacks()
 }
 
 test "a future that keeps being recalled is kept, and one that isn't is discarded" {
@@ -93,4 +106,31 @@ test "a future that keeps being recalled is kept, and one that isn't is discarde
   }
 
   expect store.recalled_tile(idle) is none
+}
+
+test "a batch has each block once, and outlasts any amount of discarding" {
+  var store = Store.new(10_000)
+  store.hold_four_of(0)
+  for n in 1..20 { store.invent_future(n, n) }
+  store.reserve(Room { leaves: 2 })
+  (a, b) = (store.numbered_leaf(1), store.numbered_leaf(2))
+  for id in [a, empty, b, a] { store.held.extend([id; 4]) }
+  batch = store.recall(1, 1, 4, 8)
+  store.held.truncate(5)
+  for n in 3..1000 { _ = store.numbered_leaf(n) }
+
+  expect batch.size == 2
+  for n in 0..2 { store.held.push(store.block_in(batch, n)[se]) }
+  store.finish(batch)
+  expect store.held[1..].map(id => store.tile(id))
+    == [numbered_tile(1), empty_tile, numbered_tile(2), numbered_tile(1)]
+}
+
+test "a future that was never finished isn't recalled" {
+  var store = Store.new(10_000)
+  store.hold_four_of(0)
+  _ = store.recall_first(8)
+  store.release_all()
+  store.hold_four_of(0)
+  expect store.recalled_tile(8) is none
 }

@@ -46,17 +46,6 @@ pub inline fn Table.find_or_add(
   @count - 1
 }
 
-pub inline fn Table.find(self, words: [u32], hash: u32, matches: fn([u32]) -> Bool) -> Int? {
-  var at = @home_of(hash)
-  while words[at] != unused {
-    entry = words[at] ^ @tag_of(hash)
-    if entry <= @mask and matches(words[@start_of(entry)..][..width]) { return entry }
-    at = @slot_after(at)
-  }
-
-  none
-}
-
 pub inline fn Table.copy_entry(self, edit words: [u32], from: Int, to: Int) {
   if from != to { words.copy_items(@start_of(from), @start_of(to), width) }
 }

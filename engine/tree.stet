@@ -27,7 +27,7 @@ pub fn Place.centered(level: Int) -> Place {
 
 // Starts a piece of work, by holding just the quadrants of the pattern in a square of this level.
 pub fn hold_padded(edit store: Store, level: Int) {
-  store.held.clear()
+  store.release_all()
   store.held.extend(store.pattern.quadrants)
   for inner in store.pattern.level..level {
     store.reserve(Room { branches: 4 })
