@@ -39,6 +39,9 @@ pub fn Rule.new(birth: [Int], survival: [Int]) -> Rule fails RuleError {
 // Conway's Game of Life, which is B3/S23.
 pub fn Rule.life() -> Rule { Rule { birth: 1 << 3, survival: (1 << 2) | (1 << 3) } }
 
+// B36/S23.
+internal fn Rule.high_life() -> Rule { Rule { ..Rule.life(), birth: (1 << 3) | (1 << 6) } }
+
 // Reads a rule such as "B36/S23", in either case. The slash may be left out.
 pub fn Rule.parse(text: Str) -> Rule fails RuleError {
   lower = text.trim().lower_ascii()

@@ -6,8 +6,8 @@
 
 import ../limits { OutOfMemory, TooMuchWork }
 import ../rule { Rule }
-import ./store { Batch, Id, Quadrants, Room, Store, Tree, empty, ne, nw, se, sw }
-import ./tile { Square, tile_level }
+import ./store { Batch, Id, Quadrants, Store, Tree, empty, ne, nw, se, sw }
+import ./tile { tile_level }
 import ./tree
 
 // `work` counts the futures that had to be worked out because they weren't remembered.
@@ -80,20 +80,15 @@ inline fn Job.check_room_for(self, batch: Batch) {
 
 // Holds the middle of each future in a batch.
 fn work_out(edit store: Store, edit job: Job, level: Int, batch: Batch, generations: Int) {
+  start = store.held.size
   if level == tile_level + 1 {
-    store.reserve(Room { leaves: batch.size })
-    for n in 0..batch.size {
-      square = square_of(store, store.block_in(batch, n))
-      store.held.push(store.leaf(tile.middle_after(job.rule, square, generations)))
-    }
-
-    return
+    for n in 0..batch.size { store.held.extend(store.block_in(batch, n)) }
+    return store.step_held(start, job.rule, generations)
   }
 
   // The time passes in two stages, each within the reach of a block of the level below. The first
   // takes all of that reach or none, so a jump asks each level for just two spans of time.
   early = if (generations - 1).bit_width() > level - 3 { 1 << (level - 3) } else { 0 }
-  start = store.held.size
   for n in 0..batch.size {
     store.held.extend(overlapping<3>(sixteenths_of(store, store.block_in(batch, n))))
   }
@@ -109,15 +104,6 @@ fn work_out(edit store: Store, edit job: Job, level: Int, batch: Batch, generati
 
   advance(edit store, edit job, level - 1, start, generations - early)
   store.join_held(start, level - 1)
-}
-
-fn square_of(store: Store, quadrants: Quadrants) -> Square {
-  Square {
-    nw: store.tile(quadrants[nw]),
-    ne: store.tile(quadrants[ne]),
-    sw: store.tile(quadrants[sw]),
-    se: store.tile(quadrants[se]),
-  }
 }
 
 // Returns the quadrants' own quadrants, as four rows of four.

@@ -12,7 +12,7 @@ const bytes_per_leaf = 4 * (leaf_words + table.slots_per_entry)
 const bytes_per_branch = 4 * (branch_words + table.slots_per_entry)
 const bytes_per_future = 4 * (future_words + table.slots_per_entry)
 
-const first_capacity = Room { leaves: 12, branches: 28, futures: 27 }
+const first_capacity = Room { leaves: 12, branches: 28, futures: 26 }
 
 // With no more than this, the entries can be numbered by u32s.
 const max_bytes = bytes_per_branch * ((1 << 32) - 1)
@@ -42,6 +42,7 @@ fn Room.scaled_to(self, bytes: Int) -> Room {
 
 // Larger batches are no faster.
 const max_batch = 4096
+const max_drafts = 1024
 
 // A future that's being worked out has a Waiter, and puts the quadrants of nine blocks on the
 // stack.
@@ -53,8 +54,13 @@ fn Store.bytes_for_stacks(self) -> Int { min(@memory_limit / 16, 8 << 20) }
 
 // Returns how many futures may be looked up together, leaving some of the stacks for lower levels.
 pub inline fn Store.batch_limit(self) -> Size {
-  unused = @bytes_for_stacks() - 4 * @held.size - 8 * @waiters.size
+  unused = @bytes_for_stacks() / 4 * 3 - 4 * @held.size - 8 * @waiters.size
   (unused / 2 / stack_bytes_per_future).clamp(1, max_batch)
+}
+
+// The last quarter of those bytes is for drafts of leaves.
+fn Store.draft_limit(self) -> Size {
+  (@bytes_for_stacks() / 4 / bytes_per_leaf).clamp(1, max_drafts)
 }
 
 pub fn Store.raise_memory_limit(edit self, memory_limit: Int) {

@@ -4,9 +4,10 @@
 // Room for new entries has to be reserved first. That may discard blocks and renumber the rest, so
 // the only ids that outlast a call of `reserve` are those in `pattern` and `held`.
 
-part futures, memory, discarding
+part leaves, futures, memory, discarding
 
 import ../limits { OutOfMemory }
+import ../rule { Rule }
 import ./count { Count }
 import ./table { Table, hash_of_word }
 import ./tile { Tile, empty_tile, tile_level, tile_width }
@@ -33,11 +34,6 @@ pub data Tree { level: Int, quadrants: Quadrants }
 
 pub const empty_tree = Tree { level: tile_level + 1, quadrants: empty_quadrants }
 
-// A leaf's words are its tile, its hash and its population.
-const leaf_hash = tile_width
-const leaf_population = tile_width + 1
-const leaf_words = tile_width + 2
-
 // A branch's words are its quadrants, and two for its population. It always comes after any branch
 // that's a part of it.
 const branch_population = 4
@@ -54,6 +50,7 @@ pub type Store {
   branches: Table<branch_words> = Table.new(),
   futures: Table<future_words> = Table.new(),
   waiters: List<Waiter> = [],
+  drafts: List<Draft> = [],
   now: Time = 0,
 }
 
@@ -64,12 +61,6 @@ pub fn Store.new(memory_limit: Int) -> Store {
   store.lay_out(first_capacity)
   store
 }
-
-inline fn leaf_id(entry: Int) -> Id { Id(0 -% u32(entry)) }
-
-inline fn Store.start_of_leaf(self, id: Id) -> Int { @leaves.start_of(0 -% u32(id)) }
-
-pub inline fn Store.tile(self, id: Id) -> Tile { tile_in(@words[@start_of_leaf(id)..]) }
 
 pub inline fn Store.quadrants(self, id: Id) -> Quadrants {
   quadrants_in(@words[@branches.start_of(Int(id))..])
@@ -98,21 +89,6 @@ pub inline fn Store.total_population(self, quadrants: Quadrants, level: Int) -> 
   north = @population(quadrants[nw], level - 1).plus(@population(quadrants[ne], level - 1))
   south = @population(quadrants[sw], level - 1).plus(@population(quadrants[se], level - 1))
   north.plus(south)
-}
-
-// Returns the leaf that has these cells, adding it if it's new.
-pub fn Store.leaf(edit self, tile: Tile) -> Id {
-  if tile == empty_tile { return empty }
-  (hash, fresh) = (hash_of_tile(tile), @leaves.count)
-  entry = @leaves.find_or_add(edit @words, hash, leaf => tile_in(leaf) == tile)
-  if entry == fresh {
-    edit leaf = @words[@leaves.start_of(entry)..][..leaf_words]
-    for y in 0..tile_width { leaf[y] = tile[y] }
-    leaf[leaf_hash] = hash
-    leaf[leaf_population] = u32(tile.sum(row => row.count_ones()))
-  }
-
-  leaf_id(entry)
 }
 
 // Returns the block of this level that has these quadrants, adding it if it's new.
@@ -150,12 +126,6 @@ pub fn Store.join_held(edit self, start: Size, level: Int) {
   @held.truncate(start + count)
 }
 
-inline fn tile_in(words: [u32]) -> Tile {
-  var tile = empty_tile
-  for y, row in words[..tile_width] { tile[y] = u16(row) }
-  tile
-}
-
 inline fn quadrants_in(words: [u32]) -> Quadrants {
   four = words[..4]
   [Id(four[nw]), Id(four[ne]), Id(four[sw]), Id(four[se])]
@@ -191,15 +161,4 @@ inline fn hash_of(quadrants: Quadrants, generations: u64 = 0) -> u32 {
   north = north_of(quadrants) *% 0xa076_1d64_78bd_642f
   south = (south_of(quadrants) *% 0xe703_7ed1_a0b4_28db).rotate_left(29)
   hash_of_word(north +% south +% generations)
-}
-
-fn hash_of_tile(tile: Tile) -> u32 {
-  var hash: u64 = 0
-  for y in 0..16 by 4 {
-    upper = u64(tile[y]) | (u64(tile[y + 1]) << 16)
-    lower = u64(tile[y + 2]) | (u64(tile[y + 3]) << 16)
-    hash = ((hash ^ upper ^ (lower << 32)) *% 0xa076_1d64_78bd_642f).rotate_left(29)
-  }
-
-  hash_of_word(hash)
 }

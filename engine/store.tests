@@ -1,6 +1,6 @@
 fn numbered_tile(number: Int) -> Tile {
   var tile = empty_tile
-  tile[number % 16] = u16.wrap(number / 16 + 1)
+  tile[number % 32] = u32(number / 32 + 1)
   tile
 }
 
@@ -66,7 +66,7 @@ test "equal blocks are stored once, however much the store grows" {
 }
 
 test "a solid block's population is exact until it's too large" {
-  var store = Store.new(1 << 20), block = store.leaf([0xffff; 16])
+  var store = Store.new(1 << 20), block = store.leaf([0xffff_ffff; 32])
   for level in tile_level..70 {
     expect store.population(block, level).number() == 4.checked_pow(level)
     store.reserve(Room { branches: 1 })

@@ -3,7 +3,7 @@
 import ../geometry { Area, Cell, Zoom }
 import ./count { Count }
 import ./store { Id, Quadrants, Store, empty, empty_quadrants, ne, nw, se, sw }
-import ./tile { Tile, tile_level, tile_width }
+import ./tile { Tile, tile_level, tile_width, word_of }
 import ./tree { Place }
 
 // Each side of a block, and the two quadrants that lie along it.
@@ -67,10 +67,10 @@ fn blocks_along(strip: [Quadrants], side: Side) -> Set<Id> {
 
 // Counts the empty rows or columns along one side of a tile.
 fn gap_in(tile: Tile, side: Side) -> Int {
-  var columns: u16 = 0, rows: u16 = 0
+  var columns: u32 = 0, rows: u32 = 0
   for y in 0..tile_width {
     columns |= tile[y]
-    if tile[y] != 0 { rows |= u16(1) << y }
+    if tile[word_of(y)] != 0 { rows |= u32(1) << y }
   }
 
   match side {
@@ -119,8 +119,9 @@ fn each_piece_of<E>(
     return
   }
 
-  for y, row in store.tile(block) {
-    var unseen = row
+  rows = store.tile(block)
+  for y in 0..tile_width {
+    var unseen = rows[word_of(y)]
     while unseen != 0 {
       cell = Place { level: 0, left: place.left + unseen.trailing_zeros(), top: place.top + y }
       if overlaps(cell, zoom, pixels) { visit(pixel_of(cell, zoom), Count.of(1)) }

@@ -2,7 +2,7 @@
 
 import ../geometry { Cell }
 import ./store { Room, Store, Tree, empty, empty_tree, ne, nw, se, sw }
-import ./tile { tile_level, tile_width }
+import ./tile { tile_level, tile_width, word_of }
 
 // Where a block is on the plane. Cells start at Ints, and move at most one step in each of an Int's
 // worth of generations, so no pattern can reach the end of an i128.
@@ -103,9 +103,9 @@ fn paint(edit store: Store, at: Int, place: Place, edit cells: [Cell]) {
     return store.held.truncate(top)
   }
 
-  var rows = copy store.tile(store.held[at])
+  var rows = store.tile(store.held[at])
   for cell in cells {
-    rows[cell.y.floor_mod(tile_width)] |= u16(1) << cell.x.floor_mod(tile_width)
+    rows[word_of(cell.y.floor_mod(tile_width))] |= u32(1) << cell.x.floor_mod(tile_width)
   }
 
   store.reserve(Room { leaves: 1 })

@@ -1,0 +1,103 @@
+// The blocks of the lowest level.
+
+part of store
+
+// A leaf's words are its tile, its hash and its population.
+const leaf_hash = tile_width
+const leaf_population = tile_width + 1
+const leaf_words = tile_width + 2
+
+// A leaf that hasn't been looked up yet.
+type Draft { tile: Tile = empty_tile, hash: u32 = 0, population: u32 = 0 }
+
+inline fn leaf_id(entry: Int) -> Id { Id(0 -% u32(entry)) }
+
+inline fn Store.start_of_leaf(self, id: Id) -> Int { @leaves.start_of(0 -% u32(id)) }
+
+pub inline fn Store.rows(self, id: Id) -> [u32] { @words[@start_of_leaf(id)..][..tile_width] }
+
+pub inline fn Store.tile(self, id: Id) -> Tile {
+  var tile = empty_tile
+  tile.copy_from(@rows(id))
+  tile
+}
+
+// Returns the leaf that has these cells, adding it if it's new.
+pub simd fn Store.leaf(edit self, tile: Tile) -> Id { @leaf_for(Draft.of(tile)) }
+
+// Replaces each four leaves on the stack, from `start` on, with the middle of their square after
+// some generations.
+pub fn Store.step_held(edit self, start: Size, rule: Rule, generations: Int) {
+  (count, limit) = ((@held.size - start) / 4, @draft_limit())
+  for done in 0..count by limit {
+    size = min(count - done, limit)
+    var drafts = @drafts.take()
+    drafts.grow_to(size, Draft {})
+    @draft_middles(@held[start + 4 * done..][..4 * size], rule, generations, edit drafts[..size])
+    @drafts = drafts
+    @hold_drafts(start + done, size)
+  }
+
+  @held.truncate(start + count)
+}
+
+simd fn Store.draft_middles(self, ids: [Id], rule: Rule, generations: Int, edit drafts: [Draft]) {
+  for n, edit draft in drafts {
+    four = ids[4 * n..][..4]
+    middle = tile.middle_after(
+      rule,
+      @rows(four[nw]),
+      @rows(four[ne]),
+      @rows(four[sw]),
+      @rows(four[se]),
+      generations,
+    )
+    draft = Draft.of(middle)
+  }
+}
+
+// Puts the leaves for the first drafts on the stack, from `start` on.
+simd fn Store.hold_drafts(edit self, start: Size, count: Size) {
+  @reserve(Room { leaves: count })
+  drafts = @drafts.take()
+  for n, draft in drafts[..count] { @held[start + n] = @leaf_for(draft) }
+  @drafts = drafts
+}
+
+inline fn Store.leaf_for(edit self, draft: Draft) -> Id {
+  if draft.population == 0 { return empty }
+  fresh = @leaves.count
+  entry = @leaves.find_or_add(edit @words, draft.hash, leaf => {
+    var differences: u32 = 0
+    for at in 0..tile_width { differences |= leaf[at] ^ draft.tile[at] }
+    differences == 0
+  })
+
+  if entry == fresh {
+    edit leaf = @words[@leaves.start_of(entry)..][..leaf_words]
+    leaf[..tile_width].copy_from(draft.tile)
+    (leaf[leaf_hash], leaf[leaf_population]) = (draft.hash, draft.population)
+  }
+
+  leaf_id(entry)
+}
+
+// Any numbers would do, so long as they look random.
+const hash_keys: Tile = arbitrary_tile()
+
+fn arbitrary_tile() -> Tile {
+  var keys = empty_tile
+  for at, edit key in keys { key = hash_of_word(u64(hash_of_word(u64(at + 1))) << 16) }
+  keys
+}
+
+// The hash is NH, from UMAC, whose products are all independent.
+inline fn Draft.of(tile: Tile) -> Draft {
+  var sum: u64 = 0, population: u64 = 0
+  for at in 0..16 {
+    sum +%= u64(tile[at] +% hash_keys[at]) * u64(tile[at + 16] +% hash_keys[at + 16])
+  }
+
+  for at in 0..32 { population += u64(tile[at].count_ones()) }
+  Draft { tile, hash: hash_of_word(sum), population: u32(population) }
+}
