@@ -8,6 +8,11 @@ pub data Area { left: Int, top: Int, right: Int, bottom: Int } where left <= rig
 // At zoom z, the cell at (x, y) is in the pixel at (x >> z, y >> z).
 pub type Zoom = Int where 0 <= it <= 63
 
+// Returns the pixels that the area's cells are in.
+internal inline fn Area.at_zoom(self, zoom: Zoom) -> Area {
+  Area { left: @left >> zoom, top: @top >> zoom, right: @right >> zoom, bottom: @bottom >> zoom }
+}
+
 // Reads a drawing whose top left corner is at (0, 0). O, o, * and # are live cells, and periods
 // and spaces are dead ones.
 pub fn cells_of(drawing: Str) -> List<Cell> fails BadDrawing {

@@ -101,7 +101,7 @@ fn Universe.edge(self, side: survey.Side) -> Int? fails TooLarge {
 
 // Calls `visit` with each live cell in the area, in no particular order, until a call fails.
 pub fn Universe.each_cell<E>(self, area: Area, visit: fn(Cell) fails E) fails E {
-  survey.each_piece(@store, 0, area, (cell, _) => visit(cell))
+  survey.each_cell(@store, area, visit)
 }
 
 // Lists the live cells in the area, row by row from the top left.

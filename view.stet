@@ -1,8 +1,7 @@
 // Zoomed-out pictures of a pattern, in which each pixel counts the live cells in a square.
 
-import ./engine/count { Count }
+import ./engine/picture { Picture }
 import ./engine/store { Store }
-import ./engine/survey
 import ./geometry { Area, Zoom }
 import ./limits { TooLarge }
 
@@ -17,43 +16,36 @@ pub type View {
   pub readonly area: Area,
   pub readonly columns: Size,
   pub readonly rows: Size,
-  counts: List<Count>,
+  picture: Picture,
 }
 
 View is Equal
 
 internal fn view_of(store: Store, area: Area, max_columns: Pixels, max_rows: Pixels) -> View {
   zoom = closest_zoom(area, max_columns, max_rows)
-  pixels = Area {
-    left: area.left >> zoom,
-    top: area.top >> zoom,
-    right: area.right >> zoom,
-    bottom: area.bottom >> zoom,
+  pixels = area.at_zoom(zoom)
+  shown = widened(area, zoom)
+  View {
+    zoom,
+    area: shown,
+    columns: pixels.right - pixels.left + 1,
+    rows: pixels.bottom - pixels.top + 1,
+    picture: Picture.of(store, shown, zoom),
   }
-
-  columns = pixels.right - pixels.left + 1
-  rows = pixels.bottom - pixels.top + 1
-  var counts = List.filled(columns * rows, Count.of(0))
-  survey.each_piece(store, zoom, pixels, (pixel, count) => {
-    at = (pixel.y - pixels.top) * columns + (pixel.x - pixels.left)
-    counts[at] = counts[at].plus(count)
-  })
-
-  View { zoom, area: widened(area, zoom), columns, rows, counts }
 }
 
 // Returns the number of live cells in a pixel. Columns and rows are counted from 0.
-pub fn View.population_at(self, column: Int, row: Int) -> Int fails TooLarge {
+pub inline fn View.population_at(self, column: Int, row: Int) -> Int fails TooLarge {
   require 0 <= column < @columns, 0 <= row < @rows
 
-  @counts[row * @columns + column].number() else fail :population
+  @picture.count_at(column, row).number() else fail :population
 }
 
 // Says whether a pixel has any live cell, even if it has too many to count.
-pub fn View.is_lit(self, column: Int, row: Int) -> Bool {
+pub inline fn View.is_lit(self, column: Int, row: Int) -> Bool {
   require 0 <= column < @columns, 0 <= row < @rows
 
-  @counts[row * @columns + column].number() != 0
+  @picture.count_at(column, row).number() != 0
 }
 
 // A view prints as a drawing, with O for each pixel that's lit and a period for the others.

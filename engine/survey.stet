@@ -1,7 +1,6 @@
 // Finds where a pattern's live cells are.
 
-import ../geometry { Area, Cell, Zoom }
-import ./count { Count }
+import ../geometry { Area, Cell }
 import ./store { Id, Quadrants, Store, empty, empty_quadrants, ne, nw, se, sw }
 import ./tile { Tile, tile_level, tile_width, word_of }
 import ./tree { Place }
@@ -37,13 +36,8 @@ pub fn edge(store: Store, side: Side) -> i128? {
     }
   }
 
-  place = Place.centered(tree.level)
-  match side {
-    :left => place.left + gap
-    :top => place.top + gap
-    :right => place.left + place.width() - 1 - gap
-    :bottom => place.top + place.width() - 1 - gap
-  }
+  half = i128(1) << (tree.level - 1)
+  if side is :left | :top { gap - half } else { half - 1 - gap }
 }
 
 table opposite(side: Side) -> Side {
@@ -81,64 +75,79 @@ fn gap_in(tile: Tile, side: Side) -> Int {
   }
 }
 
-// Cuts the live cells of an area of pixels into pieces that each lie in one pixel, and calls
-// `visit` with each piece's pixel and population. At zoom 0, a piece is a cell.
-pub fn each_piece<E>(store: Store, zoom: Zoom, pixels: Area, visit: fn(Cell, Count) fails E)
-    fails E {
-  for which, block in store.pattern.quadrants {
-    each_piece_of(
-      store,
-      block,
-      Place.centered(store.pattern.level).quadrant(which),
-      zoom,
-      pixels,
-      visit,
-    )
-  }
+// Calls `visit` with each live cell in the area, until a call fails.
+pub fn each_cell<E>(store: Store, area: Area, visit: fn(Cell) fails E) fails E {
+  each_block(store, area, tile_level, (leaf, place) => {
+    rows = part_inside(store.tile(leaf), place, area)
+    for y in 0..tile_width {
+      var unseen = rows[word_of(y)]
+      while unseen != 0 {
+        x = unseen.trailing_zeros()
+        visit(Cell { x: place.left * tile_width + x, y: place.top * tile_width + y })
+        unseen &= unseen - 1  // This clears the lowest bit that's set.
+      }
+    }
+  })
 }
 
-fn each_piece_of<E>(
+// Clears the cells that are outside an area, from a tile that overlaps it.
+pub inline fn part_inside(tile: Tile, place: Place, area: Area) -> Tile {
+  (left, top) = (place.left * tile_width, place.top * tile_width)
+  (right, bottom) = (left + (tile_width - 1), top + (tile_width - 1))
+  var part = tile
+  if left < area.left or right > area.right {
+    columns = (u32.max_value() <<% (max(left, area.left) - left))
+      & (u32.max_value() >> (right - min(right, area.right)))
+
+    for edit row in part { row &= columns }
+  }
+
+  if top < area.top or bottom > area.bottom {
+    for y in 0..tile_width {
+      if not area.top <= top + y <= area.bottom { part[word_of(y)] = 0 }
+    }
+  }
+
+  part
+}
+
+// Calls `visit` with each block of this level that overlaps the area and isn't empty. If the
+// pattern's own quadrants are smaller, it gets those. The order depends only on where they are.
+pub fn each_block<E>(store: Store, area: Area, level: Int, visit: fn(Id, Place) fails E) fails E {
+  tiles = area.at_zoom(tile_level)
+  each_block_in(
+    store,
+    store.pattern.quadrants,
+    Place.centered(store.pattern.level),
+    tiles,
+    level,
+    visit,
+  )
+}
+
+fn each_block_in<E>(
   store: Store,
-  block: Id,
+  quadrants: Quadrants,
   place: Place,
-  zoom: Zoom,
-  pixels: Area,
-  visit: fn(Cell, Count) fails E,
+  tiles: Area,
+  level: Int,
+  visit: fn(Id, Place) fails E,
 ) fails E {
-  if block == empty or not overlaps(place, zoom, pixels) { return }
-  if place.level <= zoom {
-    return visit(pixel_of(place, zoom), store.population(block, place.level))
-  }
-
-  if place.level > tile_level {
-    for which, quadrant in store.quadrants(block) {
+  for which in 0..4 {
+    (block, part) = (quadrants[which], place.quadrant(which))
+    if block == empty or not overlaps(part, tiles) { continue }
+    if part.level <= level {
+      visit(block, part)
+    } else {
       // allow(may-not-terminate): each call is one level down, and there are fewer than 70 levels.
-      each_piece_of(store, quadrant, place.quadrant(which), zoom, pixels, visit)
-    }
-
-    return
-  }
-
-  rows = store.tile(block)
-  for y in 0..tile_width {
-    var unseen = rows[word_of(y)]
-    while unseen != 0 {
-      cell = Place { level: 0, left: place.left + unseen.trailing_zeros(), top: place.top + y }
-      if overlaps(cell, zoom, pixels) { visit(pixel_of(cell, zoom), Count.of(1)) }
-      unseen &= unseen - 1  // This clears the lowest bit that's set.
+      each_block_in(store, store.quadrants(block), part, tiles, level, visit)
     }
   }
 }
 
-fn pixel_of(place: Place, zoom: Zoom) -> Cell {
-  Cell { x: Int(place.left >> zoom), y: Int(place.top >> zoom) }
-}
-
-fn overlaps(place: Place, zoom: Zoom, pixels: Area) -> Bool {
-  right = place.left + place.width() - 1
-  bottom = place.top + place.width() - 1
-  (place.left >> zoom) <= pixels.right
-    and (right >> zoom) >= pixels.left
-    and (place.top >> zoom) <= pixels.bottom
-    and (bottom >> zoom) >= pixels.top
+inline fn overlaps(place: Place, tiles: Area) -> Bool {
+  place.left <= tiles.right
+    and place.left + place.tiles_wide() > tiles.left
+    and place.top <= tiles.bottom
+    and place.top + place.tiles_wide() > tiles.top
 }

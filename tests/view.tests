@@ -73,3 +73,52 @@ test "a pixel with too many cells is lit and reported, and the others are still 
   expect view.population_at(1, 1) fails :population
   expect view.population_at(2, 1) == 1 << 32 and view.population_at(2, 2) == 1
 }
+
+test "each pixel counts its cells, at each zoom near a tile's width" {
+  zoom = each(0..=7)
+  corner = each(0, -37)
+  width = min(12 << zoom, 70)
+  area = Area {
+    left: corner,
+    top: corner,
+    right: corner + (11 << zoom),
+    bottom: corner + (11 << zoom),
+  }
+
+  solid = List.filled_by(32 * 32, n => Cell { x: n % 32 - 32, y: n / 32 })
+  check_view(moved(soup(zoom, width), -9, -20) + solid, area, 13, 13)
+}
+
+test "a block that's repeated is counted wherever it is, even at the view's edge" {
+  cells = List.filled_by(60, n => Cell { x: n / 2 * 256 + n % 2 * 200, y: n % 2 * 100 })
+  area = Area { left: 100, top: 0, right: 7550, bottom: each(50, 300) }
+  view = Universe.new(Rule.life(), cells).view(area, 240, 240)
+  expect view.zoom == 5
+  for row in 0..view.rows {
+    for column in 0..view.columns {
+      count = cells.count(cell => cell.x / 32 == column + 3 and cell.y / 32 == row)
+      expect view.population_at(column, row) == count
+    }
+  }
+}
+
+test "views are equal if their pixels are, whatever is outside them or inside each pixel" {
+  zoom = each(0..=8)
+  width = 1 << zoom
+  area = Area { left: -width, top: -width, right: 2 * width - 1, bottom: 2 * width - 1 }
+  patterns: List<List<Cell>> = [
+    [Cell { x: -width, y: 0 }, Cell { x: width, y: width }],
+    [Cell { x: -1, y: width - 1 }, Cell { x: width, y: width }, Cell { x: 2 * width, y: 0 }],
+    [
+      Cell { x: -1, y: 0 },
+      Cell { x: width, y: width },
+      Cell { x: -width - 1, y: -1 },
+      Cell { x: last, y: 0 },
+    ],
+    [Cell { x: -width, y: 0 }],
+  ]
+
+  views = patterns.map(cells => Universe.new(Rule.life(), cells).view(area, 3, 3))
+  expect views[0] == views[1] and views[0] == views[2] and views[0] != views[3]
+  expect Set.of(views).size == 2
+}

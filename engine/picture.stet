@@ -1,0 +1,268 @@
+// The number of live cells in each pixel of a view. Most of a view is usually dark, so it's cut
+// into square patches, and only those with a lit pixel are stored.
+//
+// Views are compared and hashed by their fields, so equal pixels have to give equal Pictures.
+// That's why a patch never keeps what's outside the view, and two never share their storage.
+
+import ../geometry { Area, Zoom }
+import ./count { Count }
+import ./store { Id, Store, empty }
+import ./survey
+import ./table
+import ./tile { Tile, empty_tile, tile_level, tile_width, word_of }
+import ./tree { Place }
+
+// Up to this zoom a patch is a tile, with its counts packed into words. Beyond it a patch is 8 by 8
+// pixels, and has a Count for each one that's lit.
+const max_packed_zoom = 3
+const sparse_patch_bits = 3
+
+// Pixels are in Z order, as the quadrants of blocks are. The counts of the lit ones are in a row.
+data SparsePatch { lit: u64, first_count: Size }
+
+pub type Picture {
+  zoom: Zoom,
+  // A patch is 2^patch_bits pixels wide.
+  patch_bits: PatchBits,
+  // Where the view's first pixel is in its patch.
+  first_column: Size,
+  first_row: Size,
+  patch_columns: Size,
+  // For each patch, row by row, 0 if it's dark, and otherwise one more than its position in
+  // storage.
+  patch_numbers: List<u32>,
+  packed: List<u32> = [],
+  sparse: List<SparsePatch> = [],
+  counts: List<Count> = [],
+}
+
+Picture is Equal
+
+type PatchBits = Int where 2 <= it <= tile_level
+
+// The area has to be made of whole pixels.
+pub fn Picture.of(store: Store, area: Area, zoom: Zoom) -> Picture {
+  patch_bits = if zoom <= max_packed_zoom { tile_level - zoom } else { sparse_patch_bits }
+  pixels = area.at_zoom(zoom)
+  patches = pixels.at_zoom(patch_bits)
+  patch_columns = patches.right - patches.left + 1
+  var picture = Picture {
+    zoom,
+    patch_bits,
+    first_column: pixels.left & ((1 << patch_bits) - 1),
+    first_row: pixels.top & ((1 << patch_bits) - 1),
+    patch_columns,
+    patch_numbers: List.filled(patch_columns * (patches.bottom - patches.top + 1), 0),
+  }
+
+  if zoom <= max_packed_zoom { picture.pack(store, area) } else { picture.gather(store, area) }
+  picture
+}
+
+// Columns and rows are counted from the view's first pixel.
+pub inline fn Picture.count_at(self, column: Int, row: Int) -> Count {
+  (x, y) = (@first_column + column, @first_row + row)
+  number = Int(@patch_numbers[(y >> @patch_bits) * @patch_columns + (x >> @patch_bits)])
+  if number == 0 { return Count.of(0) }
+
+  within_patch = (1 << @patch_bits) - 1
+  if @zoom <= max_packed_zoom {
+    words = @packed[(number - 1) * words_per_tile(@zoom)..]
+    return Count.of(packed_count(words, @zoom, x & within_patch, y & within_patch))
+  }
+
+  patch = @sparse[number - 1]
+  bit = u64(1) << z_order(x & 7, y & 7)
+  if patch.lit & bit == 0 { return Count.of(0) }
+  @counts[patch.first_count + (patch.lit & (bit - 1)).count_ones()]
+}
+
+fn Picture.pack(edit self, store: Store, area: Area) {
+  var leaves = List<(Id, Place)>()
+  survey.each_block(store, area, tile_level, (leaf, place) => leaves.push((leaf, place)))
+  @packed.reserve_exact(leaves.size * words_per_tile(@zoom))
+  match @zoom {
+    0 => @pack_leaves<0>(store, area, leaves)
+    1 => @pack_leaves<1>(store, area, leaves)
+    2 => @pack_leaves<2>(store, area, leaves)
+    else => @pack_leaves<3>(store, area, leaves)
+  }
+}
+
+simd fn Picture.pack_leaves<zoom>(edit self, store: Store, area: Area, leaves: [(Id, Place)]) {
+  var number: u32 = 0
+  tiles = area.at_zoom(tile_level)
+  for (leaf, place) in leaves {
+    tile = survey.part_inside(store.tile(leaf), place, area)
+    var cells: u32 = 0
+    for row in tile { cells |= row }
+    if cells == 0 { continue }
+
+    number += 1
+    @patch_numbers[(place.top - tiles.top) * @patch_columns + (place.left - tiles.left)] = number
+    @packed.extend(packed_counts<zoom>(tile)[..words_per_tile(zoom)])
+  }
+}
+
+inline fn words_per_tile(zoom: Int) -> Int { 64 >> zoom }
+
+// Masks for the low half of each group of 2, 4, 8 and 16 bits.
+const low_halves: [u32; 4] = [0x5555_5555, 0x3333_3333, 0x0f0f_0f0f, 0x00ff_00ff]
+
+// Counts the cells in each of a tile's pixels. A count gets twice as many bits as its pixel is
+// wide, so the even columns are in the first half of the words, and the odd ones in the second.
+inline fn packed_counts<zoom>(tile: Tile) -> [u32; 64] {
+  var sums = tile
+  for step in 0..zoom {
+    for edit row in sums {
+      row = (row & low_halves[step]) +% ((row >> (1 << step)) & low_halves[step])
+    }
+  }
+
+  var words = [u32(0); 64]
+  for odd in 0..2 {
+    for y in 0..8 {
+      for band in 0..4 {
+        words[word_for(zoom, odd, y + 8 * band)] +%= (sums[word_of(y + 8 * band)] >> (odd << zoom))
+          & low_halves[zoom]
+      }
+    }
+  }
+
+  words
+}
+
+// Returns which word has the even or the odd pixels that a row of cells is in.
+inline fn word_for(zoom: Int, odd: Int, y: Int) -> Int {
+  (((8 * odd + (y & 7)) >> zoom) << 2) + (y >> 3)
+}
+
+inline fn packed_count(words: [u32], zoom: Int, column: Int, row: Int) -> Int {
+  bits = 2 << zoom
+  Int(words[word_for(zoom, column & 1, row << zoom)] >> ((column >> 1) * bits)) & ((1 << bits) - 1)
+}
+
+// A patch that was made from a block, of which these pixels were visible.
+type Gathered {
+  block: Id = empty,
+  visible: u64 = 0,
+  patch: SparsePatch = SparsePatch { lit: 0, first_count: 0 },
+}
+
+fn Picture.gather(edit self, store: Store, area: Area) {
+  (pixels, level) = (area.at_zoom(@zoom), @zoom + sparse_patch_bits)
+  patches = pixels.at_zoom(sparse_patch_bits)
+
+  // A regular pattern has the same few blocks many times.
+  var recent = [Gathered {}; 64]
+  survey.each_block(store, area, level, (block, place) => {
+    (x, y) = (pixel_of(place.left, @zoom), pixel_of(place.top, @zoom))
+    visible = visible_pixels(x & ~7, y & ~7, pixels)
+    var patch = SparsePatch { lit: 0, first_count: @counts.size }
+    edit earlier = recent[table.hash_of_word(u64(block)) >> 26]
+    if earlier.block == block and earlier.visible == visible and place.level == level {
+      patch.lit = earlier.patch.lit
+      for n in 0..patch.lit.count_ones() { @counts.push(@counts[earlier.patch.first_count + n]) }
+    } else {
+      patch.lit = @gather_block(store, block, place.level, z_order(x & 7, y & 7), visible)
+      earlier = Gathered { block, visible, patch }
+    }
+
+    if patch.lit == 0 { return }
+    @sparse.push(patch)
+    at = ((y >> 3) - patches.top) * @patch_columns + ((x >> 3) - patches.left)
+    @patch_numbers[at] = u32(@sparse.size)
+  })
+}
+
+// Adds the counts of a block's visible pixels, which start at `first`, and returns those that are
+// lit.
+fn Picture.gather_block(
+  edit self,
+  store: Store,
+  block: Id,
+  level: Int,
+  first: Int,
+  visible: u64,
+) -> u64 {
+  if level <= @zoom {
+    return @light(first, store.population(block, level), visible)
+  }
+
+  var lit: u64 = 0
+  if level == tile_level {
+    for which, count in quarter_counts(store.tile(block)) {
+      if count > 0 { lit |= @light(first + which, Count.of(count), visible) }
+    }
+
+    return lit
+  }
+
+  for which, quadrant in store.quadrants(block) {
+    if quadrant == empty { continue }
+    lit |= if level - 1 == @zoom {
+      @light(first + which, store.population(quadrant, @zoom), visible)
+    } else {
+      // allow(may-not-terminate): each call is one level down, and a patch has three levels.
+      @gather_block(
+        store,
+        quadrant,
+        level - 1,
+        first + (which << (2 * (level - 1 - @zoom))),
+        visible,
+      )
+    }
+  }
+
+  lit
+}
+
+inline fn Picture.light(edit self, pixel: Int, count: Count, visible: u64) -> u64 {
+  bit = (u64(1) << pixel) & visible
+  if bit != 0 { @counts.push(count) }
+  bit
+}
+
+simd fn quarter_counts(tile: Tile) -> [Int; 4] {
+  var counts = [0; 4]
+  eighths = packed_counts<3>(tile)
+  for row in 0..4 {
+    for column in 0..4 {
+      counts[row / 2 * 2 + column / 2] += packed_count(eighths, 3, column, row)
+    }
+  }
+
+  counts
+}
+
+// Returns the pixel in which a row or a column of tiles starts.
+inline fn pixel_of(position: Int, zoom: Zoom) -> Int {
+  if zoom >= tile_level { position >> (zoom - tile_level) } else { position << (tile_level - zoom) }
+}
+
+// Returns the pixels of the patch that starts at (left, top) that are in the view.
+inline fn visible_pixels(left: Int, top: Int, pixels: Area) -> u64 {
+  columns = columns_before[(pixels.right - left + 1).clamp(0, 8)]
+    & ~columns_before[(pixels.left - left).clamp(0, 8)]
+  rows = rows_before[(pixels.bottom - top + 1).clamp(0, 8)]
+    & ~rows_before[(pixels.top - top).clamp(0, 8)]
+  columns & rows
+}
+
+const columns_before = List.filled_by(9, end => pixels_where((x, _) => x < end))
+const rows_before = List.filled_by(9, end => pixels_where((_, y) => y < end))
+
+fn pixels_where(test: fn(Int, Int) -> Bool) -> u64 {
+  var pixels: u64 = 0
+  for n in 0..64 {
+    if test(n % 8, n / 8) { pixels |= u64(1) << z_order(n % 8, n / 8) }
+  }
+
+  pixels
+}
+
+// Interleaves the bits of two numbers below 8.
+inline fn z_order(x: Int, y: Int) -> Int {
+  spread = [0, 1, 4, 5, 16, 17, 20, 21]
+  spread[x] + 2 * spread[y]
+}
