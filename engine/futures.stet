@@ -32,33 +32,48 @@ pub fn Store.recall(edit self, from: Size, to: Size, count: Size, generations: I
 
   @reserve(Room { futures: count })
   (first, first_waiter) = (@futures.count, @waiters.size)
-  for n in 0..count {
-    quadrants = @held_quadrants(from + 4 * n)
-    @held[to + n] = empty
-    if is_empty(quadrants) { continue }
+  for done in 0..count by group_size {
+    @recall_group(
+      from + 4 * done,
+      to + done,
+      min(count - done, group_size),
+      u64(generations),
+      first,
+    )
+  }
 
-    fresh = @futures.count
-    entry = @futures.find_or_add(edit @words, hash_of(quadrants, u64(generations)), future => {
-      is_for(future, quadrants, u64(generations))
+  Batch { size: @futures.count - first, first_waiter }
+}
+
+// The futures from `first` on belong to the batch that's being made.
+fn Store.recall_group(edit self, from: Size, to: Size, count: Size, generations: u64, first: Size) {
+  hint.no_inline()
+  blocks = @held[from..][..4 * count]
+  searches = prepare(@futures, @words, blocks, generations)
+  var middles = [empty; group_size]
+  for at in 0..searches.count {
+    n = Int(searches.blocks[at])
+    (quadrants, fresh) = (nth_quadrants(blocks, n), @futures.count)
+    entry = @futures.find_or_add(edit @words, searches.hashes[at], future => {
+      is_for(future, quadrants, generations)
     })
 
     edit future = @words[@futures.start_of(entry)..][..future_words]
+    future[future_last_used] = @now
     if entry < first {
-      future[future_last_used] = @now
-      @held[to + n] = Id(future[future_middle])
+      middles[n] = Id(future[future_middle])
       continue
     }
 
     @waiters.push(Waiter { at: u32(to + n), future: u32(entry) })
     if entry == fresh {
       put_quadrants(edit future, quadrants)
-      put_pair(edit future[future_generations..], u64(generations))
+      put_pair(edit future[future_generations..], generations)
       future[future_middle] = u32(empty)
-      future[future_last_used] = @now
     }
   }
 
-  Batch { size: @futures.count - first, first_waiter }
+  @held[to..][..count].copy_from(middles[..count])
 }
 
 // Returns the quadrants of one of the blocks whose futures are in a batch.

@@ -60,7 +60,13 @@ simd fn Store.draft_middles(self, ids: [Id], rule: Rule, generations: Int, edit 
 simd fn Store.hold_drafts(edit self, start: Size, count: Size) {
   @reserve(Room { leaves: count })
   drafts = @drafts.take()
-  for n, draft in drafts[..count] { @held[start + n] = @leaf_for(draft) }
+  for done in 0..count by group_size {
+    group = drafts[done..min(done + group_size, count)]
+    for draft in group { @leaves.prefetch_slot(@words, draft.hash) }
+    for draft in group { @leaves.prefetch_entry(@words, draft.hash) }
+    for n, draft in group { @held[start + done + n] = @leaf_for(draft) }
+  }
+
   @drafts = drafts
 }
 

@@ -6,6 +6,7 @@
 
 part leaves, futures, memory, discarding
 
+import hint
 import ../limits { OutOfMemory }
 import ../rule { Rule }
 import ./count { Count }
@@ -92,10 +93,13 @@ pub inline fn Store.total_population(self, quadrants: Quadrants, level: Int) -> 
 }
 
 // Returns the block of this level that has these quadrants, adding it if it's new.
-pub inline fn Store.join(edit self, quadrants: Quadrants, level: Int) -> Id {
-  if is_empty(quadrants) { return empty }
+pub fn Store.join(edit self, quadrants: Quadrants, level: Int) -> Id {
+  if is_empty(quadrants) { empty } else { @branch_for(quadrants, hash_of(quadrants), level) }
+}
+
+inline fn Store.branch_for(edit self, quadrants: Quadrants, hash: u32, level: Int) -> Id {
   fresh = @branches.count
-  entry = @branches.find_or_add(edit @words, hash_of(quadrants), branch => {
+  entry = @branches.find_or_add(edit @words, hash, branch => {
     are_same(quadrants_in(branch), quadrants)
   })
 
@@ -110,20 +114,61 @@ pub inline fn Store.join(edit self, quadrants: Quadrants, level: Int) -> Id {
 }
 
 // Returns four blocks in a row of the stack.
-pub inline fn Store.held_quadrants(self, at: Int) -> Quadrants {
-  four = @held[at..at + 4]
-  [four[nw], four[ne], four[sw], four[se]]
-}
+pub inline fn Store.held_quadrants(self, at: Int) -> Quadrants { nth_quadrants(@held[at..], 0) }
 
 // Replaces each four blocks on the stack, from `start` on, with the block that they make up.
 pub fn Store.join_held(edit self, start: Size, level: Int) {
   count = (@held.size - start) / 4
   @reserve(Room { branches: count })
-  for n in 0..count {
-    @held[start + n] = @join(@held_quadrants(start + 4 * n), level)
+  for done in 0..count by group_size {
+    (from, size) = (start + 4 * done, min(count - done, group_size))
+    searches = prepare(@branches, @words, @held[from..][..4 * size], 0)
+    var joined = [empty; group_size]
+    for at in 0..searches.count {
+      n = Int(searches.blocks[at])
+      joined[n] = @branch_for(@held_quadrants(from + 4 * n), searches.hashes[at], level)
+    }
+
+    @held[start + done..][..size].copy_from(joined[..size])
   }
 
   @held.truncate(start + count)
+}
+
+// Blocks are looked up in groups, so that the waits for memory overlap.
+const group_size = 72
+
+// The blocks of a group that aren't empty, with their hashes.
+type Searches { count: Size, blocks: [u8; group_size], hashes: [u32; group_size] }
+
+// Starts fetching what the searches for a group of blocks will read. `ids` has their quadrants.
+inline fn prepare<width>(
+  table: Table<width>,
+  words: [u32],
+  ids: [Id],
+  generations: u64,
+) -> Searches {
+  require ids.size <= 4 * group_size
+
+  var searches = Searches { count: 0, blocks: [0; group_size], hashes: [0; group_size] }
+  for n in 0..ids.size / 4 {
+    // Empty blocks come at random, so they're left out without a branch.
+    searches.blocks[searches.count] = u8(n)
+    searches.count += Int(not is_empty(nth_quadrants(ids, n)))
+  }
+
+  for at in 0..searches.count {
+    searches.hashes[at] = hash_of(nth_quadrants(ids, searches.blocks[at]), generations)
+    table.prefetch_slot(words, searches.hashes[at])
+  }
+
+  for hash in searches.hashes[..searches.count] { table.prefetch_entry(words, hash) }
+  searches
+}
+
+inline fn nth_quadrants(ids: [Id], n: Int) -> Quadrants {
+  four = ids[4 * n..][..4]
+  [four[nw], four[ne], four[sw], four[se]]
 }
 
 inline fn quadrants_in(words: [u32]) -> Quadrants {

@@ -46,6 +46,16 @@ pub inline fn Table.find_or_add(
   @count - 1
 }
 
+// Starts fetching what a search will read first, which in a large table is seldom in the cache.
+pub inline fn Table.prefetch_slot(self, words: [u32], hash: u32) { words.prefetch(@home_of(hash)) }
+
+// Once that slot has arrived, starts fetching the entry that it leads to, if that may match.
+pub inline fn Table.prefetch_entry(self, words: [u32], hash: u32) {
+  entry = words[@home_of(hash)] ^ @tag_of(hash)
+  start = @start_of(entry * u32(entry <= @mask))
+  for line in 0..width by 16 { words.prefetch(start + line) }
+}
+
 pub inline fn Table.copy_entry(self, edit words: [u32], from: Int, to: Int) {
   if from != to { words.copy_items(@start_of(from), @start_of(to), width) }
 }
@@ -68,11 +78,19 @@ pub inline fn Table.index(
   @first_slot = first_slot
   @mask = u32((1 << @capacity.bit_width()) - 1)
   words[first_slot..][..slots_per_entry * @capacity].fill(unused)
-  for entry in 1..@count {
-    hash = hash_of(words[@start_of(entry)..][..width])
-    var at = @home_of(hash)
-    while words[at] != unused { at = @slot_after(at) }
-    words[at] = @tag_of(hash) | u32(entry)
+  var hashes = [u32(0); 128]
+  for first in 1..@count by hashes.size {
+    size = min(@count - first, hashes.size)
+    for n in 0..size {
+      hashes[n] = hash_of(words[@start_of(first + n)..][..width])
+      @prefetch_slot(words, hashes[n])
+    }
+
+    for n, hash in hashes[..size] {
+      var at = @home_of(hash)
+      while words[at] != unused { at = @slot_after(at) }
+      words[at] = @tag_of(hash) | u32(first + n)
+    }
   }
 }
 
