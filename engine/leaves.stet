@@ -25,6 +25,9 @@ pub inline fn Store.tile(self, id: Id) -> Tile {
 // Returns the leaf that has these cells, adding it if it's new.
 pub simd fn Store.leaf(edit self, tile: Tile) -> Id { @leaf_for(Draft.of(tile)) }
 
+// Fewer steps of a square than this take less time than handing them to other cores does.
+const min_parallel_steps = 256
+
 // Replaces each four leaves on the stack, from `start` on, with the middle of their square after
 // some generations.
 pub fn Store.step_held(edit self, start: Size, rule: Rule, generations: Int) {
@@ -33,7 +36,15 @@ pub fn Store.step_held(edit self, start: Size, rule: Rule, generations: Int) {
     size = min(count - done, limit)
     var drafts = @drafts.take()
     drafts.grow_to(size, Draft {})
-    @draft_middles(@held[start + 4 * done..][..4 * size], rule, generations, edit drafts[..size])
+    ids = @held[start + 4 * done..][..4 * size]
+    if size * generations < min_parallel_steps {
+      @draft_middles(ids, rule, generations, edit drafts[..size])
+    } else {
+      drafts[..size].parallel_chunks(4, (first, edit part) => {
+        @draft_middles(ids[4 * first..], rule, generations, edit part)
+      })
+    }
+
     @drafts = drafts
     @hold_drafts(start + done, size)
   }
