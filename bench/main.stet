@@ -1,5 +1,6 @@
-// Times a researcher's runs. Name the ones that you want, or none for all of them. The answers go
-// to standard output, so that two builds can be compared, and the times go to standard error.
+// Times a researcher's runs. Name the ones that you want, or none for all of them, and give a
+// number to repeat each so many times. The answers go to standard output, so that two builds can be
+// compared, and the best times go to standard error.
 
 import hashlife { Cell, Rule, Universe }
 import random
@@ -123,13 +124,19 @@ fn perform(run: Run, edit readings: Readings) {
 }
 
 fn main() {
-  names = Env.args()
+  args = Env.args()
+  rounds = args.filter_map(arg => arg.to_int()).last() else 1
+  named = Run.all.filter(run => args.any(arg => arg == run.name))
   for run in Run.all {
-    if not names.is_empty() and not names.any(name => name == run.name) { continue }
-    var readings = Readings {}
-    start = Clock.monotonic()
-    perform(run, edit readings)
-    Log.line("{run.name} took {(Clock.monotonic() - start).ms()} ms")
+    if not named.is_empty() and not named.has(run) { continue }
+    var readings = Readings {}, times = List<Duration>()
+    for _ in 0..rounds {
+      start = Clock.monotonic()
+      perform(run, edit readings)
+      times.push(Clock.monotonic() - start)
+    }
+
+    if times.min() is some(best) { Log.line("{run.name} took {best.ms()} ms") }
     Console.print("{run.name}: {readings.count} readings, digest {readings.digest.hex(16)}")
   }
 }
