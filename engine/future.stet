@@ -41,7 +41,7 @@ fn advance_pattern(edit store: Store, edit job: Job, level: Int, generations: In
 // four with the middle half of their block, after some generations.
 fn advance(edit store: Store, edit job: Job, level: Int, start: Size, generations: Int) {
   count = (store.held.size - start) / 4
-  if generations == 0 and level > tile_level + 1 {
+  if generations == 0 {
     for at in start..store.held.size by 4 {
       middle = store.middle(store.held_quadrants(at))
       store.held[at..at + 4].copy_from(middle)
@@ -83,12 +83,22 @@ fn work_out(edit store: Store, edit job: Job, level: Int, batch: Batch, generati
   start = store.held.size
   if level == tile_level + 1 {
     for n in 0..batch.size { store.held.extend(store.block_in(batch, n)) }
-    return store.step_held(start, job.rule, generations)
+    return store.step_held<2>(start, job.rule, generations)
   }
 
   // The time passes in two stages, each within the reach of a block of the level below. The first
   // takes all of that reach or none, so a jump asks each level for just two spans of time.
   early = if (generations - 1).bit_width() > level - 3 { 1 << (level - 3) } else { 0 }
+  if early == 0 and level == tile_level + 2 {
+    // It's quicker to step each of the middle tiles among its neighbors than to look up the parts.
+    for n in 0..batch.size {
+      store.held.extend(neighborhoods(sixteenths_of(store, store.block_in(batch, n))))
+    }
+
+    store.step_held<3>(start, job.rule, generations)
+    return store.join_held(start, level - 1)
+  }
+
   for n in 0..batch.size {
     store.held.extend(overlapping<3>(sixteenths_of(store, store.block_in(batch, n))))
   }
@@ -129,4 +139,16 @@ inline fn overlapping<n>(grid: [Id]) -> [Id; 4 * n * n] {
   }
 
   parts
+}
+
+// Returns the three by three square around each of the middle blocks of a four by four grid.
+inline fn neighborhoods(grid: [Id; 16]) -> [Id; 36] {
+  var squares = [empty; 36]
+  for which in 0..4 {
+    for at in 0..9 {
+      squares[9 * which + at] = grid[(which / 2 + at / 3) * 4 + which % 2 + at % 3]
+    }
+  }
+
+  squares
 }

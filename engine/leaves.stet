@@ -28,20 +28,21 @@ pub simd fn Store.leaf(edit self, tile: Tile) -> Id { @leaf_for(Draft.of(tile)) 
 // Fewer steps of a square than this take less time than handing them to other cores does.
 const min_parallel_steps = 256
 
-// Replaces each four leaves on the stack, from `start` on, with the middle of their square after
-// some generations.
-pub fn Store.step_held(edit self, start: Size, rule: Rule, generations: Int) {
-  (count, limit) = ((@held.size - start) / 4, @draft_limit())
+// From `start` on, the stack has squares of leaves, each two or three wide and in reading order.
+// This replaces each square with the leaf that's in its middle after some generations.
+pub fn Store.step_held<width>(edit self, start: Size, rule: Rule, generations: Int) {
+  area = width * width
+  (count, limit) = ((@held.size - start) / area, @draft_limit())
   for done in 0..count by limit {
     size = min(count - done, limit)
     var drafts = @drafts.take()
     drafts.grow_to(size, Draft {})
-    ids = @held[start + 4 * done..][..4 * size]
+    ids = @held[start + area * done..][..area * size]
     if size * generations < min_parallel_steps {
-      @draft_middles(ids, rule, generations, edit drafts[..size])
+      @draft_middles<width>(ids, rule, generations, edit drafts[..size])
     } else {
       drafts[..size].parallel_chunks(4, (first, edit part) => {
-        @draft_middles(ids[4 * first..], rule, generations, edit part)
+        @draft_middles<width>(ids[area * first..], rule, generations, edit part)
       })
     }
 
@@ -52,19 +53,37 @@ pub fn Store.step_held(edit self, start: Size, rule: Rule, generations: Int) {
   @held.truncate(start + count)
 }
 
-simd fn Store.draft_middles(self, ids: [Id], rule: Rule, generations: Int, edit drafts: [Draft]) {
+simd fn Store.draft_middles<width>(
+  self,
+  ids: [Id],
+  rule: Rule,
+  generations: Int,
+  edit drafts: [Draft],
+) {
   for n, edit draft in drafts {
-    four = ids[4 * n..][..4]
-    middle = tile.middle_after(
-      rule,
-      @rows(four[nw]),
-      @rows(four[ne]),
-      @rows(four[sw]),
-      @rows(four[se]),
-      generations,
-    )
-    draft = Draft.of(middle)
+    square = ids[width * width * n..][..width * width]
+    draft = if width == 2 {
+      @draft_of_four(square, rule, generations)
+    } else {
+      @draft_of_nine(square, rule, generations)
+    }
   }
+}
+
+inline fn Store.draft_of_four(self, four: [Id], rule: Rule, generations: Int) -> Draft {
+  (a, b, c, d) = (@rows(four[nw]), @rows(four[ne]), @rows(four[sw]), @rows(four[se]))
+  Draft.of(tile.middle_after(rule, a, b, c, d, generations))
+}
+
+inline fn Store.draft_of_nine(self, nine: [Id], rule: Rule, generations: Int) -> Draft {
+  if nine.all(id => id == empty) { return Draft {} }
+  (a, b, c, d) = (@between(nine, 0), @between(nine, 1), @between(nine, 3), @between(nine, 4))
+  Draft.of(tile.middle_after(rule, a, b, c, d, generations))
+}
+
+// Returns the tile in the middle of four of the nine leaves, given the top left one.
+inline fn Store.between(self, nine: [Id], at: Int) -> Tile {
+  tile.middle_of(@rows(nine[at]), @rows(nine[at + 1]), @rows(nine[at + 3]), @rows(nine[at + 4]))
 }
 
 // Puts the leaves for the first drafts on the stack, from `start` on.

@@ -71,6 +71,31 @@ pub inline fn middle_after(
   middle
 }
 
+// Returns the middle tile of a square of four, as it is now.
+pub inline fn middle_of(nw: [u32], ne: [u32], sw: [u32], se: [u32]) -> Tile {
+  require nw.size == 32, ne.size == 32, sw.size == 32, se.size == 32
+
+  var middle = empty_tile
+  for half in 0..2 {
+    var north = [u32(0); 16], south = [u32(0); 16], mixed = [u32(0); 16]
+    for k in 0..16 {
+      north[k] = (nw[16 * half + k] >> 16) | (ne[16 * half + k] <<% 16)
+    }
+
+    for k in 0..16 {
+      south[k] = (sw[16 * half + k] >> 16) | (se[16 * half + k] <<% 16)
+    }
+
+    for k in 0..16 {
+      mixed[k] = if k % 4 < 2 { north[k ^ 2] } else { south[k ^ 2] }
+    }
+
+    for k in 0..16 { middle[16 * half + k] = mixed[k] }
+  }
+
+  middle
+}
+
 // The top and bottom rows are taken to be neighbors, which only spoils cells that are spoiled
 // anyway.
 inline fn next_grid(grid: Grid, next_row: fn(Sums, u64) -> u64) -> Grid {

@@ -36,3 +36,13 @@ test "so it is under the rules that have their own circuits" {
   generations = each(0..=16)
   check_middle(model.PlainRule { birth, survival: [2, 3] }, generations, generations)
 }
+
+test "the middle of four tiles is what no steps give" (seed: u32) {
+  var rng = random.new(seed), tiles = [empty_tile; 4]
+  for edit tile in tiles {
+    for edit row in tile { row = u32.wrap(rng.next()) }
+  }
+
+  [a, b, c, d] = tiles
+  expect middle_of(a, b, c, d) == middle_after(Rule.life(), a, b, c, d, 0)
+}
