@@ -24,4 +24,6 @@
 - A limit that's too small for 64 blocks, which is about 4 KB, is refused as out of memory.
 - A call runs out of memory if the store is full and over seven eighths of it is in use.
 - A universe holds fewer than 2^32 blocks, so a limit above about 266 GB gains nothing.
+- Futures are also discarded below the limit, if the pattern isn't reusing them, unless the last
+  jump was given a `max_work`.
 - A jump that's given up for too much work keeps the futures that it finished, memory allowing.

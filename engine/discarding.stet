@@ -3,6 +3,8 @@
 
 part of store
 
+import arrays
+
 // How long an entry has gone unused, in steps of about a twentieth of the futures that are stored.
 type Age = u32
 
@@ -36,7 +38,24 @@ fn Store.discard(edit self, max_kept: Int) {
     spare -= bytes_by_age[last_kept]
   }
 
+  if @bytes() < @max_bytes() { @tell_thrift(notes, last_kept) }
   @compact(notes, last_kept)
+}
+
+// Reports the fingerprint of each branch that's about to be dropped.
+fn Store.tell_thrift(edit self, notes: Notes, last_kept: Age) {
+  fingerprints = Notes { ..notes, first_block: notes.end }
+  edit words = @words[..]
+  for entry in 0..@leaves.count {
+    words[fingerprints.of_leaf(entry)] = words[@leaves.start_of(entry) + leaf_hash]
+  }
+
+  for entry in 1..@branches.count {
+    quadrants = quadrants_in(words[@branches.start_of(entry)..])
+    fingerprint = hash_of(arrays.map(quadrants, id => Id(words[fingerprints.of_block(u32(id))])))
+    words[fingerprints.of_block(u32(entry))] = fingerprint
+    if words[notes.of_block(u32(entry))] > last_kept { @thrift.note_discarded(fingerprint) }
+  }
 }
 
 // A block is as young as the youngest thing that needs it. Returns the bytes of each age.

@@ -23,6 +23,9 @@ pub fn jump(edit store: Store, rule: Rule, generations: Int, max_work: Int) -> T
   // stays in the middle half for as many generations as an eighth of the width.
   level = max(store.pattern.level + 2, generations.bit_width() + 3)
   var job = Job { rule, max_work }
+
+  // A jump that may be given up has to leave as much as it can for the next try.
+  store.keeps_all = max_work < Int.max_value()
   advance_pattern(edit store, edit job, level, generations) catch OutOfMemory(_) {
     // Less is in use at any moment if the blocks are taken one at a time.
     job.is_batched = false

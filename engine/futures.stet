@@ -59,8 +59,9 @@ fn Store.recall_group(edit self, from: Size, to: Size, count: Size, generations:
     })
 
     edit future = @words[@futures.start_of(entry)..][..future_words]
-    future[future_last_used] = @now
+    unused_for = @now -% replace(edit future[future_last_used], @now)
     if entry < first {
+      @thrift.late_recalls += Int(unused_for > first / 3)
       middles[n] = Id(future[future_middle])
       continue
     }
@@ -87,6 +88,7 @@ inline fn Store.first_of(self, batch: Batch) -> Int { @waiters[batch.first_waite
 pub fn Store.finish(edit self, batch: Batch) {
   (first, start) = (@first_of(batch), @held.size - batch.size)
   @now +%= u32(batch.size)
+  @thrift.futures_added += batch.size
   for n, middle in @held[start..] {
     edit future = @words[@futures.start_of(first + n)..][..future_words]
     future[future_middle] = u32(middle)

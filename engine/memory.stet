@@ -15,7 +15,7 @@ const bytes_per_future = 4 * (future_words + table.slots_per_entry)
 const first_capacity = Room { leaves: 12, branches: 28, futures: 26 }
 
 // With no more than this, the entries can be numbered by u32s.
-const max_bytes = bytes_per_branch * ((1 << 32) - 1)
+const max_numbered_bytes = bytes_per_branch * ((1 << 32) - 1)
 
 fn Room.plus(self, other: Room) -> Room {
   Room {
@@ -86,11 +86,11 @@ fn Store.bytes(self) -> Int { 4 * @words.size }
 
 fn Store.make_room(edit self, more: Room) {
   wanted = @used().plus(more)
-  if 2 * wanted.bytes() > @bytes() { @grow_to(2 * wanted.bytes()) }
+  if 2 * wanted.bytes() > @bytes() and @bytes() < @max_bytes() { @grow_or_thin_out(more) }
 
   // With less than an eighth to work in, nearly all of the time would go on discarding.
   max_in_use = @bytes() - @bytes() / 8
-  if wanted.bytes() > @bytes() - @bytes() / 4 { @discard(max_in_use - more.bytes()) }
+  if @used().plus(more).bytes() > @bytes() - @bytes() / 4 { @discard(max_in_use - more.bytes()) }
 
   fits = @used().plus(more).bytes() <= max_in_use
   needed = if fits { @used().plus(more) } else { @used() }
@@ -98,10 +98,22 @@ fn Store.make_room(edit self, more: Room) {
   if not fits { fail OutOfMemory { memory_limit: @memory_limit } }
 }
 
+// Leaves half of the store free, if the limit allows.
+fn Store.grow_or_thin_out(edit self, more: Room) {
+  if not @thrift.should_grow(@bytes()) and not @keeps_all { @discard(@bytes() - more.bytes()) }
+
+  bytes = 2 * @used().plus(more).bytes()
+  if bytes > @bytes() { @grow_to(bytes) }
+}
+
+fn Store.max_bytes(self) -> Int {
+  min(@memory_limit - @bytes_for_stacks(), max_numbered_bytes) / 4 * 4
+}
+
 // Grows to at least this size, or to the limit. Each size is half of the next, up to the limit, so
 // that even a move to a new allocation stays within it.
 fn Store.grow_to(edit self, bytes: Int) {
-  var size = min(@memory_limit - @bytes_for_stacks(), max_bytes) / 4
+  var size = @max_bytes() / 4
   while 4 * (size / 2) >= bytes { size /= 2 }
   @words.reserve_exact(size - @words.size)
   @words.grow_to(size, 0)

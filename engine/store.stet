@@ -11,6 +11,7 @@ import ../limits { OutOfMemory }
 import ../rule { Rule }
 import ./count { Count }
 import ./table { Table, hash_of_word }
+import ./thrift { Thrift }
 import ./tile { Tile, empty_tile, tile_level, tile_width }
 
 // Branches are numbered upward from 0, and leaves downward from it, wrapping around. So an id only
@@ -45,6 +46,9 @@ pub type Store {
   // A stack of the blocks that the call under way is working on.
   pub held: List<Id> = [],
   pub readonly memory_limit: Int,
+  // If this is set, nothing is discarded until the store has reached its limit.
+  pub keeps_all: Bool = false,
+  thrift: Thrift = Thrift.new(),
   // The entries of the three tables, and then their slots.
   words: List<u32> = [],
   leaves: Table<leaf_words> = Table.new(),

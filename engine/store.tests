@@ -134,3 +134,56 @@ test "a future that was never finished isn't recalled" {
   store.hold_four_of(0)
   expect store.recalled_tile(8) is none
 }
+
+// Returns a store with a large limit, which starts to weigh up growing while it's still small.
+fn thrifty_store() -> Store {
+  var store = Store.new(1 << 30)
+  store.thrift = Thrift.new(min_bytes: 20_000)
+  store.hold_four_of(0)
+  store
+}
+
+test "a store whose futures are never needed again stays small, unless it has to keep them all" {
+  var store = thrifty_store()
+  store.keeps_all = each(false, true)
+  for n in 1..5000 { store.invent_future(n, n) }
+  expect (store.bytes() < 40_000) != store.keeps_all
+  expect (store.recalled_tile(1) == numbered_tile(1)) == store.keeps_all
+}
+
+test "a store that recalls its old futures grows, and loses none" {
+  var store = thrifty_store()
+  for n in 2..5000 {
+    store.invent_future(n, n)
+    if n >= 4 { expect store.recalled_tile(n / 2) == numbered_tile(n / 2) }
+  }
+}
+
+test "a store that keeps making the blocks that it has discarded grows until it holds them" {
+  var store = thrifty_store(), added = 0
+  for _ in 0..20 {
+    added = 0
+    for n in 1..2000 {
+      store.hold_four_of(n)
+      batch = store.recall_last()
+      added += batch.size
+      if batch.size > 0 {
+        store.held.push(store.held[1])
+        store.finish(batch)
+      }
+
+      store.held.truncate(1)
+    }
+  }
+
+  expect added == 0
+}
+
+// Looks up a future of a block that's made of four of the last one that's held.
+fn Store.recall_last(edit self) -> Batch {
+  top = @held.size
+  @held.extend([@held[top - 1]; 4])
+  batch = @recall(top, top, 1, 1)
+  @held.truncate(top + 1)
+  batch
+}

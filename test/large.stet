@@ -50,12 +50,15 @@ fn all_cells(universe: Universe) -> List<Cell> { universe.cells_in(box_of(univer
 
 fn half_a_million_cells() {
   cells = soup(1000)
+  expected = plain_life(cells, 1000, 150)
   var universe = Universe.new(Rule.life(), cells, memory_limit: 2 << 20)
   universe.jump(150)
-  check(
-    "a large soup in 2 MiB matches single steps",
-    all_cells(universe) == plain_life(cells, 1000, 150),
-  )
+  check("a large soup in 2 MiB matches single steps", all_cells(universe) == expected)
+
+  // This one discards long before it reaches its limit.
+  var watched = Universe.new(Rule.life(), cells)
+  for _ in 0..150 { watched.jump(1) }
+  check("so does one that takes a generation at a time", all_cells(watched) == expected)
 
   view = universe.view(box_of(universe), 200, 200)
   var shown = 0
