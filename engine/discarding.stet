@@ -3,8 +3,6 @@
 
 part of store
 
-import arrays
-
 // How long an entry has gone unused, in steps of about a twentieth of the futures that are stored.
 type Age = u32
 
@@ -51,8 +49,9 @@ fn Store.tell_thrift(edit self, notes: Notes, last_kept: Age) {
   }
 
   for entry in 1..@branches.count {
-    quadrants = quadrants_in(words[@branches.start_of(entry)..])
-    fingerprint = hash_of(arrays.map(quadrants, id => Id(words[fingerprints.of_block(u32(id))])))
+    var parts = quadrants_in(words[@branches.start_of(entry)..])
+    for edit id in parts { id = Id(words[fingerprints.of_block(u32(id))]) }
+    fingerprint = hash_of(parts)
     words[fingerprints.of_block(u32(entry))] = fingerprint
     if words[notes.of_block(u32(entry))] > last_kept { @thrift.note_discarded(fingerprint) }
   }

@@ -47,7 +47,6 @@ pub fn Store.recall(edit self, from: Size, to: Size, count: Size, generations: I
 
 // The futures from `first` on belong to the batch that's being made.
 fn Store.recall_group(edit self, from: Size, to: Size, count: Size, generations: u64, first: Size) {
-  hint.no_inline()
   blocks = @held[from..][..4 * count]
   searches = prepare(@futures, @words, blocks, generations)
   var middles = [empty; group_size]

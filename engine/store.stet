@@ -6,7 +6,6 @@
 
 part leaves, futures, memory, discarding
 
-import hint
 import ../limits { OutOfMemory }
 import ../rule { Rule }
 import ./count { Count }
