@@ -1,5 +1,6 @@
-// Keeps a store within its memory limit. It grows until it reaches the limit, and from then on it
-// makes room by discarding. Either way, its words are divided among its tables again.
+// Keeps a store within its memory limit. It makes room by growing, if the limit allows and that
+// would help, and otherwise by discarding. Either way, its words are divided among its tables
+// again.
 
 part of store
 

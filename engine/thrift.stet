@@ -6,11 +6,6 @@
 // A store grows if it recalls an old future for every so many that it adds.
 const futures_per_late_recall = 12
 
-// It also grows if one in so many of the blocks that it discards had been discarded before. That
-// catches a pattern whose period is too long for any future to last until it's needed.
-const samples_per_repeat = 2
-
-const min_samples = 64
 const max_fingerprints = 2048
 
 pub type Thrift {
@@ -19,8 +14,11 @@ pub type Thrift {
   // These count from the last decision. A recall is late if discarding would have made it fail.
   pub futures_added: Int = 0,
   pub late_recalls: Int = 0,
+  // Of a sample of the discarded blocks, the repeats had been discarded before.
   samples: Int = 0,
   repeats: Int = 0,
+  // An estimate of all that has been discarded and made again. Each discard frees about half.
+  remade_bytes: Int = 0,
   // The blocks that have been discarded, if their fingerprints are no more than the cutoff.
   discarded: Set<u32> = Set(),
   cutoff: u32 = u32.max_value() >> 6,
@@ -32,16 +30,12 @@ pub fn Thrift.new(min_bytes: Int = 3 << 20) -> Thrift { Thrift { min_bytes } }
 pub fn Thrift.should_grow(edit self, bytes: Int) -> Bool {
   // This holds if no future was added, as when cells are loaded and there's nothing to discard.
   recalls_late = @late_recalls >= @futures_added / futures_per_late_recall
-  repeats_work = @samples >= min_samples and @repeats >= @samples / samples_per_repeat
-  if bytes < @min_bytes or recalls_late or repeats_work {
-    // What a smaller store lost says nothing about a larger one.
-    self = Thrift.new(@min_bytes)
-    return true
-  }
 
-  (@futures_added, @late_recalls) = (0, 0)
-  if @samples >= min_samples { (@samples, @repeats) = (0, 0) }
-  false
+  // A period can be too long for any future to last until it's needed. So a store also grows in
+  // step with what it has had to make again, which keeps that waste in proportion to its size.
+  if @samples > 0 { @remade_bytes += bytes / 2 / @samples * @repeats }
+  (@futures_added, @late_recalls, @samples, @repeats) = (0, 0, 0, 0)
+  bytes < @min_bytes or recalls_late or @remade_bytes >= bytes / 4
 }
 
 // A fingerprint is a hash of a block's cells, so it stays the same when the block's id doesn't.
