@@ -5,6 +5,9 @@
   coordinates are all Ints, so the answer here is 2^63 - 1.
 - **What if the pattern itself doesn't fit in the memory limit?** Discarding results can't help
   then. The call fails, and leaves the universe as it was.
+- **May results be discarded before memory runs short?** The spec doesn't forbid it, and it changes
+  no answer. To save memory, they are if the pattern isn't reusing them, unless the last jump was
+  given a `max_work`.
 
 ## What must always hold
 1. A jump gives exactly the cells that single steps would give.
@@ -21,9 +24,7 @@
 - A cell that's given twice, or that's already alive, counts once.
 - Cells that move beyond an Int's coordinates live on and are counted. They can't be listed or
   viewed, and while any is there, the bounding box is reported as too large.
-- A limit that's too small for 64 blocks, which is about 4 KB, is refused as out of memory.
+- A limit below 3,968 bytes is refused as out of memory.
 - A call runs out of memory if the store is full and over seven eighths of it is in use.
-- A universe holds fewer than 2^32 blocks, so a limit above about 266 GB gains nothing.
-- Futures are also discarded below the limit, if the pattern isn't reusing them, unless the last
-  jump was given a `max_work`.
+- A universe holds fewer than 2^32 blocks, so a limit above about 137 GB gains nothing.
 - A jump that's given up for too much work keeps the futures that it finished, memory allowing.

@@ -1,7 +1,7 @@
 # hashlife
 A Stet package that advances two-state cell patterns, such as those of Conway's Game of Life, by
 billions of generations on an unbounded plane. It uses the Hashlife method: identical square blocks
-are stored once, and their futures are remembered for as long as a memory limit allows.
+are stored once, and their futures are remembered and reused, within a memory limit.
 
 Add it to your project with `stet add PATH_TO_THIS_FOLDER cells/hashlife`.
 
@@ -49,33 +49,43 @@ A call that fails changes no cell, and no generation passes, so you can carry on
 - **`TooMuchWork`:** the jump would have to work out more than `max_work` futures of blocks.
 
 ## Time and memory
-A regular pattern is fast however far it goes: Gosper's glider gun takes about 10 ms and 1 MiB to go
-10^18 generations. A chaotic one gains little from remembering, and a random 1024 by 1024 soup takes
-about a second for 10,000 generations.
+A regular pattern is fast however far it goes: Gosper's glider gun takes under 10 ms and about 2 MiB
+to go 10^18 generations. A chaotic one gains little from remembering, and a random 1024 by 1024 soup
+takes about a tenth of a second for 10,000 generations. These times are for four cores with AVX-512.
+A large jump uses any cores that are idle, and its answers don't depend on the processor.
 
 With less memory than a pattern could use, a jump gets slower, at first gently and then **steeply**.
-The gun's jump takes about 100 ms in 256 KiB, and in 64 KiB it's too slow to wait for. If the pattern
-isn't yours, pass `max_work`. A million is roughly a second's worth.
+The gun's jump takes about 100 ms in 256 KiB, and in 128 KiB it's too slow to wait for. If the pattern
+isn't yours, pass `max_work`. A million is roughly half a second's worth.
 
-The limit covers the blocks, their futures and the table that finds them, and memory is only taken as
-it's needed. The allocator adds a few MB to a large limit. It doesn't cover what a call returns, or
-its scratch space: a copy of the cells for `new` and `add`, a list of the distinct blocks along an
-edge for `bounding_box`, and some kilobytes for `jump`. A copy of a universe has a limit of its own.
+Memory is only taken as it's needed. While a pattern isn't reusing its old futures, they're discarded
+well below the limit, so a 2048 by 2048 soup goes a billion generations in about 32 MiB. A jump that
+has a `max_work` keeps all that the limit allows, so that another try can carry on from there.
+
+The limit covers the blocks, their futures, the tables that find them and a jump's stacks. The
+allocator adds a few MB to a large limit. It doesn't cover what a call returns, or its scratch space:
+up to 24 bytes a cell for `new` and `add`, a list of the distinct blocks along an edge for
+`bounding_box`, and some tens of kilobytes for `jump`. A copy of a universe has a limit of its own.
+
+To time it, run `stet build bench/main.stet -o tmp/bench`, and then `tmp/bench 5` for the best of five
+rounds. The first five runs are a researcher's, and the others check that tuning hurts nothing else.
 
 ## What's proved
 - No `Rule` brings empty space to life. `Rule.new` accepts exactly the lists of possible counts that
   have no birth at 0, and makes the rule that they describe. Reading a rule's text is only tested.
-- The innermost step, which takes a 32 by 32 square up to 8 generations on, gives exactly the middle
-  cells that single steps would, under every rule.
 - Adding two populations is exact if the sum fits in an Int, and otherwise the sum stays "too large".
 - A jump that succeeds adds exactly its length to `generation`, and one that fails adds nothing. It
   reports `TooLarge` exactly when the sum wouldn't fit.
 
 ## What's only tested
+- That the innermost step, which takes a 64 by 64 square up to 16 generations on, gives the middle
+  cells that single steps would. It's compared with a plain stepper under generated rules, and under
+  B3/S23 and B36/S23, which have faster code of their own.
 - That a whole jump, put together from those steps, gives the cells that single steps would. It's
-  compared with plain steppers under generated rules, and with known far futures.
+  compared with plain steppers under generated rules, with a plain Hashlife, and with known far
+  futures.
 - That discarding never changes an answer, and that a call that fails changes no cell. Universes
-  with room for a few hundred blocks are compared with large ones and with a plain stepper.
+  with room for a few hundred blocks at most are compared with large ones and with a plain stepper.
 - That populations, bounding boxes and views match the cells, out to the ends of an Int.
 - That the store stays within its limit.
 
