@@ -1,0 +1,111 @@
+// What the engine's claims are about: squares of cells as plain values, and what single steps make
+// of them. None of this is compiled, and it shares no code with the engine.
+
+import ../rule { Rule }
+
+// A square of cells, with the origin in its middle and empty space all around it.
+pub spec type Block = blank | tile(List<u32>) | branch(Int, Block, Block, Block, Block)
+
+// Says whether a cell will be alive after some single steps on the unbounded plane.
+pub spec fn Block.has_after(self, rule: Rule, steps: Int, x: Int, y: Int) -> Bool {
+  opaque
+
+  decreases steps
+
+  if steps <= 0 { return @has(x, y) }
+  before = steps - 1
+  neighbors = Int(@has_after(rule, before, x - 1, y - 1))
+    + Int(@has_after(rule, before, x, y - 1))
+    + Int(@has_after(rule, before, x + 1, y - 1))
+    + Int(@has_after(rule, before, x - 1, y))
+    + Int(@has_after(rule, before, x + 1, y))
+    + Int(@has_after(rule, before, x - 1, y + 1))
+    + Int(@has_after(rule, before, x, y + 1))
+    + Int(@has_after(rule, before, x + 1, y + 1))
+
+  rule.is_alive_next(@has_after(rule, before, x, y), neighbors)
+}
+
+// Says whether a cell is alive now.
+pub spec fn Block.has(self, x: Int, y: Int) -> Bool {
+  opaque
+
+  match self {
+    :blank => false
+    :tile(rows) => tile_has(rows, x + 16, y + 16)
+    :branch(level, nw, ne, sw, se) => {
+      shift = width(level - 2)
+      if y < 0 {
+        if x < 0 { nw.has(x + shift, y + shift) } else { ne.has(x - shift, y + shift) }
+      } else {
+        if x < 0 { sw.has(x + shift, y - shift) } else { se.has(x - shift, y - shift) }
+      }
+    }
+  }
+}
+
+// Here x and y are counted from the tile's top left corner.
+pub spec fn tile_has(rows: [u32], x: Int, y: Int) -> Bool {
+  rows.size == 32 and 0 <= y < 32 and has_bit32(rows[y % 8 * 4 + y / 8], x)
+}
+
+// A block of level n is 2^n cells wide.
+pub spec fn width(level: Int) -> Int {
+  claim result >= 1
+
+  if level <= 0 { 1 } else { 2 * width(level - 1) }
+}
+
+// A blank block can stand for one of any level, and has none of its own.
+pub spec fn Block.level(self) -> Int {
+  match self {
+    :blank => 0
+    :tile(_) => 5
+    :branch(level, _, _, _, _) => level
+  }
+}
+
+// Returns the block that has these 32 rows.
+pub spec fn tiled(rows: [u32]) -> Block {
+  opaque
+
+  if every row in rows { row == 0 } { :blank } else { :tile(rows) }
+}
+
+// Returns the block that has these quadrants.
+pub spec fn joined(nw: Block, ne: Block, sw: Block, se: Block) -> Block {
+  opaque
+
+  if nw is :blank and ne is :blank and sw is :blank and se is :blank { return :blank }
+  :branch(1 + max(max(nw.level(), ne.level()), max(sw.level(), se.level())), nw, ne, sw, se)
+}
+
+pub proof fn cells_of_tile(rows: [u32], x: Int, y: Int) {
+  claim tiled(rows).has(x, y) == tile_has(rows, x + 16, y + 16)
+  claim tiled(rows) is :blank or tiled(rows).level() == 5
+}
+
+pub spec fn square_of(nw: [u32], ne: [u32], sw: [u32], se: [u32]) -> Block {
+  joined(tiled(nw), tiled(ne), tiled(sw), tiled(se))
+}
+
+// Here x and y are counted from the square's top left corner.
+pub spec fn square_has(nw: [u32], ne: [u32], sw: [u32], se: [u32], x: Int, y: Int) -> Bool {
+  if y < 32 {
+    if x < 32 { tile_has(nw, x, y) } else { tile_has(ne, x - 32, y) }
+  } else {
+    if x < 32 { tile_has(sw, x, y - 32) } else { tile_has(se, x - 32, y - 32) }
+  }
+}
+
+pub proof fn cells_of_square(nw: [u32], ne: [u32], sw: [u32], se: [u32], x: Int, y: Int) {
+  claim square_of(nw, ne, sw, se).has(x - 32, y - 32) == square_has(nw, ne, sw, se, x, y)
+
+  cells_of_tile(nw, x - 16, y - 16)
+  cells_of_tile(ne, x - 48, y - 16)
+  cells_of_tile(sw, x - 16, y - 48)
+  cells_of_tile(se, x - 48, y - 48)
+  prove width(4) == 16
+  unfold joined(tiled(nw), tiled(ne), tiled(sw), tiled(se))
+  unfold square_of(nw, ne, sw, se).has(x - 32, y - 32)
+}
