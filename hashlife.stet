@@ -40,7 +40,7 @@ pub type Universe {
 // Its blocks and their remembered futures never take more than `memory_limit` bytes.
 pub fn Universe.new(rule: Rule, cells: [Cell], memory_limit: Int = default_memory_limit) -> Universe
     fails OutOfMemory {
-  var universe = Universe { rule, store: Store.new(memory_limit) }
+  var universe = Universe { rule, store: Store.new(rule, memory_limit) }
   universe.add(cells)
   universe
 }
@@ -65,7 +65,7 @@ pub fn Universe.jump(edit self, generations: Generations, max_work: Int = Int.ma
   claim (fails TooLarge) == (old @generation + generations > Int.max_value())
 
   later = @generation.checked_add(generations) else fail TooLarge.generation
-  @store.pattern = future.jump(edit @store, @rule, generations, max_work)
+  @store.pattern = future.jump(edit @store, generations, max_work)
   @generation = later
 }
 

@@ -67,7 +67,7 @@ fn Store.note_ages(edit self, notes: Notes) -> [Int; unreachable + 1] {
   for id in @held { words[notes.of_block(u32(id))] = in_use }
 
   words[notes.first_future..notes.first_block].fill(unreachable)
-  for waiter in @waiters { words[notes.first_future + waiter.future] = in_use }
+  for entry in @unfinished { words[notes.first_future + entry] = in_use }
 
   step_bits = (@futures.count / 32).bit_width()
   for entry in 1..@futures.count {
@@ -137,7 +137,7 @@ fn Store.compact(edit self, notes: Notes, last_kept: Age) {
   }
 
   @futures.count = kept
-  for edit waiter in @waiters { waiter.future = words[notes.first_future + waiter.future] }
+  for edit entry in @unfinished { entry = words[notes.first_future + entry] }
   for edit id in @pattern.quadrants { id = Id(words[notes.of_block(u32(id))]) }
   for edit id in @held { id = Id(words[notes.of_block(u32(id))]) }
 }

@@ -5,16 +5,15 @@
 // share are worked out once however little is remembered, and each loop has a lot to do.
 
 import ../limits { OutOfMemory, TooMuchWork }
-import ../rule { Rule }
 import ./store { Batch, Id, Quadrants, Store, Tree, empty, ne, nw, se, sw }
 import ./tile { tile_level }
 import ./tree
 
 // `work` counts the futures that had to be worked out because they weren't remembered.
-type Job { rule: Rule, max_work: Int, work: Int = 0, is_batched: Bool = true }
+type Job { max_work: Int, work: Int = 0, is_batched: Bool = true }
 
-// Returns the store's pattern after some generations. A store must only ever be used with one rule.
-pub fn jump(edit store: Store, rule: Rule, generations: Int, max_work: Int) -> Tree {
+// Returns the store's pattern after some generations.
+pub fn jump(edit store: Store, generations: Int, max_work: Int) -> Tree {
   require generations >= 0
 
   if generations == 0 { return store.pattern }
@@ -22,7 +21,7 @@ pub fn jump(edit store: Store, rule: Rule, generations: Int, max_work: Int) -> T
   // A pattern spreads by at most one cell in a generation. If it starts in the middle quarter, it
   // stays in the middle half for as many generations as an eighth of the width.
   level = max(store.pattern.level + 2, generations.bit_width() + 3)
-  var job = Job { rule, max_work }
+  var job = Job { max_work }
 
   // A jump that may be given up has to leave as much as it can for the next try.
   store.keeps_all = max_work < Int.max_value()
@@ -86,7 +85,7 @@ fn work_out(edit store: Store, edit job: Job, level: Int, batch: Batch, generati
   start = store.held.size
   if level == tile_level + 1 {
     for n in 0..batch.size { store.held.extend(store.block_in(batch, n)) }
-    return store.step_held<2>(start, job.rule, generations)
+    return store.step_held<2>(start, generations)
   }
 
   // The time passes in two stages, each within the reach of a block of the level below. The first
@@ -98,7 +97,7 @@ fn work_out(edit store: Store, edit job: Job, level: Int, batch: Batch, generati
       store.held.extend(neighborhoods(sixteenths_of(store, store.block_in(batch, n))))
     }
 
-    store.step_held<3>(start, job.rule, generations)
+    store.step_held<3>(start, generations)
     return store.join_held(start, level - 1)
   }
 

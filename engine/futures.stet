@@ -17,12 +17,12 @@ const future_words = 8
 // No jump is this long, so a future that has it is never found.
 const abandoned = u64.max_value()
 
-// A position of the stack that will get a future's middle, once that's been worked out.
-type Waiter { at: u32, future: u32 }
+// A position of the stack that will get the middle of its batch's nth future.
+type Waiter { at: u32, nth: u32 }
 
-// Some futures that are in the table but haven't been worked out. They're all different, and they
-// stay in a row even if the table is compacted. Batches are finished in reverse order.
-pub type Batch { pub readonly size: Size, first_waiter: Size }
+// Some futures that are in the table but haven't been worked out. They're all different. Batches
+// are finished in reverse order.
+pub type Batch { pub readonly size: Size, first_unfinished: Size, first_waiter: Size }
 
 // Looks up the futures of `count` blocks, whose quadrants are on the stack from `from` on. Their
 // middles go on the stack from `to` on, at once if they're remembered, and otherwise when the batch
@@ -31,7 +31,7 @@ pub fn Store.recall(edit self, from: Size, to: Size, count: Size, generations: I
   require to <= from, generations >= 0
 
   @reserve(Room { futures: count })
-  (first, first_waiter) = (@futures.count, @waiters.size)
+  (first, first_unfinished, first_waiter) = (@futures.count, @unfinished.size, @waiters.size)
   for done in 0..count by group_size {
     @recall_group(
       from + 4 * done,
@@ -42,7 +42,7 @@ pub fn Store.recall(edit self, from: Size, to: Size, count: Size, generations: I
     )
   }
 
-  Batch { size: @futures.count - first, first_waiter }
+  Batch { size: @futures.count - first, first_unfinished, first_waiter }
 }
 
 // The futures from `first` on belong to the batch that's being made.
@@ -65,8 +65,9 @@ fn Store.recall_group(edit self, from: Size, to: Size, count: Size, generations:
       continue
     }
 
-    @waiters.push(Waiter { at: u32(to + n), future: u32(entry) })
+    @waiters.push(Waiter { at: u32(to + n), nth: u32(entry - first) })
     if entry == fresh {
+      @unfinished.push(u32(entry))
       put_quadrants(edit future, quadrants)
       put_pair(edit future[future_generations..], generations)
       future[future_middle] = u32(empty)
@@ -78,36 +79,34 @@ fn Store.recall_group(edit self, from: Size, to: Size, count: Size, generations:
 
 // Returns the quadrants of one of the blocks whose futures are in a batch.
 pub inline fn Store.block_in(self, batch: Batch, n: Int) -> Quadrants {
-  quadrants_in(@words[@futures.start_of(@first_of(batch) + n)..])
+  quadrants_in(@words[@futures.start_of(@unfinished[batch.first_unfinished + n])..])
 }
-
-inline fn Store.first_of(self, batch: Batch) -> Int { @waiters[batch.first_waiter].future }
 
 // Takes the middles of a batch's futures off the top of the stack, and remembers them.
 pub fn Store.finish(edit self, batch: Batch) {
-  (first, start) = (@first_of(batch), @held.size - batch.size)
+  (first, start) = (batch.first_unfinished, @held.size - batch.size)
   @now +%= u32(batch.size)
   @thrift.futures_added += batch.size
   for n, middle in @held[start..] {
-    edit future = @words[@futures.start_of(first + n)..][..future_words]
+    edit future = @words[@futures.start_of(@unfinished[first + n])..][..future_words]
     future[future_middle] = u32(middle)
     future[future_last_used] = @now
   }
 
-  for waiter in @waiters[batch.first_waiter..] {
-    @held[waiter.at] = @held[start + waiter.future - first]
-  }
+  for waiter in @waiters[batch.first_waiter..] { @held[waiter.at] = @held[start + waiter.nth] }
 
+  @unfinished.truncate(first)
   @waiters.truncate(batch.first_waiter)
   @held.truncate(start)
 }
 
 // Lets go of all that the last call held, and of any batches that it left unfinished.
 pub fn Store.release_all(edit self) {
-  for waiter in @waiters {
-    put_pair(edit @words[@futures.start_of(waiter.future) + future_generations..], abandoned)
+  for entry in @unfinished {
+    put_pair(edit @words[@futures.start_of(entry) + future_generations..], abandoned)
   }
 
+  @unfinished.clear()
   @waiters.clear()
   @held.clear()
 }

@@ -30,7 +30,7 @@ const min_parallel_steps = 256
 
 // From `start` on, the stack has squares of leaves, each two or three wide and in reading order.
 // This replaces each square with the leaf that's in its middle after some generations.
-pub fn Store.step_held<width>(edit self, start: Size, rule: Rule, generations: Int) {
+pub fn Store.step_held<width>(edit self, start: Size, generations: Int) {
   area = width * width
   (count, limit) = ((@held.size - start) / area, @draft_limit())
   for done in 0..count by limit {
@@ -39,10 +39,10 @@ pub fn Store.step_held<width>(edit self, start: Size, rule: Rule, generations: I
     drafts.grow_to(size, Draft {})
     ids = @held[start + area * done..][..area * size]
     if size * generations < min_parallel_steps {
-      @draft_middles<width>(ids, rule, generations, edit drafts[..size])
+      @draft_middles<width>(ids, generations, edit drafts[..size])
     } else {
       drafts[..size].parallel_chunks(4, (first, edit part) => {
-        @draft_middles<width>(ids[area * first..], rule, generations, edit part)
+        @draft_middles<width>(ids[area * first..], generations, edit part)
       })
     }
 
@@ -53,32 +53,26 @@ pub fn Store.step_held<width>(edit self, start: Size, rule: Rule, generations: I
   @held.truncate(start + count)
 }
 
-simd fn Store.draft_middles<width>(
-  self,
-  ids: [Id],
-  rule: Rule,
-  generations: Int,
-  edit drafts: [Draft],
-) {
+simd fn Store.draft_middles<width>(self, ids: [Id], generations: Int, edit drafts: [Draft]) {
   for n, edit draft in drafts {
     square = ids[width * width * n..][..width * width]
     draft = if width == 2 {
-      @draft_of_four(square, rule, generations)
+      @draft_of_four(square, generations)
     } else {
-      @draft_of_nine(square, rule, generations)
+      @draft_of_nine(square, generations)
     }
   }
 }
 
-inline fn Store.draft_of_four(self, four: [Id], rule: Rule, generations: Int) -> Draft {
+inline fn Store.draft_of_four(self, four: [Id], generations: Int) -> Draft {
   (a, b, c, d) = (@rows(four[nw]), @rows(four[ne]), @rows(four[sw]), @rows(four[se]))
-  Draft.of(tile.middle_after(rule, a, b, c, d, generations))
+  Draft.of(tile.middle_after(@rule, a, b, c, d, generations))
 }
 
-inline fn Store.draft_of_nine(self, nine: [Id], rule: Rule, generations: Int) -> Draft {
+inline fn Store.draft_of_nine(self, nine: [Id], generations: Int) -> Draft {
   if nine.all(id => id == empty) { return Draft {} }
   (a, b, c, d) = (@between(nine, 0), @between(nine, 1), @between(nine, 3), @between(nine, 4))
-  Draft.of(tile.middle_after(rule, a, b, c, d, generations))
+  Draft.of(tile.middle_after(@rule, a, b, c, d, generations))
 }
 
 // Returns the tile in the middle of four of the nine leaves, given the top left one.

@@ -45,9 +45,9 @@ fn Room.scaled_to(self, bytes: Int) -> Room {
 const max_batch = 4096
 const max_drafts = 1024
 
-// A future that's being worked out has a Waiter, and puts the quadrants of nine blocks on the
-// stack.
-const stack_bytes_per_future = 8 + 9 * 16
+// A future that's being worked out is listed, has a Waiter, and puts the quadrants of nine blocks
+// on the stack.
+const stack_bytes_per_future = 4 + 8 + 9 * 16
 
 // The part of the limit that's set aside for the stacks. Batches of one go on even if that's used
 // up, and then take some kilobytes at most.

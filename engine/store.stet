@@ -41,6 +41,8 @@ const branch_population = 4
 const branch_words = 6
 
 pub type Store {
+  // The rule that its futures follow.
+  pub readonly rule: Rule,
   pub pattern: Tree = empty_tree,
   // A stack of the blocks that the call under way is working on.
   pub held: List<Id> = [],
@@ -53,14 +55,16 @@ pub type Store {
   leaves: Table<leaf_words> = Table.new(),
   branches: Table<branch_words> = Table.new(),
   futures: Table<future_words> = Table.new(),
+  // The entries of the futures that are being worked out, batch after batch.
+  unfinished: List<u32> = [],
   waiters: List<Waiter> = [],
   drafts: List<Draft> = [],
   now: Time = 0,
 }
 
-pub fn Store.new(memory_limit: Int) -> Store {
+pub fn Store.new(rule: Rule, memory_limit: Int) -> Store {
   if memory_limit < min_memory_limit { fail OutOfMemory { memory_limit } }
-  var store = Store { memory_limit }
+  var store = Store { rule, memory_limit }
   store.grow_to(first_capacity.bytes())
   store.lay_out(first_capacity)
   store

@@ -42,14 +42,14 @@ fn Store.recalled_tile(edit self, generations: Int) -> Tile? {
 }
 
 test "blocks with no live cells are all the same block" {
-  var store = Store.new(1 << 20)
+  var store = Store.new(Rule.life(), 1 << 20)
   expect store.leaf(empty_tile) == empty and store.join(empty_quadrants, 9) == empty
   expect store.tile(empty) == empty_tile and store.quadrants(empty) == empty_quadrants
   expect store.population(empty, each(tile_level, 9)).number() == 0
 }
 
 test "equal blocks are stored once, however much the store grows" {
-  var store = Store.new(1 << 20)
+  var store = Store.new(Rule.life(), 1 << 20)
   leaves = List.filled_by(1000, n => store.numbered_leaf(n))
   branches = leaves.map(leaf => {
     store.reserve(Room { branches: 1 })
@@ -66,7 +66,7 @@ test "equal blocks are stored once, however much the store grows" {
 }
 
 test "a solid block's population is exact until it's too large" {
-  var store = Store.new(1 << 20), block = store.leaf([0xffff_ffff; 32])
+  var store = Store.new(Rule.life(), 1 << 20), block = store.leaf([0xffff_ffff; 32])
   for level in tile_level..70 {
     expect store.population(block, level).number() == 4.checked_pow(level)
     store.reserve(Room { branches: 1 })
@@ -76,7 +76,7 @@ test "a solid block's population is exact until it's too large" {
 
 test "a store stays within its limit, and keeps what's held, whichever entries fill it" {
   memory_limit = each(4000, 10_000, 99_999)
-  var store = Store.new(memory_limit)
+  var store = Store.new(Rule.life(), memory_limit)
   store.hold_four_of(0)
   for n in 1..9000 {
     match n / 3000 {
@@ -96,7 +96,7 @@ test "a store stays within its limit, and keeps what's held, whichever entries f
 }
 
 test "a future that keeps being recalled is kept, and one that isn't is discarded" {
-  var store = Store.new(10_000)
+  var store = Store.new(Rule.life(), 10_000)
   store.hold_four_of(0)
   (busy, idle) = each((1, 2), (2, 1))
   for generations in [1, 2] { store.invent_future(generations, generations) }
@@ -109,7 +109,7 @@ test "a future that keeps being recalled is kept, and one that isn't is discarde
 }
 
 test "a batch has each block once, and outlasts any amount of discarding" {
-  var store = Store.new(10_000)
+  var store = Store.new(Rule.life(), 10_000)
   store.hold_four_of(0)
   for n in 1..20 { store.invent_future(n, n) }
   store.reserve(Room { leaves: 2 })
@@ -127,7 +127,7 @@ test "a batch has each block once, and outlasts any amount of discarding" {
 }
 
 test "a future that was never finished isn't recalled" {
-  var store = Store.new(10_000)
+  var store = Store.new(Rule.life(), 10_000)
   store.hold_four_of(0)
   _ = store.recall_first(8)
   store.release_all()
@@ -137,7 +137,7 @@ test "a future that was never finished isn't recalled" {
 
 // Returns a store with a large limit, which starts to weigh up growing while it's still small.
 fn thrifty_store() -> Store {
-  var store = Store.new(1 << 30)
+  var store = Store.new(Rule.life(), 1 << 30)
   store.thrift = Thrift.new(min_bytes: 20_000)
   store.hold_four_of(0)
   store

@@ -36,7 +36,7 @@ pub inline fn Table.find_or_add(
   var at = @home_of(hash)
   while words[at] != unused {
     entry = words[at] ^ tag
-    if entry <= @mask and matches(words[@start_of(entry)..][..width]) { return entry }
+    if entry < @count and matches(words[@start_of(entry)..][..width]) { return entry }
     at = @slot_after(at)
   }
 
