@@ -31,6 +31,7 @@ pub fn Store.recall(edit self, from: Size, to: Size, count: Size, generations: I
   require to <= from, generations >= 0
 
   @reserve(Room { futures: count })
+  @reserve_stacks(count)
   (first, first_unfinished, first_waiter) = (@futures.count, @unfinished.size, @waiters.size)
   for done in 0..count by group_size {
     @recall_group(

@@ -36,6 +36,7 @@ pub fn Store.step_held<width>(edit self, start: Size, generations: Int) {
   for done in 0..count by limit {
     size = min(count - done, limit)
     var drafts = @drafts.take()
+    if 2 * size > limit { reserve_up_to(edit drafts, limit) }
     drafts.grow_to(size, Draft {})
     ids = @held[start + area * done..][..area * size]
     if size * generations < min_parallel_steps {

@@ -45,23 +45,45 @@ fn Room.scaled_to(self, bytes: Int) -> Room {
 const max_batch = 4096
 const max_drafts = 1024
 
-// A future that's being worked out is listed, has a Waiter, and puts the quadrants of nine blocks
-// on the stack.
-const stack_bytes_per_future = 4 + 8 + 9 * 16
-
-// The part of the limit that's set aside for the stacks. Batches of one go on even if that's used
-// up, and then take some kilobytes at most.
+// The part of the limit that's set aside for the stacks, the drafts and the fingerprints.
 fn Store.bytes_for_stacks(self) -> Int { min(@memory_limit / 16, 8 << 20) }
+
+// Drafts of leaves get up to a quarter of those bytes.
+fn Store.draft_limit(self) -> Size {
+  (@bytes_for_stacks() / 4 / bytes_per_leaf).clamp(1, max_drafts)
+}
+
+// For each Waiter, the stacks may also have an unfinished future and the quadrants of nine blocks.
+const held_per_waiter = 9 * 4
+const stack_bytes_per_waiter = 8 + 4 + 4 * held_per_waiter
+
+fn Store.waiter_limit(self) -> Int {
+  others = @draft_limit() * bytes_per_leaf + @thrift.max_bytes(@memory_limit)
+  max(@bytes_for_stacks() - others, 0) / stack_bytes_per_waiter
+}
+
+// Batches of one go on even beyond that limit, but there's at most one for each level.
+const max_levels = 70
 
 // Returns how many futures may be looked up together, leaving some of the stacks for lower levels.
 pub inline fn Store.batch_limit(self) -> Size {
-  unused = @bytes_for_stacks() / 4 * 3 - 4 * @held.size - 8 * @waiters.size
-  (unused / 2 / stack_bytes_per_future).clamp(1, max_batch)
+  ((@waiter_limit() - @waiters.size) / 2).clamp(1, max_batch)
 }
 
-// The last quarter of those bytes is for drafts of leaves.
-fn Store.draft_limit(self) -> Size {
-  (@bytes_for_stacks() / 4 / bytes_per_leaf).clamp(1, max_drafts)
+// Call this before a batch is made. A list that grew by doubling could take twice its share, so
+// once the stacks may be half full, they're given all of it.
+inline fn Store.reserve_stacks(edit self, more_waiters: Size) {
+  claim identical(self, old self)
+
+  limit = @waiter_limit() + max_levels
+  if 2 * (@waiters.size + more_waiters + 1) <= limit { return }
+  reserve_up_to(edit @waiters, limit)
+  reserve_up_to(edit @unfinished, limit)
+  reserve_up_to(edit @held, held_per_waiter * limit)
+}
+
+inline fn reserve_up_to<T>(edit list: List<T>, size: Int) {
+  if list.size < size { list.reserve_exact(size - list.size) }
 }
 
 pub fn Store.raise_memory_limit(edit self, memory_limit: Int) {

@@ -1,3 +1,8 @@
+import sim
+import ../tests/samples
+import ./future
+import ./tree
+
 fn numbered_tile(number: Int) -> Tile {
   var tile = empty_tile
   tile[number % 32] = u32(number / 32 + 1)
@@ -186,4 +191,46 @@ fn Store.recall_last(edit self) -> Batch {
   batch = @recall(top, top, 1, 1)
   @held.truncate(top + 1)
   batch
+}
+
+// Returns how many items a list has room for, by filling it until it has to grow.
+fn room_in<T: Copy + Owned>(edit list: List<T>, filler: T) -> Int {
+  while sim.bytes_allocated(() => list.push(filler)) == 0 {}
+  list.size - 1
+}
+
+// Returns what the allocator has given to a store's lists, which never shrink. It spoils the store.
+fn Store.bytes_in_lists(edit self) -> Int {
+  4 * room_in(edit @words, 0)
+    + 4 * room_in(edit @held, empty)
+    + 4 * room_in(edit @unfinished, 0)
+    + 8 * room_in(edit @waiters, Waiter { at: 0, nth: 0 })
+    + 4 * leaf_words * room_in(edit @drafts, Draft {})
+}
+
+// README.md gives this figure.
+const allowed_excess = 11 << 10
+
+test "a real jump's tables, stacks, drafts and fingerprints are within the limit together" {
+  set_time_limit(120s)
+  (memory_limit, rule, width, generations) = each(
+    (4000, "B3/S23", 3, 1 << 10),
+    (20_000, "B3/S23", 30, 1 << 62),
+    (100_000, "B3/S23", 200, 1000),
+    (150_000, "B2/S", 20, 1 << 62),
+    (300_000, "B36/S23", 300, 300),
+    (600_000, "B1357/S02468", 300, (1 << 62) - 1),
+    (1_000_000, "B3/S23", 600, 1 << 40),
+    (1_450_000, "B3/S23", 700, 200),
+    (3_200_000, "B3/S23", 1000, 1 << 40),
+  )
+
+  var store = Store.new(Rule.parse(rule), memory_limit)
+  store.pattern = tree.with_cells(edit store, samples.soup(1, width))
+  _ = future.jump(edit store, generations, 30_000) catch _ { store.pattern }
+
+  // Whatever the jump came to, the tables may go on to take all that they're allowed.
+  store.grow_to(store.max_bytes())
+  bytes = store.bytes_in_lists() + store.thrift.max_bytes(memory_limit)
+  expect memory_limit - memory_limit / 16 <= bytes <= memory_limit + allowed_excess
 }

@@ -8,6 +8,9 @@ const futures_per_late_recall = 12
 
 const max_fingerprints = 2048
 
+// All that a Set allocates as it grows to that many.
+const fingerprint_bytes = 96 << 10
+
 pub type Thrift {
   // A store that's smaller than this always grows.
   min_bytes: Int,
@@ -25,6 +28,11 @@ pub type Thrift {
 }
 
 pub fn Thrift.new(min_bytes: Int = 3 << 20) -> Thrift { Thrift { min_bytes } }
+
+// Returns the most that its fingerprints can take, in a store that has this limit.
+pub inline fn Thrift.max_bytes(self, memory_limit: Int) -> Int {
+  if memory_limit > @min_bytes { fingerprint_bytes } else { 0 }
+}
 
 // Says whether a full store of this size should grow, instead of discarding.
 pub fn Thrift.should_grow(edit self, bytes: Int) -> Bool {
