@@ -1,6 +1,7 @@
-// Runs the package at sizes that are too slow for the ordinary tests.
+// Runs the package at sizes that are too slow for the ordinary tests. processors.sh runs it again
+// with other vector widths and numbers of cores.
 
-import hashlife { Area, Cell, Rule, Universe }
+import hashlife { Area, Cell, OutOfMemory, Rule, TooMuchWork, Universe }
 import random
 
 fn check(what: Str, holds: Bool) {
@@ -17,18 +18,19 @@ fn soup(width: Int) -> List<Cell> {
   cells
 }
 
-// Steps Life on a flat grid, with a margin that the soup can't cross in the time.
-fn plain_life(cells: [Cell], soup_width: Int, generations: Int) -> List<Cell> {
+// Takes single steps on a flat grid, with a margin that the soup can't cross in the time.
+fn stepped(rule: Rule, cells: [Cell], soup_width: Int, generations: Int) -> List<Cell> {
   margin = generations + 1
   width = soup_width + 2 * margin
   var grid = List.filled(width * width, u8(0)), next = copy grid
   for cell in cells { grid[(cell.y + margin) * width + cell.x + margin] = 1 }
+  outcomes = List.filled_by(18, n => u8(rule.is_alive_next(n >= 9, n % 9)))
   for _ in 0..generations {
     for at in width + 1..grid.size - width - 1 {
       above = grid[at - width - 1] + grid[at - width] + grid[at - width + 1]
       below = grid[at + width - 1] + grid[at + width] + grid[at + width + 1]
       neighbors = above + grid[at - 1] + grid[at + 1] + below
-      next[at] = if neighbors == 3 or (neighbors == 2 and grid[at] == 1) { 1 } else { 0 }
+      next[at] = outcomes[9 * grid[at] + neighbors]
     }
 
     swap(edit grid, edit next)
@@ -50,7 +52,7 @@ fn all_cells(universe: Universe) -> List<Cell> { universe.cells_in(box_of(univer
 
 fn half_a_million_cells() {
   cells = soup(1000)
-  expected = plain_life(cells, 1000, 150)
+  expected = stepped(Rule.life(), cells, 1000, 150)
   var universe = Universe.new(Rule.life(), cells, memory_limit: 2 << 20)
   universe.jump(150)
   check("a large soup in 2 MiB matches single steps", all_cells(universe) == expected)
@@ -67,6 +69,66 @@ fn half_a_million_cells() {
   }
 
   check("its view shows every cell", shown == universe.population())
+}
+
+// Each of the three circuits is used, on batches that are large enough to go to several cores.
+fn other_rules() {
+  cells = soup(600)
+  for text in ["B3/S23", "B36/S23", "B2/S", "B3678/S34678", "B1357/S02468", "B45/S0178"] {
+    rule = Rule.parse(text)
+    expected = stepped(rule, cells, 600, 77)
+    var once = Universe.new(rule, cells), in_short_spans = copy once
+    once.jump(77)
+    for _ in 0..7 { in_short_spans.jump(11) }
+    check("one jump under {text} matches single steps", all_cells(once) == expected)
+    check("so do seven short ones", all_cells(in_short_spans) == expected)
+    check_views(once, expected)
+  }
+}
+
+// The closest zooms have vector code of their own.
+fn check_views(universe: Universe, cells: [Cell]) {
+  for max_pixels in [1000, 500, 250, 125, 60, 30] {
+    view = universe.view(box_of(universe), max_pixels, max_pixels)
+    var counts = List.filled(view.columns * view.rows, 0)
+    for cell in cells {
+      (column, row) =
+        ((cell.x - view.area.left) >> view.zoom, (cell.y - view.area.top) >> view.zoom)
+      counts[row * view.columns + column] += 1
+    }
+
+    shown = List.filled_by(counts.size, n => view.population_at(n % view.columns, n / view.columns))
+    check("its view at zoom {view.zoom} has the right counts", shown == counts)
+  }
+}
+
+fn failing_partway() {
+  (rule, cells) = (Rule.parse("B36/S23"), soup(600))
+  expected = stepped(rule, cells, 600, 100)
+
+  var hasty = Universe.new(rule, cells, memory_limit: 1 << 20), max_work = 100
+  while hasty.generation == 0 {
+    hasty.jump(100, max_work) catch TooMuchWork(_) {
+      check("a jump that's given up after {max_work} changes no cell", all_cells(hasty) == cells)
+      max_work *= 2
+    }
+  }
+
+  check("it then matches single steps", max_work > 1000 and all_cells(hasty) == expected)
+
+  var cramped = Universe.new(rule, cells, memory_limit: 90_000), failures = 0
+  while cramped.generation == 0 {
+    cramped.jump(100) catch OutOfMemory(error) {
+      check(
+        "a jump that runs out of {error.memory_limit} changes no cell",
+        all_cells(cramped) == cells,
+      )
+      cramped.raise_memory_limit(error.memory_limit + 15_000)
+      failures += 1
+    }
+  }
+
+  check("it then matches single steps", failures >= 3 and all_cells(cramped) == expected)
 }
 
 fn billions_of_generations() {
@@ -95,6 +157,8 @@ fn the_furthest_future() {
 
 fn main() {
   half_a_million_cells()
+  other_rules()
+  failing_partway()
   billions_of_generations()
   the_furthest_future()
 }
