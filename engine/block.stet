@@ -1,6 +1,8 @@
 // What the engine's claims are about: squares of cells as plain values, and what single steps make
 // of them. None of this is compiled, and it shares no code with the engine.
 
+part proofs/block
+
 import ../rule { Rule }
 
 // A square of cells, with the origin in its middle and empty space all around it.
@@ -52,6 +54,7 @@ pub spec fn tile_has(rows: [u32], x: Int, y: Int) -> Bool {
 // A block of level n is 2^n cells wide.
 pub spec fn width(level: Int) -> Int {
   claim result >= 1
+  claim if level >= 0 { result == 1 << level }
 
   if level <= 0 { 1 } else { 2 * width(level - 1) }
 }
@@ -108,4 +111,67 @@ pub proof fn cells_of_square(nw: [u32], ne: [u32], sw: [u32], se: [u32], x: Int,
   prove width(4) == 16
   unfold joined(tiled(nw), tiled(ne), tiled(sw), tiled(se))
   unfold square_of(nw, ne, sw, se).has(x - 32, y - 32)
+}
+
+// Returns a quadrant. They're numbered in reading order.
+pub spec fn Block.part(self, which: Int) -> Block {
+  opaque
+
+  :branch(_, nw, ne, sw, se) = self else return :blank
+  if which == 0 { nw } else if which == 1 { ne } else if which == 2 { sw } else { se }
+}
+
+// Says that this is a proper block of that level.
+pub spec fn Block.fits(self, level: Int) -> Bool {
+  opaque
+
+  match self {
+    :blank => level >= 5
+    :tile(rows) => level == 5 and rows.size == 32
+    :branch(own, nw, ne, sw, se) => own == level
+      and level > 5
+      and not (nw is :blank and ne is :blank and sw is :blank and se is :blank)
+      and nw.fits(level - 1)
+      and ne.fits(level - 1)
+      and sw.fits(level - 1)
+      and se.fits(level - 1)
+  }
+}
+
+// A cell of the plane, which may be beyond an Int's coordinates.
+pub spec data Point { x: Int, y: Int }
+
+// Says that this block has exactly the cells that single steps make of another, everywhere.
+pub spec fn Block.is_after(self, before: Block, rule: Rule, steps: Int) -> Bool {
+  opaque
+
+  every cell: Point {
+    @has(cell.x, cell.y) == before.has_after(rule, steps, cell.x, cell.y)
+  }
+}
+
+pub spec fn Block.has_cells_of(self, other: Block) -> Bool {
+  opaque
+
+  every cell: Point { @has(cell.x, cell.y) == other.has(cell.x, cell.y) }
+}
+
+// The plane that a block becomes after some single steps.
+pub spec data Scene { start: Block, rule: Rule, steps: Int }
+
+// Says that this is the square of a scene that has this level, and has (x, y) in its middle.
+pub spec fn Block.shows(self, scene: Scene, level: Int, x: Int, y: Int) -> Bool {
+  opaque
+
+  half = width(level - 1)
+  @fits(level) and every j in -half..half {
+    every i in -half..half {
+      @has(i, j) == scene.start.has_after(scene.rule, scene.steps, x + i, y + j)
+    }
+  }
+}
+
+// Says that this is the middle half of a block of that level, after some single steps.
+pub spec fn Block.is_future(self, of: Block, rule: Rule, level: Int, steps: Int) -> Bool {
+  @shows(Scene { start: of, rule, steps }, level - 1, 0, 0)
 }

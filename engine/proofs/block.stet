@@ -1,0 +1,263 @@
+// How blocks are put together, and how far a cell's influence reaches.
+
+part of block
+
+pub proof fn parts_of_joined(nw: Block, ne: Block, sw: Block, se: Block) {
+  whole = joined(nw, ne, sw, se)
+  claim whole.part(0) == nw and whole.part(1) == ne and whole.part(2) == sw and whole.part(3) == se
+  claim (whole is :blank) == (nw is :blank and ne is :blank and sw is :blank and se is :blank)
+  claim whole is not :tile(_)
+}
+
+pub proof fn level_of(block: Block, level: Int) {
+  require block.fits(level)
+  claim level >= 5, block is :blank or block.level() == level
+  claim if level == 5 { block is not :branch(_, _, _, _, _) } else { block is not :tile(_) }
+}
+
+pub proof fn blank_fits(level: Int) {
+  require level >= 5
+  claim Block.blank.fits(level)
+}
+
+pub proof fn joined_fits(nw: Block, ne: Block, sw: Block, se: Block, level: Int) {
+  require nw.fits(level - 1), ne.fits(level - 1), sw.fits(level - 1), se.fits(level - 1)
+  claim joined(nw, ne, sw, se).fits(level)
+
+  level_of(nw, level - 1)
+  level_of(ne, level - 1)
+  level_of(sw, level - 1)
+  level_of(se, level - 1)
+  unfold joined(nw, ne, sw, se)
+}
+
+pub proof fn parts_fit(block: Block, level: Int) {
+  require block.fits(level), level > 5
+  claim every which in 0..4 { block.part(which).fits(level - 1) }
+  claim block == joined(block.part(0), block.part(1), block.part(2), block.part(3))
+
+  unfold block.fits(level)
+  blank_fits(level - 1)
+  if block is :branch(_, nw, ne, sw, se) {
+    level_of(nw, level - 1)
+    level_of(ne, level - 1)
+    level_of(sw, level - 1)
+    level_of(se, level - 1)
+  }
+}
+
+// Returns how far a quadrant's middle is to the right of its block's, given half of its width.
+pub spec fn across(which: Int, half: Int) -> Int {
+  if which == 0 or which == 2 { -half } else { half }
+}
+
+pub spec fn down(which: Int, half: Int) -> Int {
+  if which < 2 { -half } else { half }
+}
+
+pub spec fn quadrant_at(x: Int, y: Int) -> Int { Int(x >= 0) + 2 * Int(y >= 0) }
+
+pub proof fn cell_of_part(block: Block, level: Int, x: Int, y: Int) {
+  require block.fits(level), level > 5
+
+  which = quadrant_at(x, y)
+  half = width(level - 2)
+  claim block.has(x, y) == block.part(which).has(x - across(which, half), y - down(which, half))
+
+  unfold block.fits(level)
+  unfold block.has(x, y)
+  unfold block.part(which)
+}
+
+pub spec fn is_within(x: Int, y: Int, half: Int) -> Bool { -half <= x < half and -half <= y < half }
+
+pub proof fn is_empty_outside(block: Block, level: Int, x: Int, y: Int) {
+  require block.fits(level), not is_within(x, y, width(level - 1))
+  decreases level
+  claim not block.has(x, y)
+
+  level_of(block, level)
+  if level > 5 {
+    which = quadrant_at(x, y)
+    half = width(level - 2)
+    parts_fit(block, level)
+    cell_of_part(block, level, x, y)
+    is_empty_outside(block.part(which), level - 1, x - across(which, half), y - down(which, half))
+  } else {
+    prove width(4) == 16
+    unfold block.has(x, y)
+  }
+}
+
+// A pattern spreads by at most one cell in a step, because no rule has births in empty space.
+pub proof fn spreads_slowly(block: Block, level: Int, rule: Rule, steps: Int, x: Int, y: Int) {
+  require block.fits(level), steps >= 0
+  require block is :blank or not is_within(x, y, width(level - 1) + steps)
+  decreases steps
+  claim not block.has_after(rule, steps, x, y)
+
+  if steps > 0 {
+    prove every j in y - 1..y + 2 {
+      every i in x - 1..x + 2 { not block.has_after(rule, steps - 1, i, j) }
+    } by {
+      spreads_slowly(block, level, rule, steps - 1, i, j)
+    }
+  } else if block is not :blank {
+    is_empty_outside(block, level, x, y)
+  }
+
+  unfold block.has_after(rule, steps, x, y)
+}
+
+// Only the cells within so many steps of a cell decide what becomes of it.
+proof fn is_local(
+  block: Block,
+  scene: Scene,
+  level: Int,
+  x: Int,
+  y: Int,
+  steps: Int,
+  i: Int,
+  j: Int,
+) {
+  require block.shows(scene, level, x, y), scene.steps >= 0, steps >= 0
+  require is_within(i, j, width(level - 1) - steps)
+  decreases steps
+  claim block.has_after(scene.rule, steps, i, j)
+    == scene.start.has_after(scene.rule, scene.steps + steps, x + i, y + j)
+
+  if steps > 0 {
+    is_local(block, scene, level, x, y, steps - 1, i - 1, j - 1)
+    is_local(block, scene, level, x, y, steps - 1, i, j - 1)
+    is_local(block, scene, level, x, y, steps - 1, i + 1, j - 1)
+    is_local(block, scene, level, x, y, steps - 1, i - 1, j)
+    is_local(block, scene, level, x, y, steps - 1, i, j)
+    is_local(block, scene, level, x, y, steps - 1, i + 1, j)
+    is_local(block, scene, level, x, y, steps - 1, i - 1, j + 1)
+    is_local(block, scene, level, x, y, steps - 1, i, j + 1)
+    is_local(block, scene, level, x, y, steps - 1, i + 1, j + 1)
+    unfold block.has_after(scene.rule, steps, i, j)
+    unfold scene.start.has_after(scene.rule, scene.steps + steps, x + i, y + j)
+  } else {
+    shown_cell(block, scene, level, x, y, i, j)
+    unfold block.has_after(scene.rule, steps, i, j)
+  }
+}
+
+pub proof fn shown_cell(block: Block, scene: Scene, level: Int, x: Int, y: Int, i: Int, j: Int) {
+  require block.shows(scene, level, x, y), is_within(i, j, width(level - 1))
+  claim block.has(i, j) == scene.start.has_after(scene.rule, scene.steps, x + i, y + j)
+}
+
+pub proof fn shown_fits(block: Block, scene: Scene, level: Int, x: Int, y: Int) {
+  require block.shows(scene, level, x, y)
+  claim block.fits(level)
+}
+
+pub proof fn shows_itself(block: Block, rule: Rule, level: Int) {
+  require block.fits(level)
+  claim block.shows(Scene { start: block, rule, steps: 0 }, level, 0, 0)
+}
+
+pub proof fn blank_stays_blank(rule: Rule, level: Int, steps: Int) {
+  require level > 5, steps >= 0
+  claim Block.blank.is_future(:blank, rule, level, steps)
+
+  blank_fits(level - 1)
+  half = width(level - 2)
+  prove every j in -half..half {
+    every i in -half..half { not Block.blank.has_after(rule, steps, i, j) }
+  } by {
+    spreads_slowly(:blank, level - 1, rule, steps, i, j)
+  }
+}
+
+pub proof fn part_shows(block: Block, scene: Scene, level: Int, x: Int, y: Int, which: Int) {
+  require block.shows(scene, level, x, y), level > 5, 0 <= which < 4
+
+  half = width(level - 2)
+  claim block.part(which).shows(scene, level - 1, x + across(which, half), y + down(which, half))
+
+  shown_fits(block, scene, level, x, y)
+  parts_fit(block, level)
+  prove width(level - 1) == 2 * half
+  (dx, dy) = (across(which, half), down(which, half))
+  prove every j in -half..half {
+    every i in -half..half {
+      block.part(which).has(i, j)
+        == scene.start.has_after(scene.rule, scene.steps, x + dx + i, y + dy + j)
+    }
+  } by {
+    prove quadrant_at(dx + i, dy + j) == which
+    cell_of_part(block, level, dx + i, dy + j)
+    shown_cell(block, scene, level, x, y, dx + i, dy + j)
+  }
+}
+
+pub proof fn joined_shows(
+  nw: Block,
+  ne: Block,
+  sw: Block,
+  se: Block,
+  scene: Scene,
+  level: Int,
+  x: Int,
+  y: Int,
+) {
+  half = width(level - 2)
+
+  require nw.shows(scene, level - 1, x - half, y - half),
+    ne.shows(scene, level - 1, x + half, y - half)
+  require sw.shows(scene, level - 1, x - half, y + half),
+    se.shows(scene, level - 1, x + half, y + half)
+
+  claim joined(nw, ne, sw, se).shows(scene, level, x, y)
+
+  shown_fits(nw, scene, level - 1, x - half, y - half)
+  shown_fits(ne, scene, level - 1, x + half, y - half)
+  shown_fits(sw, scene, level - 1, x - half, y + half)
+  shown_fits(se, scene, level - 1, x + half, y + half)
+  level_of(nw, level - 1)
+  joined_fits(nw, ne, sw, se, level)
+  parts_of_joined(nw, ne, sw, se)
+  whole = joined(nw, ne, sw, se)
+  prove width(level - 1) == 2 * half
+  prove every j in -2 * half..2 * half {
+    every i in -2 * half..2 * half {
+      whole.has(i, j) == scene.start.has_after(scene.rule, scene.steps, x + i, y + j)
+    }
+  } by {
+    which = quadrant_at(i, j)
+    (dx, dy) = (across(which, half), down(which, half))
+    cell_of_part(whole, level, i, j)
+    shown_cell(whole.part(which), scene, level - 1, x + dx, y + dy, i - dx, j - dy)
+  }
+}
+
+// The future of a part of a scene is a part of a later scene, if the time is within its reach.
+pub proof fn future_shows(
+  middle: Block,
+  block: Block,
+  scene: Scene,
+  level: Int,
+  x: Int,
+  y: Int,
+  steps: Int,
+) {
+  require block.shows(scene, level, x, y), middle.is_future(block, scene.rule, level, steps)
+  require scene.steps >= 0, 0 <= steps <= width(level - 2), level > 5
+  claim middle.shows(Scene { ..scene, steps: scene.steps + steps }, level - 1, x, y)
+
+  own = Scene { start: block, rule: scene.rule, steps }
+  half = width(level - 2)
+  shown_fits(middle, own, level - 1, 0, 0)
+  prove width(level - 1) == 2 * half
+  prove every j in -half..half {
+    every i in -half..half {
+      middle.has(i, j) == scene.start.has_after(scene.rule, scene.steps + steps, x + i, y + j)
+    }
+  } by {
+    shown_cell(middle, own, level - 1, 0, 0, i, j)
+    is_local(block, scene, level, x, y, steps, i, j)
+  }
+}
