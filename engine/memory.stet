@@ -94,6 +94,9 @@ pub fn Store.raise_memory_limit(edit self, memory_limit: Int) {
 
 // Makes sure that so many more entries can be added.
 pub inline fn Store.reserve(edit self, more: Room) {
+  proved require @is_sound()
+  claim @is_sound()
+
   fits = @leaves.count + more.leaves <= @leaves.capacity
     and @branches.count + more.branches <= @branches.capacity
     and @futures.count + more.futures <= @futures.capacity
@@ -108,6 +111,9 @@ fn Store.used(self) -> Room {
 fn Store.bytes(self) -> Int { 4 * @words.size }
 
 fn Store.make_room(edit self, more: Room) {
+  proved require @is_sound()
+  claim @is_sound()
+
   wanted = @used().plus(more)
   if 2 * wanted.bytes() > @bytes() and @bytes() < @max_bytes() { @grow_or_thin_out(more) }
 
@@ -123,10 +129,15 @@ fn Store.make_room(edit self, more: Room) {
 
 // Leaves half of the store free, if the limit allows.
 fn Store.grow_or_thin_out(edit self, more: Room) {
+  proved require @is_sound()
+  claim @is_sound()
+
   if not @thrift.should_grow(@bytes()) and not @keeps_all { @discard(@bytes() - more.bytes()) }
 
   bytes = 2 * @used().plus(more).bytes()
+  spec smaller = self
   if bytes > @bytes() { @grow_to(bytes) }
+  proof tables_are_kept(smaller, @words)
 }
 
 fn Store.max_bytes(self) -> Int {
@@ -136,6 +147,9 @@ fn Store.max_bytes(self) -> Int {
 // Grows to at least this size, or to the limit. Each size is half of the next, up to the limit, so
 // that even a move to a new allocation stays within it.
 fn Store.grow_to(edit self, bytes: Int) {
+  claim @words.size >= old @words.size, 4 * @words.size >= min(bytes, (old self).max_bytes())
+  claim every at in 0..@words.size { @words[at] == ((old @words).get(at) else 0) }
+
   var size = @max_bytes() / 4
   while 4 * (size / 2) >= bytes { size /= 2 }
   @words.reserve_exact(size - @words.size)
@@ -143,6 +157,13 @@ fn Store.grow_to(edit self, bytes: Int) {
 }
 
 fn Store.lay_out(edit self, capacity: Room) {
+  require @leaves.count <= capacity.leaves,
+    @branches.count <= capacity.branches,
+    @futures.count <= capacity.futures
+  require capacity.bytes() <= @bytes(), capacity.leaves + capacity.branches <= id_count
+  proved require @is_sound()
+  claim @is_sound()
+
   first_branch = leaf_words * capacity.leaves
   first_future = first_branch + branch_words * capacity.branches
 
@@ -152,16 +173,39 @@ fn Store.lay_out(edit self, capacity: Room) {
     @futures.move_to(edit @words, first_future, capacity.futures)
   }
 
+  proof table.entries_are_kept(@branches, old @words, @words)
+  spec first_moved = @words
   @branches.move_to(edit @words, first_branch, capacity.branches)
+  proof table.entries_are_kept(@futures, first_moved, @words)
+  spec branches_moved = @words
   @futures.move_to(edit @words, first_future, capacity.futures)
+  proof table.entries_are_kept(@leaves, old @words, @words)
+  spec futures_moved = @words
   @leaves.move_to(edit @words, 0, capacity.leaves)
+  proof table.entries_are_kept(@branches, branches_moved, @words)
+  proof table.entries_are_kept(@futures, futures_moved, @words)
+  @index_tables()
+}
+
+fn Store.index_tables(edit self) {
+  proved require @leaves.end() <= @futures.limit(),
+    @branches.end() <= @futures.limit(),
+    @futures.count <= @futures.capacity
+  claim @futures.limit() <= min(@leaves.first_slot, min(@branches.first_slot, @futures.first_slot))
+  claim @leaves.entries(@words) == (old @leaves).entries(old @words)
+  claim @branches.entries(@words) == (old @branches).entries(old @words)
+  claim @futures.entries(@words) == (old @futures).entries(old @words)
 
   leaf_slots = @first_slot()
-  branch_slots = leaf_slots + table.slots_per_entry * capacity.leaves
-  future_slots = branch_slots + table.slots_per_entry * capacity.branches
+  branch_slots = leaf_slots + table.slots_per_entry * @leaves.capacity
+  future_slots = branch_slots + table.slots_per_entry * @branches.capacity
   @leaves.index(edit @words, leaf_slots, leaf => leaf[leaf_hash])
   @branches.index(edit @words, branch_slots, branch => hash_of(quadrants_in(branch)))
   @futures.index(edit @words, future_slots, hash_of_future)
+  prove every at in 0..leaf_slots { @words[at] == (old @words)[at] }
+  proof table.entries_are_kept(@leaves, old @words, @words)
+  proof table.entries_are_kept(@branches, old @words, @words)
+  proof table.entries_are_kept(@futures, old @words, @words)
 }
 
 fn Store.first_slot(self) -> Int { @futures.start_of(@futures.capacity) }

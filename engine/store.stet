@@ -4,10 +4,11 @@
 // Room for new entries has to be reserved first. That may discard blocks and renumber the rest, so
 // the only ids that outlast a call of `reserve` are those in `pattern` and `held`.
 
-part leaves, futures, memory, discarding
+part leaves, futures, memory, discarding, soundness, proofs/store, proofs/discarding
 
 import ../limits { OutOfMemory }
 import ../rule { Rule }
+import ./block { Block, joined, tiled }
 import ./count { Count }
 import ./table { Table, hash_of_word }
 import ./thrift { Thrift }
@@ -16,6 +17,8 @@ import ./tile { Tile, empty_tile, tile_level, tile_width }
 // Branches are numbered upward from 0, and leaves downward from it, wrapping around. So an id only
 // ever belongs to one level.
 pub type Id = distinct u32
+
+const id_count = 1 << 32
 
 // The block with no live cells, at every level. It's both the first branch and the first leaf.
 pub const empty = Id(0)
@@ -40,6 +43,9 @@ pub const empty_tree = Tree { level: tile_level + 1, quadrants: empty_quadrants 
 const branch_population = 4
 const branch_words = 6
 
+// A new store has entry 0 of each table.
+const first_words = leaf_words + branch_words + future_words
+
 pub type Store {
   // The rule that its futures follow.
   pub readonly rule: Rule,
@@ -52,20 +58,33 @@ pub type Store {
   thrift: Thrift = Thrift.new(),
   // The entries of the three tables, and then their slots.
   words: List<u32> = [],
-  leaves: Table<leaf_words> = Table.new(),
-  branches: Table<branch_words> = Table.new(),
-  futures: Table<future_words> = Table.new(),
+  leaves: Table<leaf_words> = Table.new(0, first_words),
+  branches: Table<branch_words> = Table.new(leaf_words, first_words),
+  futures: Table<future_words> = Table.new(leaf_words + branch_words, first_words),
   // The entries of the futures that are being worked out, batch after batch.
   unfinished: List<u32> = [],
   waiters: List<Waiter> = [],
   drafts: List<Draft> = [],
   now: Time = 0,
+  // What all of that stands for. `cells` is the pattern, `stack` is what's held, `memos` are the
+  // futures, and `goals` are the unfinished ones.
+  pub readonly legend: ProofOnly<Legend> =
+    proof_only(Legend { leaves: [:blank], branches: [:blank] }),
+  pub readonly cells: ProofOnly<Block> = proof_only(:blank),
+  pub readonly stack: ProofOnly<List<Block>> = proof_only([]),
+  memos: ProofOnly<List<Memo>> = proof_only([first_memo()]),
+  pub readonly goals: ProofOnly<List<Goal>> = proof_only([]),
 }
 
 pub fn Store.new(rule: Rule, memory_limit: Int) -> Store {
+  claim if succeeds {
+    result.is_sound() and result.rule == rule and result.cells is :blank
+  }
+
   if memory_limit < min_memory_limit { fail OutOfMemory { memory_limit } }
   var store = Store { rule, memory_limit }
   store.grow_to(first_capacity.bytes())
+  proof starts_sound(store)
   store.lay_out(first_capacity)
   store
 }

@@ -9,17 +9,18 @@ const unused: u32 = 0
 // Each entry is `width` words long, and they're in the order in which they were added. Entry 0 is
 // all zeros, and is never found.
 pub type Table<width> {
-  pub count: Size = 1,
-  pub readonly capacity: Size = 0,
+  pub readonly count: Size = 1,
+  pub readonly capacity: Size = 1,
   // Where the entries and the slots are among the words.
-  pub readonly start: Size = 0,
-  first_slot: Size = 0,
+  pub readonly start: Size,
+  pub readonly first_slot: Size,
   // A slot has an entry's number in these bits. Its other bits are from the entry's hash, so that
   // a search seldom reads a wrong entry.
   mask: u32 = 0,
 }
 
-pub fn Table.new() -> Table<width> { Table {} }
+// Makes a table that has room for just entry 0. It has to be moved and indexed before it's used.
+pub fn Table.new(start: Size, first_slot: Size) -> Table<width> { Table { start, first_slot } }
 
 // Returns the position of an entry's first word.
 pub inline fn Table.start_of(self, entry: Int) -> Int { @start + width * entry }
@@ -32,9 +33,20 @@ pub inline fn Table.find_or_add(
   hash: u32,
   matches: fn([u32]) -> Bool,
 ) -> Int {
+  claim 0 <= result <= old @count
+  claim if result < old @count {
+    @count == old @count and words == old words and matches(words[@start_of(result)..][..width])
+  } else {
+    @count == old @count + 1 and @count <= @capacity
+  }
+
+  claim every at in 0..min(@first_slot, words.size) { words[at] == (old words)[at] }
+
   tag = @tag_of(hash)
   var at = @home_of(hash)
   while words[at] != unused {
+    invariant at >= @first_slot
+
     entry = words[at] ^ tag
     if entry < @count and matches(words[@start_of(entry)..][..width]) { return entry }
     at = @slot_after(at)
@@ -57,12 +69,38 @@ pub inline fn Table.prefetch_entry(self, words: [u32], hash: u32) {
 }
 
 pub inline fn Table.copy_entry(self, edit words: [u32], from: Int, to: Int) {
+  spec earlier = @entries(old words)
+  proved require 0 <= to <= from < @count, @end() <= words.size
+  claim @entries(words) == earlier.with_item_at(to, earlier[from])
+  claim every at in 0..words.size {
+    if not @start <= at < @end() { words[at] == (old words)[at] }
+  }
+
   if from != to { words.copy_items(@start_of(from), @start_of(to), width) }
+  proof entry_of(self, old words, from)
+  proof entry_is_written(self, old words, self, words, to)
+}
+
+// Drops the entries from `count` on. None can be found until they've been indexed again.
+pub inline fn Table.truncate(edit self, count: Size, words: ProofOnly<List<u32>>) {
+  proved require count <= @count, @end() <= words.size
+  claim @count == count, @entries(words) == (old self).entries(words)[..count]
+
+  @count = count
+  prove every entry in 0..count { @entries(words)[entry] == (old self).entries(words)[entry] } by {
+    entry_is_kept(old self, words, self, words, entry)
+  }
 }
 
 // Moves the entries. None can be found until they've been indexed again.
 pub fn Table.move_to(edit self, edit words: [u32], start: Size, capacity: Size) {
   require @count <= capacity
+  proved require @end() <= words.size
+  claim @start == start, @capacity == capacity, @end() <= words.size
+  claim @entries(words) == (old self).entries(old words)
+  claim every at in 0..words.size {
+    if not @start <= at < @end() { words[at] == (old words)[at] }
+  }
 
   if start != @start { words.copy_items(@start, start, width * @count) }
   (@start, @capacity) = (start, capacity)
@@ -75,11 +113,16 @@ pub inline fn Table.index(
   first_slot: Size,
   hash_of: fn([u32]) -> u32,
 ) {
+  claim @first_slot == first_slot
+  claim first_slot <= words.size and words[..first_slot] == (old words)[..first_slot]
+
   @first_slot = first_slot
   @mask = u32((1 << @capacity.bit_width()) - 1)
   words[first_slot..][..slots_per_entry * @capacity].fill(unused)
   var hashes = [u32(0); 128]
   for first in 1..@count by hashes.size {
+    invariant words[..first_slot] == (old words)[..first_slot]
+
     size = min(@count - first, hashes.size)
     for n in 0..size {
       hashes[n] = hash_of(words[@start_of(first + n)..][..width])
@@ -87,8 +130,15 @@ pub inline fn Table.index(
     }
 
     for n, hash in hashes[..size] {
+      invariant words[..first_slot] == (old words)[..first_slot]
+
       var at = @home_of(hash)
-      while words[at] != unused { at = @slot_after(at) }
+      while words[at] != unused {
+        invariant at >= first_slot
+
+        at = @slot_after(at)
+      }
+
       words[at] = @tag_of(hash) | u32(first + n)
     }
   }
@@ -110,4 +160,89 @@ inline fn Table.slot_after(self, at: Int) -> Int {
 pub inline fn hash_of_word(word: u64) -> u32 {
   factor = u64(0x9e37_79b9_7f4a_7c15)
   u32(((word *% factor) ^ word.mul_high(factor)) >> 32)
+}
+
+// Where the entries end, and where they would if the table were full.
+pub spec fn Table.end(self) -> Int { @start + width * @count }
+
+pub spec fn Table.limit(self) -> Int { @start + width * @capacity }
+
+// Returns each entry's words.
+pub spec fn Table.entries(self, words: [u32]) -> [[u32]] {
+  if @end() <= words.size { chunked<width>(words[@start..@end()], @count) } else { [] }
+}
+
+pub spec fn chunked<width>(words: [u32], count: Int) -> [[u32]] {
+  opaque
+
+  require count >= 0, words.size == width * count
+  claim result.size == count
+
+  range_list(0, count).map(entry => words[width * entry..width * entry + width])
+}
+
+pub proof fn entry_of<width>(table: Table<width>, words: [u32], entry: Int) {
+  require table.end() <= words.size, 0 <= entry < table.count
+
+  start = table.start + width * entry
+  claim table.entries(words)[entry] == words[start..start + width]
+}
+
+// An entry is the same if its words are.
+pub proof fn entry_is_kept<width>(
+  before: Table<width>,
+  earlier: [u32],
+  table: Table<width>,
+  words: [u32],
+  entry: Int,
+) {
+  require before.end() <= earlier.size, table.end() <= words.size, before.start == table.start
+  require 0 <= entry < min(before.count, table.count)
+
+  start = table.start + width * entry
+
+  require every at in start..start + width { words[at] == earlier[at] }
+
+  claim table.entries(words)[entry] == before.entries(earlier)[entry]
+
+  entry_of(before, earlier, entry)
+  entry_of(table, words, entry)
+}
+
+pub proof fn entries_are_kept<width>(table: Table<width>, earlier: [u32], words: [u32]) {
+  require table.end() <= min(earlier.size, words.size)
+  require every at in table.start..table.end() { words[at] == earlier[at] }
+  claim table.entries(words) == table.entries(earlier)
+
+  prove words[table.start..table.end()] == earlier[table.start..table.end()]
+}
+
+// Says that one entry was written, or added at the end, and gives its new words.
+pub proof fn entry_is_written<width>(
+  before: Table<width>,
+  earlier: [u32],
+  table: Table<width>,
+  words: [u32],
+  entry: Int,
+) {
+  require before.end() <= earlier.size, table.end() <= words.size, before.start == table.start
+  require 0 <= entry <= before.count, table.count == max(before.count, entry + 1)
+
+  start = table.start + width * entry
+
+  require every at in before.start..before.end() {
+    if not start <= at < start + width { words[at] == earlier[at] }
+  }
+
+  entries = before.entries(earlier)
+  written = words[start..start + width]
+  claim table.entries(words)
+    == if entry < before.count { entries.with_item_at(entry, written) } else { entries + [written] }
+
+  entry_of(table, words, entry)
+  prove every other in 0..before.count {
+    if other != entry { table.entries(words)[other] == entries[other] }
+  } by {
+    entry_is_kept(before, earlier, table, words, other)
+  }
 }

@@ -1,0 +1,182 @@
+// What a store's words stand for. Its proof-only fields hold blocks as plain values, which have no
+// ids and so stay the same through a discard. A store is sound if its words agree with them.
+
+part of store
+
+// The block that each leaf and each branch stands for.
+pub spec data Legend { leaves: List<Block>, branches: List<Block> }
+
+// A future that's being worked out.
+pub spec data Goal { block: Block, generations: Int }
+
+// An entry in the table of futures.
+spec data Memo { block: Block, generations: Int, middle: Block }
+
+pub spec fn Store.is_sound(self) -> Bool {
+  @is_laid_out()
+    and @legend.has_leaves(@leaves.entries(@words))
+    and @legend.has_branches(@branches.entries(@words))
+    and @legend.has_futures(@futures.entries(@words), @memos)
+    and are_true(@memos, @rule, @unfinished)
+    and are_goals(@unfinished, @memos, @goals)
+    and @legend.names(@held, @stack)
+    and @legend.names_tree(@pattern, @cells)
+}
+
+// The tables don't overlap, and there's an id for every block that they have room for.
+spec fn Store.is_laid_out(self) -> Bool {
+  @leaves.start == 0
+    and @leaves.limit() <= @branches.start
+    and @branches.limit() <= @futures.start
+    and @futures.limit() <= min(@words.size, @leaves.first_slot)
+    and @futures.limit() <= min(@branches.first_slot, @futures.first_slot)
+    and 1 <= @leaves.count <= @leaves.capacity
+    and 1 <= @branches.count <= @branches.capacity
+    and 1 <= @futures.count <= @futures.capacity
+    and @leaves.capacity + @branches.capacity <= id_count
+    and @legend.is_proper()
+    and @legend.leaves.size == @leaves.count
+    and @legend.branches.size == @branches.count
+    and @memos.size == @futures.count
+}
+
+// Only the first leaf and the first branch are blank.
+pub spec fn Legend.is_proper(self) -> Bool {
+  opaque
+
+  @leaves.size >= 1
+    and @branches.size >= 1
+    and @leaves.size + @branches.size <= id_count
+    and @leaves[0] is :blank
+    and @branches[0] is :blank
+    and (every entry in 1..@leaves.size { @leaves[entry] is :tile(_) })
+    and (every entry in 1..@branches.size { @branches[entry] is :branch(_, _, _, _, _) })
+}
+
+pub spec fn Legend.knows(self, id: Id) -> Bool {
+  opaque
+
+  Int(id) < @branches.size or id_count - Int(id) < @leaves.size
+}
+
+pub spec fn Legend.block(self, id: Id) -> Block {
+  opaque
+
+  if Int(id) < @branches.size { return @branches[Int(id)] }
+  @leaves.get(id_count - Int(id)) else :blank
+}
+
+pub spec fn Legend.means(self, id: Id, block: Block) -> Bool { @knows(id) and @block(id) == block }
+
+pub spec fn Legend.names(self, ids: [Id], blocks: [Block]) -> Bool {
+  opaque
+
+  ids.size == blocks.size and every at in 0..ids.size { @means(ids[at], blocks[at]) }
+}
+
+// Says that these ids are the quadrants of a block.
+pub spec fn Legend.spells(self, a: Id, b: Id, c: Id, d: Id, block: Block) -> Bool {
+  @knows(a)
+    and @knows(b)
+    and @knows(c)
+    and @knows(d)
+    and block == joined(@block(a), @block(b), @block(c), @block(d))
+}
+
+pub spec fn Legend.names_parts(self, ids: Quadrants, block: Block) -> Bool {
+  @spells(ids[nw], ids[ne], ids[sw], ids[se], block)
+}
+
+pub spec fn Legend.names_tree(self, tree: Tree, block: Block) -> Bool {
+  opaque
+
+  @names_parts(tree.quadrants, block) and tree.level > tile_level and block.fits(tree.level)
+}
+
+// Says that blocks may have been added, but every id means what it did.
+pub spec fn Legend.extends(self, earlier: Legend) -> Bool {
+  opaque
+
+  every id: Id {
+    if earlier.knows(id) { @means(id, earlier.block(id)) }
+  }
+}
+
+spec fn Legend.has_leaves(self, entries: [[u32]]) -> Bool {
+  opaque
+
+  entries.size == @leaves.size
+    and every entry in 0..entries.size { is_leaf(entries[entry], @leaves[entry]) }
+}
+
+spec fn is_leaf(words: [u32], block: Block) -> Bool {
+  opaque
+
+  words.size == leaf_words and block == tiled(words[..tile_width])
+}
+
+spec fn Legend.has_branches(self, entries: [[u32]]) -> Bool {
+  opaque
+
+  entries.size == @branches.size
+    and every entry in 0..entries.size { @is_branch(entries[entry], entry, @branches[entry]) }
+}
+
+// A branch comes after any branch that's a part of it.
+spec fn Legend.is_branch(self, words: [u32], entry: Int, block: Block) -> Bool {
+  opaque
+
+  words.size == branch_words
+    and @spells(Id(words[nw]), Id(words[ne]), Id(words[sw]), Id(words[se]), block)
+    and every which in 0..4 {
+      @block(Id(words[which])) is not :branch(_, _, _, _, _) or words[which] < entry
+    }
+}
+
+spec fn Legend.has_futures(self, entries: [[u32]], memos: [Memo]) -> Bool {
+  opaque
+
+  entries.size == memos.size
+    and every entry in 0..entries.size { @is_memo(entries[entry], memos[entry]) }
+}
+
+spec fn Legend.is_memo(self, words: [u32], memo: Memo) -> Bool {
+  opaque
+
+  words.size == future_words
+    and @spells(Id(words[nw]), Id(words[ne]), Id(words[sw]), Id(words[se]), memo.block)
+    and memo.generations
+      == words[future_generations] + id_count * Int(words[future_generations + 1])
+    and @means(Id(words[future_middle]), memo.middle)
+}
+
+// Every future that's remembered is what single steps give, unless it was never finished.
+spec fn are_true(memos: [Memo], rule: Rule, unfinished: [u32]) -> Bool {
+  opaque
+
+  memos.size >= 1 and memos[0] == first_memo() and every entry in 1..memos.size {
+    memos[entry].is_settled(rule) or is_listed(entry, unfinished)
+  }
+}
+
+spec fn first_memo() -> Memo { Memo { block: :blank, generations: 0, middle: :blank } }
+
+spec fn Memo.is_settled(self, rule: Rule) -> Bool {
+  @generations == abandoned or @middle.is_future(@block, rule, @block.level(), @generations)
+}
+
+spec fn is_listed(entry: Int, entries: [u32]) -> Bool {
+  opaque
+
+  any at in 0..entries.size { entries[at] == entry }
+}
+
+spec fn are_goals(unfinished: [u32], memos: [Memo], goals: [Goal]) -> Bool {
+  opaque
+
+  unfinished.size == goals.size and every at in 0..goals.size {
+    1 <= unfinished[at] < memos.size
+      and memos[unfinished[at]].block == goals[at].block
+      and memos[unfinished[at]].generations == goals[at].generations
+  }
+}
