@@ -49,7 +49,8 @@ pub fn Universe.new(rule: Rule, cells: [Cell], memory_limit: Int = default_memor
 pub fn Universe.add(edit self, cells: [Cell]) fails OutOfMemory {
   claim @generation == old @generation
 
-  @store.pattern = tree.with_cells(edit @store, cells)
+  pattern = tree.with_cells(edit @store, cells)
+  @store.set_pattern(pattern)
 }
 
 // Advances the pattern, to exactly the cells that so many single steps would give. It's fastest if
@@ -65,7 +66,8 @@ pub fn Universe.jump(edit self, generations: Generations, max_work: Int = Int.ma
   claim (fails TooLarge) == (old @generation + generations > Int.max_value())
 
   later = @generation.checked_add(generations) else fail TooLarge.generation
-  @store.pattern = future.jump(edit @store, generations, max_work)
+  pattern = future.jump(edit @store, generations, max_work)
+  @store.set_pattern(pattern)
   @generation = later
 }
 

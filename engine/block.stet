@@ -83,6 +83,17 @@ pub spec fn joined(nw: Block, ne: Block, sw: Block, se: Block) -> Block {
   :branch(1 + max(max(nw.level(), ne.level()), max(sw.level(), se.level())), nw, ne, sw, se)
 }
 
+// Returns the block whose quadrants are four in a row of a list.
+pub spec fn joined_at(blocks: [Block], at: Int) -> Block {
+  opaque
+
+  if 0 <= at <= blocks.size - 4 {
+    joined(blocks[at], blocks[at + 1], blocks[at + 2], blocks[at + 3])
+  } else {
+    :blank
+  }
+}
+
 pub proof fn cells_of_tile(rows: [u32], x: Int, y: Int) {
   claim tiled(rows).has(x, y) == tile_has(rows, x + 16, y + 16)
   claim tiled(rows) is :blank or tiled(rows).level() == 5
@@ -127,7 +138,7 @@ pub spec fn Block.fits(self, level: Int) -> Bool {
 
   match self {
     :blank => level >= 5
-    :tile(rows) => level == 5 and rows.size == 32
+    :tile(rows) => level == 5 and rows.size == 32 and self == tiled(rows)
     :branch(own, nw, ne, sw, se) => own == level
       and level > 5
       and not (nw is :blank and ne is :blank and sw is :blank and se is :blank)

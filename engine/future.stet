@@ -46,7 +46,7 @@ fn advance(edit store: Store, edit job: Job, level: Int, start: Size, generation
   if generations == 0 {
     for at in start..store.held.size by 4 {
       middle = store.middle(store.held_quadrants(at))
-      store.held[at..at + 4].copy_from(middle)
+      store.put(at, middle)
     }
 
     return store.join_held(start, level - 1)
@@ -55,7 +55,7 @@ fn advance(edit store: Store, edit job: Job, level: Int, start: Size, generation
   var done: Size = 0
   while done < count {
     size = min(count - done, job.batch_limit(store))
-    batch = store.recall(start + 4 * done, start + done, size, generations)
+    batch = store.recall(start + 4 * done, start + done, size, generations, proof_only(level))
     done += size
     if batch.size == 0 { continue }
 
@@ -69,7 +69,7 @@ fn advance(edit store: Store, edit job: Job, level: Int, start: Size, generation
     job.work += batch.size
   }
 
-  store.held.truncate(start + count)
+  store.keep_held(start + count)
 }
 
 inline fn Job.batch_limit(self, store: Store) -> Size {
@@ -84,7 +84,7 @@ inline fn Job.check_room_for(self, batch: Batch) {
 fn work_out(edit store: Store, edit job: Job, level: Int, batch: Batch, generations: Int) {
   start = store.held.size
   if level == tile_level + 1 {
-    for n in 0..batch.size { store.held.extend(store.block_in(batch, n)) }
+    for n in 0..batch.size { store.hold(store.block_in(batch, n)) }
     return store.step_held<2>(start, generations)
   }
 
@@ -94,7 +94,7 @@ fn work_out(edit store: Store, edit job: Job, level: Int, batch: Batch, generati
   if early == 0 and level == tile_level + 2 {
     // It's quicker to step each of the middle tiles among its neighbors than to look up the parts.
     for n in 0..batch.size {
-      store.held.extend(neighborhoods(sixteenths_of(store, store.block_in(batch, n))))
+      store.hold(neighborhoods(sixteenths_of(store, store.block_in(batch, n))))
     }
 
     store.step_held<3>(start, generations)
@@ -102,16 +102,16 @@ fn work_out(edit store: Store, edit job: Job, level: Int, batch: Batch, generati
   }
 
   for n in 0..batch.size {
-    store.held.extend(overlapping<3>(sixteenths_of(store, store.block_in(batch, n))))
+    store.hold(overlapping<3>(sixteenths_of(store, store.block_in(batch, n))))
   }
 
   advance(edit store, edit job, level - 1, start, early)
 
   // Nine middles become the sixteen quadrants of four blocks, so the last ones have to move first.
-  store.held.grow_to(start + 16 * batch.size, empty)
+  store.pad_held(start + 16 * batch.size)
   for n in reverse 0..batch.size {
     halfway = overlapping<2>(store.held[start + 9 * n..][..9])
-    store.held[start + 16 * n..][..16].copy_from(halfway)
+    store.put(start + 16 * n, halfway)
   }
 
   advance(edit store, edit job, level - 1, start, generations - early)

@@ -18,101 +18,363 @@ const future_words = 8
 const abandoned = u64.max_value()
 
 // A position of the stack that will get the middle of its batch's nth future.
-type Waiter { at: u32, nth: u32 }
+pub type Waiter { at: u32, nth: u32 }
 
 // Some futures that are in the table but haven't been worked out. They're all different. Batches
 // are finished in reverse order.
-pub type Batch { pub readonly size: Size, first_unfinished: Size, first_waiter: Size }
+pub type Batch {
+  pub readonly size: Size,
+  first_unfinished: Size,
+  first_waiter: Size,
+  pub readonly request: ProofOnly<Request>,
+}
 
 // Looks up the futures of `count` blocks, whose quadrants are on the stack from `from` on. Their
 // middles go on the stack from `to` on, at once if they're remembered, and otherwise when the batch
 // that's returned is finished.
-pub fn Store.recall(edit self, from: Size, to: Size, count: Size, generations: Int) -> Batch {
+pub fn Store.recall(
+  edit self,
+  from: Size,
+  to: Size,
+  count: Size,
+  generations: Int,
+  level: ProofOnly<Int>,
+) -> Batch {
   require to <= from, generations >= 0
+  spec request = Request { blocks: blocks_at(old @stack, from, count), level, generations, to }
+  proved require @is_sound(), from + 4 * count <= @stack.size, request.is_proper()
+
+  // A future that's still being worked out mustn't be taken for one that's remembered.
+  proved require @has_goals_above(level)
+  claim @is_sound()
+  claim if succeeds {
+    result.request == request
+      and result.follows(old @goals.size, old @waiters.size)
+      and @awaits(result)
+      and @goals[..old @goals.size] == old @goals
+      and @waiters[..old @waiters.size] == old @waiters
+      and @stack.size == old @stack.size
+      and every at in 0..@stack.size {
+        if not to <= at < to + count { @stack[at] == (old @stack)[at] }
+      }
+  }
 
   @reserve(Room { futures: count })
   @reserve_stacks(count)
-  (first, first_unfinished, first_waiter) = (@futures.count, @unfinished.size, @waiters.size)
-  for done in 0..count by group_size {
-    @recall_group(
-      from + 4 * done,
-      to + done,
-      min(count - done, group_size),
-      u64(generations),
-      first,
-    )
+  marks = Marks { future: @futures.count, unfinished: @unfinished.size, waiter: @waiters.size }
+  proof batch_is_begun(self, marks, request)
+  var done: Size = 0
+  while done < count {
+    invariant @is_sound(), done <= count, @stack.size == old @stack.size
+    invariant @is_gathering(marks, request, @stack[to..to + done])
+    invariant @goals[..marks.unfinished] == old @goals, @waiters[..marks.waiter] == old @waiters
+    invariant every at in 0..@stack.size {
+      if not to <= at < to + done { @stack[at] == (old @stack)[at] }
+    }
+
+    size = min(count - done, group_size)
+    prove every n in 0..size {
+      joined_at(@stack, from + 4 * done + 4 * n) == request.blocks[done + n]
+    } by {
+      block.joined_alike(@stack, old @stack, from + 4 * (done + n))
+    }
+
+    @recall_group(from + 4 * done, to + done, size, u64(generations), marks, proof_only(request))
+    done += size
   }
 
-  Batch { size: @futures.count - first, first_unfinished, first_waiter }
+  Batch {
+    size: @futures.count - marks.future,
+    first_unfinished: marks.unfinished,
+    first_waiter: marks.waiter,
+    request: proof_only(request),
+  }
 }
 
-// The futures from `first` on belong to the batch that's being made.
-fn Store.recall_group(edit self, from: Size, to: Size, count: Size, generations: u64, first: Size) {
-  blocks = @held[from..][..4 * count]
-  searches = prepare(@futures, @words, blocks, generations)
-  var middles = [empty; group_size]
-  for at in 0..searches.count {
-    n = Int(searches.blocks[at])
-    (quadrants, fresh) = (nth_quadrants(blocks, n), @futures.count)
-    entry = @futures.find_or_add(edit @words, searches.hashes[at], future => {
-      is_for(future, quadrants, generations)
-    })
+// Where the batch that's being made starts, among the futures and on two of the stacks.
+type Marks { future: Size, unfinished: Size, waiter: Size }
 
-    edit future = @words[@futures.start_of(entry)..][..future_words]
-    unused_for = @now -% replace(edit future[future_last_used], @now)
-    if entry < first {
-      @thrift.late_recalls += Int(unused_for > first / 3)
-      middles[n] = Id(future[future_middle])
-      continue
-    }
-
-    @waiters.push(Waiter { at: u32(to + n), nth: u32(entry - first) })
-    if entry == fresh {
-      @unfinished.push(u32(entry))
-      put_quadrants(edit future, quadrants)
-      put_pair(edit future[future_generations..], generations)
-      future[future_middle] = u32(empty)
-    }
+fn Store.recall_group(
+  edit self,
+  from: Size,
+  to: Size,
+  count: Size,
+  generations: u64,
+  marks: Marks,
+  request: ProofOnly<Request>,
+) {
+  spec done = to - request.to
+  proved require @is_sound(), count <= group_size, to <= from, from + 4 * count <= @stack.size
+  proved require 0 <= request.to <= to,
+    done + count <= request.blocks.size,
+    generations == request.generations
+  proved require every n in 0..count { joined_at(@stack, from + 4 * n) == request.blocks[done + n] }
+  proved require @is_gathering(marks, request, @stack[request.to..to])
+  claim @is_sound(),
+    @stack.size == old @stack.size,
+    @is_gathering(marks, request, @stack[request.to..to + count])
+  claim @goals[..marks.unfinished] == (old @goals)[..marks.unfinished],
+    @waiters[..marks.waiter] == (old @waiters)[..marks.waiter]
+  claim every at in 0..@stack.size {
+    if not to <= at < to + count { @stack[at] == (old @stack)[at] }
   }
 
-  @held[to..][..count].copy_from(middles[..count])
+  searches = prepare(@futures, @words, @held[from..][..4 * count], generations)
+  proof searches_are_for(self, searches, from, count)
+  proof empty_is_blank(@legend)
+  var middles = [empty; group_size]
+  spec var answers = @stack[request.to..to] + blanks(searches.next(0, count))
+  proof blanks_are_answered(
+    request,
+    @goals[marks.unfinished..],
+    @waiters[marks.waiter..],
+    @stack[request.to..to],
+    @rule,
+    searches.next(0, count),
+  )
+  for at in 0..searches.count {
+    invariant @is_sound(),
+      @is_gathering(marks, request, answers),
+      answers.size == done + searches.next(at, count)
+    invariant @goals[..marks.unfinished] == (old @goals)[..marks.unfinished],
+      @waiters[..marks.waiter] == (old @waiters)[..marks.waiter]
+    invariant every n in 0..done { answers[n] == @stack[request.to + n] }
+    invariant every n in 0..count {
+      @legend.means(middles[n], if done + n < answers.size { answers[done + n] } else { :blank })
+    }
+
+    n = Int(searches.blocks[at])
+    proof search_is_next(searches, @stack, from, count, at)
+    proof unfold joined_at(@stack, from + 4 * n)
+    middles[n] = @recall_one(
+      @held_quadrants(from + 4 * n),
+      searches.hashes[at],
+      generations,
+      to + n,
+      marks,
+      request,
+      proof_only(answers),
+    )
+    spec answers = answers + [@legend.block(middles[n])]
+    spec skipped = searches.next(at + 1, count) - n - 1
+    proof blanks_are_answered(
+      request,
+      @goals[marks.unfinished..],
+      @waiters[marks.waiter..],
+      answers,
+      @rule,
+      skipped,
+    )
+    spec answers = answers + blanks(skipped)
+  }
+
+  @put(to, middles[..count])
+  prove @stack[request.to..to + count] == answers
+}
+
+// Returns a future's middle if it's remembered. Otherwise `position` of the stack will wait for it.
+inline fn Store.recall_one(
+  edit self,
+  quadrants: Quadrants,
+  hash: u32,
+  generations: u64,
+  position: Size,
+  marks: Marks,
+  request: ProofOnly<Request>,
+  answers: ProofOnly<List<Block>>,
+) -> Id {
+  proved require @is_sound(),
+    @is_gathering(marks, request, answers),
+    generations == request.generations
+  proved require answers.size < request.blocks.size, position == request.to + answers.size
+  proved require @legend.names_parts(quadrants, request.blocks[answers.size]),
+    request.blocks[answers.size] is not :blank
+  claim @is_sound(),
+    @legend.knows(result),
+    @is_gathering(marks, request, answers + [@legend.block(result)])
+  claim @goals[..marks.unfinished] == (old @goals)[..marks.unfinished],
+    @waiters[..marks.waiter] == (old @waiters)[..marks.waiter]
+
+  entry = @future_for(quadrants, hash, generations)
+  proof future_is_gathered(old self, self, marks, request, answers, entry)
+  spec found = self
+  edit future = @words[@futures.start_of(entry)..][..future_words]
+  unused_for = @now -% replace(edit future[future_last_used], @now)
+  middle = Id(future[future_middle])
+  proof future_is_touched(found, @words, entry)
+  if entry < marks.future {
+    @thrift.late_recalls += Int(unused_for > marks.future / 3)
+    proof one_is_remembered(
+      request,
+      @goals[marks.unfinished..],
+      @waiters[marks.waiter..],
+      answers,
+      @rule,
+      @legend.block(middle),
+    )
+    return middle
+  }
+
+  proof empty_is_blank(@legend)
+  waiter = Waiter { at: u32(position), nth: u32(entry - marks.future) }
+  proof one_is_awaited(
+    request,
+    @goals[marks.unfinished..],
+    @waiters[marks.waiter..],
+    answers,
+    @rule,
+    waiter,
+  )
+  @waiters.push(waiter)
+  prove @waiters[marks.waiter..] == (old @waiters)[marks.waiter..] + [waiter]
+  empty
+}
+
+// Returns the entry for a future, adding it as an unfinished one if it's new.
+inline fn Store.future_for(edit self, quadrants: Quadrants, hash: u32, generations: u64) -> Int {
+  spec goal = Goal { block: (old @legend).joined(quadrants), generations }
+  proved require @is_sound(), @legend.names_parts(quadrants, goal.block)
+  claim @is_sound(), @has_found(old self, goal, result)
+
+  fresh = @futures.count
+  entry = @futures.find_or_add(edit @words, hash, future => is_for(future, quadrants, generations))
+  if entry == fresh {
+    edit future = @words[@futures.start_of(entry)..][..future_words]
+    put_quadrants(edit future, quadrants)
+    put_pair(edit future[future_generations..], generations)
+    future[future_middle] = u32(empty)
+    @unfinished.push(u32(entry))
+    @goals = proof_only(@goals + [goal])
+    @memos = proof_only(@memos + [Memo { block: goal.block, generations, middle: :blank }])
+    proof future_is_added(old self, self, quadrants, generations)
+  } else {
+    proof future_is_stored(self, entry)
+  }
+
+  entry
 }
 
 // Returns the quadrants of one of the blocks whose futures are in a batch.
 pub inline fn Store.block_in(self, batch: Batch, n: Int) -> Quadrants {
-  quadrants_in(@words[@futures.start_of(@unfinished[batch.first_unfinished + n])..])
+  proved require @is_sound(), batch.is_last(@goals.size), 0 <= n < batch.size
+  claim @legend.names_parts(result, @goals[@goals.size - batch.size + n].block)
+
+  entry = @unfinished[batch.first_unfinished + n]
+  proof unfold are_goals(@unfinished, @memos, @goals)
+  proof future_is_stored(self, entry)
+  quadrants_in(@words[@futures.start_of(entry)..])
 }
 
 // Takes the middles of a batch's futures off the top of the stack, and remembers them.
 pub fn Store.finish(edit self, batch: Batch) {
-  (first, start) = (batch.first_unfinished, @held.size - batch.size)
-  @now +%= u32(batch.size)
-  @thrift.futures_added += batch.size
-  for n, middle in @held[start..] {
-    edit future = @words[@futures.start_of(@unfinished[first + n])..][..future_words]
-    future[future_middle] = u32(middle)
-    future[future_last_used] = @now
+  spec request = batch.request
+  spec top = old @stack.size - batch.size
+  proved require @is_sound(), @awaits(batch), request.to + request.blocks.size <= top
+  proved require request.are_reached(@goals[@goals.size - batch.size..], @stack[top..], @rule)
+  claim @is_sound(), @stack.size == top, batch.follows(@goals.size, @waiters.size)
+  claim @goals == (old @goals)[..@goals.size], @waiters == (old @waiters)[..@waiters.size]
+  claim request.is_met(@stack[request.to..request.to + request.blocks.size], @rule)
+  claim every at in 0..top {
+    if not request.to <= at < request.to + request.blocks.size { @stack[at] == (old @stack)[at] }
   }
 
-  for waiter in @waiters[batch.first_waiter..] { @held[waiter.at] = @held[start + waiter.nth] }
+  start = @held.size - batch.size
+  @now +%= u32(batch.size)
+  @thrift.futures_added += batch.size
+  spec (goals, middles) = (@goals[batch.first_unfinished..], @stack[start..])
+  @remember(batch.first_unfinished, start, proof_only(request))
 
-  @unfinished.truncate(first)
+  spec end = request.to + request.blocks.size
+  for at in batch.first_waiter..@waiters.size {
+    invariant @is_sound(), @stack.size == old @stack.size, batch.first_waiter <= at <= @waiters.size
+    invariant request.is_under_way(goals, @waiters[at..], @stack[request.to..end], @rule)
+    invariant every place in 0..@stack.size {
+      if not request.to <= place < end { @stack[place] == (old @stack)[place] }
+    }
+
+    waiter = @waiters[at]
+    spec answers = @stack[request.to..end]
+    proof one_is_answered(request, goals, @waiters[at..], answers, middles, @rule)
+    proof held_is_known(self, start + waiter.nth)
+    @put(waiter.at, [@held[start + waiter.nth]])
+    prove @stack[request.to..end]
+      == answers.with_item_at(waiter.at - request.to, middles[waiter.nth])
+    prove @waiters[at..][1..] == @waiters[at + 1..]
+  }
+
+  proof all_are_answered(request, goals, @waiters[@waiters.size..], @stack[request.to..end], @rule)
+  spec answers = @stack[request.to..end]
   @waiters.truncate(batch.first_waiter)
-  @held.truncate(start)
+  @keep_held(start)
+  prove @stack[request.to..end] == answers
+}
+
+// Gives the unfinished futures from `first` on the middles that are held from `start` on.
+inline fn Store.remember(edit self, first: Size, start: Size, request: ProofOnly<Request>) {
+  proved require @is_sound(), first <= @goals.size, start <= @stack.size
+  proved require request.are_goals(@goals[first..]),
+    request.are_reached(@goals[first..], @stack[start..], @rule)
+  claim @is_sound(), @goals == (old @goals)[..first]
+
+  proof unfold request.are_reached(@goals[first..], @stack[start..], @rule)
+  prove @unfinished.size == @goals.size by { unfold are_goals(@unfinished, @memos, @goals) }
+  for n in 0..@held.size - start {
+    invariant @is_sound(), @are_settled(first, first + n)
+
+    entry = @unfinished[first + n]
+    spec before = self
+    proof goal_is_reached(request, @goals[first..], @stack[start..], @rule, n)
+    proof held_is_known(self, start + n)
+    prove entry < @futures.count by { unfold are_goals(@unfinished, @memos, @goals) }
+    edit future = @words[@futures.start_of(entry)..][..future_words]
+    future[future_middle] = u32(@held[start + n])
+    future[future_last_used] = @now
+    @memos =
+      proof_only(@memos.with_item_at(entry, Memo { ..@memos[entry], middle: @stack[start + n] }))
+    proof future_is_finished(before, self, first, first + n, @held[start + n])
+  }
+
+  proof settled_need_no_listing(@memos, @rule, @unfinished, first)
+  proof unfold are_goals(@unfinished, @memos, @goals)
+  @unfinished.truncate(first)
+  @goals = proof_only(@goals[..first])
+  prove @unfinished == (old @unfinished)[..first], are_goals(@unfinished, @memos, @goals)
 }
 
 // Lets go of all that the last call held, and of any batches that it left unfinished.
 pub fn Store.release_all(edit self) {
-  for entry in @unfinished {
+  proved require @is_sound()
+  claim @is_sound(), @stack.size == 0, @goals.size == 0
+
+  proof unfold are_goals(@unfinished, @memos, @goals)
+  for done, entry in @unfinished {
+    invariant @is_laid_out(),
+      @has_entries(),
+      are_true(@memos, @rule, @unfinished),
+      @are_settled(0, done)
+
+    spec before = self
     put_pair(edit @words[@futures.start_of(entry) + future_generations..], abandoned)
+    @memos =
+      proof_only(@memos.with_item_at(entry, Memo { ..@memos[entry], generations: abandoned }))
+    proof future_is_abandoned(before, self, done)
   }
 
+  proof settled_need_no_listing(@memos, @rule, @unfinished, 0)
   @unfinished.clear()
+  @goals = proof_only([])
+  prove @unfinished == (old @unfinished)[..0], are_goals(@unfinished, @memos, @goals)
   @waiters.clear()
-  @held.clear()
+  @keep_held(0)
 }
 
 inline fn is_for(future: [u32], quadrants: Quadrants, generations: u64) -> Bool {
+  claim if result {
+    future.size >= 6
+      and (every which in 0..4 { Id(future[which]) == quadrants[which] })
+      and generations == future[future_generations] + id_count * Int(future[future_generations + 1])
+  }
+
   are_same(quadrants_in(future), quadrants) and pair_in(future[future_generations..]) == generations
 }
 

@@ -9,12 +9,23 @@ const leaf_words = tile_width + 2
 
 // A leaf that hasn't been looked up yet.
 type Draft { tile: Tile = empty_tile, hash: u32 = 0, population: u32 = 0 }
+  claim (@population == 0) == every row in @tile { row == 0 }
 
 inline fn leaf_id(entry: Int) -> Id { Id(0 -% u32(entry)) }
 
 inline fn Store.start_of_leaf(self, id: Id) -> Int { @leaves.start_of(0 -% u32(id)) }
 
-pub inline fn Store.rows(self, id: Id) -> [u32] { @words[@start_of_leaf(id)..][..tile_width] }
+pub inline fn Store.rows(self, id: Id) -> [u32] {
+  claim result.size == tile_width
+  claim if @is_sound() and @legend.is_tile(id) { tiled(result) == @legend.block(id) }
+
+  proof if @is_sound() and @legend.is_tile(id) {
+    block.level_of(@legend.block(id), tile_level)
+    leaf_is_stored(self, id)
+  }
+
+  @words[@start_of_leaf(id)..][..tile_width]
+}
 
 pub inline fn Store.tile(self, id: Id) -> Tile {
   var tile = empty_tile
@@ -23,7 +34,12 @@ pub inline fn Store.tile(self, id: Id) -> Tile {
 }
 
 // Returns the leaf that has these cells, adding it if it's new.
-pub simd fn Store.leaf(edit self, tile: Tile) -> Id { @leaf_for(Draft.of(tile)) }
+pub simd fn Store.leaf(edit self, tile: Tile) -> Id {
+  proved require @is_sound()
+  claim @is_sound(), @legend.extends(old @legend), @legend.means(result, tiled(tile))
+
+  @leaf_for(Draft.of(tile))
+}
 
 // Fewer steps of a square than this take less time than handing them to other cores does.
 const min_parallel_steps = 256
@@ -31,86 +47,252 @@ const min_parallel_steps = 256
 // From `start` on, the stack has squares of leaves, each two or three wide and in reading order.
 // This replaces each square with the leaf that's in its middle after some generations.
 pub fn Store.step_held<width>(edit self, start: Size, generations: Int) {
+  proved require @is_sound(), start <= @stack.size, width == 2 or width == 3
+  proved require every at in start..@stack.size { @stack[at].fits(tile_level) }
+  claim @is_sound()
+  claim if succeeds {
+    @stack.size == start + (old @stack.size - start) / (width * width)
+      and (every at in 0..start { @stack[at] == (old @stack)[at] })
+      and every n in 0..@stack.size - start {
+        is_stepped(
+          @stack[start + n],
+          old @stack,
+          start + width * width * n,
+          width,
+          @rule,
+          generations,
+        )
+      }
+  }
+
   area = width * width
   (count, limit) = ((@held.size - start) / area, @draft_limit())
-  for done in 0..count by limit {
+  var done: Size = 0
+  while done < count {
+    invariant @is_sound(), @stack.size == old @stack.size, done <= count
+    invariant every at in 0..@stack.size {
+      if not start <= at < start + done { @stack[at] == (old @stack)[at] }
+    }
+
+    invariant every n in 0..done {
+      is_stepped(@stack[start + n], old @stack, start + area * n, width, @rule, generations)
+    }
+
     size = min(count - done, limit)
     var drafts = @drafts.take()
     if 2 * size > limit { reserve_up_to(edit drafts, limit) }
     drafts.grow_to(size, Draft {})
-    ids = @held[start + area * done..][..area * size]
-    if size * generations < min_parallel_steps {
-      @draft_middles<width>(ids, generations, edit drafts[..size])
-    } else {
-      drafts[..size].parallel_chunks(4, (first, edit part) => {
-        @draft_middles<width>(ids[area * first..], generations, edit part)
-      })
-    }
-
+    spec before = @stack
+    @draft_all<width>(start + area * done, generations, edit drafts[..size])
+    spec drafted = drafts[..size]
     @drafts = drafts
     @hold_drafts(start + done, size)
+    prove every n in done..done + size {
+      is_stepped(@stack[start + n], old @stack, start + area * n, width, @rule, generations)
+    } by {
+      prove @stack[start + n] == tiled(drafted[n - done].tile)
+      prove is_stepped(
+        @stack[start + n],
+        before,
+        start + area * done + area * (n - done),
+        width,
+        @rule,
+        generations,
+      )
+      stepped_alike(
+        @stack[start + n],
+        before,
+        old @stack,
+        start + area * n,
+        width,
+        @rule,
+        generations,
+      )
+    }
+
+    done += size
   }
 
-  @held.truncate(start + count)
+  @keep_held(start + count)
 }
 
-simd fn Store.draft_middles<width>(self, ids: [Id], generations: Int, edit drafts: [Draft]) {
-  for n, edit draft in drafts {
-    square = ids[width * width * n..][..width * width]
+inline fn Store.draft_all<width>(self, start: Size, generations: Int, edit drafts: [Draft]) {
+  proved require @has_squares(start, drafts.size, width)
+  claim every n in 0..drafts.size {
+    is_stepped(tiled(drafts[n].tile), @stack, start + width * width * n, width, @rule, generations)
+  }
+
+  if drafts.size * generations < min_parallel_steps {
+    return @draft_middles<width>(start, generations, edit drafts)
+  }
+
+  drafts.parallel_chunks(4, (first, edit part) => {
+    invariant every n in 0..min(first, drafts.size) {
+      is_stepped(
+        tiled(drafts[n].tile),
+        @stack,
+        start + width * width * n,
+        width,
+        @rule,
+        generations,
+      )
+    }
+
+    @draft_middles<width>(start + width * width * first, generations, edit part)
+  })
+}
+
+simd fn Store.draft_middles<width>(self, start: Size, generations: Int, edit drafts: [Draft]) {
+  proved require @has_squares(start, drafts.size, width)
+  claim every n in 0..drafts.size {
+    is_stepped(tiled(drafts[n].tile), @stack, start + width * width * n, width, @rule, generations)
+  }
+
+  for done, edit draft in drafts {
+    invariant every n in 0..done {
+      is_stepped(
+        tiled(drafts[n].tile),
+        @stack,
+        start + width * width * n,
+        width,
+        @rule,
+        generations,
+      )
+    }
+
+    at = start + width * width * done
     draft = if width == 2 {
-      @draft_of_four(square, generations)
+      @draft_of_four(at, generations)
     } else {
-      @draft_of_nine(square, generations)
+      @draft_of_nine(at, generations)
     }
   }
 }
 
-inline fn Store.draft_of_four(self, four: [Id], generations: Int) -> Draft {
+inline fn Store.draft_of_four(self, at: Size, generations: Int) -> Draft {
+  proved require @has_squares(at, 1, 2)
+  claim is_stepped(tiled(result.tile), @stack, at, 2, @rule, generations)
+
+  four = @held[at..][..4]
+  proof held_are_tiles(self, at, 4)
   (a, b, c, d) = (@rows(four[nw]), @rows(four[ne]), @rows(four[sw]), @rows(four[se]))
   Draft.of(tile.middle_after(@rule, a, b, c, d, generations))
 }
 
-inline fn Store.draft_of_nine(self, nine: [Id], generations: Int) -> Draft {
-  if nine.all(id => id == empty) { return Draft {} }
-  (a, b, c, d) = (@between(nine, 0), @between(nine, 1), @between(nine, 3), @between(nine, 4))
+inline fn Store.draft_of_nine(self, at: Size, generations: Int) -> Draft {
+  require generations >= 0
+  proved require @has_squares(at, 1, 3)
+  claim is_stepped(tiled(result.tile), @stack, at, 3, @rule, generations)
+
+  if @held[at..][..9].all(id => id == empty) {
+    proof empty_nine_stays_empty(self, at, generations)
+    return Draft {}
+  }
+
+  (a, b, c, d) = (@between(at), @between(at + 1), @between(at + 3), @between(at + 4))
   Draft.of(tile.middle_after(@rule, a, b, c, d, generations))
 }
 
-// Returns the tile in the middle of four of the nine leaves, given the top left one.
-inline fn Store.between(self, nine: [Id], at: Int) -> Tile {
-  tile.middle_of(@rows(nine[at]), @rows(nine[at + 1]), @rows(nine[at + 3]), @rows(nine[at + 4]))
+// Returns the tile in the middle of four of nine leaves, given where the top left one is held.
+inline fn Store.between(self, at: Size) -> Tile {
+  proved require @is_sound(),
+    at + 5 <= @stack.size,
+    every place in at..at + 5 { @stack[place].fits(tile_level) }
+  claim tiled(result) == between_at(@stack, at)
+
+  ids = @held[at..][..5]
+  proof held_are_tiles(self, at, 5)
+  (a, b, c, d) = (@rows(ids[0]), @rows(ids[1]), @rows(ids[3]), @rows(ids[4]))
+  proof tile.between_tiles(a, b, c, d)
+  tile.middle_of(a, b, c, d)
 }
 
 // Puts the leaves for the first drafts on the stack, from `start` on.
 simd fn Store.hold_drafts(edit self, start: Size, count: Size) {
+  proved require @is_sound(), count <= @drafts.size, start + count <= @stack.size
+  claim @is_sound(), @stack.size == old @stack.size
+  claim if succeeds {
+    every at in 0..@stack.size {
+      @stack[at]
+        == if start <= at < start + count {
+          tiled((old @drafts)[at - start].tile)
+        } else {
+          (old @stack)[at]
+        }
+    }
+  }
+
   @reserve(Room { leaves: count })
   drafts = @drafts.take()
   for done in 0..count by group_size {
+    invariant @is_sound(), @stack.size == old @stack.size
+    invariant every at in 0..@stack.size {
+      @stack[at]
+        == if start <= at < start + min(done, count) {
+          tiled(drafts[at - start].tile)
+        } else {
+          (old @stack)[at]
+        }
+    }
+
     group = drafts[done..min(done + group_size, count)]
     for draft in group { @leaves.prefetch_slot(@words, draft.hash) }
     for draft in group { @leaves.prefetch_entry(@words, draft.hash) }
-    for n, draft in group { @held[start + done + n] = @leaf_for(draft) }
+    for n, draft in group {
+      invariant @is_sound(), @stack.size == old @stack.size
+      invariant every at in 0..@stack.size {
+        @stack[at]
+          == if start <= at < start + done + n {
+            tiled(drafts[at - start].tile)
+          } else {
+            (old @stack)[at]
+          }
+      }
+
+      leaf = @leaf_for(draft)
+      @put(start + done + n, [leaf])
+    }
   }
 
   @drafts = drafts
 }
 
 inline fn Store.leaf_for(edit self, draft: Draft) -> Id {
+  proved require @is_sound()
+  claim @is_sound(), @legend.extends(old @legend), @legend.means(result, tiled(draft.tile))
+
+  proof empty_is_blank(@legend)
+  prove (draft.population == 0) == (tiled(draft.tile) is :blank) by { unfold tiled(draft.tile) }
   if draft.population == 0 { return empty }
   fresh = @leaves.count
-  entry = @leaves.find_or_add(edit @words, draft.hash, leaf => {
-    var differences: u32 = 0
-    for at in 0..tile_width { differences |= leaf[at] ^ draft.tile[at] }
-    differences == 0
-  })
-
+  entry = @leaves.find_or_add(edit @words, draft.hash, leaf => has_tile(leaf, draft.tile))
   if entry == fresh {
     edit leaf = @words[@leaves.start_of(entry)..][..leaf_words]
     leaf[..tile_width].copy_from(draft.tile)
     (leaf[leaf_hash], leaf[leaf_population]) = (draft.hash, draft.population)
+    @legend = proof_only(Legend { ..@legend, leaves: @legend.leaves + [tiled(draft.tile)] })
+    proof leaf_is_added(old self, self, draft.tile)
+  } else {
+    prove @words[leaf_words * entry..leaf_words * entry + tile_width] == draft.tile
+    proof leaf_is_known(@legend, entry, leaf_id(entry))
+    proof leaf_is_stored(self, leaf_id(entry))
   }
 
   leaf_id(entry)
+}
+
+inline fn has_tile(leaf: [u32], tile: Tile) -> Bool {
+  require leaf.size == leaf_words
+  claim result == every at in 0..tile_width { leaf[at] == tile[at] }
+
+  var differences: u32 = 0
+  for done in 0..tile_width {
+    invariant (differences == 0) == every at in 0..done { leaf[at] == tile[at] }
+
+    differences |= leaf[done] ^ tile[done]
+  }
+
+  differences == 0
 }
 
 // Any numbers would do, so long as they look random.
@@ -124,11 +306,18 @@ fn arbitrary_tile() -> Tile {
 
 // The hash is NH, from UMAC, whose products are all independent.
 inline fn Draft.of(tile: Tile) -> Draft {
+  claim result.tile == tile
+
   var sum: u64 = 0, population: u64 = 0
   for at in 0..16 {
     sum +%= u64(tile[at] +% hash_keys[at]) * u64(tile[at + 16] +% hash_keys[at + 16])
   }
 
-  for at in 0..32 { population += u64(tile[at].count_ones()) }
+  for done in 0..32 {
+    invariant (population == 0) == every at in 0..done { tile[at] == 0 }
+
+    population += u64(tile[done].count_ones())
+  }
+
   Draft { tile, hash: hash_of_word(sum), population: u32(population) }
 }

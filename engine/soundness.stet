@@ -14,13 +14,18 @@ spec data Memo { block: Block, generations: Int, middle: Block }
 
 pub spec fn Store.is_sound(self) -> Bool {
   @is_laid_out()
-    and @legend.has_leaves(@leaves.entries(@words))
-    and @legend.has_branches(@branches.entries(@words))
-    and @legend.has_futures(@futures.entries(@words), @memos)
+    and @has_entries()
     and are_true(@memos, @rule, @unfinished)
     and are_goals(@unfinished, @memos, @goals)
+    and @held.size == @stack.size
     and @legend.names(@held, @stack)
     and @legend.names_tree(@pattern, @cells)
+}
+
+spec fn Store.has_entries(self) -> Bool {
+  @legend.has_leaves(@leaves.entries(@words))
+    and @legend.has_branches(@branches.entries(@words))
+    and @legend.has_futures(@futures.entries(@words), @memos)
 }
 
 // The tables don't overlap, and there's an id for every block that they have room for.
@@ -81,6 +86,10 @@ pub spec fn Legend.spells(self, a: Id, b: Id, c: Id, d: Id, block: Block) -> Boo
     and @knows(c)
     and @knows(d)
     and block == joined(@block(a), @block(b), @block(c), @block(d))
+}
+
+pub spec fn Legend.joined(self, ids: Quadrants) -> Block {
+  joined(@block(ids[nw]), @block(ids[ne]), @block(ids[sw]), @block(ids[se]))
 }
 
 pub spec fn Legend.names_parts(self, ids: Quadrants, block: Block) -> Bool {
@@ -179,4 +188,145 @@ spec fn are_goals(unfinished: [u32], memos: [Memo], goals: [Goal]) -> Bool {
       and memos[unfinished[at]].block == goals[at].block
       and memos[unfinished[at]].generations == goals[at].generations
   }
+}
+
+pub spec fn Legend.is_tile(self, id: Id) -> Bool { @knows(id) and @block(id).fits(tile_level) }
+
+// Says that from `start` on, the stack has so many squares of leaves.
+spec fn Store.has_squares(self, start: Int, count: Int, width: Int) -> Bool {
+  end = start + count * if width == 2 { 4 } else { 9 }
+  @is_sound()
+    and (width == 2 or width == 3)
+    and 0 <= start
+    and end <= @stack.size
+    and every at in start..end { @stack[at].fits(tile_level) }
+}
+
+// Returns the tile in the middle of four of nine, given the top left one.
+pub spec fn between_at(tiles: [Block], at: Int) -> Block {
+  if 0 <= at <= tiles.size - 5 {
+    tile.between(tiles[at], tiles[at + 1], tiles[at + 3], tiles[at + 4])
+  } else {
+    :blank
+  }
+}
+
+// Returns the block of four tiles that's in the middle of a square two or three wide.
+pub spec fn square_at(tiles: [Block], at: Int, width: Int) -> Block {
+  if width == 2 { return joined_at(tiles, at) }
+  joined(
+    between_at(tiles, at),
+    between_at(tiles, at + 1),
+    between_at(tiles, at + 3),
+    between_at(tiles, at + 4),
+  )
+}
+
+pub spec fn is_stepped(
+  middle: Block,
+  tiles: [Block],
+  at: Int,
+  width: Int,
+  rule: Rule,
+  generations: Int,
+) -> Bool {
+  opaque
+
+  middle.is_future(square_at(tiles, at, width), rule, tile_level + 1, generations)
+}
+
+// The blocks whose futures a batch was asked for, and where on the stack their middles go.
+pub spec data Request { blocks: List<Block>, level: Int, generations: Int, to: Int }
+
+pub spec fn blocks_at(stack: [Block], from: Int, count: Int) -> [Block] {
+  opaque
+
+  claim result.size == max(count, 0)
+  claim every n in 0..count { result[n] == joined_at(stack, from + 4 * n) }
+
+  range_list(0, max(count, 0)).map(n => joined_at(stack, from + 4 * n))
+}
+
+pub spec fn Request.is_proper(self) -> Bool {
+  @level > tile_level
+    and 0 <= @generations < abandoned
+    and @to >= 0
+    and every n in 0..@blocks.size { @blocks[n].fits(@level) }
+}
+
+pub spec fn Request.is_met(self, answers: [Block], rule: Rule) -> Bool {
+  answers.size == @blocks.size
+    and every n in 0..answers.size { answers[n].is_future(@blocks[n], rule, @level, @generations) }
+}
+
+pub spec fn Request.are_goals(self, goals: [Goal]) -> Bool {
+  every n in 0..goals.size {
+    goals[n].generations == @generations
+      and goals[n].block.fits(@level)
+      and goals[n].block.level() == @level
+  }
+}
+
+pub spec fn Request.are_reached(self, goals: [Goal], middles: [Block], rule: Rule) -> Bool {
+  opaque
+
+  middles.size == goals.size and every n in 0..goals.size {
+    middles[n].is_future(goals[n].block, rule, @level, @generations)
+  }
+}
+
+// Says that each answer so far is right, or else is waiting for the goal that will give it.
+pub spec fn Request.is_under_way(
+  self,
+  goals: [Goal],
+  waiters: [Waiter],
+  answers: [Block],
+  rule: Rule,
+) -> Bool {
+  opaque
+
+  answers.size <= @blocks.size
+    and (every at in 0..waiters.size {
+      waiter = waiters[at]
+      @to <= waiter.at < @to + answers.size
+        and waiter.nth < goals.size
+        and goals[waiter.nth].block == @blocks[waiter.at - @to]
+    })
+    and every n in 0..answers.size {
+      answers[n].is_future(@blocks[n], rule, @level, @generations) or is_awaited(@to + n, waiters)
+    }
+}
+
+spec fn is_awaited(position: Int, waiters: [Waiter]) -> Bool {
+  opaque
+
+  any at in 0..waiters.size { waiters[at].at == position }
+}
+
+pub spec fn Store.has_goals_above(self, level: Int) -> Bool {
+  every n in 0..@goals.size { @goals[n].block.level() > level }
+}
+
+// Says that the store had so many goals and waiters before the batch was made.
+pub spec fn Batch.follows(self, goals: Int, waiters: Int) -> Bool {
+  @first_unfinished == goals and @first_waiter == waiters
+}
+
+pub spec fn Batch.is_last(self, goals: Int) -> Bool { @first_unfinished + @size == goals }
+
+// Says that this is the last batch that was made, and that finishing it will meet its request.
+pub spec fn Store.awaits(self, batch: Batch) -> Bool {
+  request = batch.request
+  end = request.to + request.blocks.size
+  batch.is_last(@goals.size)
+    and batch.first_waiter <= @waiters.size
+    and 0 <= request.to
+    and end <= @stack.size
+    and request.are_goals(@goals[batch.first_unfinished..])
+    and request.is_under_way(
+      @goals[batch.first_unfinished..],
+      @waiters[batch.first_waiter..],
+      @stack[request.to..end],
+      @rule,
+    )
 }

@@ -4,11 +4,11 @@
 // Room for new entries has to be reserved first. That may discard blocks and renumber the rest, so
 // the only ids that outlast a call of `reserve` are those in `pattern` and `held`.
 
-part leaves, futures, memory, discarding, soundness, proofs/store, proofs/discarding
+part leaves, futures, memory, discarding, soundness, proofs/store, proofs/futures, proofs/discarding
 
 import ../limits { OutOfMemory }
 import ../rule { Rule }
-import ./block { Block, joined, tiled }
+import ./block { Block, joined, joined_at, tiled }
 import ./count { Count }
 import ./table { Table, hash_of_word }
 import ./thrift { Thrift }
@@ -49,9 +49,9 @@ const first_words = leaf_words + branch_words + future_words
 pub type Store {
   // The rule that its futures follow.
   pub readonly rule: Rule,
-  pub pattern: Tree = empty_tree,
+  pub readonly pattern: Tree = empty_tree,
   // A stack of the blocks that the call under way is working on.
-  pub held: List<Id> = [],
+  pub readonly held: List<Id> = [],
   pub readonly memory_limit: Int,
   // If this is set, nothing is discarded until the store has reached its limit.
   pub keeps_all: Bool = false,
@@ -63,7 +63,7 @@ pub type Store {
   futures: Table<future_words> = Table.new(leaf_words + branch_words, first_words),
   // The entries of the futures that are being worked out, batch after batch.
   unfinished: List<u32> = [],
-  waiters: List<Waiter> = [],
+  pub readonly waiters: List<Waiter> = [],
   drafts: List<Draft> = [],
   now: Time = 0,
   // What all of that stands for. `cells` is the pattern, `stack` is what's held, `memos` are the
@@ -90,6 +90,14 @@ pub fn Store.new(rule: Rule, memory_limit: Int) -> Store {
 }
 
 pub inline fn Store.quadrants(self, id: Id) -> Quadrants {
+  claim if @is_sound() and @legend.knows(id) and @legend.block(id) is not :tile(_) {
+    @legend.names_parts(result, @legend.block(id))
+  }
+
+  proof if @is_sound() and @legend.knows(id) and @legend.block(id) is not :tile(_) {
+    branch_is_stored(self, id)
+  }
+
   quadrants_in(@words[@branches.start_of(Int(id))..])
 }
 
@@ -120,10 +128,20 @@ pub inline fn Store.total_population(self, quadrants: Quadrants, level: Int) -> 
 
 // Returns the block of this level that has these quadrants, adding it if it's new.
 pub fn Store.join(edit self, quadrants: Quadrants, level: Int) -> Id {
+  spec whole = (old @legend).joined(quadrants)
+  proved require @is_sound(), @legend.names_parts(quadrants, whole)
+  claim @is_sound(), @legend.extends(old @legend), @legend.means(result, whole)
+
+  proof spelled_blank(@legend, quadrants[nw], quadrants[ne], quadrants[sw], quadrants[se], whole)
+  proof empty_is_blank(@legend)
   if is_empty(quadrants) { empty } else { @branch_for(quadrants, hash_of(quadrants), level) }
 }
 
 inline fn Store.branch_for(edit self, quadrants: Quadrants, hash: u32, level: Int) -> Id {
+  spec whole = (old @legend).joined(quadrants)
+  proved require @is_sound(), @legend.names_parts(quadrants, whole), whole is not :blank
+  claim @is_sound(), @legend.extends(old @legend), @legend.means(result, whole)
+
   fresh = @branches.count
   entry = @branches.find_or_add(edit @words, hash, branch => {
     are_same(quadrants_in(branch), quadrants)
@@ -134,31 +152,168 @@ inline fn Store.branch_for(edit self, quadrants: Quadrants, hash: u32, level: In
     edit branch = @words[@branches.start_of(entry)..][..branch_words]
     put_quadrants(edit branch, quadrants)
     put_pair(edit branch[branch_population..], population.bits())
+    @legend = proof_only(Legend { ..@legend, branches: @legend.branches + [whole] })
+    proof branch_is_added(old self, self, quadrants)
+  } else {
+    prove @legend.knows(Id(entry)) and @legend.block(Id(entry)) is not :tile(_) by {
+      branch_is_known(@legend, entry)
+    }
+
+    proof branch_is_stored(self, Id(entry))
   }
 
   Id(entry)
 }
 
+// Makes this the pattern.
+pub fn Store.set_pattern(edit self, tree: Tree) {
+  proved require @is_sound(), @legend.names_tree(tree, @legend.joined(tree.quadrants))
+  claim @is_sound(), @cells == @legend.joined(tree.quadrants)
+
+  @pattern = tree
+  @cells = proof_only(@legend.joined(tree.quadrants))
+}
+
+// Puts blocks on top of the stack.
+pub inline fn Store.hold(edit self, ids: [Id]) {
+  proved require @is_sound(), every id in ids { @legend.knows(id) }
+  claim @is_sound(), @stack.size == old @stack.size + ids.size
+  claim every at in 0..@stack.size {
+    @stack[at]
+      == if at < old @stack.size {
+        (old @stack)[at]
+      } else {
+        @legend.block(ids[at - old @stack.size])
+      }
+  }
+
+  @held.extend(ids)
+  @stack = proof_only(@stack + ids.map(id => @legend.block(id)))
+  prove @legend.names(@held, @stack) by { unfold @legend.names(old @held, old @stack) }
+}
+
+// Replaces the blocks on the stack from `start` on.
+pub inline fn Store.put(edit self, start: Int, ids: [Id]) {
+  proved require @is_sound(), every id in ids { @legend.knows(id) }
+  claim @is_sound(), @stack.size == old @stack.size, 0 <= start <= @stack.size - ids.size
+  claim every at in 0..@stack.size {
+    @stack[at]
+      == if start <= at < start + ids.size {
+        @legend.block(ids[at - start])
+      } else {
+        (old @stack)[at]
+      }
+  }
+
+  @held[start..][..ids.size].copy_from(ids)
+  @stack =
+    proof_only(@stack[..start] + ids.map(id => @legend.block(id)) + @stack[start + ids.size..])
+  prove @legend.names(@held, @stack) by { unfold @legend.names(old @held, old @stack) }
+}
+
+// Lets go of all but the first so many blocks on the stack.
+pub inline fn Store.keep_held(edit self, count: Size) {
+  proved require @is_sound(), count <= @stack.size
+  claim @is_sound(), @stack == (old @stack)[..count]
+
+  @held.truncate(count)
+  @stack = proof_only(@stack[..count])
+  prove @legend.names(@held, @stack) by { unfold @legend.names(old @held, old @stack) }
+}
+
+// Fills the stack to this size with empty blocks.
+pub inline fn Store.pad_held(edit self, size: Size) {
+  proved require @is_sound(), size >= @stack.size
+  claim @is_sound(),
+    @stack.size == size,
+    every at in 0..old @stack.size { @stack[at] == (old @stack)[at] }
+
+  proof empty_is_blank(@legend)
+  @held.grow_to(size, empty)
+  @stack = proof_only(@stack + range_list(@stack.size, size).map(_ => Block.blank))
+  prove @legend.names(@held, @stack) by { unfold @legend.names(old @held, old @stack) }
+}
+
 // Returns four blocks in a row of the stack.
-pub inline fn Store.held_quadrants(self, at: Int) -> Quadrants { nth_quadrants(@held[at..], 0) }
+pub inline fn Store.held_quadrants(self, at: Int) -> Quadrants {
+  claim if @is_sound() {
+    0 <= at <= @stack.size - 4
+      and every which in 0..4 { @legend.means(result[which], @stack[at + which]) }
+  }
+
+  proof unfold @legend.names(@held, @stack)
+  nth_quadrants(@held[at..], 0)
+}
 
 // Replaces each four blocks on the stack, from `start` on, with the block that they make up.
 pub fn Store.join_held(edit self, start: Size, level: Int) {
+  proved require @is_sound(), start <= @stack.size
+  claim @is_sound()
+  claim if succeeds {
+    @stack.size == start + (old @stack.size - start) / 4
+      and (every at in 0..start { @stack[at] == (old @stack)[at] })
+      and (every n in 0..@stack.size - start {
+        @stack[start + n] == joined_at(old @stack, start + 4 * n)
+      })
+  }
+
   count = (@held.size - start) / 4
   @reserve(Room { branches: count })
   for done in 0..count by group_size {
-    (from, size) = (start + 4 * done, min(count - done, group_size))
-    searches = prepare(@branches, @words, @held[from..][..4 * size], 0)
-    var joined = [empty; group_size]
-    for at in 0..searches.count {
-      n = Int(searches.blocks[at])
-      joined[n] = @branch_for(@held_quadrants(from + 4 * n), searches.hashes[at], level)
+    invariant @is_sound(), @stack.size == old @stack.size
+    invariant every at in 0..@stack.size {
+      if not start <= at < start + done { @stack[at] == (old @stack)[at] }
     }
 
-    @held[start + done..][..size].copy_from(joined[..size])
+    invariant every n in 0..min(done, count) {
+      @stack[start + n] == joined_at(old @stack, start + 4 * n)
+    }
+
+    size = min(count - done, group_size)
+    spec before = @stack
+    @join_group(start + 4 * done, start + done, size, level)
+    prove every n in done..done + size {
+      @stack[start + n] == joined_at(old @stack, start + 4 * n)
+    } by {
+      prove @stack[start + done + (n - done)]
+        == joined_at(before, start + 4 * done + 4 * (n - done))
+      block.joined_alike(before, old @stack, start + 4 * n)
+    }
   }
 
-  @held.truncate(start + count)
+  @keep_held(start + count)
+}
+
+inline fn Store.join_group(edit self, from: Size, to: Size, count: Size, level: Int) {
+  proved require @is_sound(), count <= group_size, from + 4 * count <= @stack.size
+  claim @is_sound(), @stack.size == old @stack.size, to + count <= @stack.size
+  claim every at in 0..@stack.size {
+    if not to <= at < to + count { @stack[at] == (old @stack)[at] }
+  }
+
+  claim every n in 0..count { @stack[to + n] == joined_at(old @stack, from + 4 * n) }
+
+  searches = prepare(@branches, @words, @held[from..][..4 * count], 0)
+  proof searches_are_for(self, searches, from, count)
+  proof empty_is_blank(@legend)
+  var wholes = [empty; group_size]
+  for at in 0..searches.count {
+    invariant @is_sound()
+    invariant every n in 0..count {
+      @legend.means(
+        wholes[n],
+        if n < searches.next(at, count) { joined_at(@stack, from + 4 * n) } else { :blank },
+      )
+    }
+
+    n = Int(searches.blocks[at])
+    spec before = @legend
+    proof search_is_next(searches, @stack, from, count, at)
+    wholes[n] = @branch_for(@held_quadrants(from + 4 * n), searches.hashes[at], level)
+    proof unfold @legend.extends(before)
+  }
+
+  @put(to, wholes[..count])
 }
 
 // Blocks are looked up in groups, so that the waits for memory overlap.
@@ -175,15 +330,24 @@ inline fn prepare<width>(
   generations: u64,
 ) -> Searches {
   require ids.size <= 4 * group_size
+  claim result.are_in(ids, ids.size / 4)
 
   var searches = Searches { count: 0, blocks: [0; group_size], hashes: [0; group_size] }
   for n in 0..ids.size / 4 {
+    invariant searches.are_in(ids, n)
+
+    spec before = searches
+
     // Empty blocks come at random, so they're left out without a branch.
     searches.blocks[searches.count] = u8(n)
     searches.count += Int(not is_empty(nth_quadrants(ids, n)))
+    proof one_more_search(before, searches, ids, n)
   }
 
+  spec found = searches
   for at in 0..searches.count {
+    invariant searches.count == found.count, searches.blocks == found.blocks
+
     searches.hashes[at] = hash_of(nth_quadrants(ids, searches.blocks[at]), generations)
     table.prefetch_slot(words, searches.hashes[at])
   }
@@ -203,16 +367,26 @@ inline fn quadrants_in(words: [u32]) -> Quadrants {
 }
 
 inline fn put_quadrants(edit words: [u32], quadrants: Quadrants) {
+  claim words.size >= 4
+  claim every at in 0..words.size {
+    words[at] == if at < 4 { u32(quadrants[at]) } else { (old words)[at] }
+  }
+
   edit four = words[..4]
   for which in 0..4 { four[which] = u32(quadrants[which]) }
 }
 
 inline fn pair_in(words: [u32]) -> u64 {
+  claim words.size >= 2 and result == words[0] + id_count * Int(words[1])
+
   two = words[..2]
   u64(two[0]) | (u64(two[1]) << 32)
 }
 
 inline fn put_pair(edit words: [u32], number: u64) {
+  claim words.size >= 2 and number == words[0] + id_count * Int(words[1])
+  claim every at in 2..words.size { words[at] == (old words)[at] }
+
   edit two = words[..2]
   (two[0], two[1]) = (u32.wrap(number), u32(number >> 32))
 }
@@ -222,9 +396,19 @@ inline fn north_of(quadrants: Quadrants) -> u64 { u64(quadrants[nw]) | (u64(quad
 inline fn south_of(quadrants: Quadrants) -> u64 { u64(quadrants[sw]) | (u64(quadrants[se]) << 32) }
 
 // These two take one branch, where `==` would take four.
-inline fn is_empty(quadrants: Quadrants) -> Bool { north_of(quadrants) | south_of(quadrants) == 0 }
+inline fn is_empty(quadrants: Quadrants) -> Bool {
+  claim result
+    == (quadrants[nw] == empty
+      and quadrants[ne] == empty
+      and quadrants[sw] == empty
+      and quadrants[se] == empty)
+
+  north_of(quadrants) | south_of(quadrants) == 0
+}
 
 inline fn are_same(a: Quadrants, b: Quadrants) -> Bool {
+  claim result == (a[nw] == b[nw] and a[ne] == b[ne] and a[sw] == b[sw] and a[se] == b[se])
+
   (north_of(a) ^ north_of(b)) | (south_of(a) ^ south_of(b)) == 0
 }
 

@@ -26,7 +26,7 @@ fn Store.hold_four_of(edit self, number: Int) {
 fn Store.recall_first(edit self, generations: Int) -> Batch {
   top = @held.size
   @held.extend(@quadrants(@held[0]))
-  batch = @recall(top, top, 1, generations)
+  batch = @recall(top, top, 1, generations, proof_only(tile_level + 1))
   @held.truncate(top + 1)
   batch
 }
@@ -120,7 +120,7 @@ test "a batch has each block once, and outlasts any amount of discarding" {
   store.reserve(Room { leaves: 2 })
   (a, b) = (store.numbered_leaf(1), store.numbered_leaf(2))
   for id in [a, empty, b, a] { store.held.extend([id; 4]) }
-  batch = store.recall(1, 1, 4, 8)
+  batch = store.recall(1, 1, 4, 8, proof_only(tile_level + 1))
   store.held.truncate(5)
   for n in 3..1000 { _ = store.numbered_leaf(n) }
 
@@ -188,7 +188,7 @@ test "a store that keeps making the blocks that it has discarded grows until it 
 fn Store.recall_last(edit self) -> Batch {
   top = @held.size
   @held.extend([@held[top - 1]; 4])
-  batch = @recall(top, top, 1, 1)
+  batch = @recall(top, top, 1, 1, proof_only(tile_level + 1))
   @held.truncate(top + 1)
   batch
 }

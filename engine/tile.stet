@@ -7,7 +7,7 @@ import ../rule { Rule }
 import ./adder {
   Sums, add_across, is_across, next_by_any_rule, next_in_high_life, next_in_life, total,
 }
-import ./block { Block, square_has, square_of, tile_has }
+import ./block { Block, square_has, square_of, tile_has, tiled }
 
 // A block of level n is 2^n cells wide.
 pub const tile_level = 5
@@ -36,12 +36,7 @@ pub inline fn middle_after(
   generations: Int,
 ) -> Tile {
   require nw.size == 32, ne.size == 32, sw.size == 32, se.size == 32, 0 <= generations <= 16
-  claim every y in 0..32 {
-    every x in 0..32 {
-      tile_has(result, x, y)
-        == square_of(nw, ne, sw, se).has_after(rule, generations, x - 16, y - 16)
-    }
-  }
+  claim tiled(result).is_future(square_of(nw, ne, sw, se), rule, tile_level + 1, generations)
 
   simd512.enable()
   spec square = square_of(nw, ne, sw, se)
@@ -74,7 +69,15 @@ pub inline fn middle_after(
   }
 
   prove is_right(grid, square, rule, generations)
-  middle_of_grid(grid)
+  middle = middle_of_grid(grid)
+  prove every y in 0..32 {
+    every x in 0..32 {
+      tile_has(middle, x, y) == square.has_after(rule, generations, x - 16, y - 16)
+    }
+  }
+
+  proof tile_shows(middle, square, rule, generations)
+  middle
 }
 
 inline fn grid_of(nw: [u32], ne: [u32], sw: [u32], se: [u32]) -> Grid {
@@ -152,6 +155,17 @@ pub inline fn middle_of(nw: [u32], ne: [u32], sw: [u32], se: [u32]) -> Tile {
       tile_has(result, x, y) == square_has(nw, ne, sw, se, x + 16, y + 16)
     }
   }
+
+  claim every at in 0..32 {
+    result[at]
+      == if at % 4 < 2 {
+        straddling(nw[at + 2], ne[at + 2])
+      } else {
+        straddling(sw[at - 2], se[at - 2])
+      }
+  }
+
+  claim never panics
 
   var middle = empty_tile
   for half in 0..2 {

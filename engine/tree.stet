@@ -24,14 +24,15 @@ pub inline fn Place.quadrant(self, which: Int) -> Place {
 // Starts a piece of work, by holding just the quadrants of the pattern in a square of this level.
 pub fn hold_padded(edit store: Store, level: Int) {
   store.release_all()
-  store.held.extend(store.pattern.quadrants)
+  store.hold(store.pattern.quadrants)
   for inner in store.pattern.level..level {
     store.reserve(Room { branches: 4 })
     for which in 0..4 {
       // The part that touches the origin is in the opposite corner of its quadrant.
       var quadrants = [empty; 4]
       quadrants[se - which] = store.held[which]
-      store.held[which] = store.join(quadrants, inner)
+      padded = store.join(quadrants, inner)
+      store.put(which, [padded])
     }
   }
 }
@@ -116,17 +117,18 @@ fn paint_quadrants(edit store: Store, place: Place, edit strips: [Strip]) {
 fn paint(edit store: Store, at: Int, place: Place, edit strips: [Strip]) {
   if place.level > tile_level {
     top = store.held.size
-    store.held.extend(store.quadrants(store.held[at]))
+    store.hold(store.quadrants(store.held[at]))
     paint_quadrants(edit store, place, edit strips)
     store.join_held(top, place.level)
-    store.held[at] = store.held[top]
-    return store.held.truncate(top)
+    store.put(at, [store.held[top]])
+    return store.keep_held(top)
   }
 
   var rows = store.tile(store.held[at])
   for strip in strips { rows[word_of(strip.y & (tile_width - 1))] |= strip.cells }
   store.reserve(Room { leaves: 1 })
-  store.held[at] = store.leaf(rows)
+  leaf = store.leaf(rows)
+  store.put(at, [leaf])
 }
 
 // Returns how many strips passed the test. It always swaps, since a branch would be unpredictable.

@@ -261,3 +261,16 @@ pub proof fn future_shows(
     is_local(block, scene, level, x, y, steps, i, j)
   }
 }
+
+pub proof fn joined_alike(blocks: [Block], others: [Block], at: Int) {
+  require 0 <= at, at + 4 <= min(blocks.size, others.size)
+  require every place in at..at + 4 { blocks[place] == others[place] }
+  claim joined_at(blocks, at) == joined_at(others, at)
+}
+
+pub proof fn tiled_fits(rows: [u32]) {
+  require rows.size == 32
+  claim tiled(rows).fits(5)
+
+  unfold tiled(rows)
+}

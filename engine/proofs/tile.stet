@@ -178,3 +178,78 @@ proof fn cell_stays_right(
   unfold row_follows(row_of(next, y), grid, rule, y)
   unfold square.has_after(rule, steps + 1, x - 32, y - 32)
 }
+
+proof fn tile_shows(rows: [u32], square: Block, rule: Rule, steps: Int) {
+  require rows.size == 32,
+    every y in 0..32 {
+      every x in 0..32 {
+        tile_has(rows, x, y) == square.has_after(rule, steps, x - 16, y - 16)
+      }
+    }
+
+  claim tiled(rows).is_future(square, rule, tile_level + 1, steps)
+
+  block.tiled_fits(rows)
+  prove block.width(4) == 16
+  prove every y in -16..16 {
+    every x in -16..16 { tiled(rows).has(x, y) == square.has_after(rule, steps, x, y) }
+  } by {
+    block.cells_of_tile(rows, x, y)
+  }
+}
+
+// Returns the tile in the middle of four. `between_shows` says that it has the right cells.
+pub spec fn between(nw: Block, ne: Block, sw: Block, se: Block) -> Block {
+  opaque
+
+  tiled(middle_of(rows_of(nw), rows_of(ne), rows_of(sw), rows_of(se)))
+}
+
+spec fn rows_of(tile: Block) -> [u32] {
+  claim result.size == 32
+
+  if tile is :tile(rows) and rows.size == 32 { rows } else { empty_tile }
+}
+
+pub proof fn between_tiles(nw: [u32], ne: [u32], sw: [u32], se: [u32]) {
+  require nw.size == 32, ne.size == 32, sw.size == 32, se.size == 32
+  claim between(tiled(nw), tiled(ne), tiled(sw), tiled(se)) == tiled(middle_of(nw, ne, sw, se))
+
+  rows_of_tiled(nw)
+  rows_of_tiled(ne)
+  rows_of_tiled(sw)
+  rows_of_tiled(se)
+}
+
+proof fn rows_of_tiled(rows: [u32]) {
+  require rows.size == 32
+  claim rows_of(tiled(rows)) == rows
+
+  unfold tiled(rows)
+}
+
+pub proof fn between_blanks() {
+  claim between(:blank, :blank, :blank, :blank) is :blank
+
+  unfold between(:blank, :blank, :blank, :blank)
+  prove every row in middle_of(empty_tile, empty_tile, empty_tile, empty_tile) { row == 0 }
+}
+
+pub proof fn between_shows(nw: Block, ne: Block, sw: Block, se: Block, rule: Rule) {
+  require nw.fits(tile_level), ne.fits(tile_level), sw.fits(tile_level), se.fits(tile_level)
+  claim between(nw, ne, sw, se).is_future(block.joined(nw, ne, sw, se), rule, tile_level + 1, 0)
+
+  (a, b, c, d) = (rows_of(nw), rows_of(ne), rows_of(sw), rows_of(se))
+  prove tiled(a) == nw and tiled(b) == ne and tiled(c) == sw and tiled(d) == se
+  unfold between(nw, ne, sw, se)
+  middle = middle_of(a, b, c, d)
+  prove every y in 0..32 {
+    every x in 0..32 {
+      tile_has(middle, x, y) == square_of(a, b, c, d).has_after(rule, 0, x - 16, y - 16)
+    }
+  } by {
+    block.cells_of_square(a, b, c, d, x + 16, y + 16)
+  }
+
+  tile_shows(middle, square_of(a, b, c, d), rule, 0)
+}
