@@ -2,6 +2,7 @@
 
 pub module
 
+import ./engine/block
 import ./engine/future
 import ./engine/store { Store }
 import ./engine/survey
@@ -13,6 +14,7 @@ import ./view
 
 pub type Rule = rule.Rule
 pub type RuleError = rule.RuleError
+pub type Point = block.Point
 pub type Cell = geometry.Cell
 pub type Area = geometry.Area
 pub type BadDrawing = geometry.BadDrawing
@@ -35,6 +37,16 @@ pub type Universe {
   pub readonly generation: Generations = 0,
   store: Store,
 }
+  // Its tables hold the cells that `is_alive` speaks of, and every future in them is a true one.
+  claim @store.is_sound() and @store.rule == @rule
+
+// Says whether a cell is alive, even one that's beyond an Int's coordinates.
+pub spec fn Universe.is_alive(self, cell: Point) -> Bool { @store.cells.has(cell.x, cell.y) }
+
+// Says whether a cell would be alive after so many single steps.
+pub spec fn Universe.is_alive_after(self, steps: Int, cell: Point) -> Bool {
+  @store.cells.has_after(@rule, steps, cell.x, cell.y)
+}
 
 // Makes a universe in which `cells` are alive. They may be in any order, and may be repeated.
 // Its blocks and their remembered futures never take more than `memory_limit` bytes.
@@ -48,6 +60,9 @@ pub fn Universe.new(rule: Rule, cells: [Cell], memory_limit: Int = default_memor
 // Brings more cells to life. A pattern that's too large for one list can be added in pieces.
 pub fn Universe.add(edit self, cells: [Cell]) fails OutOfMemory {
   claim @generation == old @generation
+  claim if fails {
+    every cell: Point { @is_alive(cell) == (old self).is_alive(cell) }
+  }
 
   pattern = tree.with_cells(edit @store, cells)
   @store.set_pattern(pattern)
@@ -62,7 +77,17 @@ pub fn Universe.add(edit self, cells: [Cell]) fails OutOfMemory {
 pub fn Universe.jump(edit self, generations: Generations, max_work: Int = Int.max_value())
     fails TooLarge | OutOfMemory | TooMuchWork {
   claim if succeeds { @generation == old @generation + generations }
+  claim if succeeds {
+    every cell: Point {
+      @is_alive(cell) == (old self).is_alive_after(generations, cell)
+    }
+  }
+
   claim if fails { @generation == old @generation }
+  claim if fails {
+    every cell: Point { @is_alive(cell) == (old self).is_alive(cell) }
+  }
+
   claim (fails TooLarge) == (old @generation + generations > Int.max_value())
 
   later = @generation.checked_add(generations) else fail TooLarge.generation

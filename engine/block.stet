@@ -132,6 +132,17 @@ pub spec fn Block.part(self, which: Int) -> Block {
   if which == 0 { nw } else if which == 1 { ne } else if which == 2 { sw } else { se }
 }
 
+// Returns the middle half of a block whose quadrants aren't tiles.
+pub spec fn Block.middle(self) -> Block {
+  joined(@part(0).part(3), @part(1).part(2), @part(2).part(1), @part(3).part(0))
+}
+
+pub spec fn Block.has_blank_border(self) -> Bool {
+  every outer in 0..4 {
+    every inner in 0..4 { inner == 3 - outer or @part(outer).part(inner) is :blank }
+  }
+}
+
 // Says that this is a proper block of that level.
 pub spec fn Block.fits(self, level: Int) -> Bool {
   opaque

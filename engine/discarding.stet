@@ -30,7 +30,7 @@ inline fn Notes.of_leaf(self, entry: Int) -> Int {
 // of what that leaves of `max_kept` bytes.
 fn Store.discard(edit self, max_kept: Int) {
   proved require @is_sound()
-  claim @is_sound()
+  claim @is_sound(), @pattern.level == old @pattern.level
 
   first_block = @first_slot() + @futures.count
   notes = Notes {
@@ -249,7 +249,7 @@ inline fn need(edit words: [u32], notes: Notes, id: u32, age: Age) {
 // moves, its note changes from its age to its new number.
 fn Store.compact(edit self, notes: Notes, last_kept: Age) {
   proved require @is_sound(), notes.are_for(self), @has_ages(notes)
-  claim @is_sound()
+  claim @is_sound(), @pattern.level == old @pattern.level
 
   spec (before, plan) = (self, @plan(notes, last_kept))
   prove notes.end <= @words.size by { unfold @has_ages(notes) }

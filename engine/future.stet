@@ -4,8 +4,15 @@
 // It goes breadth first, through a batch of blocks of one level at a time. So the parts that they
 // share are worked out once however little is remembered, and each loop has a lot to do.
 
+part proofs/future
+
 import ../limits { OutOfMemory, TooMuchWork }
-import ./store { Batch, Id, Quadrants, Store, Tree, empty, ne, nw, se, sw }
+import ../rule { Rule }
+import ./block { Block, Point, Scene, joined_at }
+import ./store {
+  Batch, Goal, Id, Legend, Quadrants, Store, Tree, empty, ne, nw, se, sw, between_at,
+  empty_batch_is_done, held_is_known, is_stepped, parts_are_named, pattern_is_named,
+}
 import ./tile { tile_level }
 import ./tree
 
@@ -15,12 +22,20 @@ type Job { max_work: Int, work: Int = 0, is_batched: Bool = true }
 // Returns the store's pattern after some generations.
 pub fn jump(edit store: Store, generations: Int, max_work: Int) -> Tree {
   require generations >= 0
+  proved require store.is_sound()
+  claim store.is_sound()
+  claim if succeeds {
+    later = store.legend.joined(result.quadrants)
+    store.legend.names_tree(result, later) and later.is_after(store.cells, store.rule, generations)
+  }
 
+  proof pattern_is_named(store)
   if generations == 0 { return store.pattern }
 
   // A pattern spreads by at most one cell in a generation. If it starts in the middle quarter, it
   // stays in the middle half for as many generations as an eighth of the width.
   level = max(store.pattern.level + 2, generations.bit_width() + 3)
+  proof is_within_width(generations, level - 3)
   var job = Job { max_work }
 
   // A jump that may be given up has to leave as much as it can for the next try.
@@ -31,45 +46,209 @@ pub fn jump(edit store: Store, generations: Int, max_work: Int) -> Tree {
     advance_pattern(edit store, edit job, level, generations)
   }
 
-  tree.trimmed(store, Tree { level: level - 1, quadrants: store.quadrants(store.held[0]) })
+  proof held_is_known(store, 0)
+  quadrants = store.parts_of(store.held[0], proof_only(level - 1))
+  later = tree.trimmed(store, Tree { level: level - 1, quadrants })
+  proof block.same_cells_are_after(
+    store.legend.joined(later.quadrants),
+    store.stack[0],
+    store.cells,
+    store.rule,
+    generations,
+  )
+  later
 }
 
+// Holds just the pattern after some generations, in a block of the level below this one.
 fn advance_pattern(edit store: Store, edit job: Job, level: Int, generations: Int) {
+  proved require store.is_sound(),
+    store.pattern.level + 2 <= level,
+    0 < generations <= block.width(level - 3)
+  claim store.is_sound(), store.pattern.level == old store.pattern.level
+  claim if succeeds {
+    store.stack.size == 1
+      and store.stack[0].fits(level - 1)
+      and store.stack[0].is_after(store.cells, store.rule, generations)
+  }
+
+  proof pattern_is_named(store)
   tree.hold_padded(edit store, level)
+  spec padded = joined_at(store.stack, 0)
+  proof block.joined_at_fits(store.stack, 0, level)
+  proof block.width_rises(level - 3, level - 2)
   advance(edit store, edit job, level, 0, generations)
+  proof future_is_whole(
+    store.stack[0],
+    padded,
+    store.cells,
+    store.rule,
+    (old store).pattern.level,
+    level,
+    generations,
+  )
 }
 
 // From `start` on, the stack has the quadrants of some blocks of this level. This replaces each
 // four with the middle half of their block, after some generations.
 fn advance(edit store: Store, edit job: Job, level: Int, start: Size, generations: Int) {
-  count = (store.held.size - start) / 4
-  if generations == 0 {
-    for at in start..store.held.size by 4 {
-      middle = store.middle(store.held_quadrants(at))
-      store.put(at, middle)
-    }
-
-    return store.join_held(start, level - 1)
+  spec blocks = (old store.stack.size - start) / 4
+  proved require store.is_sound(), start <= store.stack.size, all_fit(store.stack, start, level - 1)
+  proved require store.has_goals_above(level), 0 <= generations <= block.width(level - 2)
+  proved require level > tile_level + Int(generations == 0), store.stack.size == start + 4 * blocks
+  claim store.is_sound(), store.pattern.level == old store.pattern.level
+  claim if succeeds {
+    store.goals == old store.goals
+      and store.waiters == old store.waiters
+      and store.stack.size == start + blocks
+      and begins_with(store.stack, old store.stack, start)
+      and are_futures(store.stack, old store.stack, start, blocks, store.rule, level, generations)
   }
 
+  if generations == 0 { return take_middles(edit store, level, start) }
+
+  count = (store.held.size - start) / 4
   var done: Size = 0
   while done < count {
-    size = min(count - done, job.batch_limit(store))
-    batch = store.recall(start + 4 * done, start + done, size, generations, proof_only(level))
-    done += size
-    if batch.size == 0 { continue }
+    invariant store.is_sound(),
+      done <= count,
+      store.stack.size == old store.stack.size,
+      store.pattern.level == old store.pattern.level
+    invariant store.goals == old store.goals, store.waiters == old store.waiters
+    invariant are_futures(store.stack, old store.stack, start, done, store.rule, level, generations)
+    invariant every at in 0..store.stack.size {
+      if not start <= at < start + done { store.stack[at] == (old store.stack)[at] }
+    }
 
-    // Work is counted once it's finished, so a jump that's given up has always made progress.
-    job.check_room_for(batch)
+    size = min(count - done, job.batch_limit(store))
+    spec before = store.stack
 
     // allow(may-not-terminate): each call is one level down, and there are fewer than 70 levels.
-    work_out(edit store, edit job, level, batch, generations)
-    store.finish(batch)
-    job.check_room_for(batch)
-    job.work += batch.size
+    advance_batch(edit store, edit job, level, start + 4 * done, start + done, size, generations)
+    prove every n in done..done + size {
+      store.stack[start + n].is_future(
+        joined_at(old store.stack, start + 4 * n),
+        store.rule,
+        level,
+        generations,
+      )
+    } by {
+      prove store.stack[start + done + (n - done)].is_future(
+        joined_at(before, start + 4 * done + 4 * (n - done)),
+        store.rule,
+        level,
+        generations,
+      )
+      block.joined_alike(before, old store.stack, start + 4 * n)
+    }
+
+    done += size
   }
 
   store.keep_held(start + count)
+}
+
+// Does what `advance` does if no time passes.
+inline fn take_middles(edit store: Store, level: Int, start: Size) {
+  spec blocks = (old store.stack.size - start) / 4
+  proved require store.is_sound(), start <= store.stack.size, all_fit(store.stack, start, level - 1)
+  proved require level > tile_level + 1, store.stack.size == start + 4 * blocks
+  claim store.is_sound(), store.pattern.level == old store.pattern.level
+  claim if succeeds {
+    store.stack.size == start + blocks
+      and begins_with(store.stack, old store.stack, start)
+      and are_futures(store.stack, old store.stack, start, blocks, store.rule, level, 0)
+  }
+
+  for n in 0..(store.held.size - start) / 4 {
+    invariant store.is_sound(), store.stack.size == old store.stack.size
+    invariant every at in 0..store.stack.size {
+      if not start <= at < start + 4 * n { store.stack[at] == (old store.stack)[at] }
+    }
+
+    invariant every k in 0..n {
+      joined_at(store.stack, start + 4 * k)
+        .is_future(joined_at(old store.stack, start + 4 * k), store.rule, level, 0)
+    }
+
+    at = start + 4 * n
+    spec (before, whole) = (store.stack, joined_at(old store.stack, at))
+    proof block.joined_at_fits(old store.stack, at, level)
+    proof middle_is_future(whole, store.rule, level)
+    proof unfold joined_at(old store.stack, at)
+    middle = store.middle(store.held_quadrants(at), proof_only(level))
+    store.put(at, middle)
+    prove joined_at(store.stack, at) == whole.middle() by { unfold joined_at(store.stack, at) }
+    prove every k in 0..n {
+      joined_at(store.stack, start + 4 * k) == joined_at(before, start + 4 * k)
+    } by {
+      block.joined_alike(store.stack, before, start + 4 * k)
+    }
+  }
+
+  store.join_held(start, level - 1)
+}
+
+// Puts the futures of `count` blocks, whose quadrants are held from `from` on, at `to` and after.
+fn advance_batch(
+  edit store: Store,
+  edit job: Job,
+  level: Int,
+  from: Size,
+  to: Size,
+  count: Size,
+  generations: Int,
+) {
+  proved require store.is_sound(),
+    to <= from,
+    from + 4 * count <= store.stack.size,
+    all_fit(store.stack, from, level - 1)
+  proved require store.has_goals_above(level),
+    0 < generations <= block.width(level - 2),
+    level > tile_level
+  claim store.is_sound(), store.pattern.level == old store.pattern.level
+  claim if succeeds {
+    store.goals == old store.goals
+      and store.waiters == old store.waiters
+      and store.stack.size == old store.stack.size
+      and (every at in 0..store.stack.size {
+        if not to <= at < to + count { store.stack[at] == (old store.stack)[at] }
+      })
+      and every n in 0..count {
+        store.stack[to + n].is_future(
+          joined_at(old store.stack, from + 4 * n),
+          store.rule,
+          level,
+          generations,
+        )
+      }
+  }
+
+  prove every n in 0..count { joined_at(store.stack, from + 4 * n).fits(level) } by {
+    block.joined_at_fits(store.stack, from + 4 * n, level)
+  }
+
+  batch = store.recall(from, to, count, generations, proof_only(level))
+  if batch.size == 0 {
+    proof empty_batch_is_done(store, batch)
+    return
+  }
+
+  // Work is counted once it's finished, so a jump that's given up has always made progress.
+  job.check_room_for(batch)
+  spec asked = store
+  proof goals_are_of_level(store, batch, old store.goals)
+
+  // allow(may-not-terminate): each call is one level down, and there are fewer than 70 levels.
+  work_out(edit store, edit job, level, batch, generations)
+  prove store.stack[to..to + count] == asked.stack[to..to + count]
+  prove batch.request.are_reached(
+    store.goals_of(batch),
+    store.stack[store.stack.size - batch.size..],
+    store.rule,
+  )
+  store.finish(batch)
+  job.check_room_for(batch)
+  job.work += batch.size
 }
 
 inline fn Job.batch_limit(self, store: Store) -> Size {
@@ -82,57 +261,262 @@ inline fn Job.check_room_for(self, batch: Batch) {
 
 // Holds the middle of each future in a batch.
 fn work_out(edit store: Store, edit job: Job, level: Int, batch: Batch, generations: Int) {
+  spec goals = (old store).goals_of(batch)
+  proved require is_ready(store, batch, level),
+    store.has_goals_above(level - 1),
+    0 < generations <= block.width(level - 2)
+  claim store.is_sound(), store.pattern.level == old store.pattern.level
+  claim if succeeds {
+    store.goals == old store.goals
+      and store.waiters == old store.waiters
+      and store.stack.size == old store.stack.size + batch.size
+      and begins_with(store.stack, old store.stack, old store.stack.size)
+      and every k in 0..batch.size {
+        store.stack[old store.stack.size + k].is_future(
+          goals[k].block,
+          store.rule,
+          level,
+          generations,
+        )
+      }
+  }
+
   start = store.held.size
   if level == tile_level + 1 {
-    for n in 0..batch.size { store.hold(store.block_in(batch, n)) }
-    return store.step_held<2>(start, generations)
+    hold_blocks(edit store, batch)
+    spec tiles = store.stack
+    store.step_held<2>(start, generations)
+    prove every k in 0..batch.size {
+      store.stack[start + k].is_future(goals[k].block, store.rule, level, generations)
+    } by {
+      unfold is_stepped(store.stack[start + k], tiles, start + 4 * k, 2, store.rule, generations)
+    }
+
+    return
   }
 
   // The time passes in two stages, each within the reach of a block of the level below. The first
   // takes all of that reach or none, so a jump asks each level for just two spans of time.
   early = if (generations - 1).bit_width() > level - 3 { 1 << (level - 3) } else { 0 }
+  proof is_within_width(generations - 1, level - 3)
+  prove block.width(level - 2) == 2 * block.width(level - 3), block.width(4) == 16
+  prove 0 <= early <= block.width(level - 3), 0 < generations - early <= block.width(level - 3)
   if early == 0 and level == tile_level + 2 {
     // It's quicker to step each of the middle tiles among its neighbors than to look up the parts.
-    for n in 0..batch.size {
-      store.hold(neighborhoods(sixteenths_of(store, store.block_in(batch, n))))
-    }
-
+    hold_neighborhoods(edit store, batch)
+    spec tiles = store.stack
     store.step_held<3>(start, generations)
-    return store.join_held(start, level - 1)
+    proof neighborhoods_move_on(store.stack, tiles, start, goals, store.rule, generations)
+  } else {
+    hold_ninths(edit store, batch, proof_only(level))
+    spec ninths = store.stack
+    advance(edit store, edit job, level - 1, start, early)
+    proof grid_moves_on<3>(store.stack, ninths, start, goals, store.rule, level, 0, early)
+
+    regroup(edit store, start, batch, proof_only(level), proof_only(early))
+    spec halfway = store.stack
+    advance(edit store, edit job, level - 1, start, generations - early)
+    proof grid_moves_on<2>(
+      store.stack,
+      halfway,
+      start,
+      goals,
+      store.rule,
+      level,
+      early,
+      generations - early,
+    )
   }
 
-  for n in 0..batch.size {
-    store.hold(overlapping<3>(sixteenths_of(store, store.block_in(batch, n))))
+  prove every k in 0..batch.size {
+    joined_at(store.stack, start + 4 * k).is_future(goals[k].block, store.rule, level, generations)
+  } by {
+    grid_is_future(store.stack, start + 4 * k, goals[k], store.rule, level, generations)
   }
 
-  advance(edit store, edit job, level - 1, start, early)
-
-  // Nine middles become the sixteen quadrants of four blocks, so the last ones have to move first.
-  store.pad_held(start + 16 * batch.size)
-  for n in reverse 0..batch.size {
-    halfway = overlapping<2>(store.held[start + 9 * n..][..9])
-    store.put(start + 16 * n, halfway)
-  }
-
-  advance(edit store, edit job, level - 1, start, generations - early)
   store.join_held(start, level - 1)
 }
 
+// Holds the four tiles of each block in a batch.
+inline fn hold_blocks(edit store: Store, batch: Batch) {
+  spec goals = (old store).goals_of(batch)
+  spec start = old store.stack.size
+  proved require is_ready(store, batch, tile_level + 1)
+  claim has_more(store, old store.stack, 4 * batch.size, tile_level)
+  claim every k in 0..batch.size { joined_at(store.stack, start + 4 * k) == goals[k].block }
+
+  for n in 0..batch.size {
+    invariant has_more(store, old store.stack, 4 * n, tile_level)
+    invariant every k in 0..n { joined_at(store.stack, start + 4 * k) == goals[k].block }
+
+    spec before = store.stack
+    quadrants = store.block_in(batch, n)
+    proof parts_are_named(store.legend, quadrants, goals[n].block, tile_level + 1)
+    store.hold(quadrants)
+    proof unfold joined_at(store.stack, start + 4 * n)
+    prove every k in 0..n {
+      joined_at(store.stack, start + 4 * k) == joined_at(before, start + 4 * k)
+    } by {
+      block.joined_alike(store.stack, before, start + 4 * k)
+    }
+  }
+}
+
+// Holds the nine tiles around each of the four in the middle of each block.
+inline fn hold_neighborhoods(edit store: Store, batch: Batch) {
+  spec goals = (old store).goals_of(batch)
+  spec start = old store.stack.size
+  proved require is_ready(store, batch, tile_level + 2)
+  claim has_more(store, old store.stack, 36 * batch.size, tile_level)
+  claim every k in 0..batch.size {
+    are_neighborhoods(store.stack, start + 36 * k, goals[k], store.rule)
+  }
+
+  for n in 0..batch.size {
+    invariant has_more(store, old store.stack, 36 * n, tile_level)
+    invariant every k in 0..n {
+      are_neighborhoods(store.stack, start + 36 * k, goals[k], store.rule)
+    }
+
+    grid = sixteenths_of(
+      store,
+      store.block_in(batch, n),
+      proof_only(goals[n]),
+      proof_only(tile_level + 2),
+    )
+    squares = neighborhoods(grid)
+    proof neighborhoods_are_placed(store.legend, grid, squares, goals[n], store.rule)
+    store.hold(squares)
+    prove are_neighborhoods(store.stack, start + 36 * n, goals[n], store.rule)
+  }
+}
+
+// Holds the quadrants of nine overlapping parts of each block.
+inline fn hold_ninths(edit store: Store, batch: Batch, level: ProofOnly<Int>) {
+  spec goals = (old store).goals_of(batch)
+  spec start = old store.stack.size
+  proved require is_ready(store, batch, level), level > tile_level + 1
+  claim has_more(store, old store.stack, 36 * batch.size, level - 2)
+  claim every k in 0..batch.size {
+    are_overlapping<3>(store.stack, start + 36 * k, goals[k], store.rule, level, 0)
+  }
+
+  for n in 0..batch.size {
+    invariant has_more(store, old store.stack, 36 * n, level - 2)
+    invariant every k in 0..n {
+      are_overlapping<3>(store.stack, start + 36 * k, goals[k], store.rule, level, 0)
+    }
+
+    grid = sixteenths_of(store, store.block_in(batch, n), proof_only(goals[n]), level)
+    ninths = overlapping<3>(grid)
+    proof parts_are_placed<3>(store.legend, grid, ninths, goals[n], store.rule, level, 0)
+    store.hold(ninths)
+    proof held_are_overlapping<3>(
+      store.legend,
+      ninths,
+      store.stack,
+      start + 36 * n,
+      goals[n],
+      store.rule,
+      level,
+      0,
+    )
+  }
+}
+
+// Nine middles become the sixteen quadrants of four blocks, so the last ones have to move first.
+inline fn regroup(
+  edit store: Store,
+  start: Size,
+  batch: Batch,
+  level: ProofOnly<Int>,
+  early: ProofOnly<Int>,
+) {
+  spec goals = (old store).goals_of(batch)
+  proved require store.is_sound(),
+    batch.is_last(store.goals.size),
+    store.stack.size == start + 9 * batch.size
+  proved require every k in 0..batch.size {
+    is_grid<3>(store.stack, start + 9 * k, goals[k], store.rule, level, early)
+  }
+
+  claim store.is_sound(), store.stack.size == start + 16 * batch.size
+  claim begins_with(store.stack, old store.stack, start), all_fit(store.stack, start, level - 2)
+  claim every k in 0..batch.size {
+    are_overlapping<2>(store.stack, start + 16 * k, goals[k], store.rule, level, early)
+  }
+
+  store.pad_held(start + 16 * batch.size)
+  for n in reverse 0..batch.size {
+    invariant store.is_sound(), store.stack.size == start + 16 * batch.size
+    invariant begins_with(store.stack, old store.stack, start + 9 * n),
+      all_fit(store.stack, start + 16 * n, level - 2)
+    invariant every k in n..batch.size {
+      are_overlapping<2>(store.stack, start + 16 * k, goals[k], store.rule, level, early)
+    }
+
+    halfway = overlapping<2>(store.held[start + 9 * n..][..9])
+    prove is_grid<3>(old store.stack, start + 9 * n, goals[n], store.rule, level, early)
+    proof held_are_a_grid(store, old store.stack, start + 9 * n, goals[n], level, early)
+    proof parts_are_placed<2>(
+      store.legend,
+      store.held[start + 9 * n..][..9],
+      halfway,
+      goals[n],
+      store.rule,
+      level,
+      early,
+    )
+    store.put(start + 16 * n, halfway)
+    proof held_are_overlapping<2>(
+      store.legend,
+      halfway,
+      store.stack,
+      start + 16 * n,
+      goals[n],
+      store.rule,
+      level,
+      early,
+    )
+  }
+}
+
 // Returns the quadrants' own quadrants, as four rows of four.
-inline fn sixteenths_of(store: Store, quadrants: Quadrants) -> [Id; 16] {
-  [a, b, e, f] = store.quadrants(quadrants[nw])
-  [c, d, g, h] = store.quadrants(quadrants[ne])
-  [i, j, m, n] = store.quadrants(quadrants[sw])
-  [k, l, o, p] = store.quadrants(quadrants[se])
-  [a, b, c, d, e, f, g, h, i, j, k, l, m, n, o, p]
+inline fn sixteenths_of(
+  store: Store,
+  quadrants: Quadrants,
+  goal: ProofOnly<Goal>,
+  level: ProofOnly<Int>,
+) -> [Id; 16] {
+  proved require store.is_sound(),
+    store.legend.names_parts(quadrants, goal.block),
+    goal.block.fits(level),
+    level > tile_level + 1
+  claim names_grid<4>(store.legend, result, goal, store.rule, level, 0)
+
+  proof parts_are_named(store.legend, quadrants, goal.block, level)
+  [a, b, e, f] = store.parts_of(quadrants[nw], proof_only(level - 1))
+  [c, d, g, h] = store.parts_of(quadrants[ne], proof_only(level - 1))
+  [i, j, m, n] = store.parts_of(quadrants[sw], proof_only(level - 1))
+  [k, l, o, p] = store.parts_of(quadrants[se], proof_only(level - 1))
+  grid = [a, b, c, d, e, f, g, h, i, j, k, l, m, n, o, p]
+  prove every nth in 0..16 { store.legend.means(grid[nth], sixteenth(goal.block, nth)) } by {
+    cases nth
+  }
+
+  proof sixteenths_are_placed(store.legend, grid, goal, store.rule, level)
+  grid
 }
 
 // Returns the quadrants of each two by two part of a grid that's n + 1 blocks wide.
 inline fn overlapping<n>(grid: [Id]) -> [Id; 4 * n * n] {
   require grid.size == (n + 1) * (n + 1)
+  claim every part in 0..n * n { is_part_of<n>(result, grid, part) }
 
   var parts = [grid[0]; 4 * n * n]
   for part in 0..n * n {
+    invariant every done in 0..part { is_part_of<n>(parts, grid, done) }
+
     corner = part / n * (n + 1) + part % n
     parts[4 * part + nw] = grid[corner]
     parts[4 * part + ne] = grid[corner + 1]
@@ -145,8 +529,16 @@ inline fn overlapping<n>(grid: [Id]) -> [Id; 4 * n * n] {
 
 // Returns the three by three square around each of the middle blocks of a four by four grid.
 inline fn neighborhoods(grid: [Id; 16]) -> [Id; 36] {
+  claim every which in 0..4 {
+    every at in 0..9 { result[9 * which + at] == grid[neighbor(which, at)] }
+  }
+
   var squares = [empty; 36]
   for which in 0..4 {
+    invariant every done in 0..which {
+      every at in 0..9 { squares[9 * done + at] == grid[neighbor(done, at)] }
+    }
+
     for at in 0..9 {
       squares[9 * which + at] = grid[(which / 2 + at / 3) * 4 + which % 2 + at % 3]
     }

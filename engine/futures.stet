@@ -46,7 +46,7 @@ pub fn Store.recall(
 
   // A future that's still being worked out mustn't be taken for one that's remembered.
   proved require @has_goals_above(level)
-  claim @is_sound()
+  claim @is_sound(), @pattern.level == old @pattern.level
   claim if succeeds {
     result.request == request
       and result.follows(old @goals.size, old @waiters.size)

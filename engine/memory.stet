@@ -95,7 +95,7 @@ pub fn Store.raise_memory_limit(edit self, memory_limit: Int) {
 // Makes sure that so many more entries can be added.
 pub inline fn Store.reserve(edit self, more: Room) {
   proved require @is_sound()
-  claim @is_sound()
+  claim @is_sound(), @pattern.level == old @pattern.level
 
   fits = @leaves.count + more.leaves <= @leaves.capacity
     and @branches.count + more.branches <= @branches.capacity
@@ -112,7 +112,7 @@ fn Store.bytes(self) -> Int { 4 * @words.size }
 
 fn Store.make_room(edit self, more: Room) {
   proved require @is_sound()
-  claim @is_sound()
+  claim @is_sound(), @pattern.level == old @pattern.level
 
   wanted = @used().plus(more)
   if 2 * wanted.bytes() > @bytes() and @bytes() < @max_bytes() { @grow_or_thin_out(more) }
@@ -130,7 +130,7 @@ fn Store.make_room(edit self, more: Room) {
 // Leaves half of the store free, if the limit allows.
 fn Store.grow_or_thin_out(edit self, more: Room) {
   proved require @is_sound()
-  claim @is_sound()
+  claim @is_sound(), @pattern.level == old @pattern.level
 
   if not @thrift.should_grow(@bytes()) and not @keeps_all { @discard(@bytes() - more.bytes()) }
 
@@ -162,7 +162,7 @@ fn Store.lay_out(edit self, capacity: Room) {
     @futures.count <= capacity.futures
   require capacity.bytes() <= @bytes(), capacity.leaves + capacity.branches <= id_count
   proved require @is_sound()
-  claim @is_sound()
+  claim @is_sound(), @pattern.level == old @pattern.level
 
   first_branch = leaf_words * capacity.leaves
   first_future = first_branch + branch_words * capacity.branches

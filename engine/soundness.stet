@@ -190,6 +190,13 @@ spec fn are_goals(unfinished: [u32], memos: [Memo], goals: [Goal]) -> Bool {
   }
 }
 
+// Says that these ids are the quadrants of a proper block of that level.
+pub spec fn Legend.has_parts(self, ids: Quadrants, block: Block, level: Int) -> Bool {
+  block.fits(level) and level > tile_level and every which in 0..4 {
+    @means(ids[which], block.part(which)) and block.part(which).fits(level - 1)
+  }
+}
+
 pub spec fn Legend.is_tile(self, id: Id) -> Bool { @knows(id) and @block(id).fits(tile_level) }
 
 // Says that from `start` on, the stack has so many squares of leaves.
@@ -329,4 +336,9 @@ pub spec fn Store.awaits(self, batch: Batch) -> Bool {
       @stack[request.to..end],
       @rule,
     )
+}
+
+// Returns the goals of the last batch that was made.
+pub spec fn Store.goals_of(self, batch: Batch) -> [Goal] {
+  @goals[max(@goals.size - batch.size, 0)..]
 }

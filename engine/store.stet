@@ -101,13 +101,33 @@ pub inline fn Store.quadrants(self, id: Id) -> Quadrants {
   quadrants_in(@words[@branches.start_of(Int(id))..])
 }
 
+// The same, with more of a claim, for a block whose level is known.
+pub inline fn Store.parts_of(self, id: Id, level: ProofOnly<Int>) -> Quadrants {
+  proved require @is_sound(), @legend.knows(id), @legend.block(id).fits(level), level > tile_level
+  claim @legend.has_parts(result, @legend.block(id), level),
+    @legend.names_parts(result, @legend.block(id))
+
+  proof block.level_of(@legend.block(id), level)
+  parts = @quadrants(id)
+  proof parts_are_named(@legend, parts, @legend.block(id), level)
+  parts
+}
+
 // Returns the quadrants of the block in the middle of these four, which are above the lowest level.
-pub inline fn Store.middle(self, quadrants: Quadrants) -> Quadrants {
+pub inline fn Store.middle(self, quadrants: Quadrants, level: ProofOnly<Int>) -> Quadrants {
+  spec whole = @legend.joined(quadrants)
+  proved require @is_sound(),
+    @legend.names_parts(quadrants, whole),
+    whole.fits(level),
+    level > tile_level + 1
+  claim @legend.names_parts(result, whole.middle())
+
+  proof parts_are_named(@legend, quadrants, whole, level)
   [
-    @quadrants(quadrants[nw])[se],
-    @quadrants(quadrants[ne])[sw],
-    @quadrants(quadrants[sw])[ne],
-    @quadrants(quadrants[se])[nw],
+    @parts_of(quadrants[nw], proof_only(level - 1))[se],
+    @parts_of(quadrants[ne], proof_only(level - 1))[sw],
+    @parts_of(quadrants[sw], proof_only(level - 1))[ne],
+    @parts_of(quadrants[se], proof_only(level - 1))[nw],
   ]
 }
 

@@ -274,3 +274,157 @@ pub proof fn tiled_fits(rows: [u32]) {
 
   unfold tiled(rows)
 }
+
+pub proof fn width_rises(level: Int, higher: Int) {
+  require level <= higher
+  decreases higher - level
+  claim width(level) <= width(higher)
+
+  if level < higher { width_rises(level, higher - 1) }
+}
+
+pub proof fn same_cells_show(block: Block, other: Block, rule: Rule, level: Int) {
+  require block.fits(level), block.has_cells_of(other)
+  claim block.shows(Scene { start: other, rule, steps: 0 }, level, 0, 0)
+
+  half = width(level - 1)
+  prove every j in -half..half {
+    every i in -half..half { block.has(i, j) == other.has_after(rule, 0, i, j) }
+  } by {
+    same_cell(block, other, Point { x: i, y: j })
+  }
+}
+
+pub proof fn same_cell(block: Block, other: Block, cell: Point) {
+  require block.has_cells_of(other)
+  claim block.has(cell.x, cell.y) == other.has(cell.x, cell.y)
+}
+
+pub proof fn middle_fits(block: Block, level: Int) {
+  require block.fits(level), level > 6
+  claim block.middle().fits(level - 1)
+
+  parts_fit(block, level)
+  parts_fit(block.part(0), level - 1)
+  parts_fit(block.part(1), level - 1)
+  parts_fit(block.part(2), level - 1)
+  parts_fit(block.part(3), level - 1)
+  joined_fits(
+    block.part(0).part(3),
+    block.part(1).part(2),
+    block.part(2).part(1),
+    block.part(3).part(0),
+    level - 1,
+  )
+}
+
+pub proof fn middle_has_all(block: Block, level: Int) {
+  require block.fits(level), level > 6, block.has_blank_border()
+  claim block.middle().has_cells_of(block), block.has_cells_of(block.middle())
+
+  prove every cell: Point {
+    block.middle().has(cell.x, cell.y) == block.has(cell.x, cell.y)
+  } by {
+    middle_has_cell(block, level, cell.x, cell.y)
+  }
+}
+
+proof fn middle_has_cell(block: Block, level: Int, x: Int, y: Int) {
+  require block.fits(level), level > 6, block.has_blank_border()
+  claim block.middle().has(x, y) == block.has(x, y)
+
+  (outer, eighth) = (quadrant_at(x, y), width(level - 3))
+  prove width(level - 2) == 2 * eighth
+  (i, j) = (x - across(outer, 2 * eighth), y - down(outer, 2 * eighth))
+  inner = block.part(outer).part(3 - outer)
+  middle_fits(block, level)
+  parts_fit(block, level)
+  parts_fit(block.part(outer), level - 1)
+  parts_of_joined(
+    block.part(0).part(3),
+    block.part(1).part(2),
+    block.part(2).part(1),
+    block.part(3).part(0),
+  )
+  prove block.middle().part(outer) == inner
+  cell_of_part(block.middle(), level - 1, x, y)
+  cell_of_part(block, level, x, y)
+  cell_of_part(block.part(outer), level - 1, i, j)
+  if quadrant_at(i, j) != 3 - outer {
+    prove block.part(outer).part(quadrant_at(i, j)) is :blank
+    is_empty_outside(inner, level - 2, x - across(outer, eighth), y - down(outer, eighth))
+  }
+}
+
+pub proof fn same_cells_are_after(
+  block: Block,
+  other: Block,
+  before: Block,
+  rule: Rule,
+  steps: Int,
+) {
+  require block.has_cells_of(other), other.is_after(before, rule, steps)
+  claim block.is_after(before, rule, steps)
+}
+
+pub proof fn same_cells_chain(a: Block, b: Block, c: Block) {
+  require a.has_cells_of(b), b.has_cells_of(c)
+  claim a.has_cells_of(c)
+}
+
+// Returns a quadrant that has this part next to the origin, and is blank elsewhere.
+pub spec fn in_corner(part: Block, which: Int) -> Block {
+  joined(
+    if which == 3 { part } else { :blank },
+    if which == 2 { part } else { :blank },
+    if which == 1 { part } else { :blank },
+    if which == 0 { part } else { :blank },
+  )
+}
+
+pub proof fn corner_fits(part: Block, which: Int, level: Int) {
+  require part.fits(level - 1), 0 <= which < 4
+
+  corner = in_corner(part, which)
+  claim corner.fits(level),
+    every inner in 0..4 {
+      corner.part(inner) == if inner == 3 - which { part } else { :blank }
+    }
+
+  level_of(part, level - 1)
+  blank_fits(level - 1)
+  a = if which == 3 { part } else { Block.blank }
+  b = if which == 2 { part } else { Block.blank }
+  c = if which == 1 { part } else { Block.blank }
+  d = if which == 0 { part } else { Block.blank }
+  joined_fits(a, b, c, d, level)
+  parts_of_joined(a, b, c, d)
+}
+
+pub proof fn padding_adds_nothing(padded: [Block], parts: [Block], level: Int) {
+  require padded.size == 4, parts.size == 4
+  require every which in 0..4 {
+    parts[which].fits(level - 1) and padded[which] == in_corner(parts[which], which)
+  }
+
+  claim joined_at(padded, 0).has_cells_of(joined_at(parts, 0)),
+    every which in 0..4 { padded[which].fits(level) }
+
+  corner_fits(parts[0], 0, level)
+  corner_fits(parts[1], 1, level)
+  corner_fits(parts[2], 2, level)
+  corner_fits(parts[3], 3, level)
+  level_of(parts[0], level - 1)
+  whole = joined(padded[0], padded[1], padded[2], padded[3])
+  joined_fits(padded[0], padded[1], padded[2], padded[3], level + 1)
+  parts_of_joined(padded[0], padded[1], padded[2], padded[3])
+  prove whole == joined_at(padded, 0), whole.middle() == joined_at(parts, 0)
+  middle_has_all(whole, level + 1)
+}
+
+pub proof fn joined_at_fits(blocks: [Block], at: Int, level: Int) {
+  require 0 <= at <= blocks.size - 4, every place in at..at + 4 { blocks[place].fits(level - 1) }
+  claim joined_at(blocks, at).fits(level)
+
+  joined_fits(blocks[at], blocks[at + 1], blocks[at + 2], blocks[at + 3], level)
+}

@@ -454,3 +454,25 @@ proof fn empty_nine_stays_empty(store: Store, at: Int, generations: Int) {
   prove tiled(empty_tile) is :blank
   prove square_at(store.stack, at, 3) is :blank
 }
+
+pub proof fn parts_are_named(legend: Legend, ids: Quadrants, whole: Block, level: Int) {
+  require legend.names_parts(ids, whole), whole.fits(level), level > tile_level
+  claim legend.has_parts(ids, whole, level)
+
+  block.parts_of_joined(
+    legend.block(ids[nw]),
+    legend.block(ids[ne]),
+    legend.block(ids[sw]),
+    legend.block(ids[se]),
+  )
+  block.parts_fit(whole, level)
+}
+
+pub proof fn pattern_is_named(store: Store) {
+  require store.is_sound()
+  claim store.legend.has_parts(store.pattern.quadrants, store.cells, store.pattern.level)
+  claim store.legend.names_parts(store.pattern.quadrants, store.cells)
+
+  unfold store.legend.names_tree(store.pattern, store.cells)
+  parts_are_named(store.legend, store.pattern.quadrants, store.cells, store.pattern.level)
+}
