@@ -8,6 +8,9 @@
 - **May results be discarded before memory runs short?** The spec doesn't forbid it, and it changes
   no answer. To save memory, they are if the pattern isn't reusing them, unless the last jump was
   given a `max_work`.
+- **Does the memory limit cover a call's scratch space?** The spec doesn't say, and here it doesn't.
+  Even taking one block at a time, the longest jump needs up to 11 KiB of stacks, which is more than
+  the smallest limit. That much counts as scratch space, though it's kept for the next jump.
 
 ## What must always hold
 1. A jump gives exactly the cells that single steps would give.

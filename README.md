@@ -62,33 +62,53 @@ Memory is only taken as it's needed. While a pattern isn't reusing its old futur
 well below the limit, so a 2048 by 2048 soup goes a billion generations in about 32 MiB. A jump that
 has a `max_work` keeps all that the limit allows, so that another try can carry on from there.
 
-The limit covers the blocks, their futures, the tables that find them and a jump's stacks. The
-allocator adds a few MB to a large limit. It doesn't cover what a call returns, or its scratch space:
-up to 24 bytes a cell for `new` and `add`, a list of the distinct blocks along an edge for
-`bounding_box`, and some tens of kilobytes for `jump`. A copy of a universe has a limit of its own.
+The limit covers the blocks, their futures, the tables that find them, and a jump's stacks, drafts of
+tiles and fingerprints of what it has discarded. The allocator adds a few MB to a large limit. It
+doesn't cover what a call returns, or its scratch space: up to 24 bytes a cell for `new` and `add`, a
+list of the distinct blocks along an edge for `bounding_box`, and some tens of kilobytes for `jump`,
+of which up to 11 KiB is kept for the next one. A copy of a universe has a limit of its own.
 
 To time it, run `stet build bench/main.stet -o tmp/bench`, and then `tmp/bench 5` for the best of five
 rounds. The first five runs are a researcher's, and the others check that tuning hurts nothing else.
 
 ## What's proved
+- **A jump that succeeds gives exactly the cells that single steps would,** all over the plane, for
+  every pattern, rule, length and memory limit. That includes the innermost step, through the general
+  circuit and those of B3/S23 and B36/S23, and the short spans that are stepped among nine tiles.
+- **Discarding changes no cell, and leaves no wrong future.** After the blocks are renumbered and the
+  tables moved, the pattern and the work under way stand for what they did before. Code that puts an
+  id in the store has to prove that the id is still good, so one from before a discard is refused.
+- **An `add` or a `jump` that fails changes no cell,** and no generation passes. It leaves no wrong
+  future either, so the first rule holds for another try.
+- A jump that succeeds adds exactly its length to `generation`. It reports `TooLarge` exactly when
+  the sum wouldn't fit.
 - No `Rule` brings empty space to life. `Rule.new` accepts exactly the lists of possible counts that
-  have no birth at 0, and makes the rule that they describe. Reading a rule's text is only tested.
+  have no birth at 0, and makes the rule that they describe.
 - Adding two populations is exact if the sum fits in an Int, and otherwise the sum stays "too large".
-- A jump that succeeds adds exactly its length to `generation`, and one that fails adds nothing. It
-  reports `TooLarge` exactly when the sum wouldn't fit.
+
+The claims about a universe are in hashlife.stet. engine/block.stet defines a single step, and
+engine/soundness.stet says which cells a store's words stand for. The lemmas are in engine/proofs/.
+
+### Where the proofs stop
+- They're about the cells that a universe holds. Putting cells in and reading them out are only tested.
+- They're about calls that return or fail. They don't show that a call ends, that it doesn't panic, or
+  that `OutOfMemory` and `TooMuchWork` are only reported when they have to be.
+- They trust Stet to give a plain loop's results when it uses vectors or several cores.
 
 ## What's only tested
-- That the innermost step, which takes a 64 by 64 square up to 16 generations on, gives the middle
-  cells that single steps would. It's compared with a plain stepper under generated rules, and under
-  B3/S23 and B36/S23, which have faster code of their own.
-- That a whole jump, put together from those steps, gives the cells that single steps would. It's
-  compared with plain steppers under generated rules, with a plain Hashlife, and with known far
-  futures.
-- That discarding never changes an answer, and that a call that fails changes no cell. Universes
-  with room for a few hundred blocks at most are compared with large ones and with a plain stepper.
-- That populations, bounding boxes and views match the cells, out to the ends of an Int.
-- That the store stays within its limit.
+- That `new` and `add` bring just the given cells to life, and that rules and drawings are read rightly.
+- That lists of cells, populations, bounding boxes and views match the cells, out to the ends of an Int.
+- That jumps succeed, and that what's then read out matches plain steppers, a plain Hashlife and known
+  far futures. Generated rules are tried on soups 100 cells wide, and six fixed ones on soups 600 wide.
+  Some of those jumps run out of work or memory again and again before they finish.
+- That a universe stays within its limit. The tests measure what real jumps have allocated for the
+  tables, the stacks and the drafts, and add the most that the fingerprints were measured to take.
+- That answers don't depend on the processor. test/processors.sh compares large jumps with single
+  steps on one, two, three and eight cores, with the machine's widest vectors, without AVX-512, with
+  no vectors, and as Wasm if node is installed.
 
+## What's checked at run time
 A negative jump, an area whose edges are out of order, a view's size outside 2 to 2^24, a pixel
 outside its view and a lowered memory limit are the caller's mistakes. They're checked at run time,
-and panic.
+and panic. So does any index or sum inside the engine that isn't proved to be in range and turns out
+not to be, so no count wraps around.

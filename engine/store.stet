@@ -2,7 +2,9 @@
 // also remembers the futures that were worked out for them.
 //
 // Room for new entries has to be reserved first. That may discard blocks and renumber the rest, so
-// the only ids that outlast a call of `reserve` are those in `pattern` and `held`.
+// the only ids that outlast a call of `reserve` are those in `pattern` and `held`. The prover holds
+// callers to that: a call that stores an id requires `legend` to know it, and `reserve` makes no
+// claim about what the new legend knows.
 
 part leaves, futures, memory, discarding, soundness, proofs/store, proofs/futures, proofs/discarding
 
