@@ -70,9 +70,6 @@ pub inline fn next_by_any_rule(rule: Rule, sums: Sums, row: u64) -> u64 {
   one_more = choose(sums.fours, by_pairs[3], by_pairs[1])
   two_more = choose(sums.fours, by_pairs[4], by_pairs[2])
   next = choose(sums.twos ^ sums.more_twos, one_more, choose(sums.twos, two_more, none_more))
-  prove every x in 0..64 {
-    has_bit(sums.twos ^ sums.more_twos, x) == (has_bit(sums.twos, x) != has_bit(sums.more_twos, x))
-  } by bits
 
   prove every x in 0..64 {
     has_bit(next, x)

@@ -94,11 +94,6 @@ pub spec fn joined_at(blocks: [Block], at: Int) -> Block {
   }
 }
 
-pub proof fn cells_of_tile(rows: [u32], x: Int, y: Int) {
-  claim tiled(rows).has(x, y) == tile_has(rows, x + 16, y + 16)
-  claim tiled(rows) is :blank or tiled(rows).level() == 5
-}
-
 pub spec fn square_of(nw: [u32], ne: [u32], sw: [u32], se: [u32]) -> Block {
   joined(tiled(nw), tiled(ne), tiled(sw), tiled(se))
 }
@@ -114,14 +109,6 @@ pub spec fn square_has(nw: [u32], ne: [u32], sw: [u32], se: [u32], x: Int, y: In
 
 pub proof fn cells_of_square(nw: [u32], ne: [u32], sw: [u32], se: [u32], x: Int, y: Int) {
   claim square_of(nw, ne, sw, se).has(x - 32, y - 32) == square_has(nw, ne, sw, se, x, y)
-
-  cells_of_tile(nw, x - 16, y - 16)
-  cells_of_tile(ne, x - 48, y - 16)
-  cells_of_tile(sw, x - 16, y - 48)
-  cells_of_tile(se, x - 48, y - 48)
-  prove width(4) == 16
-  unfold joined(tiled(nw), tiled(ne), tiled(sw), tiled(se))
-  unfold square_of(nw, ne, sw, se).has(x - 32, y - 32)
 }
 
 // Returns a quadrant. They're numbered in reading order.

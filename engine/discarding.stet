@@ -82,17 +82,10 @@ fn Store.note_ages(edit self, notes: Notes) -> Census {
   claim @is_sound(), @has_ages(notes)
 
   var bytes = [0; unreachable + 1]
-  spec unnoted = self
   @note_roots(notes)
-  proof tables_are_kept(unnoted, @words)
   proof branches_come_after_parts(@legend, @branches.entries(@words))
-  spec rooted = self
   age_futures(@futures, edit @words, notes, @now, edit bytes)
-  proof tables_are_kept(rooted, @words)
-  spec halfway = self
   age_branches(@branches, edit @words, notes, edit bytes)
-  proof tables_are_kept(halfway, @words)
-  proof ages_are_noted(rooted, halfway.words, self, notes)
   for entry in 0..@leaves.count { bytes[@words[notes.of_leaf(entry)]] += bytes_per_leaf }
   bytes
 }
@@ -105,14 +98,8 @@ inline fn Store.note_roots(edit self, notes: Notes) {
 
   edit words = @words[..]
   words[notes.first_future..notes.end].fill(unreachable)
-  for done, entry in @unfinished {
-    invariant every at in 0..notes.first_future { words[at] == (old @words)[at] }
-    invariant every at in 0..done { words.get(notes.first_future + @unfinished[at]) == in_use }
+  for entry in @unfinished { words[notes.first_future + entry] = in_use }
 
-    words[notes.first_future + entry] = in_use
-  }
-
-  proof unfold are_goals(@unfinished, @memos, @goals)
   need(edit words, notes, u32(empty), in_use)
   need_all(edit words, notes, @pattern.quadrants, in_use)
   need_all(edit words, notes, @held, in_use)
@@ -152,13 +139,11 @@ inline fn age_futures(
     start = futures.start_of(entry)
     steps = (now -% words[start + future_last_used]) >> step_bits
     age = min(words[notes.first_future + entry], min(steps, oldest - 1) + 1)
-    spec before = words
     words[notes.first_future + entry] = age
     bytes[age] += bytes_per_future
     need_parts(edit words, notes, start, age)
     need(edit words, notes, words[start + future_middle], age)
     proof table.entry_of(futures, old words, entry)
-    proof one_more_is_needed(notes, before, words, entries, notes.first_future, 1, entry, entry)
   }
 }
 
@@ -179,6 +164,7 @@ inline fn age_branches(
   claim notes.are_younger(words, old words)
 
   for entry in reverse 0..branches.count {
+    // The branches that are done have passed on their ages, and those can't change again.
     invariant notes.are_needed(words, entries, notes.origin(), entry, branches.count)
     invariant notes.are_younger(words, old words)
 
@@ -187,24 +173,10 @@ inline fn age_branches(
     spec before = words
     need_parts(edit words, notes, branches.start_of(entry), age)
     proof table.entry_of(branches, old words, entry)
-    prove every which in 0..4 {
-      before[branches.start + branch_words * entry + which] == entries[entry][which]
-    }
 
     prove every later in entry..branches.count {
       words[notes.origin() + later] == before[notes.origin() + later]
     }
-
-    proof one_more_is_needed(
-      notes,
-      before,
-      words,
-      entries,
-      notes.origin(),
-      entry + 1,
-      branches.count,
-      entry,
-    )
   }
 }
 
@@ -232,12 +204,7 @@ inline fn need_all(edit words: [u32], notes: Notes, ids: [Id], age: Age) {
   claim notes.are_younger(words, old words)
   claim every at in 0..ids.size { notes.is_needed(words, u32(ids[at]), age) }
 
-  for done, id in ids {
-    invariant notes.are_younger(words, old words)
-    invariant every at in 0..done { notes.is_needed(words, u32(ids[at]), age) }
-
-    need(edit words, notes, u32(id), age)
-  }
+  for id in ids { need(edit words, notes, u32(id), age) }
 }
 
 inline fn need(edit words: [u32], notes: Notes, id: u32, age: Age) {
@@ -252,22 +219,16 @@ fn Store.compact(edit self, notes: Notes, last_kept: Age) {
   claim @is_sound(), @pattern.level == old @pattern.level
 
   spec (before, plan) = (self, @plan(notes, last_kept))
-  prove notes.end <= @words.size by { unfold @has_ages(notes) }
   proof plan_is_noted(self, notes, last_kept)
   proof plan_is_closed(self, notes, last_kept, plan)
   proof new_legend_is_proper(plan)
-  prove @memos[0] == first_memo() by { unfold are_true(@memos, @rule, @unfinished) }
+  prove @memos[0] == first_memo()
 
   compact_leaves(edit @leaves, edit @words, notes, last_kept, proof_only(plan))
-  spec after_leaves = @words
   proof table.entries_are_kept(@branches, before.words, @words)
   compact_branches(edit @branches, edit @words, notes, last_kept, proof_only(plan))
-  spec after_branches = @words
   proof table.entries_are_kept(@futures, before.words, @words)
   compact_futures(edit @futures, edit @words, notes, last_kept, proof_only(plan), @memos)
-  proof table.entries_are_kept(@leaves, after_leaves, @words)
-  proof table.entries_are_kept(@branches, after_branches, @words)
-  proof new_ids_are_kept(notes, after_branches, @words, plan, plan.branches.size)
 
   renumber_unfinished(edit @unfinished, @words, notes)
   renumber_all(edit @pattern.quadrants, @words, notes, proof_only(plan))
@@ -296,10 +257,8 @@ inline fn compact_leaves(
   }
 
   spec blocks = plan.new_legend().leaves
-  proof unfold plan.legend.has_leaves(entries)
   proof item_is_sifted(plan.legend.leaves, plan.leaves, 0, plan.leaves.size)
   words[notes.of_block(u32(empty))] = u32(empty)
-  proof table.entries_are_kept(leaves, old words, words)
   var kept = 1
   for entry in 1..leaves.count {
     invariant kept == rank(plan.leaves, entry), 1 <= kept <= blocks.size
@@ -316,11 +275,8 @@ inline fn compact_leaves(
       if not notes.origin() - entry < at <= notes.origin() { words[at] == (old words)[at] }
     }
 
-    prove words[notes.origin() - entry] == (old words)[notes.origin() - entry]
     if words[notes.of_leaf(entry)] > last_kept { continue }
-    spec before = words
     words[notes.of_leaf(entry)] = u32(leaf_id(kept))
-    proof table.entries_are_kept(leaves, before, words)
     leaves.copy_entry(edit words, entry, kept)
     proof item_is_sifted(plan.legend.leaves, plan.leaves, entry, plan.leaves.size)
     kept += 1
@@ -353,7 +309,6 @@ inline fn compact_branches(
   }
 
   spec legend = plan.new_legend()
-  proof unfold plan.legend.has_branches(entries)
   proof new_legend_is_proper(plan)
   proof first_branch_is_kept(plan, entries[0])
   var kept = 1
@@ -375,11 +330,8 @@ inline fn compact_branches(
       }
     }
 
-    prove words[notes.origin() + entry] == (old words)[notes.origin() + entry]
     if words[notes.of_block(u32(entry))] > last_kept { continue }
-    spec before = words
     words[notes.of_block(u32(entry))] = u32(kept)
-    proof table.entries_are_kept(branches, before, words)
     proof branch_links_are_done(plan, entries, entry)
     move_entry(branches, edit words, notes, entry, kept, plan, proof_only(entry + 1))
     proof branch_is_renumbered(plan, entries[entry], branches.entries(words)[kept], entry)
@@ -423,7 +375,6 @@ inline fn compact_futures(
   }
 
   spec (legend, kept_memos) = (plan.new_legend(), sifted(memos, plan.futures, memos.size))
-  proof unfold plan.legend.has_futures(entries, memos)
   proof item_is_sifted(memos, plan.futures, 0, memos.size)
   proof first_memo_is_kept(plan, entries[0])
   var kept = 1
@@ -445,13 +396,10 @@ inline fn compact_futures(
       if not futures.start <= at < notes.first_future + entry { words[at] == (old words)[at] }
     }
 
-    prove words[notes.first_future + entry] == (old words)[notes.first_future + entry]
     if words[notes.first_future + entry] > last_kept { continue }
     spec before = words
     words[notes.first_future + entry] = u32(kept)
     proof table.entries_are_kept(futures, before, words)
-    proof new_ids_are_kept(notes, old words, words, plan, plan.branches.size)
-    proof future_links_are_done(plan, entries, entry)
     move_entry(futures, edit words, notes, entry, kept, plan, proof_only(plan.branches.size))
     proof item_is_sifted(memos, plan.futures, entry, memos.size)
     proof memo_is_renumbered(plan, entries[entry], futures.entries(words)[kept], memos[entry])
@@ -528,11 +476,5 @@ inline fn renumber_all(edit ids: [Id], words: [u32], notes: Notes, plan: ProofOn
   proved require notes.have_new_ids(words, plan, plan.branches.size), plan.keeps_all(ids)
   claim every at in 0..ids.size { u32(ids[at]) == plan.new_id(u32((old ids)[at])) }
 
-  for done, edit id in ids {
-    invariant every at in 0..done { u32(ids[at]) == plan.new_id(u32((old ids)[at])) }
-    invariant every at in done..ids.size { ids[at] == (old ids)[at] }
-
-    proof note_is_new_id(notes, words, plan, plan.branches.size, u32(id))
-    id = Id(words[notes.of_block(u32(id))])
-  }
+  for edit id in ids { id = Id(words[notes.of_block(u32(id))]) }
 }

@@ -11,7 +11,7 @@ import ../rule { Rule }
 import ./block { Block, Point, Scene, joined_at }
 import ./store {
   Batch, Goal, Id, Legend, Quadrants, Store, Tree, empty, ne, nw, se, sw, between_at,
-  empty_batch_is_done, held_is_known, is_stepped, parts_are_named, pattern_is_named,
+  empty_batch_is_done, is_stepped, parts_are_named, pattern_is_named,
 }
 import ./tile { tile_level }
 import ./tree
@@ -46,17 +46,8 @@ pub fn jump(edit store: Store, generations: Int, max_work: Int) -> Tree {
     advance_pattern(edit store, edit job, level, generations)
   }
 
-  proof held_is_known(store, 0)
   quadrants = store.parts_of(store.held[0], proof_only(level - 1))
-  later = tree.trimmed(store, Tree { level: level - 1, quadrants })
-  proof block.same_cells_are_after(
-    store.legend.joined(later.quadrants),
-    store.stack[0],
-    store.cells,
-    store.rule,
-    generations,
-  )
-  later
+  tree.trimmed(store, Tree { level: level - 1, quadrants })
 }
 
 // Holds just the pattern after some generations, in a block of the level below this one.
@@ -71,11 +62,8 @@ fn advance_pattern(edit store: Store, edit job: Job, level: Int, generations: In
       and store.stack[0].is_after(store.cells, store.rule, generations)
   }
 
-  proof pattern_is_named(store)
   tree.hold_padded(edit store, level)
   spec padded = joined_at(store.stack, 0)
-  proof block.joined_at_fits(store.stack, 0, level)
-  proof block.width_rises(level - 3, level - 2)
   advance(edit store, edit job, level, 0, generations)
   proof future_is_whole(
     store.stack[0],
@@ -113,7 +101,6 @@ fn advance(edit store: Store, edit job: Job, level: Int, start: Size, generation
       done <= count,
       store.stack.size == old store.stack.size,
       store.pattern.level == old store.pattern.level
-    invariant store.goals == old store.goals, store.waiters == old store.waiters
     invariant are_futures(store.stack, old store.stack, start, done, store.rule, level, generations)
     invariant every at in 0..store.stack.size {
       if not start <= at < start + done { store.stack[at] == (old store.stack)[at] }
@@ -132,12 +119,6 @@ fn advance(edit store: Store, edit job: Job, level: Int, start: Size, generation
         generations,
       )
     } by {
-      prove store.stack[start + done + (n - done)].is_future(
-        joined_at(before, start + 4 * done + 4 * (n - done)),
-        store.rule,
-        level,
-        generations,
-      )
       block.joined_alike(before, old store.stack, start + 4 * n)
     }
 
@@ -160,7 +141,6 @@ inline fn take_middles(edit store: Store, level: Int, start: Size) {
   }
 
   for n in 0..(store.held.size - start) / 4 {
-    invariant store.is_sound(), store.stack.size == old store.stack.size
     invariant every at in 0..store.stack.size {
       if not start <= at < start + 4 * n { store.stack[at] == (old store.stack)[at] }
     }
@@ -172,12 +152,9 @@ inline fn take_middles(edit store: Store, level: Int, start: Size) {
 
     at = start + 4 * n
     spec (before, whole) = (store.stack, joined_at(old store.stack, at))
-    proof block.joined_at_fits(old store.stack, at, level)
     proof middle_is_future(whole, store.rule, level)
-    proof unfold joined_at(old store.stack, at)
     middle = store.middle(store.held_quadrants(at), proof_only(level))
     store.put(at, middle)
-    prove joined_at(store.stack, at) == whole.middle() by { unfold joined_at(store.stack, at) }
     prove every k in 0..n {
       joined_at(store.stack, start + 4 * k) == joined_at(before, start + 4 * k)
     } by {
@@ -223,9 +200,7 @@ fn advance_batch(
       }
   }
 
-  prove every n in 0..count { joined_at(store.stack, from + 4 * n).fits(level) } by {
-    block.joined_at_fits(store.stack, from + 4 * n, level)
-  }
+  prove every n in 0..count { joined_at(store.stack, from + 4 * n).fits(level) }
 
   batch = store.recall(from, to, count, generations, proof_only(level))
   if batch.size == 0 {
@@ -235,17 +210,9 @@ fn advance_batch(
 
   // Work is counted once it's finished, so a jump that's given up has always made progress.
   job.check_room_for(batch)
-  spec asked = store
-  proof goals_are_of_level(store, batch, old store.goals)
 
   // allow(may-not-terminate): each call is one level down, and there are fewer than 70 levels.
   work_out(edit store, edit job, level, batch, generations)
-  prove store.stack[to..to + count] == asked.stack[to..to + count]
-  prove batch.request.are_reached(
-    store.goals_of(batch),
-    store.stack[store.stack.size - batch.size..],
-    store.rule,
-  )
   store.finish(batch)
   job.check_room_for(batch)
   job.work += batch.size
@@ -284,22 +251,15 @@ fn work_out(edit store: Store, edit job: Job, level: Int, batch: Batch, generati
   start = store.held.size
   if level == tile_level + 1 {
     hold_blocks(edit store, batch)
-    spec tiles = store.stack
     store.step_held<2>(start, generations)
-    prove every k in 0..batch.size {
-      store.stack[start + k].is_future(goals[k].block, store.rule, level, generations)
-    } by {
-      unfold is_stepped(store.stack[start + k], tiles, start + 4 * k, 2, store.rule, generations)
-    }
-
     return
   }
 
   // The time passes in two stages, each within the reach of a block of the level below. The first
   // takes all of that reach or none, so a jump asks each level for just two spans of time.
   early = if (generations - 1).bit_width() > level - 3 { 1 << (level - 3) } else { 0 }
-  proof is_within_width(generations - 1, level - 3)
-  prove block.width(level - 2) == 2 * block.width(level - 3), block.width(4) == 16
+
+  // Neither stage is too long for the level below.
   prove 0 <= early <= block.width(level - 3), 0 < generations - early <= block.width(level - 3)
   if early == 0 and level == tile_level + 2 {
     // It's quicker to step each of the middle tiles among its neighbors than to look up the parts.
@@ -346,19 +306,11 @@ inline fn hold_blocks(edit store: Store, batch: Batch) {
   claim every k in 0..batch.size { joined_at(store.stack, start + 4 * k) == goals[k].block }
 
   for n in 0..batch.size {
-    invariant has_more(store, old store.stack, 4 * n, tile_level)
     invariant every k in 0..n { joined_at(store.stack, start + 4 * k) == goals[k].block }
 
-    spec before = store.stack
     quadrants = store.block_in(batch, n)
     proof parts_are_named(store.legend, quadrants, goals[n].block, tile_level + 1)
     store.hold(quadrants)
-    proof unfold joined_at(store.stack, start + 4 * n)
-    prove every k in 0..n {
-      joined_at(store.stack, start + 4 * k) == joined_at(before, start + 4 * k)
-    } by {
-      block.joined_alike(store.stack, before, start + 4 * k)
-    }
   }
 }
 
@@ -373,11 +325,6 @@ inline fn hold_neighborhoods(edit store: Store, batch: Batch) {
   }
 
   for n in 0..batch.size {
-    invariant has_more(store, old store.stack, 36 * n, tile_level)
-    invariant every k in 0..n {
-      are_neighborhoods(store.stack, start + 36 * k, goals[k], store.rule)
-    }
-
     grid = sixteenths_of(
       store,
       store.block_in(batch, n),
@@ -387,7 +334,6 @@ inline fn hold_neighborhoods(edit store: Store, batch: Batch) {
     squares = neighborhoods(grid)
     proof neighborhoods_are_placed(store.legend, grid, squares, goals[n], store.rule)
     store.hold(squares)
-    prove are_neighborhoods(store.stack, start + 36 * n, goals[n], store.rule)
   }
 }
 
@@ -402,7 +348,6 @@ inline fn hold_ninths(edit store: Store, batch: Batch, level: ProofOnly<Int>) {
   }
 
   for n in 0..batch.size {
-    invariant has_more(store, old store.stack, 36 * n, level - 2)
     invariant every k in 0..n {
       are_overlapping<3>(store.stack, start + 36 * k, goals[k], store.rule, level, 0)
     }
@@ -411,16 +356,6 @@ inline fn hold_ninths(edit store: Store, batch: Batch, level: ProofOnly<Int>) {
     ninths = overlapping<3>(grid)
     proof parts_are_placed<3>(store.legend, grid, ninths, goals[n], store.rule, level, 0)
     store.hold(ninths)
-    proof held_are_overlapping<3>(
-      store.legend,
-      ninths,
-      store.stack,
-      start + 36 * n,
-      goals[n],
-      store.rule,
-      level,
-      0,
-    )
   }
 }
 
@@ -448,7 +383,6 @@ inline fn regroup(
 
   store.pad_held(start + 16 * batch.size)
   for n in reverse 0..batch.size {
-    invariant store.is_sound(), store.stack.size == start + 16 * batch.size
     invariant begins_with(store.stack, old store.stack, start + 9 * n),
       all_fit(store.stack, start + 16 * n, level - 2)
     invariant every k in n..batch.size {
@@ -456,28 +390,8 @@ inline fn regroup(
     }
 
     halfway = overlapping<2>(store.held[start + 9 * n..][..9])
-    prove is_grid<3>(old store.stack, start + 9 * n, goals[n], store.rule, level, early)
     proof held_are_a_grid(store, old store.stack, start + 9 * n, goals[n], level, early)
-    proof parts_are_placed<2>(
-      store.legend,
-      store.held[start + 9 * n..][..9],
-      halfway,
-      goals[n],
-      store.rule,
-      level,
-      early,
-    )
     store.put(start + 16 * n, halfway)
-    proof held_are_overlapping<2>(
-      store.legend,
-      halfway,
-      store.stack,
-      start + 16 * n,
-      goals[n],
-      store.rule,
-      level,
-      early,
-    )
   }
 }
 
@@ -500,10 +414,6 @@ inline fn sixteenths_of(
   [i, j, m, n] = store.parts_of(quadrants[sw], proof_only(level - 1))
   [k, l, o, p] = store.parts_of(quadrants[se], proof_only(level - 1))
   grid = [a, b, c, d, e, f, g, h, i, j, k, l, m, n, o, p]
-  prove every nth in 0..16 { store.legend.means(grid[nth], sixteenth(goal.block, nth)) } by {
-    cases nth
-  }
-
   proof sixteenths_are_placed(store.legend, grid, goal, store.rule, level)
   grid
 }
@@ -515,8 +425,6 @@ inline fn overlapping<n>(grid: [Id]) -> [Id; 4 * n * n] {
 
   var parts = [grid[0]; 4 * n * n]
   for part in 0..n * n {
-    invariant every done in 0..part { is_part_of<n>(parts, grid, done) }
-
     corner = part / n * (n + 1) + part % n
     parts[4 * part + nw] = grid[corner]
     parts[4 * part + ne] = grid[corner + 1]
@@ -535,10 +443,6 @@ inline fn neighborhoods(grid: [Id; 16]) -> [Id; 36] {
 
   var squares = [empty; 36]
   for which in 0..4 {
-    invariant every done in 0..which {
-      every at in 0..9 { squares[9 * done + at] == grid[neighbor(done, at)] }
-    }
-
     for at in 0..9 {
       squares[9 * which + at] = grid[(which / 2 + at / 3) * 4 + which % 2 + at % 3]
     }

@@ -62,12 +62,9 @@ pub fn Store.recall(
   @reserve(Room { futures: count })
   @reserve_stacks(count)
   marks = Marks { future: @futures.count, unfinished: @unfinished.size, waiter: @waiters.size }
-  proof batch_is_begun(self, marks, request)
   var done: Size = 0
   while done < count {
-    invariant @is_sound(), done <= count, @stack.size == old @stack.size
     invariant @is_gathering(marks, request, @stack[to..to + done])
-    invariant @goals[..marks.unfinished] == old @goals, @waiters[..marks.waiter] == old @waiters
     invariant every at in 0..@stack.size {
       if not to <= at < to + done { @stack[at] == (old @stack)[at] }
     }
@@ -121,7 +118,6 @@ fn Store.recall_group(
 
   searches = prepare(@futures, @words, @held[from..][..4 * count], generations)
   proof searches_are_for(self, searches, from, count)
-  proof empty_is_blank(@legend)
   var middles = [empty; group_size]
   spec var answers = @stack[request.to..to] + blanks(searches.next(0, count))
   proof blanks_are_answered(
@@ -136,8 +132,6 @@ fn Store.recall_group(
     invariant @is_sound(),
       @is_gathering(marks, request, answers),
       answers.size == done + searches.next(at, count)
-    invariant @goals[..marks.unfinished] == (old @goals)[..marks.unfinished],
-      @waiters[..marks.waiter] == (old @waiters)[..marks.waiter]
     invariant every n in 0..done { answers[n] == @stack[request.to + n] }
     invariant every n in 0..count {
       @legend.means(middles[n], if done + n < answers.size { answers[done + n] } else { :blank })
@@ -169,7 +163,6 @@ fn Store.recall_group(
   }
 
   @put(to, middles[..count])
-  prove @stack[request.to..to + count] == answers
 }
 
 // Returns a future's middle if it's remembered. Otherwise `position` of the stack will wait for it.
@@ -215,7 +208,6 @@ inline fn Store.recall_one(
     return middle
   }
 
-  proof empty_is_blank(@legend)
   waiter = Waiter { at: u32(position), nth: u32(entry - marks.future) }
   proof one_is_awaited(
     request,
@@ -226,7 +218,6 @@ inline fn Store.recall_one(
     waiter,
   )
   @waiters.push(waiter)
-  prove @waiters[marks.waiter..] == (old @waiters)[marks.waiter..] + [waiter]
   empty
 }
 
@@ -260,8 +251,6 @@ pub inline fn Store.block_in(self, batch: Batch, n: Int) -> Quadrants {
   claim @legend.names_parts(result, @goals[@goals.size - batch.size + n].block)
 
   entry = @unfinished[batch.first_unfinished + n]
-  proof unfold are_goals(@unfinished, @memos, @goals)
-  proof future_is_stored(self, entry)
   quadrants_in(@words[@futures.start_of(entry)..])
 }
 
@@ -286,27 +275,17 @@ pub fn Store.finish(edit self, batch: Batch) {
 
   spec end = request.to + request.blocks.size
   for at in batch.first_waiter..@waiters.size {
-    invariant @is_sound(), @stack.size == old @stack.size, batch.first_waiter <= at <= @waiters.size
     invariant request.is_under_way(goals, @waiters[at..], @stack[request.to..end], @rule)
     invariant every place in 0..@stack.size {
       if not request.to <= place < end { @stack[place] == (old @stack)[place] }
     }
 
     waiter = @waiters[at]
-    spec answers = @stack[request.to..end]
-    proof one_is_answered(request, goals, @waiters[at..], answers, middles, @rule)
-    proof held_is_known(self, start + waiter.nth)
     @put(waiter.at, [@held[start + waiter.nth]])
-    prove @stack[request.to..end]
-      == answers.with_item_at(waiter.at - request.to, middles[waiter.nth])
-    prove @waiters[at..][1..] == @waiters[at + 1..]
   }
 
-  proof all_are_answered(request, goals, @waiters[@waiters.size..], @stack[request.to..end], @rule)
-  spec answers = @stack[request.to..end]
   @waiters.truncate(batch.first_waiter)
   @keep_held(start)
-  prove @stack[request.to..end] == answers
 }
 
 // Gives the unfinished futures from `first` on the middles that are held from `start` on.
@@ -316,16 +295,11 @@ inline fn Store.remember(edit self, first: Size, start: Size, request: ProofOnly
     request.are_reached(@goals[first..], @stack[start..], @rule)
   claim @is_sound(), @goals == (old @goals)[..first]
 
-  proof unfold request.are_reached(@goals[first..], @stack[start..], @rule)
-  prove @unfinished.size == @goals.size by { unfold are_goals(@unfinished, @memos, @goals) }
   for n in 0..@held.size - start {
     invariant @is_sound(), @are_settled(first, first + n)
 
     entry = @unfinished[first + n]
     spec before = self
-    proof goal_is_reached(request, @goals[first..], @stack[start..], @rule, n)
-    proof held_is_known(self, start + n)
-    prove entry < @futures.count by { unfold are_goals(@unfinished, @memos, @goals) }
     edit future = @words[@futures.start_of(entry)..][..future_words]
     future[future_middle] = u32(@held[start + n])
     future[future_last_used] = @now
@@ -334,11 +308,8 @@ inline fn Store.remember(edit self, first: Size, start: Size, request: ProofOnly
     proof future_is_finished(before, self, first, first + n, @held[start + n])
   }
 
-  proof settled_need_no_listing(@memos, @rule, @unfinished, first)
-  proof unfold are_goals(@unfinished, @memos, @goals)
   @unfinished.truncate(first)
   @goals = proof_only(@goals[..first])
-  prove @unfinished == (old @unfinished)[..first], are_goals(@unfinished, @memos, @goals)
 }
 
 // Lets go of all that the last call held, and of any batches that it left unfinished.
@@ -348,11 +319,6 @@ pub fn Store.release_all(edit self) {
 
   proof unfold are_goals(@unfinished, @memos, @goals)
   for done, entry in @unfinished {
-    invariant @is_laid_out(),
-      @has_entries(),
-      are_true(@memos, @rule, @unfinished),
-      @are_settled(0, done)
-
     spec before = self
     put_pair(edit @words[@futures.start_of(entry) + future_generations..], abandoned)
     @memos =
@@ -360,10 +326,8 @@ pub fn Store.release_all(edit self) {
     proof future_is_abandoned(before, self, done)
   }
 
-  proof settled_need_no_listing(@memos, @rule, @unfinished, 0)
   @unfinished.clear()
   @goals = proof_only([])
-  prove @unfinished == (old @unfinished)[..0], are_goals(@unfinished, @memos, @goals)
   @waiters.clear()
   @keep_held(0)
 }

@@ -19,10 +19,7 @@ pub inline fn Store.rows(self, id: Id) -> [u32] {
   claim result.size == tile_width
   claim if @is_sound() and @legend.is_tile(id) { tiled(result) == @legend.block(id) }
 
-  proof if @is_sound() and @legend.is_tile(id) {
-    block.level_of(@legend.block(id), tile_level)
-    leaf_is_stored(self, id)
-  }
+  proof if @is_sound() and @legend.is_tile(id) { leaf_is_stored(self, id) }
 
   @words[@start_of_leaf(id)..][..tile_width]
 }
@@ -84,21 +81,11 @@ pub fn Store.step_held<width>(edit self, start: Size, generations: Int) {
     drafts.grow_to(size, Draft {})
     spec before = @stack
     @draft_all<width>(start + area * done, generations, edit drafts[..size])
-    spec drafted = drafts[..size]
     @drafts = drafts
     @hold_drafts(start + done, size)
     prove every n in done..done + size {
       is_stepped(@stack[start + n], old @stack, start + area * n, width, @rule, generations)
     } by {
-      prove @stack[start + n] == tiled(drafted[n - done].tile)
-      prove is_stepped(
-        @stack[start + n],
-        before,
-        start + area * done + area * (n - done),
-        width,
-        @rule,
-        generations,
-      )
       stepped_alike(
         @stack[start + n],
         before,
@@ -148,19 +135,8 @@ simd fn Store.draft_middles<width>(self, start: Size, generations: Int, edit dra
     is_stepped(tiled(drafts[n].tile), @stack, start + width * width * n, width, @rule, generations)
   }
 
-  for done, edit draft in drafts {
-    invariant every n in 0..done {
-      is_stepped(
-        tiled(drafts[n].tile),
-        @stack,
-        start + width * width * n,
-        width,
-        @rule,
-        generations,
-      )
-    }
-
-    at = start + width * width * done
+  for n, edit draft in drafts {
+    at = start + width * width * n
     draft = if width == 2 {
       @draft_of_four(at, generations)
     } else {
@@ -226,20 +202,11 @@ simd fn Store.hold_drafts(edit self, start: Size, count: Size) {
   drafts = @drafts.take()
   for done in 0..count by group_size {
     invariant @is_sound(), @stack.size == old @stack.size
-    invariant every at in 0..@stack.size {
-      @stack[at]
-        == if start <= at < start + min(done, count) {
-          tiled(drafts[at - start].tile)
-        } else {
-          (old @stack)[at]
-        }
-    }
 
     group = drafts[done..min(done + group_size, count)]
     for draft in group { @leaves.prefetch_slot(@words, draft.hash) }
     for draft in group { @leaves.prefetch_entry(@words, draft.hash) }
     for n, draft in group {
-      invariant @is_sound(), @stack.size == old @stack.size
       invariant every at in 0..@stack.size {
         @stack[at]
           == if start <= at < start + done + n {
@@ -261,8 +228,6 @@ inline fn Store.leaf_for(edit self, draft: Draft) -> Id {
   proved require @is_sound()
   claim @is_sound(), @legend.extends(old @legend), @legend.means(result, tiled(draft.tile))
 
-  proof empty_is_blank(@legend)
-  prove (draft.population == 0) == (tiled(draft.tile) is :blank) by { unfold tiled(draft.tile) }
   if draft.population == 0 { return empty }
   fresh = @leaves.count
   entry = @leaves.find_or_add(edit @words, draft.hash, leaf => has_tile(leaf, draft.tile))
@@ -273,8 +238,6 @@ inline fn Store.leaf_for(edit self, draft: Draft) -> Id {
     @legend = proof_only(Legend { ..@legend, leaves: @legend.leaves + [tiled(draft.tile)] })
     proof leaf_is_added(old self, self, draft.tile)
   } else {
-    prove @words[leaf_words * entry..leaf_words * entry + tile_width] == draft.tile
-    proof leaf_is_known(@legend, entry, leaf_id(entry))
     proof leaf_is_stored(self, leaf_id(entry))
   }
 
@@ -286,12 +249,7 @@ inline fn has_tile(leaf: [u32], tile: Tile) -> Bool {
   claim result == every at in 0..tile_width { leaf[at] == tile[at] }
 
   var differences: u32 = 0
-  for done in 0..tile_width {
-    invariant (differences == 0) == every at in 0..done { leaf[at] == tile[at] }
-
-    differences |= leaf[done] ^ tile[done]
-  }
-
+  for at in 0..tile_width { differences |= leaf[at] ^ tile[at] }
   differences == 0
 }
 
@@ -313,11 +271,6 @@ inline fn Draft.of(tile: Tile) -> Draft {
     sum +%= u64(tile[at] +% hash_keys[at]) * u64(tile[at + 16] +% hash_keys[at + 16])
   }
 
-  for done in 0..32 {
-    invariant (population == 0) == every at in 0..done { tile[at] == 0 }
-
-    population += u64(tile[done].count_ones())
-  }
-
+  for at in 0..32 { population += u64(tile[at].count_ones()) }
   Draft { tile, hash: hash_of_word(sum), population: u32(population) }
 }

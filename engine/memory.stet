@@ -135,9 +135,7 @@ fn Store.grow_or_thin_out(edit self, more: Room) {
   if not @thrift.should_grow(@bytes()) and not @keeps_all { @discard(@bytes() - more.bytes()) }
 
   bytes = 2 * @used().plus(more).bytes()
-  spec smaller = self
   if bytes > @bytes() { @grow_to(bytes) }
-  proof tables_are_kept(smaller, @words)
 }
 
 fn Store.max_bytes(self) -> Int {
@@ -174,16 +172,9 @@ fn Store.lay_out(edit self, capacity: Room) {
   }
 
   proof table.entries_are_kept(@branches, old @words, @words)
-  spec first_moved = @words
   @branches.move_to(edit @words, first_branch, capacity.branches)
-  proof table.entries_are_kept(@futures, first_moved, @words)
-  spec branches_moved = @words
   @futures.move_to(edit @words, first_future, capacity.futures)
-  proof table.entries_are_kept(@leaves, old @words, @words)
-  spec futures_moved = @words
   @leaves.move_to(edit @words, 0, capacity.leaves)
-  proof table.entries_are_kept(@branches, branches_moved, @words)
-  proof table.entries_are_kept(@futures, futures_moved, @words)
   @index_tables()
 }
 
@@ -202,10 +193,6 @@ fn Store.index_tables(edit self) {
   @leaves.index(edit @words, leaf_slots, leaf => leaf[leaf_hash])
   @branches.index(edit @words, branch_slots, branch => hash_of(quadrants_in(branch)))
   @futures.index(edit @words, future_slots, hash_of_future)
-  prove every at in 0..leaf_slots { @words[at] == (old @words)[at] }
-  proof table.entries_are_kept(@leaves, old @words, @words)
-  proof table.entries_are_kept(@branches, old @words, @words)
-  proof table.entries_are_kept(@futures, old @words, @words)
 }
 
 fn Store.first_slot(self) -> Int { @futures.start_of(@futures.capacity) }

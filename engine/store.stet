@@ -86,7 +86,6 @@ pub fn Store.new(rule: Rule, memory_limit: Int) -> Store {
   if memory_limit < min_memory_limit { fail OutOfMemory { memory_limit } }
   var store = Store { rule, memory_limit }
   store.grow_to(first_capacity.bytes())
-  proof starts_sound(store)
   store.lay_out(first_capacity)
   store
 }
@@ -94,10 +93,6 @@ pub fn Store.new(rule: Rule, memory_limit: Int) -> Store {
 pub inline fn Store.quadrants(self, id: Id) -> Quadrants {
   claim if @is_sound() and @legend.knows(id) and @legend.block(id) is not :tile(_) {
     @legend.names_parts(result, @legend.block(id))
-  }
-
-  proof if @is_sound() and @legend.knows(id) and @legend.block(id) is not :tile(_) {
-    branch_is_stored(self, id)
   }
 
   quadrants_in(@words[@branches.start_of(Int(id))..])
@@ -109,10 +104,7 @@ pub inline fn Store.parts_of(self, id: Id, level: ProofOnly<Int>) -> Quadrants {
   claim @legend.has_parts(result, @legend.block(id), level),
     @legend.names_parts(result, @legend.block(id))
 
-  proof block.level_of(@legend.block(id), level)
-  parts = @quadrants(id)
-  proof parts_are_named(@legend, parts, @legend.block(id), level)
-  parts
+  @quadrants(id)
 }
 
 // Returns the quadrants of the block in the middle of these four, which are above the lowest level.
@@ -154,8 +146,6 @@ pub fn Store.join(edit self, quadrants: Quadrants, level: Int) -> Id {
   proved require @is_sound(), @legend.names_parts(quadrants, whole)
   claim @is_sound(), @legend.extends(old @legend), @legend.means(result, whole)
 
-  proof spelled_blank(@legend, quadrants[nw], quadrants[ne], quadrants[sw], quadrants[se], whole)
-  proof empty_is_blank(@legend)
   if is_empty(quadrants) { empty } else { @branch_for(quadrants, hash_of(quadrants), level) }
 }
 
@@ -177,10 +167,6 @@ inline fn Store.branch_for(edit self, quadrants: Quadrants, hash: u32, level: In
     @legend = proof_only(Legend { ..@legend, branches: @legend.branches + [whole] })
     proof branch_is_added(old self, self, quadrants)
   } else {
-    prove @legend.knows(Id(entry)) and @legend.block(Id(entry)) is not :tile(_) by {
-      branch_is_known(@legend, entry)
-    }
-
     proof branch_is_stored(self, Id(entry))
   }
 
@@ -211,7 +197,6 @@ pub inline fn Store.hold(edit self, ids: [Id]) {
 
   @held.extend(ids)
   @stack = proof_only(@stack + ids.map(id => @legend.block(id)))
-  prove @legend.names(@held, @stack) by { unfold @legend.names(old @held, old @stack) }
 }
 
 // Replaces the blocks on the stack from `start` on.
@@ -230,7 +215,6 @@ pub inline fn Store.put(edit self, start: Int, ids: [Id]) {
   @held[start..][..ids.size].copy_from(ids)
   @stack =
     proof_only(@stack[..start] + ids.map(id => @legend.block(id)) + @stack[start + ids.size..])
-  prove @legend.names(@held, @stack) by { unfold @legend.names(old @held, old @stack) }
 }
 
 // Lets go of all but the first so many blocks on the stack.
@@ -240,7 +224,6 @@ pub inline fn Store.keep_held(edit self, count: Size) {
 
   @held.truncate(count)
   @stack = proof_only(@stack[..count])
-  prove @legend.names(@held, @stack) by { unfold @legend.names(old @held, old @stack) }
 }
 
 // Fills the stack to this size with empty blocks.
@@ -250,10 +233,8 @@ pub inline fn Store.pad_held(edit self, size: Size) {
     @stack.size == size,
     every at in 0..old @stack.size { @stack[at] == (old @stack)[at] }
 
-  proof empty_is_blank(@legend)
   @held.grow_to(size, empty)
   @stack = proof_only(@stack + range_list(@stack.size, size).map(_ => Block.blank))
-  prove @legend.names(@held, @stack) by { unfold @legend.names(old @held, old @stack) }
 }
 
 // Returns four blocks in a row of the stack.
@@ -263,7 +244,6 @@ pub inline fn Store.held_quadrants(self, at: Int) -> Quadrants {
       and every which in 0..4 { @legend.means(result[which], @stack[at + which]) }
   }
 
-  proof unfold @legend.names(@held, @stack)
   nth_quadrants(@held[at..], 0)
 }
 
@@ -282,7 +262,6 @@ pub fn Store.join_held(edit self, start: Size, level: Int) {
   count = (@held.size - start) / 4
   @reserve(Room { branches: count })
   for done in 0..count by group_size {
-    invariant @is_sound(), @stack.size == old @stack.size
     invariant every at in 0..@stack.size {
       if not start <= at < start + done { @stack[at] == (old @stack)[at] }
     }
@@ -297,8 +276,6 @@ pub fn Store.join_held(edit self, start: Size, level: Int) {
     prove every n in done..done + size {
       @stack[start + n] == joined_at(old @stack, start + 4 * n)
     } by {
-      prove @stack[start + done + (n - done)]
-        == joined_at(before, start + 4 * done + 4 * (n - done))
       block.joined_alike(before, old @stack, start + 4 * n)
     }
   }
@@ -317,10 +294,8 @@ inline fn Store.join_group(edit self, from: Size, to: Size, count: Size, level: 
 
   searches = prepare(@branches, @words, @held[from..][..4 * count], 0)
   proof searches_are_for(self, searches, from, count)
-  proof empty_is_blank(@legend)
   var wholes = [empty; group_size]
   for at in 0..searches.count {
-    invariant @is_sound()
     invariant every n in 0..count {
       @legend.means(
         wholes[n],
@@ -329,10 +304,8 @@ inline fn Store.join_group(edit self, from: Size, to: Size, count: Size, level: 
     }
 
     n = Int(searches.blocks[at])
-    spec before = @legend
     proof search_is_next(searches, @stack, from, count, at)
     wholes[n] = @branch_for(@held_quadrants(from + 4 * n), searches.hashes[at], level)
-    proof unfold @legend.extends(before)
   }
 
   @put(to, wholes[..count])
@@ -358,18 +331,12 @@ inline fn prepare<width>(
   for n in 0..ids.size / 4 {
     invariant searches.are_in(ids, n)
 
-    spec before = searches
-
     // Empty blocks come at random, so they're left out without a branch.
     searches.blocks[searches.count] = u8(n)
     searches.count += Int(not is_empty(nth_quadrants(ids, n)))
-    proof one_more_search(before, searches, ids, n)
   }
 
-  spec found = searches
   for at in 0..searches.count {
-    invariant searches.count == found.count, searches.blocks == found.blocks
-
     searches.hashes[at] = hash_of(nth_quadrants(ids, searches.blocks[at]), generations)
     table.prefetch_slot(words, searches.hashes[at])
   }

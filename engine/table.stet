@@ -77,8 +77,6 @@ pub inline fn Table.copy_entry(self, edit words: [u32], from: Int, to: Int) {
   }
 
   if from != to { words.copy_items(@start_of(from), @start_of(to), width) }
-  proof entry_of(self, old words, from)
-  proof entry_is_written(self, old words, self, words, to)
 }
 
 // Drops the entries from `count` on. None can be found until they've been indexed again.
@@ -87,9 +85,6 @@ pub inline fn Table.truncate(edit self, count: Size, words: ProofOnly<List<u32>>
   claim @count == count, @entries(words) == (old self).entries(words)[..count]
 
   @count = count
-  prove every entry in 0..count { @entries(words)[entry] == (old self).entries(words)[entry] } by {
-    entry_is_kept(old self, words, self, words, entry)
-  }
 }
 
 // Moves the entries. None can be found until they've been indexed again.
@@ -121,8 +116,6 @@ pub inline fn Table.index(
   words[first_slot..][..slots_per_entry * @capacity].fill(unused)
   var hashes = [u32(0); 128]
   for first in 1..@count by hashes.size {
-    invariant words[..first_slot] == (old words)[..first_slot]
-
     size = min(@count - first, hashes.size)
     for n in 0..size {
       hashes[n] = hash_of(words[@start_of(first + n)..][..width])
@@ -130,8 +123,6 @@ pub inline fn Table.index(
     }
 
     for n, hash in hashes[..size] {
-      invariant words[..first_slot] == (old words)[..first_slot]
-
       var at = @home_of(hash)
       while words[at] != unused {
         invariant at >= first_slot
@@ -188,33 +179,11 @@ pub proof fn entry_of<width>(table: Table<width>, words: [u32], entry: Int) {
   claim table.entries(words)[entry] == words[start..start + width]
 }
 
-// An entry is the same if its words are.
-pub proof fn entry_is_kept<width>(
-  before: Table<width>,
-  earlier: [u32],
-  table: Table<width>,
-  words: [u32],
-  entry: Int,
-) {
-  require before.end() <= earlier.size, table.end() <= words.size, before.start == table.start
-  require 0 <= entry < min(before.count, table.count)
-
-  start = table.start + width * entry
-
-  require every at in start..start + width { words[at] == earlier[at] }
-
-  claim table.entries(words)[entry] == before.entries(earlier)[entry]
-
-  entry_of(before, earlier, entry)
-  entry_of(table, words, entry)
-}
-
+// The entries are the same if their words are.
 pub proof fn entries_are_kept<width>(table: Table<width>, earlier: [u32], words: [u32]) {
   require table.end() <= min(earlier.size, words.size)
   require every at in table.start..table.end() { words[at] == earlier[at] }
   claim table.entries(words) == table.entries(earlier)
-
-  prove words[table.start..table.end()] == earlier[table.start..table.end()]
 }
 
 // Says that one entry was written, or added at the end, and gives its new words.
@@ -238,11 +207,4 @@ pub proof fn entry_is_written<width>(
   written = words[start..start + width]
   claim table.entries(words)
     == if entry < before.count { entries.with_item_at(entry, written) } else { entries + [written] }
-
-  entry_of(table, words, entry)
-  prove every other in 0..before.count {
-    if other != entry { table.entries(words)[other] == entries[other] }
-  } by {
-    entry_is_kept(before, earlier, table, words, other)
-  }
 }

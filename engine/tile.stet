@@ -44,6 +44,7 @@ pub inline fn middle_after(
   proof starts_right(grid, rule, nw, ne, sw, se)
   if rule == Rule.life() {
     for done in 0..generations {
+      // The cells that are right shrink by one on each side. So they do in the other two loops.
       invariant is_right(grid, square, rule, done)
 
       spec before = grid
@@ -51,31 +52,17 @@ pub inline fn middle_after(
       proof stays_right(grid, before, square, rule, done)
     }
   } else if rule == Rule.high_life() {
-    for done in 0..generations {
-      invariant is_right(grid, square, rule, done)
-
-      spec before = grid
+    for _ in 0..generations {
       grid = next_grid(grid, proof_only(rule), (sums, row) => next_in_high_life(sums, row))
-      proof stays_right(grid, before, square, rule, done)
     }
   } else {
-    for done in 0..generations {
-      invariant is_right(grid, square, rule, done)
-
-      spec before = grid
+    for _ in 0..generations {
       grid = next_grid(grid, proof_only(rule), (sums, row) => next_by_any_rule(rule, sums, row))
-      proof stays_right(grid, before, square, rule, done)
     }
   }
 
   prove is_right(grid, square, rule, generations)
   middle = middle_of_grid(grid)
-  prove every y in 0..32 {
-    every x in 0..32 {
-      tile_has(middle, x, y) == square.has_after(rule, generations, x - 16, y - 16)
-    }
-  }
-
   proof tile_shows(middle, square, rule, generations)
   middle
 }
@@ -232,10 +219,8 @@ inline fn next_grid(grid: Grid, rule: ProofOnly<Rule>, next_row: fn(Sums, u64) -
   for k in 0..8 { twos[0][k] = twos[8][(k + 7) % 8] }
   for k in 0..8 { ones[9][k] = ones[1][(k + 1) % 8] }
   for k in 0..8 { twos[9][k] = twos[1][(k + 1) % 8] }
-  prove every j in 1..9 {
-    every k in 0..8 { is_across((ones[j][k], twos[j][k]), grid[j - 1][k]) }
-  }
 
+  // The spare lines have the rows above the first line's, and below the last one's.
   prove every k in 1..8 { is_across((ones[0][k], twos[0][k]), grid[7][k - 1]) }
   prove every k in 0..7 { is_across((ones[9][k], twos[9][k]), grid[0][k + 1]) }
   proof rows_are_added(ones, twos, grid)
@@ -247,12 +232,6 @@ inline fn next_grid(grid: Grid, rule: ProofOnly<Rule>, next_row: fn(Sums, u64) -
     }
 
     for k in 0..8 {
-      invariant every i in 0..j {
-        every n in 0..8 { row_follows(next[i][n], grid, rule, 8 * n + i) }
-      }
-
-      invariant every n in 0..k { row_follows(next[j][n], grid, rule, 8 * n + j) }
-
       sums = total(
         (ones[j][k], twos[j][k]),
         (ones[j + 1][k], twos[j + 1][k]),

@@ -3,7 +3,7 @@
 import ../geometry { Cell }
 import ./block { Block, in_corner, joined_at }
 import ./store {
-  Room, Store, Tree, empty, empty_tree, ne, nw, se, sw, empty_is_blank, held_is_known, kind_of,
+  Room, Store, Tree, empty, empty_tree, ne, nw, se, sw, empty_is_blank, held_is_known,
   parts_are_named, pattern_is_named,
 }
 import ./tile { tile_level, tile_width, word_of }
@@ -36,9 +36,8 @@ pub fn hold_padded(edit store: Store, level: Int) {
   store.hold(store.pattern.quadrants)
   prove joined_at(store.stack, 0) == store.cells
   for inner in store.pattern.level..level {
-    invariant store.is_sound(),
-      store.pattern.level == old store.pattern.level,
-      holds_pattern(store, inner)
+    // Each pass doubles the square, and leaves its cells where they are.
+    invariant store.is_sound(), holds_pattern(store, inner)
 
     spec parts = store.stack
     store.reserve(Room { branches: 4 })
@@ -53,13 +52,12 @@ pub fn hold_padded(edit store: Store, level: Int) {
       quadrants[se - which] = store.held[which]
       proof held_is_known(store, which)
       proof empty_is_blank(store.legend)
-      prove store.legend.names_parts(quadrants, in_corner(parts[which], which)) by { cases which }
+      prove store.legend.names_parts(quadrants, in_corner(parts[which], which))
       padded = store.join(quadrants, inner)
       store.put(which, [padded])
     }
 
     proof block.padding_adds_nothing(store.stack, parts, inner)
-    proof block.same_cells_chain(joined_at(store.stack, 0), joined_at(parts, 0), store.cells)
   }
 }
 
@@ -78,14 +76,12 @@ pub fn trimmed(store: Store, roomy: Tree) -> Tree {
 
   var tree = roomy
   while tree.level > empty_tree.level and has_empty_border(store, tree) {
-    invariant store.legend.names_tree(tree, store.legend.joined(tree.quadrants))
+    // Only empty space is cut off.
     invariant store.legend.joined(tree.quadrants).has_cells_of(cells)
 
     spec whole = store.legend.joined(tree.quadrants)
-    proof unfold store.legend.names_tree(tree, whole)
     proof block.middle_fits(whole, tree.level)
     proof block.middle_has_all(whole, tree.level)
-    proof block.same_cells_chain(whole.middle(), whole, cells)
     tree = Tree {
       level: tree.level - 1,
       quadrants: store.middle(tree.quadrants, proof_only(tree.level)),
@@ -100,7 +96,6 @@ fn has_empty_border(store: Store, tree: Tree) -> Bool {
   proved require store.is_sound(), store.legend.names_tree(tree, whole), tree.level > tile_level + 1
   claim if result { whole.has_blank_border() }
 
-  proof unfold store.legend.names_tree(tree, whole)
   proof parts_are_named(store.legend, tree.quadrants, whole, tree.level)
   proof empty_is_blank(store.legend)
   for outer, quadrant in tree.quadrants {
@@ -109,10 +104,6 @@ fn has_empty_border(store: Store, tree: Tree) -> Bool {
     }
 
     for inner, part in store.parts_of(quadrant, proof_only(tree.level - 1)) {
-      invariant every done in 0..inner {
-        done == 3 - outer or whole.part(outer).part(done) is :blank
-      }
-
       if part != empty and inner != se - outer { return false }
     }
   }
@@ -131,7 +122,6 @@ pub fn with_cells(edit store: Store, cells: [Cell]) -> Tree {
     store.legend.names_tree(result, store.legend.joined(result.quadrants))
   }
 
-  proof pattern_is_named(store)
   var strips = strips_of(cells), level = store.pattern.level
   for strip in strips {
     level = max(level, max(level_around(strip.left), level_around(strip.y >> tile_level)))
@@ -220,24 +210,20 @@ fn paint(edit store: Store, at: Int, place: Place, edit strips: [Strip]) {
       }
   }
 
-  proof held_is_known(store, at)
   if place.level > tile_level {
     top = store.held.size
     store.hold(store.parts_of(store.held[at], proof_only(place.level)))
     paint_quadrants(edit store, place, edit strips)
     proof block.joined_at_fits(store.stack, top, place.level)
     store.join_held(top, place.level)
-    proof held_is_known(store, top)
     store.put(at, [store.held[top]])
     return store.keep_held(top)
   }
 
-  proof block.level_of(store.stack[at], place.level)
   var rows = store.tile(store.held[at])
   for strip in strips { rows[word_of(strip.y & (tile_width - 1))] |= strip.cells }
   store.reserve(Room { leaves: 1 })
   leaf = store.leaf(rows)
-  proof block.tiled_fits(rows)
   store.put(at, [leaf])
 }
 

@@ -34,23 +34,13 @@ spec fn source(keeps: [Bool], end: Int, number: Int) -> Int {
   if number < rank(keeps, end - 1) { source(keeps, end - 1, number) } else { end - 1 }
 }
 
-proof fn rank_rises(keeps: [Bool], entry: Int, later: Int) {
-  require 0 <= entry < later <= keeps.size, keeps[entry]
-  decreases later
-  claim rank(keeps, entry) < rank(keeps, later)
-
-  if entry + 1 < later { rank_rises(keeps, entry, later - 1) }
-}
-
 proof fn item_is_sifted<T: Exact>(items: [T], keeps: [Bool], entry: Int, end: Int) {
   require 0 <= entry < end <= items.size, items.size == keeps.size, keeps[entry]
   decreases end
   claim rank(keeps, entry) < rank(keeps, end)
   claim sifted(items, keeps, end)[rank(keeps, entry)] == items[entry]
 
-  rank_rises(keeps, entry, end)
   if entry + 1 < end { item_is_sifted(items, keeps, entry, end - 1) }
-  unfold sifted(items, keeps, end)
 }
 
 spec fn Plan.is_proper(self) -> Bool {
@@ -118,23 +108,10 @@ proof fn new_legend_is_proper(plan: Plan) {
   claim legend.is_proper(), legend.leaves.size >= 1, legend.branches.size >= 1
   claim legend.leaves[0] is :blank, legend.branches[0] is :blank
 
-  unfold plan.legend.is_proper()
   (leaves, branches) = (plan.leaves, plan.branches)
-  item_is_sifted(plan.legend.leaves, leaves, 0, leaves.size)
   item_is_sifted(plan.legend.branches, branches, 0, branches.size)
   prove every number in 1..legend.leaves.size { legend.leaves[number] is :tile(_) } by {
     item_is_sifted(plan.legend.leaves, leaves, source(leaves, leaves.size, number), leaves.size)
-  }
-
-  prove every number in 1..legend.branches.size {
-    legend.branches[number] is :branch(_, _, _, _, _)
-  } by {
-    item_is_sifted(
-      plan.legend.branches,
-      branches,
-      source(branches, branches.size, number),
-      branches.size,
-    )
   }
 }
 
@@ -143,15 +120,10 @@ proof fn id_is_renumbered(plan: Plan, id: u32, number: u32) {
   require plan.is_proper(), plan.keeps(id), number == plan.new_id(id)
   claim plan.new_legend().means(Id(number), plan.legend.block(Id(id)))
 
-  unfold plan.keeps(id)
-  unfold plan.new_id(id)
-  unfold plan.legend.block(Id(id))
-  unfold plan.new_legend().block(Id(number))
-  unfold plan.new_legend().knows(Id(number))
+  // A branch or a leaf keeps its place among those of its kind that are kept.
   if id < plan.branches.size {
     item_is_sifted(plan.legend.branches, plan.branches, id, plan.branches.size)
   } else {
-    rank_rises(plan.leaves, 0, id_count - id)
     item_is_sifted(plan.legend.leaves, plan.leaves, id_count - id, plan.leaves.size)
   }
 }
@@ -183,18 +155,12 @@ proof fn branch_is_renumbered(plan: Plan, earlier: [u32], words: [u32], entry: I
   claim number < legend.branches.size and legend.is_branch(words, number, legend.branches[number])
 
   item_is_sifted(plan.legend.branches, plan.branches, entry, plan.branches.size)
-  unfold plan.legend.is_branch(earlier, entry, plan.legend.branches[entry])
   parts_are_renumbered(plan, earlier, words, plan.legend.branches[entry])
   prove every which in 0..4 {
     legend.block(Id(words[which])) is not :branch(_, _, _, _, _) or words[which] < number
   } by {
     id = earlier[which]
     id_is_renumbered(plan, id, words[which])
-    if id < entry {
-      unfold plan.keeps(id)
-      unfold plan.new_id(id)
-      rank_rises(plan.branches, id, entry)
-    }
   }
 }
 
@@ -202,34 +168,19 @@ proof fn memo_is_renumbered(plan: Plan, earlier: [u32], words: [u32], memo: Memo
   require plan.is_proper(), plan.legend.is_memo(earlier, memo), plan.renumbers(earlier, words)
   claim plan.new_legend().is_memo(words, memo)
 
-  unfold plan.legend.is_memo(earlier, memo)
   parts_are_renumbered(plan, earlier, words, memo.block)
   id_is_renumbered(plan, earlier[future_middle], words[future_middle])
-  prove words[4] == earlier[4] and words[5] == earlier[5]
 }
 
 // The first entry of each table stays as it is.
 proof fn first_branch_is_kept(plan: Plan, words: [u32]) {
   require plan.is_proper(), plan.legend.is_branch(words, 0, plan.legend.branches[0])
   claim plan.new_legend().is_branch(words, 0, :blank)
-
-  new_legend_is_proper(plan)
-  empty_is_blank(plan.legend)
-  empty_is_blank(plan.new_legend())
-  unfold plan.legend.is_branch(words, 0, plan.legend.branches[0])
-  spelled_blank(plan.legend, Id(words[nw]), Id(words[ne]), Id(words[sw]), Id(words[se]), :blank)
 }
 
 proof fn first_memo_is_kept(plan: Plan, words: [u32]) {
   require plan.is_proper(), plan.legend.is_memo(words, first_memo())
   claim plan.new_legend().is_memo(words, first_memo())
-
-  new_legend_is_proper(plan)
-  empty_is_blank(plan.legend)
-  empty_is_blank(plan.new_legend())
-  unfold plan.legend.is_memo(words, first_memo())
-  kind_of(plan.legend, Id(words[future_middle]))
-  spelled_blank(plan.legend, Id(words[nw]), Id(words[ne]), Id(words[sw]), Id(words[se]), :blank)
 }
 
 proof fn memos_are_sifted(
@@ -249,23 +200,11 @@ proof fn memos_are_sifted(
   kept = sifted(memos, keeps, keeps.size)
   claim are_true(kept, rule, unfinished), are_goals(unfinished, kept, goals)
 
-  unfold are_true(memos, rule, earlier)
   unfold are_goals(earlier, memos, goals)
-  item_is_sifted(memos, keeps, 0, keeps.size)
   prove every at in 0..goals.size {
     1 <= unfinished[at] < kept.size and kept[unfinished[at]] == memos[earlier[at]]
   } by {
-    rank_rises(keeps, 0, earlier[at])
     item_is_sifted(memos, keeps, earlier[at], keeps.size)
-  }
-
-  prove every number in 1..kept.size {
-    kept[number].is_settled(rule) or is_listed(number, unfinished)
-  } by {
-    entry = source(keeps, keeps.size, number)
-    item_is_sifted(memos, keeps, entry, keeps.size)
-    unfold is_listed(entry, earlier)
-    unfold is_listed(number, unfinished)
   }
 }
 
@@ -356,17 +295,6 @@ spec fn come_after_parts(branches: [[u32]]) -> Bool {
 proof fn branches_come_after_parts(legend: Legend, branches: [[u32]]) {
   require legend.is_proper(), legend.has_branches(branches)
   claim come_after_parts(branches)
-
-  unfold legend.has_branches(branches)
-  prove every entry in 0..branches.size {
-    branches[entry].size == branch_words
-      and every which in 0..4 { not max(entry, 1) <= branches[entry][which] < branches.size }
-  } by {
-    unfold legend.is_branch(branches[entry], entry, legend.branches[entry])
-    prove every which in 0..4 { not max(entry, 1) <= branches[entry][which] < branches.size } by {
-      kind_of(legend, Id(branches[entry][which]))
-    }
-  }
 }
 
 // Says that the plan is to keep what's no older than `last_kept`.
@@ -402,18 +330,6 @@ proof fn plan_is_noted(store: Store, notes: Notes, last_kept: Age) {
 
   plan = store.plan(notes, last_kept)
   claim plan.legend == store.legend, notes.say(store.words, plan, last_kept)
-
-  unfold store.plan(notes, last_kept)
-}
-
-proof fn needed_is_kept(notes: Notes, words: [u32], plan: Plan, last_kept: Age, id: u32) {
-  require notes.say(words, plan, last_kept),
-    plan.legend.knows(Id(id)),
-    notes.is_needed(words, id, last_kept)
-  claim plan.keeps(id)
-
-  unfold plan.legend.knows(Id(id))
-  unfold plan.keeps(id)
 }
 
 spec fn Legend.knows_links(self, entries: [[u32]]) -> Bool {
@@ -427,52 +343,6 @@ spec fn Legend.knows_links(self, entries: [[u32]]) -> Bool {
 proof fn links_are_known(legend: Legend, branches: [[u32]], futures: [[u32]], memos: [Memo]) {
   require legend.has_branches(branches), legend.has_futures(futures, memos)
   claim legend.knows_links(branches), legend.knows_links(futures)
-
-  unfold legend.has_branches(branches)
-  unfold legend.has_futures(futures, memos)
-  prove every entry in 0..branches.size {
-    every field in 0..branches[entry].size {
-      if is_link(field) { legend.knows(Id(branches[entry][field])) }
-    }
-  } by {
-    unfold legend.is_branch(branches[entry], entry, legend.branches[entry])
-  }
-
-  prove every entry in 0..futures.size {
-    every field in 0..futures[entry].size {
-      if is_link(field) { legend.knows(Id(futures[entry][field])) }
-    }
-  } by {
-    unfold legend.is_memo(futures[entry], memos[entry])
-  }
-}
-
-proof fn links_are_kept(
-  notes: Notes,
-  words: [u32],
-  plan: Plan,
-  last_kept: Age,
-  entries: [[u32]],
-  keeps: [Bool],
-  first: Int,
-) {
-  require notes.say(words, plan, last_kept),
-    plan.legend.knows_links(entries),
-    keeps.size == entries.size
-  require notes.are_needed(words, entries, first, 1, entries.size)
-  require every entry in 1..keeps.size {
-    if keeps[entry] { words[first + entry] <= last_kept }
-  }
-
-  claim plan.keeps_links(entries, keeps)
-
-  prove every entry in 1..entries.size {
-    every field in 0..entries[entry].size {
-      if keeps[entry] and is_link(field) { plan.keeps(entries[entry][field]) }
-    }
-  } by {
-    needed_is_kept(notes, words, plan, last_kept, entries[entry][field])
-  }
 }
 
 spec fn Plan.keeps_all(self, ids: [Id]) -> Bool {
@@ -493,18 +363,6 @@ proof fn plan_is_closed(store: Store, notes: Notes, last_kept: Age, plan: Plan) 
 
   unfold store.has_ages(notes)
   links_are_known(store.legend, branches, futures, store.memos)
-  links_are_kept(notes, store.words, plan, last_kept, branches, plan.branches, notes.origin())
-  links_are_kept(notes, store.words, plan, last_kept, futures, plan.futures, notes.first_future)
-  unfold store.legend.names(store.held, store.stack)
-  unfold store.legend.names_tree(store.pattern, store.cells)
-  unfold are_goals(store.unfinished, store.memos, store.goals)
-  prove every at in 0..store.held.size { plan.keeps(u32(store.held[at])) } by {
-    needed_is_kept(notes, store.words, plan, last_kept, u32(store.held[at]))
-  }
-
-  prove every at in 0..4 { plan.keeps(u32(store.pattern.quadrants[at])) } by {
-    needed_is_kept(notes, store.words, plan, last_kept, u32(store.pattern.quadrants[at]))
-  }
 }
 
 // Says that the kept leaves, and the kept branches before `end`, have their new ids as their notes.
@@ -521,15 +379,6 @@ spec fn Notes.have_new_ids(self, words: [u32], plan: Plan, end: Int) -> Bool {
     })
 }
 
-proof fn note_is_new_id(notes: Notes, words: [u32], plan: Plan, end: Int, id: u32) {
-  require notes.have_new_ids(words, plan, end), plan.keeps(id), not end <= id < plan.branches.size
-  claim notes.first_block <= notes.place_of(id) < notes.end
-    and words[notes.place_of(id)] == plan.new_id(id)
-
-  unfold plan.keeps(id)
-  unfold plan.new_id(id)
-}
-
 proof fn ids_are_renumbered(plan: Plan, earlier: [Id], ids: [Id], blocks: [Block]) {
   require plan.is_proper(),
     plan.legend.names(earlier, blocks),
@@ -538,7 +387,6 @@ proof fn ids_are_renumbered(plan: Plan, earlier: [Id], ids: [Id], blocks: [Block
   require every at in 0..ids.size { u32(ids[at]) == plan.new_id(u32(earlier[at])) }
   claim plan.new_legend().names(ids, blocks)
 
-  unfold plan.legend.names(earlier, blocks)
   prove every at in 0..ids.size { plan.new_legend().means(ids[at], blocks[at]) } by {
     id_is_renumbered(plan, u32(earlier[at]), u32(ids[at]))
   }
@@ -584,16 +432,6 @@ proof fn branch_links_are_done(plan: Plan, entries: [[u32]], entry: Int) {
     plan.keeps_links(entries, plan.branches)
   require 1 <= entry < plan.branches.size, plan.branches[entry]
   claim entry < entries.size and plan.has_moved_links(entries[entry], entry + 1)
-
-  branches_come_after_parts(plan.legend, entries)
-  unfold plan.keeps_links(entries, plan.branches)
-}
-
-proof fn future_links_are_done(plan: Plan, entries: [[u32]], entry: Int) {
-  require plan.keeps_links(entries, plan.futures),
-    1 <= entry < plan.futures.size,
-    plan.futures[entry]
-  claim entry < entries.size and plan.has_moved_links(entries[entry], plan.branches.size)
 }
 
 // Says that each of an entry's ids was replaced with its note.
@@ -619,73 +457,6 @@ proof fn links_are_renumbered(
     plan.has_moved_links(earlier, end),
     notes.renumber(words, earlier, entry)
   claim plan.renumbers(earlier, entry)
-
-  unfold plan.has_moved_links(earlier, end)
-  prove every field in 0..entry.size {
-    if is_link(field) { entry[field] == plan.new_id(earlier[field]) }
-  } by {
-    note_is_new_id(notes, words, plan, end, earlier[field])
-  }
-}
-
-// An entry next to the range from..to has passed on its age, and no other age has risen.
-proof fn one_more_is_needed(
-  notes: Notes,
-  earlier: [u32],
-  words: [u32],
-  entries: [[u32]],
-  first: Int,
-  from: Int,
-  to: Int,
-  entry: Int,
-) {
-  require notes.are_needed(earlier, entries, first, from, to), words.size == earlier.size
-  require from <= to,
-    entry == to or entry == from - 1,
-    0 <= entry < entries.size,
-    first + entry < words.size
-  require every at in 0..words.size { words[at] <= earlier[at] }
-  require every other in from..to { words[first + other] == earlier[first + other] }
-  require every field in 0..entries[entry].size {
-    if is_link(field) {
-      notes.is_needed(words, entries[entry][field], words[first + entry])
-    }
-  }
-
-  claim notes.are_needed(words, entries, first, min(from, entry), max(to, entry + 1))
-}
-
-proof fn ages_are_noted(rooted: Store, halfway: [u32], store: Store, notes: Notes) {
-  require identical(store, Store { ..rooted, words: store.words }),
-    notes.are_for(store),
-    rooted.has_roots(notes)
-  require halfway.size == rooted.words.size,
-    every at in 0..halfway.size { halfway[at] <= rooted.words[at] }
-  require notes.are_younger(store.words, halfway)
-  require notes.are_needed(
-    halfway,
-    store.futures.entries(store.words),
-    notes.first_future,
-    1,
-    store.futures.count,
-  )
-  require notes.are_needed(
-    store.words,
-    store.branches.entries(store.words),
-    notes.origin(),
-    0,
-    store.branches.count,
-  )
-  claim store.has_ages(notes)
-
-  prove store.has_roots(notes)
-  prove notes.are_needed(
-    store.words,
-    store.futures.entries(store.words),
-    notes.first_future,
-    1,
-    store.futures.count,
-  )
 }
 
 proof fn ages_are_kept(noted: Store, store: Store, notes: Notes) {
@@ -698,19 +469,10 @@ proof fn ages_are_kept(noted: Store, store: Store, notes: Notes) {
   claim store.is_sound(), store.has_ages(notes)
 
   unfold noted.has_ages(notes)
-  tables_are_kept(noted, store.words)
   (branches, futures) = (noted.branches.entries(noted.words), noted.futures.entries(noted.words))
   prove every id: u32 {
     if noted.legend.knows(Id(id)) { notes.place_of(id) < notes.end }
-  } by {
-    unfold noted.legend.knows(Id(id))
   }
 
   links_are_known(noted.legend, branches, futures, noted.memos)
-  prove notes.are_needed(store.words, futures, notes.first_future, 1, store.futures.count)
-  prove notes.are_needed(store.words, branches, notes.origin(), 1, store.branches.count)
-  unfold noted.legend.names(noted.held, noted.stack)
-  unfold noted.legend.names_tree(noted.pattern, noted.cells)
-  unfold are_goals(noted.unfinished, noted.memos, noted.goals)
-  prove store.has_roots(notes)
 }

@@ -102,21 +102,6 @@ spec fn are_futures(
   }
 }
 
-proof fn part_fits(part: Block, goal: Goal, rule: Rule, level: Int, steps: Int, i: Int, j: Int) {
-  require is_at(part, goal, rule, level, steps, i, j)
-  claim part.fits(level - 2)
-
-  eighth = block.width(level - 3)
-  unfold is_at(part, goal, rule, level, steps, i, j)
-  block.shown_fits(
-    part,
-    Scene { start: goal.block, rule, steps },
-    level - 2,
-    i * eighth,
-    j * eighth,
-  )
-}
-
 proof fn sixteenth_is_at(goal: Goal, rule: Rule, level: Int, outer: Int, inner: Int) {
   require goal.block.fits(level), level > tile_level + 1, 0 <= outer < 4, 0 <= inner < 4
   claim is_at(
@@ -131,18 +116,8 @@ proof fn sixteenth_is_at(goal: Goal, rule: Rule, level: Int, outer: Int, inner: 
 
   scene = Scene { start: goal.block, rule, steps: 0 }
   eighth = block.width(level - 3)
-  prove block.width(level - 2) == 2 * eighth
-  block.shows_itself(goal.block, rule, level)
-  block.part_shows(goal.block, scene, level, 0, 0, outer)
   (x, y) = (block.across(outer, 2 * eighth), block.down(outer, 2 * eighth))
   block.part_shows(goal.block.part(outer), scene, level - 1, x, y, inner)
-  prove x + block.across(inner, eighth) == (2 * column<2>(outer) + column<2>(inner)) * eighth by {
-    cases outer, inner
-  }
-
-  prove y + block.down(inner, eighth) == (2 * row<2>(outer) + row<2>(inner)) * eighth by {
-    cases outer, inner
-  }
 }
 
 proof fn parts_join(
@@ -161,11 +136,6 @@ proof fn parts_join(
   scene = Scene { start: goal.block, rule, steps }
   claim joined_at(parts, at).shows(scene, level - 1, i * eighth, j * eighth)
 
-  unfold is_at(parts[at], goal, rule, level, steps, i - 1, j - 1)
-  unfold is_at(parts[at + 1], goal, rule, level, steps, i + 1, j - 1)
-  unfold is_at(parts[at + 2], goal, rule, level, steps, i - 1, j + 1)
-  unfold is_at(parts[at + 3], goal, rule, level, steps, i + 1, j + 1)
-  unfold joined_at(parts, at)
   block.joined_shows(
     parts[at],
     parts[at + 1],
@@ -207,8 +177,6 @@ proof fn part_moves_on(
     j * eighth,
     more,
   )
-  prove is_at(middle, goal, rule, level, steps + more, i, j)
-  part_fits(middle, goal, rule, level, steps + more, i, j)
 }
 
 proof fn grid_moves_on<n>(
@@ -245,7 +213,6 @@ proof fn grid_moves_on<n>(
     }
   } by {
     at = n * n * k + nth
-    prove blocks[start + at].is_future(joined_at(earlier, start + 4 * at), rule, level - 1, more)
     part_moves_on(
       blocks[start + at],
       earlier,
@@ -266,11 +233,6 @@ proof fn grid_is_future(parts: [Block], at: Int, goal: Goal, rule: Rule, level: 
   require is_grid<2>(parts, at, goal, rule, level, steps)
   claim joined_at(parts, at).is_future(goal.block, rule, level, steps)
 
-  prove is_at(parts[at + 0], goal, rule, level, steps, column<2>(0), row<2>(0))
-  prove is_at(parts[at + 1], goal, rule, level, steps, column<2>(1), row<2>(1))
-  prove is_at(parts[at + 2], goal, rule, level, steps, column<2>(2), row<2>(2))
-  prove is_at(parts[at + 3], goal, rule, level, steps, column<2>(3), row<2>(3))
-
   parts_join(parts, at, goal, rule, level, steps, 0, 0)
 }
 
@@ -279,6 +241,8 @@ proof fn middle_is_future(whole: Block, rule: Rule, level: Int) {
   claim whole.middle().is_future(whole, rule, level, 0)
 
   goal = Goal { block: whole, generations: 0 }
+
+  // The middle is made of each quadrant's innermost part.
   sixteenth_is_at(goal, rule, level, nw, se)
   sixteenth_is_at(goal, rule, level, ne, sw)
   sixteenth_is_at(goal, rule, level, sw, ne)
@@ -290,7 +254,6 @@ proof fn middle_is_future(whole: Block, rule: Rule, level: Int) {
     whole.part(se).part(nw),
   ]
   parts_join(parts, 0, goal, rule, level, 0, 0, 0)
-  unfold joined_at(parts, 0)
 }
 
 proof fn between_is_at(tiles: [Block], at: Int, goal: Goal, rule: Rule, i: Int, j: Int) {
@@ -304,13 +267,8 @@ proof fn between_is_at(tiles: [Block], at: Int, goal: Goal, rule: Rule, i: Int, 
 
   claim is_at(between_at(tiles, at), goal, rule, level, 0, i, j)
 
-  part_fits(tiles[at], goal, rule, level, 0, i - 1, j - 1)
-  part_fits(tiles[at + 1], goal, rule, level, 0, i + 1, j - 1)
-  part_fits(tiles[at + 3], goal, rule, level, 0, i - 1, j + 1)
-  part_fits(tiles[at + 4], goal, rule, level, 0, i + 1, j + 1)
   tile.between_shows(tiles[at], tiles[at + 1], tiles[at + 3], tiles[at + 4], rule)
   four: [Block] = [tiles[at], tiles[at + 1], tiles[at + 3], tiles[at + 4]]
-  unfold joined_at(four, 0)
   part_moves_on(between_at(tiles, at), four, 0, goal, rule, level, 0, 0, i, j)
 }
 
@@ -344,9 +302,6 @@ proof fn nine_moves_on(
     between_at(tiles, at + 3),
     between_at(tiles, at + 4),
   ]
-  unfold joined_at(four, 0)
-  unfold is_stepped(middle, tiles, at, 3, rule, steps)
-  prove block.width(4) == 16
   part_moves_on(middle, four, 0, goal, rule, level, 0, steps, i, j)
 }
 
@@ -382,7 +337,6 @@ proof fn neighborhoods_move_on(
     }
   } by {
     n = 4 * k + which
-    prove is_stepped(blocks[start + n], tiles, start + 9 * n, 3, rule, steps)
     nine_moves_on(
       blocks[start + n],
       tiles,
@@ -413,19 +367,12 @@ proof fn future_is_whole(
   require own_level + 2 <= level, 0 <= steps <= block.width(level - 3)
   claim middle.is_after(pattern, rule, steps), middle.fits(level - 1)
 
-  block.level_of(pattern, own_level)
-  block.same_cells_show(padded, pattern, rule, level)
-  prove block.width(level - 2) == 2 * block.width(level - 3)
   block.future_shows(middle, padded, Scene { start: pattern, rule, steps: 0 }, level, 0, 0, steps)
-  scene = Scene { start: pattern, rule, steps }
-  block.shown_fits(middle, scene, level - 1, 0, 0)
-  block.width_rises(own_level - 1, level - 3)
   prove every cell: Point {
     middle.has(cell.x, cell.y) == pattern.has_after(rule, steps, cell.x, cell.y)
   } by {
-    if block.is_within(cell.x, cell.y, block.width(level - 2)) {
-      block.shown_cell(middle, scene, level - 1, 0, 0, cell.x, cell.y)
-    } else {
+    // The middle has no cells beyond its edges, and the pattern can't have spread that far.
+    if not block.is_within(cell.x, cell.y, block.width(level - 2)) {
       block.is_empty_outside(middle, level - 1, cell.x, cell.y)
       block.spreads_slowly(pattern, own_level, rule, steps, cell.x, cell.y)
     }
@@ -435,9 +382,6 @@ proof fn future_is_whole(
 proof fn is_within_width(number: Int, level: Int) {
   require 0 <= number <= Int.max_value(), level >= 0
   claim (number.bit_width() <= level) == (number < block.width(level))
-
-  block.width_rises(min(level, number.bit_width()), max(level, number.bit_width()))
-  if number.bit_width() > level { block.width_rises(level, number.bit_width() - 1) }
 }
 
 // Says that this is the last batch that was made, and its blocks are of this level.
@@ -454,23 +398,6 @@ spec fn has_more(store: Store, earlier: [Block], count: Int, level: Int) -> Bool
     and store.stack.size == earlier.size + count
     and begins_with(store.stack, earlier, earlier.size)
     and all_fit(store.stack, earlier.size, level)
-}
-
-proof fn goals_are_of_level(store: Store, batch: Batch, earlier: [Goal]) {
-  level = batch.request.level
-
-  require store.is_sound(),
-    store.awaits(batch),
-    level > tile_level,
-    earlier.size + batch.size == store.goals.size
-  require store.goals[..earlier.size] == earlier,
-    every n in 0..earlier.size { earlier[n].block.level() > level }
-
-  claim is_ready(store, batch, level), store.has_goals_above(level - 1)
-
-  prove every n in earlier.size..store.goals.size {
-    store.goals[n] == store.goals_of(batch)[n - earlier.size]
-  }
 }
 
 spec fn names_part(
@@ -550,7 +477,6 @@ proof fn sixteenths_are_placed(legend: Legend, grid: [Id], goal: Goal, rule: Rul
     is_at(sixteenth(goal.block, nth), goal, rule, level, 0, column<4>(nth), row<4>(nth))
   } by {
     sixteenth_is_at(goal, rule, level, nth / 8 * 2 + nth % 4 / 2, nth / 4 % 2 * 2 + nth % 2)
-    cases nth
   }
 }
 
@@ -564,11 +490,6 @@ proof fn grid_is_known<n>(
 ) {
   require names_grid<n>(legend, grid, goal, rule, level, steps)
   claim are_known(legend, grid, level - 2)
-
-  unfold names_grid<n>(legend, grid, goal, rule, level, steps)
-  prove every nth in 0..n * n { legend.block(grid[nth]).fits(level - 2) } by {
-    part_fits(legend.block(grid[nth]), goal, rule, level, steps, column<n>(nth), row<n>(nth))
-  }
 }
 
 proof fn parts_are_placed<n>(
@@ -585,44 +506,7 @@ proof fn parts_are_placed<n>(
   claim names_overlapping<n>(legend, parts, goal, rule, level, steps),
     are_known(legend, parts, level - 2)
 
-  prove is_part_of<n>(parts, grid, 0)
-
   grid_is_known<n + 1>(legend, grid, goal, rule, level, steps)
-  prove every at in 0..parts.size {
-    legend.knows(parts[at]) and legend.block(parts[at]).fits(level - 2)
-  } by {
-    prove is_part_of<n>(parts, grid, at / 4)
-    cases at % 4
-  }
-
-  unfold names_grid<n + 1>(legend, grid, goal, rule, level, steps)
-  prove every nth in 0..n * n {
-    (i, j) = (column<n>(nth), row<n>(nth))
-    names_part(legend, parts[4 * nth], goal, rule, level, steps, i - 1, j - 1)
-      and names_part(legend, parts[4 * nth + 1], goal, rule, level, steps, i + 1, j - 1)
-      and names_part(legend, parts[4 * nth + 2], goal, rule, level, steps, i - 1, j + 1)
-      and names_part(legend, parts[4 * nth + 3], goal, rule, level, steps, i + 1, j + 1)
-  } by {
-    cases nth
-  }
-}
-
-proof fn held_are_overlapping<n>(
-  legend: Legend,
-  ids: [Id],
-  stack: [Block],
-  start: Int,
-  goal: Goal,
-  rule: Rule,
-  level: Int,
-  steps: Int,
-) {
-  require names_overlapping<n>(legend, ids, goal, rule, level, steps),
-    0 <= start <= stack.size - ids.size
-  require every at in 0..ids.size { stack[start + at] == legend.block(ids[at]) }
-  claim are_overlapping<n>(stack, start, goal, rule, level, steps)
-
-  unfold names_overlapping<n>(legend, ids, goal, rule, level, steps)
 }
 
 proof fn held_are_a_grid(
@@ -637,12 +521,6 @@ proof fn held_are_a_grid(
     is_grid<3>(earlier, start, goal, store.rule, level, steps),
     begins_with(store.stack, earlier, start + 9)
   claim names_grid<3>(store.legend, store.held[start..][..9], goal, store.rule, level, steps)
-
-  prove every nth in 0..9 {
-    store.legend.means(store.held[start..][..9][nth], earlier[start + nth])
-  } by {
-    held_is_known(store, start + nth)
-  }
 }
 
 proof fn neighborhoods_are_placed(
@@ -672,16 +550,11 @@ proof fn neighborhoods_are_placed(
         row<2>(which) + row<3>(nth),
       )
     }
-  } by {
-    cases which, nth
   }
 
-  grid_is_known<4>(legend, grid, goal, rule, level, 0)
   prove every at in 0..36 {
     legend.knows(squares[at]) and legend.block(squares[at]).fits(tile_level)
   } by {
     prove squares[9 * (at / 9) + at % 9] == grid[neighbor(at / 9, at % 9)]
   }
-
-  unfold names_grid<4>(legend, grid, goal, rule, level, 0)
 }

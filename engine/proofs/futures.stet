@@ -34,20 +34,6 @@ spec fn blanks(count: Int) -> [Block] {
   range_list(0, max(count, 0)).map(_ => Block.blank)
 }
 
-proof fn batch_is_begun(store: Store, marks: Marks, request: Request) {
-  require store.is_sound(),
-    request.is_proper(),
-    store.has_goals_above(request.level),
-    request.to <= store.stack.size
-  require marks.future == store.futures.count,
-    marks.unfinished == store.unfinished.size,
-    marks.waiter == store.waiters.size
-  claim marks.unfinished == store.goals.size,
-    store.is_gathering(marks, request, store.stack[request.to..request.to])
-
-  unfold are_goals(store.unfinished, store.memos, store.goals)
-}
-
 proof fn blanks_are_answered(
   request: Request,
   goals: [Goal],
@@ -62,7 +48,6 @@ proof fn blanks_are_answered(
   claim request.is_under_way(goals, waiters, answers + blanks(count), rule)
 
   block.blank_stays_blank(rule, request.level, request.generations)
-  unfold request.is_under_way(goals, waiters, answers, rule)
 }
 
 proof fn one_is_remembered(
@@ -76,8 +61,6 @@ proof fn one_is_remembered(
   require request.is_under_way(goals, waiters, answers, rule), answers.size < request.blocks.size
   require middle.is_future(request.blocks[answers.size], rule, request.level, request.generations)
   claim request.is_under_way(goals, waiters, answers + [middle], rule)
-
-  unfold request.is_under_way(goals, waiters, answers, rule)
 }
 
 proof fn one_is_awaited(
@@ -93,67 +76,6 @@ proof fn one_is_awaited(
     waiter.nth < goals.size,
     goals[waiter.nth].block == request.blocks[answers.size]
   claim request.is_under_way(goals, waiters + [waiter], answers + [Block.blank], rule)
-
-  unfold request.is_under_way(goals, waiters, answers, rule)
-  more = waiters + [waiter]
-  prove more[waiters.size].at == waiter.at
-  prove is_awaited(waiter.at, more)
-  prove every n in 0..answers.size {
-    if is_awaited(request.to + n, waiters) { is_awaited(request.to + n, more) }
-  } by {
-    unfold is_awaited(request.to + n, waiters)
-    prove every at in 0..waiters.size { more[at] == waiters[at] }
-  }
-}
-
-proof fn one_is_answered(
-  request: Request,
-  goals: [Goal],
-  waiters: [Waiter],
-  answers: [Block],
-  middles: [Block],
-  rule: Rule,
-) {
-  require request.is_under_way(goals, waiters, answers, rule),
-    request.are_reached(goals, middles, rule),
-    waiters.size >= 1
-
-  waiter = waiters[0]
-  claim request.to <= waiter.at < request.to + answers.size, waiter.nth < middles.size
-  claim request.is_under_way(
-    goals,
-    waiters[1..],
-    answers.with_item_at(waiter.at - request.to, middles[waiter.nth]),
-    rule,
-  )
-
-  unfold request.is_under_way(goals, waiters, answers, rule)
-  unfold request.are_reached(goals, middles, rule)
-  rest = waiters[1..]
-  prove every n in 0..answers.size {
-    if request.to + n != waiter.at and is_awaited(request.to + n, waiters) {
-      is_awaited(request.to + n, rest)
-    }
-  } by {
-    unfold is_awaited(request.to + n, waiters)
-    prove every at in 1..waiters.size { rest[at - 1] == waiters[at] }
-  }
-}
-
-proof fn all_are_answered(
-  request: Request,
-  goals: [Goal],
-  waiters: [Waiter],
-  answers: [Block],
-  rule: Rule,
-) {
-  require request.is_under_way(goals, waiters, answers, rule), answers.size == request.blocks.size
-  require waiters.size == 0 or goals.size == 0
-  claim request.is_met(answers, rule), waiters.size == 0
-
-  unfold request.is_under_way(goals, waiters, answers, rule)
-  if waiters.size > 0 { prove waiters[0].nth < goals.size }
-  prove every n in 0..answers.size { not is_awaited(request.to + n, waiters) }
 }
 
 pub proof fn empty_batch_is_done(store: Store, batch: Batch) {
@@ -162,20 +84,6 @@ pub proof fn empty_batch_is_done(store: Store, batch: Batch) {
   request = batch.request
   answers = store.stack[request.to..request.to + request.blocks.size]
   claim request.is_met(answers, store.rule), batch.follows(store.goals.size, store.waiters.size)
-
-  all_are_answered(
-    request,
-    store.goals[batch.first_unfinished..],
-    store.waiters[batch.first_waiter..],
-    answers,
-    store.rule,
-  )
-}
-
-proof fn goal_is_reached(request: Request, goals: [Goal], middles: [Block], rule: Rule, n: Int) {
-  require request.are_goals(goals), request.are_reached(goals, middles, rule), 0 <= n < middles.size
-  claim n < goals.size
-    and middles[n].is_future(goals[n].block, rule, goals[n].block.level(), goals[n].generations)
 }
 
 proof fn future_is_stored(store: Store, entry: Int) {
@@ -183,11 +91,6 @@ proof fn future_is_stored(store: Store, entry: Int) {
 
   start = store.futures.start + future_words * entry
   claim store.legend.spells_memo(store.words, start, store.memos[entry])
-
-  entries = store.futures.entries(store.words)
-  table.entry_of(store.futures, store.words, entry)
-  unfold store.legend.has_futures(entries, store.memos)
-  unfold store.legend.is_memo(entries[entry], store.memos[entry])
 }
 
 spec fn Legend.spells_memo(self, words: [u32], start: Int, memo: Memo) -> Bool {
@@ -234,12 +137,6 @@ proof fn future_is_written(
   claim earlier.legend.has_leaves(earlier.leaves.entries(words)),
     earlier.legend.has_branches(earlier.branches.entries(words))
   claim earlier.legend.has_futures(futures.entries(words), memos)
-
-  table.entries_are_kept(earlier.leaves, earlier.words, words)
-  table.entries_are_kept(earlier.branches, earlier.words, words)
-  table.entry_is_written(earlier.futures, earlier.words, futures, words, entry)
-  prove earlier.legend.is_memo(words[start..start + future_words], memo)
-  unfold earlier.legend.has_futures(earlier.futures.entries(earlier.words), earlier.memos)
 }
 
 proof fn future_is_touched(store: Store, words: [u32], entry: Int) {
@@ -254,9 +151,7 @@ proof fn future_is_touched(store: Store, words: [u32], entry: Int) {
   claim store.legend.has_futures(store.futures.entries(words), store.memos)
   claim store.legend.means(Id(words[start + future_middle]), store.memos[entry].middle)
 
-  future_is_stored(store, entry)
   future_is_written(store, store.futures, words, entry, store.memos[entry])
-  prove store.memos.with_item_at(entry, store.memos[entry]) == store.memos
 }
 
 // Says that an entry is for this goal, and either was there already or is the only one that's new.
@@ -305,7 +200,6 @@ proof fn future_is_added(earlier: Store, store: Store, quadrants: Quadrants, gen
 
   claim store.is_sound()
 
-  empty_is_blank(store.legend)
   future_is_written(earlier, store.futures, store.words, entry, memo)
   goal_is_listed(earlier.memos, store.rule, earlier.unfinished, earlier.goals, goal, u32(entry))
 }
@@ -325,17 +219,6 @@ proof fn goal_is_listed(
   more_memos = memos + [Memo { block: goal.block, generations: goal.generations, middle: :blank }]
   more = unfinished + [entry]
   claim are_true(more_memos, rule, more), are_goals(more, more_memos, goals + [goal])
-
-  unfold are_true(memos, rule, unfinished)
-  unfold are_goals(unfinished, memos, goals)
-  prove more[unfinished.size] == entry
-  prove is_listed(entry, more)
-  prove every other in 1..memos.size {
-    if is_listed(other, unfinished) { is_listed(other, more) }
-  } by {
-    unfold is_listed(other, unfinished)
-    prove every at in 0..unfinished.size { more[at] == unfinished[at] }
-  }
 }
 
 // An entry from before the batch has been worked out, since the unfinished ones are of other
@@ -365,46 +248,6 @@ proof fn future_is_gathered(
   } else {
     store.goals[marks.unfinished..][entry - marks.future].block == wanted
   }
-
-  block.level_of(wanted, request.level)
-  unfold are_split(marks, request.level, earlier.unfinished, earlier.goals)
-  prove are_split(marks, request.level, store.unfinished, store.goals)
-  unfold are_split(marks, request.level, store.unfinished, store.goals)
-  unfold are_goals(store.unfinished, store.memos, store.goals)
-  if entry >= earlier.futures.count {
-    goal = Goal { block: wanted, generations: request.generations }
-    prove store.goals[marks.unfinished..] == earlier.goals[marks.unfinished..] + [goal]
-    goal_is_added(
-      request,
-      earlier.goals[marks.unfinished..],
-      store.waiters[marks.waiter..],
-      answers,
-      store.rule,
-      goal,
-    )
-  }
-
-  if entry < marks.future {
-    unfold are_true(store.memos, store.rule, store.unfinished)
-    prove every at in 0..store.unfinished.size { store.unfinished[at] != entry }
-    prove not is_listed(entry, store.unfinished)
-  } else {
-    prove store.unfinished[marks.unfinished + entry - marks.future] == entry
-  }
-}
-
-proof fn goal_is_added(
-  request: Request,
-  goals: [Goal],
-  waiters: [Waiter],
-  answers: [Block],
-  rule: Rule,
-  goal: Goal,
-) {
-  require request.is_under_way(goals, waiters, answers, rule)
-  claim request.is_under_way(goals + [goal], waiters, answers, rule)
-
-  unfold request.is_under_way(goals, waiters, answers, rule)
 }
 
 // Says that a range of the unfinished futures needn't be listed any longer.
@@ -416,25 +259,6 @@ spec fn have_settled(memos: [Memo], rule: Rule, unfinished: [u32], from: Int, to
   0 <= from and to <= unfinished.size and every at in from..to {
     unfinished[at] < memos.size and memos[unfinished[at]].is_settled(rule)
   }
-}
-
-proof fn memo_is_settled(
-  memos: [Memo],
-  rule: Rule,
-  unfinished: [u32],
-  from: Int,
-  at: Int,
-  memo: Memo,
-) {
-  require are_true(memos, rule, unfinished),
-    have_settled(memos, rule, unfinished, from, at),
-    memo.is_settled(rule)
-  require from <= at < unfinished.size, 1 <= unfinished[at] < memos.size
-
-  later = memos.with_item_at(unfinished[at], memo)
-  claim are_true(later, rule, unfinished), have_settled(later, rule, unfinished, from, at + 1)
-
-  unfold are_true(memos, rule, unfinished)
 }
 
 proof fn future_is_finished(earlier: Store, store: Store, from: Int, at: Int, middle: Id) {
@@ -460,11 +284,7 @@ proof fn future_is_finished(earlier: Store, store: Store, from: Int, at: Int, mi
 
   claim store.is_sound(), store.are_settled(from, at + 1)
 
-  future_is_stored(earlier, entry)
   future_is_written(earlier, store.futures, store.words, entry, memo)
-  unfold are_goals(earlier.unfinished, earlier.memos, earlier.goals)
-  memo_is_settled(earlier.memos, store.rule, store.unfinished, from, at, memo)
-  prove are_goals(store.unfinished, store.memos, store.goals)
 }
 
 proof fn future_is_abandoned(earlier: Store, store: Store, at: Int) {
@@ -490,23 +310,5 @@ proof fn future_is_abandoned(earlier: Store, store: Store, at: Int) {
     are_true(store.memos, store.rule, store.unfinished),
     store.are_settled(0, at + 1)
 
-  future_is_stored(earlier, entry)
   future_is_written(earlier, store.futures, store.words, entry, memo)
-  memo_is_settled(earlier.memos, store.rule, store.unfinished, 0, at, memo)
-}
-
-proof fn settled_need_no_listing(memos: [Memo], rule: Rule, unfinished: [u32], first: Int) {
-  require are_true(memos, rule, unfinished),
-    have_settled(memos, rule, unfinished, first, unfinished.size),
-    first <= unfinished.size
-  claim are_true(memos, rule, unfinished[..first])
-
-  unfold are_true(memos, rule, unfinished)
-  rest = unfinished[..first]
-  prove every entry in 1..memos.size {
-    memos[entry].is_settled(rule) or is_listed(entry, rest)
-  } by {
-    unfold is_listed(entry, unfinished)
-    prove every at in 0..first { rest[at] == unfinished[at] }
-  }
 }

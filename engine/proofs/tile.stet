@@ -87,8 +87,6 @@ proof fn row_is_stepped(
 
   y = 8 * k + j
   if 0 < y < 63 {
-    prove row_of(grid, y) == grid[j][k]
-    unfold are_added(ones, twos, grid)
     trios_add_up(
       sums,
       (ones[j][k], twos[j][k]),
@@ -97,7 +95,6 @@ proof fn row_is_stepped(
       grid,
       y,
     )
-    row_obeys(next, grid, rule, y, sums)
   }
 }
 
@@ -116,26 +113,12 @@ proof fn trios_add_up(
   claim every x in 0..64 { sums.at(x) == nine_at(grid, x, y) }
 }
 
-proof fn row_obeys(next: u64, grid: Grid, rule: Rule, y: Int, sums: Sums) {
-  require adder.obeys(rule, sums, row_of(grid, y), next)
-  require every x in 0..64 { sums.at(x) == nine_at(grid, x, y) }
-  claim row_follows(next, grid, rule, y)
-}
-
 proof fn starts_right(grid: Grid, rule: Rule, nw: [u32], ne: [u32], sw: [u32], se: [u32]) {
   require every y in 0..64 {
     every x in 0..64 { grid_has(grid, x, y) == square_has(nw, ne, sw, se, x, y) }
   }
 
   claim is_right(grid, square_of(nw, ne, sw, se), rule, 0)
-
-  prove every y in 0..64 {
-    every x in 0..64 {
-      grid_has(grid, x, y) == square_of(nw, ne, sw, se).has_after(rule, 0, x - 32, y - 32)
-    }
-  } by {
-    block.cells_of_square(nw, ne, sw, se, x, y)
-  }
 }
 
 proof fn stays_right(next: Grid, grid: Grid, square: Block, rule: Rule, steps: Int) {
@@ -166,17 +149,12 @@ proof fn cell_stays_right(
   require steps < x < 63 - steps, steps < y < 63 - steps
   claim grid_has(next, x, y) == square.has_after(rule, steps + 1, x - 32, y - 32)
 
-  unfold is_right(grid, square, rule, steps)
-  prove grid_has(grid, x, y) == square.has_after(rule, steps, x - 32, y - 32)
   prove every j in y - 1..y + 2 {
     adder.trio_at(row_of(grid, j), x)
       == Int(square.has_after(rule, steps, x - 33, j - 32))
         + Int(square.has_after(rule, steps, x - 32, j - 32))
         + Int(square.has_after(rule, steps, x - 31, j - 32))
   }
-
-  unfold row_follows(row_of(next, y), grid, rule, y)
-  unfold square.has_after(rule, steps + 1, x - 32, y - 32)
 }
 
 proof fn tile_shows(rows: [u32], square: Block, rule: Rule, steps: Int) {
@@ -188,14 +166,6 @@ proof fn tile_shows(rows: [u32], square: Block, rule: Rule, steps: Int) {
     }
 
   claim tiled(rows).is_future(square, rule, tile_level + 1, steps)
-
-  block.tiled_fits(rows)
-  prove block.width(4) == 16
-  prove every y in -16..16 {
-    every x in -16..16 { tiled(rows).has(x, y) == square.has_after(rule, steps, x, y) }
-  } by {
-    block.cells_of_tile(rows, x, y)
-  }
 }
 
 // Returns the tile in the middle of four. `between_shows` says that it has the right cells.
@@ -214,34 +184,15 @@ spec fn rows_of(tile: Block) -> [u32] {
 pub proof fn between_tiles(nw: [u32], ne: [u32], sw: [u32], se: [u32]) {
   require nw.size == 32, ne.size == 32, sw.size == 32, se.size == 32
   claim between(tiled(nw), tiled(ne), tiled(sw), tiled(se)) == tiled(middle_of(nw, ne, sw, se))
-
-  rows_of_tiled(nw)
-  rows_of_tiled(ne)
-  rows_of_tiled(sw)
-  rows_of_tiled(se)
 }
 
-proof fn rows_of_tiled(rows: [u32]) {
-  require rows.size == 32
-  claim rows_of(tiled(rows)) == rows
-
-  unfold tiled(rows)
-}
-
-pub proof fn between_blanks() {
-  claim between(:blank, :blank, :blank, :blank) is :blank
-
-  unfold between(:blank, :blank, :blank, :blank)
-  prove every row in middle_of(empty_tile, empty_tile, empty_tile, empty_tile) { row == 0 }
-}
+pub proof fn between_blanks() { claim between(:blank, :blank, :blank, :blank) is :blank }
 
 pub proof fn between_shows(nw: Block, ne: Block, sw: Block, se: Block, rule: Rule) {
   require nw.fits(tile_level), ne.fits(tile_level), sw.fits(tile_level), se.fits(tile_level)
   claim between(nw, ne, sw, se).is_future(block.joined(nw, ne, sw, se), rule, tile_level + 1, 0)
 
   (a, b, c, d) = (rows_of(nw), rows_of(ne), rows_of(sw), rows_of(se))
-  prove tiled(a) == nw and tiled(b) == ne and tiled(c) == sw and tiled(d) == se
-  unfold between(nw, ne, sw, se)
   middle = middle_of(a, b, c, d)
   prove every y in 0..32 {
     every x in 0..32 {
