@@ -24,14 +24,7 @@ stet build test/large.stet --dev -o "$builds/scalar"
 
 if command -v node > /dev/null; then
   echo "Wasm, whose vectors have 16 bytes"
-  stet build test/large.stet --target wasm32-wasip1 -o "$builds/large.wasm"
-
-  # Node 22's own WASI calls can crash it unless its fast calls are turned off.
-  node --no-warnings --no-turbo-fast-api-calls -e '
-    const wasi = new (require("wasi").WASI)({ version: "preview1" })
-    const code = new WebAssembly.Module(require("fs").readFileSync(process.argv[1]))
-    process.exitCode = wasi.start(new WebAssembly.Instance(code, wasi.getImportObject()))
-  ' "$builds/large.wasm" > /dev/null
+  stet run test/large.stet --release --wasm > /dev/null
 else
   echo "Wasm was left out, since it needs node"
 fi
