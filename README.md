@@ -83,7 +83,7 @@ rounds. The first five runs are a researcher's, and the others check that tuning
 - A jump that succeeds adds exactly its length to `generation`. It reports `TooLarge` exactly when
   the sum wouldn't fit.
 - No `Rule` brings empty space to life. `Rule.new` accepts exactly the lists of possible counts that
-  have no birth at 0, and makes the rule that they describe.
+  have no birth at 0, and makes the rule that they describe. `Rule.life()` is B3/S23.
 - Adding two populations is exact if the sum fits in an Int, and otherwise the sum stays "too large".
 
 The claims about a universe are in hashlife.stet. engine/block.stet defines a single step, and

@@ -37,7 +37,13 @@ pub fn Rule.new(birth: [Int], survival: [Int]) -> Rule fails RuleError {
 }
 
 // Conway's Game of Life, which is B3/S23.
-pub fn Rule.life() -> Rule { Rule { birth: 1 << 3, survival: (1 << 2) | (1 << 3) } }
+pub fn Rule.life() -> Rule {
+  claim every n in 0..9 {
+    result.is_alive_next(false, n) == (n == 3) and result.is_alive_next(true, n) == (2 <= n <= 3)
+  }
+
+  Rule { birth: 1 << 3, survival: (1 << 2) | (1 << 3) }
+}
 
 // B36/S23.
 internal fn Rule.high_life() -> Rule { Rule { ..Rule.life(), birth: (1 << 3) | (1 << 6) } }
