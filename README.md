@@ -77,7 +77,8 @@ rounds. The first five runs are a researcher's, and the others check that tuning
   circuit and those of B3/S23 and B36/S23, and the short spans that are stepped among nine tiles.
 - **Discarding changes no cell, and leaves no wrong future.** After the blocks are renumbered and the
   tables moved, the pattern and the work under way stand for what they did before. Code that puts an
-  id in the store has to prove that the id is still good, so one from before a discard is refused.
+  id in the store has to prove that it names a block now, and a jump that it names the right one. So
+  a change that keeps an id through a discard, and then stores it, fails `stet prove`.
 - **An `add` or a `jump` that fails changes no cell,** and no generation passes. It leaves no wrong
   future either, so the first rule holds for another try.
 - A jump that succeeds adds exactly its length to `generation`. It reports `TooLarge` exactly when
@@ -91,6 +92,7 @@ engine/soundness.stet says which cells a store's words stand for. The lemmas are
 
 ### Where the proofs stop
 - They're about the cells that a universe holds. Putting cells in and reading them out are only tested.
+  So is the population that's stored with each block, before and after a discard.
 - They're about calls that return or fail. They don't show that a call ends, that it doesn't panic, or
   that `OutOfMemory` and `TooMuchWork` are only reported when they have to be.
 - They trust Stet to give a plain loop's results when it uses vectors or several cores.
