@@ -38,6 +38,13 @@ test "a visit to each cell stops when it fails" {
   expect visits == 2
 }
 
+test "an area that runs along a huge pattern, and has none of its cells, is listed at once" {
+  radius = 10.pow(12)
+  var universe = Universe.new(samples.flood(), [Cell { x: 0, y: 0 }])
+  universe.jump(radius)
+  expect universe.cells_in(Area { ..everywhere, left: radius + 1 }).is_empty()
+}
+
 test "a drawing is read from its top left corner" {
   expect hashlife.cells_of(".O\r\n\n* #o") == listed(Set.of([(1, 0), (0, 2), (2, 2), (3, 2)]))
   expect hashlife.cells_of("..\n.O2O") fails BadDrawing { line: 2, column: 3 }
