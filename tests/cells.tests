@@ -1,5 +1,5 @@
 import hashlife { Area, BadDrawing, Cell, Rule, Universe }
-import ./samples { everywhere, first, last, listed, modeled }
+import ./samples { everywhere, first, last, listed, modeled, moved, soup }
 
 test "a universe has the cells that it was given" (early: List<Cell>, late: List<Cell>) {
   var universe = Universe.new(Rule.life(), early)
@@ -43,6 +43,72 @@ test "an area that runs along a huge pattern, and has none of its cells, is list
   var universe = Universe.new(samples.flood(), [Cell { x: 0, y: 0 }])
   universe.jump(radius)
   expect universe.cells_in(Area { ..everywhere, left: radius + 1 }).is_empty()
+}
+
+// Returns how many cells were visited, giving up at `enough`.
+fn count_up_to(enough: Int, universe: Universe, area: Area) -> Int {
+  var visits = 0
+  universe.each_cell(area, _ => {
+    visits += 1
+    if visits == enough { fail Enough {} }
+  }) catch Enough(_) {}
+
+  visits
+}
+
+// An area's edge is at a square's own edge or its middle, give or take a few cells.
+type Landmark = Int where -1 <= it <= 1
+type Edge = (Landmark, i8)
+
+test "a visit takes time for the cells that it finds, however long the area's edges are" (
+  radius: Size,
+  edges: [Edge; 4],
+) {
+  var universe = Universe.new(samples.flood(), [Cell { x: 0, y: 0 }])
+  universe.jump(radius)
+  at = edges.map(((landmark, offset)) => landmark * radius + offset)
+  (xs, ys) = (at[..2].sorted(), at[2..].sorted())
+  (columns, rows) = (overlap(xs[0], xs[1], radius), overlap(ys[0], ys[1], radius))
+  area = Area { left: xs[0], top: ys[0], right: xs[1], bottom: ys[1] }
+  expect count_up_to(500, universe, area) == min(columns * rows, 500)
+}
+
+fn overlap(from: Int, to: Int, radius: Int) -> i128 {
+  max(min(to, radius) - max(from, -radius) + 1, 0)
+}
+
+type Lane = Int where 0 <= it <= 15
+
+// Under this rule, a soup that's 4 wide becomes copies of itself, which at every 16th generation
+// are a multiple of 16 cells apart. The outermost ones have moved a cell in each generation.
+test "so does a visit to a row or a column that runs between the cells" (
+  periods: Size,
+  lane: Lane,
+  is_row: Bool,
+) {
+  cells = soup(1, 4) + List.filled_by(4, n => Cell { x: n, y: n })
+  var universe = Universe.new(Rule.parse("B1357/S1357"), cells)
+  universe.jump(16 * periods)
+  at = 16 * periods + lane
+  area = if is_row {
+    Area { ..everywhere, top: at, bottom: at }
+  } else {
+    Area { ..everywhere, left: at, right: at }
+  }
+
+  expect count_up_to(1, universe, area) == Int(lane < 4)
+}
+
+test "a block that's repeated is listed wherever it is, whichever edges of the area cut it" (
+  points: [(u8, u8); 2],
+  corners: [i8; 4],
+) {
+  motif = points.map(((x, y)) => Cell { x: x % 32, y: y % 32 })
+  cells = List.filled_by(64, n => moved(motif, n % 8 * 32 - 128, n / 8 * 32 - 128)).join([])
+  (xs, ys) = (corners[..2].sorted(), corners[2..].sorted())
+  area = Area { left: xs[0], top: ys[0], right: xs[1], bottom: ys[1] }
+  inside = cells.filter(cell => xs[0] <= cell.x <= xs[1] and ys[0] <= cell.y <= ys[1])
+  expect Universe.new(Rule.life(), cells).cells_in(area) == listed(modeled(inside))
 }
 
 test "a drawing is read from its top left corner" {
