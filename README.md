@@ -65,8 +65,9 @@ has a `max_work` keeps all that the limit allows, so that another try can carry 
 The limit covers the blocks, their futures, the tables that find them, and a jump's stacks, drafts of
 tiles and fingerprints of what it has discarded. The allocator adds a few MB to a large limit. It
 doesn't cover what a call returns, or its scratch space: up to 24 bytes a cell for `new` and `add`, a
-list of the distinct blocks along an edge for `bounding_box`, and some tens of kilobytes for `jump`,
-of which up to 11 KiB is kept for the next one. A copy of a universe has a limit of its own.
+list of the distinct blocks along an edge for a box, a list of cells or a view, and some tens of
+kilobytes for `jump`, of which up to 11 KiB is kept for the next one. A copy of a universe has a limit
+of its own.
 
 To time it, run `stet build bench/main.stet -o tmp/bench`, and then `tmp/bench 5` for the best of five
 rounds. The first five runs are a researcher's, and the others check that tuning hurts nothing else.

@@ -78,8 +78,16 @@ pub inline fn Picture.count_at(self, column: Int, row: Int) -> Count {
 }
 
 fn Picture.pack(edit self, store: Store, area: Area) {
+  tiles = area.at_zoom(tile_level)
   var leaves = List<(Id, Place)>()
-  survey.each_block(store, area, tile_level, (leaf, place) => leaves.push((leaf, place)))
+  survey.each_block(store, area, tile_level, (leaf, place) => {
+    is_lit = (tiles.left < place.left < tiles.right and tiles.top < place.top < tiles.bottom)
+      or survey.part_inside(store.tile(leaf), place, area) != empty_tile
+
+    if is_lit { leaves.push((leaf, place)) }
+    is_lit
+  })
+
   @packed.reserve_exact(leaves.size * words_per_tile(@zoom))
   match @zoom {
     0 => @pack_leaves<0>(store, area, leaves)
@@ -94,10 +102,6 @@ simd fn Picture.pack_leaves<zoom>(edit self, store: Store, area: Area, leaves: [
   tiles = area.at_zoom(tile_level)
   for (leaf, place) in leaves {
     tile = survey.part_inside(store.tile(leaf), place, area)
-    var cells: u32 = 0
-    for row in tile { cells |= row }
-    if cells == 0 { continue }
-
     number += 1
     @patch_numbers[(place.top - tiles.top) * @patch_columns + (place.left - tiles.left)] = number
     @packed.extend(packed_counts<zoom>(tile)[..words_per_tile(zoom)])
@@ -168,10 +172,11 @@ fn Picture.gather(edit self, store: Store, area: Area) {
       earlier = Gathered { block, visible, patch }
     }
 
-    if patch.lit == 0 { return }
+    if patch.lit == 0 { return false }
     @sparse.push(patch)
     at = ((y >> 3) - patches.top) * @patch_columns + ((x >> 3) - patches.left)
     @patch_numbers[at] = u32(@sparse.size)
+    true
   })
 }
 

@@ -2,7 +2,7 @@
 
 import ../geometry { Area, Cell }
 import ./store { Id, Quadrants, Store, empty, empty_quadrants, ne, nw, se, sw }
-import ./tile { Tile, tile_level, tile_width, word_of }
+import ./tile { Tile, empty_tile, tile_level, tile_width, word_of }
 import ./tree { Place }
 
 // Each side of a block, and the two quadrants that lie along it.
@@ -87,6 +87,8 @@ pub fn each_cell<E>(store: Store, area: Area, visit: fn(Cell) fails E) fails E {
         unseen &= unseen - 1  // This clears the lowest bit that's set.
       }
     }
+
+    rows != empty_tile
   })
 }
 
@@ -111,39 +113,68 @@ pub inline fn part_inside(tile: Tile, place: Place, area: Area) -> Tile {
   part
 }
 
-// Calls `visit` with each block of this level that overlaps the area and isn't empty. If the
-// pattern's own quadrants are smaller, it gets those. The order depends only on where they are.
-pub fn each_block<E>(store: Store, area: Area, level: Int, visit: fn(Id, Place) fails E) fails E {
-  tiles = area.at_zoom(tile_level)
-  each_block_in(
-    store,
-    store.pattern.quadrants,
-    Place.centered(store.pattern.level),
-    tiles,
-    level,
-    visit,
-  )
+// A block, and which of an area's edges run through it. An edge is equally far into all of the
+// blocks of one level that it runs through, so equal Cuts have the same cells inside the area.
+data Cut { block: Id, left: Bool, top: Bool, right: Bool, bottom: Bool }
+
+// A search for the blocks of one level that overlap some tiles.
+type Search {
+  tiles: Area,
+  level: Int,
+  // These had no live cell inside the area. An edge may run through a billion copies of one.
+  barren: Set<Cut> = Set(),
 }
 
-fn each_block_in<E>(
+// Calls `visit` with each block of this level that has a live cell in the area, and with some that
+// only overlap it, so `visit` returns whether it found one. If the pattern's own quadrants are
+// smaller, it gets those. The order depends only on where they are.
+pub fn each_block<E>(store: Store, area: Area, level: Int, visit: fn(Id, Place) -> Bool fails E)
+    fails E {
+  var search = Search { tiles: area.at_zoom(tile_level), level }
+  _ = search.visit_parts(store, store.pattern.quadrants, Place.centered(store.pattern.level), visit)
+}
+
+// Returns whether any of the quadrants has a live cell in the area.
+fn Search.visit_parts<E>(
+  edit self,
   store: Store,
   quadrants: Quadrants,
   place: Place,
-  tiles: Area,
-  level: Int,
-  visit: fn(Id, Place) fails E,
-) fails E {
+  visit: fn(Id, Place) -> Bool fails E,
+) -> Bool fails E {
+  var found_any = false
   for which in 0..4 {
     (block, part) = (quadrants[which], place.quadrant(which))
-    if block == empty or not overlaps(part, tiles) { continue }
-    if part.level <= level {
+    if block == empty or not overlaps(part, @tiles) { continue }
+
+    cut = cut_of(block, part, @tiles)
+    if cut.is_at_edge() and @barren.has(cut) { continue }
+
+    found = if part.level <= @level {
       visit(block, part)
     } else {
       // allow(may-not-terminate): each call is one level down, and there are fewer than 70 levels.
-      each_block_in(store, store.quadrants(block), part, tiles, level, visit)
+      @visit_parts(store, store.quadrants(block), part, visit)
     }
+
+    if found { found_any = true } else { @barren.add(cut) }
+  }
+
+  found_any
+}
+
+// The block has to overlap the tiles.
+inline fn cut_of(block: Id, place: Place, tiles: Area) -> Cut {
+  Cut {
+    block,
+    left: place.left <= tiles.left,
+    top: place.top <= tiles.top,
+    right: place.left + place.tiles_wide() > tiles.right,
+    bottom: place.top + place.tiles_wide() > tiles.bottom,
   }
 }
+
+inline fn Cut.is_at_edge(self) -> Bool { @left or @top or @right or @bottom }
 
 inline fn overlaps(place: Place, tiles: Area) -> Bool {
   place.left <= tiles.right
