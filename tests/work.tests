@@ -33,3 +33,15 @@ test "a jump that repeats an earlier one takes no work" {
   universe.jump(1_000_000)
   expect universe.jump(1_000_000, max_work: 0) succeeds
 }
+
+test "a jump that's made in many short tries finishes in the memory that one long try needs" {
+  var patient = Universe.new(Rule.life(), hashlife.cells_of(gun), 1 << 20), hasty = copy patient
+  patient.jump(10.pow(18), max_work: 20_000)
+  for _ in 0..3000 {
+    if hasty.generation == 0 {
+      hasty.jump(10.pow(18), max_work: 10) catch TooMuchWork(_) {}
+    }
+  }
+
+  expect hasty.generation == patient.generation and hasty.population() == patient.population()
+}
