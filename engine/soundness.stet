@@ -159,7 +159,7 @@ spec fn Legend.is_memo(self, words: [u32], memo: Memo) -> Bool {
     and @means(Id(words[future_middle]), memo.middle)
 }
 
-// Every future that's remembered is what single steps give, unless it was never finished.
+// Every future that's remembered is what single steps give, unless it's still being worked out.
 spec fn are_true(memos: [Memo], rule: Rule, unfinished: [u32]) -> Bool {
   opaque
 
@@ -171,7 +171,7 @@ spec fn are_true(memos: [Memo], rule: Rule, unfinished: [u32]) -> Bool {
 spec fn first_memo() -> Memo { Memo { block: :blank, generations: 0, middle: :blank } }
 
 spec fn Memo.is_settled(self, rule: Rule) -> Bool {
-  @generations == abandoned or @middle.is_future(@block, rule, @block.level(), @generations)
+  @middle.is_future(@block, rule, @block.level(), @generations)
 }
 
 spec fn is_listed(entry: Int, entries: [u32]) -> Bool {

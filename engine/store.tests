@@ -1,4 +1,5 @@
 import sim
+import ../limits { TooMuchWork }
 import ../tests/samples
 import ./future
 import ./tree
@@ -233,4 +234,35 @@ test "a real jump's tables, stacks, drafts and fingerprints are within the limit
   store.grow_to(store.max_bytes())
   bytes = store.bytes_in_lists() + store.thrift.max_bytes(memory_limit)
   expect memory_limit - memory_limit / 16 <= bytes <= memory_limit + allowed_excess
+}
+
+type ShortTry = Int where 1 <= it <= 40
+type Generations = Int where 1 <= it <= 300
+
+test "a jump that's made in many tries leaves the same futures as one that's made in one" (
+  seed: u16,
+  generations: Generations,
+  max_work: ShortTry,
+) {
+  var patient = Store.new(Rule.life(), 1 << 30)
+  patient.pattern = tree.with_cells(edit patient, samples.soup(seed, 60))
+  var hasty = copy patient
+  _ = future.jump(edit patient, generations, 1 << 40)
+  while has_given_up(edit hasty, generations, max_work) {}
+
+  expect hasty.futures.count == patient.futures.count
+
+  // Each has one slot, and can be found.
+  slots = hasty.words[hasty.futures.first_slot..][..table.slots_per_entry * hasty.futures.capacity]
+  expect slots.count(slot => slot != 0) == hasty.futures.count - 1
+  for entry in 1..hasty.futures.count {
+    wanted = copy hasty.words[hasty.futures.start_of(entry)..][..future_words]
+    found = hasty.futures.find_or_add(edit hasty.words, hash_of_future(wanted), f => f == wanted)
+    expect found == entry
+  }
+}
+
+fn has_given_up(edit store: Store, generations: Int, max_work: Int) -> Bool {
+  _ = future.jump(edit store, generations, max_work) catch TooMuchWork(_) { return true }
+  false
 }
