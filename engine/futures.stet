@@ -14,9 +14,6 @@ const future_middle = 6
 const future_last_used = 7
 const future_words = 8
 
-// No jump is this long, so a future that has it is never found.
-const abandoned = u64.max_value()
-
 // A position of the stack that will get the middle of its batch's nth future.
 pub type Waiter { at: u32, nth: u32 }
 
@@ -312,22 +309,23 @@ inline fn Store.remember(edit self, first: Size, start: Size, request: ProofOnly
   @goals = proof_only(@goals[..first])
 }
 
-// Lets go of all that the last call held, and of any batches that it left unfinished.
+// Lets go of all that the last call held, and removes any futures that it left unfinished.
 pub fn Store.release_all(edit self) {
   proved require @is_sound()
   claim @is_sound(), @stack.size == 0, @goals.size == 0
 
-  proof unfold are_goals(@unfinished, @memos, @goals)
-  for done, entry in @unfinished {
+  // They're in the table's order, so the future that takes each one's place is a finished one.
+  while @unfinished.last() is some(entry) {
+    invariant @is_sound()
+
     spec before = self
-    put_pair(edit @words[@futures.start_of(entry) + future_generations..], abandoned)
-    @memos =
-      proof_only(@memos.with_item_at(entry, Memo { ..@memos[entry], generations: abandoned }))
-    proof future_is_abandoned(before, self, done)
+    @futures.swap_remove(edit @words, entry, hash_of_future)
+    @unfinished.truncate(@unfinished.size - 1)
+    @goals = proof_only(@goals[..@goals.size - 1])
+    @memos = proof_only(swap_removed(@memos, entry))
+    proof goal_is_dropped(before.memos, @rule, before.unfinished, before.goals)
   }
 
-  @unfinished.clear()
-  @goals = proof_only([])
   @waiters.clear()
   @keep_held(0)
 }

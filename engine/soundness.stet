@@ -187,6 +187,7 @@ spec fn are_goals(unfinished: [u32], memos: [Memo], goals: [Goal]) -> Bool {
     1 <= unfinished[at] < memos.size
       and memos[unfinished[at]].block == goals[at].block
       and memos[unfinished[at]].generations == goals[at].generations
+      and every earlier in 0..at { unfinished[earlier] < unfinished[at] }
   }
 }
 
@@ -256,7 +257,7 @@ pub spec fn blocks_at(stack: [Block], from: Int, count: Int) -> [Block] {
 
 pub spec fn Request.is_proper(self) -> Bool {
   @level > tile_level
-    and 0 <= @generations < abandoned
+    and 0 <= @generations <= Int.max_value()
     and @to >= 0
     and every n in 0..@blocks.size { @blocks[n].fits(@level) }
 }

@@ -6,8 +6,8 @@ pub const slots_per_entry = 2
 
 const unused: u32 = 0
 
-// Each entry is `width` words long, and they're in the order in which they were added. Entry 0 is
-// all zeros, and is never found.
+// Each entry is `width` words long, and a new one goes at the end. Entry 0 is all zeros, and is
+// never found.
 pub type Table<width> {
   pub readonly count: Size = 1,
   pub readonly capacity: Size = 1,
@@ -56,6 +56,65 @@ pub inline fn Table.find_or_add(
   words[at] = tag | u32(@count)
   @count += 1
   @count - 1
+}
+
+// Removes an entry, and moves the last one into its place.
+pub inline fn Table.swap_remove(
+  edit self,
+  edit words: [u32],
+  entry: Int,
+  hash_of: fn([u32]) -> u32,
+) {
+  spec earlier = (old self).entries(old words)
+  proved require 1 <= entry < @count, @end() <= min(@first_slot, words.size)
+  claim @count == old @count - 1
+  claim @entries(words) == earlier.with_item_at(entry, earlier[@count])[..@count]
+  claim every at in 0..@start { words[at] == (old words)[at] }
+
+  last = @count - 1
+  @free_slot(edit words, @slot_of(words, entry, hash_of), hash_of)
+  if entry < last {
+    slot = @slot_of(words, last, hash_of)
+    words[slot] = (words[slot] & ~@mask) | u32(entry)
+  }
+
+  @copy_entry(edit words, last, entry)
+  @truncate(last, proof_only(words))
+}
+
+inline fn Table.slot_of(self, words: [u32], entry: Int, hash_of: fn([u32]) -> u32) -> Int {
+  claim result >= @first_slot
+
+  var at = @home_of(hash_of(words[@start_of(entry)..][..width]))
+  while words[at] & @mask != entry {
+    invariant at >= @first_slot
+
+    if words[at] == unused { panic("every entry has a slot") }
+    at = @slot_after(at)
+  }
+
+  at
+}
+
+// A search stops at an unused slot, so any later entry whose search would cross the gap fills it.
+inline fn Table.free_slot(self, edit words: [u32], slot: Int, hash_of: fn([u32]) -> u32) {
+  proved require slot >= @first_slot
+  claim every at in 0..min(@first_slot, words.size) { words[at] == (old words)[at] }
+
+  var gap = slot, at = @slot_after(slot)
+  while words[at] != unused {
+    invariant at >= @first_slot, gap >= @first_slot
+
+    home = @home_of(hash_of(words[@start_of(words[at] & @mask)..][..width]))
+    if @slots_between(home, at) >= @slots_between(gap, at) {
+      words[gap] = words[at]
+      gap = at
+    }
+
+    at = @slot_after(at)
+  }
+
+  words[gap] = unused
 }
 
 // Starts fetching what a search will read first, which in a large table is seldom in the cache.
@@ -145,6 +204,10 @@ inline fn Table.home_of(self, hash: u32) -> Int {
 
 inline fn Table.slot_after(self, at: Int) -> Int {
   if at + 1 < @first_slot + slots_per_entry * @capacity { at + 1 } else { @first_slot }
+}
+
+inline fn Table.slots_between(self, from: Int, to: Int) -> Int {
+  (to - from).floor_mod(slots_per_entry * @capacity)
 }
 
 // Makes a hash that depends on every bit of a word. The factor is 2^64 over the golden ratio.

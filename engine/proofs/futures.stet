@@ -287,28 +287,19 @@ proof fn future_is_finished(earlier: Store, store: Store, from: Int, at: Int, mi
   future_is_written(earlier, store.futures, store.words, entry, memo)
 }
 
-proof fn future_is_abandoned(earlier: Store, store: Store, at: Int) {
-  require earlier.is_laid_out(),
-    earlier.has_entries(),
-    are_true(earlier.memos, earlier.rule, earlier.unfinished)
-  require earlier.are_settled(0, at),
-    0 <= at < earlier.unfinished.size,
-    1 <= earlier.unfinished[at] < earlier.futures.count
+spec fn swap_removed(memos: [Memo], entry: Int) -> [Memo] {
+  if 0 <= entry < memos.size {
+    memos.with_item_at(entry, memos[memos.size - 1])[..memos.size - 1]
+  } else {
+    memos
+  }
+}
 
-  entry = Int(earlier.unfinished[at])
-  start = earlier.futures.start + future_words * entry + future_generations
+proof fn goal_is_dropped(memos: [Memo], rule: Rule, unfinished: [u32], goals: [Goal]) {
+  require are_true(memos, rule, unfinished), are_goals(unfinished, memos, goals)
+  require unfinished.size >= 1, goals.size == unfinished.size
 
-  require identical(store, Store { ..earlier, words: store.words, memos: store.memos }),
-    earlier.differs_within(store.words, start, start + 2)
-  require store.words[start] + id_count * Int(store.words[start + 1]) == abandoned
-
-  memo = Memo { ..earlier.memos[entry], generations: abandoned }
-
-  require store.memos == earlier.memos.with_item_at(entry, memo)
-
-  claim store.has_entries(),
-    are_true(store.memos, store.rule, store.unfinished),
-    store.are_settled(0, at + 1)
-
-  future_is_written(earlier, store.futures, store.words, entry, memo)
+  left = unfinished.size - 1
+  kept = swap_removed(memos, unfinished[left])
+  claim are_true(kept, rule, unfinished[..left]), are_goals(unfinished[..left], kept, goals[..left])
 }
