@@ -122,3 +122,13 @@ test "views are equal if their pixels are, whatever is outside them or inside ea
   expect views[0] == views[1] and views[0] == views[2] and views[0] != views[3]
   expect Set.of(views).size == 2
 }
+
+test "a view of the largest size shows a few cells that are far apart" {
+  var universe = life(samples.r_pentomino)
+  universe.jump(1_000_000_000)
+  box = universe.bounding_box() else panic("the R-pentomino leaves 116 cells")
+  view = universe.view(box, 1 << 24, 1 << 24)
+  expect view.zoom == 5 and universe.cells_in(box).all(cell => {
+    view.is_lit((cell.x - view.area.left) >> 5, (cell.y - view.area.top) >> 5)
+  })
+}
