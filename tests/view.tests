@@ -1,4 +1,5 @@
 import hashlife { Area, Cell, Rule, Universe, View }
+import sim
 import ./samples { everywhere, first, glider, gun, last, life, listed, modeled, moved, soup }
 
 type FewPixels = Int where 2 <= it <= 20
@@ -131,4 +132,32 @@ test "a view of the largest size shows a few cells that are far apart" {
   expect view.zoom == 5 and universe.cells_in(box).all(cell => {
     view.is_lit((cell.x - view.area.left) >> 5, (cell.y - view.area.top) >> 5)
   })
+}
+
+type Bits = Int where 1 <= it <= 24
+type NearZoom = Int where 0 <= it <= 8
+type FewPoints = List<(u32, u32)> where it.size <= 20
+
+test "a view of any size takes memory for the pixels that are lit, and counts their cells" (
+  points: FewPoints,
+  bits: (Bits, Bits),
+  zoom: NearZoom,
+) {
+  (width, height) = (1 << (bits.0 + zoom), 1 << (bits.1 + zoom))
+  area = Area { left: -width / 2, top: -height / 2, right: width / 2 - 1, bottom: height / 2 - 1 }
+  cells =
+    listed(Set.of(points.map(((x, y)) => (area.left + Int(x) % width, area.top + Int(y) % height))))
+  universe = Universe.new(Rule.life(), cells)
+  bytes = sim.bytes_allocated(() => { _ = universe.view(area, 1 << bits.0, 1 << bits.1) })
+  expect bytes <= (4 << 20) + 1000 * (cells.size + 1)
+
+  // Each cell's column is tried with each cell's row, so most of these pixels are dark.
+  view = universe.view(area, 1 << bits.0, 1 << bits.1)
+  expect view.zoom == zoom
+  pixels = cells.map(cell => ((cell.x - area.left) >> zoom, (cell.y - area.top) >> zoom))
+  for (column, _) in pixels {
+    for (_, row) in pixels {
+      expect view.population_at(column, row) == pixels.count(pixel => pixel == (column, row))
+    }
+  }
 }
