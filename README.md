@@ -69,6 +69,10 @@ list of the distinct blocks along an edge for a box, a list of cells or a view, 
 kilobytes for `jump`, of which up to 11 KiB is kept for the next one. A copy of a universe has a limit
 of its own.
 
+A view takes memory for its lit pixels, and up to 4 MiB more. Nothing limits that, or a list of cells,
+and **a result that's too large for the machine ends the program**. `each_cell` builds no list, and
+stops when `visit` fails. It takes time for the cells that it finds, however large the area is.
+
 To time it, run `stet build bench/main.stet -o tmp/bench`, and then `tmp/bench 5` for the best of five
 rounds. The first five runs are a researcher's, and the others check that tuning hurts nothing else.
 

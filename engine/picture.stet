@@ -6,6 +6,7 @@
 
 import ../geometry { Area, Zoom }
 import ./count { Count }
+import ./directory { Directory }
 import ./store { Id, Store, empty }
 import ./survey
 import ./table
@@ -28,9 +29,8 @@ pub type Picture {
   first_column: Size,
   first_row: Size,
   patch_columns: Size,
-  // For each patch, row by row, 0 if it's dark, and otherwise one more than its position in
-  // storage.
-  patch_numbers: List<u32>,
+  // Where each lit patch is in storage.
+  directory: Directory = :full([]),
   packed: List<u32> = [],
   sparse: List<SparsePatch> = [],
   counts: List<Count> = [],
@@ -52,32 +52,38 @@ pub fn Picture.of(store: Store, area: Area, zoom: Zoom) -> Picture {
     first_column: pixels.left & ((1 << patch_bits) - 1),
     first_row: pixels.top & ((1 << patch_bits) - 1),
     patch_columns,
-    patch_numbers: List.filled(patch_columns * (patches.bottom - patches.top + 1), 0),
   }
 
-  if zoom <= max_packed_zoom { picture.pack(store, area) } else { picture.gather(store, area) }
+  lit = if zoom <= max_packed_zoom {
+    picture.pack(store, area)
+  } else {
+    picture.gather(store, area)
+  }
+
+  picture.directory = Directory.of(patch_columns * (patches.bottom - patches.top + 1), lit)
   picture
 }
 
 // Columns and rows are counted from the view's first pixel.
 pub inline fn Picture.count_at(self, column: Int, row: Int) -> Count {
   (x, y) = (@first_column + column, @first_row + row)
-  number = Int(@patch_numbers[(y >> @patch_bits) * @patch_columns + (x >> @patch_bits)])
-  if number == 0 { return Count.of(0) }
+  position = (y >> @patch_bits) * @patch_columns + (x >> @patch_bits)
+  number = @directory.find(position) else return Count.of(0)
 
   within_patch = (1 << @patch_bits) - 1
   if @zoom <= max_packed_zoom {
-    words = @packed[(number - 1) * words_per_tile(@zoom)..]
+    words = @packed[number * words_per_tile(@zoom)..]
     return Count.of(packed_count(words, @zoom, x & within_patch, y & within_patch))
   }
 
-  patch = @sparse[number - 1]
+  patch = @sparse[number]
   bit = u64(1) << z_order(x & 7, y & 7)
   if patch.lit & bit == 0 { return Count.of(0) }
   @counts[patch.first_count + (patch.lit & (bit - 1)).count_ones()]
 }
 
-fn Picture.pack(edit self, store: Store, area: Area) {
+// Stores the lit patches, and returns their positions.
+fn Picture.pack(edit self, store: Store, area: Area) -> List<Int> {
   tiles = area.at_zoom(tile_level)
   var leaves = List<(Id, Place)>()
   survey.each_block(store, area, tile_level, (leaf, place) => {
@@ -95,15 +101,13 @@ fn Picture.pack(edit self, store: Store, area: Area) {
     2 => @pack_leaves<2>(store, area, leaves)
     else => @pack_leaves<3>(store, area, leaves)
   }
+
+  leaves.map(((_, place)) => (place.top - tiles.top) * @patch_columns + (place.left - tiles.left))
 }
 
 simd fn Picture.pack_leaves<zoom>(edit self, store: Store, area: Area, leaves: [(Id, Place)]) {
-  var number: u32 = 0
-  tiles = area.at_zoom(tile_level)
   for (leaf, place) in leaves {
     tile = survey.part_inside(store.tile(leaf), place, area)
-    number += 1
-    @patch_numbers[(place.top - tiles.top) * @patch_columns + (place.left - tiles.left)] = number
     @packed.extend(packed_counts<zoom>(tile)[..words_per_tile(zoom)])
   }
 }
@@ -153,12 +157,13 @@ type Gathered {
   patch: SparsePatch = SparsePatch { lit: 0, first_count: 0 },
 }
 
-fn Picture.gather(edit self, store: Store, area: Area) {
+// Does what `pack` does, for the zooms beyond it.
+fn Picture.gather(edit self, store: Store, area: Area) -> List<Int> {
   (pixels, level) = (area.at_zoom(@zoom), @zoom + sparse_patch_bits)
   patches = pixels.at_zoom(sparse_patch_bits)
 
   // A regular pattern has the same few blocks many times.
-  var recent = [Gathered {}; 64]
+  var recent = [Gathered {}; 64], positions = List<Int>()
   survey.each_block(store, area, level, (block, place) => {
     (x, y) = (pixel_of(place.left, @zoom), pixel_of(place.top, @zoom))
     visible = visible_pixels(x & ~7, y & ~7, pixels)
@@ -174,10 +179,11 @@ fn Picture.gather(edit self, store: Store, area: Area) {
 
     if patch.lit == 0 { return false }
     @sparse.push(patch)
-    at = ((y >> 3) - patches.top) * @patch_columns + ((x >> 3) - patches.left)
-    @patch_numbers[at] = u32(@sparse.size)
+    positions.push(((y >> 3) - patches.top) * @patch_columns + ((x >> 3) - patches.left))
     true
   })
+
+  positions
 }
 
 // Adds the counts of a block's visible pixels, which start at `first`, and returns those that are
