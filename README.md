@@ -86,6 +86,8 @@ rounds. The first five runs are a researcher's, and the others check that tuning
   a change that keeps an id through a discard, and then stores it, fails `stet prove`.
 - **An `add` or a `jump` that fails changes no cell,** and no generation passes. It leaves no wrong
   future either, so the first rule holds for another try.
+- A universe starts at generation 0, and keeps the rule that it was given. Raising its memory limit
+  changes no cell.
 - A jump that succeeds adds exactly its length to `generation`. It reports `TooLarge` exactly when
   the sum wouldn't fit.
 - No `Rule` brings empty space to life. `Rule.new` accepts exactly the lists of possible counts that

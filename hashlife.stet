@@ -52,6 +52,8 @@ pub spec fn Universe.is_alive_after(self, steps: Int, cell: Point) -> Bool {
 // Its blocks and their remembered futures never take more than `memory_limit` bytes.
 pub fn Universe.new(rule: Rule, cells: [Cell], memory_limit: Int = default_memory_limit) -> Universe
     fails OutOfMemory {
+  claim if succeeds { result.rule == rule and result.generation == 0 }
+
   var universe = Universe { rule, store: Store.new(rule, memory_limit) }
   universe.add(cells)
   universe
@@ -59,7 +61,7 @@ pub fn Universe.new(rule: Rule, cells: [Cell], memory_limit: Int = default_memor
 
 // Brings more cells to life. A pattern that's too large for one list can be added in pieces.
 pub fn Universe.add(edit self, cells: [Cell]) fails OutOfMemory {
-  claim @generation == old @generation
+  claim @rule == old @rule, @generation == old @generation
   claim if fails {
     every cell: Point { @is_alive(cell) == (old self).is_alive(cell) }
   }
@@ -76,6 +78,7 @@ pub fn Universe.add(edit self, cells: [Cell]) fails OutOfMemory {
 // were finished are still remembered afterward.
 pub fn Universe.jump(edit self, generations: Generations, max_work: Int = Int.max_value())
     fails TooLarge | OutOfMemory | TooMuchWork {
+  claim @rule == old @rule
   claim if succeeds { @generation == old @generation + generations }
   claim if succeeds {
     every cell: Point {
@@ -101,6 +104,8 @@ pub fn Universe.memory_limit(self) -> Int { @store.memory_limit }
 // Allows more memory, so that a call that ran out can be tried again.
 pub fn Universe.raise_memory_limit(edit self, memory_limit: Int) {
   require memory_limit >= @memory_limit()
+  claim @memory_limit() == memory_limit, @rule == old @rule, @generation == old @generation
+  claim every cell: Point { @is_alive(cell) == (old self).is_alive(cell) }
 
   @store.raise_memory_limit(memory_limit)
 }
