@@ -11,6 +11,13 @@
 - **Does the memory limit cover a call's scratch space?** The spec doesn't say, and here it doesn't.
   Even taking one block at a time, the longest jump needs up to 11 KiB of stacks, which is more than
   the smallest limit. That much counts as scratch space, though it's kept for the next jump.
+- **Should a jump give up by itself when memory is far too short?** The spec doesn't say, and here
+  it only does if it's given a `max_work`. Without one, a glider in 12 KiB or the gun in 200 KiB
+  neither fails nor gets to generation 10^18 in a time that anyone would wait. A default limit on
+  work would end that, but would also refuse long jumps that do finish.
+- **Should a list of cells or a view be refused if it's too large for the machine?** The spec doesn't
+  say, and here it isn't, so the program ends. `cells_in` of the gun's whole box at generation 10^12
+  would need terabytes. Holding results to the memory limit would give those calls a new failure.
 
 ## What must always hold
 1. A jump gives exactly the cells that single steps would give.

@@ -55,8 +55,8 @@ takes about a tenth of a second for 10,000 generations. These times are for four
 A large jump uses any cores that are idle, and its answers don't depend on the processor.
 
 With less memory than a pattern could use, a jump gets slower, at first gently and then **steeply**.
-The gun's jump takes about 100 ms in 256 KiB, and in 128 KiB it's too slow to wait for. If the pattern
-isn't yours, pass `max_work`. A million is roughly half a second's worth.
+The gun's jump takes about 100 ms in 300 KiB and a second in 256 KiB, and in 200 KiB it's too slow to
+wait for. If the pattern isn't yours, pass `max_work`. A million is roughly half a second's worth.
 
 Memory is only taken as it's needed. While a pattern isn't reusing its old futures, they're discarded
 well below the limit, so a 2048 by 2048 soup goes a billion generations in about 32 MiB. A jump that
@@ -110,6 +110,7 @@ engine/soundness.stet says which cells a store's words stand for. The lemmas are
 - That jumps succeed, and that what's then read out matches plain steppers, a plain Hashlife and known
   far futures. Generated rules are tried on soups 100 cells wide, and six fixed ones on soups 600 wide.
   Some of those jumps run out of work or memory again and again before they finish.
+- That many short tries add up to a whole jump, and how much time and memory a list or a view takes.
 - That a universe stays within its limit. The tests measure what real jumps have allocated for the
   tables, the stacks and the drafts, and add the most that the fingerprints were measured to take.
 - That answers don't depend on the processor. test/processors.sh compares large jumps with single
