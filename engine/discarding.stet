@@ -225,7 +225,6 @@ fn Store.compact(edit self, notes: Notes, last_kept: Age) {
   prove @memos[0] == first_memo()
 
   compact_leaves(edit @leaves, edit @words, notes, last_kept, proof_only(plan))
-  proof table.entries_are_kept(@branches, before.words, @words)
   compact_branches(edit @branches, edit @words, notes, last_kept, proof_only(plan))
   proof table.entries_are_kept(@futures, before.words, @words)
   compact_futures(edit @futures, edit @words, notes, last_kept, proof_only(plan), @memos)
@@ -388,6 +387,7 @@ inline fn compact_futures(
       futures.entries(words)[later] == entries[later]
     }
 
+    // The note on each future that's been moved is its new number.
     invariant every done in 1..entry {
       if plan.futures[done] { words[notes.first_future + done] == rank(plan.futures, done) }
     }

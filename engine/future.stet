@@ -35,7 +35,6 @@ pub fn jump(edit store: Store, generations: Int, max_work: Int) -> Tree {
   // A pattern spreads by at most one cell in a generation. If it starts in the middle quarter, it
   // stays in the middle half for as many generations as an eighth of the width.
   level = max(store.pattern.level + 2, generations.bit_width() + 3)
-  proof is_within_width(generations, level - 3)
   var job = Job { max_work }
 
   // A jump that may be given up has to leave as much as it can for the next try.

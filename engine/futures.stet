@@ -61,6 +61,7 @@ pub fn Store.recall(
   marks = Marks { future: @futures.count, unfinished: @unfinished.size, waiter: @waiters.size }
   var done: Size = 0
   while done < count {
+    // Each answer so far is right, or is waiting for one of the batch's futures.
     invariant @is_gathering(marks, request, @stack[to..to + done])
     invariant every at in 0..@stack.size {
       if not to <= at < to + done { @stack[at] == (old @stack)[at] }
@@ -136,7 +137,6 @@ fn Store.recall_group(
 
     n = Int(searches.blocks[at])
     proof search_is_next(searches, @stack, from, count, at)
-    proof unfold joined_at(@stack, from + 4 * n)
     middles[n] = @recall_one(
       @held_quadrants(from + 4 * n),
       searches.hashes[at],
@@ -194,6 +194,8 @@ inline fn Store.recall_one(
   proof future_is_touched(found, @words, entry)
   if entry < marks.future {
     @thrift.late_recalls += Int(unused_for > marks.future / 3)
+
+    // A future from before this batch is finished, so its middle is the answer.
     proof one_is_remembered(
       request,
       @goals[marks.unfinished..],

@@ -34,7 +34,6 @@ pub fn hold_padded(edit store: Store, level: Int) {
   store.release_all()
   proof pattern_is_named(store)
   store.hold(store.pattern.quadrants)
-  prove joined_at(store.stack, 0) == store.cells
   for inner in store.pattern.level..level {
     // Each pass doubles the square, and leaves its cells where they are.
     invariant store.is_sound(), holds_pattern(store, inner)
@@ -99,6 +98,7 @@ fn has_empty_border(store: Store, tree: Tree) -> Bool {
   proof parts_are_named(store.legend, tree.quadrants, whole, tree.level)
   proof empty_is_blank(store.legend)
   for outer, quadrant in tree.quadrants {
+    // The quadrants so far are blank, apart from the part of each that touches the middle.
     invariant every done in 0..outer {
       every inner in 0..4 { inner == 3 - done or whole.part(done).part(inner) is :blank }
     }

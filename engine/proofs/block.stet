@@ -133,6 +133,7 @@ pub proof fn joined_shows(
 
   claim joined(nw, ne, sw, se).shows(scene, level, x, y)
 
+  // Each cell of the whole is a cell of one of its quadrants.
   parts_of_joined(nw, ne, sw, se)
   whole = joined(nw, ne, sw, se)
   prove every j in -2 * half..2 * half {

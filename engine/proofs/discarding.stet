@@ -109,7 +109,6 @@ proof fn new_legend_is_proper(plan: Plan) {
   claim legend.leaves[0] is :blank, legend.branches[0] is :blank
 
   (leaves, branches) = (plan.leaves, plan.branches)
-  item_is_sifted(plan.legend.branches, branches, 0, branches.size)
   prove every number in 1..legend.leaves.size { legend.leaves[number] is :tile(_) } by {
     item_is_sifted(plan.legend.leaves, leaves, source(leaves, leaves.size, number), leaves.size)
   }
@@ -361,7 +360,6 @@ proof fn plan_is_closed(store: Store, notes: Notes, last_kept: Age, plan: Plan) 
     store.unfinished[at] >= 1 and plan.futures.get(store.unfinished[at]) == true
   }
 
-  unfold store.has_ages(notes)
   links_are_known(store.legend, branches, futures, store.memos)
 }
 
@@ -468,7 +466,6 @@ proof fn ages_are_kept(noted: Store, store: Store, notes: Notes) {
   require every at in 0..min(notes.end, store.words.size) { store.words[at] == noted.words[at] }
   claim store.is_sound(), store.has_ages(notes)
 
-  unfold noted.has_ages(notes)
   (branches, futures) = (noted.branches.entries(noted.words), noted.futures.entries(noted.words))
   prove every id: u32 {
     if noted.legend.knows(Id(id)) { notes.place_of(id) < notes.end }

@@ -379,11 +379,6 @@ proof fn future_is_whole(
   }
 }
 
-proof fn is_within_width(number: Int, level: Int) {
-  require 0 <= number <= Int.max_value(), level >= 0
-  claim (number.bit_width() <= level) == (number < block.width(level))
-}
-
 // Says that this is the last batch that was made, and its blocks are of this level.
 spec fn is_ready(store: Store, batch: Batch, level: Int) -> Bool {
   store.is_sound()

@@ -49,8 +49,6 @@ proof fn survives_addition(store: Store, legend: Legend) {
   claim every entry in 0..branches.size {
     legend.is_branch(branches[entry], entry, store.legend.branches[entry])
   }
-
-  unfold store.legend.has_branches(branches)
 }
 
 // Says that a table is as it was, but for one more entry.
@@ -113,7 +111,6 @@ proof fn leaf_is_added(earlier: Store, store: Store, rows: [u32]) {
     store.legend.means(Id(id_count - entry), tiled(rows))
 
   survives_addition(earlier, store.legend)
-  table.entries_are_kept(store.futures, earlier.words, store.words)
   table.entry_is_written(earlier.leaves, earlier.words, store.leaves, store.words, entry)
 }
 
