@@ -1,20 +1,6 @@
 # Notes
 
 ## Open questions about the spec
-- **How large a count can be held?** The spec doesn't say. Generations, populations and
-  coordinates are all Ints, so the answer here is 2^63 - 1.
-- **What if the pattern itself doesn't fit in the memory limit?** Discarding results can't help
-  then. The call fails, and leaves the universe as it was.
-- **May results be discarded before memory runs short?** The spec doesn't forbid it, and it changes
-  no answer. To save memory, they are if the pattern isn't reusing them, unless the last jump was
-  given a `max_work`.
-- **Does the memory limit cover a call's scratch space?** The spec doesn't say, and here it doesn't.
-  Even taking one block at a time, the longest jump needs up to 11 KiB of stacks, which is more than
-  the smallest limit. That much counts as scratch space, though it's kept for the next jump.
-- **Should a jump give up by itself when memory is far too short?** The spec doesn't say, and here
-  it only does if it's given a `max_work`. Without one, a glider in 12 KiB or the gun in 200 KiB
-  neither fails nor gets to generation 10^18 in a time that anyone would wait. A default limit on
-  work would end that, but would also refuse long jumps that do finish.
 - **Should a list of cells or a view be refused if it's too large for the machine?** The spec doesn't
   say, and here it isn't, so the program ends. `cells_in` of the gun's whole box at generation 10^12
   would need terabytes. Holding results to the memory limit would give those calls a new failure.
@@ -29,6 +15,13 @@
 7. A call that fails changes no cell, and no generation passes.
 
 ## Other rules
+- Generations, populations and coordinates are Ints, so the largest count is 2^63 - 1.
+- If the pattern itself doesn't fit in the memory limit, the call fails and changes nothing.
+- Results may be discarded before memory runs short. They are if the pattern isn't reusing them,
+  unless the last jump was given a `max_work`.
+- A call's scratch space is outside the memory limit. That includes up to 11 KiB of a jump's stacks,
+  though they're kept for the next jump.
+- A jump gives up for too much work only if it's given a `max_work`, however short memory is.
 - A rule's text may be in either case, may leave out the slash, may repeat a digit and may have
   whitespace around it. Other notations, such as `23/3`, `B2-a/S12` and `B3/S23:T9,9`, are refused.
 - A cell that's given twice, or that's already alive, counts once.
