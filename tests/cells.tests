@@ -39,10 +39,12 @@ test "a visit to each cell stops when it fails" {
 }
 
 test "an area that runs along a huge pattern, and has none of its cells, is listed at once" {
-  radius = 10.pow(12)
+  radius = each(10.pow(12), 10.pow(18) + 7)
   var universe = Universe.new(samples.flood(), [Cell { x: 0, y: 0 }])
   universe.jump(radius)
-  expect universe.cells_in(Area { ..everywhere, left: radius + 1 }).is_empty()
+  for area in samples.areas_around(radius) {
+    expect universe.cells_in(area).is_empty() and count_up_to(1, universe, area) == 0
+  }
 }
 
 // Returns how many cells were visited, giving up at `enough`.

@@ -29,6 +29,16 @@ pub const gun = """
 // Every cell that's alive or has a live neighbor is alive in the next generation.
 pub fn flood() -> Rule { Rule.parse("B12345678/S012345678") }
 
+// The whole plane to the left of a centered square, above it, to its right and below it.
+pub fn areas_around(radius: Int) -> [Area; 4] {
+  [
+    Area { ..everywhere, right: -radius - 1 },
+    Area { ..everywhere, bottom: -radius - 1 },
+    Area { ..everywhere, left: radius + 1 },
+    Area { ..everywhere, top: radius + 1 },
+  ]
+}
+
 pub fn life(drawing: Str) -> Universe { Universe.new(Rule.life(), hashlife.cells_of(drawing)) }
 
 pub fn moved(cells: [Cell], right: Int, down: Int) -> List<Cell> {

@@ -1,0 +1,22 @@
+import ../tests/samples
+import ./future
+import ./tree
+
+// This counts the work, so a search that has lost its shortcut fails here without timing out.
+test "a search looks at a repeated tile only once, along any of an area's four edges" {
+  radius = 10_005
+  var store = Store.new(samples.flood(), 1 << 20)
+  seed = tree.with_cells(edit store, [Cell { x: 0, y: 0 }])
+  store.set_pattern(seed)
+  square = future.jump(edit store, radius, Int.max_value())
+  store.set_pattern(square)
+
+  var visits = 0
+  each_block(store, samples.areas_around(radius)[each(0..4)], tile_level, (_, _) => {
+    visits += 1
+    false
+  })
+
+  // A side of the square has 626 tiles: two corners, and copies of one other.
+  expect visits == 3
+}
