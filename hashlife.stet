@@ -24,6 +24,7 @@ pub type Zoom = geometry.Zoom
 pub type TooLarge = limits.TooLarge
 pub type OutOfMemory = limits.OutOfMemory
 pub type TooMuchWork = limits.TooMuchWork
+pub type OverAllowance = limits.OverAllowance
 
 // 256 MiB.
 pub const default_memory_limit = 256 << 20
@@ -137,7 +138,7 @@ pub fn Universe.each_cell<E>(self, area: Area, visit: fn(Cell) fails E) fails E 
 }
 
 // Lists the live cells in the area, row by row from the top left.
-pub fn Universe.cells_in(self, area: Area) -> List<Cell> {
+pub fn Universe.cells_in(self, area: Area) -> List<Cell> fails OverAllowance {
   var cells = List<Cell>()
   @each_cell(area, cell => cells.push(cell))
   cells.sort_by(cell => (cell.y, cell.x))

@@ -25,3 +25,12 @@ TooMuchWork is Shown {
     "the jump needs more than its max_work of {@max_work} futures"
   }
 }
+
+// A list of cells or a view would take more bytes than the call allowed for it.
+pub data OverAllowance { allowance: Int }
+
+OverAllowance is Shown {
+  fn text(self) -> Text {
+    "the result needs more than its allowance of {@allowance} bytes"
+  }
+}
