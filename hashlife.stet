@@ -24,10 +24,14 @@ pub type Zoom = geometry.Zoom
 pub type TooLarge = limits.TooLarge
 pub type OutOfMemory = limits.OutOfMemory
 pub type TooMuchWork = limits.TooMuchWork
+pub type Allowance = limits.Allowance
 pub type OverAllowance = limits.OverAllowance
 
 // 256 MiB.
 pub const default_memory_limit = 256 << 20
+
+// 1 GiB.
+pub const default_allowance = 1 << 30
 
 pub type Generations = Int where it >= 0
 
@@ -138,7 +142,8 @@ pub fn Universe.each_cell<E>(self, area: Area, visit: fn(Cell) fails E) fails E 
 }
 
 // Lists the live cells in the area, row by row from the top left.
-pub fn Universe.cells_in(self, area: Area) -> List<Cell> fails OverAllowance {
+pub fn Universe.cells_in(self, area: Area, _allowance: Allowance = default_allowance) -> List<Cell>
+    fails OverAllowance {
   var cells = List<Cell>()
   @each_cell(area, cell => cells.push(cell))
   cells.sort_by(cell => (cell.y, cell.x))

@@ -26,6 +26,9 @@ TooMuchWork is Shown {
   }
 }
 
+// How many bytes a list of cells or a view may take.
+pub type Allowance = Int where it >= 0
+
 // A list of cells or a view would take more bytes than the call allowed for it.
 pub data OverAllowance { allowance: Int }
 

@@ -1,5 +1,8 @@
-import hashlife { Area, OverAllowance, Rule, Universe }
-import ./samples { gun }
+// A result is whole and true if it fits in its allowance, and is refused if it doesn't.
+
+import hashlife { Area, Cell, OverAllowance, Rule, Universe }
+import sim
+import ./samples { everywhere, glider, gun, last, life, listed, modeled, moved, square }
 
 fn box_of(universe: Universe) -> Area { universe.bounding_box() else panic("it died out") }
 
@@ -14,4 +17,92 @@ test "a list of a gun's billions of cells is refused, and the run carries on" {
   expect universe.cells_in(Area { left: 0, top: 0, right: 35, bottom: 8 }).size == 48
   universe.jump(30)
   expect universe.population() == 1_666_666_718
+}
+
+test "a list counts 16 bytes for each cell in its area" {
+  universe = life(glider)
+  expect universe.cells_in(box_of(universe), 80) == hashlife.cells_of(glider)
+  expect universe.cells_in(box_of(universe), 79) fails OverAllowance { allowance: 79 }
+
+  top_rows = Area { left: 0, top: 0, right: 2, bottom: 1 }
+  expect universe.cells_in(top_rows, 32) == [Cell { x: 1, y: 0 }, Cell { x: 2, y: 1 }]
+  expect universe.cells_in(top_rows, 31) fails OverAllowance { allowance: 31 }
+  expect universe.cells_in(Area { left: 10, top: 10, right: 20, bottom: 20 }, 0).is_empty()
+}
+
+fn area_between(edges: [Int]) -> Area {
+  (xs, ys) = (edges[..2].sorted(), edges[2..].sorted())
+  Area { left: xs[0], top: ys[0], right: xs[1], bottom: ys[1] }
+}
+
+fn cells_inside(cells: [Cell], area: Area) -> List<Cell> {
+  listed(modeled(cells))
+    .filter(cell => area.left <= cell.x <= area.right and area.top <= cell.y <= area.bottom)
+}
+
+fn check_list(cells: [Cell], area: Area, spare: u8) {
+  (universe, inside) = (Universe.new(Rule.life(), cells), cells_inside(cells, area))
+  expect universe.cells_in(area, 16 * inside.size + spare) == inside
+  if not inside.is_empty() {
+    expect universe.cells_in(area, 16 * inside.size - 1) fails OverAllowance { .. }
+  }
+}
+
+test "a list is whole if it fits, and is refused if it's a byte over" (
+  cells: List<Cell>,
+  area: Area,
+  spare: u8,
+) {
+  check_list(cells, area, spare)
+  check_list(cells, everywhere, spare)
+}
+
+// Returns 8 by 8 copies of some points, 2^bits cells apart and centered on the origin.
+fn lattice(points: [(u16, u16)], bits: Int) -> List<Cell> {
+  motif = points.map(((x, y)) => Cell { x: Int(x) % (1 << bits), y: Int(y) % (1 << bits) })
+  List.filled_by(64, n => moved(motif, (n % 8 - 4) << bits, (n / 8 - 4) << bits)).join([])
+}
+
+type Spacing = Int where 3 <= it <= 13
+
+test "so is one whose edges cut the copies of a repeated block" (
+  points: [(u16, u16); 3],
+  spacing: Spacing,
+  edges: [i8; 4],
+) {
+  area = area_between(edges.map(edge => (Int(edge) << spacing) / 31))
+  check_list(lattice(points, spacing), area, 0)
+}
+
+// An edge is at a square's own edge or its middle, give or take a few cells.
+type Landmark = Int where -1 <= it <= 1
+type ModestAllowance = Int where 0 <= it <= 1 << 20
+
+fn area_near(radius: Int, edges: [(Landmark, i8)]) -> Area {
+  area_between(edges.map(((landmark, offset)) => landmark * radius + offset))
+}
+
+fn overlap(from: Int, to: Int, radius: Int) -> i128 {
+  max(min(to, radius) - max(from, -radius) + 1, 0)
+}
+
+// The blocks along the edges of a square's area take less than this.
+const scratch_bytes = 128 << 10
+
+test "a list of any part of any square is given or refused, in twice its allowance" (
+  radius: Size,
+  edges: [(Landmark, i8); 4],
+  allowance: ModestAllowance,
+) {
+  (universe, area) = (square(radius), area_near(radius, edges))
+  count = overlap(area.left, area.right, radius) * overlap(area.top, area.bottom, radius)
+  bytes = sim.bytes_allocated(() => {
+    if 16 * count <= allowance {
+      expect universe.cells_in(area, allowance).size == count
+    } else {
+      expect universe.cells_in(area, allowance) fails OverAllowance { .. }
+    }
+  })
+
+  expect bytes <= 2 * allowance + scratch_bytes
 }

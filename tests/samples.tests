@@ -29,6 +29,13 @@ pub const gun = """
 // Every cell that's alive or has a live neighbor is alive in the next generation.
 pub fn flood() -> Rule { Rule.parse("B12345678/S012345678") }
 
+// Returns a universe that's solid from (-radius, -radius) to (radius, radius).
+pub fn square(radius: Int) -> Universe {
+  var universe = Universe.new(flood(), [Cell { x: 0, y: 0 }])
+  universe.jump(radius)
+  universe
+}
+
 // The whole plane to the left of a centered square, above it, to its right and below it.
 pub fn areas_around(radius: Int) -> [Area; 4] {
   [
