@@ -36,7 +36,8 @@ demo/main.stet goes further. Build it with `stet build demo/main.stet -o tmp/dem
 | `jump(generations, max_work)` | Advances the pattern and `generation`. `max_work` is optional. |
 | `population()` | Counts the live cells, in constant time. |
 | `bounding_box()` | Returns the smallest `Area { left, top, right, bottom }` that has them all, edges included, or none if none is alive. |
-| `cells_in(area)`, `each_cell(area, visit)` | Lists an area's live cells row by row, or visits them in no particular order. |
+| `cells_in(area, allowance)` | Lists an area's live cells row by row. The allowance is in bytes, and defaults to 1 GiB. |
+| `each_cell(area, visit)` | Visits an area's live cells in no particular order, however many there are. |
 | `view(area, max_columns, max_rows)` | Returns a `View` at the closest zoom at which the area fits. It prints as a drawing, and has `population_at(column, row)` and `is_lit(column, row)`. Each pixel is 2^`zoom` cells wide and starts at a multiple of that, so the view's own `area` may be a little larger. |
 | `memory_limit()`, `raise_memory_limit(bytes)` | Reads or raises the limit. |
 
@@ -47,6 +48,8 @@ A call that fails changes no cell, and no generation passes, so you can carry on
 - **`OutOfMemory`:** the pattern and the part of the jump that's under way don't fit, even with
   every remembered future discarded. Raise the limit, or try a shorter jump.
 - **`TooMuchWork`:** the jump would have to work out more than `max_work` futures of blocks.
+- **`OverAllowance`:** a list of cells would take more than its `allowance`. Ask for less, or allow
+  more. Raising the universe's memory limit doesn't help.
 
 ## Time and memory
 A regular pattern is fast however far it goes: Gosper's glider gun takes under 10 ms and about 2 MiB
@@ -69,9 +72,12 @@ list of the distinct blocks along an edge for a box, a list of cells or a view, 
 kilobytes for `jump`, of which up to 11 KiB is kept for the next one. A copy of a universe has a limit
 of its own.
 
-A view takes memory for its lit pixels, and up to 4 MiB more. Nothing limits that, or a list of cells,
-and **a result that's too large for the machine ends the program**. `each_cell` builds no list, and
-stops when `visit` fails. It takes time for the cells that it finds, however large the area is.
+A list counts 16 bytes a cell, and is refused exactly when that comes to more than its allowance.
+`each_cell` builds no list, and stops when `visit` fails. It takes time for the cells that it finds,
+however large the area is.
+
+A view takes memory for its lit pixels, and up to 4 MiB more. Nothing limits that, and **a view that's
+too large for the machine ends the program**.
 
 To time it, run `stet build bench/main.stet -o tmp/bench`, and then `tmp/bench 5` for the best of five
 rounds. The first five runs are a researcher's, and the others check that tuning hurts nothing else.
@@ -118,7 +124,7 @@ engine/soundness.stet says which cells a store's words stand for. The lemmas are
   no vectors, and as Wasm if node is installed.
 
 ## What's checked at run time
-A negative jump, an area whose edges are out of order, a view's size outside 2 to 2^24, a pixel
-outside its view and a lowered memory limit are the caller's mistakes. They're checked at run time,
-and panic. So does any index or sum inside the engine that isn't proved to be in range and turns out
-not to be, so no count wraps around.
+A negative jump or allowance, an area whose edges are out of order, a view's size outside 2 to 2^24, a
+pixel outside its view and a lowered memory limit are the caller's mistakes. They're checked at run
+time, and panic. So does any index or sum inside the engine that isn't proved to be in range and turns
+out not to be, so no count wraps around.

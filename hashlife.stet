@@ -141,10 +141,20 @@ pub fn Universe.each_cell<E>(self, area: Area, visit: fn(Cell) fails E) fails E 
   survey.each_cell(@store, area, visit)
 }
 
-// Lists the live cells in the area, row by row from the top left.
-pub fn Universe.cells_in(self, area: Area, _allowance: Allowance = default_allowance) -> List<Cell>
+const bytes_per_cell = 16
+
+// Lists the live cells in the area, row by row from the top left. Each counts as 16 bytes, and the
+// list is refused if that comes to more than `allowance`.
+pub fn Universe.cells_in(self, area: Area, allowance: Allowance = default_allowance) -> List<Cell>
     fails OverAllowance {
   var cells = List<Cell>()
+  if not limits.is_ample(allowance, bytes_per_cell * survey.most_lit(@store, area)) {
+    count = survey.count_cells(@store, area, allowance / bytes_per_cell)
+      else fail OverAllowance { allowance }
+
+    cells.reserve_exact(count)
+  }
+
   @each_cell(area, cell => cells.push(cell))
   cells.sort_by(cell => (cell.y, cell.x))
   cells

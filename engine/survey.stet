@@ -163,6 +163,63 @@ fn Search.visit_parts<E>(
   found_any
 }
 
+// Says at once how many of a grid's cells could be alive, going no higher than the largest Int.
+pub fn most_lit(store: Store, grid: Area) -> i128 {
+  population = store.total_population(store.pattern.quadrants, store.pattern.level)
+  most = population.number() else Int.max_value()
+  (columns, rows) = (i128(grid.right) - grid.left + 1, i128(grid.bottom) - grid.top + 1)
+  min(min(columns, most) * min(rows, most), most)
+}
+
+// A count of the live cells in an area.
+type Census {
+  area: Area,
+  tiles: Area,
+  // What was found in the blocks along the edges.
+  known: Map<Cut, Int> = Map(),
+}
+
+// Counts the live cells in the area, or returns none if there are more than `most`.
+pub fn count_cells(store: Store, area: Area, most: Int) -> Int? {
+  var census = Census { area, tiles: area.at_zoom(tile_level) }
+  census.count_parts(store, store.pattern.quadrants, Place.centered(store.pattern.level), most)
+}
+
+fn Census.count_parts(
+  edit self,
+  store: Store,
+  quadrants: Quadrants,
+  place: Place,
+  most: Int,
+) -> Int? {
+  var count = 0
+  for which in 0..4 {
+    (block, part) = (quadrants[which], place.quadrant(which))
+    if block == empty or not overlaps(part, @tiles) { continue }
+
+    // allow(may-not-terminate): each call is one level down, and there are fewer than 70 levels.
+    more = try @count_block(store, block, part, most - count)
+    if more > most - count { return none }
+    count += more
+  }
+
+  count
+}
+
+// It may give up, and return none, if there are more than `most`.
+fn Census.count_block(edit self, store: Store, block: Id, place: Place, most: Int) -> Int? {
+  cut = cut_of(block, place, @tiles)
+  if not cut.is_at_edge() { return store.population(block, place.level).number() }
+  if place.level == tile_level {
+    return part_inside(store.tile(block), place, @area).sum(row => row.count_ones())
+  }
+
+  if @known.get(cut) is some(count) { return count }
+  count = try @count_parts(store, store.quadrants(block), place, most)
+  @known[cut] = count
+  count
+}
+
 // The block has to overlap the tiles.
 inline fn cut_of(block: Id, place: Place, tiles: Area) -> Cut {
   Cut {

@@ -30,6 +30,24 @@ test "a list counts 16 bytes for each cell in its area" {
   expect universe.cells_in(Area { left: 10, top: 10, right: 20, bottom: 20 }, 0).is_empty()
 }
 
+test "a list is refused however many cells there are, even too many to count" {
+  universe = square(each(10.pow(9), 2 * 10.pow(9), last))
+  area = each(box_of(universe), everywhere, Area { ..everywhere, top: 5, bottom: 5 + (1 << 30) })
+  expect universe.cells_in(area) fails OverAllowance { .. }
+  expect universe.cells_in(area, last) fails OverAllowance { .. }
+}
+
+test "a million cells of a huge square are listed in just their allowance, and as much to sort them" {
+  (universe, area) = (square(10.pow(9)), Area { left: 0, top: 0, right: 999, bottom: 999 })
+  expect universe.population() == 4_000_000_004_000_000_001
+  expect universe.cells_in(area, 15_999_999) fails OverAllowance { allowance: 15_999_999 }
+
+  var cells = List<Cell>()
+  bytes = sim.bytes_allocated(() => { cells = universe.cells_in(area, 16_000_000) })
+  expect bytes <= 2 * 16_000_000 + scratch_bytes
+  expect cells == List.filled_by(1_000_000, n => Cell { x: n % 1000, y: n / 1000 })
+}
+
 fn area_between(edges: [Int]) -> Area {
   (xs, ys) = (edges[..2].sorted(), edges[2..].sorted())
   Area { left: xs[0], top: ys[0], right: xs[1], bottom: ys[1] }
