@@ -161,7 +161,8 @@ pub fn Universe.cells_in(self, area: Area, allowance: Allowance = default_allowa
 }
 
 // Returns a picture of the area, at the closest zoom at which it fits in so many pixels.
-pub fn Universe.view(self, area: Area, max_columns: Pixels, max_rows: Pixels) -> View {
+pub fn Universe.view(self, area: Area, max_columns: Pixels, max_rows: Pixels) -> View
+    fails OverAllowance {
   view.view_of(@store, area, max_columns, max_rows)
 }
 

@@ -124,3 +124,16 @@ test "a list of any part of any square is given or refused, in twice its allowan
 
   expect bytes <= 2 * allowance + scratch_bytes
 }
+
+test "a view of trillions of lit pixels is refused, and the run carries on" {
+  var universe = square(10.pow(9))
+  expect universe.view(box_of(universe), 1 << 24, 1 << 24) fails OverAllowance {
+    allowance: 1_073_741_824,
+  }
+
+  view = universe.view(box_of(universe), 1000, 1000)
+  expect view.zoom == 21 and view.columns == 954 and view.rows == 954
+  expect every n in 0..954 * 954 { view.is_lit(n % 954, n / 954) }
+  universe.jump(1)
+  expect universe.population() == 2_000_000_003 * 2_000_000_003
+}
