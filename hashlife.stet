@@ -161,8 +161,13 @@ pub fn Universe.cells_in(self, area: Area, allowance: Allowance = default_allowa
 }
 
 // Returns a picture of the area, at the closest zoom at which it fits in so many pixels.
-pub fn Universe.view(self, area: Area, max_columns: Pixels, max_rows: Pixels) -> View
-    fails OverAllowance {
+pub fn Universe.view(
+  self,
+  area: Area,
+  max_columns: Pixels,
+  max_rows: Pixels,
+  _allowance: Allowance = default_allowance,
+) -> View fails OverAllowance {
   view.view_of(@store, area, max_columns, max_rows)
 }
 

@@ -1,6 +1,6 @@
 // A result is whole and true if it fits in its allowance, and is refused if it doesn't.
 
-import hashlife { Area, Cell, OverAllowance, Rule, Universe }
+import hashlife { Area, Cell, OverAllowance, Pixels, Rule, Universe, View }
 import sim
 import ./samples { everywhere, glider, gun, last, life, listed, modeled, moved, square }
 
@@ -136,4 +136,109 @@ test "a view of trillions of lit pixels is refused, and the run carries on" {
   expect every n in 0..954 * 954 { view.is_lit(n % 954, n / 954) }
   universe.jump(1)
   expect universe.population() == 2_000_000_003 * 2_000_000_003
+}
+
+// A patch is 2^this cells wide.
+fn patch_level(zoom: Int) -> Int {
+  if zoom <= 3 { 5 } else { zoom + 3 }
+}
+
+// Returns how many squares of a level a range of coordinates touches.
+fn squares_across(from: Int, to: Int, level: Int) -> Int {
+  if from > to { 0 } else { Int((i128(to) >> level) - (i128(from) >> level) + 1) }
+}
+
+// Counts a view's bytes as README.md says.
+fn view_bytes(view: View, lit_patches: Int, lit_pixels: Int) -> Int {
+  (area, level) = (view.area, patch_level(view.zoom))
+  patches =
+    squares_across(area.left, area.right, level) * squares_across(area.top, area.bottom, level)
+  index = if patches <= 1 << 20 or 16 * lit_patches >= patches {
+    4 * patches
+  } else {
+    16 * lit_patches
+  }
+
+  index
+    + if view.zoom <= 3 {
+      [256, 128, 64, 32][view.zoom] * lit_patches
+    } else {
+      16 * lit_patches + 8 * lit_pixels
+    }
+}
+
+fn squares_with(cells: [Cell], level: Int) -> Int {
+  Set.of(cells.map(cell => (i128(cell.x) >> level, i128(cell.y) >> level))).size
+}
+
+// Expects a view to be given in so many bytes, using no more than twice that, and refused in fewer.
+fn check_view_needs(bytes: Int, universe: Universe, area: Area, size: Pixels) {
+  expected = universe.view(area, size, size)
+  used = sim.bytes_allocated(() => { expect universe.view(area, size, size, bytes) == expected })
+
+  expect used <= 2 * bytes + scratch_bytes
+  if bytes > 0 {
+    expect universe.view(area, size, size, bytes - 1) fails OverAllowance { .. }
+  }
+}
+
+fn check_view(cells: [Cell], area: Area, size: Pixels) {
+  universe = Universe.new(Rule.life(), cells)
+  view = universe.view(area, size, size)
+  shown = cells_inside(cells, view.area)
+  (patches, pixels) = (squares_with(shown, patch_level(view.zoom)), squares_with(shown, view.zoom))
+  check_view_needs(view_bytes(view, patches, pixels), universe, area, size)
+}
+
+test "a view is whole if it fits, and is refused if it's a byte over" (
+  cells: List<Cell>,
+  area: Area,
+  size: Pixels,
+) {
+  check_view(cells, area, size)
+  check_view(cells, everywhere, size)
+}
+
+type NearZoom = Int where 0 <= it <= 8
+
+test "so is one that cuts the copies of a repeated block, at any zoom near a tile's width" (
+  points: [(u16, u16); 3],
+  spacing: Spacing,
+  edges: [i8; 4],
+  zoom: NearZoom,
+) {
+  area = area_between(edges.map(edge => (Int(edge) << spacing) / 31))
+  width = max(area.right - area.left, area.bottom - area.top)
+  check_view(lattice(points, spacing), area, (width >> zoom) + 2)
+}
+
+type Bits = Int where 1 <= it <= 24
+
+test "a view of any part of any square is given or refused, in twice its allowance" (
+  radius: Size,
+  edges: [(Landmark, i8); 4],
+  bits: Bits,
+  allowance: ModestAllowance,
+) {
+  (universe, area, size) = (square(radius), area_near(radius, edges), 1 << bits)
+  blank = life("").view(area, size, size)
+  (left, right) = (max(blank.area.left, -radius), min(blank.area.right, radius))
+  (top, bottom) = (max(blank.area.top, -radius), min(blank.area.bottom, radius))
+  lit = [patch_level(blank.zoom), blank.zoom].map(level => {
+    squares_across(left, right, level) * squares_across(top, bottom, level)
+  })
+
+  bytes = view_bytes(blank, lit[0], lit[1])
+  used = sim.bytes_allocated(() => {
+    if bytes <= allowance {
+      expect universe.view(area, size, size, allowance).area == blank.area
+    } else {
+      expect universe.view(area, size, size, allowance) fails OverAllowance { .. }
+    }
+  })
+
+  expect used <= 2 * allowance + scratch_bytes
+  if bytes > 0 {
+    expect universe.view(area, size, size, bytes - 1) fails OverAllowance { .. }
+  }
 }
