@@ -1,9 +1,7 @@
 # Notes
 
 ## Open questions about the spec
-- **Should a list of cells or a view be refused if it's too large for the machine?** The spec doesn't
-  say, and here it isn't, so the program ends. `cells_in` of the gun's whole box at generation 10^12
-  would need terabytes. Holding results to the memory limit would give those calls a new failure.
+None.
 
 ## What must always hold
 1. A jump gives exactly the cells that single steps would give.
@@ -13,6 +11,9 @@
 5. Populations, bounding boxes and views tell the truth about the live cells.
 6. A universe stays within its memory limit.
 7. A call that fails changes no cell, and no generation passes.
+8. A list or a view is whole and true, or it's refused. It's never cut short.
+9. Asking for a list or a view that's larger than its allowance doesn't end the program, and leaves
+   the universe as it was.
 
 ## Other rules
 - Generations, populations and coordinates are Ints, so the largest count is 2^63 - 1.

@@ -38,7 +38,7 @@ demo/main.stet goes further. Build it with `stet build demo/main.stet -o tmp/dem
 | `bounding_box()` | Returns the smallest `Area { left, top, right, bottom }` that has them all, edges included, or none if none is alive. |
 | `cells_in(area, allowance)` | Lists an area's live cells row by row. The allowance is in bytes, and defaults to 1 GiB. |
 | `each_cell(area, visit)` | Visits an area's live cells in no particular order, however many there are. |
-| `view(area, max_columns, max_rows)` | Returns a `View` at the closest zoom at which the area fits. It prints as a drawing, and has `population_at(column, row)` and `is_lit(column, row)`. Each pixel is 2^`zoom` cells wide and starts at a multiple of that, so the view's own `area` may be a little larger. |
+| `view(area, max_columns, max_rows, allowance)` | Returns a `View` at the closest zoom at which the area fits. It prints as a drawing, and has `population_at(column, row)` and `is_lit(column, row)`. Each pixel is 2^`zoom` cells wide and starts at a multiple of that, so the view's own `area` may be a little larger. The allowance is as for a list. |
 | `memory_limit()`, `raise_memory_limit(bytes)` | Reads or raises the limit. |
 
 ## Failures
@@ -48,8 +48,8 @@ A call that fails changes no cell, and no generation passes, so you can carry on
 - **`OutOfMemory`:** the pattern and the part of the jump that's under way don't fit, even with
   every remembered future discarded. Raise the limit, or try a shorter jump.
 - **`TooMuchWork`:** the jump would have to work out more than `max_work` futures of blocks.
-- **`OverAllowance`:** a list of cells would take more than its `allowance`. Ask for less, or allow
-  more. Raising the universe's memory limit doesn't help.
+- **`OverAllowance`:** a list of cells or a view would take more than its `allowance`. Ask for less,
+  or allow more. Raising the universe's memory limit doesn't help.
 
 ## Time and memory
 A regular pattern is fast however far it goes: Gosper's glider gun takes under 10 ms and about 2 MiB
@@ -72,15 +72,28 @@ list of the distinct blocks along an edge for a box, a list of cells or a view, 
 kilobytes for `jump`, of which up to 11 KiB is kept for the next one. A copy of a universe has a limit
 of its own.
 
-A list counts 16 bytes a cell, and is refused exactly when that comes to more than its allowance.
-`each_cell` builds no list, and stops when `visit` fails. It takes time for the cells that it finds,
-however large the area is.
-
-A view takes memory for its lit pixels, and up to 4 MiB more. Nothing limits that, and **a view that's
-too large for the machine ends the program**.
-
 To time it, run `stet build bench/main.stet -o tmp/bench`, and then `tmp/bench 5` for the best of five
 rounds. The first five runs are a researcher's, and the others check that tuning hurts nothing else.
+
+### Lists and views
+A list or a view is whole, or it's refused. It's refused exactly when it comes to more than its
+allowance, counted like this:
+- **A list** takes 16 bytes a cell.
+- **A view** cuts the plane into patches, and stores those with a lit pixel. At zooms 0, 1, 2 and 3, a
+  patch is 32 cells wide, and takes 256, 128, 64 or 32 bytes. Beyond those it's 8 pixels wide, and
+  takes 16 bytes, and 8 more for each lit pixel. Patches start at multiples of their width.
+- **A view's index** adds 4 bytes for each patch that the view overlaps, lit or dark. If there are over
+  2^20 of those, and under a sixteenth are lit, it adds 16 bytes for each lit one instead. So even a
+  dark view can take up to 4 MiB.
+
+The refusal comes before anything is built, and for a regular pattern it takes about a millisecond.
+Neither call uses more than about twice its allowance on the way, apart from its scratch space. An
+allowance that's more than the machine can spare doesn't protect you.
+
+**Printing a view takes a byte for each pixel, lit or dark,** and the allowance doesn't cover that.
+
+`each_cell` has no allowance, builds no list, and stops when `visit` fails. It takes time for the cells
+that it finds, however large the area is.
 
 ## What's proved
 - **A jump that succeeds gives exactly the cells that single steps would,** all over the plane, for
@@ -116,7 +129,9 @@ engine/soundness.stet says which cells a store's words stand for. The lemmas are
 - That jumps succeed, and that what's then read out matches plain steppers, a plain Hashlife and known
   far futures. Generated rules are tried on soups 100 cells wide, and six fixed ones on soups 600 wide.
   Some of those jumps run out of work or memory again and again before they finish.
-- That many short tries add up to a whole jump, and how much time and memory a list or a view takes.
+- That many short tries add up to a whole jump.
+- That a list or a view is refused exactly when it's over its allowance, and how much time and memory
+  it takes.
 - That a universe stays within its limit. The tests measure what real jumps have allocated for the
   tables, the stacks and the drafts, and add the most that the fingerprints were measured to take.
 - That answers don't depend on the processor. test/processors.sh compares large jumps with single

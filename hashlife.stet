@@ -148,8 +148,8 @@ const bytes_per_cell = 16
 pub fn Universe.cells_in(self, area: Area, allowance: Allowance = default_allowance) -> List<Cell>
     fails OverAllowance {
   var cells = List<Cell>()
-  if not limits.is_ample(allowance, bytes_per_cell * survey.most_lit(@store, area)) {
-    count = survey.count_cells(@store, area, allowance / bytes_per_cell)
+  if not limits.is_ample(allowance, bytes_per_cell * i128(survey.most_lit(@store, area))) {
+    count = survey.count_lit(@store, area, 0, allowance / bytes_per_cell)
       else fail OverAllowance { allowance }
 
     cells.reserve_exact(count)
@@ -160,15 +160,16 @@ pub fn Universe.cells_in(self, area: Area, allowance: Allowance = default_allowa
   cells
 }
 
-// Returns a picture of the area, at the closest zoom at which it fits in so many pixels.
+// Returns a picture of the area, at the closest zoom at which it fits in so many pixels. It's
+// refused if it would hold more than `allowance` bytes, which README.md says how to count.
 pub fn Universe.view(
   self,
   area: Area,
   max_columns: Pixels,
   max_rows: Pixels,
-  _allowance: Allowance = default_allowance,
+  allowance: Allowance = default_allowance,
 ) -> View fails OverAllowance {
-  view.view_of(@store, area, max_columns, max_rows)
+  view.view_of(@store, area, max_columns, max_rows, allowance)
 }
 
 // Reads a drawing whose top left corner is at (0, 0). O, o, * and # are live cells, and periods and

@@ -3,7 +3,7 @@
 import ./engine/picture { Picture }
 import ./engine/store { Store }
 import ./geometry { Area, Zoom }
-import ./limits { TooLarge }
+import ./limits { Allowance, TooLarge }
 
 // How many pixels a view may have along one side. An area that spans an axis needs two at any zoom,
 // and a list can hold 2^48 items.
@@ -21,7 +21,13 @@ pub type View {
 
 View is Equal
 
-internal fn view_of(store: Store, area: Area, max_columns: Pixels, max_rows: Pixels) -> View {
+internal fn view_of(
+  store: Store,
+  area: Area,
+  max_columns: Pixels,
+  max_rows: Pixels,
+  allowance: Allowance,
+) -> View {
   zoom = closest_zoom(area, max_columns, max_rows)
   pixels = area.at_zoom(zoom)
   shown = widened(area, zoom)
@@ -30,7 +36,7 @@ internal fn view_of(store: Store, area: Area, max_columns: Pixels, max_rows: Pix
     area: shown,
     columns: pixels.right - pixels.left + 1,
     rows: pixels.bottom - pixels.top + 1,
-    picture: Picture.of(store, shown, zoom),
+    picture: Picture.of(store, shown, zoom, allowance),
   }
 }
 

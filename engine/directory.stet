@@ -13,9 +13,25 @@ data Listing { position: Int, number: Int }
 const max_cheap_positions = 1 << 20
 const max_positions_per_patch = 16
 
+fn is_full(positions: Int, patches: Int) -> Bool {
+  positions <= max(max_cheap_positions, max_positions_per_patch * patches)
+}
+
+// Returns what a directory of so many lit patches takes.
+pub fn bytes_for(positions: Int, patches: Int) -> Int {
+  if is_full(positions, patches) { 4 * positions } else { 16 * patches }
+}
+
+// So a view fits in its allowance if one with more lit patches would.
+claim every positions: Size {
+  every patches: Size {
+    bytes_for(positions, patches) <= bytes_for(positions, patches + 1)
+  }
+}
+
 // Patch n is at `lit[n]`.
 pub fn Directory.of(positions: Int, lit: [Int]) -> Directory {
-  if positions > max(max_cheap_positions, max_positions_per_patch * lit.size) {
+  if not is_full(positions, lit.size) {
     var listings = List.filled_by(lit.size, number => Listing { position: lit[number], number })
     listings.sort_by_int(listing => listing.position)
     return :lit_only(listings)

@@ -5,6 +5,7 @@
 // That's why a patch never keeps what's outside the view, and two never share their storage.
 
 import ../geometry { Area, Zoom }
+import ../limits { Allowance, OverAllowance }
 import ./count { Count }
 import ./directory { Directory }
 import ./store { Id, Store, empty }
@@ -40,8 +41,24 @@ Picture is Equal
 
 type PatchBits = Int where 2 <= it <= tile_level
 
+// How many of a picture's patches are lit, and how many of its pixels have a Count.
+data Contents { patches: Int = 0, counts: Int = 0 }
+
+const bytes_per_count = 8
+
+fn bytes_per_patch(zoom: Zoom) -> Int {
+  if zoom <= max_packed_zoom { 4 * words_per_tile(zoom) } else { 16 }
+}
+
+fn Contents.bytes(self, zoom: Zoom, positions: Int) -> Int {
+  @patches * bytes_per_patch(zoom)
+    + @counts * bytes_per_count
+    + directory.bytes_for(positions, @patches)
+}
+
 // The area has to be made of whole pixels.
-pub fn Picture.of(store: Store, area: Area, zoom: Zoom) -> Picture {
+pub fn Picture.of(store: Store, area: Area, zoom: Zoom, allowance: Allowance) -> Picture
+    fails OverAllowance {
   patch_bits = if zoom <= max_packed_zoom { tile_level - zoom } else { sparse_patch_bits }
   pixels = area.at_zoom(zoom)
   patches = pixels.at_zoom(patch_bits)
@@ -54,14 +71,46 @@ pub fn Picture.of(store: Store, area: Area, zoom: Zoom) -> Picture {
     patch_columns,
   }
 
+  positions = patch_columns * (patches.bottom - patches.top + 1)
+  room = picture.room_needed(store, area, positions, allowance)
+    else fail OverAllowance { allowance }
+
   lit = if zoom <= max_packed_zoom {
-    picture.pack(store, area)
+    picture.pack(store, area, room)
   } else {
-    picture.gather(store, area)
+    picture.gather(store, area, room)
   }
 
-  picture.directory = Directory.of(patch_columns * (patches.bottom - patches.top + 1), lit)
+  picture.directory = Directory.of(positions, lit)
   picture
+}
+
+// Returns what to make room for before filling the picture, or none if it's over the allowance.
+fn Picture.room_needed(
+  self,
+  store: Store,
+  area: Area,
+  positions: Int,
+  allowance: Allowance,
+) -> Contents? {
+  has_counts = @zoom > max_packed_zoom
+  most_pixels = survey.most_lit(store, area.at_zoom(@zoom))
+  var fullest = Contents { patches: min(positions, most_pixels) }
+  if has_counts { fullest.counts = most_pixels }
+
+  // A picture that's sure to be small makes room as it goes.
+  if limits.is_ample(allowance, fullest.bytes(@zoom, positions)) { return Contents {} }
+
+  (max_patches, max_counts) = (allowance / bytes_per_patch(@zoom), allowance / bytes_per_count)
+  var room = Contents {
+    patches: try survey.count_lit(store, area, @zoom + @patch_bits, max_patches),
+  }
+
+  if has_counts {
+    room.counts = try survey.count_lit(store, area, @zoom, max_counts)
+  }
+
+  if room.bytes(@zoom, positions) <= allowance { room } else { none }
 }
 
 // Columns and rows are counted from the view's first pixel.
@@ -82,15 +131,26 @@ pub inline fn Picture.count_at(self, column: Int, row: Int) -> Count {
   @counts[patch.first_count + (patch.lit & (bit - 1)).count_ones()]
 }
 
+// A lit tile, and where it is among the view's patches. This is much smaller than any patch.
+data Leaf { id: Id, column: u32, row: u32 }
+
 // Stores the lit patches, and returns their positions.
-fn Picture.pack(edit self, store: Store, area: Area) -> List<Int> {
+fn Picture.pack(edit self, store: Store, area: Area, room: Contents) -> List<Int> {
   tiles = area.at_zoom(tile_level)
-  var leaves = List<(Id, Place)>()
+  var leaves = List<Leaf>()
+  leaves.reserve_exact(room.patches)
   survey.each_block(store, area, tile_level, (leaf, place) => {
     is_lit = (tiles.left < place.left < tiles.right and tiles.top < place.top < tiles.bottom)
       or survey.part_inside(store.tile(leaf), place, area) != empty_tile
 
-    if is_lit { leaves.push((leaf, place)) }
+    if is_lit {
+      leaves.push(Leaf {
+        id: leaf,
+        column: u32(place.left - tiles.left),
+        row: u32(place.top - tiles.top),
+      })
+    }
+
     is_lit
   })
 
@@ -102,12 +162,14 @@ fn Picture.pack(edit self, store: Store, area: Area) -> List<Int> {
     else => @pack_leaves<3>(store, area, leaves)
   }
 
-  leaves.map(((_, place)) => (place.top - tiles.top) * @patch_columns + (place.left - tiles.left))
+  leaves.map(leaf => leaf.row * @patch_columns + leaf.column)
 }
 
-simd fn Picture.pack_leaves<zoom>(edit self, store: Store, area: Area, leaves: [(Id, Place)]) {
-  for (leaf, place) in leaves {
-    tile = survey.part_inside(store.tile(leaf), place, area)
+simd fn Picture.pack_leaves<zoom>(edit self, store: Store, area: Area, leaves: [Leaf]) {
+  tiles = area.at_zoom(tile_level)
+  for leaf in leaves {
+    place = Place { level: tile_level, left: tiles.left + leaf.column, top: tiles.top + leaf.row }
+    tile = survey.part_inside(store.tile(leaf.id), place, area)
     @packed.extend(packed_counts<zoom>(tile)[..words_per_tile(zoom)])
   }
 }
@@ -158,12 +220,17 @@ type Gathered {
 }
 
 // Does what `pack` does, for the zooms beyond it.
-fn Picture.gather(edit self, store: Store, area: Area) -> List<Int> {
+fn Picture.gather(edit self, store: Store, area: Area, room: Contents) -> List<Int> {
   (pixels, level) = (area.at_zoom(@zoom), @zoom + sparse_patch_bits)
   patches = pixels.at_zoom(sparse_patch_bits)
 
+  var positions = List<Int>()
+  positions.reserve_exact(room.patches)
+  @sparse.reserve_exact(room.patches)
+  @counts.reserve_exact(room.counts)
+
   // A regular pattern has the same few blocks many times.
-  var recent = [Gathered {}; 64], positions = List<Int>()
+  var recent = [Gathered {}; 64]
   survey.each_block(store, area, level, (block, place) => {
     (x, y) = (pixel_of(place.left, @zoom), pixel_of(place.top, @zoom))
     visible = visible_pixels(x & ~7, y & ~7, pixels)

@@ -1,4 +1,4 @@
-// Finds where a pattern's live cells are.
+// Finds where a pattern's live cells are, and how many are in an area.
 
 import ../geometry { Area, Cell }
 import ./store { Id, Quadrants, Store, empty, empty_quadrants, ne, nw, se, sw }
@@ -163,25 +163,37 @@ fn Search.visit_parts<E>(
   found_any
 }
 
-// Says at once how many of a grid's cells could be alive, going no higher than the largest Int.
-pub fn most_lit(store: Store, grid: Area) -> i128 {
+// Says at once how many of a grid's cells or pixels could be lit, up to the largest Int.
+pub fn most_lit(store: Store, grid: Area) -> Int {
   population = store.total_population(store.pattern.quadrants, store.pattern.level)
   most = population.number() else Int.max_value()
   (columns, rows) = (i128(grid.right) - grid.left + 1, i128(grid.bottom) - grid.top + 1)
-  min(min(columns, most) * min(rows, most), most)
+  Int(min(min(columns, most) * min(rows, most), most))
 }
 
-// A count of the live cells in an area.
+// A count of the squares of one level that have a live cell in an area.
 type Census {
   area: Area,
   tiles: Area,
-  // What was found in the blocks along the edges.
+  level: Int,
+  // What was found in blocks that may come again. Once it has `max_known`, it only takes those that
+  // are along an edge.
   known: Map<Cut, Int> = Map(),
+  max_known: Int,
 }
 
-// Counts the live cells in the area, or returns none if there are more than `most`.
-pub fn count_cells(store: Store, area: Area, most: Int) -> Int? {
-  var census = Census { area, tiles: area.at_zoom(tile_level) }
+// Counts the squares of this level that have a live cell in the area, so at level 0 it counts
+// cells. Returns none if there are more than `most`. Apart from the blocks along the edges, it
+// takes a few bytes for each of those `most`, or none at level 0.
+pub fn count_lit(store: Store, area: Area, level: Int, most: Int) -> Int? {
+  // The pattern's own quadrants are in four different squares, however large those are.
+  var census = Census {
+    area,
+    tiles: area.at_zoom(tile_level),
+    level: min(level, store.pattern.level - 1),
+    max_known: most / 32,
+  }
+
   census.count_parts(store, store.pattern.quadrants, Place.centered(store.pattern.level), most)
 }
 
@@ -197,26 +209,51 @@ fn Census.count_parts(
     (block, part) = (quadrants[which], place.quadrant(which))
     if block == empty or not overlaps(part, @tiles) { continue }
 
-    // allow(may-not-terminate): each call is one level down, and there are fewer than 70 levels.
     more = try @count_block(store, block, part, most - count)
     if more > most - count { return none }
     count += more
+    if count > 0 and place.level <= @level { break }  // The rest is in the same square.
   }
 
   count
 }
 
 // It may give up, and return none, if there are more than `most`.
-fn Census.count_block(edit self, store: Store, block: Id, place: Place, most: Int) -> Int? {
+inline fn Census.count_block(edit self, store: Store, block: Id, place: Place, most: Int) -> Int? {
   cut = cut_of(block, place, @tiles)
-  if not cut.is_at_edge() { return store.population(block, place.level).number() }
-  if place.level == tile_level {
-    return part_inside(store.tile(block), place, @area).sum(row => row.count_ones())
+  if not cut.is_at_edge() {
+    if place.level <= @level { return 1 }
+    population = store.population(block, place.level).number()
+    if @level == 0 or population == 1 { return population }
   }
 
-  if @known.get(cut) is some(count) { return count }
+  if place.level == tile_level {
+    return lit_in(part_inside(store.tile(block), place, @area), min(@level, tile_level))
+  }
+
+  // A lookup costs more than a few visits, so only every third level has them.
+  is_remembered = (place.level - @level) % 3 == 0
+  if is_remembered and @known.get(cut) is some(count) { return count }
+
+  // allow(may-not-terminate): each call is one level down, and there are fewer than 70 levels.
   count = try @count_parts(store, store.quadrants(block), place, most)
-  @known[cut] = count
+  if is_remembered and (cut.is_at_edge() or @known.size < @max_known) { @known[cut] = count }
+  count
+}
+
+// For each level up to a tile's, the first column of each square.
+const first_columns: [u32; 6] = [0xffff_ffff, 0x5555_5555, 0x1111_1111, 0x0101_0101, 0x0001_0001, 1]
+
+// Counts the squares of this level that have a live cell in a tile.
+fn lit_in(tile: Tile, level: Int) -> Int {
+  var count = 0
+  for band in 0..tile_width >> level {
+    var columns: u32 = 0
+    for y in band << level..(band + 1) << level { columns |= tile[word_of(y)] }
+    for step in 0..level { columns |= columns >> (1 << step) }
+    count += (columns & first_columns[level]).count_ones()
+  }
+
   count
 }
 

@@ -134,6 +134,8 @@ test "a view of trillions of lit pixels is refused, and the run carries on" {
   view = universe.view(box_of(universe), 1000, 1000)
   expect view.zoom == 21 and view.columns == 954 and view.rows == 954
   expect every n in 0..954 * 954 { view.is_lit(n % 954, n / 954) }
+  expect universe.view(box_of(universe), 1000, 1000, 1000) fails OverAllowance { allowance: 1000 }
+
   universe.jump(1)
   expect universe.population() == 2_000_000_003 * 2_000_000_003
 }
@@ -241,4 +243,25 @@ test "a view of any part of any square is given or refused, in twice its allowan
   if bytes > 0 {
     expect universe.view(area, size, size, bytes - 1) fails OverAllowance { .. }
   }
+}
+
+// Under this rule, each of the five bits that are set in the jump makes nine copies of the pattern.
+// They're far apart, so each has a patch to itself, and the view needs the most to build it.
+test "a view of many lone cells is built in twice its allowance, at each way of storing pixels" {
+  zoom = each(0..=6)
+  var universe = Universe.new(Rule.parse("B1357/S02468"), [Cell { x: 0, y: 0 }])
+  universe.jump(0b1_0101_0101 << (14 + zoom))
+  view = universe.view(box_of(universe), 1 << 24, 1 << 24)
+  expect view.zoom == zoom and universe.population() == 9.pow(5)
+  check_view_needs(view_bytes(view, 9.pow(5), 9.pow(5)), universe, box_of(universe), 1 << 24)
+}
+
+test "cells that are beyond an Int's coordinates don't count against an allowance" {
+  var universe = Universe.new(samples.flood(), [Cell { x: last, y: last }])
+  universe.jump(1)
+  expect universe.population() == 9 and universe.cells_in(everywhere, 64).size == 4
+
+  // One pixel of one patch is lit, and the view overlaps four patches.
+  universe.jump(last - 1)
+  check_view_needs(16 + 8 + 4 * 4, universe, everywhere, 2)
 }

@@ -132,6 +132,8 @@ test "a view of the largest size shows a few cells that are far apart" {
   expect view.zoom == 5 and universe.cells_in(box).all(cell => {
     view.is_lit((cell.x - view.area.left) >> 5, (cell.y - view.area.top) >> 5)
   })
+
+  expect universe.population() == 116 and universe.view(box, 1 << 24, 1 << 24, 1 << 20) == view
 }
 
 type Bits = Int where 1 <= it <= 24
