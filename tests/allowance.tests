@@ -1,6 +1,7 @@
 // A result is whole and true if it fits in its allowance, and is refused if it doesn't.
 
 import hashlife { Area, Cell, OverAllowance, Pixels, Rule, Universe, View }
+import random
 import sim
 import ./samples { everywhere, glider, gun, last, life, listed, modeled, moved, square }
 
@@ -264,4 +265,17 @@ test "cells that are beyond an Int's coordinates don't count against an allowanc
   // One pixel of one patch is lit, and the view overlaps four patches.
   universe.jump(last - 1)
   check_view_needs(16 + 8 + 4 * 4, universe, everywhere, 2)
+}
+
+test "a regular pattern's view is refused at once, even if the allowance has room for trillions" {
+  universe = square(10.pow(9))
+  expect universe.view(box_of(universe), 1 << 24, 1 << 24, 1 << 50) fails OverAllowance { .. }
+}
+
+// Each pair of cells has its own blocks at many levels, and they're too many to remember.
+test "a view of a pattern with no repeats is measured in twice its allowance" {
+  var rng = random.new(1)
+  cells = List.filled_by(4000, _ => Cell { x: rng.below(1 << 40), y: rng.below(1 << 40) })
+  pairs = cells + moved(cells, 1, 0)
+  check_view(pairs, Area { left: 0, top: 0, right: 1 << 40, bottom: 1 << 40 }, 1 << 24)
 }
