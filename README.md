@@ -131,7 +131,8 @@ engine/soundness.stet says which cells a store's words stand for. The lemmas are
   Some of those jumps run out of work or memory again and again before they finish.
 - That many short tries add up to a whole jump.
 - That a list or a view is refused exactly when it's over its allowance, and how much time and memory
-  it takes. test/largest_results.stet tries results on each side of 1 GiB.
+  it takes. test/largest_results.stet tries results on each side of 1 GiB. That a list's sort holds
+  no more than one copy of it at a time was measured by hand.
 - That a universe stays within its limit. The tests measure what real jumps have allocated for the
   tables, the stacks and the drafts, and add the most that the fingerprints were measured to take.
 - That answers don't depend on the processor. test/processors.sh compares large jumps with single

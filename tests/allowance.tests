@@ -108,22 +108,40 @@ fn overlap(from: Int, to: Int, radius: Int) -> i128 {
 // The blocks along the edges of a square's area take less than this.
 const scratch_bytes = 128 << 10
 
-test "a list of any part of any square is given or refused, in twice its allowance" (
-  radius: Size,
-  edges: [(Landmark, i8); 4],
-  allowance: ModestAllowance,
-) {
-  (universe, area) = (square(radius), area_near(radius, edges))
+// A sort holds one more copy of its list at most. It may get there through smaller buffers that it
+// frees, which `bytes_allocated` counts too, so its share is measured apart.
+fn bytes_to_sort(universe: Universe, area: Area) -> Int {
+  var cells = List<Cell>()
+  universe.each_cell(area, cell => cells.push(cell))
+  sim.bytes_allocated(() => cells.sort_by(cell => (cell.y, cell.x)))
+}
+
+fn check_part_of_square(radius: Int, area: Area, allowance: ModestAllowance) {
+  universe = square(radius)
   count = overlap(area.left, area.right, radius) * overlap(area.top, area.bottom, radius)
+  fits = 16 * count <= allowance
   bytes = sim.bytes_allocated(() => {
-    if 16 * count <= allowance {
+    if fits {
       expect universe.cells_in(area, allowance).size == count
     } else {
       expect universe.cells_in(area, allowance) fails OverAllowance { .. }
     }
   })
 
-  expect bytes <= 2 * allowance + scratch_bytes
+  sorting = if fits { bytes_to_sort(universe, area) } else { 0 }
+  expect bytes - sorting <= allowance + scratch_bytes
+}
+
+test "a list of any part of any square is given or refused, in its allowance and a sort's" (
+  radius: Size,
+  edges: [(Landmark, i8); 4],
+  allowance: ModestAllowance,
+) {
+  check_part_of_square(radius, area_near(radius, edges), allowance)
+}
+
+test "so is one whose sort outgrows several buffers" {
+  check_part_of_square(99, Area { left: -13, top: -77, right: 96, bottom: 69 }, 258_720)
 }
 
 test "a view of trillions of lit pixels is refused, and the run carries on" {
