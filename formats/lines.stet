@@ -1,0 +1,72 @@
+// What reading RLE and reading macrocell have in common: lines, numbers and rules.
+
+import ../limits { TooLarge }
+import ../rule { Rule, RuleError }
+
+// A text is neither sound RLE nor sound macrocell. Lines are counted from 1.
+pub data MalformedText { line: Int }
+
+MalformedText is Shown {
+  fn text(self) -> Text { "the pattern's text is malformed at line {@line}" }
+}
+
+// A line that isn't blank, without the whitespace around it.
+pub data Line { number: Int, bytes: [u8] }
+
+// A text's lines, apart from blank ones.
+pub type Lines { rest: [u8], passed: Int = 0 }
+
+pub fn Lines.new(text: [u8]) -> Lines { Lines { rest: text } }
+
+pub Lines is Iterator {
+  fn next(edit self) -> Line? {
+    while not @rest.is_empty() {
+      (line, rest) = @rest.cut('\n')
+      @rest = rest else []
+      @passed += 1
+
+      bytes = line.trim()
+      if not bytes.is_empty() { return Line { number: @passed, bytes } }
+    }
+
+    none
+  }
+}
+
+pub fn Line.fault(self) -> MalformedText { MalformedText { line: @number } }
+
+pub fn Line.is_comment(self) -> Bool { @bytes.starts_with("#") }
+
+const digits = ascii_set("0123456789")
+const letters = ascii_set_where(c => c is 'a'..='z' | 'A'..='Z')
+
+// Returns what follows a tag such as #G, if the line starts with it. The space between them may be
+// left out, as in #G7 and #RB3/S23, but #Generated and #Remark are just comments.
+pub fn Line.after_tag(self, tag: Str) -> [u8]? {
+  from self
+
+  rest = try @bytes.strip_prefix(tag)
+  end = rest.skip(0, letters)
+  if end > 0 and rest.get(end) is not some('0'..='9' | '/') { return none }
+  rest.trim()
+}
+
+// Reads a part of the line that should be a number with no sign.
+pub fn Line.count(self, word: [u8], too_large: TooLarge) -> Int fails MalformedText | TooLarge {
+  claim if succeeds { result >= 0 }
+
+  if not is_digits(word) { fail @fault() }
+  word.parse_digits(10) else fail too_large
+}
+
+fn is_digits(word: [u8]) -> Bool { not word.is_empty() and word.skip(0, digits) == word.size }
+
+// Reads a rule as `Rule.parse` does, or in the older form 23/3, which has survival first.
+pub fn rule_of(bytes: [u8]) -> Rule fails RuleError {
+  text = bytes.trim().utf8() else fail RuleError.malformed
+  if text.cut('/') is (survival, some(birth)) and survival.skip(0, digits) == survival.size {
+    return Rule.parse("B{birth}/S{survival}")
+  }
+
+  Rule.parse(text)
+}
