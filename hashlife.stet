@@ -7,6 +7,8 @@ import ./engine/future
 import ./engine/store { Store }
 import ./engine/survey
 import ./engine/tree
+import ./formats/lines
+import ./formats/read_macrocell
 import ./geometry
 import ./limits
 import ./rule
@@ -18,6 +20,7 @@ pub type Point = block.Point
 pub type Cell = geometry.Cell
 pub type Area = geometry.Area
 pub type BadDrawing = geometry.BadDrawing
+pub type MalformedText = lines.MalformedText
 pub type View = view.View
 pub type Pixels = view.Pixels
 pub type Zoom = geometry.Zoom
@@ -62,6 +65,14 @@ pub fn Universe.new(rule: Rule, cells: [Cell], memory_limit: Int = default_memor
   var universe = Universe { rule, store: Store.new(rule, memory_limit) }
   universe.add(cells)
   universe
+}
+
+// Makes a universe that has the rule, the generation and the cells of a macrocell text.
+pub fn Universe.parse(text: [u8], memory_limit: Int = default_memory_limit) -> Universe
+    fails MalformedText | RuleError | TooLarge | OutOfMemory {
+  if not read_macrocell.is_macrocell(text) { fail MalformedText { line: 1 } }
+  (store, generation) = read_macrocell.read(text, memory_limit)
+  Universe { rule: store.rule, generation, store }
 }
 
 // Brings more cells to life. A pattern that's too large for one list can be added in pieces.

@@ -226,6 +226,15 @@ pub inline fn Store.keep_held(edit self, count: Size) {
   @stack = proof_only(@stack[..count])
 }
 
+// Lets go of all the blocks on the stack, and of the memory that it has grown to.
+pub fn Store.free_held(edit self) {
+  proved require @is_sound()
+  claim @is_sound()
+
+  @held = []
+  @stack = proof_only([])
+}
+
 // Fills the stack to this size with empty blocks.
 pub inline fn Store.pad_held(edit self, size: Size) {
   proved require @is_sound(), size >= @stack.size

@@ -40,6 +40,16 @@ pub fn edge(store: Store, side: Side) -> i128? {
   if side is :left | :top { gap - half } else { half - 1 - gap }
 }
 
+// Returns the least n such that every live cell's coordinates are from -n - 1 to n.
+pub fn reach(store: Store) -> i128 {
+  var furthest: i128 = 0
+  for side in Side.all {
+    if edge(store, side) is some(at) { furthest = max(furthest, max(at, -1 - at)) }
+  }
+
+  furthest
+}
+
 table opposite(side: Side) -> Side {
   :left   => :right
   :top    => :bottom

@@ -1,0 +1,187 @@
+// Reads macrocell text. All of it is checked before any block goes into a store.
+
+import arrays
+import ../engine/builder { Builder, Built, blank }
+import ../engine/store { Store, se }
+import ../engine/survey
+import ../engine/tile { Tile, empty_tile, tile_level, tile_width, word_of }
+import ../limits { TooLarge }
+import ../rule { Rule }
+import ./lines { Line, Lines, MalformedText, rule_of }
+
+// The smallest blocks are 8 cells wide.
+const square_level = 3
+const square_width = 1 << square_level
+
+// No cell can get further from an Int's coordinates than a block of this level reaches.
+const max_level = 65
+
+// The numbers of a block's quarters in reading order, with 0 for any that has no live cell.
+type Quarters = [Int; 4]
+
+const no_quarters: Quarters = [0; 4]
+
+type Block {
+  line: Int,
+  level: Int,
+  // A smallest block has a byte for each row, and a larger one has quarters.
+  rows: [u8; square_width] = [0; square_width],
+  quarters: Quarters = no_quarters,
+  is_used: Bool = false,
+}
+
+fn Block.is_empty(self) -> Bool { @quarters == no_quarters and @rows == [0; square_width] }
+
+pub fn is_macrocell(text: [u8]) -> Bool { text.starts_with("[M2]") }
+
+// Returns the text's pattern and its generation.
+pub fn read(text: [u8], memory_limit: Int) -> (Store, Int) {
+  claim if succeeds { result.0.is_sound() }
+
+  // Block 0 stands for an empty quarter of any size.
+  var blocks: List<Block> = [Block { line: 1, level: square_level, is_used: true }]
+  var rule = Rule.life(), generation = 0
+  for line in Lines(text) {
+    if line.after_tag("#R") is some(name) {
+      rule = rule_of(name)
+    } else if line.after_tag("#G") is some(number) {
+      generation = line.count(number, :generation)
+    } else if line.number > 1 and not line.is_comment() {
+      block = if line.bytes[0].is_digit() { larger_block(line, edit blocks) } else { square(line) }
+      blocks.push(block)
+    }
+  }
+
+  if blocks[..blocks.size - 1].first_where(block => not block.is_used) is some(unused) {
+    fail MalformedText { line: unused.line }
+  }
+
+  store = store_of(blocks, Builder.new(rule, memory_limit))
+
+  // The engine relies on cells having started at Ints, and moved at most one step in a generation.
+  if survey.reach(store) - generation > Int.max_value() { fail TooLarge.coordinate }
+  (store, generation)
+}
+
+// Reads a line such as .*$..*$***$
+fn square(line: Line) -> Block {
+  var block = Block { line: line.number, level: square_level }, x = 0, y = 0
+  for symbol in line.bytes {
+    if y == square_width { fail line.fault() }
+    match symbol {
+      '$' => (x, y) = (0, y + 1)
+      '.' | '*' if x < square_width => {
+        block.rows[y] |= u8(symbol == '*') << x
+        x += 1
+      }
+      else => fail line.fault()
+    }
+  }
+
+  if x > 0 { fail line.fault() }
+  block
+}
+
+// Reads a line such as 4 0 1 2 3, and marks its quarters as used.
+fn larger_block(line: Line, edit blocks: [Block]) -> Block {
+  [first, a, b, c, d] = line.bytes.words_n(6) else fail line.fault()
+  var block = Block { line: line.number, level: line.count(first, :coordinate) }
+  if block.level <= square_level { fail line.fault() }
+
+  for which, word in [a, b, c, d] {
+    number = line.count(word, :coordinate)
+    if number == 0 { continue }
+    if number >= blocks.size or blocks[number].level != block.level - 1 { fail line.fault() }
+
+    blocks[number].is_used = true
+    if not blocks[number].is_empty() { block.quarters[which] = number }
+  }
+
+  block
+}
+
+// Makes the last block the pattern. Every other block is a part of it.
+fn store_of(blocks: [Block], take builder: Builder) -> Store {
+  claim if succeeds { result.is_sound() }
+
+  last = blocks.size - 1
+  if blocks[last].level <= tile_level or blocks[last].is_empty() {
+    leaves = arrays.map(around_origin(blocks, last), tile => builder.leaf(tile))
+    return builder.finish(leaves, tile_level + 1)
+  }
+
+  (quarters, level) = trimmed(blocks, blocks[last])
+  if level > max_level { fail TooLarge.coordinate }
+
+  var built = List.filled(blocks.size, blank)
+  for number, block in blocks {
+    if block.level == tile_level {
+      built[number] = builder.leaf(tile_of(blocks, number))
+    } else if tile_level < block.level < level {
+      built[number] = builder.join(arrays.map(block.quarters, part => built[part]), block.level)
+    }
+  }
+
+  builder.finish(arrays.map(quarters, part => built[part]), level)
+}
+
+// Returns the quarters and the level of the smallest square of tiles, in the middle of a block,
+// that has all of its cells. A text may wrap its pattern in any amount of empty space.
+fn trimmed(blocks: [Block], whole: Block) -> (Quarters, Int) {
+  var quarters = whole.quarters, level = whole.level
+  while level > tile_level + 1 {
+    var middle = no_quarters
+    for outer in 0..4 {
+      for inner, part in blocks[quarters[outer]].quarters {
+        if inner == se - outer {
+          middle[outer] = part
+        } else if part != 0 {
+          return (quarters, level)
+        }
+      }
+    }
+
+    (quarters, level) = (middle, level - 1)
+  }
+
+  (quarters, level)
+}
+
+// Returns the four tiles that meet at the origin, for a pattern that's no larger than one.
+fn around_origin(blocks: [Block], number: Int) -> [Tile; 4] {
+  var tiles = [empty_tile; 4]
+  if blocks[number].is_empty() { return tiles }
+
+  (cells, half) = (tile_of(blocks, number), 1 << (blocks[number].level - 1))
+  for y in 0..2 * half {
+    (row, west) = (cells[word_of(y)], 2 * Int(y >= half))
+    word = word_of((y - half).floor_mod(tile_width))
+    tiles[west][word] = row <<% (tile_width - half)
+    tiles[west + 1][word] = row >> half
+  }
+
+  tiles
+}
+
+// Returns a tile that has a block in its top left corner.
+fn tile_of(blocks: [Block], number: Int) -> Tile {
+  var tile = empty_tile
+  paint(edit tile, blocks, number, 0, 0)
+  tile
+}
+
+fn paint(edit tile: Tile, blocks: [Block], number: Int, left: Int, top: Int) {
+  block = blocks[number]
+  if block.level == square_level {
+    for y, row in block.rows { tile[word_of(top + y)] |= u32(row) << left }
+    return
+  }
+
+  half = 1 << (block.level - 1)
+  for which, part in block.quarters {
+    if part == 0 { continue }
+
+    // allow(may-not-terminate): each call is one level down from a tile's.
+    paint(edit tile, blocks, part, left + (which & 1) * half, top + (which >> 1) * half)
+  }
+}
