@@ -9,6 +9,7 @@ import ./engine/survey
 import ./engine/tree
 import ./formats/lines
 import ./formats/read_macrocell
+import ./formats/write_macrocell
 import ./geometry
 import ./limits
 import ./rule
@@ -181,6 +182,15 @@ pub fn Universe.view(
   allowance: Allowance = default_allowance,
 ) -> View fails OverAllowance {
   view.view_of(@store, area, max_columns, max_rows, allowance)
+}
+
+// Writes the whole pattern as macrocell text, with its rule and its generation. It's refused if it
+// has more than `allowance` bytes.
+pub fn Universe.to_macrocell(self, allowance: Allowance = default_allowance) -> Text
+    fails OverAllowance {
+  claim if succeeds { result.size <= allowance }
+
+  write_macrocell.write(@store, @generation, allowance)
 }
 
 // Reads a drawing whose top left corner is at (0, 0). O, o, * and # are live cells, and periods and

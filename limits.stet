@@ -26,14 +26,14 @@ TooMuchWork is Shown {
   }
 }
 
-// How many bytes a list of cells or a view may take.
+// How many bytes a list of cells, a view or a text may take.
 pub type Allowance = Int where it >= 0
 
 // Says whether a result of at most so many bytes can be built without being measured first. Its
 // lists then grow by doubling, which takes a few times their size.
 internal fn is_ample(allowance: Allowance, most_bytes: i128) -> Bool { most_bytes <= allowance / 4 }
 
-// A list of cells or a view would take more bytes than the call allowed for it.
+// A list of cells, a view or a text would take more bytes than the call allowed for it.
 pub data OverAllowance { allowance: Int }
 
 OverAllowance is Shown {

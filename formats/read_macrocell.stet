@@ -9,28 +9,32 @@ import ../limits { TooLarge }
 import ../rule { Rule }
 import ./lines { Line, Lines, MalformedText, rule_of }
 
-// The smallest blocks are 8 cells wide.
-const square_level = 3
-const square_width = 1 << square_level
+// The smallest blocks are 8 cells wide. Each byte is a row, and its bit x is a cell.
+pub const square_level = 3
+pub const square_width = 1 << square_level
+
+pub type Square = [u8; square_width]
+
+pub const empty_square: Square = [0; square_width]
 
 // No cell can get further from an Int's coordinates than a block of this level reaches.
 const max_level = 65
 
 // The numbers of a block's quarters in reading order, with 0 for any that has no live cell.
-type Quarters = [Int; 4]
+pub type Quarters = [Int; 4]
 
-const no_quarters: Quarters = [0; 4]
+pub const no_quarters: Quarters = [0; 4]
 
 type Block {
   line: Int,
   level: Int,
-  // A smallest block has a byte for each row, and a larger one has quarters.
-  rows: [u8; square_width] = [0; square_width],
+  // A smallest block has rows, and a larger one has quarters.
+  rows: Square = empty_square,
   quarters: Quarters = no_quarters,
   is_used: Bool = false,
 }
 
-fn Block.is_empty(self) -> Bool { @quarters == no_quarters and @rows == [0; square_width] }
+fn Block.is_empty(self) -> Bool { @quarters == no_quarters and @rows == empty_square }
 
 pub fn is_macrocell(text: [u8]) -> Bool { text.starts_with("[M2]") }
 

@@ -3,7 +3,7 @@
 import hashlife { Area, Cell, OverAllowance, Pixels, Rule, Universe, View }
 import random
 import sim
-import ./samples { everywhere, glider, gun, last, life, listed, modeled, moved, square }
+import ./samples { everywhere, glider, gun, last, lattice, life, listed, modeled, moved, square }
 
 fn box_of(universe: Universe) -> Area { universe.bounding_box() else panic("it died out") }
 
@@ -74,12 +74,6 @@ test "a list is whole if it fits, and is refused if it's a byte over" (
 ) {
   check_list(cells, area, spare)
   check_list(cells, everywhere, spare)
-}
-
-// Returns 8 by 8 copies of some points, 2^bits cells apart and centered on the origin.
-fn lattice(points: [(u16, u16)], bits: Int) -> List<Cell> {
-  motif = points.map(((x, y)) => Cell { x: Int(x) % (1 << bits), y: Int(y) % (1 << bits) })
-  List.filled_by(64, n => moved(motif, (n % 8 - 4) << bits, (n / 8 - 4) << bits)).join([])
 }
 
 type Spacing = Int where 3 <= it <= 13

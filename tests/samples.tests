@@ -60,6 +60,12 @@ pub fn soup(seed: Int, width: Int) -> List<Cell> {
     .filter(_ => rng.chance(0.5))
 }
 
+// Returns 8 by 8 copies of some points, 2^bits cells apart and centered on the origin.
+pub fn lattice(points: [(u16, u16)], bits: Int) -> List<Cell> {
+  motif = points.map(((x, y)) => Cell { x: Int(x) % (1 << bits), y: Int(y) % (1 << bits) })
+  List.filled_by(64, n => moved(motif, (n % 8 - 4) << bits, (n / 8 - 4) << bits)).join([])
+}
+
 // Lists the model's cells in the order that the package does.
 pub fn listed(cells: Cells) -> List<Cell> {
   cells.map(((x, y)) => Cell { x, y }).sorted_by(cell => (cell.y, cell.x))

@@ -1,0 +1,48 @@
+// Slow, obvious writers of the text formats, which work from a list of cells. They use none of the
+// package.
+
+import ./model { Cells }
+
+pub fn plain_macrocell(rule: Str, generation: Int, cells: Cells) -> Text {
+  var level = 4, lines = List<Text>()
+  while inside(cells, -half_of(level), -half_of(level), level).size < cells.size { level += 1 }
+  _ = number_of(cells, -half_of(level), -half_of(level), level, edit lines)
+  "[M2]\n#R {rule}\n#G {generation}\n" + lines.join("")
+}
+
+fn half_of(level: Int) -> i128 { i128(1) << (level - 1) }
+
+fn inside(cells: Cells, left: i128, top: i128, level: Int) -> Cells {
+  width = 2 * half_of(level)
+  cells.filter(((x, y)) => left <= x < left + width and top <= y < top + width)
+}
+
+// Two blocks have the same cells exactly if they have the same line.
+fn number_of(all: Cells, left: i128, top: i128, level: Int, edit lines: List<Text>) -> Int {
+  cells = inside(all, left, top, level)
+  if cells.is_empty() { return 0 }
+
+  var line = ""
+  if level == 3 {
+    for y in 0..8 {
+      for x in 0..8 {
+        line.add(if cells.has((Int(left + x), Int(top + y))) { "*" } else { "." })
+      }
+
+      line = line.trim_end_chars(".") + "$"
+    }
+
+    line = line.trim_end_chars("$") + "$"
+  } else {
+    line = "{level}"
+    for y in [top, top + half_of(level)] {
+      for x in [left, left + half_of(level)] {
+        line.add(" {number_of(cells, x, y, level - 1, edit lines)}")
+      }
+    }
+  }
+
+  if lines.find(line + "\n") is some(at) { return at + 1 }
+  lines.push(line + "\n")
+  lines.size
+}
