@@ -9,6 +9,7 @@ import ./engine/survey
 import ./engine/tree
 import ./formats/lines
 import ./formats/read_macrocell
+import ./formats/read_rle
 import ./formats/write_macrocell
 import ./geometry
 import ./limits
@@ -68,11 +69,16 @@ pub fn Universe.new(rule: Rule, cells: [Cell], memory_limit: Int = default_memor
   universe
 }
 
-// Makes a universe that has the rule, the generation and the cells of a macrocell text.
+// Makes a universe that has the rule, the generation and the cells of a text. That's macrocell if
+// it starts with [M2], and otherwise it's RLE.
 pub fn Universe.parse(text: [u8], memory_limit: Int = default_memory_limit) -> Universe
     fails MalformedText | RuleError | TooLarge | OutOfMemory {
-  if not read_macrocell.is_macrocell(text) { fail MalformedText { line: 1 } }
-  (store, generation) = read_macrocell.read(text, memory_limit)
+  (store, generation) = if read_macrocell.is_macrocell(text) {
+    read_macrocell.read(text, memory_limit)
+  } else {
+    read_rle.read(text, memory_limit)
+  }
+
   Universe { rule: store.rule, generation, store }
 }
 

@@ -151,7 +151,7 @@ fn strips_of(cells: [Cell]) -> List<Strip> {
 }
 
 // Returns the level of the smallest centered square that has this row or column of tiles.
-inline fn level_around(position: Int) -> Int {
+pub inline fn level_around(position: Int) -> Int {
   max(position, -1 - position).bit_width() + tile_level + 1
 }
 

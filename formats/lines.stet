@@ -59,6 +59,12 @@ pub fn Line.count(self, word: [u8], too_large: TooLarge) -> Int fails MalformedT
   word.parse_digits(10) else fail too_large
 }
 
+// Reads a part of the line that should be a number, which may be negative.
+pub fn Line.coordinate(self, word: [u8]) -> Int fails MalformedText | TooLarge {
+  if not is_digits(word.strip_prefix("-") else word) { fail @fault() }
+  word.to_int() else fail TooLarge.coordinate
+}
+
 fn is_digits(word: [u8]) -> Bool { not word.is_empty() and word.skip(0, digits) == word.size }
 
 // Reads a rule as `Rule.parse` does, or in the older form 23/3, which has survival first.
