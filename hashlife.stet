@@ -11,6 +11,7 @@ import ./formats/lines
 import ./formats/read_macrocell
 import ./formats/read_rle
 import ./formats/write_macrocell
+import ./formats/write_rle
 import ./geometry
 import ./limits
 import ./rule
@@ -188,6 +189,15 @@ pub fn Universe.view(
   allowance: Allowance = default_allowance,
 ) -> View fails OverAllowance {
   view.view_of(@store, area, max_columns, max_rows, allowance)
+}
+
+// Writes the whole pattern as RLE text, with its rule and its generation. It's refused if it has
+// more than `allowance` bytes.
+pub fn Universe.to_rle(self, allowance: Allowance = default_allowance) -> Text
+    fails TooLarge | OverAllowance {
+  claim if succeeds { result.size <= allowance }
+
+  write_rle.write(@store, @bounding_box(), @generation, allowance)
 }
 
 // Writes the whole pattern as macrocell text, with its rule and its generation. It's refused if it

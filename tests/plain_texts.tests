@@ -46,3 +46,43 @@ fn number_of(all: Cells, left: i128, top: i128, level: Int, edit lines: List<Tex
   lines.push(line + "\n")
   lines.size
 }
+
+// Returns none if the cells are too far apart for the header's size to fit in an Int.
+pub fn plain_rle(rule: Str, generation: Int, cells: Cells) -> Text? {
+  (left, width) = try extent(cells.map(((x, _)) => x))
+  (top, height) = try extent(cells.map(((_, y)) => y))
+
+  var runs = List<(Int, Str)>(), column = 0, row = 0
+  for (y, x) in cells.map(((x, y)) => (y - top, x - left)).sorted() {
+    if y > row {
+      runs.push((y - row, "$"))
+      (column, row) = (0, y)
+    }
+
+    if x > column { runs.push((x - column, "b")) }
+    if edit runs.last() is some(run) and run.1 == "o" { run.0 += 1 } else { runs.push((1, "o")) }
+    column = x + 1
+  }
+
+  runs.push((1, "!"))
+  var text = "#CXRLE Pos={left},{top} Gen={generation}\nx = {width}, y = {height}, rule = {rule}\n"
+  var line = ""
+  for (count, symbol) in runs {
+    item = if count == 1 { "{symbol}" } else { "{count}{symbol}" }
+    if line.size + item.size > 70 {
+      text.add(line + "\n")
+      line = ""
+    }
+
+    line.add(item)
+  }
+
+  text + line + "\n"
+}
+
+// Returns the least number, and the size of the range from there to the greatest.
+fn extent(numbers: [Int]) -> (Int, Int)? {
+  if numbers.is_empty() { return (0, 0) }
+  (least, greatest) = (try numbers.min(), try numbers.max())
+  (least, try Int.of(i128(greatest) - least + 1))
+}
