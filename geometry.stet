@@ -5,6 +5,13 @@ pub data Cell { x: Int, y: Int }
 // A rectangle that includes all four of its edges.
 pub data Area { left: Int, top: Int, right: Int, bottom: Int } where left <= right and top <= bottom
 
+internal const everywhere = Area {
+  left: Int.min_value(),
+  top: Int.min_value(),
+  right: Int.max_value(),
+  bottom: Int.max_value(),
+}
+
 // At zoom z, the cell at (x, y) is in the pixel at (x >> z, y >> z).
 pub type Zoom = Int where 0 <= it <= 63
 

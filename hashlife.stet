@@ -197,7 +197,16 @@ pub fn Universe.to_rle(self, allowance: Allowance = default_allowance) -> Text
     fails TooLarge | OverAllowance {
   claim if succeeds { result.size <= allowance }
 
-  write_rle.write(@store, @bounding_box(), @generation, allowance)
+  if survey.reach(@store) > Int.max_value() { fail TooLarge.coordinate }
+  @rle_in(geometry.everywhere, allowance)
+}
+
+// Does the same for just the live cells in an area.
+pub fn Universe.rle_in(self, area: Area, allowance: Allowance = default_allowance) -> Text
+    fails TooLarge | OverAllowance {
+  claim if succeeds { result.size <= allowance }
+
+  write_rle.write(@store, area, @generation, allowance)
 }
 
 // Writes the whole pattern as macrocell text, with its rule and its generation. It's refused if it

@@ -1,7 +1,7 @@
 // Finds where a pattern's live cells are, and how many are in an area.
 
 import ../geometry { Area, Cell }
-import ./store { Id, Quadrants, Store, empty, empty_quadrants, ne, nw, se, sw }
+import ./store { Id, Quadrants, Store, Tree, empty, ne, nw, se, sw }
 import ./tile { Tile, empty_tile, tile_level, tile_width, word_of }
 import ./tree { Place }
 
@@ -15,28 +15,47 @@ pub table Side | first: Int | second: Int {
 
 // Returns the coordinate of the live cell that's furthest toward one side, if any is alive.
 pub fn edge(store: Store, side: Side) -> i128? {
-  tree = store.pattern
-  if tree.quadrants == empty_quadrants { return none }
+  Tree { level, quadrants } = store.pattern
+  edge_of(
+    quadrants,
+    level,
+    empty,
+    side,
+    id => store.quadrants(id),
+    id => gap_in(store.rows(id), side),
+  )
+}
+
+// The same, for any kind of block, in a square that has the origin in its middle.
+pub inline fn edge_of<B: Key + Plain>(
+  whole: [B; 4],
+  whole_level: Int,
+  blank: B,
+  side: Side,
+  quadrants_of: fn(B) -> [B; 4],
+  gap_in_leaf: fn(B) -> Int,
+) -> i128? {
+  if whole == [blank; 4] { return none }
 
   // The strip has the blocks that are nearest to the side, and is halved at each level. It has each
   // block only once, so a straight edge of a billion cells takes no longer than a short one.
-  var strip: List<Quadrants> = [tree.quadrants], gap: i128 = 0
-  for level in reverse tile_level..tree.level {
-    var blocks = blocks_along(strip, side)
+  var strip: List<[B; 4]> = [whole], gap: i128 = 0
+  for level in reverse tile_level..whole_level {
+    var blocks = blocks_along(strip, blank, side)
     if blocks.is_empty() {
-      blocks = blocks_along(strip, opposite(side))
+      blocks = blocks_along(strip, blank, opposite(side))
       gap += i128(1) << level
     }
 
     if level == tile_level {
-      gaps = blocks.map(block => gap_in(store.tile(block), side))
+      gaps = blocks.map(gap_in_leaf)
       gap += gaps.min() else panic("a strip has a live cell")
     } else {
-      strip = blocks.map(block => store.quadrants(block))
+      strip = blocks.map(quadrants_of)
     }
   }
 
-  half = i128(1) << (tree.level - 1)
+  half = i128(1) << (whole_level - 1)
   if side is :left | :top { gap - half } else { half - 1 - gap }
 }
 
@@ -57,12 +76,12 @@ table opposite(side: Side) -> Side {
   :bottom => :top
 }
 
-// Returns the quadrants that lie along one side of these blocks, apart from empty ones.
-fn blocks_along(strip: [Quadrants], side: Side) -> Set<Id> {
-  var blocks = Set<Id>()
+// Returns the quadrants that lie along one side of these blocks, apart from blank ones.
+fn blocks_along<B: Key + Plain>(strip: [[B; 4]], blank: B, side: Side) -> Set<B> {
+  var blocks = Set<B>()
   for quadrants in strip {
     for block in [quadrants[side.first], quadrants[side.second]] {
-      if block != empty { blocks.add(block) }
+      if block != blank { blocks.add(block) }
     }
   }
 
@@ -70,7 +89,9 @@ fn blocks_along(strip: [Quadrants], side: Side) -> Set<Id> {
 }
 
 // Counts the empty rows or columns along one side of a tile.
-fn gap_in(tile: Tile, side: Side) -> Int {
+pub fn gap_in(tile: [u32], side: Side) -> Int {
+  require tile.size == tile_width
+
   var columns: u32 = 0, rows: u32 = 0
   for y in 0..tile_width {
     columns |= tile[y]
@@ -125,7 +146,7 @@ pub inline fn part_inside(tile: Tile, place: Place, area: Area) -> Tile {
 
 // A block, and which of an area's edges run through it. An edge is equally far into all of the
 // blocks of one level that it runs through, so equal Cuts have the same cells inside the area.
-data Cut { block: Id, left: Bool, top: Bool, right: Bool, bottom: Bool }
+pub data Cut { block: Id, left: Bool, top: Bool, right: Bool, bottom: Bool }
 
 // A search for the blocks of one level that overlap some tiles.
 type Search {
@@ -268,7 +289,7 @@ fn lit_in(tile: Tile, level: Int) -> Int {
 }
 
 // The block has to overlap the tiles.
-inline fn cut_of(block: Id, place: Place, tiles: Area) -> Cut {
+pub inline fn cut_of(block: Id, place: Place, tiles: Area) -> Cut {
   Cut {
     block,
     left: place.left <= tiles.left,
@@ -278,9 +299,9 @@ inline fn cut_of(block: Id, place: Place, tiles: Area) -> Cut {
   }
 }
 
-inline fn Cut.is_at_edge(self) -> Bool { @left or @top or @right or @bottom }
+pub inline fn Cut.is_at_edge(self) -> Bool { @left or @top or @right or @bottom }
 
-inline fn overlaps(place: Place, tiles: Area) -> Bool {
+pub inline fn overlaps(place: Place, tiles: Area) -> Bool {
   place.left <= tiles.right
     and place.left + place.tiles_wide() > tiles.left
     and place.top <= tiles.bottom

@@ -1,5 +1,6 @@
 // Writes RLE text.
 
+import ../engine/excerpt { Excerpt }
 import ../engine/rows
 import ../engine/runs { Run }
 import ../engine/store { Store }
@@ -20,11 +21,13 @@ type Writer {
   unwritten: Int = 0,
 }
 
-// `box` is the bounding box of the live cells.
-pub fn write(store: Store, box: Area?, generation: Int, allowance: Allowance) -> Text
+// Writes the live cells that are in an area.
+pub fn write(store: Store, area: Area, generation: Int, allowance: Allowance) -> Text
     fails TooLarge | OverAllowance {
   claim if succeeds { result.size <= allowance }
 
+  cells = Excerpt.of(store, area)
+  box = cells.bounding_box()
   (width, height) = if box is some(it) {
     (span(it.left, it.right), span(it.top, it.bottom))
   } else {
@@ -38,7 +41,7 @@ pub fn write(store: Store, box: Area?, generation: Int, allowance: Allowance) ->
 
   writer.output.add("#CXRLE Pos={writer.box.left},{writer.box.top} Gen={generation}\n")
   writer.output.add("x = {width}, y = {height}, rule = {store.rule}\n")
-  rows.each_run(store, run => writer.add_run(run))
+  rows.each_run(cells, run => writer.add_run(run))
   writer.add_symbol(writer.unwritten, 'o')
   writer.add_symbol(1, '!')
   writer.output.add("\n")

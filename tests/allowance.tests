@@ -3,7 +3,10 @@
 import hashlife { Area, Cell, OverAllowance, Pixels, Rule, Universe, View }
 import random
 import sim
-import ./samples { everywhere, glider, gun, last, lattice, life, listed, modeled, moved, square }
+import ./samples {
+  area_between, cells_inside, everywhere, glider, gun, last, lattice, life, listed, modeled, moved,
+  square,
+}
 
 fn box_of(universe: Universe) -> Area { universe.bounding_box() else panic("it died out") }
 
@@ -47,16 +50,6 @@ test "a million cells of a huge square are listed in just their allowance, and a
   bytes = sim.bytes_allocated(() => { cells = universe.cells_in(area, 16_000_000) })
   expect bytes <= 2 * 16_000_000 + scratch_bytes
   expect cells == List.filled_by(1_000_000, n => Cell { x: n % 1000, y: n / 1000 })
-}
-
-fn area_between(edges: [Int]) -> Area {
-  (xs, ys) = (edges[..2].sorted(), edges[2..].sorted())
-  Area { left: xs[0], top: ys[0], right: xs[1], bottom: ys[1] }
-}
-
-fn cells_inside(cells: [Cell], area: Area) -> List<Cell> {
-  listed(modeled(cells))
-    .filter(cell => area.left <= cell.x <= area.right and area.top <= cell.y <= area.bottom)
 }
 
 fn check_list(cells: [Cell], area: Area, spare: u8) {

@@ -72,3 +72,13 @@ pub fn listed(cells: Cells) -> List<Cell> {
 }
 
 pub fn modeled(cells: [Cell]) -> Cells { Set.of(cells.map(cell => (cell.x, cell.y))) }
+
+pub fn area_between(edges: [Int]) -> Area {
+  (xs, ys) = (edges[..2].sorted(), edges[2..].sorted())
+  Area { left: xs[0], top: ys[0], right: xs[1], bottom: ys[1] }
+}
+
+pub fn cells_inside(cells: [Cell], area: Area) -> List<Cell> {
+  listed(modeled(cells))
+    .filter(cell => area.left <= cell.x <= area.right and area.top <= cell.y <= area.bottom)
+}

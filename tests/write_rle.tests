@@ -2,7 +2,8 @@ import hashlife { Area, Cell, OverAllowance, Rule, TooLarge, Universe }
 import ./model
 import ./plain_texts { plain_rle }
 import ./samples {
-  everywhere, first, glider, gun, last, lattice, life, modeled, moved, soup, square,
+  area_between, cells_inside, everywhere, first, glider, gun, last, lattice, life, modeled, moved,
+  soup, square,
 }
 
 test "RLE is given in exactly its size" {
@@ -134,4 +135,55 @@ test "so is that of a huge square, or of a row of 10^18 dashes" {
   var dashes = "[M2]\n***$\n4 1 0 0 0\n5 2 0 0 0\n6 3 0 0 0\n"
   for level in 7..=62 { dashes.add("{level} {level - 3} {level - 3} 0 0\n") }
   expect Universe.parse(dashes).to_rle(10_000) fails OverAllowance { .. }
+}
+
+test "an area of a huge pattern is written with its own box" {
+  var universe = life(gun)
+  universe.jump(10.pow(12))
+  expect universe.rle_in(Area { left: 0, top: 0, right: 9, bottom: 8 })
+    == "#CXRLE Pos=0,3 Gen=1000000000000\nx = 9, y = 5, rule = B3/S23\n8bo$2o4b2o$2o4b2o$6b2o$8bo!\n"
+}
+
+fn check_area(cells: [Cell], area: Area) {
+  universe = Universe.new(Rule.life(), cells)
+  text = plain_rle("B3/S23", 0, modeled(cells_inside(cells, area))) else {
+    expect universe.rle_in(area) fails TooLarge.coordinate
+    return
+  }
+
+  expect universe.rle_in(area, text.size) == text
+  expect universe.rle_in(area, text.size - 1) fails OverAllowance { .. }
+}
+
+test "an area's RLE has just the cells in it" (cells: List<Cell>, area: Area) {
+  check_area(cells, area)
+}
+
+test "so does one whose edges cut a soup" (seed: u16, edges: [i8; 4]) {
+  check_area(moved(soup(seed, 80), -40, -40), area_between(edges.map(edge => Int(edge) % 45)))
+}
+
+test "or cut long runs" (bars: Bars, edges: [i8; 4]) {
+  (xs, ys) = (edges[..2].map(edge => 11 * Int(edge)), edges[2..].map(edge => Int(edge)))
+  check_area(cells_of_bars(bars), area_between(xs + ys))
+}
+
+test "or cut the copies of a block" (points: [(u16, u16); 3], bits: u8, edges: [i8; 4]) {
+  spacing = 3 + bits % 11
+  check_area(lattice(points, spacing), area_between(edges.map(edge => (Int(edge) << spacing) / 31)))
+}
+
+test "cells beyond an Int's coordinates are in no area" {
+  var universe = Universe.new(samples.flood(), [Cell { x: last, y: first }])
+  universe.jump(2)
+  expect universe.rle_in(everywhere)
+    == "#CXRLE Pos={last - 2},{first} Gen=2\nx = 3, y = 3, rule = {samples.flood()}\n3o$3o$3o!\n"
+}
+
+test "an area beside a huge square is empty at once, and a row of the square is one run" {
+  radius = 10.pow(18) + 5
+  (universe, rule) = (square(radius), samples.flood())
+  expect universe.rle_in(samples.areas_around(radius)[each(0..4)])
+    == "#CXRLE Pos=0,0 Gen={radius}\nx = 0, y = 0, rule = {rule}\n!\n"
+  expect universe.rle_in(Area { ..everywhere, top: radius }).ends_with("\n{2 * radius + 1}o!\n")
 }
