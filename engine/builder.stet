@@ -65,7 +65,14 @@ pub fn Builder.finish(take self, parts: [Built; 4], level: Int) -> Store {
 
 pub fn Builder.are_quadrants(self, parts: [Built; 4], level: Int) -> Bool {
   level > tile_level
-    and parts.all(part => part == blank or @levels.get(Int(part)) is some(own) and own == level - 1)
+    and @fits(parts[nw], level - 1)
+    and @fits(parts[ne], level - 1)
+    and @fits(parts[sw], level - 1)
+    and @fits(parts[se], level - 1)
+}
+
+fn Builder.fits(self, part: Built, level: Int) -> Bool {
+  part == blank or @levels.get(Int(part)) is some(own) and own == level
 }
 
 fn ids_of(store: Store, parts: [Built; 4]) -> Quadrants {
