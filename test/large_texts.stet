@@ -1,0 +1,68 @@
+// Opens and saves texts that the ordinary tests can't afford, up to the default allowance.
+
+import hashlife { Area, Cell, OutOfMemory, OverAllowance, Rule, Universe }
+import random
+
+fn check(what: Str, holds: Bool) {
+  if not holds { panic("wrong: {what}") }
+  Console.print("ok: {what}")
+}
+
+// Each takes under 50 ms on an idle machine.
+fn within_a_second<T, E>(what: Str, work: fn() -> T fails E) -> T fails E {
+  start = Clock.monotonic()
+  outcome = work()
+  check("{what} takes under a second", Clock.monotonic() - start < 1s)
+  outcome
+}
+
+fn is_out_of_memory(text: Str, memory_limit: Int) -> Bool {
+  _ = Universe.parse(text, memory_limit) catch OutOfMemory(_) { return true }
+  false
+}
+
+fn soup() {
+  var rng = random.new(8)
+  box = Area { left: 0, top: 0, right: 2047, bottom: 2047 }
+  cells =
+    List.filled_by(2048 * 2048, n => Cell { x: n % 2048, y: n / 2048 }).filter(_ => rng.chance(0.5))
+  universe = Universe.new(Rule.life(), cells)
+  rle = within_a_second("writing a soup's RLE", () => universe.to_rle())
+  macrocell = within_a_second("writing its macrocell", () => universe.to_macrocell())
+  for (format, text) in [("RLE", rle), ("macrocell", macrocell)] {
+    again = within_a_second("reading its {format}", () => Universe.parse(text))
+    check(
+      "it has the same cells",
+      again.cells_in(box) == cells and again.population() == cells.size,
+    )
+    check("it doesn't fit in 64 KiB", is_out_of_memory(text, 64 << 10))
+  }
+}
+
+// Returns a text for a row that has 8 live cells and 24 dead ones, 2^30 times over.
+fn dashes() -> Text {
+  var text = "[M2]\n********$\n4 1 0 0 0\n5 2 0 0 0\n"
+  for level in 6..=35 { text.add("{level} {level - 3} {level - 3} 0 0\n") }
+  text
+}
+
+fn is_refused(ask: fn() fails OverAllowance | hashlife.TooLarge) -> Bool {
+  ask() catch OverAllowance(error) { return error.allowance == 1 << 30 }
+  false
+}
+
+fn largest() {
+  universe = Universe.parse(dashes())
+  check("RLE of over 1 GiB is refused", is_refused(() => { _ = universe.to_rle() }))
+
+  // Each line has 14 dashes in 71 bytes.
+  (left, top, count) = (-(1 << 34), -(1 << 34), 211_700_000)
+  text = universe.rle_in(Area { left, top, right: left + 32 * count - 1, bottom: top })
+  check("RLE of nearly 1 GiB is given", (1 << 30) - (1 << 20) < text.size <= 1 << 30)
+  check("it's whole", text.count("8o") == count and text.ends_with("8o!\n"))
+}
+
+fn main() {
+  soup()
+  largest()
+}
