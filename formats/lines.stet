@@ -14,9 +14,11 @@ MalformedText is Shown {
 pub data Line { number: Int, bytes: [u8] }
 
 // A text's lines, apart from blank ones.
-pub type Lines { rest: [u8], passed: Int = 0 }
+pub type Lines { rest: [u8], passed: Size = 0, text_size: Size }
+  // Each line has at least one byte, so counting them can't overflow.
+  claim @passed + @rest.size <= @text_size
 
-pub fn Lines.new(text: [u8]) -> Lines { Lines { rest: text } }
+pub fn Lines.new(text: [u8]) -> Lines { Lines { rest: text, text_size: text.size } }
 
 pub Lines is Iterator {
   fn next(edit self) -> Line? {

@@ -42,6 +42,17 @@ pub fn is_macrocell(text: [u8]) -> Bool { text.starts_with("[M2]") }
 pub fn read(text: [u8], memory_limit: Int) -> (Store, Int) {
   claim if succeeds { result.0.is_sound() }
 
+  (rule, generation, blocks) = contents_of(text)
+  store = store_of(blocks, Builder.new(rule, memory_limit))
+
+  // The engine relies on cells having started at Ints, and moved at most one step in a generation.
+  if survey.reach(store) - generation > Int.max_value() { fail TooLarge.coordinate }
+  (store, generation)
+}
+
+fn contents_of(text: [u8]) -> (Rule, Int, List<Block>) {
+  claim never panics
+
   // Block 0 stands for an empty quarter of any size.
   var blocks: List<Block> = [Block { line: 1, level: square_level, is_used: true }]
   var rule = Rule.life(), generation = 0
@@ -60,11 +71,7 @@ pub fn read(text: [u8], memory_limit: Int) -> (Store, Int) {
     fail MalformedText { line: unused.line }
   }
 
-  store = store_of(blocks, Builder.new(rule, memory_limit))
-
-  // The engine relies on cells having started at Ints, and moved at most one step in a generation.
-  if survey.reach(store) - generation > Int.max_value() { fail TooLarge.coordinate }
-  (store, generation)
+  (rule, generation, blocks)
 }
 
 // Reads a line such as .*$..*$***$

@@ -12,6 +12,13 @@ import ./lines { Line, Lines, MalformedText, rule_of }
 pub fn read(text: [u8], memory_limit: Int) -> (Store, Int) {
   claim if succeeds { result.0.is_sound() }
 
+  (rule, generation, live) = contents_of(text)
+  (runs.store_of(live, Builder.new(rule, memory_limit)), generation)
+}
+
+fn contents_of(text: [u8]) -> (Rule, Int, List<Run>) {
+  claim never panics
+
   (corner, generation) = start_of(text)
   var rule: Rule? = none, body = Body { left: corner.x, x: corner.x, y: corner.y }, last_line = 1
   for line in Lines(text) {
@@ -19,9 +26,7 @@ pub fn read(text: [u8], memory_limit: Int) -> (Store, Int) {
     if line.is_comment() { continue }
 
     if rule is some(known) {
-      if body.read(line) {
-        return (runs.store_of(body.runs, Builder.new(known, memory_limit)), generation)
-      }
+      if body.read(line) { return (known, generation, take body.runs) }
     } else {
       rule = rule_in_header(line)
     }
@@ -70,14 +75,16 @@ fn value_of(line: Line, field: [u8], name: Str) -> [u8] {
   value.trim()
 }
 
+type Count = Int where it >= 0
+
 // What follows the header. Only its live cells have to be at an Int's coordinates.
 type Body {
   left: Int,
-  // Where the next cell is.
-  x: i128,
-  y: i128,
+  // Where the next cell is, or none once that's beyond an Int.
+  x: Int?,
+  y: Int?,
   // The digits since the last symbol, which may have been on earlier lines.
-  count: Int? = none,
+  count: Count? = none,
   runs: List<Run> = [],
 }
 
@@ -85,7 +92,7 @@ type Body {
 fn Body.read(edit self, line: Line) -> Bool {
   for symbol in line.bytes {
     if symbol.to_digit(10) is some(digit) {
-      @count = Int.of(10 * i128(@count else 0) + digit) else fail TooLarge.coordinate
+      @count = Count.of(10 * i128(@count else 0) + digit) else fail TooLarge.coordinate
     } else if symbol == '!' and @count is none {
       return true
     } else if not symbol.is_space() {
@@ -93,9 +100,9 @@ fn Body.read(edit self, line: Line) -> Bool {
       if count == 0 { fail line.fault() }
 
       match symbol {
-        'b' => @x += count
+        'b' => @x = after(@x, count)
         'o' => @add_live(count)
-        '$' => (@x, @y) = (@left, @y + count)
+        '$' => (@x, @y) = (@left, after(@y, count))
         else => fail line.fault()
       }
     }
@@ -105,14 +112,16 @@ fn Body.read(edit self, line: Line) -> Bool {
 }
 
 fn Body.add_live(edit self, count: Int) {
-  (y, left, right) = (coordinate(@y), coordinate(@x), coordinate(@x + count - 1))
-  if edit @runs.last() is some(run) and run.y == y and run.right == @x - 1 {
+  require count >= 1
+
+  (some(y), some(left), some(right)) = (@y, @x, after(@x, count - 1)) else fail TooLarge.coordinate
+  if edit @runs.last() is some(run) and run.y == y and run.right.checked_add(1) == left {
     run.right = right
   } else {
     @runs.push(Run { y, left, right })
   }
 
-  @x += count
+  @x = after(@x, count)
 }
 
-fn coordinate(number: i128) -> Int { Int.of(number) else fail TooLarge.coordinate }
+inline fn after(position: Int?, count: Int) -> Int? { (try position).checked_add(count) }
