@@ -1,7 +1,9 @@
 import sim
 import ../limits { TooMuchWork }
 import ../tests/samples
+import ./builder { Builder }
 import ./future
+import ./runs { Run }
 import ./tree
 
 fn numbered_tile(number: Int) -> Tile {
@@ -211,6 +213,12 @@ fn Store.bytes_in_lists(edit self) -> Int {
 
 // README.md gives this figure.
 const allowed_excess = 11 << 10
+
+test "a pattern that's been built leaves no stack behind, however many blocks it took" {
+  lines = List.filled_by(5000, y => Run { y: 40 * y, left: 0, right: 99 })
+  var store = runs.store_of(lines, Builder.new(Rule.life(), 20_000))
+  expect store.bytes_in_lists() <= 20_000
+}
 
 test "a real jump's tables, stacks, drafts and fingerprints are within the limit together" {
   set_time_limit(120s)
