@@ -32,6 +32,7 @@ demo/main.stet goes further. Build it with `stet build demo/main.stet -o tmp/dem
 | `Rule.parse("B36/S23")`, `Rule.new([3, 6], [2, 3])`, `Rule.life()` | Makes a rule from the counts of a cell's eight neighbors that cause birth and survival. Birth at 0 is refused. |
 | `cells_of(drawing)` | Reads a drawing, with `O`, `o`, `*` or `#` for a live cell, and a period or a space for a dead one. |
 | `Universe.new(rule, cells, memory_limit)` | Starts at generation 0 from a list of `Cell { x, y }`, where y grows downward. The limit is in bytes, and defaults to 256 MiB. |
+| `Universe.parse(text, memory_limit)` | Opens an RLE or macrocell text, with its rule and its generation. It takes text or bytes, and the limit is as for `new`. |
 | `add(cells)` | Brings more cells to life, so a huge pattern can be given in pieces. |
 | `jump(generations, max_work)` | Advances the pattern and `generation`. `max_work` is optional. |
 | `population()` | Counts the live cells, in constant time. |
@@ -39,17 +40,61 @@ demo/main.stet goes further. Build it with `stet build demo/main.stet -o tmp/dem
 | `cells_in(area, allowance)` | Lists an area's live cells row by row. The allowance is in bytes, and defaults to 1 GiB. |
 | `each_cell(area, visit)` | Visits an area's live cells in no particular order, however many there are. |
 | `view(area, max_columns, max_rows, allowance)` | Returns a `View` at the closest zoom at which the area fits. It prints as a drawing, and has `population_at(column, row)` and `is_lit(column, row)`. Each pixel is 2^`zoom` cells wide and starts at a multiple of that, so the view's own `area` may be a little larger. The allowance is as for a list. |
+| `to_macrocell(allowance)`, `to_rle(allowance)` | Writes the whole pattern, with its rule and its generation. Macrocell stays short for a huge, regular pattern, so use it to save a run. The allowance is as for a list. |
+| `rle_in(area, allowance)` | Writes an area's live cells as RLE. |
 | `memory_limit()`, `raise_memory_limit(bytes)` | Reads or raises the limit. |
 
 ## Failures
 A call that fails changes no cell, and no generation passes, so you can carry on afterward.
-- **`TooLarge`:** a generation, a population or a coordinate doesn't fit in an Int. Only the call
-  that needs that number fails. A pattern with too many cells to count can still jump and be viewed.
+- **`TooLarge`:** a generation, a population, a coordinate or a number in a text doesn't fit in an
+  Int. Only the call that needs that number fails. A pattern with too many cells to count can still
+  jump, and be viewed and saved.
 - **`OutOfMemory`:** the pattern and the part of the jump that's under way don't fit, even with
   every remembered future discarded. Raise the limit, or try a shorter jump.
 - **`TooMuchWork`:** the jump would have to work out more than `max_work` futures of blocks.
-- **`OverAllowance`:** a list of cells or a view would take more than its `allowance`. Ask for less,
-  or allow more. Raising the universe's memory limit doesn't help.
+- **`OverAllowance`:** a list of cells, a view or a text would take more than its `allowance`. Ask for
+  less, or allow more. Raising the universe's memory limit doesn't help.
+- **`MalformedText`:** a text can't be read. Its `line` is the one at fault, counted from 1. If it's
+  the text's rule that's refused, the failure is a `RuleError`, as from `Rule.parse`.
+
+## Opening and saving
+```stet
+var universe = Universe.parse(io.read("gun.rle"))
+universe.jump(1_000_000_000_000)
+io.save("gun.mc", universe.to_macrocell())
+```
+A whole pattern's text reads back as the same rule, generation and cells, and those always give the
+same text. A text whose first line starts with `[M2]` is macrocell, and any other is RLE. Either may
+have CRLF and blank lines, and written lines end in LF. No rule means B3/S23, and a text's rule may
+also be like `23/3`, with survival first. Here's one glider in each:
+```text
+#CXRLE Pos=-1,-1 Gen=7              [M2]
+x = 3, y = 3, rule = B3/S23         #R B3/S23
+bo$2bo$3o!                          #G 7
+                                    $$$$$$$*$
+                                    $.......*$
+                                    .*$**$
+                                    4 0 1 2 3
+```
+**In RLE,** `#CXRLE` gives the top left corner and the generation, and either may be left out for zero.
+Other `#` lines are comments. The header's spaces and rule are optional, and its size is ignored. Then
+`b` is dead, `o` is live and `$` ends a row, each after an optional positive count, and whitespace is
+ignored. `!` is required, and what follows it is ignored. What's written has the cells' bounding box,
+or zeros if there are none, and the longest runs, in lines of up to 70 characters. Its live cells have
+to be at an Int's coordinates, and their width and height have to fit in an Int to be written.
+
+**In macrocell,** `#R` gives the rule and `#G` the generation, or else it's zero. Other `#` lines are
+comments, and the rest are blocks, numbered from 1. An 8 by 8 block is rows of `.` and `*`, each ended
+by `$`. A larger one is `K NW NE SW SE`, which is 2^K wide, and its quarters are earlier blocks or 0
+for empty. The last block is the pattern, with (0, 0) at the top left of its southeast quarter. What's
+written has each distinct nonempty block once, depth first, and ends with the smallest that holds
+everything and has a K of at least 4. It keeps cells that have moved beyond an Int's coordinates, but
+reading one that's further beyond them than the text's generation is `TooLarge`.
+
+**Not every cut in a macrocell shows.** A block that nothing uses is malformed, which catches most texts
+that were cut short. But the format has no end mark, so what's left may be a sound text of another
+pattern: if the cut is before the first block, just after one that uses all those before it, or inside
+the last number. Save with a call that replaces a file all at once, as `io.save` does.
 
 ## Time and memory
 A regular pattern is fast however far it goes: Gosper's glider gun takes under 10 ms and about 2 MiB
@@ -69,8 +114,8 @@ The limit covers the blocks, their futures, the tables that find them, and a jum
 tiles and fingerprints of what it has discarded. The allocator adds a few MB to a large limit. It
 doesn't cover what a call returns, or its scratch space: up to 24 bytes a cell for `new` and `add`, a
 list of the distinct blocks along an edge for a box, a list of cells or a view, and some tens of
-kilobytes for `jump`, of which up to 11 KiB is kept for the next one. A copy of a universe has a limit
-of its own.
+kilobytes for `jump`, of which up to 11 KiB is kept for the next one. That for texts is given below. A
+copy of a universe has a limit of its own.
 
 To time it, run `stet build bench/main.stet -o tmp/bench`, and then `tmp/bench 5` for the best of five
 rounds. The first five runs are a researcher's, and the others check that tuning hurts nothing else.
@@ -95,6 +140,24 @@ allowance that's more than the machine can spare doesn't protect you.
 `each_cell` has no allowance, builds no list, and stops when `visit` fails. It takes time for the cells
 that it finds, however large the area is.
 
+### Texts
+A random 2048 by 2048 soup is written or read in about 30 ms, in either format.
+
+**Reading** takes time and scratch space for the text's length, however many cells it describes. The
+scratch space is outside the memory limit. It's under 10 bytes for each byte of a soup's text, and
+about 30 for the worst texts that were tried, so limit the length of one that isn't yours.
+
+**Writing** is refused exactly when the text has more bytes than its allowance. It takes time for the
+text up to there, and not for long runs or gaps. So a refusal isn't instant: RLE takes from 6 seconds
+to about a minute to reach the default of 1 GiB, and a smaller allowance is refused sooner. The text
+takes at most twice the allowance on the way. Besides that, there's scratch space:
+- **Both formats** list the distinct blocks along the pattern's edges, as a bounding box does.
+- **Macrocell** takes up to about 100 bytes for each distinct block that it has written.
+- **RLE** halves a band of rows until it's 32 high. It takes about 200 bytes for each distinct block
+  that an area's edges run through, and as much for each across the band that it's halving. Up to 60
+  other bands wait their turn, with 64 bytes for each distinct block across them. For patterns with
+  millions of distinct blocks, all of that was measured at under 100 bytes a block.
+
 ## What's proved
 - **A jump that succeeds gives exactly the cells that single steps would,** all over the plane, for
   every pattern, rule, length and memory limit. That includes the innermost step, through the general
@@ -105,22 +168,27 @@ that it finds, however large the area is.
   a change that keeps an id through a discard, and then stores it, fails `stet prove`.
 - **An `add` or a `jump` that fails changes no cell,** and no generation passes. It leaves no wrong
   future either, so the first rule holds for another try.
-- A universe starts at generation 0, and keeps the rule that it was given. Raising its memory limit
-  changes no cell.
+- **Checking a text never panics,** whatever its bytes. Building its blocks afterward is only tested.
+  The rules here hold for a universe that was read, as for any other.
+- A text that's written has no more bytes than its allowance. What it says is only tested.
+- A universe from `new` starts at generation 0. A universe keeps the rule that it was given, and
+  raising its memory limit changes no cell.
 - A jump that succeeds adds exactly its length to `generation`. It reports `TooLarge` exactly when
   the sum wouldn't fit.
 - No `Rule` brings empty space to life. `Rule.new` accepts exactly the lists of possible counts that
   have no birth at 0, and makes the rule that they describe. `Rule.life()` is B3/S23.
 - Adding two populations is exact if the sum fits in an Int, and otherwise the sum stays "too large".
 
-The claims about a universe are in hashlife.stet. engine/block.stet defines a single step, and
-engine/soundness.stet says which cells a store's words stand for. The lemmas are in engine/proofs/.
+The claims about a universe are in hashlife.stet, and those about texts are there and in formats/.
+engine/block.stet defines a single step, and engine/soundness.stet says which cells a store's words
+stand for. The lemmas are in engine/proofs/.
 
 ### Where the proofs stop
 - They're about the cells that a universe holds. Putting cells in and reading them out are only tested.
   So is the population that's stored with each block, before and after a discard.
-- They're about calls that return or fail. They don't show that a call ends, that it doesn't panic, or
-  that `OutOfMemory` and `TooMuchWork` are only reported when they have to be.
+- They're about calls that return or fail. They don't show that a call ends, that it doesn't panic
+  (apart from checking a text), or that `OutOfMemory`, `TooMuchWork` and `OverAllowance` are only
+  reported when they have to be.
 - They trust Stet to give a plain loop's results when it uses vectors or several cores.
 
 ## What's only tested
@@ -133,6 +201,10 @@ engine/soundness.stet says which cells a store's words stand for. The lemmas are
 - That a list or a view is refused exactly when it's over its allowance, and how much time and memory
   it takes. test/largest_results.stet tries results on each side of 1 GiB. That a list's sort holds
   no more than one copy of it at a time was measured by hand.
+- That both formats are written as plain writers would write them, are refused only when they're over
+  their allowance, and read back as the same rule, generation and cells. That a damaged text is refused
+  or gives a universe that works, and how much time and memory texts take. test/large_texts.stet tries
+  the soup, and RLE on each side of 1 GiB. The scratch space of large texts was measured by hand.
 - That a universe stays within its limit. The tests measure what real jumps have allocated for the
   tables, the stacks and the drafts, and add the most that the fingerprints were measured to take.
 - That answers don't depend on the processor. test/processors.sh compares large jumps with single
