@@ -1,7 +1,6 @@
 // The part of a pattern that's inside an area. It has its own copies of the blocks that the area's
 // edges run through, with the cells outside cleared, and shares the rest with the store.
 
-import arrays
 import ../geometry { Area }
 import ./store { Id, Quadrants, Store, empty }
 import ./survey { Cut, Side, cut_of, overlaps, part_inside }
@@ -79,7 +78,10 @@ fn Excerpt.add_branch(edit self, parts: [Part; 4]) -> Part {
 
 pub inline fn Excerpt.quadrants(self, branch: Part) -> [Part; 4] {
   match branch {
-    :stored(id) => arrays.map(@store.quadrants(id), part => Part.stored(part))
+    :stored(id) => {
+      [a, b, c, d] = @store.quadrants(id)
+      [:stored(a), :stored(b), :stored(c), :stored(d)]
+    }
     :own(number) => @branches[number]
   }
 }

@@ -1,6 +1,5 @@
 // Reads macrocell text. All of it is checked before any block goes into a store.
 
-import arrays
 import ../engine/builder { Builder, Built, blank }
 import ../engine/store { Store, se }
 import ../engine/survey
@@ -117,7 +116,8 @@ fn store_of(blocks: [Block], take builder: Builder) -> Store {
 
   last = blocks.size - 1
   if blocks[last].level <= tile_level or blocks[last].is_empty() {
-    leaves = arrays.map(around_origin(blocks, last), tile => builder.leaf(tile))
+    var leaves = [blank; 4]
+    for which, tile in around_origin(blocks, last) { leaves[which] = builder.leaf(tile) }
     return builder.finish(leaves, tile_level + 1)
   }
 
@@ -129,11 +129,16 @@ fn store_of(blocks: [Block], take builder: Builder) -> Store {
     if block.level == tile_level {
       built[number] = builder.leaf(tile_of(blocks, number))
     } else if tile_level < block.level < level {
-      built[number] = builder.join(arrays.map(block.quarters, part => built[part]), block.level)
+      built[number] = builder.join(looked_up(block.quarters, built), block.level)
     }
   }
 
-  builder.finish(arrays.map(quarters, part => built[part]), level)
+  builder.finish(looked_up(quarters, built), level)
+}
+
+fn looked_up(quarters: Quarters, built: [Built]) -> [Built; 4] {
+  [a, b, c, d] = quarters
+  [built[a], built[b], built[c], built[d]]
 }
 
 // Returns the quarters and the level of the smallest square of tiles, in the middle of a block,

@@ -1,7 +1,6 @@
 // Writes macrocell text. It depends only on the cells, since a store never has a block twice.
 
-import arrays
-import ../engine/store { Id, Quadrants, Store, empty, empty_quadrants, ne, nw, se, sw }
+import ../engine/store { Id, Quadrants, Store, empty, empty_quadrants, se }
 import ../engine/survey
 import ../engine/tile { Tile, tile_level, tile_width, word_of }
 import ../limits { Allowance, OverAllowance }
@@ -37,9 +36,10 @@ fn Writer.pattern(edit self, store: Store) -> Int {
 
   if level > tile_level { return @branch(store, quadrants, level) }
 
-  [a, b, c, d] = arrays.map(quadrants, leaf => store.tile(leaf))
+  [a, b, c, d] = quadrants
+  middle = tile.middle_of(store.rows(a), store.rows(b), store.rows(c), store.rows(d))
   margin = (tile_width - (1 << level)) / 2
-  @part_of(tile.middle_of(a, b, c, d), level, margin, margin)
+  @part_of(middle, level, margin, margin)
 }
 
 fn Writer.block(edit self, store: Store, id: Id, level: Int) -> Int {
@@ -58,7 +58,8 @@ fn Writer.block(edit self, store: Store, id: Id, level: Int) -> Int {
 }
 
 fn Writer.branch(edit self, store: Store, quadrants: Quadrants, level: Int) -> Int {
-  quarters = arrays.map(quadrants, id => @block(store, id, level - 1))
+  var quarters = no_quarters
+  for which, id in quadrants { quarters[which] = @block(store, id, level - 1) }
   @add_line(level, quarters)
 }
 
