@@ -66,6 +66,12 @@ test "so are long runs that cross many tiles" (bars: Bars) {
   check_rle(Universe.new(Rule.life(), cells_of_bars(bars)))
 }
 
+test "so is any row of solid and blank tiles" {
+  tiles = each(1..256)
+  xs = List.filled_by(8 * 32, x => x).filter(x => (tiles >> (x / 32)) & 1 == 1)
+  check_rle(Universe.new(Rule.life(), xs.map(x => Cell { x: x - 128, y: 3 })))
+}
+
 test "so is a soup that has grown or died back" (
   birth: u8,
   survival: u16,
