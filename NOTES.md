@@ -1,10 +1,11 @@
 # Notes
 
 ## Open questions about the spec
-1. May RLE hold a live cell beyond an Int's coordinates, if it's within the text's generation of
-   them? The ticket says that macrocell keeps such cells, so for now RLE with one is too large.
-2. Is a size in an RLE header still ignored if it doesn't fit in an Int? For now it's too large, like
-   any other number.
+1. May the generation be lowered to less than the distance that a live cell has moved beyond an Int's
+   coordinates? The ticket allows any number that isn't negative, but that universe's macrocell would
+   be too large to read back, which breaks rule 10. So for now it's refused as `TooLarge.coordinate`,
+   and nothing changes. Allowing it would take a looser rule for reading macrocell, and a new limit on
+   how far jumps may carry a cell.
 
 ## What must always hold
 1. A jump gives exactly the cells that single steps would give.
@@ -22,6 +23,8 @@
 11. The same rule, generation and cells always give the same text, whatever the memory limit or
     history.
 12. No text, however damaged, ends the program. It's read whole, or it's refused.
+13. Setting the generation changes no cell.
+14. The generation is the number that it was last set to, plus the jumps that have succeeded since.
 
 ## Other rules
 - Generations, populations and coordinates are Ints, so the largest count is 2^63 - 1.
@@ -43,6 +46,8 @@
 - A jump that's given up for too much work keeps the futures that it finished, memory allowing.
 - In a text, a generation that doesn't fit in an Int is reported as `TooLarge.generation`, and any
   other such number as `TooLarge.coordinate`. That includes the width or height of RLE that's written.
+- RLE is too large if it has a live cell beyond an Int's coordinates, whatever its generation, or if a
+  size in its header doesn't fit in an Int.
 - A text's faults are reported before it can run out of memory, apart from a macrocell's cell that's
   too far out. RLE that's too large is reported as that, whatever the allowance.
 - Whitespace around a line is ignored, but a macrocell's `[M2]` has to be the text's first bytes.
