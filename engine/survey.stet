@@ -69,6 +69,15 @@ pub fn reach(store: Store) -> i128 {
   furthest
 }
 
+// A square of this level, around the origin, has exactly the cells at an Int's coordinates.
+const int_level = 64
+
+// Says whether a live cell is further beyond an Int's coordinates than it could have moved in so
+// many generations. The engine relies on there being none, for the universe's own generation.
+pub fn is_too_far_out(store: Store, generation: Int) -> Bool {
+  store.pattern.level > int_level and reach(store) - generation > Int.max_value()
+}
+
 table opposite(side: Side) -> Side {
   :left   => :right
   :top    => :bottom

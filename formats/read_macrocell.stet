@@ -43,9 +43,7 @@ pub fn read(text: [u8], memory_limit: Int) -> (Store, Int) {
 
   (rule, generation, blocks) = contents_of(text)
   store = store_of(blocks, Builder.new(rule, memory_limit))
-
-  // The engine relies on cells having started at Ints, and moved at most one step in a generation.
-  if survey.reach(store) - generation > Int.max_value() { fail TooLarge.coordinate }
+  if survey.is_too_far_out(store, generation) { fail TooLarge.coordinate }
   (store, generation)
 }
 
