@@ -35,6 +35,7 @@ demo/main.stet goes further. Build it with `stet build demo/main.stet -o tmp/dem
 | `Universe.parse(text, memory_limit)` | Opens an RLE or macrocell text, with its rule and its generation. It takes text or bytes, and the limit is as for `new`. |
 | `add(cells)` | Brings more cells to life, so a huge pattern can be given in pieces. |
 | `jump(generations, max_work)` | Advances the pattern and `generation`. `max_work` is optional. |
+| `set_generation(generation)` | Sets `generation` to a lower or higher number, which later jumps count on from and texts give. It changes no cell, and keeps the remembered futures. |
 | `population()` | Counts the live cells, in constant time. |
 | `bounding_box()` | Returns the smallest `Area { left, top, right, bottom }` that has them all, edges included, or none if none is alive. |
 | `cells_in(area, allowance)` | Lists an area's live cells row by row. The allowance is in bytes, and defaults to 1 GiB. |
@@ -48,7 +49,8 @@ demo/main.stet goes further. Build it with `stet build demo/main.stet -o tmp/dem
 A call that fails changes no cell, and no generation passes, so you can carry on afterward.
 - **`TooLarge`:** a generation, a population, a coordinate or a number in a text doesn't fit in an
   Int. Only the call that needs that number fails. A pattern with too many cells to count can still
-  jump, and be viewed and saved.
+  jump, and be viewed and saved. `set_generation` fails only if a live cell has moved further beyond
+  an Int's coordinates than the new number, since that universe's macrocell couldn't be read back.
 - **`OutOfMemory`:** the pattern and the part of the jump that's under way don't fit, even with
   every remembered future discarded. Raise the limit, or try a shorter jump.
 - **`TooMuchWork`:** the jump would have to work out more than `max_work` futures of blocks.
@@ -80,8 +82,8 @@ bo$2bo$3o!                          #G 7
 Other `#` lines are comments. The header's spaces and rule are optional, and its size is ignored. Then
 `b` is dead, `o` is live and `$` ends a row, each after an optional positive count, and whitespace is
 ignored. `!` is required, and what follows it is ignored. What's written has the cells' bounding box,
-or zeros if there are none, and the longest runs, in lines of up to 70 characters. Its live cells have
-to be at an Int's coordinates, and their width and height have to fit in an Int to be written.
+or zeros if there are none, and the longest runs, in lines of up to 70 characters. Whether it's read or
+written, its live cells have to be at an Int's coordinates, and its header's size has to fit in an Int.
 
 **In macrocell,** `#R` gives the rule and `#G` the generation, or else it's zero. Other `#` lines are
 comments, and the rest are blocks, numbered from 1. An 8 by 8 block is rows of `.` and `*`, each ended
@@ -116,6 +118,9 @@ doesn't cover what a call returns, or its scratch space: up to 24 bytes a cell f
 list of the distinct blocks along an edge for a box, a list of cells or a view, and some tens of
 kilobytes for `jump`, of which up to 11 KiB is kept for the next one. That for texts is given below. A
 copy of a universe has a limit of its own.
+
+`set_generation` takes constant time, unless it lowers the number while a cell is beyond an Int's
+coordinates. Then it takes the time and the scratch space of a bounding box.
 
 To time it, run `stet build bench/main.stet -o tmp/bench`, and then `tmp/bench 5` for the best of five
 rounds. The first five runs are a researcher's, and the others check that tuning hurts nothing else.
@@ -175,6 +180,11 @@ takes at most twice the allowance on the way. Besides that, there's scratch spac
   raising its memory limit changes no cell.
 - A jump that succeeds adds exactly its length to `generation`. It reports `TooLarge` exactly when
   the sum wouldn't fit.
+- **Setting the generation changes no cell,** and keeps the rule, the memory limit and every remembered
+  future. It gives exactly the number that was asked for, or fails and leaves the old one. Raising the
+  number never fails. Which lower numbers are refused is only tested.
+- Adding cells and raising the memory limit leave `generation` alone. So it's the number that it was
+  last set to, plus the jumps that have succeeded since.
 - No `Rule` brings empty space to life. `Rule.new` accepts exactly the lists of possible counts that
   have no birth at 0, and makes the rule that they describe. `Rule.life()` is B3/S23.
 - Adding two populations is exact if the sum fits in an Int, and otherwise the sum stays "too large".
@@ -212,7 +222,7 @@ stand for. The lemmas are in engine/proofs/.
   no vectors, and as Wasm if node is installed.
 
 ## What's checked at run time
-A negative jump or allowance, an area whose edges are out of order, a view's size outside 2 to 2^24, a
-pixel outside its view and a lowered memory limit are the caller's mistakes. They're checked at run
-time, and panic. So does any index or sum inside the engine that isn't proved to be in range and turns
-out not to be, so no count wraps around.
+A negative jump, generation or allowance, an area whose edges are out of order, a view's size outside
+2 to 2^24, a pixel outside its view and a lowered memory limit are the caller's mistakes. They're
+checked at run time, and panic. So does any index or sum inside the engine that isn't proved to be in
+range and turns out not to be, so no count wraps around.

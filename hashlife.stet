@@ -44,7 +44,7 @@ pub type Generations = Int where it >= 0
 // A pattern on an unbounded plane, and the rule that it follows.
 pub type Universe {
   pub readonly rule: Rule,
-  // How many generations have passed.
+  // The number that it started at or was last set to, plus the generations that have passed since.
   pub readonly generation: Generations = 0,
   store: Store,
 }
@@ -121,6 +121,21 @@ pub fn Universe.jump(edit self, generations: Generations, max_work: Int = Int.ma
   pattern = future.jump(edit @store, generations, max_work)
   @store.set_pattern(pattern)
   @generation = later
+}
+
+// Changes the count of generations and nothing else, so remembered futures are kept.
+//
+// It's refused if a live cell is further beyond an Int's coordinates than the new number, since the
+// universe's macrocell could then never be read back.
+pub fn Universe.set_generation(edit self, generation: Generations) fails TooLarge {
+  claim @generation == if succeeds { generation } else { old @generation }
+  claim if generation >= old @generation { succeeds }
+  claim every cell: Point { @is_alive(cell) == (old self).is_alive(cell) }
+  claim @rule == old @rule, @memory_limit() == (old self).memory_limit()
+  claim identical(@store, old @store)
+
+  if generation < @generation and survey.is_too_far_out(@store, generation) { fail :coordinate }
+  @generation = generation
 }
 
 pub fn Universe.memory_limit(self) -> Int { @store.memory_limit }
