@@ -1,7 +1,8 @@
-import hashlife { Area, Cell, Rule, TooLarge, Universe }
+import hashlife { Area, Cell, Rule, TooLarge, TooMuchWork, Universe }
 import sim
 import tasks
-import ./samples { everywhere, first, glider, gun, last, life, moved }
+import ./model
+import ./samples { everywhere, first, glider, gun, last, life, listed, modeled, moved, soup }
 
 test "a pattern that has been run is shared as a fresh start" {
   var universe = life(glider)
@@ -70,7 +71,7 @@ test "a negative number is the caller's mistake" {
 
 test "remembered futures are kept" {
   var universe = life("OOO")
-  expect universe.jump(1_000_000, max_work: 0) fails hashlife.TooMuchWork { .. }
+  expect universe.jump(1_000_000, max_work: 0) fails TooMuchWork { .. }
   universe.jump(1_000_000)
   universe.set_generation(each(0, 7, 10.pow(18)))
   expect universe.jump(1_000_000, max_work: 0) succeeds
@@ -113,4 +114,58 @@ test "a glider that's set back after each jump never gets too far out to be save
   universe.jump(last - 3)
   expect universe.set_generation(0) fails TooLarge.coordinate
   expect Universe.parse(universe.to_macrocell()).population() == 5
+}
+
+type Small = Int where 0 <= it <= 6
+type Step = set(Small) | set_near_last(Small) | jump(Small) | hasty_jump(Small) | add | reopen
+type Steps = List<Step> where it.size <= 12
+
+// The soup starts in the last rows and columns, and the model counts from the very last cell.
+test "sets and jumps in any order agree with a plain count, and the text always reads back" (
+  birth: u8,
+  survival: u16,
+  seed: u16,
+  steps: Steps,
+) {
+  plain = model.plain_rule(birth, survival)
+  (rule, start) = (Rule.new(plain.birth, plain.survival), moved(soup(seed, 4), -3, -3))
+  var universe = Universe.new(rule, moved(start, last, last))
+  var cells = modeled(start), count = 0
+  for step in steps {
+    match step {
+      :set(number) if cells.any(((x, y)) => max(x, y) > number) => {
+        expect universe.set_generation(number) fails TooLarge.coordinate
+      }
+      :set(number) => {
+        universe.set_generation(number)
+        count = number
+      }
+      :set_near_last(gap) => {
+        universe.set_generation(last - gap)
+        count = last - gap
+      }
+      :jump(length) | :hasty_jump(length) if length > last - count => {
+        expect universe.jump(length) fails TooLarge.generation
+      }
+      :jump(length) | :hasty_jump(length) => {
+        universe.jump(length, if step is :jump(_) { last } else { 0 }) catch TooMuchWork(_) {
+          expect universe.generation == count
+          continue
+        }
+
+        (cells, count) = (model.stepped(plain, cells, length), count + length)
+      }
+      :add => {
+        universe.add(moved(start, last, last))
+        cells.add_all(modeled(start))
+      }
+      :reopen => universe = Universe.parse(universe.to_macrocell())
+    }
+
+    inside = listed(cells).filter(cell => max(cell.x, cell.y) <= 0)
+    expect universe.generation == count and universe.rule == rule
+    expect universe.population() == cells.size
+    expect universe.cells_in(everywhere) == moved(inside, last, last)
+    expect Universe.parse(universe.to_macrocell()).generation == count
+  }
 }
