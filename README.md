@@ -215,6 +215,8 @@ stand for. The lemmas are in engine/proofs/.
   their allowance, and read back as the same rule, generation and cells. That a damaged text is refused
   or gives a universe that works, and how much time and memory texts take. test/large_texts.stet tries
   the soup, and RLE on each side of 1 GiB. The scratch space of large texts was measured by hand.
+- That `set_generation` refuses just the numbers whose macrocell couldn't be read back, and that it's
+  quick. test/large_generation.stet tries a million different tiles along an edge.
 - That a universe stays within its limit. The tests measure what real jumps have allocated for the
   tables, the stacks and the drafts, and add the most that the fingerprints were measured to take.
 - That answers don't depend on the processor. test/processors.sh compares large jumps with single

@@ -77,6 +77,12 @@ test "remembered futures are kept" {
   expect universe.jump(1_000_000, max_work: 0) succeeds
 }
 
+// Looking at its edges would take lists of blocks.
+test "a pattern that's within an Int's coordinates isn't even looked at, however huge" {
+  var universe = samples.square(last)
+  expect sim.bytes_allocated(() => universe.set_generation(0)) == 0
+}
+
 test "cells at the very ends of an Int's coordinates can be set to generation 0" {
   cells = [Cell { x: first, y: first }, Cell { x: last, y: last }]
   var universe = Universe.new(Rule.parse("B3/S0"), cells)
