@@ -8,8 +8,8 @@ import ./store {
 }
 import ./tile { tile_level, tile_width, word_of }
 
-// Where a block is on the plane, with `left` and `top` counted in tiles. Cells start at Ints, and
-// move at most one step in each of an Int's worth of generations, so those always fit.
+// Where a block is on the plane, with `left` and `top` counted in tiles. No cell is further beyond
+// an Int's coordinates than its universe's generation, which is an Int, so those always fit.
 pub data Place { level: Int, left: Int, top: Int }
 
 // Returns the square of this level that has the origin in its middle.
