@@ -165,49 +165,48 @@ takes at most twice the allowance on the way. Besides that, there's scratch spac
 
 ## What's proved
 - **A jump that succeeds gives exactly the cells that single steps would,** all over the plane, for
-  every pattern, rule, length and memory limit. That includes the innermost step, through the general
-  circuit and those of B3/S23 and B36/S23, and the short spans that are stepped among nine tiles.
-- **Discarding changes no cell, and leaves no wrong future.** After the blocks are renumbered and the
-  tables moved, the pattern and the work under way stand for what they did before. Code that puts an
-  id in the store has to prove that it names a block now, and a jump that it names the right one. So
-  a change that keeps an id through a discard, and then stores it, fails `stet prove`.
-- **An `add` or a `jump` that fails changes no cell,** and no generation passes. It leaves no wrong
-  future either, so the first rule holds for another try.
-- **Checking a text never panics,** whatever its bytes. Building its blocks afterward is only tested.
-  The rules here hold for a universe that was read, as for any other.
-- A text that's written has no more bytes than its allowance. What it says is only tested.
-- A universe from `new` starts at generation 0. A universe keeps the rule that it was given, and
-  raising its memory limit changes no cell.
-- A jump that succeeds adds exactly its length to `generation`. It reports `TooLarge` exactly when
-  the sum wouldn't fit.
-- **Setting the generation changes no cell,** and keeps the rule, the memory limit and every remembered
-  future. It gives exactly the number that was asked for, or fails and leaves the old one. Raising the
-  number never fails. Which lower numbers are refused is only tested.
-- Adding cells and raising the memory limit leave `generation` alone. So it's the number that it was
-  last set to, plus the jumps that have succeeded since.
-- No `Rule` brings empty space to life. `Rule.new` accepts exactly the lists of possible counts that
+  every pattern, rule, length and memory limit.
+- **Discarding remembered futures changes no cell,** even in the middle of a jump, and every future
+  that's kept is still right.
+- **An `add` or a `jump` that fails changes no cell,** and no generation passes. If you try the jump
+  again and it succeeds, its cells are still exact.
+- **Setting the generation changes no cell,** and keeps the memory limit and every remembered future.
+  It gives exactly the number that was asked for, or fails and leaves the old one. Raising the number
+  never fails. Which lower numbers are refused is only tested.
+- **The generation is the number that it started at or was last set to,** plus the jumps that have
+  succeeded since. A universe from `new` starts at 0. A jump reports `TooLarge` exactly when the sum
+  wouldn't fit in an Int.
+- A universe from `new` has the rule that it was given, and no call changes a universe's rule.
+- Raising the memory limit changes no cell.
+- No `Rule` brings empty space to life. `Rule.new` accepts exactly the lists of counts from 0 to 8 that
   have no birth at 0, and makes the rule that they describe. `Rule.life()` is B3/S23.
-- Adding two populations is exact if the sum fits in an Int, and otherwise the sum stays "too large".
+- The first step of `Universe.parse`, which checks the text, never panics, whatever its bytes. That
+  the rest of the call doesn't panic is only tested.
+- A text that's written has no more bytes than its allowance.
+- When two blocks' populations are added, the sum is exact or is marked as too large, and never wraps
+  around. That `population()` is right is only tested.
 
 The claims about a universe are in hashlife.stet, and those about texts are there and in formats/.
 engine/block.stet defines a single step, and engine/soundness.stet says which cells a store's words
 stand for. The lemmas are in engine/proofs/.
 
 ### Where the proofs stop
-- They're about the cells that a universe holds. Putting cells in and reading them out are only tested.
-  So is the population that's stored with each block, before and after a discard.
+- They're about the cells that a universe holds, however it was made. Putting cells in, and reading
+  them out as a population, a box, a list, a view or a text, are only tested. So is which texts `parse`
+  refuses, and that it gives a text's own rule, generation and cells.
 - They're about calls that return or fail. They don't show that a call ends, that it doesn't panic
   (apart from checking a text), or that `OutOfMemory`, `TooMuchWork` and `OverAllowance` are only
   reported when they have to be.
 - They trust Stet to give a plain loop's results when it uses vectors or several cores.
 
 ## What's only tested
-- That `new` and `add` bring just the given cells to life, and that rules and drawings are read rightly.
+- That `new` and `add` bring just the given cells to life, and that an `add` that succeeds keeps those
+  that were alive. That rules and drawings are read rightly.
 - That lists of cells, populations, bounding boxes and views match the cells, out to the ends of an Int.
 - That jumps succeed, and that what's then read out matches plain steppers, a plain Hashlife and known
   far futures. Generated rules are tried on soups 100 cells wide, and six fixed ones on soups 600 wide.
   Some of those jumps run out of work or memory again and again before they finish.
-- That many short tries add up to a whole jump.
+- That many short tries add up to a whole jump. When memory is short they may not, as REVIEWS.md shows.
 - That a list or a view is refused exactly when it's over its allowance, and how much time and memory
   it takes. test/largest_results.stet tries results on each side of 1 GiB. That a list's sort holds
   no more than one copy of it at a time was measured by hand.
