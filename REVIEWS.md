@@ -57,3 +57,53 @@ All of this was tried through a caller that isn't committed.
   isn't done in a million futures, ten times what it needs in 300 KiB. Only `max_work` stops it.
 - **`set_generation` can refuse a number,** which is NOTES.md's open question. A glider that has flown
   100 cells past the largest Int can be set to 100, but not to 99 or 0. Nothing is lost.
+
+## 2027-01-07, a second review, at 4bc170f
+The code hasn't changed since the review above, so its bugs are still open. This one looked elsewhere,
+through a caller that took the package by `stet add` and isn't committed.
+- **Tight limits:** about 79,000 runs of adds, jumps, raises and reopenings, starting from limits of
+  3,968 bytes to 8 MB. None panicked, and each ended with the macrocell that the calls which succeeded
+  give in 1 GiB.
+- **Known answers:** about 200 soups under B1357/S1357, which makes eight copies of a pattern in 2^k
+  generations, for k up to 61, with a save and a `set_generation` on the way. Every population and box
+  was right.
+- **Changing one argument:** about 2,000 runs under fixed and random rules, with and without `max_work`,
+  gave the same populations in much the same times. Lists, views and RLE of areas of about 4,000
+  far-future patterns each came or were refused in under a second.
+- **Several callers:** eight tasks that jumped copies of one universe at once, a jump past its task's
+  deadline, and one after another was stopped by a CPU limit, all gave a lone caller's text. Wasm gave
+  the native answers for the longest jump, with limits up to the largest Int.
+- **Texts:** other programs' `#` lines, a byte order mark, and texts built to be slow.
+
+### Bugs
+**4. A valid text can be built to take minutes to read, where one of its length takes 0.2 s.**
+- Input: `Universe.parse` of RLE with two rows of cells, in the default limit. After the header
+  `x = 0, y = 0`, it has n copies of `bboobbooobbboboboobboobbbobobbbb`, then `4$`, then each number
+  from 0 to n - 1 as 32 symbols, lowest bit first with `o` for a 1, and then `!`.
+
+  | n | Length | With `4$` | With `5$` in its place |
+  |-|-|-|-|
+  | 25,000 | 1.6 MB | 2.2 s | 22 ms |
+  | 50,000 | 3.2 MB | 8.7 s | 37 ms |
+  | 100,000 | 6.4 MB | 33 s | 89 ms |
+  | 200,000 | 12.8 MB | 204 s | 168 ms |
+
+- Right answer: about the time that it takes with `5$`. README.md says that reading "takes time and
+  scratch space for the text's length", and that limiting the length is how to be safe with a text
+  that isn't yours. `parse` has no `max_work`.
+- What it did: it gave the right population, but twice the length took four times as long or more. The
+  same cells as macrocell are slow too: 1.4 s against 9 ms, for n = 25,000. It takes a text that's made
+  on purpose, so it matters to a program that opens strangers' patterns.
+
+### Known gaps, for the owner to decide
+- **A nearly full universe's text may not open in the limit that it was saved from.** In 16 MiB, add
+  random 1024 by 1024 soups, the nth at (1024n, 1024n). The 97th `add` was `OutOfMemory`, and the very
+  same call then succeeded, with the limit unchanged. That universe's macrocell and its RLE were both
+  `OutOfMemory` in 16 MiB, and the macrocell opened in 18 MiB. So nothing is lost, and NOTES.md's rule
+  about seven eighths allows it, but a program with one fixed limit can save a run that it can't resume.
+- **RLE that gives its rule on a `#` line runs as B3/S23, with no warning.** Older files use `#r`, as in
+  `"#r 23/36\nx = 5, y = 5\n2b3o$bo2bo$o3bo$o2bo$3o!\n"`, which is HighLife's replicator. After 12
+  generations it has 32 cells, and with that rule in its header it has 24. `#R B36/S23` is ignored too,
+  as is an older file's position, `#R -22 -57`. README.md does say that these lines are comments.
+- **RLE that starts with a UTF-8 byte order mark is malformed at line 1,** even if that line is a
+  comment. Some editors add one, and their users can't see it.
