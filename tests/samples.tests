@@ -11,6 +11,9 @@ pub const everywhere = Area { left: first, top: first, right: last, bottom: last
 // It moves one cell right and one down in every four generations.
 pub const glider = ".O.\n..O\nOOO"
 
+// A macrocell's blocks for that glider, with its top left corner at (2, 2).
+pub const glider_blocks = "$$...*$....*$..***$\n4 0 0 0 1\n"
+
 pub const r_pentomino = ".OO\nOO.\n.O."
 
 // Gosper's gun, which emits a glider every 30 generations.
