@@ -85,3 +85,8 @@ pub fn cells_inside(cells: [Cell], area: Area) -> List<Cell> {
   listed(modeled(cells))
     .filter(cell => area.left <= cell.x <= area.right and area.top <= cell.y <= area.bottom)
 }
+
+// Returns all that a caller can tell from opening a text: its universe's macrocell, or its failure.
+pub fn outcome_of(text: [u8]) -> Text {
+  Universe.parse(text).to_macrocell() catch error { "{error}" }
+}
