@@ -25,6 +25,7 @@
 12. No text, however damaged, ends the program. It's read whole, or it's refused.
 13. Setting the generation changes no cell.
 14. The generation is the number that it was last set to, plus the jumps that have succeeded since.
+15. A text gives the same pattern, or the same failure, whether its lines end in LF, CRLF or CR.
 
 ## Other rules
 - Generations, populations and coordinates are Ints, so the largest count is 2^63 - 1.

@@ -67,8 +67,8 @@ io.save("gun.mc", universe.to_macrocell())
 ```
 A whole pattern's text reads back as the same rule, generation and cells, and those always give the
 same text. A text whose first line starts with `[M2]` is macrocell, and any other is RLE. Either may
-have CRLF and blank lines, and written lines end in LF. No rule means B3/S23, and a text's rule may
-also be like `23/3`, with survival first. Here's one glider in each:
+have blank lines, and its lines may end in LF, CRLF or CR. Written lines end in LF. No rule means
+B3/S23, and a text's rule may also be like `23/3`, with survival first. Here's one glider in each:
 ```text
 #CXRLE Pos=-1,-1 Gen=7              [M2]
 x = 3, y = 3, rule = B3/S23         #R B3/S23
@@ -92,6 +92,10 @@ for empty. The last block is the pattern, with (0, 0) at the top left of its sou
 written has each distinct nonempty block once, depth first, and ends with the smallest that holds
 everything and has a K of at least 4. It keeps cells that have moved beyond an Int's coordinates, but
 reading one that's further beyond them than the text's generation is `TooLarge`.
+
+**Not every lost line end shows.** An `[M2]` line that holds a `#` or a `$` is malformed, which catches
+a macrocell whose lines have been run together. But anything that's joined onto a later comment stays
+part of that comment, so a rule, a generation or cells can be lost that way with no failure.
 
 **Not every cut in a macrocell shows.** A block that nothing uses is malformed, which catches most texts
 that were cut short. But the format has no end mark, so what's left may be a sound text of another

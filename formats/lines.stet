@@ -13,7 +13,9 @@ MalformedText is Shown {
 // A line that isn't blank, without the whitespace around it.
 pub data Line { number: Int, bytes: [u8] }
 
-// A text's lines, apart from blank ones.
+const line_ends = ascii_set("\r\n")
+
+// A text's lines, apart from blank ones. Each ends in LF, CRLF or CR.
 pub type Lines { rest: [u8], passed: Size = 0, text_size: Size }
   // Each line has at least one byte, so counting them can't overflow.
   claim @passed + @rest.size <= @text_size
@@ -23,11 +25,11 @@ pub fn Lines.new(text: [u8]) -> Lines { Lines { rest: text, text_size: text.size
 pub Lines is Iterator {
   fn next(edit self) -> Line? {
     while not @rest.is_empty() {
-      (line, rest) = @rest.cut('\n')
-      @rest = rest else []
+      end = @rest.find_in(line_ends) else @rest.size
+      (bytes, rest) = (@rest[..end].trim(), @rest[end..])
+      @rest = rest.strip_prefix("\r\n") else rest[min(1, rest.size)..]
       @passed += 1
 
-      bytes = line.trim()
       if not bytes.is_empty() { return Line { number: @passed, bytes } }
     }
 

@@ -1,6 +1,7 @@
-test "lines end in LF or CRLF, and blank ones are counted but not given" {
-  lines = Lines("a\r\n\r\n \t\n b \nc").map(line => "{line.number}:{line.bytes.utf8_lossy()}")
-  expect lines == ["1:a", "4:b", "5:c"]
+test "lines end in LF, CRLF or CR, and blank ones are counted but not given" {
+  lines =
+    Lines("a\r\n\r\n \t\n b \nc\rd\n\r\r\ne").map(line => "{line.number}:{line.bytes.utf8_lossy()}")
+  expect lines == ["1:a", "4:b", "5:c", "6:d", "9:e"]
 }
 
 fn line_of(text: Str) -> Line { Line { number: 7, bytes: text.bytes } }

@@ -54,11 +54,14 @@ fn contents_of(text: [u8]) -> (Rule, Int, List<Block>) {
   var blocks: List<Block> = [Block { line: 1, level: square_level, is_used: true }]
   var rule = Rule.life(), generation = 0
   for line in Lines(text) {
-    if line.after_tag("#R") is some(name) {
+    if line.number == 1 {
+      // The rest of this line is ignored, so a rule or a block that was joined to it would be lost.
+      if line.bytes.has('#') or line.bytes.has('$') { fail line.fault() }
+    } else if line.after_tag("#R") is some(name) {
       rule = rule_of(name)
     } else if line.after_tag("#G") is some(number) {
       generation = line.count(number, :generation)
-    } else if line.number > 1 and not line.is_comment() {
+    } else if not line.is_comment() {
       block = if line.bytes[0].is_digit() { larger_block(line, edit blocks) } else { square(line) }
       blocks.push(block)
     }

@@ -3,11 +3,13 @@
 import hashlife { Cell, MalformedText, OutOfMemory, RuleError, TooLarge, Universe }
 import ./samples { everywhere, gun, last, life }
 
+fn line_count(text: [u8]) -> Int { text.replace("\r\n", "\n").replace("\r", "\n").lines().size }
+
 // Returns none if the text is refused.
 fn opened(text: [u8]) -> Universe? {
   Universe.parse(text, 1 << 20) catch error {
     match error {
-      MalformedText(fault) => expect 1 <= fault.line <= max(text.lines().size, 1)
+      MalformedText(fault) => expect 1 <= fault.line <= max(line_count(text), 1)
       RuleError(_) | TooLarge(_) | OutOfMemory(_) => {}
     }
 
