@@ -53,8 +53,8 @@
   too far out. RLE that's too large is reported as that, whatever the allowance.
 - Whitespace around a line is ignored, but a macrocell's `[M2]` has to be the text's first bytes.
   Comments may be in any encoding.
-- `#CXRLE`, `#R` and `#G` count on any line before the text's end, and if a value is given twice, the
-  last one counts. A tag that only begins a longer word, as in `#Generated`, is a comment.
+- `#CXRLE`, `#r`, `#R` and `#G` count on any line before the text's end, and if a value is given twice,
+  the last one counts. A tag that only begins a longer word, as in `#Generated`, is a comment.
 - A negative generation or size, an unknown field after `#CXRLE`, and a count before `!` are malformed.
 - RLE that ends too soon is at fault on its last line that isn't blank. Of a macrocell's unused blocks,
   the first is at fault.

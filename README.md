@@ -79,7 +79,8 @@ bo$2bo$3o!                          #G 7
                                     4 0 1 2 3
 ```
 **In RLE,** `#CXRLE` gives the top left corner and the generation, and either may be left out for zero.
-Other `#` lines are comments. The header's spaces and rule are optional, and its size is ignored. Then
+The header's spaces and rule are optional, and its size is ignored. If it has no rule, a `#r` line
+gives one, as `#R` does in macrocell. Other `#` lines are comments, and `#R` always is. Then
 `b` is dead, `o` is live and `$` ends a row, each after an optional positive count, and whitespace is
 ignored. `!` is required, and what follows it is ignored. What's written has the cells' bounding box,
 or zeros if there are none, and the longest runs, in lines of up to 70 characters. Whether it's read or

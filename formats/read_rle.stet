@@ -20,19 +20,22 @@ fn contents_of(text: [u8]) -> (Rule, Int, List<Run>) {
   claim never panics
 
   (corner, generation) = start_of(text)
-  var rule: Rule? = none, body = Body { left: corner.x, x: corner.x, y: corner.y }, last_line = 1
+  header = Lines(text).first_where(line => not line.is_comment()) else fail ends_too_soon(text)
+  given = rule_in_header(header)
+  var rule = given else Rule.life(), body = Body { left: corner.x, x: corner.x, y: corner.y }
   for line in Lines(text) {
-    last_line = line.number
-    if line.is_comment() { continue }
-
-    if rule is some(known) {
-      if body.read(line) { return (known, generation, take body.runs) }
-    } else {
-      rule = rule_in_header(line)
+    if line.is_comment() {
+      if given is none and line.after_tag("#r") is some(name) { rule = rule_of(name) }
+    } else if line.number > header.number and body.read(line) {
+      return (rule, generation, take body.runs)
     }
   }
 
-  fail MalformedText { line: last_line }
+  fail ends_too_soon(text)
+}
+
+fn ends_too_soon(text: [u8]) -> MalformedText {
+  MalformedText { line: Lines(text).last()?.number else 1 }
 }
 
 // Returns the top left corner and the generation, from the #CXRLE lines before the text's end.
@@ -56,15 +59,15 @@ fn start_of(text: [u8]) -> (Cell, Int) {
   (corner, generation)
 }
 
-// Reads a line such as x = 3, y = 3, rule = B3/S23
-fn rule_in_header(line: Line) -> Rule {
+// Reads a line such as x = 3, y = 3, rule = B3/S23, and returns its rule if it has one.
+fn rule_in_header(line: Line) -> Rule? {
   // Other programs' rules may have commas, and those are refused as rules.
   fields = line.bytes.split_n(',', 3)
   if fields.size < 2 { fail line.fault() }
 
   _ = line.count(value_of(line, fields[0], "x"), :coordinate)
   _ = line.count(value_of(line, fields[1], "y"), :coordinate)
-  if fields.size == 2 { Rule.life() } else { rule_of(value_of(line, fields[2], "rule")) }
+  if fields.size == 2 { none } else { rule_of(value_of(line, fields[2], "rule")) }
 }
 
 fn value_of(line: Line, field: [u8], name: Str) -> [u8] {
