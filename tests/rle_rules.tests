@@ -24,7 +24,7 @@ test "it's only a comment if the header does" {
 }
 
 test "no other comment gives the rule" {
-  check_run(replicator(each("#R -22 -57", "#R B36/S23")), "B3/S23", 32)
+  check_run(replicator(each("#R -22 -57", "#R B36/S23", "#rev2", "#CXRLEé")), "B3/S23", 32)
 }
 
 // What may follow a rule's tag: rules, things that are refused as rules, and the rest of a word.
