@@ -54,7 +54,7 @@
 - Whitespace around a line is ignored, but a macrocell's `[M2]` has to be the text's first bytes.
   Comments may be in any encoding.
 - `#CXRLE`, `#r`, `#R` and `#G` count on any line before the text's end, and if a value is given twice,
-  the last one counts. A tag that only begins a longer word, as in `#Generated`, is a comment.
+  the last one counts.
 - A negative generation or size, an unknown field after `#CXRLE`, and a count before `!` are malformed.
 - RLE that ends too soon is at fault on its last line that isn't blank. Of a macrocell's unused blocks,
   the first is at fault.

@@ -94,6 +94,11 @@ written has each distinct nonempty block once, depth first, and ends with the sm
 everything and has a K of at least 4. It keeps cells that have moved beyond an Int's coordinates, but
 reading one that's further beyond them than the text's generation is `TooLarge`.
 
+**A tag needs no space after it,** as in `#G7`. But in both formats, one that's followed directly by a
+letter, or by a byte outside ASCII, makes a comment, as in `#Gen2` or `#Règle`. The exception is a rule's
+tag that's followed by only Bs and Ss, in either case, and then a digit or a slash, as in `#RB36/S23`.
+That's read or refused as a rule.
+
 **Not every lost line end shows.** An `[M2]` line that holds a `#` or a `$` is malformed, which catches
 a macrocell whose lines have been run together. But anything that's joined onto a later comment stays
 part of that comment, so a rule, a generation or cells can be lost that way with no failure.

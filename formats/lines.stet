@@ -42,17 +42,21 @@ pub fn Line.fault(self) -> MalformedText { MalformedText { line: @number } }
 pub fn Line.is_comment(self) -> Bool { @bytes.starts_with("#") }
 
 const digits = ascii_set("0123456789")
-const letters = ascii_set_where(c => c is 'a'..='z' | 'A'..='Z')
+const rule_letters = ascii_set("BSbs")
 
 // Returns what follows a tag such as #G, if the line starts with it. The space between them may be
-// left out, as in #G7 and #RB3/S23, but #Generated and #Remark are just comments.
+// left out, as in #G7 and #RB3/S23, but #Gen2, #Règle and #Rev2 are just comments.
 pub fn Line.after_tag(self, tag: Str) -> [u8]? {
   from self
 
   rest = try @bytes.strip_prefix(tag)
-  end = rest.skip(0, letters)
-  if end > 0 and rest.get(end) is not some('0'..='9' | '/') { return none }
+  is_word = rest.first() is some('a'..='z' | 'A'..='Z' | 0x80..=0xff)
+  if is_word and not (tag is "#R" | "#r" and starts_as_rule(rest)) { return none }
   rest.trim()
+}
+
+fn starts_as_rule(bytes: [u8]) -> Bool {
+  bytes.get(bytes.skip(0, rule_letters)) is some('0'..='9' | '/')
 }
 
 // Reads a part of the line that should be a number with no sign.
