@@ -8,7 +8,7 @@ fn check(what: Str, holds: Bool) {
   Console.print("ok: {what}")
 }
 
-// Each takes under 50 ms on an idle machine.
+// Each takes under 150 ms on an idle machine.
 fn within_a_second<T, E>(what: Str, work: fn() -> T fails E) -> T fails E {
   start = Clock.monotonic()
   outcome = work()
@@ -39,6 +39,31 @@ fn soup() {
   }
 }
 
+// Returns RLE with one row of tiles that all differ, and all have the same top row.
+fn numbered_tiles(gap: Int) -> Text {
+  var text = "x = 0, y = 0\n{"bboobbooobbboboboobboobbbobobbbb".repeat(100_000)}{gap}$"
+  for number in 0..100_000 {
+    for bit in 0..32 {
+      text.add(if (number >> bit) & 1 == 1 { "o" } else { "b" })
+    }
+  }
+
+  text + "!"
+}
+
+// With a gap of 4, a hash whose keys were known gave every one of those tiles the same number.
+fn made_to_collide() {
+  for gap in [5, 4] {
+    rle = numbered_tiles(gap)
+    universe = within_a_second("reading RLE with a gap of {gap}", () => Universe.parse(rle))
+    check("it has all of its cells", rle.size == 6_400_016 and universe.population() == 2_115_024)
+
+    macrocell = universe.to_macrocell()
+    again = within_a_second("reading its macrocell", () => Universe.parse(macrocell))
+    check("it has the same cells", again.to_macrocell() == macrocell)
+  }
+}
+
 // Returns a text for a row that has 8 live cells and 24 dead ones, 2^30 times over.
 fn dashes() -> Text {
   var text = "[M2]\n********$\n4 1 0 0 0\n5 2 0 0 0\n"
@@ -64,5 +89,6 @@ fn largest() {
 
 fn main() {
   soup()
+  made_to_collide()
   largest()
 }
