@@ -26,6 +26,7 @@
 13. Setting the generation changes no cell.
 14. The generation is the number that it was last set to, plus the jumps that have succeeded since.
 15. A text gives the same pattern, or the same failure, whether its lines end in LF, CRLF or CR.
+16. Opening a text takes time roughly in proportion to its length.
 
 ## Other rules
 - Generations, populations and coordinates are Ints, so the largest count is 2^63 - 1.

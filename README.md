@@ -160,7 +160,10 @@ A random 2048 by 2048 soup is written or read in about 30 ms, in either format.
 
 **Reading** takes time and scratch space for the text's length, however many cells it describes. The
 scratch space is outside the memory limit. It's under 10 bytes for each byte of a soup's text, and
-about 30 for the worst texts that were tried, so limit the length of one that isn't yours.
+about 30 for the worst texts that were tried, so limit the length of one that isn't yours. That holds
+for a text that's made to be slow, too. A universe that's opened from a text hashes its blocks with keys
+from that text's SHA-256, so its author can't choose blocks that collide. One from `new` has fixed keys,
+and `add` changes none, so cells that are chosen to collide can still make those two calls slow.
 
 **Writing** is refused exactly when the text has more bytes than its allowance. It takes time for the
 text up to there, and not for long runs or gaps. So a refusal isn't instant: RLE takes from 6 seconds
@@ -224,6 +227,8 @@ stand for. The lemmas are in engine/proofs/.
   their allowance, and read back as the same rule, generation and cells. That a damaged text is refused
   or gives a universe that works, and how much time and memory texts take. test/large_texts.stet tries
   the soup, and RLE on each side of 1 GiB. The scratch space of large texts was measured by hand.
+- That a text can't be made slow to open. engine/store.tests plays a stranger who picks the blocks that
+  collided in another text, and test/large_texts.stet times 6.4 MB of tiles that are nearly alike.
 - That `set_generation` refuses just the numbers whose macrocell couldn't be read back, and that it's
   quick. test/large_generation.stet tries a million different tiles along an edge.
 - That a universe stays within its limit. The tests measure what real jumps have allocated for the

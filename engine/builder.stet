@@ -4,6 +4,7 @@
 import ../limits { OutOfMemory }
 import ../rule { Rule }
 import ./block
+import ./hashing { Hasher }
 import ./store { Quadrants, Room, Store, Tree, empty, ne, nw, se, sw }
 import ./tile { Tile, empty_tile, tile_level }
 
@@ -22,8 +23,9 @@ pub type Builder {
   claim @store.stack[0] is :blank
   claim every at in 1..@levels.size { @store.stack[at].fits(@levels[at]) }
 
-pub fn Builder.new(rule: Rule, memory_limit: Int) -> Builder fails OutOfMemory {
-  var store = Store.new(rule, memory_limit)
+// `text` is all that the blocks will be made from.
+pub fn Builder.new(rule: Rule, memory_limit: Int, text: [u8]) -> Builder fails OutOfMemory {
+  var store = Store.new(rule, memory_limit, Hasher.for_text(text))
   store.keep_held(0)
   store.hold([empty])
   Builder { store, levels: [0] }

@@ -67,7 +67,7 @@ fn Store.tell_thrift(edit self, notes: Notes, last_kept: Age) {
   for entry in 1..@branches.count {
     var parts = quadrants_in(words[@branches.start_of(entry)..])
     for edit id in parts { id = Id(words[fingerprints.of_block(u32(id))]) }
-    fingerprint = hash_of(parts)
+    fingerprint = hash_of(@hasher, parts)
     words[fingerprints.of_block(u32(entry))] = fingerprint
     if words[notes.of_block(u32(entry))] > last_kept { @thrift.note_discarded(fingerprint) }
   }

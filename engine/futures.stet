@@ -114,7 +114,7 @@ fn Store.recall_group(
     if not to <= at < to + count { @stack[at] == (old @stack)[at] }
   }
 
-  searches = prepare(@futures, @words, @held[from..][..4 * count], generations)
+  searches = prepare(@futures, @words, @hasher, @held[from..][..4 * count], generations)
   proof searches_are_for(self, searches, from, count)
   var middles = [empty; group_size]
   spec var answers = @stack[request.to..to] + blanks(searches.next(0, count))
@@ -321,7 +321,7 @@ pub fn Store.release_all(edit self) {
     invariant @is_sound()
 
     spec before = self
-    @futures.swap_remove(edit @words, entry, hash_of_future)
+    @futures.swap_remove(edit @words, entry, future => hash_of_future(@hasher, future))
     @unfinished.truncate(@unfinished.size - 1)
     @goals = proof_only(@goals[..@goals.size - 1])
     @memos = proof_only(swap_removed(@memos, entry))
@@ -342,6 +342,6 @@ inline fn is_for(future: [u32], quadrants: Quadrants, generations: u64) -> Bool 
   are_same(quadrants_in(future), quadrants) and pair_in(future[future_generations..]) == generations
 }
 
-inline fn hash_of_future(future: [u32]) -> u32 {
-  hash_of(quadrants_in(future), pair_in(future[future_generations..]))
+inline fn hash_of_future(hasher: Hasher, future: [u32]) -> u32 {
+  hash_of(hasher, quadrants_in(future), pair_in(future[future_generations..]))
 }

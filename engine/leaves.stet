@@ -35,7 +35,7 @@ pub simd fn Store.leaf(edit self, tile: Tile) -> Id {
   proved require @is_sound()
   claim @is_sound(), @legend.extends(old @legend), @legend.means(result, tiled(tile))
 
-  @leaf_for(Draft.of(tile))
+  @leaf_for(Draft.of(tile, @hasher))
 }
 
 // Fewer steps of a square than this take less time than handing them to other cores does.
@@ -152,7 +152,7 @@ inline fn Store.draft_of_four(self, at: Size, generations: Int) -> Draft {
   four = @held[at..][..4]
   proof held_are_tiles(self, at, 4)
   (a, b, c, d) = (@rows(four[nw]), @rows(four[ne]), @rows(four[sw]), @rows(four[se]))
-  Draft.of(tile.middle_after(@rule, a, b, c, d, generations))
+  Draft.of(tile.middle_after(@rule, a, b, c, d, generations), @hasher)
 }
 
 inline fn Store.draft_of_nine(self, at: Size, generations: Int) -> Draft {
@@ -166,7 +166,7 @@ inline fn Store.draft_of_nine(self, at: Size, generations: Int) -> Draft {
   }
 
   (a, b, c, d) = (@between(at), @between(at + 1), @between(at + 3), @between(at + 4))
-  Draft.of(tile.middle_after(@rule, a, b, c, d, generations))
+  Draft.of(tile.middle_after(@rule, a, b, c, d, generations), @hasher)
 }
 
 // Returns the tile in the middle of four of nine leaves, given where the top left one is held.
@@ -253,24 +253,10 @@ inline fn has_tile(leaf: [u32], tile: Tile) -> Bool {
   differences == 0
 }
 
-// Any numbers would do, so long as they look random.
-const hash_keys: Tile = arbitrary_tile()
-
-fn arbitrary_tile() -> Tile {
-  var keys = empty_tile
-  for at, edit key in keys { key = hash_of_word(u64(hash_of_word(u64(at + 1))) << 16) }
-  keys
-}
-
-// The hash is NH, from UMAC, whose products are all independent.
-inline fn Draft.of(tile: Tile) -> Draft {
+inline fn Draft.of(tile: Tile, hasher: Hasher) -> Draft {
   claim result.tile == tile
 
-  var sum: u64 = 0, population: u64 = 0
-  for at in 0..16 {
-    sum +%= u64(tile[at] +% hash_keys[at]) * u64(tile[at + 16] +% hash_keys[at + 16])
-  }
-
+  var population: u64 = 0
   for at in 0..32 { population += u64(tile[at].count_ones()) }
-  Draft { tile, hash: hash_of_word(sum), population: u32(population) }
+  Draft { tile, hash: hasher.of_tile(tile), population: u32(population) }
 }

@@ -191,8 +191,8 @@ fn Store.index_tables(edit self) {
   branch_slots = leaf_slots + table.slots_per_entry * @leaves.capacity
   future_slots = branch_slots + table.slots_per_entry * @branches.capacity
   @leaves.index(edit @words, leaf_slots, leaf => leaf[leaf_hash])
-  @branches.index(edit @words, branch_slots, branch => hash_of(quadrants_in(branch)))
-  @futures.index(edit @words, future_slots, hash_of_future)
+  @branches.index(edit @words, branch_slots, branch => hash_of(@hasher, quadrants_in(branch)))
+  @futures.index(edit @words, future_slots, future => hash_of_future(@hasher, future))
 }
 
 fn Store.first_slot(self) -> Int { @futures.start_of(@futures.capacity) }

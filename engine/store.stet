@@ -12,7 +12,8 @@ import ../limits { OutOfMemory }
 import ../rule { Rule }
 import ./block { Block, joined, joined_at, tiled }
 import ./count { Count }
-import ./table { Table, hash_of_word }
+import ./hashing { Hasher, default_hasher }
+import ./table { Table }
 import ./thrift { Thrift }
 import ./tile { Tile, empty_tile, tile_level, tile_width }
 
@@ -58,6 +59,7 @@ pub type Store {
   // If this is set, nothing is discarded until the store has reached its limit.
   pub keeps_all: Bool = false,
   thrift: Thrift = Thrift.new(),
+  hasher: Hasher,
   // The entries of the three tables, and then their slots.
   words: List<u32> = [],
   leaves: Table<leaf_words> = Table.new(0, first_words),
@@ -78,13 +80,13 @@ pub type Store {
   pub readonly goals: ProofOnly<List<Goal>> = proof_only([]),
 }
 
-pub fn Store.new(rule: Rule, memory_limit: Int) -> Store {
+pub fn Store.new(rule: Rule, memory_limit: Int, hasher: Hasher = default_hasher) -> Store {
   claim if succeeds {
     result.is_sound() and result.rule == rule and result.cells is :blank
   }
 
   if memory_limit < min_memory_limit { fail OutOfMemory { memory_limit } }
-  var store = Store { rule, memory_limit }
+  var store = Store { rule, memory_limit, hasher }
   store.grow_to(first_capacity.bytes())
   store.lay_out(first_capacity)
   store
@@ -146,7 +148,11 @@ pub fn Store.join(edit self, quadrants: Quadrants, level: Int) -> Id {
   proved require @is_sound(), @legend.names_parts(quadrants, whole)
   claim @is_sound(), @legend.extends(old @legend), @legend.means(result, whole)
 
-  if is_empty(quadrants) { empty } else { @branch_for(quadrants, hash_of(quadrants), level) }
+  if is_empty(quadrants) {
+    empty
+  } else {
+    @branch_for(quadrants, hash_of(@hasher, quadrants), level)
+  }
 }
 
 inline fn Store.branch_for(edit self, quadrants: Quadrants, hash: u32, level: Int) -> Id {
@@ -301,7 +307,7 @@ inline fn Store.join_group(edit self, from: Size, to: Size, count: Size, level: 
 
   claim every n in 0..count { @stack[to + n] == joined_at(old @stack, from + 4 * n) }
 
-  searches = prepare(@branches, @words, @held[from..][..4 * count], 0)
+  searches = prepare(@branches, @words, @hasher, @held[from..][..4 * count], 0)
   proof searches_are_for(self, searches, from, count)
   var wholes = [empty; group_size]
   for at in 0..searches.count {
@@ -330,6 +336,7 @@ type Searches { count: Size, blocks: [u8; group_size], hashes: [u32; group_size]
 inline fn prepare<width>(
   table: Table<width>,
   words: [u32],
+  hasher: Hasher,
   ids: [Id],
   generations: u64,
 ) -> Searches {
@@ -346,7 +353,7 @@ inline fn prepare<width>(
   }
 
   for at in 0..searches.count {
-    searches.hashes[at] = hash_of(nth_quadrants(ids, searches.blocks[at]), generations)
+    searches.hashes[at] = hash_of(hasher, nth_quadrants(ids, searches.blocks[at]), generations)
     table.prefetch_slot(words, searches.hashes[at])
   }
 
@@ -410,8 +417,6 @@ inline fn are_same(a: Quadrants, b: Quadrants) -> Bool {
   (north_of(a) ^ north_of(b)) | (south_of(a) ^ south_of(b)) == 0
 }
 
-inline fn hash_of(quadrants: Quadrants, generations: u64 = 0) -> u32 {
-  north = north_of(quadrants) *% 0xa076_1d64_78bd_642f
-  south = (south_of(quadrants) *% 0xe703_7ed1_a0b4_28db).rotate_left(29)
-  hash_of_word(north +% south +% generations)
+inline fn hash_of(hasher: Hasher, quadrants: Quadrants, generations: u64 = 0) -> u32 {
+  hasher.of_pair(north_of(quadrants), south_of(quadrants), generations)
 }

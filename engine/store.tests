@@ -220,7 +220,7 @@ const allowed_excess = 11 << 10
 
 test "a pattern that's been built leaves no stack behind, however many blocks it took" {
   lines = List.filled_by(5000, y => Run { y: 40 * y, left: 0, right: 99 })
-  var store = runs.store_of(lines, Builder.new(Rule.life(), 20_000))
+  var store = runs.store_of(lines, Builder.new(Rule.life(), 20_000, ""))
   expect store.bytes_in_lists() <= 20_000
 }
 
@@ -269,7 +269,8 @@ test "a jump that's made in many tries leaves the same futures as one that's mad
   expect slots.count(slot => slot != 0) == hasty.futures.count - 1
   for entry in 1..hasty.futures.count {
     wanted = copy hasty.words[hasty.futures.start_of(entry)..][..future_words]
-    found = hasty.futures.find_or_add(edit hasty.words, hash_of_future(wanted), f => f == wanted)
+    hash = hash_of_future(hasty.hasher, wanted)
+    found = hasty.futures.find_or_add(edit hasty.words, hash, f => f == wanted)
     expect found == entry
   }
 }

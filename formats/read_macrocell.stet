@@ -42,7 +42,7 @@ pub fn read(text: [u8], memory_limit: Int) -> (Store, Int) {
   claim if succeeds { result.0.is_sound() }
 
   (rule, generation, blocks) = contents_of(text)
-  store = store_of(blocks, Builder.new(rule, memory_limit))
+  store = store_of(blocks, Builder.new(rule, memory_limit, text))
   if survey.is_too_far_out(store, generation) { fail TooLarge.coordinate }
   (store, generation)
 }

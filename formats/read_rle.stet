@@ -13,7 +13,7 @@ pub fn read(text: [u8], memory_limit: Int) -> (Store, Int) {
   claim if succeeds { result.0.is_sound() }
 
   (rule, generation, live) = contents_of(text)
-  (runs.store_of(live, Builder.new(rule, memory_limit)), generation)
+  (runs.store_of(live, Builder.new(rule, memory_limit, text)), generation)
 }
 
 fn contents_of(text: [u8]) -> (Rule, Int, List<Run>) {
