@@ -45,3 +45,24 @@ test "a jump that's made in many short tries finishes in the memory that one lon
 
   expect hasty.generation == patient.generation and hasty.population() == patient.population()
 }
+
+test "so it does when memory is too short to remember all that the tries have done" {
+  set_time_limit(120s)
+  (kibibytes, max_work, max_tries) = each(
+    (512, 100, 3000),
+    (512, 10_000, 30),
+    (512, 20_000, 15),
+    (300, 1000, 1000),
+    (300, 30_000, 34),
+  )
+  cells = hashlife.cells_of(gun)
+  var universe = Universe.new(Rule.life(), cells, kibibytes << 10), tries = 0
+  while universe.generation == 0 and tries < max_tries {
+    tries += 1
+    universe.jump(10.pow(18), max_work) catch TooMuchWork(_) {
+      expect universe.generation == 0 and universe.cells_in(everywhere) == cells
+    }
+  }
+
+  expect universe.generation == 10.pow(18) and universe.population() == 166_666_666_666_666_713
+}

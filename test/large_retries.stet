@@ -1,0 +1,38 @@
+// Repeats jumps that the ordinary tests can't afford, until they're done.
+
+import hashlife { Cell, Rule, TooMuchWork, Universe }
+import random
+
+fn check(what: Str, holds: Bool) {
+  if not holds { panic("wrong: {what}") }
+  Console.print("ok: {what}")
+}
+
+// This is the benchmark's.
+fn soup(width: Int) -> List<Cell> {
+  var rng = random.new(width), cells = List<Cell>()
+  for y in 0..width {
+    for x in 0..width {
+      if rng.next() & 1 == 1 { cells.push(Cell { x, y }) }
+    }
+  }
+
+  cells
+}
+
+fn check_tries(width: Int, memory_limit: Int, max_work: Int, max_tries: Int) {
+  var patient = Universe.new(Rule.life(), soup(width), memory_limit), hasty = copy patient
+  patient.jump(1_000_000_000)
+  for _ in 0..max_tries {
+    if hasty.generation == 0 {
+      hasty.jump(1_000_000_000, max_work) catch TooMuchWork(_) {}
+    }
+  }
+
+  check(
+    "a soup {width} wide in {memory_limit} bytes is done in {max_tries} tries of {max_work}",
+    hasty.to_macrocell() == patient.to_macrocell(),
+  )
+}
+
+fn main() { check_tries(2048, 32 << 20, 100_000, 120) }
