@@ -275,6 +275,32 @@ test "a jump that's made in many tries leaves the same futures as one that's mad
   }
 }
 
+// It holds 7 to 70 KB, which is far less than these jumps would remember.
+fn cramped_store(seed: Int, room: u8) -> Store {
+  var store = Store.new(Rule.life(), 7000 + 250 * Int(room))
+  store.pattern = tree.with_cells(edit store, samples.soup(seed, 70))
+  store
+}
+
+test "short tries finish wherever one long try does, in at most ten times its work" (
+  seed: u16,
+  room: u8,
+  span: u8,
+  more_work: u8,
+) {
+  set_time_limit(120s)
+  (generations, max_work) = (300 + 5 * Int(span), 100 + Int(more_work))
+  var patient = cramped_store(seed, room), hasty = copy patient
+  patient.pattern = future.jump(edit patient, generations, 10_000) catch _ { return }
+
+  // A store's time is the number of futures that it has worked out.
+  var allowed = max_work
+  while has_given_up(edit hasty, generations, max_work) {
+    expect allowed <= 10 * patient.now
+    allowed += max_work
+  }
+}
+
 fn has_given_up(edit store: Store, generations: Int, max_work: Int) -> Bool {
   _ = future.jump(edit store, generations, max_work) catch TooMuchWork(_) { return true }
   false
