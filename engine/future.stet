@@ -4,20 +4,42 @@
 // It goes breadth first, through a batch of blocks of one level at a time. So the parts that they
 // share are worked out once however little is remembered, and each loop has a lot to do.
 
-part proofs/future
+part proofs/future, proofs/frames
 
 import ../limits { OutOfMemory, TooMuchWork }
 import ../rule { Rule }
 import ./block { Block, Point, Scene, joined_at }
 import ./store {
-  Batch, Goal, Id, Legend, Quadrants, Store, Tree, empty, ne, nw, se, sw, between_at,
-  empty_batch_is_done, is_stepped, parts_are_named, pattern_is_named,
+  Batch, Goal, Id, Legend, Quadrants, Request, Stacks, Store, Tree, empty, ne, nw, se, sw,
+  between_at, empty_batch_is_done, is_stepped, parts_are_named, pattern_is_named,
 }
 import ./tile { tile_level }
 import ./tree
 
 // `work` counts the futures that had to be worked out because they weren't remembered.
 type Job { max_work: Int, work: Int = 0, is_batched: Bool = true }
+
+// The time passes in two stages, for nine parts of each block and then for four. The smallest
+// blocks have neither, since their tiles are stepped directly.
+table Stage | parts: Int {
+  direct    | 0
+  early     | 9
+  late      | 4
+}
+
+// A batch that's being worked out. Each frame but the last is waiting for the next one's batch.
+type Frame {
+  batch: Batch,
+  level: Int,
+  generations: Int,
+  stage: Stage = :direct,
+  // Where the stage's parts are on the stack, and how many of them have been looked up.
+  start: Size,
+  done: Size = 0,
+  // The store's stacks when the batch was made, and its blocks when the stage began.
+  origin: ProofOnly<Stacks>,
+  inputs: ProofOnly<List<Block>>,
+}
 
 // Returns the store's pattern after some generations.
 pub fn jump(edit store: Store, generations: Int, max_work: Int) -> Tree {
@@ -49,21 +71,30 @@ pub fn jump(edit store: Store, generations: Int, max_work: Int) -> Tree {
   tree.trimmed(store, Tree { level: level - 1, quadrants })
 }
 
-// Holds just the pattern after some generations, in a block of the level below this one.
+// Holds the pattern after some generations first on the stack, in a block of the level below this.
 fn advance_pattern(edit store: Store, edit job: Job, level: Int, generations: Int) {
   proved require store.is_sound(),
     store.pattern.level + 2 <= level,
     0 < generations <= block.width(level - 3)
   claim store.is_sound(), store.pattern.level == old store.pattern.level
   claim if succeeds {
-    store.stack.size == 1
+    store.stack.size >= 1
       and store.stack[0].fits(level - 1)
       and store.stack[0].is_after(store.cells, store.rule, generations)
   }
 
   tree.hold_padded(edit store, level)
   spec padded = joined_at(store.stack, 0)
-  advance(edit store, edit job, level, 0, generations)
+  batch = store.recall(0, 0, 1, generations, proof_only(level))
+  var frames = List<Frame>()
+  take_on(edit store, edit frames, batch, level, generations, proof_only(batch.request))
+  while not frames.is_empty() {
+    invariant store.is_sound(), store.pattern.level == old store.pattern.level
+    invariant are_current(frames, batch.request, store.stacks())
+
+    take_step(edit store, edit job, edit frames, proof_only(batch.request))
+  }
+
   proof future_is_whole(
     store.stack[0],
     padded,
@@ -75,59 +106,223 @@ fn advance_pattern(edit store: Store, edit job: Job, level: Int, generations: In
   )
 }
 
-// From `start` on, the stack has the quadrants of some blocks of this level. This replaces each
-// four with the middle half of their block, after some generations.
-fn advance(edit store: Store, edit job: Job, level: Int, start: Size, generations: Int) {
-  spec blocks = (old store.stack.size - start) / 4
-  proved require store.is_sound(), start <= store.stack.size, all_fit(store.stack, start, level - 1)
-  proved require store.has_goals_above(level), 0 <= generations <= block.width(level - 2)
-  proved require level > tile_level + Int(generations == 0), store.stack.size == start + 4 * blocks
+// Moves the last frame on. `whole` is what the first was asked for.
+inline fn take_step(
+  edit store: Store,
+  edit job: Job,
+  edit frames: List<Frame>,
+  whole: ProofOnly<Request>,
+) {
+  proved require store.is_sound(), frames.size > 0, are_current(frames, whole, store.stacks())
   claim store.is_sound(), store.pattern.level == old store.pattern.level
-  claim if succeeds {
-    store.goals == old store.goals
-      and store.waiters == old store.waiters
-      and store.stack.size == start + blocks
-      and begins_with(store.stack, old store.stack, start)
-      and are_futures(store.stack, old store.stack, start, blocks, store.rule, level, generations)
+  claim if succeeds { are_current(frames, whole, store.stacks()) }
+
+  var frame = frames.remove(frames.size - 1)
+  if frame.done < frame.part_count() {
+    batch = frame.look_up(edit store, job.batch_limit(store))
+    frames.push(frame)
+
+    // Work is counted once it's finished, so a jump that's given up has always made progress.
+    if batch.size > 0 { job.check_room_for(batch) }
+    take_on(edit store, edit frames, batch, frame.level - 1, frame.stage_span(), whole)
+  } else if frame.stage is :early {
+    frame.end_stage<3>(edit store)
+    frame.begin_late(edit store)
+    frames.push(frame)
+  } else {
+    frame.work_out(edit store)
+    frame.finish(edit store)
+    proof frames_go_on(frames, whole, frame.origin, frame.batch, store.stacks())
+    job.check_room_for(frame.batch)
+    job.work += frame.batch.size
   }
-
-  if generations == 0 { return take_middles(edit store, level, start) }
-
-  count = (store.held.size - start) / 4
-  var done: Size = 0
-  while done < count {
-    invariant store.is_sound(),
-      done <= count,
-      store.stack.size == old store.stack.size,
-      store.pattern.level == old store.pattern.level
-    invariant are_futures(store.stack, old store.stack, start, done, store.rule, level, generations)
-    invariant every at in 0..store.stack.size {
-      if not start <= at < start + done { store.stack[at] == (old store.stack)[at] }
-    }
-
-    size = min(count - done, job.batch_limit(store))
-    spec before = store.stack
-
-    // allow(may-not-terminate): each call is one level down, and there are fewer than 70 levels.
-    advance_batch(edit store, edit job, level, start + 4 * done, start + done, size, generations)
-    prove every n in done..done + size {
-      store.stack[start + n].is_future(
-        joined_at(old store.stack, start + 4 * n),
-        store.rule,
-        level,
-        generations,
-      )
-    } by {
-      block.joined_alike(before, old store.stack, start + 4 * n)
-    }
-
-    done += size
-  }
-
-  store.keep_held(start + count)
 }
 
-// Does what `advance` does if no time passes.
+inline fn Job.batch_limit(self, store: Store) -> Size {
+  if @is_batched and @work < @max_work { min(store.batch_limit(), @max_work - @work) } else { 1 }
+}
+
+inline fn Job.check_room_for(self, batch: Batch) {
+  if @work + batch.size > @max_work { fail TooMuchWork { max_work: @max_work } }
+}
+
+// Adds a frame for the batch that has just been made, unless all of its futures were remembered.
+fn take_on(
+  edit store: Store,
+  edit frames: List<Frame>,
+  batch: Batch,
+  level: Int,
+  generations: Int,
+  whole: ProofOnly<Request>,
+) {
+  spec origin = (old store).stacks()
+  proved require store.is_sound(), is_new(origin, batch, level, generations)
+  proved require are_waiting(frames, whole, origin, batch)
+  claim store.is_sound(), store.pattern.level == old store.pattern.level
+  claim if succeeds { are_current(frames, whole, store.stacks()) }
+
+  if batch.size == 0 {
+    proof empty_batch_is_done(store, batch)
+    proof frames_go_on(frames, whole, origin, batch, origin)
+  } else {
+    frames.push(Frame.begin(edit store, batch, level, generations))
+  }
+}
+
+// The early stage takes all of the reach of a block of the level below, or none. So a jump asks
+// each level for just two spans of time.
+inline fn early_span(level: Int, generations: Int) -> Int {
+  // Neither stage is too long for the level below.
+  claim if level > tile_level and 0 < generations <= block.width(level - 2) {
+    0 <= result <= block.width(level - 3) and 0 < generations - result <= block.width(level - 3)
+  }
+
+  if (generations - 1).bit_width() > level - 3 { 1 << (level - 3) } else { 0 }
+}
+
+inline fn Frame.stage_span(self) -> Int {
+  early = early_span(@level, @generations)
+  if @stage is :early { early } else { @generations - early }
+}
+
+inline fn Frame.part_count(self) -> Int { @stage.parts * @batch.size }
+
+fn Frame.begin(edit store: Store, batch: Batch, level: Int, generations: Int) -> Frame {
+  spec origin = (old store).stacks()
+  proved require store.is_sound(), is_new(origin, batch, level, generations)
+  claim store.is_sound(), store.pattern.level == old store.pattern.level
+  claim if succeeds {
+    result.is_current(store.stacks()) and result.is_for(origin, batch)
+  }
+
+  var frame = Frame {
+    batch,
+    level,
+    generations,
+    start: store.held.size,
+    origin: proof_only(origin),
+    inputs: proof_only(store.stack),
+  }
+
+  // In a short span, it's quicker to step each of the middle tiles among its neighbors than to look
+  // up the parts.
+  early = early_span(level, generations)
+  if level == tile_level + 1 or (level == tile_level + 2 and early == 0) { return frame }
+
+  hold_ninths(edit store, batch, proof_only(level))
+  frame.stage = :early
+  frame.inputs = proof_only(store.stack)
+  if early == 0 {
+    take_middles(edit store, level - 1, frame.start)
+    proof grid_moves_on<3>(
+      store.stack,
+      frame.inputs,
+      frame.start,
+      frame.goals(),
+      store.rule,
+      level,
+      0,
+      0,
+    )
+    frame.begin_late(edit store)
+  }
+
+  frame
+}
+
+// Looks up the futures of the stage's next parts, and returns the batch of those that are missing.
+fn Frame.look_up(edit self, edit store: Store, most: Size) -> Batch {
+  proved require store.is_sound(), @is_current(store.stacks()), @done < @part_count()
+  claim store.is_sound(), store.pattern.level == old store.pattern.level
+  claim @is_for(old @origin, old @batch)
+  claim if succeeds {
+    is_new(store.stacks(), result, @level - 1, @stage_span()) and @waits_for(store.stacks(), result)
+  }
+
+  size = min(@part_count() - @done, most)
+  (from, to) = (@start + 4 * @done, @start + @done)
+  prove every n in 0..size {
+    joined_at(store.stack, from + 4 * n) == joined_at(@inputs, from + 4 * n)
+  } by {
+    block.joined_alike(store.stack, @inputs, from + 4 * n)
+  }
+
+  prove every n in 0..size { joined_at(store.stack, from + 4 * n).fits(@level - 1) }
+  batch = store.recall(from, to, size, @stage_span(), proof_only(@level - 1))
+  @done += size
+  batch
+}
+
+// Leaves just the futures of the stage's parts, which are a grid that's n wide for each block.
+inline fn Frame.end_stage<n>(self, edit store: Store) {
+  proved require store.is_sound(), @is_current(store.stacks())
+  proved require @stage.parts == n * n, @done >= @part_count()
+  claim store.is_sound(), @has_grids<n>(store.stacks())
+
+  store.keep_held(@start + @part_count())
+  proof grid_moves_on<n>(
+    store.stack,
+    @inputs,
+    @start,
+    @goals(),
+    store.rule,
+    @level,
+    @passed(),
+    @stage_span(),
+  )
+}
+
+inline fn Frame.begin_late(edit self, edit store: Store) {
+  proved require store.is_sound(), @stage is :early, @has_grids<3>(store.stacks())
+  claim store.is_sound(), @is_current(store.stacks()), @is_for(old @origin, old @batch)
+
+  regroup(edit store, @start, @batch, proof_only(@level), proof_only(@stage_span()))
+  (@stage, @done) = (:late, 0)
+  @inputs = proof_only(store.stack)
+}
+
+// Holds the middle of each future in the batch, once no stage has more to look up.
+fn Frame.work_out(self, edit store: Store) {
+  proved require store.is_sound(), @is_current(store.stacks())
+  proved require @stage is not :early, @done >= @part_count()
+  claim store.is_sound(), store.pattern.level == old store.pattern.level
+  claim if succeeds { @has_middles(store.stacks()) }
+
+  if @level == tile_level + 1 {
+    hold_blocks(edit store, @batch)
+    store.step_held<2>(@start, @generations)
+    return
+  }
+
+  spec goals = @goals()
+  if @stage is :direct {
+    hold_neighborhoods(edit store, @batch)
+    spec tiles = store.stack
+    store.step_held<3>(@start, @generations)
+    proof neighborhoods_move_on(store.stack, tiles, @start, goals, store.rule, @generations)
+  } else {
+    @end_stage<2>(edit store)
+  }
+
+  prove every k in 0..@batch.size {
+    joined_at(store.stack, @start + 4 * k)
+      .is_future(goals[k].block, store.rule, @level, @generations)
+  } by {
+    grid_is_future(store.stack, @start + 4 * k, goals[k], store.rule, @level, @generations)
+  }
+
+  store.join_held(@start, @level - 1)
+}
+
+inline fn Frame.finish(self, edit store: Store) {
+  proved require store.is_sound(), @has_middles(store.stacks())
+  claim store.is_sound(), is_finished(@origin, @batch, store.stacks())
+
+  store.finish(@batch)
+}
+
+// From `start` on, the stack has the quadrants of some blocks of this level. This replaces each
+// four with the middle half of their block.
 inline fn take_middles(edit store: Store, level: Int, start: Size) {
   spec blocks = (old store.stack.size - start) / 4
   proved require store.is_sound(), start <= store.stack.size, all_fit(store.stack, start, level - 1)
@@ -159,138 +354,6 @@ inline fn take_middles(edit store: Store, level: Int, start: Size) {
     } by {
       block.joined_alike(store.stack, before, start + 4 * k)
     }
-  }
-
-  store.join_held(start, level - 1)
-}
-
-// Puts the futures of `count` blocks, whose quadrants are held from `from` on, at `to` and after.
-fn advance_batch(
-  edit store: Store,
-  edit job: Job,
-  level: Int,
-  from: Size,
-  to: Size,
-  count: Size,
-  generations: Int,
-) {
-  proved require store.is_sound(),
-    to <= from,
-    from + 4 * count <= store.stack.size,
-    all_fit(store.stack, from, level - 1)
-  proved require store.has_goals_above(level),
-    0 < generations <= block.width(level - 2),
-    level > tile_level
-  claim store.is_sound(), store.pattern.level == old store.pattern.level
-  claim if succeeds {
-    store.goals == old store.goals
-      and store.waiters == old store.waiters
-      and store.stack.size == old store.stack.size
-      and (every at in 0..store.stack.size {
-        if not to <= at < to + count { store.stack[at] == (old store.stack)[at] }
-      })
-      and every n in 0..count {
-        store.stack[to + n].is_future(
-          joined_at(old store.stack, from + 4 * n),
-          store.rule,
-          level,
-          generations,
-        )
-      }
-  }
-
-  prove every n in 0..count { joined_at(store.stack, from + 4 * n).fits(level) }
-
-  batch = store.recall(from, to, count, generations, proof_only(level))
-  if batch.size == 0 {
-    proof empty_batch_is_done(store, batch)
-    return
-  }
-
-  // Work is counted once it's finished, so a jump that's given up has always made progress.
-  job.check_room_for(batch)
-
-  // allow(may-not-terminate): each call is one level down, and there are fewer than 70 levels.
-  work_out(edit store, edit job, level, batch, generations)
-  store.finish(batch)
-  job.check_room_for(batch)
-  job.work += batch.size
-}
-
-inline fn Job.batch_limit(self, store: Store) -> Size {
-  if @is_batched and @work < @max_work { min(store.batch_limit(), @max_work - @work) } else { 1 }
-}
-
-inline fn Job.check_room_for(self, batch: Batch) {
-  if @work + batch.size > @max_work { fail TooMuchWork { max_work: @max_work } }
-}
-
-// Holds the middle of each future in a batch.
-fn work_out(edit store: Store, edit job: Job, level: Int, batch: Batch, generations: Int) {
-  spec goals = (old store).goals_of(batch)
-  proved require is_ready(store, batch, level),
-    store.has_goals_above(level - 1),
-    0 < generations <= block.width(level - 2)
-  claim store.is_sound(), store.pattern.level == old store.pattern.level
-  claim if succeeds {
-    store.goals == old store.goals
-      and store.waiters == old store.waiters
-      and store.stack.size == old store.stack.size + batch.size
-      and begins_with(store.stack, old store.stack, old store.stack.size)
-      and every k in 0..batch.size {
-        store.stack[old store.stack.size + k].is_future(
-          goals[k].block,
-          store.rule,
-          level,
-          generations,
-        )
-      }
-  }
-
-  start = store.held.size
-  if level == tile_level + 1 {
-    hold_blocks(edit store, batch)
-    store.step_held<2>(start, generations)
-    return
-  }
-
-  // The time passes in two stages, each within the reach of a block of the level below. The first
-  // takes all of that reach or none, so a jump asks each level for just two spans of time.
-  early = if (generations - 1).bit_width() > level - 3 { 1 << (level - 3) } else { 0 }
-
-  // Neither stage is too long for the level below.
-  prove 0 <= early <= block.width(level - 3), 0 < generations - early <= block.width(level - 3)
-  if early == 0 and level == tile_level + 2 {
-    // It's quicker to step each of the middle tiles among its neighbors than to look up the parts.
-    hold_neighborhoods(edit store, batch)
-    spec tiles = store.stack
-    store.step_held<3>(start, generations)
-    proof neighborhoods_move_on(store.stack, tiles, start, goals, store.rule, generations)
-  } else {
-    hold_ninths(edit store, batch, proof_only(level))
-    spec ninths = store.stack
-    advance(edit store, edit job, level - 1, start, early)
-    proof grid_moves_on<3>(store.stack, ninths, start, goals, store.rule, level, 0, early)
-
-    regroup(edit store, start, batch, proof_only(level), proof_only(early))
-    spec halfway = store.stack
-    advance(edit store, edit job, level - 1, start, generations - early)
-    proof grid_moves_on<2>(
-      store.stack,
-      halfway,
-      start,
-      goals,
-      store.rule,
-      level,
-      early,
-      generations - early,
-    )
-  }
-
-  prove every k in 0..batch.size {
-    joined_at(store.stack, start + 4 * k).is_future(goals[k].block, store.rule, level, generations)
-  } by {
-    grid_is_future(store.stack, start + 4 * k, goals[k], store.rule, level, generations)
   }
 
   store.join_held(start, level - 1)

@@ -322,8 +322,17 @@ pub spec fn Batch.follows(self, goals: Int, waiters: Int) -> Bool {
 
 pub spec fn Batch.is_last(self, goals: Int) -> Bool { @first_unfinished + @size == goals }
 
+// What a jump that's under way has in a store. None of it is changed by a discard.
+pub spec data Stacks { rule: Rule, stack: List<Block>, goals: List<Goal>, waiters: List<Waiter> }
+
+pub spec fn Store.stacks(self) -> Stacks {
+  Stacks { rule: @rule, stack: @stack, goals: @goals, waiters: @waiters }
+}
+
+pub spec fn Store.awaits(self, batch: Batch) -> Bool { @stacks().awaits(batch) }
+
 // Says that this is the last batch that was made, and that finishing it will meet its request.
-pub spec fn Store.awaits(self, batch: Batch) -> Bool {
+pub spec fn Stacks.awaits(self, batch: Batch) -> Bool {
   request = batch.request
   end = request.to + request.blocks.size
   batch.is_last(@goals.size)

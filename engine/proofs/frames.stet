@@ -1,0 +1,184 @@
+// Why finishing each frame in turn, from the last, gives the future that the first was asked for.
+// All that's said of a frame that's waiting is about the past, so nothing above it can disturb
+// that.
+
+part of future
+
+// Says that this batch has just been made, for futures of this level and span.
+spec fn is_new(stacks: Stacks, batch: Batch, level: Int, generations: Int) -> Bool {
+  stacks.awaits(batch)
+    and batch.request.level == level
+    and batch.request.generations == generations
+    and level > tile_level
+    and 0 < generations <= block.width(level - 2)
+    and every n in 0..stacks.goals.size { stacks.goals[n].block.level() >= level }
+}
+
+// Says that a batch has gone from the stacks, and has left the futures that it was asked for.
+spec fn is_finished(origin: Stacks, batch: Batch, stacks: Stacks) -> Bool {
+  request = batch.request
+  end = request.to + request.blocks.size
+  stacks.rule == origin.rule
+    and batch.follows(stacks.goals.size, stacks.waiters.size)
+    and keeps_goals(origin, stacks)
+    and stacks.stack.size == origin.stack.size
+    and 0 <= request.to
+    and end <= stacks.stack.size
+    and request.is_met(stacks.stack[request.to..end], stacks.rule)
+    and differs_within(stacks.stack, origin.stack, request.to, end)
+}
+
+// Says that the goals and the waiters begin with those of some shorter stacks.
+spec fn keeps_goals(longer: Stacks, shorter: Stacks) -> Bool {
+  shorter.goals.size <= longer.goals.size
+    and shorter.waiters.size <= longer.waiters.size
+    and longer.goals[..shorter.goals.size] == shorter.goals
+    and longer.waiters[..shorter.waiters.size] == shorter.waiters
+}
+
+spec fn differs_within(blocks: [Block], earlier: [Block], start: Int, end: Int) -> Bool {
+  blocks.size == earlier.size and every at in 0..blocks.size {
+    if not start <= at < end { blocks[at] == earlier[at] }
+  }
+}
+
+spec fn Frame.is_for(self, origin: Stacks, batch: Batch) -> Bool {
+  identical(@origin, origin) and identical(@batch, batch)
+}
+
+spec fn Frame.goals(self) -> [Goal] { @origin.goals[max(@origin.goals.size - @batch.size, 0)..] }
+
+// Returns the generations that passed before this stage.
+spec fn Frame.passed(self) -> Int {
+  if @stage is :late { early_span(@level, @generations) } else { 0 }
+}
+
+// Says that the stacks are as they were when the batch was made, apart from the blocks on top.
+spec fn Frame.rests_on(self, stacks: Stacks) -> Bool {
+  is_new(@origin, @batch, @level, @generations)
+    and @start == @origin.stack.size
+    and stacks.rule == @origin.rule
+    and stacks.goals == @origin.goals
+    and stacks.waiters == @origin.waiters
+    and begins_with(stacks.stack, @origin.stack, @start)
+}
+
+// Says that the stage began with the quadrants of an n by n grid of parts for each block.
+spec fn Frame.has_parts<n>(self) -> Bool {
+  @level > tile_level + 1
+    and @stage_span() > 0
+    and @inputs.size == @start + 4 * n * n * @batch.size
+    and all_fit(@inputs, @start, @level - 2)
+    and every k in 0..@goals().size {
+      are_overlapping<n>(
+        @inputs,
+        @start + 4 * n * n * k,
+        @goals()[k],
+        @origin.rule,
+        @level,
+        @passed(),
+      )
+    }
+}
+
+spec fn Frame.has_inputs(self) -> Bool {
+  opaque
+
+  match @stage {
+    :direct => @inputs.size == @start
+      and (@level == tile_level + 1 or (@level == tile_level + 2 and @generations <= 16))
+    :early => @has_parts<3>()
+    :late => @has_parts<2>()
+  }
+}
+
+// Says that the first so many parts have their futures, and those that haven't been looked up are
+// still there.
+spec fn Frame.has_futures(self, stack: [Block], count: Int) -> Bool {
+  @has_inputs()
+    and count <= @done <= @part_count()
+    and are_futures(stack, @inputs, @start, count, @origin.rule, @level - 1, @stage_span())
+    and differs_within(stack, @inputs, @start, @start + @done)
+}
+
+// Says that this is the frame to move on next.
+spec fn Frame.is_current(self, stacks: Stacks) -> Bool {
+  opaque
+
+  @rests_on(stacks) and @has_futures(stacks.stack, @done)
+}
+
+// Says that a batch was made for the last parts that this frame looked up.
+spec fn Frame.waits_for(self, origin: Stacks, batch: Batch) -> Bool {
+  opaque
+
+  request = batch.request
+  first = request.to - @start
+  @rests_on(Stacks { ..origin, goals: @origin.goals, waiters: @origin.waiters })
+    and batch.follows(@origin.goals.size, @origin.waiters.size)
+    and keeps_goals(origin, @origin)
+    and 0 <= first
+    and first + request.blocks.size == @done
+    and @has_futures(origin.stack, first)
+    and request.level == @level - 1
+    and request.generations == @stage_span()
+    and every n in first..@done {
+      request.blocks[n - first] == joined_at(@inputs, @start + 4 * n)
+    }
+}
+
+// Says that the stage is over, and has left an n by n grid of futures for each block.
+spec fn Frame.has_grids<n>(self, stacks: Stacks) -> Bool {
+  steps = @passed() + @stage_span()
+  @rests_on(stacks)
+    and @level > tile_level + 1
+    and stacks.stack.size == @start + n * n * @batch.size
+    and every k in 0..@goals().size {
+      is_grid<n>(stacks.stack, @start + n * n * k, @goals()[k], stacks.rule, @level, steps)
+    }
+}
+
+spec fn Frame.has_middles(self, stacks: Stacks) -> Bool {
+  @rests_on(stacks) and stacks.stack.size == @start + @batch.size and every k in 0..@goals().size {
+    stacks.stack[@start + k].is_future(@goals()[k].block, stacks.rule, @level, @generations)
+  }
+}
+
+// Says that the last frame waits for this batch, and each of the others for the next one's.
+spec fn are_waiting(frames: [Frame], whole: Request, origin: Stacks, batch: Batch) -> Bool {
+  opaque
+
+  last = frames.last() else return batch.request == whole
+  last.waits_for(origin, batch)
+    and are_waiting(frames[..frames.size - 1], whole, last.origin, last.batch)
+}
+
+// Says that the frames are on their way to meeting a request, or have met it if none is left.
+spec fn are_current(frames: [Frame], whole: Request, stacks: Stacks) -> Bool {
+  opaque
+
+  end = whole.to + whole.blocks.size
+  last = frames.last() else return 0 <= whole.to
+    and end <= stacks.stack.size
+    and whole.is_met(stacks.stack[whole.to..end], stacks.rule)
+
+  last.is_current(stacks) and are_waiting(frames[..frames.size - 1], whole, last.origin, last.batch)
+}
+
+proof fn frame_goes_on(frame: Frame, origin: Stacks, batch: Batch, stacks: Stacks) {
+  require frame.waits_for(origin, batch), is_finished(origin, batch, stacks)
+  claim frame.is_current(stacks)
+}
+
+proof fn frames_go_on(
+  frames: [Frame],
+  whole: Request,
+  origin: Stacks,
+  batch: Batch,
+  stacks: Stacks,
+) {
+  require are_waiting(frames, whole, origin, batch), is_finished(origin, batch, stacks)
+  claim are_current(frames, whole, stacks)
+
+  if frames.last() is some(last) { frame_goes_on(last, origin, batch, stacks) }
+}
