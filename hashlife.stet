@@ -3,7 +3,7 @@
 pub module
 
 import ./engine/block
-import ./engine/future
+import ./engine/future { Job }
 import ./engine/store { Store }
 import ./engine/survey
 import ./engine/tree
@@ -47,9 +47,12 @@ pub type Universe {
   // The number that it started at or was last set to, plus the generations that have passed since.
   pub readonly generation: Generations = 0,
   store: Store,
+  // The last jump, if it was given up for too much work.
+  paused: Job? = none,
 }
   // Its tables hold the cells that `is_alive` speaks of, and every future in them is a true one.
   claim @store.is_sound() and @store.rule == @rule
+  claim future.can_resume(@paused, @store)
 
 // Says whether a cell is alive, even one that's beyond an Int's coordinates.
 pub spec fn Universe.is_alive(self, cell: Point) -> Bool { @store.cells.has(cell.x, cell.y) }
@@ -90,6 +93,7 @@ pub fn Universe.add(edit self, cells: [Cell]) fails OutOfMemory {
     every cell: Point { @is_alive(cell) == (old self).is_alive(cell) }
   }
 
+  @paused = none
   pattern = tree.with_cells(edit @store, cells)
   @store.set_pattern(pattern)
 }
@@ -98,8 +102,8 @@ pub fn Universe.add(edit self, cells: [Cell]) fails OutOfMemory {
 // each jump is the same size as the last, or is a power of two.
 //
 // A chaotic pattern, or one that barely fits in memory, can take longer than anyone would wait. To
-// give up instead, pass `max_work`, the number of block futures that may be worked out. Those that
-// were finished are still remembered afterward.
+// give up instead, pass `max_work`, the number of block futures that may be worked out. If the same
+// jump is then tried again, it carries on from where it stopped.
 pub fn Universe.jump(edit self, generations: Generations, max_work: Int = Int.max_value())
     fails TooLarge | OutOfMemory | TooMuchWork {
   claim @rule == old @rule
@@ -118,7 +122,9 @@ pub fn Universe.jump(edit self, generations: Generations, max_work: Int = Int.ma
   claim (fails TooLarge) == (old @generation + generations > Int.max_value())
 
   later = @generation.checked_add(generations) else fail TooLarge.generation
-  pattern = future.jump(edit @store, generations, max_work)
+  if generations == 0 { return }
+
+  pattern = future.jump(edit @store, edit @paused, generations, max_work)
   @store.set_pattern(pattern)
   @generation = later
 }
@@ -132,7 +138,7 @@ pub fn Universe.set_generation(edit self, generation: Generations) fails TooLarg
   claim if generation >= old @generation { succeeds }
   claim every cell: Point { @is_alive(cell) == (old self).is_alive(cell) }
   claim @rule == old @rule, @memory_limit() == (old self).memory_limit()
-  claim identical(@store, old @store)
+  claim identical(@store, old @store), identical(@paused, old @paused)
 
   if generation < @generation and survey.is_too_far_out(@store, generation) { fail :coordinate }
   @generation = generation

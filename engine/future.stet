@@ -16,8 +16,22 @@ import ./store {
 import ./tile { tile_level }
 import ./tree
 
-// `work` counts the futures that had to be worked out because they weren't remembered.
-type Job { max_work: Int, work: Int = 0, is_batched: Bool = true }
+// A jump that's under way. The rest of it is on the store's stacks, where nothing is discarded. So
+// after a try is given up, the next can carry on from the same place, however short memory is.
+pub type Job {
+  generations: Int,
+  // The level of the square that the pattern is in the middle of.
+  level: Int,
+  is_batched: Bool,
+  frames: List<Frame> = [],
+  // The work that earlier tries have put toward the last frame's batch.
+  saved_work: Int = 0,
+  // What the first frame was asked for.
+  whole: ProofOnly<Request>,
+}
+
+// One try. `work` counts the futures that had to be worked out because they weren't remembered.
+type Effort { max_work: Int, work: Int = 0 }
 
 // The time passes in two stages, for nine parts of each block and then for four. The smallest
 // blocks have neither, since their tiles are stepped directly.
@@ -41,76 +55,98 @@ type Frame {
   inputs: ProofOnly<List<Block>>,
 }
 
-// Returns the store's pattern after some generations.
-pub fn jump(edit store: Store, generations: Int, max_work: Int) -> Tree {
-  require generations >= 0
-  proved require store.is_sound()
-  claim store.is_sound()
+// Returns the store's pattern after some generations. If that's too much work, it leaves the job in
+// `paused`, and carries on with it if the next call is for as many generations.
+pub fn jump(edit store: Store, edit paused: Job?, generations: Int, max_work: Int) -> Tree {
+  require generations > 0
+  proved require store.is_sound(), can_resume(paused, store)
+  claim store.is_sound(), can_resume(paused, store)
+  claim (paused is not none) == (fails TooMuchWork)
   claim if succeeds {
     later = store.legend.joined(result.quadrants)
     store.legend.names_tree(result, later) and later.is_after(store.cells, store.rule, generations)
   }
 
-  proof pattern_is_named(store)
-  if generations == 0 { return store.pattern }
+  // If another jump or an `add` comes between two tries, the futures are all that the second has.
+  store.keeps_all = max_work < Int.max_value()
+  if paused?.generations != generations { paused = none }
+  is_batched = paused?.is_batched else true
+  var effort = Effort { max_work }
+  job = {
+    earlier = paused.take() else Job.begin(edit store, generations, is_batched)
+    earlier.carried_on(edit store, edit effort)
+  } catch OutOfMemory(error) {
+    if not is_batched { fail error }
+
+    // Less is in use at any moment if the blocks are taken one at a time.
+    Job.begin(edit store, generations, is_batched: false).carried_on(edit store, edit effort)
+  }
+
+  if not job.frames.is_empty() {
+    paused = job
+    fail TooMuchWork { max_work }
+  }
+
+  proof job_is_done(job, store)
+  level = job.level - 1
+  tree.trimmed(store, Tree { level, quadrants: store.parts_of(store.held[0], proof_only(level)) })
+}
+
+fn Job.begin(edit store: Store, generations: Int, is_batched: Bool) -> Job {
+  proved require store.is_sound(), generations > 0
+  claim store.is_sound()
+  claim if succeeds { result.is_in(store) and result.generations == generations }
 
   // A pattern spreads by at most one cell in a generation. If it starts in the middle quarter, it
   // stays in the middle half for as many generations as an eighth of the width.
   level = max(store.pattern.level + 2, generations.bit_width() + 3)
-  var job = Job { max_work }
-
-  // A jump that may be given up has to leave as much as it can for the next try.
-  store.keeps_all = max_work < Int.max_value()
-  advance_pattern(edit store, edit job, level, generations) catch OutOfMemory(_) {
-    // Less is in use at any moment if the blocks are taken one at a time.
-    job.is_batched = false
-    advance_pattern(edit store, edit job, level, generations)
-  }
-
-  quadrants = store.parts_of(store.held[0], proof_only(level - 1))
-  tree.trimmed(store, Tree { level: level - 1, quadrants })
-}
-
-// Holds the pattern after some generations first on the stack, in a block of the level below this.
-fn advance_pattern(edit store: Store, edit job: Job, level: Int, generations: Int) {
-  proved require store.is_sound(),
-    store.pattern.level + 2 <= level,
-    0 < generations <= block.width(level - 3)
-  claim store.is_sound(), store.pattern.level == old store.pattern.level
-  claim if succeeds {
-    store.stack.size >= 1
-      and store.stack[0].fits(level - 1)
-      and store.stack[0].is_after(store.cells, store.rule, generations)
-  }
-
   tree.hold_padded(edit store, level)
-  spec padded = joined_at(store.stack, 0)
   batch = store.recall(0, 0, 1, generations, proof_only(level))
-  var frames = List<Frame>()
-  take_on(edit store, edit frames, batch, level, generations, proof_only(batch.request))
-  while not frames.is_empty() {
-    invariant store.is_sound(), store.pattern.level == old store.pattern.level
-    invariant are_current(frames, batch.request, store.stacks())
-
-    take_step(edit store, edit job, edit frames, proof_only(batch.request))
-  }
-
-  proof future_is_whole(
-    store.stack[0],
-    padded,
-    store.cells,
-    store.rule,
-    (old store).pattern.level,
-    level,
-    generations,
-  )
+  var job = Job { generations, level, is_batched, whole: batch.request }
+  take_on(edit store, edit job.frames, batch, level, generations, job.whole)
+  job
 }
 
-// Moves the last frame on. `whole` is what the first was asked for.
+// Goes on until there's no frame left, or the try has done all that it may. Where it stops makes no
+// difference to what it does next.
+fn Job.carried_on(take self, edit store: Store, edit effort: Effort) -> Job {
+  proved require store.is_sound(), @is_in(store)
+  claim store.is_sound()
+  claim if succeeds { result.is_in(store) and result.generations == @generations }
+
+  var job = self
+  while job.frames.last() is some(last) {
+    invariant store.is_sound(), job.is_in(store)
+
+    if last.is_ready() and not effort.spend(last.batch.size, edit job.saved_work) { break }
+
+    // A batch is worked out all at once, so it has to fit in one try.
+    most = if job.is_batched { min(store.batch_limit(), max(effort.max_work, 1)) } else { 1 }
+    take_step(edit store, edit job.frames, most, job.whole)
+  }
+
+  job
+}
+
+// Says whether a batch of this size may be worked out now, and if so counts it.
+inline fn Effort.spend(edit self, size: Size, edit saved_work: Int) -> Bool {
+  (needed, left) = (size - saved_work, max(@max_work, 0) - @work)
+  if needed > left {
+    // An earlier try had a higher limit, and made a batch that no one try like this could finish.
+    if size > @max_work { saved_work += left }
+    return false
+  }
+
+  @work += needed
+  saved_work = 0
+  true
+}
+
+// Moves the last frame on, looking up no more than `most` futures.
 inline fn take_step(
   edit store: Store,
-  edit job: Job,
   edit frames: List<Frame>,
+  most: Size,
   whole: ProofOnly<Request>,
 ) {
   proved require store.is_sound(), frames.size > 0, are_current(frames, whole, store.stacks())
@@ -118,32 +154,19 @@ inline fn take_step(
   claim if succeeds { are_current(frames, whole, store.stacks()) }
 
   var frame = frames.remove(frames.size - 1)
-  if frame.done < frame.part_count() {
-    batch = frame.look_up(edit store, job.batch_limit(store))
-    frames.push(frame)
-
-    // Work is counted once it's finished, so a jump that's given up has always made progress.
-    if batch.size > 0 { job.check_room_for(batch) }
-    take_on(edit store, edit frames, batch, frame.level - 1, frame.stage_span(), whole)
-  } else if frame.stage is :early {
-    frame.end_stage<3>(edit store)
-    frame.begin_late(edit store)
-    frames.push(frame)
-  } else {
+  if frame.is_ready() {
     frame.work_out(edit store)
     frame.finish(edit store)
     proof frames_go_on(frames, whole, frame.origin, frame.batch, store.stacks())
-    job.check_room_for(frame.batch)
-    job.work += frame.batch.size
+  } else if frame.done < frame.part_count() {
+    batch = frame.look_up(edit store, most)
+    frames.push(frame)
+    take_on(edit store, edit frames, batch, frame.level - 1, frame.stage_span(), whole)
+  } else {
+    frame.end_stage<3>(edit store)
+    frame.begin_late(edit store)
+    frames.push(frame)
   }
-}
-
-inline fn Job.batch_limit(self, store: Store) -> Size {
-  if @is_batched and @work < @max_work { min(store.batch_limit(), @max_work - @work) } else { 1 }
-}
-
-inline fn Job.check_room_for(self, batch: Batch) {
-  if @work + batch.size > @max_work { fail TooMuchWork { max_work: @max_work } }
 }
 
 // Adds a frame for the batch that has just been made, unless all of its futures were remembered.
@@ -186,6 +209,9 @@ inline fn Frame.stage_span(self) -> Int {
 }
 
 inline fn Frame.part_count(self) -> Int { @stage.parts * @batch.size }
+
+// Says whether it has the futures of all the parts that its own are made from.
+inline fn Frame.is_ready(self) -> Bool { @stage is not :early and @done >= @part_count() }
 
 fn Frame.begin(edit store: Store, batch: Batch, level: Int, generations: Int) -> Frame {
   spec origin = (old store).stacks()
@@ -281,10 +307,9 @@ inline fn Frame.begin_late(edit self, edit store: Store) {
   @inputs = proof_only(store.stack)
 }
 
-// Holds the middle of each future in the batch, once no stage has more to look up.
+// Holds the middle of each future in the batch.
 fn Frame.work_out(self, edit store: Store) {
-  proved require store.is_sound(), @is_current(store.stacks())
-  proved require @stage is not :early, @done >= @part_count()
+  proved require store.is_sound(), @is_current(store.stacks()), @is_ready()
   claim store.is_sound(), store.pattern.level == old store.pattern.level
   claim if succeeds { @has_middles(store.stacks()) }
 

@@ -6,7 +6,7 @@ import ../formats/write_macrocell
 import ../limits { TooMuchWork }
 import ../tests/samples
 import ./builder { Builder }
-import ./future
+import ./future { Job }
 import ./runs { Run }
 import ./tree
 
@@ -240,7 +240,7 @@ test "a real jump's tables, stacks, drafts and fingerprints are within the limit
 
   var store = Store.new(Rule.parse(rule), memory_limit)
   store.pattern = tree.with_cells(edit store, samples.soup(1, width))
-  _ = future.jump(edit store, generations, 30_000) catch _ { store.pattern }
+  _ = one_try(edit store, generations, 30_000) catch _ { store.pattern }
 
   // Whatever the jump came to, the tables may go on to take all that they're allowed.
   store.grow_to(store.max_bytes())
@@ -258,9 +258,9 @@ test "a jump that's made in many tries leaves the same futures as one that's mad
 ) {
   var patient = Store.new(Rule.life(), 1 << 30)
   patient.pattern = tree.with_cells(edit patient, samples.soup(seed, 60))
-  var hasty = copy patient
-  _ = future.jump(edit patient, generations, 1 << 40)
-  while has_given_up(edit hasty, generations, max_work) {}
+  var hasty = copy patient, paused: Job? = none
+  _ = one_try(edit patient, generations, 1 << 40)
+  while has_given_up(edit hasty, edit paused, generations, max_work) {}
 
   expect hasty.futures.count == patient.futures.count
 
@@ -290,19 +290,27 @@ test "short tries finish wherever one long try does, in at most ten times its wo
 ) {
   set_time_limit(120s)
   (generations, max_work) = (300 + 5 * Int(span), 100 + Int(more_work))
-  var patient = cramped_store(seed, room), hasty = copy patient
-  patient.pattern = future.jump(edit patient, generations, 10_000) catch _ { return }
+  var patient = cramped_store(seed, room), hasty = copy patient, paused: Job? = none
+  patient.pattern = one_try(edit patient, generations, 10_000) catch _ { return }
 
   // A store's time is the number of futures that it has worked out.
   var allowed = max_work
-  while has_given_up(edit hasty, generations, max_work) {
+  while has_given_up(edit hasty, edit paused, generations, max_work) {
     expect allowed <= 10 * patient.now
     allowed += max_work
   }
 }
 
-fn has_given_up(edit store: Store, generations: Int, max_work: Int) -> Bool {
-  _ = future.jump(edit store, generations, max_work) catch TooMuchWork(_) { return true }
+fn one_try(edit store: Store, generations: Int, max_work: Int) -> Tree {
+  var paused: Job? = none
+  future.jump(edit store, edit paused, generations, max_work)
+}
+
+fn has_given_up(edit store: Store, edit paused: Job?, generations: Int, max_work: Int) -> Bool {
+  _ = future.jump(edit store, edit paused, generations, max_work) catch TooMuchWork(_) {
+    return true
+  }
+
   false
 }
 
