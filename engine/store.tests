@@ -301,6 +301,40 @@ test "short tries finish wherever one long try does, in at most ten times its wo
   }
 }
 
+type Limits = List<u8> where 1 <= it.size <= 4
+
+// Whether a jump fits in a tight limit turns on just when the store fills up. So tries can only be
+// sure to finish wherever one long try does if they do the same things in the same order.
+test "tries of any sizes leave the store just as one long try does, and don't run ahead" (
+  seed: u16,
+  room: u8,
+  generations: Generations,
+  limits: Limits,
+) {
+  set_time_limit(120s)
+  var patient = Store.new(Rule.life(), 12_000 + 30 * Int(room) * Int(room))
+  patient.thrift = Thrift.new(min_bytes: 20_000)
+  patient.pattern = tree.with_cells(edit patient, samples.soup(seed, 130))
+  var hasty = copy patient, paused: Job? = none, tries = 0, allowed = 0
+  is_out_of_memory = has_run_out(() => { _ = one_try(edit patient, generations, Int.max_value()) })
+  expect is_out_of_memory == has_run_out(
+    () => loop {
+      max_work = 1 + Int(limits[tries % limits.size]) % 40
+      tries += 1
+      if not has_given_up(edit hasty, edit paused, generations, max_work) { return }
+      allowed += max_work
+      expect hasty.now <= allowed
+    }
+  )
+
+  expect hasty.words == patient.words and hasty.now == patient.now
+}
+
+fn has_run_out<E>(work: fn() fails OutOfMemory | E) -> Bool fails E {
+  work() catch OutOfMemory(_) { return true }
+  false
+}
+
 fn one_try(edit store: Store, generations: Int, max_work: Int) -> Tree {
   var paused: Job? = none
   future.jump(edit store, edit paused, generations, max_work)

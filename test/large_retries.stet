@@ -20,12 +20,12 @@ fn soup(width: Int) -> List<Cell> {
   cells
 }
 
-fn check_tries(width: Int, memory_limit: Int, max_work: Int, max_tries: Int) {
+fn check_tries(width: Int, memory_limit: Int, generations: Int, max_work: Int, max_tries: Int) {
   var patient = Universe.new(Rule.life(), soup(width), memory_limit), hasty = copy patient
-  patient.jump(1_000_000_000)
+  patient.jump(generations)
   for _ in 0..max_tries {
     if hasty.generation == 0 {
-      hasty.jump(1_000_000_000, max_work) catch TooMuchWork(_) {}
+      hasty.jump(generations, max_work) catch TooMuchWork(_) {}
     }
   }
 
@@ -35,4 +35,9 @@ fn check_tries(width: Int, memory_limit: Int, max_work: Int, max_tries: Int) {
   )
 }
 
-fn main() { check_tries(2048, 32 << 20, 100_000, 120) }
+fn main() {
+  check_tries(2048, 32 << 20, 1_000_000_000, 100_000, 120)
+
+  // The long try only just fits, and only when it takes the blocks one at a time.
+  check_tries(4096, 5955 << 10, 7, 100, 1200)
+}
