@@ -94,6 +94,13 @@ pub spec fn joined_at(blocks: [Block], at: Int) -> Block {
   }
 }
 
+// Says that only the blocks from `start` to `end` may have changed.
+pub spec fn differs_within(blocks: [Block], earlier: [Block], start: Int, end: Int) -> Bool {
+  blocks.size == earlier.size and every at in 0..blocks.size {
+    if not start <= at < end { blocks[at] == earlier[at] }
+  }
+}
+
 pub spec fn square_of(nw: [u32], ne: [u32], sw: [u32], se: [u32]) -> Block {
   joined(tiled(nw), tiled(ne), tiled(sw), tiled(se))
 }

@@ -8,10 +8,10 @@ part proofs/future, proofs/frames
 
 import ../limits { OutOfMemory, TooMuchWork }
 import ../rule { Rule }
-import ./block { Block, Point, Scene, joined_at }
+import ./block { Block, Point, Scene, differs_within, joined_at }
 import ./store {
   Batch, Goal, Id, Legend, Quadrants, Request, Stacks, Store, Tree, empty, ne, nw, se, sw,
-  between_at, empty_batch_is_done, is_stepped, parts_are_named, pattern_is_named,
+  between_at, empty_batch_is_done, is_stepped, parts_are_named, pattern_is_named, stepped_alike,
 }
 import ./tile { tile_level }
 import ./tree
@@ -24,21 +24,19 @@ pub type Job {
   level: Int,
   is_batched: Bool,
   frames: List<Frame> = [],
-  // The work that earlier tries have put toward the last frame's batch.
-  saved_work: Int = 0,
   // What the first frame was asked for.
   whole: ProofOnly<Request>,
 }
 
-// One try. `work` counts the futures that had to be worked out because they weren't remembered.
-type Effort { max_work: Int, work: Int = 0 }
-
-// The time passes in two stages, for nine parts of each block and then for four. The smallest
-// blocks have neither, since their tiles are stepped directly.
-table Stage | parts: Int {
-  direct    | 0
-  early     | 9
-  late      | 4
+// What's being done for each of a batch's blocks, and to how many parts of it. The time passes in
+// two stages, which look up the futures of smaller blocks, and the last four of those are joined.
+// The smallest blocks have their tiles stepped instead. Only joining and stepping count as work.
+table Stage     | parts: Int | is_work: Bool {
+  early         | 9          | false
+  late          | 4          | false
+  joining       | 1          | true
+  tiles         | 1          | true
+  neighborhoods | 4          | true
 }
 
 // A batch that's being worked out. Each frame but the last is waiting for the next one's batch.
@@ -46,8 +44,8 @@ type Frame {
   batch: Batch,
   level: Int,
   generations: Int,
-  stage: Stage = :direct,
-  // Where the stage's parts are on the stack, and how many of them have been looked up.
+  stage: Stage,
+  // Where the stage's parts are on the stack, and how many of them have been dealt with.
   start: Size,
   done: Size = 0,
   // The store's stacks when the batch was made, and its blocks when the stage began.
@@ -71,15 +69,15 @@ pub fn jump(edit store: Store, edit paused: Job?, generations: Int, max_work: In
   store.keeps_all = max_work < Int.max_value()
   if paused?.generations != generations { paused = none }
   is_batched = paused?.is_batched else true
-  var effort = Effort { max_work }
+  var work_left = max_work
   job = {
     earlier = paused.take() else Job.begin(edit store, generations, is_batched)
-    earlier.carried_on(edit store, edit effort)
+    earlier.carried_on(edit store, edit work_left)
   } catch OutOfMemory(error) {
     if not is_batched { fail error }
 
     // Less is in use at any moment if the blocks are taken one at a time.
-    Job.begin(edit store, generations, is_batched: false).carried_on(edit store, edit effort)
+    Job.begin(edit store, generations, is_batched: false).carried_on(edit store, edit work_left)
   }
 
   if not job.frames.is_empty() {
@@ -107,46 +105,29 @@ fn Job.begin(edit store: Store, generations: Int, is_batched: Bool) -> Job {
   job
 }
 
-// Goes on until there's no frame left, or the try has done all that it may. Where it stops makes no
-// difference to what it does next.
-fn Job.carried_on(take self, edit store: Store, edit effort: Effort) -> Job {
+// Goes on until there's no frame left, or there's more work to do and none left for it. Where it
+// stops makes no difference to the store, so short tries fit and finish just where a long one does.
+fn Job.carried_on(take self, edit store: Store, edit work_left: Int) -> Job {
   proved require store.is_sound(), @is_in(store)
   claim store.is_sound()
   claim if succeeds { result.is_in(store) and result.generations == @generations }
 
   var job = self
-  while job.frames.last() is some(last) {
+  while job.frames.last() is some(last) and (work_left > 0 or last.is_worked_out()) {
     invariant store.is_sound(), job.is_in(store)
 
-    if last.is_ready() and not effort.spend(last.batch.size, edit job.saved_work) { break }
-
-    // A batch is worked out all at once, so it has to fit in one try.
-    most = if job.is_batched { min(store.batch_limit(), max(effort.max_work, 1)) } else { 1 }
-    take_step(edit store, edit job.frames, most, job.whole)
+    take_step(edit store, edit job.frames, edit work_left, job.is_batched, job.whole)
   }
 
   job
 }
 
-// Says whether a batch of this size may be worked out now, and if so counts it.
-inline fn Effort.spend(edit self, size: Size, edit saved_work: Int) -> Bool {
-  (needed, left) = (size - saved_work, max(@max_work, 0) - @work)
-  if needed > left {
-    // An earlier try had a higher limit, and made a batch that no one try like this could finish.
-    if size > @max_work { saved_work += left }
-    return false
-  }
-
-  @work += needed
-  saved_work = 0
-  true
-}
-
-// Moves the last frame on, looking up no more than `most` futures.
+// Moves the last frame on.
 inline fn take_step(
   edit store: Store,
   edit frames: List<Frame>,
-  most: Size,
+  edit work_left: Int,
+  is_batched: Bool,
   whole: ProofOnly<Request>,
 ) {
   proved require store.is_sound(), frames.size > 0, are_current(frames, whole, store.stacks())
@@ -154,17 +135,21 @@ inline fn take_step(
   claim if succeeds { are_current(frames, whole, store.stacks()) }
 
   var frame = frames.remove(frames.size - 1)
-  if frame.is_ready() {
-    frame.work_out(edit store)
+  if frame.is_worked_out() {
+    frame.hold_middles(edit store)
     frame.finish(edit store)
     proof frames_go_on(frames, whole, frame.origin, frame.batch, store.stacks())
+  } else if frame.stage.is_work {
+    count = min(frame.batch.size - frame.blocks_done(), work_left)
+    frame.work_out(edit store, count)
+    work_left -= count
+    frames.push(frame)
   } else if frame.done < frame.part_count() {
-    batch = frame.look_up(edit store, most)
+    batch = frame.look_up(edit store, if is_batched { store.batch_limit() } else { 1 })
     frames.push(frame)
     take_on(edit store, edit frames, batch, frame.level - 1, frame.stage_span(), whole)
   } else {
-    frame.end_stage<3>(edit store)
-    frame.begin_late(edit store)
+    frame.begin_next_stage(edit store)
     frames.push(frame)
   }
 }
@@ -210,8 +195,9 @@ inline fn Frame.stage_span(self) -> Int {
 
 inline fn Frame.part_count(self) -> Int { @stage.parts * @batch.size }
 
-// Says whether it has the futures of all the parts that its own are made from.
-inline fn Frame.is_ready(self) -> Bool { @stage is not :early and @done >= @part_count() }
+inline fn Frame.blocks_done(self) -> Size { @done / @stage.parts }
+
+inline fn Frame.is_worked_out(self) -> Bool { @stage.is_work and @done >= @part_count() }
 
 fn Frame.begin(edit store: Store, batch: Batch, level: Int, generations: Int) -> Frame {
   spec origin = (old store).stacks()
@@ -221,35 +207,32 @@ fn Frame.begin(edit store: Store, batch: Batch, level: Int, generations: Int) ->
     result.is_current(store.stacks()) and result.is_for(origin, batch)
   }
 
+  (start, early) = (store.held.size, early_span(level, generations))
+  stage: Stage = if level == tile_level + 1 {
+    hold_blocks(edit store, batch)
+    :tiles
+  } else if level == tile_level + 2 and early == 0 {
+    // It's quicker to step each of the middle tiles among its neighbors than to look up the parts.
+    hold_neighborhoods(edit store, batch)
+    :neighborhoods
+  } else {
+    hold_ninths(edit store, batch, proof_only(level))
+    :early
+  }
+
   var frame = Frame {
     batch,
     level,
     generations,
-    start: store.held.size,
+    stage,
+    start,
     origin: proof_only(origin),
     inputs: proof_only(store.stack),
   }
 
-  // In a short span, it's quicker to step each of the middle tiles among its neighbors than to look
-  // up the parts.
-  early = early_span(level, generations)
-  if level == tile_level + 1 or (level == tile_level + 2 and early == 0) { return frame }
-
-  hold_ninths(edit store, batch, proof_only(level))
-  frame.stage = :early
-  frame.inputs = proof_only(store.stack)
-  if early == 0 {
-    take_middles(edit store, level - 1, frame.start)
-    proof grid_moves_on<3>(
-      store.stack,
-      frame.inputs,
-      frame.start,
-      frame.goals(),
-      store.rule,
-      level,
-      0,
-      0,
-    )
+  if stage is :early and early == 0 {
+    take_middles(edit store, level - 1, start)
+    proof grid_moves_on<3>(store.stack, frame.inputs, start, frame.goals(), store.rule, level, 0, 0)
     frame.begin_late(edit store)
   }
 
@@ -258,7 +241,8 @@ fn Frame.begin(edit store: Store, batch: Batch, level: Int, generations: Int) ->
 
 // Looks up the futures of the stage's next parts, and returns the batch of those that are missing.
 fn Frame.look_up(edit self, edit store: Store, most: Size) -> Batch {
-  proved require store.is_sound(), @is_current(store.stacks()), @done < @part_count()
+  proved require store.is_sound(), @is_current(store.stacks())
+  proved require not @stage.is_work, @done < @part_count()
   claim store.is_sound(), store.pattern.level == old store.pattern.level
   claim @is_for(old @origin, old @batch)
   claim if succeeds {
@@ -279,10 +263,26 @@ fn Frame.look_up(edit self, edit store: Store, most: Size) -> Batch {
   batch
 }
 
+inline fn Frame.begin_next_stage(edit self, edit store: Store) {
+  proved require store.is_sound(), @is_current(store.stacks())
+  proved require not @stage.is_work, @done >= @part_count()
+  claim store.is_sound(), @is_current(store.stacks()), @is_for(old @origin, old @batch)
+
+  if @stage is :early {
+    @end_stage<3>(edit store)
+    return @begin_late(edit store)
+  }
+
+  @end_stage<2>(edit store)
+  proof grids_are_futures(store.stack, @start, @goals(), store.rule, @level, @generations)
+  (@stage, @done) = (:joining, 0)
+  @inputs = proof_only(store.stack)
+}
+
 // Leaves just the futures of the stage's parts, which are a grid that's n wide for each block.
 inline fn Frame.end_stage<n>(self, edit store: Store) {
   proved require store.is_sound(), @is_current(store.stacks())
-  proved require @stage.parts == n * n, @done >= @part_count()
+  proved require not @stage.is_work, @stage.parts == n * n, @done >= @part_count()
   claim store.is_sound(), @has_grids<n>(store.stacks())
 
   store.keep_held(@start + @part_count())
@@ -307,40 +307,44 @@ inline fn Frame.begin_late(edit self, edit store: Store) {
   @inputs = proof_only(store.stack)
 }
 
-// Holds the middle of each future in the batch.
-fn Frame.work_out(self, edit store: Store) {
-  proved require store.is_sound(), @is_current(store.stacks()), @is_ready()
+// Works out the futures of so many more of the batch's blocks.
+inline fn Frame.work_out(edit self, edit store: Store, count: Size) {
+  proved require store.is_sound(), @is_current(store.stacks())
+  proved require @stage.is_work, @blocks_done() + count <= @batch.size
   claim store.is_sound(), store.pattern.level == old store.pattern.level
-  claim if succeeds { @has_middles(store.stacks()) }
-
-  if @level == tile_level + 1 {
-    hold_blocks(edit store, @batch)
-    store.step_held<2>(@start, @generations)
-    return
+  claim if succeeds {
+    @is_current(store.stacks()) and @is_for(old @origin, old @batch)
   }
 
-  spec goals = @goals()
-  if @stage is :direct {
-    hold_neighborhoods(edit store, @batch)
-    spec tiles = store.stack
-    store.step_held<3>(@start, @generations)
-    proof neighborhoods_move_on(store.stack, tiles, @start, goals, store.rule, @generations)
-  } else {
-    @end_stage<2>(edit store)
+  end = (@blocks_done() + count) * @stage.parts
+  spec before = store.stack
+  match @stage {
+    :tiles => store.step_held<2>(@start, @done, end, @generations)
+    :neighborhoods => store.step_held<3>(@start, @done, end, @generations)
+    else => store.join_some(@start, @done, end, @level - 1)
   }
 
-  prove every k in 0..@batch.size {
-    joined_at(store.stack, @start + 4 * k)
-      .is_future(goals[k].block, store.rule, @level, @generations)
-  } by {
-    grid_is_future(store.stack, @start + 4 * k, goals[k], store.rule, @level, @generations)
-  }
+  proof work_goes_on(self, before, store.stack, end)
+  @done = end
+}
 
-  store.join_held(@start, @level - 1)
+// Leaves just the middle of each future that has been worked out.
+inline fn Frame.hold_middles(self, edit store: Store) {
+  proved require store.is_sound(), @is_current(store.stacks()), @stage.is_work
+  claim store.is_sound(), store.pattern.level == old store.pattern.level
+  claim if succeeds { @has_middles(store.stacks(), @blocks_done()) }
+
+  store.keep_held(@start + @done)
+  if @stage is :neighborhoods {
+    spec goals = @goals()[..@blocks_done()]
+    proof neighborhoods_move_on(store.stack, @inputs, @start, goals, store.rule, @generations)
+    proof grids_are_futures(store.stack, @start, goals, store.rule, @level, @generations)
+    store.join_held(@start, @level - 1)
+  }
 }
 
 inline fn Frame.finish(self, edit store: Store) {
-  proved require store.is_sound(), @has_middles(store.stacks())
+  proved require store.is_sound(), @has_middles(store.stacks(), @batch.size)
   claim store.is_sound(), is_finished(@origin, @batch, store.stacks())
 
   store.finish(@batch)

@@ -41,41 +41,44 @@ pub simd fn Store.leaf(edit self, tile: Tile) -> Id {
 // Fewer steps of a square than this take less time than handing them to other cores does.
 const min_parallel_steps = 256
 
-// From `start` on, the stack has squares of leaves, each two or three wide and in reading order.
-// This replaces each square with the leaf that's in its middle after some generations.
-pub fn Store.step_held<width>(edit self, start: Size, generations: Int) {
-  proved require @is_sound(), start <= @stack.size, width == 2 or width == 3
-  proved require every at in start..@stack.size { @stack[at].fits(tile_level) }
+// From `start` on, the stack had squares of leaves, each two or three wide and in reading order.
+// For each from `first` to `end`, this puts the leaf that's in its middle after some generations
+// next in a row from `start`. However they're divided among calls, it makes room at the same
+// points.
+pub fn Store.step_held<width>(edit self, start: Size, first: Size, end: Size, generations: Int) {
+  proved require @is_sound(), width == 2 or width == 3
+  proved require first <= end, start + width * width * end <= @stack.size
+  proved require every at in start + width * width * first..@stack.size {
+    @stack[at].fits(tile_level)
+  }
+
   claim @is_sound()
   claim if succeeds {
-    @stack.size == start + (old @stack.size - start) / (width * width)
-      and (every at in 0..start { @stack[at] == (old @stack)[at] })
-      and every n in 0..@stack.size - start {
-        is_stepped(
-          @stack[start + n],
-          old @stack,
-          start + width * width * n,
-          width,
-          @rule,
-          generations,
-        )
-      }
+    differs_within(@stack, old @stack, start + first, start + end) and every n in first..end {
+      is_stepped(
+        @stack[start + n],
+        old @stack,
+        start + width * width * n,
+        width,
+        @rule,
+        generations,
+      )
+    }
   }
 
   area = width * width
   (count, limit) = ((@held.size - start) / area, @draft_limit())
-  var done: Size = 0
-  while done < count {
-    invariant @is_sound(), @stack.size == old @stack.size, done <= count
-    invariant every at in 0..@stack.size {
-      if not start <= at < start + done { @stack[at] == (old @stack)[at] }
-    }
-
-    invariant every n in 0..done {
+  var done = first
+  while done < end {
+    invariant @is_sound(), first <= done <= end
+    invariant differs_within(@stack, old @stack, start + first, start + done)
+    invariant every n in first..done {
       is_stepped(@stack[start + n], old @stack, start + area * n, width, @rule, generations)
     }
 
-    size = min(count - done, limit)
+    room = limit - done % limit
+    @reserve(Room { leaves: min(count - done, room) })
+    size = min(end - done, room)
     var drafts = @drafts.take()
     if 2 * size > limit { reserve_up_to(edit drafts, limit) }
     drafts.grow_to(size, Draft {})
@@ -99,8 +102,6 @@ pub fn Store.step_held<width>(edit self, start: Size, generations: Int) {
 
     done += size
   }
-
-  @keep_held(start + count)
 }
 
 inline fn Store.draft_all<width>(self, start: Size, generations: Int, edit drafts: [Draft]) {
@@ -183,22 +184,20 @@ inline fn Store.between(self, at: Size) -> Tile {
   tile.middle_of(a, b, c, d)
 }
 
-// Puts the leaves for the first drafts on the stack, from `start` on.
+// Puts the leaves for the first drafts on the stack, from `start` on. There has to be room for
+// them.
 simd fn Store.hold_drafts(edit self, start: Size, count: Size) {
   proved require @is_sound(), count <= @drafts.size, start + count <= @stack.size
   claim @is_sound(), @stack.size == old @stack.size
-  claim if succeeds {
-    every at in 0..@stack.size {
-      @stack[at]
-        == if start <= at < start + count {
-          tiled((old @drafts)[at - start].tile)
-        } else {
-          (old @stack)[at]
-        }
-    }
+  claim every at in 0..@stack.size {
+    @stack[at]
+      == if start <= at < start + count {
+        tiled((old @drafts)[at - start].tile)
+      } else {
+        (old @stack)[at]
+      }
   }
 
-  @reserve(Room { leaves: count })
   drafts = @drafts.take()
   for done in 0..count by group_size {
     invariant @is_sound(), @stack.size == old @stack.size

@@ -10,7 +10,7 @@ part leaves, futures, memory, discarding, soundness, proofs/store, proofs/future
 
 import ../limits { OutOfMemory }
 import ../rule { Rule }
-import ./block { Block, joined, joined_at, tiled }
+import ./block { Block, differs_within, joined, joined_at, tiled }
 import ./count { Count }
 import ./hashing { Hasher, default_hasher }
 import ./table { Table }
@@ -275,17 +275,28 @@ pub fn Store.join_held(edit self, start: Size, level: Int) {
   }
 
   count = (@held.size - start) / 4
-  @reserve(Room { branches: count })
-  for done in 0..count by group_size {
-    invariant every at in 0..@stack.size {
-      if not start <= at < start + done { @stack[at] == (old @stack)[at] }
-    }
+  @join_some(start, 0, count, level)
+  @keep_held(start + count)
+}
 
-    invariant every n in 0..min(done, count) {
+// Does that for the blocks from `first` to `end`, and leaves the rest of the stack as it is. It
+// makes room for all that are left, so it's no different if they're divided among calls.
+pub fn Store.join_some(edit self, start: Size, first: Size, end: Size, level: Int) {
+  proved require @is_sound(), first <= end, start + 4 * end <= @stack.size
+  claim @is_sound()
+  claim if succeeds {
+    differs_within(@stack, old @stack, start + first, start + end)
+      and every n in first..end { @stack[start + n] == joined_at(old @stack, start + 4 * n) }
+  }
+
+  @reserve(Room { branches: (@held.size - start) / 4 - first })
+  for done in first..end by group_size {
+    invariant differs_within(@stack, old @stack, start + first, start + min(done, end))
+    invariant every n in first..min(done, end) {
       @stack[start + n] == joined_at(old @stack, start + 4 * n)
     }
 
-    size = min(count - done, group_size)
+    size = min(end - done, group_size)
     spec before = @stack
     @join_group(start + 4 * done, start + done, size, level)
     prove every n in done..done + size {
@@ -294,8 +305,6 @@ pub fn Store.join_held(edit self, start: Size, level: Int) {
       block.joined_alike(before, old @stack, start + 4 * n)
     }
   }
-
-  @keep_held(start + count)
 }
 
 inline fn Store.join_group(edit self, from: Size, to: Size, count: Size, level: Int) {

@@ -313,7 +313,6 @@ test "tries of any sizes leave the store just as one long try does, and don't ru
 ) {
   set_time_limit(120s)
   var patient = Store.new(Rule.life(), 12_000 + 30 * Int(room) * Int(room))
-  patient.thrift = Thrift.new(min_bytes: 20_000)
   patient.pattern = tree.with_cells(edit patient, samples.soup(seed, 130))
   var hasty = copy patient, paused: Job? = none, tries = 0, allowed = 0
   is_out_of_memory = has_run_out(() => { _ = one_try(edit patient, generations, Int.max_value()) })

@@ -36,12 +36,6 @@ spec fn keeps_goals(longer: Stacks, shorter: Stacks) -> Bool {
     and longer.waiters[..shorter.waiters.size] == shorter.waiters
 }
 
-spec fn differs_within(blocks: [Block], earlier: [Block], start: Int, end: Int) -> Bool {
-  blocks.size == earlier.size and every at in 0..blocks.size {
-    if not start <= at < end { blocks[at] == earlier[at] }
-  }
-}
-
 spec fn Frame.is_for(self, origin: Stacks, batch: Batch) -> Bool {
   identical(@origin, origin) and identical(@batch, batch)
 }
@@ -81,23 +75,49 @@ spec fn Frame.has_parts<n>(self) -> Bool {
     }
 }
 
+// Says that the stage began with what it needs for each block.
 spec fn Frame.has_inputs(self) -> Bool {
   opaque
 
+  (goals, rule) = (@goals(), @origin.rule)
   match @stage {
-    :direct => @inputs.size == @start
-      and (@level == tile_level + 1 or (@level == tile_level + 2 and @generations <= 16))
     :early => @has_parts<3>()
     :late => @has_parts<2>()
+    :joining => @inputs.size == @start + 4 * @batch.size and every k in 0..goals.size {
+      joined_at(@inputs, @start + 4 * k).is_future(goals[k].block, rule, @level, @generations)
+    }
+    :tiles => @level == tile_level + 1
+      and @inputs.size == @start + 4 * @batch.size
+      and all_fit(@inputs, @start, tile_level)
+      and every k in 0..goals.size { joined_at(@inputs, @start + 4 * k) == goals[k].block }
+    :neighborhoods => @level == tile_level + 2
+      and @generations <= 16
+      and @inputs.size == @start + 36 * @batch.size
+      and all_fit(@inputs, @start, tile_level)
+      and every k in 0..goals.size { are_neighborhoods(@inputs, @start + 36 * k, goals[k], rule) }
   }
 }
 
-// Says that the first so many parts have their futures, and those that haven't been looked up are
-// still there.
-spec fn Frame.has_futures(self, stack: [Block], count: Int) -> Bool {
+// Says that some of the stage's parts have been replaced with what it makes of these inputs.
+spec fn Frame.has_made(self, stack: [Block], inputs: [Block], first: Int, end: Int) -> Bool {
+  rule = @origin.rule
+  0 <= first and @start + end <= stack.size and every n in first..end {
+    (made, four) = (stack[@start + n], joined_at(inputs, @start + 4 * n))
+    match @stage {
+      :early | :late => made.is_future(four, rule, @level - 1, @stage_span())
+      :joining => made == four
+      :tiles => is_stepped(made, inputs, @start + 4 * n, 2, rule, @generations)
+      :neighborhoods => is_stepped(made, inputs, @start + 9 * n, 3, rule, @generations)
+    }
+  }
+}
+
+// Says that the first so many parts are done, and those that haven't been reached are still there.
+spec fn Frame.has_done(self, stack: [Block], count: Int) -> Bool {
   @has_inputs()
     and count <= @done <= @part_count()
-    and are_futures(stack, @inputs, @start, count, @origin.rule, @level - 1, @stage_span())
+    and (@stage is not :neighborhoods or @done % 4 == 0)
+    and @has_made(stack, @inputs, 0, count)
     and differs_within(stack, @inputs, @start, @start + @done)
 }
 
@@ -105,7 +125,7 @@ spec fn Frame.has_futures(self, stack: [Block], count: Int) -> Bool {
 spec fn Frame.is_current(self, stacks: Stacks) -> Bool {
   opaque
 
-  @rests_on(stacks) and @has_futures(stacks.stack, @done)
+  @rests_on(stacks) and @has_done(stacks.stack, @done)
 }
 
 // Says that a batch was made for the last parts that this frame looked up.
@@ -117,9 +137,10 @@ spec fn Frame.waits_for(self, origin: Stacks, batch: Batch) -> Bool {
   @rests_on(Stacks { ..origin, goals: @origin.goals, waiters: @origin.waiters })
     and batch.follows(@origin.goals.size, @origin.waiters.size)
     and keeps_goals(origin, @origin)
+    and not @stage.is_work
     and 0 <= first
     and first + request.blocks.size == @done
-    and @has_futures(origin.stack, first)
+    and @has_done(origin.stack, first)
     and request.level == @level - 1
     and request.generations == @stage_span()
     and every n in first..@done {
@@ -138,10 +159,13 @@ spec fn Frame.has_grids<n>(self, stacks: Stacks) -> Bool {
     }
 }
 
-spec fn Frame.has_middles(self, stacks: Stacks) -> Bool {
-  @rests_on(stacks) and stacks.stack.size == @start + @batch.size and every k in 0..@goals().size {
-    stacks.stack[@start + k].is_future(@goals()[k].block, stacks.rule, @level, @generations)
-  }
+spec fn Frame.has_middles(self, stacks: Stacks, count: Int) -> Bool {
+  @rests_on(stacks)
+    and 0 <= count <= @goals().size
+    and stacks.stack.size == @start + count
+    and every k in 0..count {
+      stacks.stack[@start + k].is_future(@goals()[k].block, stacks.rule, @level, @generations)
+    }
 }
 
 // Says that the last frame waits for this batch, and each of the others for the next one's.
@@ -163,6 +187,26 @@ spec fn are_current(frames: [Frame], whole: Request, stacks: Stacks) -> Bool {
     and whole.is_met(stacks.stack[whole.to..end], stacks.rule)
 
   last.is_current(stacks) and are_waiting(frames[..frames.size - 1], whole, last.origin, last.batch)
+}
+
+// The parts that were just dealt with were still as they were when the stage began.
+proof fn work_goes_on(frame: Frame, before: [Block], stack: [Block], end: Int) {
+  (start, inputs) = (frame.start, frame.inputs)
+
+  require frame.stage.is_work, frame.has_done(before, frame.done), end <= frame.part_count()
+  require frame.has_made(stack, before, frame.done, end)
+
+  claim frame.has_made(stack, inputs, frame.done, end)
+
+  prove every n in frame.done..end { frame.has_made(stack, inputs, n, n + 1) } by {
+    (made, rule) = (stack[start + n], frame.origin.rule)
+    match frame.stage {
+      :tiles => stepped_alike(made, before, inputs, start + 4 * n, 2, rule, frame.generations)
+      :neighborhoods =>
+        stepped_alike(made, before, inputs, start + 9 * n, 3, rule, frame.generations)
+      else => block.joined_alike(before, inputs, start + 4 * n)
+    }
+  }
 }
 
 proof fn frame_goes_on(frame: Frame, origin: Stacks, batch: Batch, stacks: Stacks) {

@@ -229,11 +229,23 @@ proof fn grid_moves_on<n>(
 }
 
 // The last grid is the quadrants of the block's future.
-proof fn grid_is_future(parts: [Block], at: Int, goal: Goal, rule: Rule, level: Int, steps: Int) {
-  require is_grid<2>(parts, at, goal, rule, level, steps)
-  claim joined_at(parts, at).is_future(goal.block, rule, level, steps)
+proof fn grids_are_futures(
+  parts: [Block],
+  start: Int,
+  goals: [Goal],
+  rule: Rule,
+  level: Int,
+  steps: Int,
+) {
+  require every k in 0..goals.size {
+    is_grid<2>(parts, start + 4 * k, goals[k], rule, level, steps)
+  }
 
-  parts_join(parts, at, goal, rule, level, steps, 0, 0)
+  claim every k in 0..goals.size {
+    joined_at(parts, start + 4 * k).is_future(goals[k].block, rule, level, steps)
+  } by {
+    parts_join(parts, start + 4 * k, goals[k], rule, level, steps, 0, 0)
+  }
 }
 
 proof fn middle_is_future(whole: Block, rule: Rule, level: Int) {

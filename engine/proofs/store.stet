@@ -179,7 +179,7 @@ proof fn held_are_tiles(store: Store, start: Int, count: Int) {
   claim every at in start..start + count { store.legend.means(store.held[at], store.stack[at]) }
 }
 
-proof fn stepped_alike(
+pub proof fn stepped_alike(
   middle: Block,
   tiles: [Block],
   others: [Block],
