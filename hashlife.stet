@@ -93,7 +93,7 @@ pub fn Universe.add(edit self, cells: [Cell]) fails OutOfMemory {
     every cell: Point { @is_alive(cell) == (old self).is_alive(cell) }
   }
 
-  @paused = none
+  future.abandon(edit @store, edit @paused)
   pattern = tree.with_cells(edit @store, cells)
   @store.set_pattern(pattern)
 }

@@ -67,7 +67,7 @@ pub fn jump(edit store: Store, edit paused: Job?, generations: Int, max_work: In
 
   // If another jump or an `add` comes between two tries, the futures are all that the second has.
   store.keeps_all = max_work < Int.max_value()
-  if paused?.generations != generations { paused = none }
+  if paused?.generations != generations { abandon(edit store, edit paused) }
   is_batched = paused?.is_batched else true
   var work_left = max_work
   job = {
@@ -88,6 +88,18 @@ pub fn jump(edit store: Store, edit paused: Job?, generations: Int, max_work: In
   proof job_is_done(job, store)
   level = job.level - 1
   tree.trimmed(store, Tree { level, quadrants: store.parts_of(store.held[0], proof_only(level)) })
+}
+
+// Lets go of any job that's paused, but remembers the futures that it has worked out.
+pub fn abandon(edit store: Store, edit paused: Job?) {
+  proved require store.is_sound(), can_resume(paused, store)
+  claim store.is_sound(), paused is none
+
+  job = paused.take() else return
+  if job.frames.last() is some(frame) and frame.stage.is_work {
+    frame.hold_middles(edit store) catch OutOfMemory(_) { return }
+    store.salvage(frame.batch, frame.blocks_done())
+  }
 }
 
 fn Job.begin(edit store: Store, generations: Int, is_batched: Bool) -> Job {

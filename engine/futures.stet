@@ -267,8 +267,6 @@ pub fn Store.finish(edit self, batch: Batch) {
   }
 
   start = @held.size - batch.size
-  @now +%= u32(batch.size)
-  @thrift.futures_added += batch.size
   spec (goals, middles) = (@goals[batch.first_unfinished..], @stack[start..])
   @remember(batch.first_unfinished, start, proof_only(request))
 
@@ -287,6 +285,18 @@ pub fn Store.finish(edit self, batch: Batch) {
   @keep_held(start)
 }
 
+// Remembers just the first so many of a batch's futures, whose middles are on top of the stack. The
+// jump that they were for can't go on.
+pub fn Store.salvage(edit self, batch: Batch, count: Size) {
+  spec goals = (old self).goals_of(batch)
+  proved require @is_sound(), @awaits(batch), count <= min(batch.size, @stack.size)
+  proved require batch.request.are_reached(goals[..count], @stack[@stack.size - count..], @rule)
+  claim @is_sound()
+
+  @keep_unfinished(batch.first_unfinished + count)
+  @remember(batch.first_unfinished, @held.size - count, batch.request)
+}
+
 // Gives the unfinished futures from `first` on the middles that are held from `start` on.
 inline fn Store.remember(edit self, first: Size, start: Size, request: ProofOnly<Request>) {
   proved require @is_sound(), first <= @goals.size, start <= @stack.size
@@ -294,7 +304,10 @@ inline fn Store.remember(edit self, first: Size, start: Size, request: ProofOnly
     request.are_reached(@goals[first..], @stack[start..], @rule)
   claim @is_sound(), @goals == (old @goals)[..first]
 
-  for n in 0..@held.size - start {
+  count = @held.size - start
+  @now +%= u32(count)
+  @thrift.futures_added += count
+  for n in 0..count {
     invariant @is_sound(), @are_settled(first, first + n)
 
     entry = @unfinished[first + n]
@@ -316,9 +329,19 @@ pub fn Store.release_all(edit self) {
   proved require @is_sound()
   claim @is_sound(), @stack.size == 0, @goals.size == 0
 
+  @keep_unfinished(0)
+  @waiters.clear()
+  @keep_held(0)
+}
+
+// Removes all but the first so many of the unfinished futures.
+inline fn Store.keep_unfinished(edit self, count: Size) {
+  proved require @is_sound(), count <= @goals.size
+  claim @is_sound(), @goals == (old @goals)[..count]
+
   // They're in the table's order, so the future that takes each one's place is a finished one.
-  while @unfinished.last() is some(entry) {
-    invariant @is_sound()
+  while @unfinished.size > count and @unfinished.last() is some(entry) {
+    invariant @is_sound(), count <= @goals.size, @goals == (old @goals)[..@goals.size]
 
     spec before = self
     @futures.swap_remove(edit @words, entry, future => hash_of_future(@hasher, future))
@@ -327,9 +350,6 @@ pub fn Store.release_all(edit self) {
     @memos = proof_only(swap_removed(@memos, entry))
     proof goal_is_dropped(before.memos, @rule, before.unfinished, before.goals)
   }
-
-  @waiters.clear()
-  @keep_held(0)
 }
 
 inline fn is_for(future: [u32], quadrants: Quadrants, generations: u64) -> Bool {

@@ -329,6 +329,22 @@ test "tries of any sizes leave the store just as one long try does, and don't ru
   expect hasty.words == patient.words and hasty.now == patient.now
 }
 
+test "each try that's given up works out exactly its own max_work" (seed: u16, limits: Limits) {
+  var store = Store.new(Rule.life(), 1 << 30), paused: Job? = none, allowed = 0
+  store.pattern = tree.with_cells(edit store, samples.soup(seed, 130))
+  for max_work in limits {
+    expect has_given_up(edit store, edit paused, 5000 + Int(seed), max_work)
+    allowed += max_work
+    expect work_so_far(store, paused) == allowed
+  }
+}
+
+// This includes the part that's been done of a batch that isn't finished.
+fn work_so_far(take store: Store, take paused: Job?) -> Int {
+  future.abandon(edit store, edit paused)
+  store.now
+}
+
 fn has_run_out<E>(work: fn() fails OutOfMemory | E) -> Bool fails E {
   work() catch OutOfMemory(_) { return true }
   false

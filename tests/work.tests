@@ -1,5 +1,5 @@
-import hashlife { Rule, TooMuchWork, Universe }
-import ./samples { everywhere, glider, gun, life, soup }
+import hashlife { OutOfMemory, Rule, TooMuchWork, Universe }
+import ./samples { everywhere, glider, gun, life, moved, soup }
 
 test "a chaotic jump is given up, and nothing changes" {
   var universe = Universe.new(Rule.parse("B2/S"), soup(1, 16))
@@ -65,4 +65,71 @@ test "so it does when memory is too short to remember all that the tries have do
   }
 
   expect universe.generation == 10.pow(18) and universe.population() == 166_666_666_666_666_713
+}
+
+type Interruption = other_jump | add_nothing | add_again
+
+test "tries that are interrupted each time still add up, if their futures can be remembered" {
+  cells = soup(1, 300)
+  var patient = Universe.new(Rule.life(), cells), hasty = copy patient
+  (generations, interruption) = (each(5, 40), each(Interruption.all))
+  patient.jump(generations)
+  for _ in 0..400 {
+    hasty.jump(generations, max_work: 10) catch TooMuchWork(_) {}
+    if hasty.generation > 0 { break }
+
+    match interruption {
+      :other_jump => expect hasty.jump(1000, max_work: 10) fails TooMuchWork { .. }
+      :add_nothing => hasty.add([])
+      :add_again => hasty.add(cells[..1])
+    }
+  }
+
+  expect hasty.to_macrocell() == patient.to_macrocell()
+}
+
+// With only three lengths, a jump is often the same as the last.
+type Length = Int where 0 <= it <= 2
+type Call = try_jump(Length, u8) | add_soup(i8) | set_generation(u8) | raise_limit(u16)
+type Calls = List<Call> where it.size <= 12
+
+test "whatever comes between tries, a universe has what the calls that succeeded would give" (
+  room: u16,
+  calls: Calls,
+) {
+  var hasty = Universe.new(Rule.life(), soup(1, 70), 8000 + Int(room))
+  var patient = Universe.new(Rule.life(), soup(1, 70))
+  for call in calls {
+    {
+      make(call, edit hasty, is_patient: false)
+      make(call, edit patient, is_patient: true)
+    } catch error {
+      expect error is TooMuchWork(_) | OutOfMemory(_)
+    }
+
+    expect hasty.to_macrocell() == patient.to_macrocell()
+  }
+}
+
+fn make(call: Call, edit universe: Universe, is_patient: Bool) {
+  match call {
+    :try_jump(length, max_work) =>
+      universe.jump([0, 7, 40][length], if is_patient { samples.last } else { max_work % 64 })
+    :add_soup(x) => universe.add(moved(soup(x, 8), x, 0))
+    :set_generation(generation) => universe.set_generation(generation)
+    :raise_limit(more) => universe.raise_memory_limit(universe.memory_limit() + more)
+  }
+}
+
+test "reading, setting the generation and raising the limit don't lose a jump's place" {
+  var universe = Universe.new(Rule.life(), hashlife.cells_of(gun), 512 << 10)
+  for _ in 0..2 {
+    expect universe.jump(10.pow(18), max_work: 10_000) fails TooMuchWork { .. }
+    expect universe.to_macrocell() == life(gun).to_macrocell()
+    universe.set_generation(0)
+    universe.raise_memory_limit(universe.memory_limit() + 1)
+    universe.jump(0)
+  }
+
+  expect universe.jump(10.pow(18), max_work: 10_000) succeeds
 }
