@@ -1,11 +1,7 @@
 # Notes
 
 ## Open questions about the spec
-1. May the generation be lowered to less than the distance that a live cell has moved beyond an Int's
-   coordinates? The ticket allows any number that isn't negative, but that universe's macrocell would
-   be too large to read back, which breaks rule 10. So for now it's refused as `TooLarge.coordinate`,
-   and nothing changes. Allowing it would take a looser rule for reading macrocell, and a new limit on
-   how far jumps may carry a cell.
+None.
 
 ## What must always hold
 1. A jump gives exactly the cells that single steps would give.
@@ -27,6 +23,7 @@
 14. The generation is the number that it was last set to, plus the jumps that have succeeded since.
 15. A text gives the same pattern, or the same failure, whether its lines end in LF, CRLF or CR.
 16. Opening a text takes time roughly in proportion to its length.
+17. Short tries of a jump add up to the whole jump, within the memory limit.
 
 ## Other rules
 - Generations, populations and coordinates are Ints, so the largest count is 2^63 - 1.
@@ -34,7 +31,7 @@
 - Results may be discarded before memory runs short. They are if the pattern isn't reusing them,
   unless the last jump was given a `max_work`.
 - A call's scratch space is outside the memory limit. That includes up to 11 KiB of a jump's stacks,
-  though they're kept for the next jump.
+  though they're kept for the next jump, and up to 4 KiB for the place of one that was given up.
 - A jump gives up for too much work only if it's given a `max_work`, however short memory is.
 - A rule's text may be in either case, may leave out the slash, may repeat a digit and may have
   whitespace around it. Other notations, such as `B2-a/S12` and `B3/S23:T9,9`, are refused. So is
@@ -45,7 +42,11 @@
 - A limit below 3,968 bytes is refused as out of memory.
 - A call runs out of memory if the store is full and over seven eighths of it is in use.
 - A universe holds fewer than 2^32 blocks, so a limit above about 137 GB gains nothing.
-- A jump that's given up for too much work keeps the futures that it finished, memory allowing.
+- A jump that's given up for too much work keeps the futures that it finished, memory allowing. One
+  that runs out of memory doesn't keep its place, so its next try starts again.
+- A `max_work` of zero or less allows no work, so only a jump that's remembered whole succeeds.
+- The generation can't be lowered to less than the distance that a live cell has moved beyond an Int's
+  coordinates. Such a number is `TooLarge.coordinate`, and nothing changes.
 - In a text, a generation that doesn't fit in an Int is reported as `TooLarge.generation`, and any
   other such number as `TooLarge.coordinate`. That includes the width or height of RLE that's written.
 - RLE is too large if it has a live cell beyond an Int's coordinates, whatever its generation, or if a
@@ -55,7 +56,7 @@
 - Whitespace around a line is ignored, but a macrocell's `[M2]` has to be the text's first bytes.
   Comments may be in any encoding.
 - `#CXRLE`, `#r`, `#R` and `#G` count on any line before the text's end, and if a value is given twice,
-  the last one counts.
+  the last one counts. An earlier one that's at fault is still refused. `#r` in macrocell is a comment.
 - A negative generation or size, an unknown field after `#CXRLE`, and a count before `!` are malformed.
 - RLE that ends too soon is at fault on its last line that isn't blank. Of a macrocell's unused blocks,
   the first is at fault.

@@ -34,7 +34,7 @@ demo/main.stet goes further. Build it with `stet build demo/main.stet -o tmp/dem
 | `Universe.new(rule, cells, memory_limit)` | Starts at generation 0 from a list of `Cell { x, y }`, where y grows downward. The limit is in bytes, and defaults to 256 MiB. |
 | `Universe.parse(text, memory_limit)` | Opens an RLE or macrocell text, with its rule and its generation. It takes text or bytes, and the limit is as for `new`. |
 | `add(cells)` | Brings more cells to life, so a huge pattern can be given in pieces. |
-| `jump(generations, max_work)` | Advances the pattern and `generation`. `max_work` is optional. |
+| `jump(generations, max_work)` | Advances the pattern and `generation`. `max_work` is optional, and a jump that it stops can be tried again. |
 | `set_generation(generation)` | Sets `generation` to a lower or higher number, which later jumps count on from and texts give. It changes no cell, and keeps the remembered futures. |
 | `population()` | Counts the live cells, in constant time. |
 | `bounding_box()` | Returns the smallest `Area { left, top, right, bottom }` that has them all, edges included, or none if none is alive. |
@@ -53,7 +53,8 @@ A call that fails changes no cell, and no generation passes, so you can carry on
   an Int's coordinates than the new number, since that universe's macrocell couldn't be read back.
 - **`OutOfMemory`:** the pattern and the part of the jump that's under way don't fit, even with
   every remembered future discarded. Raise the limit, or try a shorter jump.
-- **`TooMuchWork`:** the jump would have to work out more than `max_work` futures of blocks.
+- **`TooMuchWork`:** the jump would have to work out more than `max_work` futures of blocks. Try the
+  same jump again, and it carries on from where it stopped.
 - **`OverAllowance`:** a list of cells, a view or a text would take more than its `allowance`. Ask for
   less, or allow more. Raising the universe's memory limit doesn't help.
 - **`MalformedText`:** a text can't be read. Its `line` is the one at fault, counted from 1. If it's
@@ -120,14 +121,22 @@ wait for. If the pattern isn't yours, pass `max_work`. A million is roughly half
 
 Memory is only taken as it's needed. While a pattern isn't reusing its old futures, they're discarded
 well below the limit, so a 2048 by 2048 soup goes a billion generations in about 32 MiB. A jump that
-has a `max_work` keeps all that the limit allows, so that another try can carry on from there.
+has a `max_work` keeps all that the limit allows.
+
+**Short tries add up.** A jump that's given up keeps its place, however short memory is. Each try of
+the same number of generations then works out up to its own `max_work` of what's left. Together they do
+just what one try with a large enough `max_work` would, with the same work and in the same memory. In
+between, you can read, save or copy the universe, set its generation or raise its limit. An `add`, or a
+jump of another length that isn't zero, loses the place and keeps only the remembered futures. Looking
+futures up isn't counted as work, so even a short try can take a few milliseconds, or more if the
+tables have to be rebuilt.
 
 The limit covers the blocks, their futures, the tables that find them, and a jump's stacks, drafts of
 tiles and fingerprints of what it has discarded. The allocator adds a few MB to a large limit. It
 doesn't cover what a call returns, or its scratch space: up to 24 bytes a cell for `new` and `add`, a
 list of the distinct blocks along an edge for a box, a list of cells or a view, and some tens of
-kilobytes for `jump`, of which up to 11 KiB is kept for the next one. That for texts is given below. A
-copy of a universe has a limit of its own.
+kilobytes for `jump`, of which up to 11 KiB is kept for the next one, and 4 KiB more if it was given
+up. That for texts is given below. A copy of a universe has a limit of its own.
 
 `set_generation` takes constant time, unless it lowers the number while a cell is beyond an Int's
 coordinates. Then it takes the time and the scratch space of a bounding box.
@@ -182,10 +191,10 @@ takes at most twice the allowance on the way. Besides that, there's scratch spac
 - **Discarding remembered futures changes no cell,** even in the middle of a jump, and every future
   that's kept is still right.
 - **An `add` or a `jump` that fails changes no cell,** and no generation passes. If you try the jump
-  again and it succeeds, its cells are still exact.
-- **Setting the generation changes no cell,** and keeps the memory limit and every remembered future.
-  It gives exactly the number that was asked for, or fails and leaves the old one. Raising the number
-  never fails. Which lower numbers are refused is only tested.
+  again and it succeeds, its cells are still exact, whatever calls came in between.
+- **Setting the generation changes no cell,** and keeps the memory limit, every remembered future and
+  the place of a jump that was given up. It gives exactly the number that was asked for, or fails and
+  leaves the old one. Raising the number never fails. Which lower numbers are refused is only tested.
 - **The generation is the number that it started at or was last set to,** plus the jumps that have
   succeeded since. A universe from `new` starts at 0. A jump reports `TooLarge` exactly when the sum
   wouldn't fit in an Int.
@@ -219,7 +228,9 @@ stand for. The lemmas are in engine/proofs/.
 - That jumps succeed, and that what's then read out matches plain steppers, a plain Hashlife and known
   far futures. Generated rules are tried on soups 100 cells wide, and six fixed ones on soups 600 wide.
   Some of those jumps run out of work or memory again and again before they finish.
-- That many short tries add up to a whole jump. When memory is short they may not, as REVIEWS.md shows.
+- That short tries finish wherever one long try does, with no more work, and that each stops at its
+  own `max_work`. test/large_retries.stet tries large soups, one in nearly the least limit that it fits.
+- That a text gives the same outcome with any of the three line ends, and which `#` lines are comments.
 - That a list or a view is refused exactly when it's over its allowance, and how much time and memory
   it takes. test/largest_results.stet tries results on each side of 1 GiB. That a list's sort holds
   no more than one copy of it at a time was measured by hand.

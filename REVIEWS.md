@@ -1,4 +1,6 @@
 # Reviews
+Each review says what was so at its commit. Bugs 1 to 4 have since been fixed, RLE's `#r` line is now
+read, and the owner has settled that `set_generation` may refuse a number. The other gaps remain.
 
 ## 2027-01-07, at b0364dd
 All of this was tried through a caller that isn't committed.
