@@ -126,8 +126,6 @@ fn Job.carried_on(take self, edit store: Store, edit work_left: Int) -> Job {
 
   var job = self
   while job.frames.last() is some(last) and (work_left > 0 or last.is_worked_out()) {
-    invariant store.is_sound(), job.is_in(store)
-
     take_step(edit store, edit job.frames, edit work_left, job.is_batched, job.whole)
   }
 
@@ -183,7 +181,6 @@ fn take_on(
 
   if batch.size == 0 {
     proof empty_batch_is_done(store, batch)
-    proof frames_go_on(frames, whole, origin, batch, origin)
   } else {
     frames.push(Frame.begin(edit store, batch, level, generations))
   }
@@ -265,8 +262,6 @@ fn Frame.look_up(edit self, edit store: Store, most: Size) -> Batch {
   (from, to) = (@start + 4 * @done, @start + @done)
   prove every n in 0..size {
     joined_at(store.stack, from + 4 * n) == joined_at(@inputs, from + 4 * n)
-  } by {
-    block.joined_alike(store.stack, @inputs, from + 4 * n)
   }
 
   prove every n in 0..size { joined_at(store.stack, from + 4 * n).fits(@level - 1) }

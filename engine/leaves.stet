@@ -41,10 +41,9 @@ pub simd fn Store.leaf(edit self, tile: Tile) -> Id {
 // Fewer steps of a square than this take less time than handing them to other cores does.
 const min_parallel_steps = 256
 
-// From `start` on, the stack had squares of leaves, each two or three wide and in reading order.
-// For each from `first` to `end`, this puts the leaf that's in its middle after some generations
-// next in a row from `start`. However they're divided among calls, it makes room at the same
-// points.
+// From `start` on, the stack has squares of leaves, each two or three wide and in reading order.
+// This steps those from `first` to `end` by some generations, and puts the nth one's middle leaf at
+// `start + n`. It makes room at the same points however the squares are divided among calls.
 pub fn Store.step_held<width>(edit self, start: Size, first: Size, end: Size, generations: Int) {
   proved require @is_sound(), width == 2 or width == 3
   proved require first <= end, start + width * width * end <= @stack.size
@@ -200,8 +199,6 @@ simd fn Store.hold_drafts(edit self, start: Size, count: Size) {
 
   drafts = @drafts.take()
   for done in 0..count by group_size {
-    invariant @is_sound(), @stack.size == old @stack.size
-
     group = drafts[done..min(done + group_size, count)]
     for draft in group { @leaves.prefetch_slot(@words, draft.hash) }
     for draft in group { @leaves.prefetch_entry(@words, draft.hash) }

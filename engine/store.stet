@@ -291,6 +291,7 @@ pub fn Store.join_some(edit self, start: Size, first: Size, end: Size, level: In
 
   @reserve(Room { branches: (@held.size - start) / 4 - first })
   for done in first..end by group_size {
+    // The blocks so far have been joined, and the rest still have their quadrants.
     invariant differs_within(@stack, old @stack, start + first, start + min(done, end))
     invariant every n in first..min(done, end) {
       @stack[start + n] == joined_at(old @stack, start + 4 * n)

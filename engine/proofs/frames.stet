@@ -209,11 +209,7 @@ proof fn work_goes_on(frame: Frame, before: [Block], stack: [Block], end: Int) {
   }
 }
 
-proof fn frame_goes_on(frame: Frame, origin: Stacks, batch: Batch, stacks: Stacks) {
-  require frame.waits_for(origin, batch), is_finished(origin, batch, stacks)
-  claim frame.is_current(stacks)
-}
-
+// Finishing a batch gives the frame that was waiting for it the futures of its last parts.
 proof fn frames_go_on(
   frames: [Frame],
   whole: Request,
@@ -223,8 +219,6 @@ proof fn frames_go_on(
 ) {
   require are_waiting(frames, whole, origin, batch), is_finished(origin, batch, stacks)
   claim are_current(frames, whole, stacks)
-
-  if frames.last() is some(last) { frame_goes_on(last, origin, batch, stacks) }
 }
 
 // Says that a job is under way in this store, and is for its pattern.
@@ -249,7 +243,6 @@ proof fn job_is_done(job: Job, store: Store) {
   claim store.stack.size >= 1 and store.stack[0].fits(job.level - 1)
   claim store.stack[0].is_after(store.cells, store.rule, job.generations)
 
-  pattern_is_named(store)
   future_is_whole(
     store.stack[0],
     job.whole.blocks[0],
