@@ -165,7 +165,8 @@ allowance that's more than the machine can spare doesn't protect you.
 that it finds, however large the area is.
 
 ### Texts
-A random 2048 by 2048 soup is written or read in about 30 ms, in either format.
+A random 2048 by 2048 soup is written or read in about 30 ms, in either format. The slowest text that
+was tried, whose cells are trillions apart, is read at about a megabyte a second.
 
 **Reading** takes time and scratch space for the text's length, however many cells it describes. The
 scratch space is outside the memory limit. It's under 10 bytes for each byte of a soup's text, and
