@@ -109,6 +109,13 @@ that were cut short. But the format has no end mark, so what's left may be a sou
 pattern: if the cut is before the first block, just after one that uses all those before it, or inside
 the last number. Save with a call that replaces a file all at once, as `io.save` does.
 
+**A text that starts with a byte order mark is malformed at line 1,** in either format. Some editors add
+one without showing it, so remove the bytes EF BB BF from the front of such a text before you open it.
+
+**A nearly full universe's text may need a slightly larger limit to open** than it was saved from. One
+that filled 16 MiB was `OutOfMemory` in 16 MiB, and opened in 18 MiB. Nothing is lost, so leave some
+room if your program has one fixed limit.
+
 ## Time and memory
 A regular pattern is fast however far it goes: Gosper's glider gun takes under 10 ms and about 2 MiB
 to go 10^18 generations. A chaotic one gains little from remembering, and a random 1024 by 1024 soup
@@ -117,7 +124,8 @@ A large jump uses any cores that are idle, and its answers don't depend on the p
 
 With less memory than a pattern could use, a jump gets slower, at first gently and then **steeply**.
 The gun's jump takes about 100 ms in 300 KiB and a second in 256 KiB, and in 200 KiB it's too slow to
-wait for. If the pattern isn't yours, pass `max_work`. A million is roughly half a second's worth.
+wait for. A jump only gives up if it has a `max_work`, so pass one if the pattern isn't yours. A million
+is roughly half a second's worth.
 
 Memory is only taken as it's needed. While a pattern isn't reusing its old futures, they're discarded
 well below the limit, so a 2048 by 2048 soup goes a billion generations in about 32 MiB. A jump that
