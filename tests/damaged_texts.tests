@@ -130,3 +130,9 @@ test "a macrocell that's cut short is refused, unless what's left is a whole blo
     if is_whole_block { expect Universe.parse(cut).population() <= whole }
   }
 }
+
+test "a text that starts with a byte order mark is malformed at line 1" {
+  text = each("x = 1, y = 1\no!", "#C x\nx = 1, y = 1\no!", "[M2]\n{samples.glider_blocks}")
+  expect Universe.parse(text) succeeds
+  expect Universe.parse(concat([[0xef, 0xbb, 0xbf], text])) fails MalformedText { line: 1 }
+}

@@ -1,4 +1,4 @@
-import hashlife { Cell, OutOfMemory, Rule, Universe }
+import hashlife { Cell, MalformedText, OutOfMemory, Rule, Universe }
 import ./model
 import ./samples { everywhere, glider, gun, listed, modeled, moved, r_pentomino, soup }
 
@@ -88,4 +88,12 @@ test "a limit that's too small for anything is refused, and the largest one take
   var universe = Universe.new(Rule.life(), hashlife.cells_of(glider), Int.max_value())
   universe.jump(1 << 62)
   expect universe.population() == 5
+}
+
+test "the least limit is 3,968 bytes, and a text's fault is reported even below it" {
+  expect Universe.new(Rule.life(), [], 3968) succeeds
+  expect Universe.new(Rule.life(), [], 3967) fails OutOfMemory { memory_limit: 3967 }
+  expect Universe.parse("x = 1, y = 1\no!", 3968) succeeds
+  expect Universe.parse("x = 1, y = 1\no!", 3967) fails OutOfMemory { memory_limit: 3967 }
+  expect Universe.parse("x = 1, y = 1\nz!", 3967) fails MalformedText { line: 2 }
 }

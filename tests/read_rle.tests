@@ -153,6 +153,24 @@ test "malformed RLE names the line at fault" {
   expect Universe.parse(text) fails MalformedText { line }
 }
 
+test "of two faults, a #CXRLE line's comes first, then the header's, and then the earlier one" {
+  (text, line) = each(
+    ("x = 1, y = 1\nz\n#CXRLE Gen=x\no!", 3),
+    ("x = 1\n#CXRLE Gen=x\no!", 2),
+    ("#r 23/03\nx = 1\no!", 2),
+    ("#r 23/03\n#C", 2),
+    ("x = 1, y = 1\nz\n#r 23/03\no!", 2),
+    ("x = 1, y = 1\nz!\n#CXRLE Gen=x", 2),
+    ("x = 1, y = 1!\n#CXRLE Gen=x", 1),
+  )
+  expect Universe.parse(text) fails MalformedText { line }
+}
+
+test "so a #r line that's refused comes before later cells, and before a missing end" {
+  text = each("#r 23/03\nx = 1, y = 1\nz!", "{header}3\n#r 23/03\n!", "{header}o\n#r 23/03")
+  expect Universe.parse(text) fails RuleError.births_in_empty_space
+}
+
 test "RLE's rule may have survival first, and is refused as any other is" {
   expect Universe.parse("x = 0, y = 0, rule = 23/36\n!").rule == Rule.parse("B36/S23")
   expect Universe.parse("x = 0, y = 0, rule = 23/03\n!") fails RuleError.births_in_empty_space

@@ -1,4 +1,4 @@
-import hashlife { OutOfMemory, Rule, TooMuchWork, Universe }
+import hashlife { Area, OutOfMemory, Rule, TooMuchWork, Universe }
 import ./samples { everywhere, glider, gun, life, moved, soup }
 
 test "a chaotic jump is given up, and nothing changes" {
@@ -132,4 +132,36 @@ test "reading, setting the generation and raising the limit don't lose a jump's 
   }
 
   expect universe.jump(10.pow(18), max_work: 10_000) succeeds
+}
+
+test "a copy of a paused jump and its original each carry on by themselves" {
+  var original = Universe.new(Rule.life(), hashlife.cells_of(gun), 512 << 10)
+  for _ in 0..2 {
+    expect original.jump(10.pow(18), max_work: 10_000) fails TooMuchWork { .. }
+  }
+
+  var roomier = copy original
+  roomier.raise_memory_limit(1 << 20)
+  roomier.jump(10.pow(18), max_work: 10_000)
+  expect roomier.population() == 166_666_666_666_666_713
+  expect original.population() == 36 and original.generation == 0
+  expect original.memory_limit() == 512 << 10
+
+  original.jump(10.pow(18), max_work: 10_000)
+  expect original.to_macrocell() == roomier.to_macrocell()
+}
+
+test "a negative max_work allows only a jump that takes no work" {
+  var universe = life(glider), message = ""
+  universe.jump(4, max_work: -5) catch TooMuchWork(error) { message = "{error}" }
+  expect message == "the jump needs more than its max_work of -5 futures"
+  expect universe.jump(0, max_work: -5) succeeds
+  expect universe.generation == 0
+
+  universe.jump(4)
+  expect universe.bounding_box() == Area { left: 1, top: 1, right: 3, bottom: 3 }
+
+  var empty = life("")
+  empty.jump(10.pow(18), max_work: -5)
+  expect empty.generation == 10.pow(18)
 }
