@@ -3,7 +3,7 @@
 pub module
 
 import ./engine/block
-import ./engine/future { Job }
+import ./engine/jumping { Job }
 import ./engine/store { Store }
 import ./engine/survey
 import ./engine/tree
@@ -52,7 +52,7 @@ pub type Universe {
 }
   // Its tables hold the cells that `is_alive` speaks of, and every future in them is a true one.
   claim @store.is_sound() and @store.rule == @rule
-  claim future.can_resume(@paused, @store)
+  claim jumping.can_resume(@paused, @store)
 
 // Says whether a cell is alive, even one that's beyond an Int's coordinates.
 pub spec fn Universe.is_alive(self, cell: Point) -> Bool { @store.cells.has(cell.x, cell.y) }
@@ -93,7 +93,7 @@ pub fn Universe.add(edit self, cells: [Cell]) fails OutOfMemory {
     every cell: Point { @is_alive(cell) == (old self).is_alive(cell) }
   }
 
-  future.abandon(edit @store, edit @paused)
+  jumping.abandon(edit @store, edit @paused)
   pattern = tree.with_cells(edit @store, cells)
   @store.set_pattern(pattern)
 }
@@ -124,7 +124,7 @@ pub fn Universe.jump(edit self, generations: Generations, max_work: Int = Int.ma
   later = @generation.checked_add(generations) else fail TooLarge.generation
   if generations == 0 { return }
 
-  pattern = future.jump(edit @store, edit @paused, generations, max_work)
+  pattern = jumping.jump(edit @store, edit @paused, generations, max_work)
   @store.set_pattern(pattern)
   @generation = later
 }

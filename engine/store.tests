@@ -6,7 +6,7 @@ import ../formats/write_macrocell
 import ../limits { TooMuchWork }
 import ../tests/samples
 import ./builder { Builder }
-import ./future { Job }
+import ./jumping { Job }
 import ./runs { Run }
 import ./tree
 
@@ -341,7 +341,7 @@ test "each try that's given up works out exactly its own max_work" (seed: u16, l
 
 // This includes the part that's been done of a batch that isn't finished.
 fn work_so_far(take store: Store, take paused: Job?) -> Int {
-  future.abandon(edit store, edit paused)
+  jumping.abandon(edit store, edit paused)
   store.now
 }
 
@@ -352,11 +352,11 @@ fn has_run_out<E>(work: fn() fails OutOfMemory | E) -> Bool fails E {
 
 fn one_try(edit store: Store, generations: Int, max_work: Int) -> Tree {
   var paused: Job? = none
-  future.jump(edit store, edit paused, generations, max_work)
+  jumping.jump(edit store, edit paused, generations, max_work)
 }
 
 fn has_given_up(edit store: Store, edit paused: Job?, generations: Int, max_work: Int) -> Bool {
-  _ = future.jump(edit store, edit paused, generations, max_work) catch TooMuchWork(_) {
+  _ = jumping.jump(edit store, edit paused, generations, max_work) catch TooMuchWork(_) {
     return true
   }
 

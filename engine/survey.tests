@@ -1,5 +1,5 @@
 import ../tests/samples
-import ./future
+import ./jumping
 import ./tree
 
 // This counts the work, so a search that has lost its shortcut fails here without timing out.
@@ -8,8 +8,8 @@ test "a search looks at a repeated tile only once, along any of an area's four e
   var store = Store.new(samples.flood(), 1 << 20)
   seed = tree.with_cells(edit store, [Cell { x: 0, y: 0 }])
   store.set_pattern(seed)
-  var paused: future.Job? = none
-  square = future.jump(edit store, edit paused, radius, Int.max_value())
+  var paused: jumping.Job? = none
+  square = jumping.jump(edit store, edit paused, radius, Int.max_value())
   store.set_pattern(square)
 
   var visits = 0

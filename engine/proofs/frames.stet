@@ -2,7 +2,7 @@
 // All that's said of a frame that's waiting is about the past, so nothing above it can disturb
 // that.
 
-part of future
+part of jumping
 
 // Says that this batch has just been made, for futures of this level and span.
 spec fn is_new(stacks: Stacks, batch: Batch, level: Int, generations: Int) -> Bool {
@@ -219,37 +219,4 @@ proof fn frames_go_on(
 ) {
   require are_waiting(frames, whole, origin, batch), is_finished(origin, batch, stacks)
   claim are_current(frames, whole, stacks)
-}
-
-// Says that a job is under way in this store, and is for its pattern.
-spec fn Job.is_in(self, store: Store) -> Bool {
-  @whole.to == 0
-    and @whole.level == @level
-    and @whole.generations == @generations
-    and @whole.blocks.size == 1
-    and @whole.blocks[0].fits(@level)
-    and @whole.blocks[0].has_cells_of(store.cells)
-    and store.pattern.level + 2 <= @level
-    and 0 < @generations <= block.width(@level - 3)
-    and are_current(@frames, @whole, store.stacks())
-}
-
-pub spec fn can_resume(paused: Job?, store: Store) -> Bool {
-  if paused is some(job) { job.is_in(store) } else { true }
-}
-
-proof fn job_is_done(job: Job, store: Store) {
-  require store.is_sound(), job.is_in(store), job.frames.size == 0
-  claim store.stack.size >= 1 and store.stack[0].fits(job.level - 1)
-  claim store.stack[0].is_after(store.cells, store.rule, job.generations)
-
-  future_is_whole(
-    store.stack[0],
-    job.whole.blocks[0],
-    store.cells,
-    store.rule,
-    store.pattern.level,
-    job.level,
-    job.generations,
-  )
 }

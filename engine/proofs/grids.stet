@@ -1,6 +1,6 @@
 // Why the futures of a block's overlapping parts make up its own.
 
-part of future
+part of jumping
 
 // Says that this is a part of what a goal's block becomes after some steps, and is two levels below
 // it. Its middle is (i, j) eighths of the block's width from the block's.
@@ -359,35 +359,6 @@ proof fn neighborhoods_move_on(
       column<2>(which),
       row<2>(which),
     )
-  }
-}
-
-// The middle half of the padded square has all that the pattern can become in the time.
-proof fn future_is_whole(
-  middle: Block,
-  padded: Block,
-  pattern: Block,
-  rule: Rule,
-  own_level: Int,
-  level: Int,
-  steps: Int,
-) {
-  require pattern.fits(own_level),
-    padded.fits(level),
-    padded.has_cells_of(pattern),
-    middle.is_future(padded, rule, level, steps)
-  require own_level + 2 <= level, 0 <= steps <= block.width(level - 3)
-  claim middle.is_after(pattern, rule, steps), middle.fits(level - 1)
-
-  block.future_shows(middle, padded, Scene { start: pattern, rule, steps: 0 }, level, 0, 0, steps)
-  prove every cell: Point {
-    middle.has(cell.x, cell.y) == pattern.has_after(rule, steps, cell.x, cell.y)
-  } by {
-    // The middle has no cells beyond its edges, and the pattern can't have spread that far.
-    if not block.is_within(cell.x, cell.y, block.width(level - 2)) {
-      block.is_empty_outside(middle, level - 1, cell.x, cell.y)
-      block.spreads_slowly(pattern, own_level, rule, steps, cell.x, cell.y)
-    }
   }
 }
 
