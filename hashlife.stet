@@ -47,7 +47,7 @@ pub type Universe {
   // The number that it started at or was last set to, plus the generations that have passed since.
   pub readonly generation: Generations = 0,
   store: Store,
-  // The last jump, if it was given up for too much work.
+  // The last jump, if it was given up for too much work. Its blocks are on the store's stacks.
   paused: Job? = none,
 }
   // Its tables hold the cells that `is_alive` speaks of, and every future in them is a true one.

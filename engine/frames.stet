@@ -255,3 +255,16 @@ inline fn Frame.finish(self, edit store: Store) {
 
   store.finish(@batch)
 }
+
+// Remembers the futures that have been worked out so far, for a frame that won't be finished.
+fn Frame.salvage(self, edit store: Store) {
+  proved require store.is_sound(), @is_current(store.stacks())
+  claim store.is_sound()
+
+  if not @stage.is_work { return }
+
+  // Joining the middles takes room. Without it, these futures are forgotten, which only costs work.
+  // That mustn't fail the caller's `add` or jump, which may well fit once the stacks are cleared.
+  @hold_middles(edit store) catch OutOfMemory(_) { return }
+  store.salvage(@batch, @blocks_done())
+}

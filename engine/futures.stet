@@ -325,9 +325,9 @@ inline fn Store.remember(edit self, first: Size, start: Size, request: ProofOnly
 }
 
 // Lets go of all that the last call held, and removes any futures that it left unfinished.
-pub fn Store.release_all(edit self) {
+pub fn Store.clear_stacks(edit self) {
   proved require @is_sound()
-  claim @is_sound(), @stack.size == 0, @goals.size == 0
+  claim @is_sound(), @is_idle()
 
   @keep_unfinished(0)
   @waiters.clear()

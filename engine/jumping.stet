@@ -1,5 +1,11 @@
 // Jumps a store's pattern forward, in one try or in several. frames.stet works out the futures that
 // a jump needs, and grids.stet lays out the parts of blocks for it.
+//
+// A jump that's under way has two halves. Its Job says what's left to do, and the store's stacks
+// hold the blocks and the unfinished futures that it's working on. Those have to be in the store,
+// which keeps and renumbers them when it discards. So a try that's given up leaves both halves as
+// they are, and the next carries on from the same place, however short memory is. Any other work on
+// the store has to begin with `abandon`, which lets go of both.
 
 part frames, grids, proofs/jumping, proofs/frames, proofs/grids
 
@@ -13,12 +19,12 @@ import ./store {
 import ./tile { tile_level }
 import ./tree
 
-// A jump that's under way. The rest of it is on the store's stacks, where nothing is discarded. So
-// after a try is given up, the next can carry on from the same place, however short memory is.
+// What's left to do of a jump. It's done when it has no frames.
 pub type Job {
   generations: Int,
   // The level of the square that the pattern is in the middle of.
   level: Int,
+  // If this isn't set, it takes the blocks one at a time.
   is_batched: Bool,
   frames: List<Frame> = [],
   // What the first frame was asked for.
@@ -26,7 +32,9 @@ pub type Job {
 }
 
 // Returns the store's pattern after some generations. If that's too much work, it leaves the job in
-// `paused`, and carries on with it if the next call is for as many generations.
+// `paused`, and carries on with it if the next call is for as many generations. It also sets
+// whether the store may discard futures before it reaches its limit, which lasts until the next
+// call.
 pub fn jump(edit store: Store, edit paused: Job?, generations: Int, max_work: Int) -> Tree {
   require generations > 0
   proved require store.is_sound(), can_resume(paused, store)
@@ -37,45 +45,57 @@ pub fn jump(edit store: Store, edit paused: Job?, generations: Int, max_work: In
     store.legend.names_tree(result, later) and later.is_after(store.cells, store.rule, generations)
   }
 
-  // If another jump or an `add` comes between two tries, the futures are all that the second has.
-  store.keeps_all = max_work < Int.max_value()
+  // A try may be given up. If another jump or an `add` comes before the next, the futures are all
+  // that the next has to go on, so they're kept for as long as the limit allows.
+  store.may_discard_early = max_work == Int.max_value()
+
   if paused?.generations != generations { abandon(edit store, edit paused) }
+  job = one_try(edit store, paused.take(), generations, max_work)
+  if job.frames.is_empty() { return job.final_pattern(store) }
+
+  paused = job
+  fail TooMuchWork { max_work }
+}
+
+// Lets go of any job that's paused, and clears the store's stacks of whatever the last call left
+// there. The futures that have been worked out are remembered.
+pub fn abandon(edit store: Store, edit paused: Job?) {
+  proved require store.is_sound(), can_resume(paused, store)
+  claim store.is_sound(), store.is_idle(), paused is none
+
+  // The other frames are only waiting, so they have no futures that the store lacks.
+  if paused.take() is some(job) and job.frames.last() is some(frame) { frame.salvage(edit store) }
+  store.clear_stacks()
+}
+
+// Carries on with a paused job, or else begins one, and returns it once it's done or out of work.
+fn one_try(edit store: Store, take paused: Job?, generations: Int, max_work: Int) -> Job {
+  proved require store.is_sound(), generations > 0
+  proved require if paused is some(job) {
+    job.is_in(store) and job.generations == generations
+  } else {
+    store.is_idle()
+  }
+
+  claim store.is_sound()
+  claim if succeeds { result.is_in(store) and result.generations == generations }
+
   is_batched = paused?.is_batched else true
   var work_left = max_work
-  job = {
-    earlier = paused.take() else Job.begin(edit store, generations, is_batched)
-    earlier.carried_on(edit store, edit work_left)
+  {
+    job = take paused else Job.begin(edit store, generations, is_batched)
+    job.carried_on(edit store, edit work_left)
   } catch OutOfMemory(error) {
     if not is_batched { fail error }
 
-    // Less is in use at any moment if the blocks are taken one at a time.
+    // Less is in use at any moment if the blocks are taken one at a time, so start again that way.
+    store.clear_stacks()
     Job.begin(edit store, generations, is_batched: false).carried_on(edit store, edit work_left)
-  }
-
-  if not job.frames.is_empty() {
-    paused = job
-    fail TooMuchWork { max_work }
-  }
-
-  proof job_is_done(job, store)
-  level = job.level - 1
-  tree.trimmed(store, Tree { level, quadrants: store.parts_of(store.held[0], proof_only(level)) })
-}
-
-// Lets go of any job that's paused, but remembers the futures that it has worked out.
-pub fn abandon(edit store: Store, edit paused: Job?) {
-  proved require store.is_sound(), can_resume(paused, store)
-  claim store.is_sound(), paused is none
-
-  job = paused.take() else return
-  if job.frames.last() is some(frame) and frame.stage.is_work {
-    frame.hold_middles(edit store) catch OutOfMemory(_) { return }
-    store.salvage(frame.batch, frame.blocks_done())
   }
 }
 
 fn Job.begin(edit store: Store, generations: Int, is_batched: Bool) -> Job {
-  proved require store.is_sound(), generations > 0
+  proved require store.is_sound(), store.is_idle(), generations > 0
   claim store.is_sound()
   claim if succeeds { result.is_in(store) and result.generations == generations }
 
@@ -102,4 +122,17 @@ fn Job.carried_on(take self, edit store: Store, edit work_left: Int) -> Job {
   }
 
   job
+}
+
+// Returns the pattern that a job has come to. Its future is the first block on the stack.
+fn Job.final_pattern(self, store: Store) -> Tree {
+  proved require store.is_sound(), @is_in(store), @frames.size == 0
+  claim {
+    later = store.legend.joined(result.quadrants)
+    store.legend.names_tree(result, later) and later.is_after(store.cells, store.rule, @generations)
+  }
+
+  proof job_is_done(self, store)
+  level = @level - 1
+  tree.trimmed(store, Tree { level, quadrants: store.parts_of(store.held[0], proof_only(level)) })
 }

@@ -132,7 +132,7 @@ fn Store.grow_or_thin_out(edit self, more: Room) {
   proved require @is_sound()
   claim @is_sound(), @pattern.level == old @pattern.level
 
-  if not @thrift.should_grow(@bytes()) and not @keeps_all { @discard(@bytes() - more.bytes()) }
+  if not @thrift.should_grow(@bytes()) and @may_discard_early { @discard(@bytes() - more.bytes()) }
 
   bytes = 2 * @used().plus(more).bytes()
   if bytes > @bytes() { @grow_to(bytes) }

@@ -22,6 +22,9 @@ pub spec fn Store.is_sound(self) -> Bool {
     and @legend.names_tree(@pattern, @cells)
 }
 
+// Says that no work is under way, so nothing is held and every future is finished.
+pub spec fn Store.is_idle(self) -> Bool { @stack.size == 0 and @goals.size == 0 }
+
 spec fn Store.has_entries(self) -> Bool {
   @legend.has_leaves(@leaves.entries(@words))
     and @legend.has_branches(@branches.entries(@words))

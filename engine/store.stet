@@ -53,11 +53,11 @@ pub type Store {
   // The rule that its futures follow.
   pub readonly rule: Rule,
   pub readonly pattern: Tree = empty_tree,
-  // A stack of the blocks that the call under way is working on.
+  // A stack of the blocks that the call under way, or a paused jump, is working on.
   pub readonly held: List<Id> = [],
   pub readonly memory_limit: Int,
-  // If this is set, nothing is discarded until the store has reached its limit.
-  pub keeps_all: Bool = false,
+  // Unless this is set, nothing is discarded until the store has reached its limit.
+  pub may_discard_early: Bool = true,
   thrift: Thrift = Thrift.new(),
   hasher: Hasher,
   // The entries of the three tables, and then their slots.

@@ -142,7 +142,7 @@ test "a future that was never finished isn't recalled" {
   var store = Store.new(Rule.life(), 10_000)
   store.hold_four_of(0)
   _ = store.recall_first(8)
-  store.release_all()
+  store.clear_stacks()
   store.hold_four_of(0)
   expect store.recalled_tile(8) is none
 }
@@ -157,10 +157,10 @@ fn thrifty_store() -> Store {
 
 test "a store whose futures are never needed again stays small, unless it has to keep them all" {
   var store = thrifty_store()
-  store.keeps_all = each(false, true)
+  store.may_discard_early = each(false, true)
   for n in 1..5000 { store.invent_future(n, n) }
-  expect (store.bytes() < 40_000) != store.keeps_all
-  expect (store.recalled_tile(1) == numbered_tile(1)) == store.keeps_all
+  expect (store.bytes() < 40_000) == store.may_discard_early
+  expect (store.recalled_tile(1) == numbered_tile(1)) != store.may_discard_early
 }
 
 test "a store that recalls its old futures grows, and loses none" {

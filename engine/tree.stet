@@ -25,13 +25,12 @@ pub inline fn Place.quadrant(self, which: Int) -> Place {
   Place { level: @level - 1, left: @left + (which & 1) * half, top: @top + (which >> 1) * half }
 }
 
-// Starts a piece of work, by holding just the quadrants of the pattern in a square of this level.
+// Holds the quadrants of the pattern, padded with empty space to a square of this level.
 pub fn hold_padded(edit store: Store, level: Int) {
-  proved require store.is_sound(), store.pattern.level <= level
+  proved require store.is_sound(), store.is_idle(), store.pattern.level <= level
   claim store.is_sound(), store.pattern.level == old store.pattern.level
   claim if succeeds { store.goals.size == 0 and holds_pattern(store, level) }
 
-  store.release_all()
   proof pattern_is_named(store)
   store.hold(store.pattern.quadrants)
   for inner in store.pattern.level..level {
@@ -116,7 +115,7 @@ type Strip { left: Int, y: Int, cells: u32 }
 
 // Returns the store's pattern with `cells` alive as well.
 pub fn with_cells(edit store: Store, cells: [Cell]) -> Tree {
-  proved require store.is_sound()
+  proved require store.is_sound(), store.is_idle()
   claim store.is_sound()
   claim if succeeds {
     store.legend.names_tree(result, store.legend.joined(result.quadrants))
