@@ -45,14 +45,22 @@ const digits = ascii_set("0123456789")
 const rule_letters = ascii_set("BSbs")
 
 // Returns what follows a tag such as #G, if the line starts with it. The space between them may be
-// left out, as in #G7 and #RB3/S23, but #Gen2, #Règle and #Rev2 are just comments.
+// left out, as in #G7, but a longer word such as #Gen2 or #Généré is just a comment.
 pub fn Line.after_tag(self, tag: Str) -> [u8]? {
   from self
 
   rest = try @bytes.strip_prefix(tag)
-  is_word = rest.first() is some('a'..='z' | 'A'..='Z' | 0x80..=0xff)
-  if is_word and not (tag is "#R" | "#r" and starts_as_rule(rest)) { return none }
-  rest.trim()
+  if rest.first() is some('a'..='z' | 'A'..='Z' | 0x80..=0xff) { none } else { rest.trim() }
+}
+
+// The same, for a tag that gives a rule. A rule may start with a letter, so #RB3/S23 has one,
+// though
+// #Rev2 is still a comment.
+pub fn Line.after_rule_tag(self, tag: Str) -> [u8]? {
+  from self
+
+  rest = try @bytes.strip_prefix(tag)
+  if starts_as_rule(rest) { rest.trim() } else { @after_tag(tag) }
 }
 
 fn starts_as_rule(bytes: [u8]) -> Bool {

@@ -8,8 +8,8 @@ fn line_of(text: Str) -> Line { Line { number: 7, bytes: text.bytes } }
 
 test "a tag needs no space after it, but isn't the start of a word" {
   expect line_of(each("#G 12", "#G12", "#G\t 12")).after_tag("#G") == "12".bytes
-  expect line_of("#RB3/S23").after_tag("#R") == "B3/S23".bytes
-  expect line_of("#RB/S").after_tag("#R") == "B/S".bytes
+  expect line_of("#RB3/S23").after_rule_tag("#R") == "B3/S23".bytes
+  expect line_of("#RB/S").after_rule_tag("#R") == "B/S".bytes
 }
 
 test "other comments have no tag" {

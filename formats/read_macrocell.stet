@@ -57,7 +57,7 @@ fn contents_of(text: [u8]) -> (Rule, Int, List<Block>) {
     if line.number == 1 {
       // The rest of this line is ignored, so a rule or a block that was joined to it would be lost.
       if line.bytes.has('#') or line.bytes.has('$') { fail line.fault() }
-    } else if line.after_tag("#R") is some(name) {
+    } else if line.after_rule_tag("#R") is some(name) {
       rule = rule_of(name)
     } else if line.after_tag("#G") is some(number) {
       generation = line.count(number, :generation)

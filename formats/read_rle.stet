@@ -25,7 +25,7 @@ fn contents_of(text: [u8]) -> (Rule, Int, List<Run>) {
   var rule = given else Rule.life(), body = Body { left: corner.x, x: corner.x, y: corner.y }
   for line in Lines(text) {
     if line.is_comment() {
-      if given is none and line.after_tag("#r") is some(name) { rule = rule_of(name) }
+      if given is none and line.after_rule_tag("#r") is some(name) { rule = rule_of(name) }
     } else if line.number > header.number and body.read(line) {
       return (rule, generation, take body.runs)
     }
