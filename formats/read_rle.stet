@@ -16,47 +16,100 @@ pub fn read(text: [u8], memory_limit: Int) -> (Store, Int) {
   (runs.store_of(live, Builder.new(rule, memory_limit, text)), generation)
 }
 
+// This goes through the text twice. Tags may come after the cells, which can't be placed until
+// their corner is known. So the first pass makes an outline, and the second reads just the cells.
+//
+// Of several faults, it reports the first in this order:
+// 1. The earliest in a #CXRLE line.
+// 2. A header that's missing or at fault.
+// 3. The earliest in a #r line or among the cells.
+// 4. A ! that's missing, or has a count before it.
 fn contents_of(text: [u8]) -> (Rule, Int, List<Run>) {
   claim never panics
 
-  (corner, generation) = start_of(text)
-  header = Lines(text).first_where(line => not line.is_comment()) else fail ends_too_soon(text)
-  given = rule_in_header(header)
-  var rule = given else Rule.life(), body = Body { left: corner.x, x: corner.x, y: corner.y }
+  outline = Outline.of(text)
+  bad_ending = MalformedText { line: outline.last_line }
+  header = outline.header else fail bad_ending
+  rule = rule_in_header(header) else outline.rule_in_tags(header)
+
+  var body = outline.read_cells(header, outline.last_line)
+  if outline.end is none or body.count is not none { fail bad_ending }
+  (rule, outline.generation, take body.runs)
+}
+
+// All of a text but its cells.
+type Outline {
+  text: [u8],
+  corner: Cell = Cell { x: 0, y: 0 },
+  generation: Int = 0,
+  // These are set aside unread, since they're only comments if the header has a rule.
+  rule_tags: List<RuleTag> = [],
+  // The first line that isn't a comment.
+  header: Line? = none,
+  // What comes before the first ! outside a comment, on its line. Nothing after that counts.
+  end: Line? = none,
+  // The last line that counts and isn't blank.
+  last_line: Int = 1,
+}
+
+// A #r line's number, and what follows the tag.
+type RuleTag { line: Int, name: [u8] }
+
+fn Outline.of(text: [u8]) -> Outline {
+  var outline = Outline { text }
   for line in Lines(text) {
-    if line.is_comment() {
-      if given is none and line.after_rule_tag("#r") is some(name) { rule = rule_of(name) }
-    } else if line.number > header.number and body.read(line) {
-      return (rule, generation, take body.runs)
+    outline.last_line = line.number
+    if not line.is_comment() {
+      if outline.header is none { outline.header = line }
+      at = line.bytes.find('!') else continue
+      outline.end = Line { ..line, bytes: line.bytes[..at] }
+      break
+    } else if line.after_tag("#CXRLE") is some(fields) {
+      for field in fields.words() { outline.read_field(line, field) }
+    } else if line.after_rule_tag("#r") is some(name) {
+      outline.rule_tags.push(RuleTag { line: line.number, name })
     }
   }
 
-  fail ends_too_soon(text)
+  outline
 }
 
-fn ends_too_soon(text: [u8]) -> MalformedText {
-  MalformedText { line: Lines(text).last()?.number else 1 }
+// Reads a part of a #CXRLE line, such as Pos=-1,-1 or Gen=7.
+fn Outline.read_field(edit self, line: Line, field: [u8]) {
+  if field.strip_prefix("Gen=") is some(number) {
+    @generation = line.count(number, :generation)
+  } else if field.strip_prefix("Pos=") is some(pair) and pair.cut(',') is (x, some(y)) {
+    @corner = Cell { x: line.coordinate(x), y: line.coordinate(y) }
+  } else {
+    fail line.fault()
+  }
 }
 
-// Returns the top left corner and the generation, from the #CXRLE lines before the text's end.
-fn start_of(text: [u8]) -> (Cell, Int) {
-  var corner = Cell { x: 0, y: 0 }, generation = 0
-  for line in Lines(text) {
-    if not line.is_comment() and line.bytes.has('!') { break }
-
-    fields = line.after_tag("#CXRLE") else continue
-    for field in fields.words() {
-      if field.strip_prefix("Gen=") is some(number) {
-        generation = line.count(number, :generation)
-      } else if field.strip_prefix("Pos=") is some(pair) and pair.cut(',') is (x, some(y)) {
-        corner = Cell { x: line.coordinate(x), y: line.coordinate(y) }
-      } else {
-        fail line.fault()
-      }
+// Returns the rule in the last #r line, or Life if there's none.
+fn Outline.rule_in_tags(self, header: Line) -> Rule {
+  var rule = Rule.life()
+  for tag in @rule_tags {
+    rule = rule_of(tag.name) catch refusal {
+      // If the cells above this line have a fault, that's the earlier one.
+      _ = @read_cells(header, tag.line)
+      fail refusal
     }
   }
 
-  (corner, generation)
+  rule
+}
+
+// Reads the cells from the header down to some line, which is included.
+fn Outline.read_cells(self, header: Line, last_line: Int) -> Body {
+  var body = Body { left: @corner.x, x: @corner.x, y: @corner.y }
+  for line in Lines(@text) {
+    if line.number > last_line { break }
+    if line.number <= header.number or line.is_comment() { continue }
+
+    body.read(if @end is some(end) and end.number == line.number { end } else { line })
+  }
+
+  body
 }
 
 // Reads a line such as x = 3, y = 3, rule = B3/S23, and returns its rule if it has one.
@@ -91,13 +144,10 @@ type Body {
   runs: List<Run> = [],
 }
 
-// Returns whether the line ends the pattern.
-fn Body.read(edit self, line: Line) -> Bool {
+fn Body.read(edit self, line: Line) {
   for symbol in line.bytes {
     if symbol.to_digit(10) is some(digit) {
       @count = Count.of(10 * i128(@count else 0) + digit) else fail TooLarge.coordinate
-    } else if symbol == '!' and @count is none {
-      return true
     } else if not symbol.is_space() {
       count = @count.take() else 1
       if count == 0 { fail line.fault() }
@@ -110,8 +160,6 @@ fn Body.read(edit self, line: Line) -> Bool {
       }
     }
   }
-
-  false
 }
 
 fn Body.add_live(edit self, count: Int) {
