@@ -1,10 +1,6 @@
-import random
 import sim
-import ../formats/read_macrocell
-import ../formats/read_rle
-import ../formats/write_macrocell
-import ../limits { TooMuchWork }
 import ../tests/samples
+import ../geometry { Cell }
 import ./builder { Builder }
 import ./jumping { Job }
 import ./runs { Run }
@@ -238,9 +234,9 @@ test "a real jump's tables, stacks, drafts and fingerprints are within the limit
     (3_200_000, "B3/S23", 1000, 1 << 40),
   )
 
-  var store = Store.new(Rule.parse(rule), memory_limit)
-  store.pattern = tree.with_cells(edit store, samples.soup(1, width))
-  _ = one_try(edit store, generations, 30_000) catch _ { store.pattern }
+  var store = store_with(Rule.parse(rule), samples.soup(1, width), memory_limit)
+  var paused: Job? = none
+  _ = jumping.jump(edit store, edit paused, generations, 30_000) catch _ { store.pattern }
 
   // Whatever the jump came to, the tables may go on to take all that they're allowed.
   store.grow_to(store.max_bytes())
@@ -248,192 +244,43 @@ test "a real jump's tables, stacks, drafts and fingerprints are within the limit
   expect memory_limit - memory_limit / 16 <= bytes <= memory_limit + allowed_excess
 }
 
-type ShortTry = Int where 1 <= it <= 40
-type Generations = Int where 1 <= it <= 300
+// The rest is for other modules' tests, which can't see inside a store.
 
-test "a jump that's made in many tries leaves the same futures as one that's made in one" (
-  seed: u16,
-  generations: Generations,
-  max_work: ShortTry,
-) {
-  var patient = Store.new(Rule.life(), 1 << 30)
-  patient.pattern = tree.with_cells(edit patient, samples.soup(seed, 60))
-  var hasty = copy patient, paused: Job? = none
-  _ = one_try(edit patient, generations, 1 << 40)
-  while has_given_up(edit hasty, edit paused, generations, max_work) {}
-
-  expect hasty.futures.count == patient.futures.count
-
-  // Each has one slot, and can be found.
-  slots = hasty.words[hasty.futures.first_slot..][..table.slots_per_entry * hasty.futures.capacity]
-  expect slots.count(slot => slot != 0) == hasty.futures.count - 1
-  for entry in 1..hasty.futures.count {
-    wanted = copy hasty.words[hasty.futures.start_of(entry)..][..future_words]
-    hash = hash_of_future(hasty.hasher, wanted)
-    found = hasty.futures.find_or_add(edit hasty.words, hash, f => f == wanted)
-    expect found == entry
-  }
-}
-
-// It holds 7 to 70 KB, which is far less than these jumps would remember.
-fn cramped_store(seed: Int, room: u8) -> Store {
-  var store = Store.new(Rule.life(), 7000 + 250 * Int(room))
-  store.pattern = tree.with_cells(edit store, samples.soup(seed, 70))
+pub fn store_with(rule: Rule, cells: [Cell], memory_limit: Int) -> Store {
+  var store = Store.new(rule, memory_limit)
+  store.pattern = tree.with_cells(edit store, cells)
   store
 }
 
-test "short tries finish wherever one long try does, in at most ten times its work" (
-  seed: u16,
-  room: u8,
-  span: u8,
-  more_work: u8,
-) {
-  set_time_limit(120s)
-  (generations, max_work) = (300 + 5 * Int(span), 100 + Int(more_work))
-  var patient = cramped_store(seed, room), hasty = copy patient, paused: Job? = none
-  patient.pattern = one_try(edit patient, generations, 10_000) catch _ { return }
+// A store's time is the number of futures that it has worked out.
+pub fn work_done(store: Store) -> Int { store.now }
 
-  // A store's time is the number of futures that it has worked out.
-  var allowed = max_work
-  while has_given_up(edit hasty, edit paused, generations, max_work) {
-    expect allowed <= 10 * patient.now
-    allowed += max_work
-  }
+pub fn have_same_tables(store: Store, other: Store) -> Bool {
+  store.words == other.words and store.used() == other.used()
 }
 
-type Limits = List<u8> where 1 <= it.size <= 4
+pub fn leaf_slots(store: Store) -> List<Int> { slots_of(store, store.leaves) }
 
-// Whether a jump fits in a tight limit turns on just when the store fills up. So tries can only be
-// sure to finish wherever one long try does if they do the same things in the same order.
-test "tries of any sizes leave the store just as one long try does, and don't run ahead" (
-  seed: u16,
-  room: u8,
-  generations: Generations,
-  limits: Limits,
-) {
-  set_time_limit(120s)
-  var patient = Store.new(Rule.life(), 12_000 + 30 * Int(room) * Int(room))
-  patient.pattern = tree.with_cells(edit patient, samples.soup(seed, 130))
-  var hasty = copy patient, paused: Job? = none, tries = 0, allowed = 0
-  is_out_of_memory = has_run_out(() => { _ = one_try(edit patient, generations, Int.max_value()) })
-  expect is_out_of_memory == has_run_out(
-    () => loop {
-      max_work = 1 + Int(limits[tries % limits.size]) % 40
-      tries += 1
-      if not has_given_up(edit hasty, edit paused, generations, max_work) { return }
-      allowed += max_work
-      expect hasty.now <= allowed
-    }
-  )
-
-  expect hasty.words == patient.words and hasty.now == patient.now
-}
-
-test "each try that's given up works out exactly its own max_work" (seed: u16, limits: Limits) {
-  var store = Store.new(Rule.life(), 1 << 30), paused: Job? = none, allowed = 0
-  store.pattern = tree.with_cells(edit store, samples.soup(seed, 130))
-  for max_work in limits {
-    expect has_given_up(edit store, edit paused, 5000 + Int(seed), max_work)
-    allowed += max_work
-    expect work_so_far(store, paused) == allowed
-  }
-}
-
-// This includes the part that's been done of a batch that isn't finished.
-fn work_so_far(take store: Store, take paused: Job?) -> Int {
-  jumping.abandon(edit store, edit paused)
-  store.now
-}
-
-fn has_run_out<E>(work: fn() fails OutOfMemory | E) -> Bool fails E {
-  work() catch OutOfMemory(_) { return true }
-  false
-}
-
-fn one_try(edit store: Store, generations: Int, max_work: Int) -> Tree {
-  var paused: Job? = none
-  jumping.jump(edit store, edit paused, generations, max_work)
-}
-
-fn has_given_up(edit store: Store, edit paused: Job?, generations: Int, max_work: Int) -> Bool {
-  _ = jumping.jump(edit store, edit paused, generations, max_work) catch TooMuchWork(_) {
-    return true
-  }
-
-  false
-}
-
-// The top rows of the four tiles in a block.
-type TopRows = [u32; 4]
-
-// Opens RLE that has these blocks side by side.
-fn opened(blocks: [TopRows], is_macrocell: Bool) -> Store {
-  var text = "x = 0, y = 0\n"
-  for west in [nw, sw] {
-    for rows in blocks {
-      both = u64(rows[west]) | (u64(rows[west + 1]) << 32)
-      for x in 0..64 {
-        text.add(if (both >> x) & 1 == 1 { "o" } else { "b" })
-      }
-    }
-
-    text.add("32$")
-  }
-
-  store = read_rle.read(text + "!", 1 << 30).0
-  if not is_macrocell { return store }
-  read_macrocell.read(write_macrocell.write(store, 0, 1 << 30), 1 << 30).0
-}
+pub fn branch_slots(store: Store) -> List<Int> { slots_of(store, store.branches) }
 
 // Returns the number of the entry in each of a table's slots, or 0 if it's unused.
-fn Store.slots_of<width>(self, entries: Table<width>) -> List<Int> {
-  @words[entries.first_slot..][..table.slots_per_entry * entries.capacity].map(
+fn slots_of<width>(store: Store, entries: Table<width>) -> List<Int> {
+  store.words[entries.first_slot..][..table.slots_per_entry * entries.capacity].map(
     slot => Int(slot) % (1 << entries.capacity.bit_width())
   )
 }
 
-// Returns the blocks whose branches, or else whose first leaves, are near the start of their table.
-fn Store.neighbors_among(edit self, blocks: [TopRows], are_leaves: Bool) -> List<TopRows> {
-  slots = if are_leaves { @slots_of(@leaves) } else { @slots_of(@branches) }
-  near = Set.of(slots[..slots.size / 16])
-  blocks.filter(rows => {
-    var quadrants = empty_quadrants
-    for which, row in rows {
-      var tile = empty_tile
-      tile[0] = row
-      quadrants[which] = @leaf(tile)
-    }
-
-    near.has(
-      if are_leaves { 0 -% u32(quadrants[nw]) } else { u32(@join(quadrants, tile_level + 1)) }
+// Expects each future to have one slot, and to be found by a search.
+pub fn check_future_slots(edit store: Store) {
+  slots = store.words[store.futures.first_slot..][..table.slots_per_entry * store.futures.capacity]
+  expect slots.count(slot => slot != 0) == store.futures.count - 1
+  for entry in 1..store.futures.count {
+    wanted = copy store.words[store.futures.start_of(entry)..][..future_words]
+    found = store.futures.find_or_add(
+      edit store.words,
+      hash_of_future(store.hasher, wanted),
+      f => f == wanted,
     )
-  })
-}
-
-// The stranger can run the package. They open a text with many blocks, see which of those land
-// close together, and send a text of just them. A search takes time for the run that it starts in.
-test "a stranger can't choose a text whose blocks crowd together in a table" (
-  seed: u16,
-  are_leaves: Bool,
-  is_macrocell: Bool,
-) {
-  set_time_limit(120s)
-
-  // Both texts start with the same eight leaves, so those have the same ids in both.
-  start = List.filled_by(4, n => [u32(2 * n + 1), u32(2 * n + 2), 0, 0])
-  var rng = random.new(seed)
-  many = List.filled_by(3000, _ => {
-    var rows = [u32(0); 4]
-    for edit row in rows { row = u32(rng.between(1, 8)) }
-    if are_leaves { rows[nw] = u32.wrap(rng.next()) }
-    rows
-  })
-
-  var trial = opened(start + many, is_macrocell)
-  chosen = Set.of(trial.neighbors_among(many, are_leaves)).keys()
-  store = opened(start + chosen, is_macrocell)
-  expect chosen.size >= 80
-  for slots in [store.slots_of(store.leaves), store.slots_of(store.branches)] {
-    expect slots.split_where(entry => entry == 0).all(run => run.size < chosen.size / 2)
+    expect found == entry
   }
 }

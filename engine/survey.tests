@@ -1,13 +1,11 @@
 import ../tests/samples
 import ./jumping
-import ./tree
+import ./store { store_with }
 
 // This counts the work, so a search that has lost its shortcut fails here without timing out.
 test "a search looks at a repeated tile only once, along any of an area's four edges" {
   radius = 10_005
-  var store = Store.new(samples.flood(), 1 << 20)
-  seed = tree.with_cells(edit store, [Cell { x: 0, y: 0 }])
-  store.set_pattern(seed)
+  var store = store_with(samples.flood(), [Cell { x: 0, y: 0 }], 1 << 20)
   var paused: jumping.Job? = none
   square = jumping.jump(edit store, edit paused, radius, Int.max_value())
   store.set_pattern(square)
