@@ -17,50 +17,46 @@ test "a paused job takes at most 4 KiB, even with a frame for every level" {
   expect 0 < bytes <= 2 * (4 << 10)
 }
 
-type ShortTry = Int where 1 <= it <= 40
-type Generations = Int where 1 <= it <= 300
+type Ending = done | given_up | out_of_memory
 
-test "a jump that's made in many tries leaves the same futures as one that's made in one" (
-  seed: u16,
-  generations: Generations,
-  max_work: ShortTry,
-) {
-  var patient = store_with(Rule.life(), samples.soup(seed, 60), 1 << 30)
-  var hasty = copy patient, paused: Job? = none
-  _ = lone_try(edit patient, generations, 1 << 40)
-  while has_given_up(edit hasty, edit paused, generations, max_work) {}
+fn ending_of_try(edit store: Store, edit paused: Job?, generations: Int, max_work: Int) -> Ending {
+  _ = jump(edit store, edit paused, generations, max_work) catch error {
+    return match error {
+      TooMuchWork(_) => :given_up
+      OutOfMemory(_) => :out_of_memory
+    }
+  }
 
-  expect have_same_tables(hasty, patient)
+  :done
+}
+
+// Whether a jump fits in a tight limit turns on just when the store fills up. So tries can only be
+// sure to finish wherever one long try does if they do the same things in the same order. This
+// expects that of tries that take each of `short_tries` in turn as their max_work.
+fn check_tries(start: Store, generations: Int, long_try: Int, short_tries: [Int]) {
+  var patient = copy start, unused: Job? = none
+  ending = ending_of_try(edit patient, edit unused, generations, long_try)
+  if ending is :given_up { return }
+
+  var hasty = copy start, paused: Job? = none, tries = 0, allowed = 0
+  loop {
+    max_work = short_tries[tries % short_tries.size]
+    outcome = ending_of_try(edit hasty, edit paused, generations, max_work)
+    if outcome == ending { break }
+
+    (tries, allowed) = (tries + 1, allowed + max_work)
+    expect outcome is :given_up and work_done(hasty) <= allowed
+    if ending is :done { expect allowed <= 10 * work_done(patient) }
+  }
+
+  expect have_same_tables(hasty, patient) and work_done(hasty) == work_done(patient)
   check_future_slots(edit hasty)
 }
 
-// It holds 7 to 70 KB, which is far less than these jumps would remember.
-fn cramped_store(seed: Int, room: u8) -> Store {
-  store_with(Rule.life(), samples.soup(seed, 70), 7000 + 250 * Int(room))
-}
-
-test "short tries finish wherever one long try does, in at most ten times its work" (
-  seed: u16,
-  room: u8,
-  span: u8,
-  more_work: u8,
-) {
-  set_time_limit(120s)
-  (generations, max_work) = (300 + 5 * Int(span), 100 + Int(more_work))
-  var patient = cramped_store(seed, room), hasty = copy patient, paused: Job? = none
-  _ = lone_try(edit patient, generations, 10_000) catch _ { return }
-
-  var allowed = max_work
-  while has_given_up(edit hasty, edit paused, generations, max_work) {
-    expect allowed <= 10 * work_done(patient)
-    allowed += max_work
-  }
-}
-
+type Generations = Int where 1 <= it <= 300
 type Limits = List<u8> where 1 <= it.size <= 4
+type ShortTry = Int where 1 <= it <= 40
 
-// Whether a jump fits in a tight limit turns on just when the store fills up. So tries can only be
-// sure to finish wherever one long try does if they do the same things in the same order.
 test "tries of any sizes leave the store just as one long try does, and don't run ahead" (
   seed: u16,
   room: u8,
@@ -68,28 +64,32 @@ test "tries of any sizes leave the store just as one long try does, and don't ru
   limits: Limits,
 ) {
   set_time_limit(120s)
-  var patient =
-    store_with(Rule.life(), samples.soup(seed, 130), 12_000 + 30 * Int(room) * Int(room))
-  var hasty = copy patient, paused: Job? = none, tries = 0, allowed = 0
-  is_out_of_memory = has_run_out(() => { _ = lone_try(edit patient, generations, Int.max_value()) })
-  expect is_out_of_memory == has_run_out(
-    () => loop {
-      max_work = 1 + Int(limits[tries % limits.size]) % 40
-      tries += 1
-      if not has_given_up(edit hasty, edit paused, generations, max_work) { return }
-      allowed += max_work
-      expect work_done(hasty) <= allowed
-    }
-  )
+  store = store_with(Rule.life(), samples.soup(seed, 130), 12_000 + 30 * Int(room) * Int(room))
+  check_tries(store, generations, Int.max_value(), limits.map(limit => 1 + Int(limit) % 40))
+}
 
-  expect have_same_tables(hasty, patient) and work_done(hasty) == work_done(patient)
+test "so they do with memory to spare" (seed: u16, generations: Generations, max_work: ShortTry) {
+  store = store_with(Rule.life(), samples.soup(seed, 60), 1 << 30)
+  check_tries(store, generations, 1 << 40, [max_work])
+}
+
+// The store holds 7 to 70 KB.
+test "so they do in a long jump, which would remember far more than fits" (
+  seed: u16,
+  room: u8,
+  span: u8,
+  more_work: u8,
+) {
+  set_time_limit(120s)
+  store = store_with(Rule.life(), samples.soup(seed, 70), 7000 + 250 * Int(room))
+  check_tries(store, 300 + 5 * Int(span), 10_000, [100 + Int(more_work)])
 }
 
 test "each try that's given up works out exactly its own max_work" (seed: u16, limits: Limits) {
   var store = store_with(Rule.life(), samples.soup(seed, 130), 1 << 30)
   var paused: Job? = none, allowed = 0
   for max_work in limits {
-    expect has_given_up(edit store, edit paused, 5000 + Int(seed), max_work)
+    expect ending_of_try(edit store, edit paused, 5000 + Int(seed), max_work) is :given_up
     allowed += max_work
     expect work_so_far(store, paused) == allowed
   }
@@ -99,20 +99,4 @@ test "each try that's given up works out exactly its own max_work" (seed: u16, l
 fn work_so_far(take store: Store, take paused: Job?) -> Int {
   abandon(edit store, edit paused)
   work_done(store)
-}
-
-fn has_run_out<E>(work: fn() fails OutOfMemory | E) -> Bool fails E {
-  work() catch OutOfMemory(_) { return true }
-  false
-}
-
-fn lone_try(edit store: Store, generations: Int, max_work: Int) -> Tree {
-  var paused: Job? = none
-  jump(edit store, edit paused, generations, max_work)
-}
-
-fn has_given_up(edit store: Store, edit paused: Job?, generations: Int, max_work: Int) -> Bool {
-  _ = jump(edit store, edit paused, generations, max_work) catch TooMuchWork(_) { return true }
-
-  false
 }
