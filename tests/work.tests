@@ -12,19 +12,44 @@ test "so is a jump that keeps discarding what it's about to need" {
   expect universe.jump(10.pow(18), max_work: 20_000) fails TooMuchWork { .. }
 }
 
-test "a jump that was given up carries on from what it remembered" {
-  var patient = life(gun), hasty = life(gun), tries = 0
-  patient.jump(1_000_000)
-  while hasty.generation == 0 and tries < 100 {
-    tries += 1
-    hasty.jump(1_000_000, max_work: 200) catch TooMuchWork(_) {}
+// Tries a jump until it succeeds, with a call in between, and returns how many tries that took.
+fn jump_in_tries<E>(
+  edit universe: Universe,
+  generations: Int,
+  max_work: Int,
+  max_tries: Int,
+  between: fn(edit Universe) fails E,
+) -> Int {
+  (generation, cells) = (universe.generation, universe.cells_in(everywhere))
+  for tries in 1..=max_tries {
+    universe.jump(generations, max_work) catch TooMuchWork(_) {
+      expect universe.generation == generation and universe.cells_in(everywhere) == cells
+      between(edit universe)
+      continue
+    }
+
+    expect universe.generation == generation + generations
+    return tries
   }
 
+  panic("the jump wasn't done in {max_tries} tries")
+}
+
+fn do_nothing(edit _universe: Universe) {}
+
+fn gun_in(memory_limit: Int) -> Universe {
+  Universe.new(Rule.life(), hashlife.cells_of(gun), memory_limit)
+}
+
+test "a jump that was given up carries on from where it stopped" {
+  var patient = life(gun), hasty = life(gun)
+  patient.jump(1_000_000)
+  tries = jump_in_tries(edit hasty, 1_000_000, max_work: 200, max_tries: 100, between: do_nothing)
   expect tries > 1 and hasty.cells_in(everywhere) == patient.cells_in(everywhere)
 }
 
 test "a repetitive pattern needs work for each digit of a jump, and not for each generation" {
-  var universe = Universe.new(Rule.life(), hashlife.cells_of(gun), each(1 << 20, 1 << 30))
+  var universe = gun_in(each(1 << 20, 1 << 30))
   expect universe.jump(10.pow(18), max_work: 30_000) succeeds
 }
 
@@ -35,14 +60,9 @@ test "a jump that repeats an earlier one takes no work" {
 }
 
 test "a jump that's made in many short tries finishes in the memory that one long try needs" {
-  var patient = Universe.new(Rule.life(), hashlife.cells_of(gun), 1 << 20), hasty = copy patient
+  var patient = gun_in(1 << 20), hasty = copy patient
   patient.jump(10.pow(18), max_work: 20_000)
-  for _ in 0..3000 {
-    if hasty.generation == 0 {
-      hasty.jump(10.pow(18), max_work: 10) catch TooMuchWork(_) {}
-    }
-  }
-
+  _ = jump_in_tries(edit hasty, 10.pow(18), max_work: 10, max_tries: 3000, between: do_nothing)
   expect hasty.generation == patient.generation and hasty.population() == patient.population()
 }
 
@@ -55,15 +75,8 @@ test "so it does when memory is too short to remember all that the tries have do
     (300, 1000, 1000),
     (300, 30_000, 34),
   )
-  cells = hashlife.cells_of(gun)
-  var universe = Universe.new(Rule.life(), cells, kibibytes << 10), tries = 0
-  while universe.generation == 0 and tries < max_tries {
-    tries += 1
-    universe.jump(10.pow(18), max_work) catch TooMuchWork(_) {
-      expect universe.generation == 0 and universe.cells_in(everywhere) == cells
-    }
-  }
-
+  var universe = gun_in(kibibytes << 10)
+  _ = jump_in_tries(edit universe, 10.pow(18), max_work, max_tries, between: do_nothing)
   expect universe.generation == 10.pow(18) and universe.population() == 166_666_666_666_666_713
 }
 
@@ -74,16 +87,13 @@ test "tries that are interrupted each time still add up, if their futures can be
   var patient = Universe.new(Rule.life(), cells), hasty = copy patient
   (generations, interruption) = (each(5, 40), each(Interruption.all))
   patient.jump(generations)
-  for _ in 0..400 {
-    hasty.jump(generations, max_work: 10) catch TooMuchWork(_) {}
-    if hasty.generation > 0 { break }
-
+  _ = jump_in_tries(edit hasty, generations, max_work: 10, max_tries: 400, between: (edit it) => {
     match interruption {
-      :other_jump => expect hasty.jump(1000, max_work: 10) fails TooMuchWork { .. }
-      :add_nothing => hasty.add([])
-      :add_again => hasty.add(cells[..1])
+      :other_jump => expect it.jump(1000, max_work: 10) fails TooMuchWork { .. }
+      :add_nothing => it.add([])
+      :add_again => it.add(cells[..1])
     }
-  }
+  })
 
   expect hasty.to_macrocell() == patient.to_macrocell()
 }
@@ -122,7 +132,7 @@ fn make(call: Call, edit universe: Universe, is_patient: Bool) {
 }
 
 test "reading, setting the generation and raising the limit don't lose a jump's place" {
-  var universe = Universe.new(Rule.life(), hashlife.cells_of(gun), 512 << 10)
+  var universe = gun_in(512 << 10)
   for _ in 0..2 {
     expect universe.jump(10.pow(18), max_work: 10_000) fails TooMuchWork { .. }
     expect universe.to_macrocell() == life(gun).to_macrocell()
@@ -135,7 +145,7 @@ test "reading, setting the generation and raising the limit don't lose a jump's 
 }
 
 test "a copy of a paused jump and its original each carry on by themselves" {
-  var original = Universe.new(Rule.life(), hashlife.cells_of(gun), 512 << 10)
+  var original = gun_in(512 << 10)
   for _ in 0..2 {
     expect original.jump(10.pow(18), max_work: 10_000) fails TooMuchWork { .. }
   }
