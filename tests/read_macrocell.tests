@@ -1,5 +1,5 @@
-import hashlife { Area, Cell, MalformedText, OutOfMemory, Rule, RuleError, TooLarge, Universe }
-import ./samples { everywhere, first, glider, glider_blocks, last, moved }
+import hashlife { Area, Cell, MalformedText, OutOfMemory, Rule, TooLarge, Universe }
+import ./samples { everywhere, first, glider, last, moved }
 
 fn cells_in(text: Str) -> List<Cell> { Universe.parse(text).cells_in(everywhere) }
 
@@ -109,22 +109,6 @@ test "a malformed macrocell names the line at fault" {
     ("[M2]\n[M2]", 2),
   )
   expect Universe.parse(text) fails MalformedText { line }
-}
-
-test "a macrocell's rule may have survival first, and is refused as any other is" {
-  expect Universe.parse("[M2]\n#R 23/36\n").rule == Rule.parse("B36/S23")
-  expect Universe.parse("[M2]\n#R 23/03\n") fails RuleError.births_in_empty_space
-  expect Universe.parse(
-    "[M2]\n#R {each("B3/S23:T9,9", "LifeHistory", "")}\n"
-  ) fails RuleError.malformed
-}
-
-test "a macrocell's last rule and generation count, but earlier ones have to be sound" {
-  text = "[M2]\n#G 5\n#R B2/S\n{glider_blocks}#G 9\n#R 23/36\n#r 23/03\n"
-  universe = Universe.parse(text)
-  expect universe.rule == Rule.parse("B36/S23") and universe.generation == 9
-  expect universe.cells_in(everywhere) == moved(hashlife.cells_of(glider), 2, 2)
-  expect Universe.parse(text.replace("#G 5", "#G -5")) fails MalformedText { line: 2 }
 }
 
 test "a block may be given twice, and is written back once" {

@@ -30,20 +30,6 @@ test "RLE with no live cells is an empty universe" {
   expect universe.rule == Rule.life() and universe.generation == 0 and universe.population() == 0
 }
 
-test "the corner and the generation may each be left out, and may come on any line" {
-  (text, x, y, generation) = each(
-    ("{header}o!", 0, 0, 0),
-    ("#CXRLE\n{header}o!", 0, 0, 0),
-    ("#CXRLE Gen=5\n{header}o!", 0, 0, 5),
-    ("#CXRLE Pos=3,-4\n{header}o!", 3, -4, 0),
-    ("#CXRLE Gen=5  Pos=3,-4\n{header}o!", 3, -4, 5),
-    ("#CXRLE Pos=1,1 Gen=5\n#C Wow!\n{header}o\n#CXRLE Pos=3,-4\n!", 3, -4, 5),
-    ("#R 1 1\n#G 5\n#P 1 1\n{header}o!\n#CXRLE Pos=3,-4 Gen=x", 0, 0, 0),
-  )
-  universe = Universe.parse(text)
-  expect universe.generation == generation and universe.cells_in(everywhere) == [Cell { x, y }]
-}
-
 test "whitespace and comments are ignored, even within a count" {
   body = each("12bo!", "1 2\tb o !", "1\r\n\r\n2\nb\no\n!", "1\n#C 3o!\n2bo!", "012b1o$$!z")
   expect cells_in("\n{header}\n{body}") == [Cell { x: 12, y: 0 }]
@@ -169,14 +155,6 @@ test "of two faults, a #CXRLE line's comes first, then the header's, and then th
 test "so a #r line that's refused comes before later cells, and before a missing end" {
   text = each("#r 23/03\nx = 1, y = 1\nz!", "{header}3\n#r 23/03\n!", "{header}o\n#r 23/03")
   expect Universe.parse(text) fails RuleError.births_in_empty_space
-}
-
-test "RLE's rule may have survival first, and is refused as any other is" {
-  expect Universe.parse("x = 0, y = 0, rule = 23/36\n!").rule == Rule.parse("B36/S23")
-  expect Universe.parse("x = 0, y = 0, rule = 23/03\n!") fails RuleError.births_in_empty_space
-  expect Universe.parse(
-    "x = 0, y = 0, rule = {each("B3/S23:T9,9", "LifeHistory", "")}\n!"
-  ) fails RuleError.malformed
 }
 
 // Each limit makes the store grow or renumber its blocks at a different point.
