@@ -4,6 +4,7 @@
 
 import hashlife { Cell, Rule, Universe }
 import random
+import ./soups { soup }
 
 const gun = """
   ........................O...........
@@ -58,17 +59,6 @@ fn Readings.jump_and_read(edit self, edit universe: Universe, generations: Int) 
   view = universe.view(box, 800, 600)
   @note(view.zoom)
   for n in 0..min(view.columns, view.rows) { @note(view.population_at(n, n)) }
-}
-
-fn soup(width: Int) -> List<Cell> {
-  var rng = random.new(width), cells = List<Cell>()
-  for y in 0..width {
-    for x in 0..width {
-      if rng.next() & 1 == 1 { cells.push(Cell { x, y }) }
-    }
-  }
-
-  cells
 }
 
 fn perform(run: Run, edit readings: Readings) {

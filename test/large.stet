@@ -2,21 +2,8 @@
 // with other vector widths and numbers of cores.
 
 import hashlife { Area, Cell, OutOfMemory, Rule, TooMuchWork, Universe }
-import random
-
-fn check(what: Str, holds: Bool) {
-  if not holds { panic("wrong: {what}") }
-  Console.print("ok: {what}")
-}
-
-fn soup(width: Int) -> List<Cell> {
-  var rng = random.new(1), cells = List<Cell>()
-  for n in 0..width * width {
-    if rng.chance(0.5) { cells.push(Cell { x: n % width, y: n / width }) }
-  }
-
-  cells
-}
+import ../bench/soups { soup }
+import ./checks { check }
 
 // Takes single steps on a flat grid, with a margin that the soup can't cross in the time.
 fn stepped(rule: Rule, cells: [Cell], soup_width: Int, generations: Int) -> List<Cell> {

@@ -3,17 +3,13 @@
 
 import hashlife { Cell, Rule, TooLarge, Universe }
 import random
+import ./checks { check, within_a_second }
 
-fn check(what: Str, holds: Bool) {
-  if not holds { panic("wrong: {what}") }
-  Console.print("ok: {what}")
-}
-
-// Each try takes under 100 ms on an idle machine.
 fn can_set(edit universe: Universe, generation: Int) -> Bool {
-  start = Clock.monotonic()
-  universe.set_generation(generation) catch TooLarge(_) {}
-  check("setting it to {generation} takes under a second", Clock.monotonic() - start < 1s)
+  within_a_second("setting it to {generation}", () => {
+    universe.set_generation(generation) catch TooLarge(_) {}
+  })
+
   universe.generation == generation
 }
 

@@ -1,24 +1,8 @@
 // Repeats jumps that the ordinary tests can't afford, until they're done.
 
-import hashlife { Cell, Rule, TooMuchWork, Universe }
-import random
-
-fn check(what: Str, holds: Bool) {
-  if not holds { panic("wrong: {what}") }
-  Console.print("ok: {what}")
-}
-
-// This is the benchmark's.
-fn soup(width: Int) -> List<Cell> {
-  var rng = random.new(width), cells = List<Cell>()
-  for y in 0..width {
-    for x in 0..width {
-      if rng.next() & 1 == 1 { cells.push(Cell { x, y }) }
-    }
-  }
-
-  cells
-}
+import hashlife { Rule, TooMuchWork, Universe }
+import ../bench/soups { soup }
+import ./checks { check }
 
 fn check_tries(width: Int, memory_limit: Int, generations: Int, max_work: Int, max_tries: Int) {
   var patient = Universe.new(Rule.life(), soup(width), memory_limit), hasty = copy patient

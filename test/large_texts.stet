@@ -1,31 +1,16 @@
 // Opens and saves texts that the ordinary tests can't afford, up to the default allowance.
 
-import hashlife { Area, Cell, OutOfMemory, OverAllowance, Rule, Universe }
-import random
-
-fn check(what: Str, holds: Bool) {
-  if not holds { panic("wrong: {what}") }
-  Console.print("ok: {what}")
-}
-
-// Each takes under 150 ms on an idle machine.
-fn within_a_second<T, E>(what: Str, work: fn() -> T fails E) -> T fails E {
-  start = Clock.monotonic()
-  outcome = work()
-  check("{what} takes under a second", Clock.monotonic() - start < 1s)
-  outcome
-}
+import hashlife { Area, OutOfMemory, Rule, Universe }
+import ../bench/soups { soup }
+import ./checks { check, is_refused, within_a_second }
 
 fn is_out_of_memory(text: Str, memory_limit: Int) -> Bool {
   _ = Universe.parse(text, memory_limit) catch OutOfMemory(_) { return true }
   false
 }
 
-fn soup() {
-  var rng = random.new(8)
-  box = Area { left: 0, top: 0, right: 2047, bottom: 2047 }
-  cells =
-    List.filled_by(2048 * 2048, n => Cell { x: n % 2048, y: n / 2048 }).filter(_ => rng.chance(0.5))
+fn random_cells() {
+  (cells, box) = (soup(2048), Area { left: 0, top: 0, right: 2047, bottom: 2047 })
   universe = Universe.new(Rule.life(), cells)
   rle = within_a_second("writing a soup's RLE", () => universe.to_rle())
   macrocell = within_a_second("writing its macrocell", () => universe.to_macrocell())
@@ -71,11 +56,6 @@ fn dashes() -> Text {
   text
 }
 
-fn is_refused(ask: fn() fails OverAllowance | hashlife.TooLarge) -> Bool {
-  ask() catch OverAllowance(error) { return error.allowance == 1 << 30 }
-  false
-}
-
 fn largest() {
   universe = Universe.parse(dashes())
   check("RLE of over 1 GiB is refused", is_refused(() => { _ = universe.to_rle() }))
@@ -88,7 +68,7 @@ fn largest() {
 }
 
 fn main() {
-  soup()
+  random_cells()
   made_to_collide()
   largest()
 }

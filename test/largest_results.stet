@@ -1,17 +1,8 @@
 // Asks for lists and views on each side of the default allowance, which the ordinary tests can't
 // afford to build.
 
-import hashlife { Area, Cell, OverAllowance, Rule, Universe }
-
-fn check(what: Str, holds: Bool) {
-  if not holds { panic("wrong: {what}") }
-  Console.print("ok: {what}")
-}
-
-fn is_refused(ask: fn() fails OverAllowance) -> Bool {
-  ask() catch error { return error.allowance == 1 << 30 }
-  false
-}
+import hashlife { Area, Cell, Rule, Universe }
+import ./checks { check, is_refused }
 
 fn from_origin(columns: Int, rows: Int) -> Area {
   Area { left: 0, top: 0, right: columns - 1, bottom: rows - 1 }
