@@ -4,11 +4,9 @@ import hashlife { Area, Cell, OverAllowance, Pixels, Rule, Universe, View }
 import random
 import sim
 import ./samples {
-  area_between, cells_inside, everywhere, glider, gun, last, lattice, life, listed, modeled, moved,
-  square,
+  Landmark, area_between, area_near, box_of, cells_inside, everywhere, glider, gun, last, lattice,
+  life, moved, overlap, square,
 }
-
-fn box_of(universe: Universe) -> Area { universe.bounding_box() else panic("it died out") }
 
 test "a list of a gun's billions of cells is refused, and the run carries on" {
   var universe = Universe.new(Rule.life(), hashlife.cells_of(gun), 64 << 20)
@@ -80,17 +78,7 @@ test "so is one whose edges cut the copies of a repeated block" (
   check_list(lattice(points, spacing), area, 0)
 }
 
-// An edge is at a square's own edge or its middle, give or take a few cells.
-type Landmark = Int where -1 <= it <= 1
 type ModestAllowance = Int where 0 <= it <= 1 << 20
-
-fn area_near(radius: Int, edges: [(Landmark, i8)]) -> Area {
-  area_between(edges.map(((landmark, offset)) => landmark * radius + offset))
-}
-
-fn overlap(from: Int, to: Int, radius: Int) -> i128 {
-  max(min(to, radius) - max(from, -radius) + 1, 0)
-}
 
 // The blocks along the edges of a square's area take less than this.
 const scratch_bytes = 128 << 10
@@ -105,7 +93,7 @@ fn bytes_to_sort(universe: Universe, area: Area) -> Int {
 
 fn check_part_of_square(radius: Int, area: Area, allowance: ModestAllowance) {
   universe = square(radius)
-  count = overlap(area.left, area.right, radius) * overlap(area.top, area.bottom, radius)
+  count = overlap(area, radius)
   fits = 16 * count <= allowance
   bytes = sim.bytes_allocated(() => {
     if fits {

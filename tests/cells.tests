@@ -1,5 +1,8 @@
 import hashlife { Area, BadDrawing, Cell, Rule, Universe }
-import ./samples { everywhere, first, last, listed, modeled, moved, soup }
+import ./samples {
+  Landmark, area_between, area_near, cells_inside, everywhere, first, last, lattice, listed,
+  modeled, overlap, soup, square,
+}
 
 test "a universe has the cells that it was given" (early: List<Cell>, late: List<Cell>) {
   var universe = Universe.new(Rule.life(), early)
@@ -10,11 +13,9 @@ test "a universe has the cells that it was given" (early: List<Cell>, late: List
 }
 
 test "only the cells in an area are listed" (points: List<(i8, i8)>, corners: [i8; 4]) {
-  (xs, ys) = (corners[..2].sorted(), corners[2..].sorted())
-  cells = listed(Set.of(points.map(((x, y)) => (Int(x), Int(y)))))
-  area = Area { left: xs[0], top: ys[0], right: xs[1], bottom: ys[1] }
-  inside = cells.filter(cell => xs[0] <= cell.x <= xs[1] and ys[0] <= cell.y <= ys[1])
-  expect Universe.new(Rule.life(), cells).cells_in(area) == inside
+  cells = points.map(((x, y)) => Cell { x, y })
+  area = area_between(corners.map(edge => Int(edge)))
+  expect Universe.new(Rule.life(), cells).cells_in(area) == cells_inside(cells, area)
 }
 
 test "cells can be at the ends of an Int" {
@@ -40,8 +41,7 @@ test "a visit to each cell stops when it fails" {
 
 test "an area that runs along a huge pattern, and has none of its cells, is listed at once" {
   radius = each(10.pow(12), 10.pow(18) + 7)
-  var universe = Universe.new(samples.flood(), [Cell { x: 0, y: 0 }])
-  universe.jump(radius)
+  universe = square(radius)
   for area in samples.areas_around(radius) {
     expect universe.cells_in(area).is_empty() and count_up_to(1, universe, area) == 0
   }
@@ -58,25 +58,12 @@ fn count_up_to(enough: Int, universe: Universe, area: Area) -> Int {
   visits
 }
 
-// An area's edge is at a square's own edge or its middle, give or take a few cells.
-type Landmark = Int where -1 <= it <= 1
-type Edge = (Landmark, i8)
-
 test "a visit takes time for the cells that it finds, however long the area's edges are" (
   radius: Size,
-  edges: [Edge; 4],
+  edges: [(Landmark, i8); 4],
 ) {
-  var universe = Universe.new(samples.flood(), [Cell { x: 0, y: 0 }])
-  universe.jump(radius)
-  at = edges.map(((landmark, offset)) => landmark * radius + offset)
-  (xs, ys) = (at[..2].sorted(), at[2..].sorted())
-  (columns, rows) = (overlap(xs[0], xs[1], radius), overlap(ys[0], ys[1], radius))
-  area = Area { left: xs[0], top: ys[0], right: xs[1], bottom: ys[1] }
-  expect count_up_to(500, universe, area) == min(columns * rows, 500)
-}
-
-fn overlap(from: Int, to: Int, radius: Int) -> i128 {
-  max(min(to, radius) - max(from, -radius) + 1, 0)
+  area = area_near(radius, edges)
+  expect count_up_to(500, square(radius), area) == min(overlap(area, radius), 500)
 }
 
 type Lane = Int where 0 <= it <= 15
@@ -102,15 +89,11 @@ test "so does a visit to a row or a column that runs between the cells" (
 }
 
 test "a block that's repeated is listed wherever it is, whichever edges of the area cut it" (
-  points: [(u8, u8); 2],
+  points: [(u16, u16); 2],
   corners: [i8; 4],
 ) {
-  motif = points.map(((x, y)) => Cell { x: x % 32, y: y % 32 })
-  cells = List.filled_by(64, n => moved(motif, n % 8 * 32 - 128, n / 8 * 32 - 128)).join([])
-  (xs, ys) = (corners[..2].sorted(), corners[2..].sorted())
-  area = Area { left: xs[0], top: ys[0], right: xs[1], bottom: ys[1] }
-  inside = cells.filter(cell => xs[0] <= cell.x <= xs[1] and ys[0] <= cell.y <= ys[1])
-  expect Universe.new(Rule.life(), cells).cells_in(area) == listed(modeled(inside))
+  (cells, area) = (lattice(points, 5), area_between(corners.map(edge => Int(edge))))
+  expect Universe.new(Rule.life(), cells).cells_in(area) == cells_inside(cells, area)
 }
 
 test "a drawing is read from its top left corner" {

@@ -81,6 +81,22 @@ pub fn area_between(edges: [Int]) -> Area {
   Area { left: xs[0], top: ys[0], right: xs[1], bottom: ys[1] }
 }
 
+// An edge is at a square's own edge or its middle, give or take a few cells.
+pub type Landmark = Int where -1 <= it <= 1
+
+pub fn area_near(radius: Int, edges: [(Landmark, i8)]) -> Area {
+  area_between(edges.map(((landmark, offset)) => landmark * radius + offset))
+}
+
+// Counts the cells of `square(radius)` that are in an area.
+pub fn overlap(area: Area, radius: Int) -> i128 {
+  columns = max(min(area.right, radius) - max(area.left, -radius) + 1, 0)
+  rows = max(min(area.bottom, radius) - max(area.top, -radius) + 1, 0)
+  i128(columns) * rows
+}
+
+pub fn box_of(universe: Universe) -> Area { universe.bounding_box() else panic("it died out") }
+
 pub fn cells_inside(cells: [Cell], area: Area) -> List<Cell> {
   listed(modeled(cells))
     .filter(cell => area.left <= cell.x <= area.right and area.top <= cell.y <= area.bottom)
