@@ -2,6 +2,7 @@ import hashlife { Area, Cell, OverAllowance, Rule, TooLarge, Universe }
 import ./model
 import ./plain_texts { plain_macrocell }
 import ./samples { everywhere, glider, gun, last, lattice, life, modeled, moved, soup, square }
+import ./written_texts { check_reads_back, check_written }
 
 test "a macrocell is given in exactly its size" {
   text = "[M2]\n#R B3/S23\n#G 7\n$$$$$$$*$\n$.......*$\n.*$**$\n4 0 1 2 3\n"
@@ -16,14 +17,10 @@ test "an empty universe's macrocell has no blocks" {
 }
 
 fn check_macrocell(universe: Universe) {
-  cells = universe.cells_in(everywhere)
-  text = plain_macrocell("{universe.rule}", universe.generation, modeled(cells))
-  expect universe.to_macrocell(text.size) == text
-  expect universe.to_macrocell(text.size - 1) fails OverAllowance { .. }
-
-  again = Universe.parse(text)
-  expect again.rule == universe.rule and again.generation == universe.generation
-  expect again.cells_in(everywhere) == cells and again.population() == cells.size
+  cells = modeled(universe.cells_in(everywhere))
+  text = plain_macrocell("{universe.rule}", universe.generation, cells)
+  check_written(text, allowance => universe.to_macrocell(allowance))
+  check_reads_back(text, universe)
 }
 
 type FewCells = List<Cell> where it.size <= 12

@@ -5,6 +5,7 @@ import ./samples {
   area_between, cells_inside, everywhere, first, glider, gun, last, lattice, life, modeled, moved,
   soup, square,
 }
+import ./written_texts { check_reads_back, check_written }
 
 test "RLE is given in exactly its size" {
   text = "#CXRLE Pos=-1,-1 Gen=7\nx = 3, y = 3, rule = B3/S23\nbo$2bo$3o!\n"
@@ -28,18 +29,9 @@ test "an empty universe's RLE has zeros for its box" {
 }
 
 fn check_rle(universe: Universe) {
-  cells = universe.cells_in(everywhere)
-  text = plain_rle("{universe.rule}", universe.generation, modeled(cells)) else {
-    expect universe.to_rle() fails TooLarge.coordinate
-    return
-  }
-
-  expect universe.to_rle(text.size) == text
-  expect universe.to_rle(text.size - 1) fails OverAllowance { .. }
-
-  again = Universe.parse(text)
-  expect again.rule == universe.rule and again.generation == universe.generation
-  expect again.cells_in(everywhere) == cells and again.population() == cells.size
+  text = plain_rle("{universe.rule}", universe.generation, modeled(universe.cells_in(everywhere)))
+  check_written(text, allowance => universe.to_rle(allowance))
+  if text is some(whole) { check_reads_back(whole, universe) }
 }
 
 test "scattered cells are written as a plain writer would, and read back" (cells: List<Cell>) {
@@ -152,13 +144,8 @@ test "an area of a huge pattern is written with its own box" {
 
 fn check_area(cells: [Cell], area: Area) {
   universe = Universe.new(Rule.life(), cells)
-  text = plain_rle("B3/S23", 0, modeled(cells_inside(cells, area))) else {
-    expect universe.rle_in(area) fails TooLarge.coordinate
-    return
-  }
-
-  expect universe.rle_in(area, text.size) == text
-  expect universe.rle_in(area, text.size - 1) fails OverAllowance { .. }
+  text = plain_rle("B3/S23", 0, modeled(cells_inside(cells, area)))
+  check_written(text, allowance => universe.rle_in(area, allowance))
 }
 
 test "an area's RLE has just the cells in it" (cells: List<Cell>, area: Area) {
