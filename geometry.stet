@@ -2,6 +2,9 @@
 
 pub data Cell { x: Int, y: Int }
 
+// Live cells in a row, with both ends included.
+internal data Run { y: Int, left: Int, right: Int } where left <= right
+
 // A rectangle that includes all four of its edges.
 pub data Area { left: Int, top: Int, right: Int, bottom: Int } where left <= right and top <= bottom
 

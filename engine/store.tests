@@ -1,9 +1,9 @@
 import sim
 import ../tests/samples
-import ../geometry { Cell }
+import ../geometry { Cell, Run }
 import ./builder { Builder }
 import ./jumping { Job }
-import ./runs { Run }
+import ./from_runs
 import ./tree
 
 fn numbered_tile(number: Int) -> Tile {
@@ -216,7 +216,7 @@ const allowed_excess = 11 << 10
 
 test "a pattern that's been built leaves no stack behind, however many blocks it took" {
   lines = List.filled_by(5000, y => Run { y: 40 * y, left: 0, right: 99 })
-  var store = runs.store_of(lines, Builder.new(Rule.life(), 20_000, ""))
+  var store = from_runs.store_of(lines, Builder.new(Rule.life(), 20_000, ""))
   expect store.bytes_in_lists() <= 20_000
 }
 

@@ -1,9 +1,9 @@
 // Reads RLE text. All of it is checked before any block goes into a store.
 
 import ../engine/builder { Builder }
-import ../engine/runs { Run }
+import ../engine/from_runs
 import ../engine/store { Store }
-import ../geometry { Cell }
+import ../geometry { Cell, Run }
 import ../limits { TooLarge }
 import ../rule { Rule }
 import ./lines { Line, Lines, MalformedText, rule_of }
@@ -13,7 +13,7 @@ pub fn read(text: [u8], memory_limit: Int) -> (Store, Int) {
   claim if succeeds { result.0.is_sound() }
 
   (rule, generation, live) = contents_of(text)
-  (runs.store_of(live, Builder.new(rule, memory_limit, text)), generation)
+  (from_runs.store_of(live, Builder.new(rule, memory_limit, text)), generation)
 }
 
 // This goes through the text twice. Tags may come after the cells, which can't be placed until

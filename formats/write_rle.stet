@@ -1,10 +1,9 @@
 // Writes RLE text.
 
 import ../engine/excerpt { Excerpt }
-import ../engine/rows
-import ../engine/runs { Run }
+import ../engine/to_runs
 import ../engine/store { Store }
-import ../geometry { Area }
+import ../geometry { Area, Run }
 import ../limits { Allowance, OverAllowance, TooLarge }
 import ./output { Output }
 
@@ -41,7 +40,7 @@ pub fn write(store: Store, area: Area, generation: Int, allowance: Allowance) ->
 
   writer.output.add("#CXRLE Pos={writer.box.left},{writer.box.top} Gen={generation}\n")
   writer.output.add("x = {width}, y = {height}, rule = {store.rule}\n")
-  rows.each_run(cells, run => writer.add_run(run))
+  to_runs.each_run(cells, run => writer.add_run(run))
   writer.add_symbol(writer.unwritten, 'o')
   writer.add_symbol(1, '!')
   writer.output.add("\n")

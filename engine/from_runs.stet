@@ -3,13 +3,11 @@
 // It builds a band of rows at a time, from bands of half the height. A band's blocks only change
 // near the end of a run, so each stretch of equal blocks is built once, however long it is.
 
+import ../geometry { Run }
 import ./builder { Builder, Built, blank }
 import ./store { Store }
 import ./tile { empty_tile, tile_level, tile_width, word_of }
 import ./tree { level_around }
-
-// Live cells in a row, with both ends included.
-pub data Run { y: Int, left: Int, right: Int } where left <= right
 
 // A band has this block from `column` until the next Stretch, and is blank before its first one.
 // Columns are counted in blocks.

@@ -5,8 +5,8 @@
 // equal neighbors are merged, so all that's left of it has the end of a run in one of its rows. A
 // band shares its repeated parts, as a store does, since it may be 10^18 blocks long.
 
+import ../geometry { Run }
 import ./excerpt { Excerpt, Part, blank }
-import ./runs { Run }
 import ./tile { tile_level, tile_width, word_of }
 import ./tree { Place }
 
