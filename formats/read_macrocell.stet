@@ -7,22 +7,10 @@ import ../engine/tile { Tile, empty_tile, tile_level, tile_width, word_of }
 import ../limits { TooLarge }
 import ../rule { Rule }
 import ./lines { Line, Lines, MalformedText, rule_of }
-
-// The smallest blocks are 8 cells wide. Each byte is a row, and its bit x is a cell.
-pub const square_level = 3
-pub const square_width = 1 << square_level
-
-pub type Square = [u8; square_width]
-
-pub const empty_square: Square = [0; square_width]
+import ./macrocell { Quarters, Square, empty_square, no_quarters, square_level, square_width }
 
 // No cell can get further from an Int's coordinates than a block of this level reaches.
 const max_level = 65
-
-// The numbers of a block's quarters in reading order, with 0 for any that has no live cell.
-pub type Quarters = [Int; 4]
-
-pub const no_quarters: Quarters = [0; 4]
 
 type Block {
   line: Int,

@@ -4,8 +4,8 @@ import ../engine/store { Id, Quadrants, Store, empty, empty_quadrants, se }
 import ../engine/survey
 import ../engine/tile { Tile, tile_level, tile_width, word_of }
 import ../limits { Allowance, OverAllowance }
+import ./macrocell { Quarters, Square, empty_square, no_quarters, square_level, square_width }
 import ./output { Output }
-import ./read_macrocell { Quarters, Square, empty_square, no_quarters, square_level, square_width }
 
 // Each of its methods writes a block after its quarters, unless it's empty or has been written, and
 // returns the block's number.
