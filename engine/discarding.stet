@@ -73,11 +73,10 @@ fn Store.tell_thrift(edit self, notes: Notes, last_kept: Age) {
   }
 }
 
-// The bytes that the entries of each age take.
-type Census = [Int; unreachable + 1]
+type BytesByAge = [Int; unreachable + 1]
 
 // A block is as young as the youngest thing that needs it.
-fn Store.note_ages(edit self, notes: Notes) -> Census {
+fn Store.note_ages(edit self, notes: Notes) -> BytesByAge {
   proved require @is_sound(), notes.are_for(self)
   claim @is_sound(), @has_ages(notes)
 
@@ -110,7 +109,7 @@ inline fn age_futures(
   edit words: [u32],
   notes: Notes,
   now: Time,
-  edit bytes: Census,
+  edit bytes: BytesByAge,
 ) {
   spec entries = futures.entries(old words)
   proved require futures.end() <= notes.first_future,
@@ -152,7 +151,7 @@ inline fn age_branches(
   branches: Table<branch_words>,
   edit words: [u32],
   notes: Notes,
-  edit bytes: Census,
+  edit bytes: BytesByAge,
 ) {
   spec entries = branches.entries(old words)
   proved require branches.end() <= notes.first_block, notes.end == notes.origin() + branches.count

@@ -5,7 +5,6 @@
 
 import random
 import sha256
-import ./table { hash_of_word }
 import ./tile { Tile, empty_tile }
 
 pub type Hasher { tile_keys: [Tile; 2], pair_keys: [u64; 2] }
@@ -46,4 +45,10 @@ inline fn keyed_sum(tile: Tile, keys: Tile) -> u64 {
 pub inline fn Hasher.of_pair(self, first: u64, second: u64, more: u64) -> u32 {
   (a, b) = (first ^ @pair_keys[0], second ^ @pair_keys[1])
   hash_of_word(((a *% b) ^ a.mul_high(b)) +% more)
+}
+
+// Makes a hash that depends on every bit of a word. The factor is 2^64 over the golden ratio.
+pub inline fn hash_of_word(word: u64) -> u32 {
+  factor = u64(0x9e37_79b9_7f4a_7c15)
+  u32(((word *% factor) ^ word.mul_high(factor)) >> 32)
 }

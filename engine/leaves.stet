@@ -150,7 +150,7 @@ inline fn Store.draft_of_four(self, at: Size, generations: Int) -> Draft {
   claim is_stepped(tiled(result.tile), @stack, at, 2, @rule, generations)
 
   four = @held[at..][..4]
-  proof held_are_tiles(self, at, 4)
+  proof held_are_known(self, at, 4)
   (a, b, c, d) = (@rows(four[nw]), @rows(four[ne]), @rows(four[sw]), @rows(four[se]))
   Draft.of(tile.middle_after(@rule, a, b, c, d, generations), @hasher)
 }
@@ -177,7 +177,7 @@ inline fn Store.between(self, at: Size) -> Tile {
   claim tiled(result) == between_at(@stack, at)
 
   ids = @held[at..][..5]
-  proof held_are_tiles(self, at, 5)
+  proof held_are_known(self, at, 5)
   (a, b, c, d) = (@rows(ids[0]), @rows(ids[1]), @rows(ids[3]), @rows(ids[4]))
   proof tile.between_tiles(a, b, c, d)
   tile.middle_of(a, b, c, d)

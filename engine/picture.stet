@@ -8,9 +8,9 @@ import ../geometry { Area, Zoom }
 import ../limits { Allowance, OverAllowance }
 import ./count { Count }
 import ./directory { Directory }
+import ./hashing { hash_of_word }
 import ./store { Id, Store, empty }
 import ./survey
-import ./table
 import ./tile { Tile, empty_tile, tile_level, tile_width, word_of }
 import ./tree { Place }
 
@@ -235,7 +235,7 @@ fn Picture.gather(edit self, store: Store, area: Area, room: Contents) -> List<I
     (x, y) = (pixel_of(place.left, @zoom), pixel_of(place.top, @zoom))
     visible = visible_pixels(x & ~7, y & ~7, pixels)
     var patch = SparsePatch { lit: 0, first_count: @counts.size }
-    edit earlier = recent[table.hash_of_word(u64(block)) >> 26]
+    edit earlier = recent[hash_of_word(u64(block)) >> 26]
     if earlier.block == block and earlier.visible == visible and place.level == level {
       patch.lit = earlier.patch.lit
       for n in 0..patch.lit.count_ones() { @counts.push(@counts[earlier.patch.first_count + n]) }

@@ -210,12 +210,6 @@ inline fn Table.slots_between(self, from: Int, to: Int) -> Int {
   (to - from).floor_mod(slots_per_entry * @capacity)
 }
 
-// Makes a hash that depends on every bit of a word. The factor is 2^64 over the golden ratio.
-pub inline fn hash_of_word(word: u64) -> u32 {
-  factor = u64(0x9e37_79b9_7f4a_7c15)
-  u32(((word *% factor) ^ word.mul_high(factor)) >> 32)
-}
-
 // Where the entries end, and where they would if the table were full.
 pub spec fn Table.end(self) -> Int { @start + width * @count }
 

@@ -3,7 +3,7 @@
 import ../geometry { Cell }
 import ./block { Block, in_corner, joined_at }
 import ./store {
-  Room, Store, Tree, empty, empty_tree, ne, nw, se, sw, empty_is_blank, held_is_known,
+  Room, Store, Tree, empty, empty_tree, ne, nw, se, sw, empty_is_blank, held_are_known,
   parts_are_named, pattern_is_named,
 }
 import ./tile { tile_level, tile_width, word_of }
@@ -48,7 +48,7 @@ pub fn hold_padded(edit store: Store, level: Int) {
       // The part that touches the origin is in the opposite corner of its quadrant.
       var quadrants = [empty; 4]
       quadrants[se - which] = store.held[which]
-      proof held_is_known(store, which)
+      proof held_are_known(store, which, 1)
       proof empty_is_blank(store.legend)
       prove store.legend.names_parts(quadrants, in_corner(parts[which], which))
       padded = store.join(quadrants, inner)

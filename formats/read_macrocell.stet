@@ -12,7 +12,8 @@ import ./macrocell { Quarters, Square, empty_square, no_quarters, square_level, 
 // No cell can get further from an Int's coordinates than a block of this level reaches.
 const max_level = 65
 
-type Block {
+// A block, as a line of the text defines it.
+type Definition {
   line: Int,
   level: Int,
   // A smallest block has rows, and a larger one has quarters.
@@ -21,7 +22,7 @@ type Block {
   is_used: Bool = false,
 }
 
-fn Block.is_empty(self) -> Bool { @quarters == no_quarters and @rows == empty_square }
+fn Definition.is_empty(self) -> Bool { @quarters == no_quarters and @rows == empty_square }
 
 pub fn is_macrocell(text: [u8]) -> Bool { text.starts_with("[M2]") }
 
@@ -35,11 +36,11 @@ pub fn read(text: [u8], memory_limit: Int) -> (Store, Int) {
   (store, generation)
 }
 
-fn contents_of(text: [u8]) -> (Rule, Int, List<Block>) {
+fn contents_of(text: [u8]) -> (Rule, Int, List<Definition>) {
   claim never panics
 
   // Block 0 stands for an empty quarter of any size.
-  var blocks: List<Block> = [Block { line: 1, level: square_level, is_used: true }]
+  var blocks: List<Definition> = [Definition { line: 1, level: square_level, is_used: true }]
   var rule = Rule.life(), generation = 0
   for line in Lines(text) {
     if line.number == 1 {
@@ -63,8 +64,8 @@ fn contents_of(text: [u8]) -> (Rule, Int, List<Block>) {
 }
 
 // Reads a line such as .*$..*$***$
-fn square(line: Line) -> Block {
-  var block = Block { line: line.number, level: square_level }, x = 0, y = 0
+fn square(line: Line) -> Definition {
+  var block = Definition { line: line.number, level: square_level }, x = 0, y = 0
   for symbol in line.bytes {
     if y == square_width { fail line.fault() }
     match symbol {
@@ -82,9 +83,9 @@ fn square(line: Line) -> Block {
 }
 
 // Reads a line such as 4 0 1 2 3, and marks its quarters as used.
-fn larger_block(line: Line, edit blocks: [Block]) -> Block {
+fn larger_block(line: Line, edit blocks: [Definition]) -> Definition {
   [first, a, b, c, d] = line.bytes.words_n(6) else fail line.fault()
-  var block = Block { line: line.number, level: line.count(first, :coordinate) }
+  var block = Definition { line: line.number, level: line.count(first, :coordinate) }
   if block.level <= square_level { fail line.fault() }
 
   for which, word in [a, b, c, d] {
@@ -100,7 +101,7 @@ fn larger_block(line: Line, edit blocks: [Block]) -> Block {
 }
 
 // Makes the last block the pattern. Every other block is a part of it.
-fn store_of(blocks: [Block], take builder: Builder) -> Store {
+fn store_of(blocks: [Definition], take builder: Builder) -> Store {
   claim if succeeds { result.is_sound() }
 
   last = blocks.size - 1
@@ -132,7 +133,7 @@ fn looked_up(quarters: Quarters, built: [Built]) -> [Built; 4] {
 
 // Returns the quarters and the level of the smallest square of tiles, in the middle of a block,
 // that has all of its cells. A text may wrap its pattern in any amount of empty space.
-fn trimmed(blocks: [Block], whole: Block) -> (Quarters, Int) {
+fn trimmed(blocks: [Definition], whole: Definition) -> (Quarters, Int) {
   var quarters = whole.quarters, level = whole.level
   while level > tile_level + 1 {
     var middle = no_quarters
@@ -153,7 +154,7 @@ fn trimmed(blocks: [Block], whole: Block) -> (Quarters, Int) {
 }
 
 // Returns the four tiles that meet at the origin, for a pattern that's no larger than one.
-fn around_origin(blocks: [Block], number: Int) -> [Tile; 4] {
+fn around_origin(blocks: [Definition], number: Int) -> [Tile; 4] {
   var tiles = [empty_tile; 4]
   if blocks[number].is_empty() { return tiles }
 
@@ -169,13 +170,13 @@ fn around_origin(blocks: [Block], number: Int) -> [Tile; 4] {
 }
 
 // Returns a tile that has a block in its top left corner.
-fn tile_of(blocks: [Block], number: Int) -> Tile {
+fn tile_of(blocks: [Definition], number: Int) -> Tile {
   var tile = empty_tile
   paint(edit tile, blocks, number, 0, 0)
   tile
 }
 
-fn paint(edit tile: Tile, blocks: [Block], number: Int, left: Int, top: Int) {
+fn paint(edit tile: Tile, blocks: [Definition], number: Int, left: Int, top: Int) {
   block = blocks[number]
   if block.level == square_level {
     for y, row in block.rows { tile[word_of(top + y)] |= u32(row) << left }

@@ -131,7 +131,7 @@ fn value_of(line: Line, field: [u8], name: Str) -> [u8] {
   value.trim()
 }
 
-type Count = Int where it >= 0
+type RunLength = Int where it >= 0
 
 // What follows the header. Only its live cells have to be at an Int's coordinates.
 type Body {
@@ -140,14 +140,14 @@ type Body {
   x: Int?,
   y: Int?,
   // The digits since the last symbol, which may have been on earlier lines.
-  count: Count? = none,
+  count: RunLength? = none,
   runs: List<Run> = [],
 }
 
 fn Body.read(edit self, line: Line) {
   for symbol in line.bytes {
     if symbol.to_digit(10) is some(digit) {
-      @count = Count.of(10 * i128(@count else 0) + digit) else fail TooLarge.coordinate
+      @count = RunLength.of(10 * i128(@count else 0) + digit) else fail TooLarge.coordinate
     } else if not symbol.is_space() {
       count = @count.take() else 1
       if count == 0 { fail line.fault() }

@@ -8,9 +8,9 @@ pub proof fn empty_is_blank(legend: Legend) {
   claim legend.leaves[0] is :blank, legend.branches[0] is :blank
 }
 
-pub proof fn held_is_known(store: Store, at: Int) {
-  require store.is_sound(), 0 <= at < store.held.size
-  claim store.legend.means(store.held[at], store.stack[at])
+pub proof fn held_are_known(store: Store, start: Int, count: Int) {
+  require store.is_sound(), 0 <= start, start + count <= store.stack.size
+  claim every at in start..start + count { store.legend.means(store.held[at], store.stack[at]) }
 }
 
 proof fn branch_is_stored(store: Store, id: Id) {
@@ -174,11 +174,6 @@ proof fn searches_are_for(store: Store, searches: Searches, from: Int, size: Int
   }
 }
 
-proof fn held_are_tiles(store: Store, start: Int, count: Int) {
-  require store.is_sound(), 0 <= start, start + count <= store.stack.size
-  claim every at in start..start + count { store.legend.means(store.held[at], store.stack[at]) }
-}
-
 pub proof fn stepped_alike(
   middle: Block,
   tiles: [Block],
@@ -204,7 +199,7 @@ proof fn empty_nine_stays_empty(store: Store, at: Int, generations: Int) {
     every place in at..at + 9 { store.held[place] == empty }
   claim is_stepped(tiled(empty_tile), store.stack, at, 3, store.rule, generations)
 
-  held_are_tiles(store, at, 9)
+  held_are_known(store, at, 9)
   tile.between_blanks()
   block.blank_stays_blank(store.rule, tile_level + 1, generations)
 }
