@@ -38,7 +38,7 @@ fn Excerpt.clip_parts(
 ) -> [Part; 4] {
   var parts = [blank; 4]
   for which, block in quadrants {
-    // allow(may-not-terminate): each call is one level down, and there are fewer than 70 levels.
+    // allow(may-not-terminate): each call is one level down, from `max_pattern_level` at most.
     parts[which] = @clip(block, place.quadrant(which), edit known)
   }
 

@@ -35,7 +35,7 @@ fn band_of(runs: [Run], level: Int, edit builder: Builder) -> List<Stretch> {
 
   middle = runs.partition_point(run => (run.y >> (level - 1)) & 1 == 0)
 
-  // allow(may-not-terminate): each call is one level down, and there are fewer than 70 levels.
+  // allow(may-not-terminate): each call is one level down, from `max_pattern_level` at most.
   north = band_of(runs[..middle], level - 1, edit builder)
   south = band_of(runs[middle..], level - 1, edit builder)
 

@@ -12,6 +12,7 @@ part frames, grids, proofs/jumping, proofs/frames, proofs/grids
 import ../limits { OutOfMemory, TooMuchWork }
 import ../rule { Rule }
 import ./block { Block, Point, Scene, differs_within, joined_at }
+import ./levels { level_for_jump }
 import ./store {
   Batch, Goal, Id, Legend, Quadrants, Request, Stacks, Store, Tree, empty, ne, nw, se, sw,
   between_at, empty_batch_is_done, is_stepped, parts_are_named, pattern_is_named, stepped_alike,
@@ -99,9 +100,7 @@ fn Job.begin(edit store: Store, generations: Int, is_batched: Bool) -> Job {
   claim store.is_sound()
   claim if succeeds { result.is_in(store) and result.generations == generations }
 
-  // A pattern spreads by at most one cell in a generation. If it starts in the middle quarter, it
-  // stays in the middle half for as many generations as an eighth of the width.
-  level = max(store.pattern.level + 2, generations.bit_width() + 3)
+  level = level_for_jump(store.pattern.level, generations)
   tree.hold_padded(edit store, level)
   batch = store.recall(0, 0, 1, generations, proof_only(level))
   var job = Job { generations, level, is_batched, whole: batch.request }

@@ -1,5 +1,7 @@
 import sim
+import ../geometry { Cell }
 import ../tests/samples
+import ./levels { max_level, max_pattern_level }
 import ./store { check_future_slots, have_same_tables, store_with, work_done }
 
 // README.md gives this figure.
@@ -15,6 +17,17 @@ test "a paused job takes at most 4 KiB, even with a frame for every level" {
   (frame, size) = (frames[0], frames.size)
   bytes = sim.bytes_allocated(() => for _ in size..65 { frames.push(frame) })
   expect 0 < bytes <= 2 * (4 << 10)
+}
+
+test "the widest pattern, and its longest jump, reach the highest levels and go no further" {
+  corners = [samples.first, samples.last].map(at => Cell { x: at, y: at })
+  var store = store_with(samples.flood(), corners, 1 << 30), paused: Job? = none
+  widest = jump(edit store, edit paused, samples.last, Int.max_value())
+  expect widest.level == max_pattern_level
+
+  store.set_pattern(widest)
+  abandon(edit store, edit paused)
+  expect Job.begin(edit store, samples.last, is_batched: true).level == max_level
 }
 
 type Ending = done | given_up | out_of_memory

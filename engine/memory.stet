@@ -62,9 +62,6 @@ fn Store.waiter_limit(self) -> Int {
   max(@bytes_for_stacks() - others, 0) / stack_bytes_per_waiter
 }
 
-// Batches of one go on even beyond that limit, but there's at most one for each level.
-const max_levels = 70
-
 // Returns how many futures may be looked up together, leaving some of the stacks for lower levels.
 pub inline fn Store.batch_limit(self) -> Size {
   ((@waiter_limit() - @waiters.size) / 2).clamp(1, max_batch)
@@ -75,7 +72,8 @@ pub inline fn Store.batch_limit(self) -> Size {
 inline fn Store.reserve_stacks(edit self, more_waiters: Size) {
   claim identical(self, old self)
 
-  limit = @waiter_limit() + max_levels
+  // Batches of one go on even beyond the waiters' limit, but there's at most one for each level.
+  limit = @waiter_limit() + max_level
   if 2 * (@waiters.size + more_waiters + 1) <= limit { return }
   reserve_up_to(edit @waiters, limit)
   reserve_up_to(edit @unfinished, limit)

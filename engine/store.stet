@@ -13,6 +13,7 @@ import ../rule { Rule }
 import ./block { Block, differs_within, joined, joined_at, tiled }
 import ./count { Count }
 import ./hashing { Hasher, default_hasher }
+import ./levels { max_level }
 import ./table { Table }
 import ./thrift { Thrift }
 import ./tile { Tile, empty_tile, tile_level, tile_width }

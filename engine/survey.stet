@@ -1,6 +1,7 @@
 // Finds where a pattern's live cells are, and how many are in an area.
 
 import ../geometry { Area, Cell }
+import ./levels { int_level }
 import ./store { Id, Quadrants, Store, Tree, empty, ne, nw, se, sw }
 import ./tile { Tile, empty_tile, tile_level, tile_width, word_of }
 import ./tree { Place }
@@ -68,9 +69,6 @@ pub fn reach(store: Store) -> i128 {
 
   furthest
 }
-
-// A square of this level, around the origin, has exactly the cells at an Int's coordinates.
-const int_level = 64
 
 // Says whether a live cell is further beyond an Int's coordinates than it could have moved in so
 // many generations. The engine relies on there being none, for the universe's own generation.
@@ -193,7 +191,7 @@ fn Search.visit_parts<E>(
     found = if part.level <= @level {
       visit(block, part)
     } else {
-      // allow(may-not-terminate): each call is one level down, and there are fewer than 70 levels.
+      // allow(may-not-terminate): each call is one level down, from `max_pattern_level` at most.
       @visit_parts(store, store.quadrants(block), part, visit)
     }
 
@@ -275,7 +273,7 @@ inline fn Census.count_block(edit self, store: Store, block: Id, place: Place, m
   is_remembered = (place.level - @level) % 3 == 0
   if is_remembered and @known.get(cut) is some(count) { return count }
 
-  // allow(may-not-terminate): each call is one level down, and there are fewer than 70 levels.
+  // allow(may-not-terminate): each call is one level down, from `max_pattern_level` at most.
   count = try @count_parts(store, store.quadrants(block), place, most)
   if is_remembered and (cut.is_at_edge() or @known.size < @max_known) { @known[cut] = count }
   count

@@ -182,7 +182,7 @@ fn Row.visit_piece<E>(self, excerpt: Excerpt, piece: Piece, origin: Int, visit: 
       if (summary.lit >> @y) & 1 == 0 { return }
       if (summary.solid >> @y) & 1 == 1 { return visit(solid_run(y, left, piece.width)) }
 
-      // allow(may-not-terminate): a pair's parts are from lower levels, and there are fewer than 70.
+      // allow(may-not-terminate): pairs nest no deeper than `max_pattern_level`.
       for part in @pairs[number] { @visit_piece(excerpt, part, left, visit) }
     }
     :copies(leaf) => {

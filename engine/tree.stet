@@ -192,7 +192,7 @@ fn paint_quadrants(edit store: Store, place: Place, edit strips: [Strip]) {
     (start, end) = (starts[which], starts[which + 1])
     if start == end { continue }
 
-    // allow(may-not-terminate): each call is one level down, and there are fewer than 70 levels.
+    // allow(may-not-terminate): each call is one level down, from `max_pattern_level` at most.
     paint(edit store, first + which, place.quadrant(which), edit strips[start..end])
   }
 }

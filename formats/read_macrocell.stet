@@ -1,6 +1,7 @@
 // Reads macrocell text. All of it is checked before any block goes into a store.
 
 import ../engine/builder { Builder, Built, blank }
+import ../engine/levels { max_pattern_level }
 import ../engine/store { Store, se }
 import ../engine/survey
 import ../engine/tile { Tile, empty_tile, tile_level, tile_width, word_of }
@@ -8,9 +9,6 @@ import ../limits { TooLarge }
 import ../rule { Rule }
 import ./lines { Line, Lines, MalformedText, rule_of }
 import ./macrocell { Quarters, Square, empty_square, no_quarters, square_level, square_width }
-
-// No cell can get further from an Int's coordinates than a block of this level reaches.
-const max_level = 65
 
 // A block, as a line of the text defines it.
 type Definition {
@@ -112,7 +110,7 @@ fn store_of(blocks: [Definition], take builder: Builder) -> Store {
   }
 
   (quarters, level) = trimmed(blocks, blocks[last])
-  if level > max_level { fail TooLarge.coordinate }
+  if level > max_pattern_level { fail TooLarge.coordinate }
 
   var built = List.filled(blocks.size, blank)
   for number, block in blocks {

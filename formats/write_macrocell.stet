@@ -49,7 +49,7 @@ fn Writer.block(edit self, store: Store, id: Id, level: Int) -> Int {
   number = if level == tile_level {
     @part_of(store.tile(id), level, 0, 0)
   } else {
-    // allow(may-not-terminate): each call is one level down, and there are fewer than 70 levels.
+    // allow(may-not-terminate): each call is one level down, from `max_pattern_level` at most.
     @branch(store, store.quadrants(id), level)
   }
 
