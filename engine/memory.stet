@@ -4,8 +4,6 @@
 
 part of store
 
-const min_memory_limit = 3968
-
 // A number of each kind of entry.
 pub data Room { leaves: Int = 0, branches: Int = 0, futures: Int = 0 }
 
@@ -13,7 +11,14 @@ const bytes_per_leaf = 4 * (leaf_words + table.slots_per_entry)
 const bytes_per_branch = 4 * (branch_words + table.slots_per_entry)
 const bytes_per_future = 4 * (future_words + table.slots_per_entry)
 
+// What a new store has room for, which is enough for a small pattern and a short jump.
 const first_capacity = Room { leaves: 12, branches: 28, futures: 26 }
+
+// The least limit is a promise to callers, so it isn't worked out from the sizes above. It was once
+// 64 blocks of 62 bytes. `first_capacity` has to fit in what it leaves beside the stacks' share.
+const min_memory_limit = 3968
+
+expect first_capacity.bytes() <= min_memory_limit - min_memory_limit / stacks_divisor
 
 // With no more than this, the entries can be numbered by u32s.
 const max_numbered_bytes = bytes_per_branch * ((1 << 32) - 1)
@@ -30,10 +35,15 @@ fn Room.bytes(self) -> Int {
   @leaves * bytes_per_leaf + @branches * bytes_per_branch + @futures * bytes_per_future
 }
 
+// Each kind of entry gets this part of the free bytes even if it's been little used, so that a
+// change in the work doesn't at once make the store lay itself out again.
+const even_share_divisor = 32
+const kinds_of_entry = 3
+
 // Divides some bytes among the kinds of entry, mostly as this room is, but leaving none out.
 fn Room.scaled_to(self, bytes: Int) -> Room {
-  (whole, even_share) = (@bytes(), bytes / 32)
-  rest = bytes - 3 * even_share
+  (whole, even_share) = (@bytes(), bytes / even_share_divisor)
+  rest = bytes - kinds_of_entry * even_share
   Room {
     leaves: even_share / bytes_per_leaf + Int(i128(@leaves) * rest / whole),
     branches: even_share / bytes_per_branch + Int(i128(@branches) * rest / whole),
@@ -46,7 +56,10 @@ const max_batch = 4096
 const max_drafts = 1024
 
 // The part of the limit that's set aside for the stacks, the drafts and the fingerprints.
-fn Store.bytes_for_stacks(self) -> Int { min(@memory_limit / 16, 8 << 20) }
+const stacks_divisor = 16
+const max_bytes_for_stacks = 8 << 20
+
+fn Store.bytes_for_stacks(self) -> Int { min(@memory_limit / stacks_divisor, max_bytes_for_stacks) }
 
 // Drafts of leaves get up to a quarter of those bytes.
 fn Store.draft_limit(self) -> Size {
@@ -108,18 +121,32 @@ fn Store.used(self) -> Room {
 
 fn Store.bytes(self) -> Int { 4 * @words.size }
 
+// The next three say how full a store may be, from the first remedy to the last. Laying it out
+// takes time for all of its entries, so each has to leave room for many more.
+
+// A store that can grow stays half free, so it's seldom laid out.
+fn roomy_size_for(entries: Room) -> Int { 2 * entries.bytes() }
+
+// One that's over three quarters full discards, since just dividing the rest again would gain
+// little.
+fn Store.max_before_discarding(self) -> Int { @bytes() - @bytes() / 4 }
+
+// With less than an eighth to work in even then, nearly all of the time would go on discarding. So
+// the store is out of memory.
+fn Store.max_in_use(self) -> Int { @bytes() - @bytes() / 8 }
+
 fn Store.make_room(edit self, more: Room) {
   proved require @is_sound()
   claim @is_sound(), @pattern.level == old @pattern.level
 
   wanted = @used().plus(more)
-  if 2 * wanted.bytes() > @bytes() and @bytes() < @max_bytes() { @grow_or_thin_out(more) }
+  if roomy_size_for(wanted) > @bytes() and @bytes() < @max_bytes() { @grow_or_thin_out(more) }
 
-  // With less than an eighth to work in, nearly all of the time would go on discarding.
-  max_in_use = @bytes() - @bytes() / 8
-  if @used().plus(more).bytes() > @bytes() - @bytes() / 4 { @discard(max_in_use - more.bytes()) }
+  if @used().plus(more).bytes() > @max_before_discarding() {
+    @discard(@max_in_use() - more.bytes())
+  }
 
-  fits = @used().plus(more).bytes() <= max_in_use
+  fits = @used().plus(more).bytes() <= @max_in_use()
   needed = if fits { @used().plus(more) } else { @used() }
   @lay_out(needed.plus(wanted.scaled_to(@bytes() - needed.bytes())))
   if not fits { fail OutOfMemory { memory_limit: @memory_limit } }
@@ -132,7 +159,7 @@ fn Store.grow_or_thin_out(edit self, more: Room) {
 
   if not @thrift.should_grow(@bytes()) and @may_discard_early { @discard(@bytes() - more.bytes()) }
 
-  bytes = 2 * @used().plus(more).bytes()
+  bytes = roomy_size_for(@used().plus(more))
   if bytes > @bytes() { @grow_to(bytes) }
 }
 

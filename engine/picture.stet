@@ -219,6 +219,9 @@ type Gathered {
   patch: SparsePatch = SparsePatch { lit: 0, first_count: 0 },
 }
 
+// `gather` keeps 2^this recent patches, and finds one by the top bits of its block's 32-bit hash.
+const recent_bits = 6
+
 // Does what `pack` does, for the zooms beyond it.
 fn Picture.gather(edit self, store: Store, area: Area, room: Contents) -> List<Int> {
   (pixels, level) = (area.at_zoom(@zoom), @zoom + sparse_patch_bits)
@@ -230,12 +233,12 @@ fn Picture.gather(edit self, store: Store, area: Area, room: Contents) -> List<I
   @counts.reserve_exact(room.counts)
 
   // A regular pattern has the same few blocks many times.
-  var recent = [Gathered {}; 64]
+  var recent = [Gathered {}; 1 << recent_bits]
   survey.each_block(store, area, level, (block, place) => {
     (x, y) = (pixel_of(place.left, @zoom), pixel_of(place.top, @zoom))
     visible = visible_pixels(x & ~7, y & ~7, pixels)
     var patch = SparsePatch { lit: 0, first_count: @counts.size }
-    edit earlier = recent[hash_of_word(u64(block)) >> 26]
+    edit earlier = recent[hash_of_word(u64(block)) >> (32 - recent_bits)]
     if earlier.block == block and earlier.visible == visible and place.level == level {
       patch.lit = earlier.patch.lit
       for n in 0..patch.lit.count_ones() { @counts.push(@counts[earlier.patch.first_count + n]) }
