@@ -1,30 +1,85 @@
 # hashlife
-A Stet package that advances two-state cell patterns, such as those of Conway's Game of Life, by
-billions of generations on an unbounded plane. It uses the Hashlife method: identical square blocks
-are stored once, and their futures are remembered and reused, within a memory limit.
+This Stet package shows what a pattern of cells becomes after billions of generations, in Conway's Game
+of Life or under any similar rule. You give it live cells on an unbounded plane, and it jumps ahead to
+exactly the cells that single steps would give. You can then count them, view them or save them.
 
-Add it to your project with `stet add PATH_TO_THIS_FOLDER cells/hashlife`.
+It uses the Hashlife method, which stores identical square blocks once and reuses their futures, within
+a memory limit that you choose. So a regular pattern goes 10^18 generations in milliseconds. A chaotic
+one gains little from that, and can take longer than you'd want to wait.
 
+## Open a pattern, jump, look and save
+Make a program, and add this package to it:
+```sh
+stet new gun tool empty
+cd gun
+stet add PATH_TO_THIS_FOLDER cells/hashlife
+```
+Put this in src/main.stet:
 ```stet
-import cells/hashlife { Rule, Universe }
+import cells/hashlife { Universe }
+import io
+
+// Gosper's glider gun, as RLE. To open a file instead, pass `io.read("gun.rle")` to `parse`.
+const gun = """
+  x = 36, y = 9, rule = B3/S23
+  24bo$22bobo$12b2o6b2o12b2o$11bo3bo4b2o12b2o$2o8bo5bo3b2o$2o8bo3bob2o4b
+  obo$10bo5bo7bo$11bo3bo$12b2o!
+  """
 
 fn main() {
-  glider = hashlife.cells_of(".O.\n..O\nOOO")
-  var universe = Universe.new(Rule.parse("B3/S23"), glider, memory_limit: 64 << 20)
-  universe.jump(4_000_000_000)
+  var universe = Universe.parse(gun)
+  universe.jump(1_000_000_000_000)
 
   box = universe.bounding_box() else return
-  Console.print("{universe.population()} cells, from ({box.left}, {box.top})")
-  Console.print("{universe.view(box, 80, 24)}")
+  Console.print("{universe.population()} cells, as far as ({box.right}, {box.bottom})")
+  Console.print("{universe.view(box, 8, 8)}")
+
+  io.save("gun.mc", universe.to_macrocell())
+  saved = Universe.parse(io.read("gun.mc"))
+  Console.print("gun.mc is at generation {saved.generation}")
 }
 ```
-```text
-5 cells, from (1000000000, 1000000000)
-.O.
-..O
-OOO
+Allow it to write gun.mc, and run it:
+```sh
+stet needs src/main.stet --fix
+stet run
 ```
-demo/main.stet goes further. Build it with `stet build demo/main.stet -o tmp/demo`, and run tmp/demo.
+It prints the gun's stream of gliders, from so far away that each pixel is billions of cells wide:
+```text
+166666666713 cells, as far as (250000000017, 250000000004)
+OO......
+.OO.....
+..OO....
+...OO...
+....OO..
+.....OO.
+......OO
+.......O
+gun.mc is at generation 1000000000000
+```
+`parse` opens both of the usual formats, RLE and macrocell. Save a long run as macrocell, which stays
+short for a huge, regular pattern. If a pattern isn't yours, give `jump` a `max_work`, so that it fails
+instead of running on. demo/main.stet has more examples. To run it, build it in this folder with
+`stet build demo/main.stet -o tmp/demo`, and then run tmp/demo.
+
+## What's proved, and what's only tested
+Stet's prover has shown these for every pattern, rule and memory limit:
+- **A jump that succeeds gives exactly the cells that single steps would,** however long it is, and
+  however many tries it took.
+- **Discarding remembered futures changes no cell.**
+- **An `add` or a `jump` that fails changes no cell,** and no generation passes.
+- **The generation is counted exactly.** A jump that would take it beyond an Int is refused, and setting
+  it changes no cell.
+- **No rule brings empty space to life.**
+
+Those proofs are about the cells that a universe holds. These are only tested:
+- **The right cells go in,** from a list, a drawing or a text, and a damaged text doesn't cause a panic.
+- **The right answers come out,** as populations, boxes, lists, views and texts. So it's only tested
+  that a saved run opens as it was.
+- **A jump finishes,** and a universe stays within its memory limit.
+
+To check all of that, run `stet prove --thorough` and then `stet test --thorough --scripts`. The
+[last section](#the-proofs-and-tests-in-full) says just what they cover.
 
 ## Calls
 | Call | What it does |
@@ -60,12 +115,9 @@ A call that fails changes no cell, and no generation passes, so you can carry on
 - **`MalformedText`:** a text can't be read. Its `line` is the one at fault, counted from 1. If it's
   the text's rule that's refused, the failure is a `RuleError`, as from `Rule.parse`.
 
-## Opening and saving
-```stet
-var universe = Universe.parse(io.read("gun.rle"))
-universe.jump(1_000_000_000_000)
-io.save("gun.mc", universe.to_macrocell())
-```
+## The two text formats
+The rest of this page is for reference, and you don't need it to get started.
+
 A whole pattern's text reads back as the same rule, generation and cells, and those always give the
 same text. A text whose first line starts with `[M2]` is macrocell, and any other is RLE. Either may
 have blank lines, and its lines may end in LF, CRLF or CR. Written lines end in LF. No rule means
@@ -194,7 +246,8 @@ takes at most twice the allowance on the way. Besides that, there's scratch spac
   other bands wait their turn, with 64 bytes for each distinct block across them. For patterns with
   millions of distinct blocks, all of that was measured at under 100 bytes a block.
 
-## What's proved
+## The proofs and tests in full
+### What's proved
 - **A jump that succeeds gives exactly the cells that single steps would,** all over the plane, for
   every pattern, rule, length and memory limit.
 - **Discarding remembered futures changes no cell,** even in the middle of a jump, and every future
@@ -230,7 +283,8 @@ stand for. The lemmas are in engine/proofs/.
   reported when they have to be.
 - They trust Stet to give a plain loop's results when it uses vectors or several cores.
 
-## What's only tested
+### What's only tested
+The tests check these things:
 - That `new` and `add` bring just the given cells to life, and that an `add` that succeeds keeps those
   that were alive. That rules and drawings are read rightly.
 - That lists of cells, populations, bounding boxes and views match the cells, out to the ends of an Int.
@@ -247,17 +301,18 @@ stand for. The lemmas are in engine/proofs/.
   their allowance, and read back as the same rule, generation and cells. That a damaged text is refused
   or gives a universe that works, and how much time and memory texts take. test/large_texts.stet tries
   the soup, and RLE on each side of 1 GiB. The scratch space of large texts was measured by hand.
-- That a text can't be made slow to open. engine/store.tests plays a stranger who picks the blocks that
+- That a text can't be made slow to open. engine/hashing.tests plays a stranger who picks the blocks that
   collided in another text, and test/large_texts.stet times 6.4 MB of tiles that are nearly alike.
 - That `set_generation` refuses just the numbers whose macrocell couldn't be read back, and that it's
   quick. test/large_generation.stet tries a million different tiles along an edge.
 - That a universe stays within its limit. The tests measure what real jumps have allocated for the
   tables, the stacks and the drafts, and add the most that the fingerprints were measured to take.
+- That the example above prints what's shown, which test/readme.sh checks.
 - That answers don't depend on the processor. test/processors.sh compares large jumps with single
   steps on one, two, three and eight cores, with the machine's widest vectors, without AVX-512, with
   no vectors, and as Wasm if node is installed.
 
-## What's checked at run time
+### What's checked at run time
 A negative jump, generation or allowance, an area whose edges are out of order, a view's size outside
 2 to 2^24, a pixel outside its view and a lowered memory limit are the caller's mistakes. They're
 checked at run time, and panic. So does any index or sum inside the engine that isn't proved to be in
